@@ -1,0 +1,155 @@
+// Exact numbers of any size, and the one place where they are rounded to cents.
+import big { Integer }
+
+// A way of rounding. Each treats a negative amount as it does a positive one, so that a credit note
+// can mirror its invoice. That's why there's no floor or ceiling.
+pub table Mode | rounding: Round {
+  half_up      | :half_up
+  half_even    | :half_even
+  half_down    | :half_down
+  up           | :up
+  down         | :down
+}
+
+// A whole number of cents.
+pub data Cents { count: Integer }
+
+// Fractions aren't reduced, so two with the same value may not be `==`.
+pub type Fraction { pub readonly numerator: Integer, pub readonly denominator: Integer }
+  claim @denominator.value() > 0
+
+pub fn Cents.of(count: Int) -> Cents { Cents { count: Integer.from_int(count) } }
+
+pub spec fn Cents.value(self) -> Int { @count.value() }
+
+pub fn Cents.plus(self, other: Cents) -> Cents {
+  claim result.value() == @value() + other.value()
+
+  Cents { count: @count.add(other.count) }
+}
+
+pub fn Cents.minus(self, other: Cents) -> Cents {
+  claim result.value() == @value() - other.value()
+
+  Cents { count: @count.sub(other.count) }
+}
+
+pub fn Cents.sign(self) -> Int { @count.sign() }
+
+pub fn Cents.exact(self) -> Fraction {
+  Fraction { numerator: @count, denominator: Integer.from_int(100) }
+}
+
+pub Cents is Shown {
+  fn text(self) -> Text {
+    digits = @count.magnitude.decimal().pad_start(3, '0')
+    point = digits.size - 2
+    "{if @count.negative { "-" } else { "" }}{digits[..point]}.{digits[point..]}"
+  }
+}
+
+pub fn Fraction.of(numerator: Int, denominator: Int = 1) -> Fraction {
+  require denominator > 0
+
+  Fraction { numerator: Integer.from_int(numerator), denominator: Integer.from_int(denominator) }
+}
+
+// Reads a plain decimal, such as "-12.5". An exponent is refused, because a few bytes of one could
+// stand for a number that fills the memory.
+pub fn Fraction.read(text: Str) -> Fraction? {
+  (whole, after_point) = text.cut('.')
+  places = after_point else ""
+  if not (try whole.bytes.last()).is_digit() or after_point == "" { return none }
+
+  numerator = try Integer.parse_decimal("{whole}{places}")
+  Fraction { numerator, denominator: Integer.from_int(10).pow(places.size) }
+}
+
+// The fraction's value is `top() / bottom()`.
+pub spec fn Fraction.top(self) -> Int { @numerator.value() }
+pub spec fn Fraction.bottom(self) -> Int { @denominator.value() }
+
+// Whether the fraction has the value `top / bottom`.
+pub spec fn Fraction.equals(self, top: Int, bottom: Int) -> Bool {
+  @top() * bottom == top * @bottom()
+}
+
+pub fn Fraction.sign(self) -> Int { @numerator.sign() }
+
+pub fn Fraction.negated(self) -> Fraction {
+  claim result.top() == -@top() and result.bottom() == @bottom()
+
+  Fraction { numerator: @numerator.neg(), denominator: @denominator }
+}
+
+pub fn Fraction.plus(self, other: Fraction) -> Fraction {
+  claim result.equals(@top() * other.bottom() + other.top() * @bottom(), @bottom() * other.bottom())
+
+  // Of two decimals' denominators, one divides the other. Keeping that one stops a long sum's
+  // denominator from growing with each term.
+  if exact_quotient(@denominator, other.denominator) is some(scale) {
+    numerator = @numerator.add(other.numerator.mul(scale))
+    return Fraction { numerator, denominator: @denominator }
+  }
+
+  if exact_quotient(other.denominator, @denominator) is some(scale) {
+    numerator = @numerator.mul(scale).add(other.numerator)
+    return Fraction { numerator, denominator: other.denominator }
+  }
+
+  Fraction {
+    numerator: @numerator.mul(other.denominator).add(other.numerator.mul(@denominator)),
+    denominator: @denominator.mul(other.denominator),
+  }
+}
+
+pub fn Fraction.minus(self, other: Fraction) -> Fraction {
+  claim result.equals(@top() * other.bottom() - other.top() * @bottom(), @bottom() * other.bottom())
+
+  @plus(other.negated())
+}
+
+pub fn Fraction.times(self, other: Fraction) -> Fraction {
+  claim result.top() == @top() * other.top() and result.bottom() == @bottom() * other.bottom()
+
+  Fraction {
+    numerator: @numerator.mul(other.numerator),
+    denominator: @denominator.mul(other.denominator),
+  }
+}
+
+pub fn Fraction.divided_by(self, other: Fraction) -> Fraction {
+  require other.sign() > 0
+  claim result.top() == @top() * other.bottom() and result.bottom() == @bottom() * other.top()
+
+  Fraction {
+    numerator: @numerator.mul(other.denominator),
+    denominator: @denominator.mul(other.numerator),
+  }
+}
+
+pub fn Fraction.rounded(self, mode: Mode) -> Cents {
+  claim big.is_rounded_quotient(result.value(), 100 * @top(), @bottom(), mode.rounding)
+
+  // Rounding never gains or loses a whole cent.
+  claim -@bottom() < result.value() * @bottom() - 100 * @top() < @bottom()
+
+  count = @numerator.mul_int(100).div_rounded(@denominator, mode.rounding)
+    else panic("a denominator is positive")
+  Cents { count }
+}
+
+// Returns none if the amount has a fraction of a cent.
+pub fn Fraction.whole_cents(self) -> Cents? {
+  claim if result is some(cents) { @equals(cents.value(), 100) }
+
+  Cents { count: try exact_quotient(@numerator.mul_int(100), @denominator) }
+}
+
+// Returns none if there's a remainder.
+fn exact_quotient(dividend: Integer, divisor: Integer) -> Integer? {
+  claim if result is some(quotient) { quotient.value() * divisor.value() == dividend.value() }
+
+  division = try dividend.div_rem_floor(divisor)
+  if division.remainder.is_zero() { division.quotient } else { none }
+}
