@@ -1,5 +1,6 @@
 // Exact numbers of any size, and the one place where they are rounded to cents.
 import big { Integer }
+import json { Json }
 
 // A way of rounding. Each treats a negative amount as it does a positive one, so that a credit note
 // can mirror its invoice. That's why there's no floor or ceiling.
@@ -10,6 +11,8 @@ pub table Mode | rounding: Round {
   up           | :up
   down         | :down
 }
+
+pub Mode is Json
 
 // A whole number of cents.
 pub data Cents { count: Integer }
