@@ -1,0 +1,82 @@
+const invoice = `{"id": "A", "lines": [{"description": "Pens", "quantity": 2, `
+  + `"unit_price": "1.255", "tax_code": "standard", "amount": 2.51, "tax": 0.5}], `
+  + `"net": "2.51", "tax": "0.50", "total": "3.01"}`
+
+fn file_of(name: Str, documents: Str) -> Text {
+  `{"add_on": "` + name + `", "documents": [` + documents + "]}"
+}
+
+fn gather(files: [Text]) -> List<AddOn> {
+  standard = TaxRate { code: "standard", share: Fraction.of(1, 5) }
+  var samples = Samples.new()
+  for file in files {
+    samples.add_file(file, Map.of_pairs([("standard", standard)]))
+  }
+
+  samples.add_ons()
+}
+
+fn refusal(files: [Text]) -> Text {
+  _ = gather(files) catch e { return fields.describe(e) }
+  "accepted"
+}
+
+fn edited(from: Str, to: Str) -> List<Text> { [file_of("Acme", invoice.replace(from, to))] }
+
+fn with_discount(members: Str) -> List<Text> { edited(`"quantity"`, members + `, "quantity"`) }
+
+fn discount_of(members: Str) -> Discount {
+  gather(with_discount(members))[0].documents[0].lines[0].item.discount
+}
+
+test "a document is read with its stated figures" {
+  document = gather([file_of("Acme", invoice)])[0].documents[0]
+  line = document.lines[0]
+  expect (document.id, document.net, document.tax, document.total)
+    == ("A", some(Cents.of(251)), Cents.of(50), Cents.of(301))
+  expect (line.description, line.amount, line.tax)
+    == (some("Pens"), Cents.of(251), some(Cents.of(50)))
+  expect line.item.quantity.times(line.item.unit_price).whole_cents() == Cents.of(251)
+}
+
+test "files that name one add-on are joined, however they capitalize it" {
+  add_ons = gather([
+    file_of("Acme", invoice),
+    file_of("Other", invoice),
+    file_of("ACME ", invoice.replace(`"A"`, `"B"`)),
+  ])
+  expect add_ons.map(add_on => "{add_on.name} {add_on.documents.size}") == ["Acme 2", "Other 1"]
+}
+
+test "a discount is a percentage, an amount or nothing" {
+  expect discount_of(`"discount_percent": 0, "discount_amount": null`) is :no_discount
+  expect discount_of(`"discount_percent": 0, "discount_amount": 1.5`) == :fixed(Cents.of(150))
+  expect discount_of(`"discount_percent": 100`) is :share(all)
+    and all.whole_cents() == Cents.of(100)
+}
+
+expect refusal([file_of("Acme", "")]) == "documents must have 1 or more items"
+
+expect refusal([file_of("Acme", `{"id": "A", "lines": [], "tax": 0, "total": 0}`)])
+  == "documents[0].lines must have 1 or more items"
+
+expect refusal([file_of("Acme", "{invoice}, {invoice}")])
+  == "documents[1].id is the id of an earlier document"
+
+expect refusal([file_of("Acme", invoice), file_of("Acme", invoice)])
+  == "documents[0].id is the id of an earlier document"
+
+expect refusal(edited("standard", "luxury"))
+  == "documents[0].lines[0].tax_code isn't one of the supplied tax rates"
+
+expect refusal(edited("3.01", "3.012")) == "documents[0].total must be a whole number of cents"
+expect refusal(edited(`, "total": "3.01"`, "")) == "documents[0].total is needed"
+
+expect refusal(edited(`"net"`, `"nett"`))
+  == "documents[0].nett isn't allowed here. Did you mean net?"
+
+expect refusal(with_discount(`"discount_percent": 100.01`))
+  == "documents[0].lines[0].discount_percent can't be over 100"
+
+expect refusal(with_discount(`"discount_percent": 1, "discount_amount": 1`))
+  == "documents[0].lines[0] can't have both a discount_percent and a discount_amount"
