@@ -92,7 +92,7 @@ pub fn Fraction.plus(self, other: Fraction) -> Fraction {
   // denominator from growing with each term.
   if exact_quotient(@denominator, other.denominator) is some(scale) {
     numerator = @numerator.add(other.numerator.mul(scale))
-    return Fraction { numerator, denominator: @denominator }
+    return Fraction { numerator, denominator: copy @denominator }
   }
 
   if exact_quotient(other.denominator, @denominator) is some(scale) {
@@ -131,6 +131,9 @@ pub fn Fraction.divided_by(self, other: Fraction) -> Fraction {
   }
 }
 
+// Takes off a share, such as 0.1 for 10%.
+pub fn Fraction.reduced_by(self, share: Fraction) -> Fraction { @minus(@times(share)) }
+
 pub fn Fraction.rounded(self, mode: Mode) -> Cents {
   claim big.is_rounded_quotient(result.value(), 100 * @top(), @bottom(), mode.rounding)
 
@@ -147,6 +150,20 @@ pub fn Fraction.whole_cents(self) -> Cents? {
   claim if result is some(cents) { @equals(cents.value(), 100) }
 
   Cents { count: try exact_quotient(@numerator.mul_int(100), @denominator) }
+}
+
+pub fn sum(terms: [Fraction]) -> Fraction {
+  var total = Fraction.of(0)
+  for term in terms { total = total.plus(term) }
+  total
+}
+
+pub fn sum_cents(terms: [Cents]) -> Cents {
+  claim result.value() == terms.sum(term => term.value())
+
+  var total = Cents.of(0)
+  for term in terms { total = total.plus(term) }
+  total
 }
 
 // Returns none if there's a remainder.

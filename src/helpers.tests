@@ -1,0 +1,48 @@
+// Short ways to write methods and samples in tests.
+import ./exact { Cents, Fraction }
+import ./rules { Method, TaxRate }
+import ./samples { Discount, Item }
+
+pub fn number(text: Str) -> Fraction { Fraction.read(text) else panic("the test gives a number") }
+
+pub fn cents(text: Str) -> Cents {
+  number(text).whole_cents() else panic("the test gives cents")
+}
+
+pub fn percent(text: Str) -> Fraction { number(text).times(Fraction.of(1, 100)) }
+
+pub fn per_line() -> Method {
+  Method {
+    name: "per line",
+    prices: :exclusive,
+    round_tax: :each_line,
+    round_amounts: :each_line,
+    round_discounts: :with_amount,
+    mode: :half_up,
+    tax_mode: :half_up,
+  }
+}
+
+pub fn on_total() -> Method { Method { ..per_line(), name: "on total", round_tax: :total } }
+
+pub fn inclusive() -> Method {
+  Method { ..per_line(), name: "inclusive", prices: :inclusive }
+}
+
+// `off` is a percentage such as "10%", or an amount such as "1.50". The rate is its own tax code.
+pub fn item(quantity: Str, unit_price: Str, off: Str = "", rate: Str = "20") -> Item {
+  discount: Discount = if off.is_empty() {
+    :no_discount
+  } else if off.strip_suffix("%") is some(share) {
+    :share(percent(share))
+  } else {
+    :fixed(cents(off))
+  }
+
+  Item {
+    quantity: number(quantity),
+    unit_price: number(unit_price),
+    discount,
+    tax_rate: TaxRate { code: rate, share: percent(rate) },
+  }
+}
