@@ -1,7 +1,8 @@
 // Short ways to write methods and samples in tests.
+import ./calculation
 import ./exact { Cents, Fraction }
 import ./rules { Method, TaxRate }
-import ./samples { Discount, Item }
+import ./samples { Discount, Document, Item, Line }
 
 pub fn number(text: Str) -> Fraction { Fraction.read(text) else panic("the test gives a number") }
 
@@ -46,3 +47,19 @@ pub fn item(quantity: Str, unit_price: Str, off: Str = "", rate: Str = "20") -> 
     tax_rate: TaxRate { code: rate, share: percent(rate) },
   }
 }
+
+// Returns the document that an add-on which follows this method would issue.
+pub fn issued(method: Method, items: [Item], id: Str = "A") -> Document {
+  figures = calculation.recalculate(method, items)
+  lines = List.filled_by(items.size, index => Line {
+    description: none,
+    item: items[index],
+    amount: figures.lines[index].amount,
+    tax: figures.lines[index].tax,
+  })
+
+  Document { id, lines, net: figures.net, tax: figures.tax, total: figures.total }
+}
+
+// The tax is 0.63 if it's rounded on each line, and 0.62 if it's rounded on the total.
+pub fn telling_items() -> List<Item> { List.filled(3, item("1", "1.03")) }

@@ -1,0 +1,86 @@
+// Compares what a document states with what a method gives, in whole cents.
+import ./calculation { Figures, recalculate }
+import ./exact { Cents }
+import ./rules { Method }
+import ./samples { Document }
+
+// One of a document's amounts. Lines are counted from 0.
+pub type Figure = line_amount(Size) | line_tax(Size) | net | tax | total
+
+pub data Difference { figure: Figure, stated: Cents, expected: Cents }
+
+pub fn explains(method: Method, document: Document) -> Bool {
+  claim result == states(document, recalculate(method, document.items()))
+
+  differences(document, recalculate(method, document.items())).is_empty()
+}
+
+// Whether every figure that the document shows is the expected one.
+pub spec fn states(document: Document, expected: Figures) -> Bool {
+  document.lines.size == expected.lines.size
+    and (every index, line in document.lines {
+      line.amount == expected.lines[index].amount
+        and (line.tax is none or line.tax == expected.lines[index].tax)
+    })
+    and (document.net is none or document.net == expected.net)
+    and document.tax == expected.tax
+    and document.total == expected.total
+}
+
+pub spec fn stated_at(document: Document, figure: Figure) -> Cents? {
+  match figure {
+    :line_amount(index) => document.lines.get(index)?.amount
+    :line_tax(index) => document.lines.get(index)?.tax
+    :net => document.net
+    :tax => document.tax
+    :total => document.total
+  }
+}
+
+pub spec fn expected_at(expected: Figures, figure: Figure) -> Cents? {
+  match figure {
+    :line_amount(index) => expected.lines.get(index)?.amount
+    :line_tax(index) => expected.lines.get(index)?.tax
+    :net => expected.net
+    :tax => expected.tax
+    :total => expected.total
+  }
+}
+
+spec fn is_wrong(document: Document, expected: Figures, figure: Figure) -> Bool {
+  stated_at(document, figure) is some(stated) and expected_at(expected, figure) != stated
+}
+
+// The differences come in the order in which the document is read.
+pub fn differences(document: Document, expected: Figures) -> List<Difference> {
+  require document.lines.size == expected.lines.size
+  claim result.is_empty() == states(document, expected)
+
+  // Every wrong figure is listed, with the right amounts, and no other figure is.
+  claim every figure: Figure {
+    if is_wrong(document, expected, figure) { result.any(listed => listed.figure == figure) }
+  }
+
+  claim every listed in result {
+    listed.stated != listed.expected
+      and stated_at(document, listed.figure) == listed.stated
+      and expected_at(expected, listed.figure) == listed.expected
+  }
+
+  var found = List<Difference>()
+  for index, line in document.lines {
+    compare(edit found, :line_amount(index), line.amount, expected.lines[index].amount)
+    compare(edit found, :line_tax(index), line.tax, expected.lines[index].tax)
+  }
+
+  compare(edit found, :net, document.net, expected.net)
+  compare(edit found, :tax, document.tax, expected.tax)
+  compare(edit found, :total, document.total, expected.total)
+  found
+}
+
+fn compare(edit found: List<Difference>, figure: Figure, shown: Cents?, expected: Cents) {
+  if shown is some(stated) and stated != expected {
+    found.push(Difference { figure, stated, expected })
+  }
+}

@@ -1,0 +1,36 @@
+import ./helpers { issued, item, on_total, per_line, telling_items }
+
+test "one cent in any figure is found, and nothing else is" {
+  figure = each(
+    Figure.line_amount(0),
+    Figure.line_amount(1),
+    Figure.line_tax(0),
+    Figure.line_tax(1),
+    Figure.net,
+    Figure.tax,
+    Figure.total,
+  )
+  error = Cents.of(each(1, -1))
+  var document = issued(per_line(), [item("2", "5"), item("1", "30", off: "10%")])
+  expect explains(per_line(), document)
+
+  match figure {
+    :line_amount(index) => document.lines[index].amount = document.lines[index].amount.plus(error)
+    :line_tax(index) => document.lines[index].tax = document.lines[index].tax?.plus(error)
+    :net => document.net = document.net?.plus(error)
+    :tax => document.tax = document.tax.plus(error)
+    :total => document.total = document.total.plus(error)
+  }
+
+  found = differences(document, recalculate(per_line(), document.items()))
+  expect found.map(one => (one.figure, one.stated.minus(one.expected))) == [(figure, error)]
+  expect not explains(per_line(), document)
+}
+
+test "figures that a document leaves out aren't compared" {
+  var document = issued(per_line(), telling_items())
+  document.net = none
+  for edit line in document.lines { line.tax = none }
+  expect explains(per_line(), document)
+  expect not explains(on_total(), document)
+}
