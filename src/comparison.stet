@@ -37,7 +37,7 @@ pub spec fn stated_at(document: Document, figure: Figure) -> Cents? {
   }
 }
 
-pub spec fn expected_at(expected: Figures, figure: Figure) -> Cents? {
+pub fn expected_at(expected: Figures, figure: Figure) -> Cents? {
   match figure {
     :line_amount(index) => expected.lines.get(index)?.amount
     :line_tax(index) => expected.lines.get(index)?.tax

@@ -15,12 +15,12 @@ test "add-ons pass with the one method that fits, or with several" with scenario
     expect run_command("--rules rules acme bright") == CommandResult {
       stdout: """
         PASS  Acme Billing (1 sample)
-          Method in use: tax on each line
+          Method in use: "tax on each line"
 
         PASS  Bright Till (1 sample)
           The samples fit 2 methods, and don't show which is in use:
-            tax included, each line
-            tax included, on the total
+            "tax included, each line"
+            "tax included, on the total"
 
         2 add-ons checked: 2 passed, 0 failed.
 
@@ -34,7 +34,14 @@ test "one cent fails an add-on, and leaves the others alone" with scenarios {
     write_file("acme", acme.replace("13.28", "13.29"))
     outcome = run_command("--rules rules acme bright")
     expect outcome.exit_code == 1
-    expect outcome.stdout.starts_with("FAIL  Acme Billing")
+    expect outcome.stdout.starts_with("""
+      FAIL  Acme Billing (1 sample)
+        No permitted method explains all the samples.
+        Closest method: "tax on each line"
+          INV-1
+            total is 13.29, not 13.28 (+0.01): unexplained
+
+      """)
     expect outcome.stdout.contains("\nPASS  Bright Till")
     expect outcome.stdout.ends_with("2 add-ons checked: 1 passed, 1 failed.\n")
   })

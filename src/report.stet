@@ -1,14 +1,21 @@
 // Words a review for the reviewer.
 import printf
+import ./comparison { Figure }
+import ./diagnosis { Finding, NearMiss }
 import ./inference { Fit }
 import ./review { Review }
-import ./samples { AddOn }
+import ./samples { AddOn, Document }
 
 pub fn section(add_on: AddOn, outcome: Review) -> Text {
   var out = ""
   verdict = if outcome.passes() { "PASS" } else { "FAIL" }
   add_row(edit out, 0, "{verdict}  {add_on.name} ({add_on.documents.size.with_noun("sample")})")
   add_fit(edit out, outcome.fit)
+  for near_miss in outcome.closest {
+    is_tied = outcome.closest.size > 1 or near_miss.methods.size > 1
+    add_near_miss(edit out, near_miss, is_tied, add_on.documents)
+  }
+
   out
 }
 
@@ -19,17 +26,59 @@ pub fn summary(passed: Int, failed: Int) -> Text {
 fn add_fit(edit out: Text, fit: Fit) {
   match fit {
     :no_method => add_row(edit out, 1, "No permitted method explains all the samples.")
-    :in_use(method) => add_row(edit out, 1, "Method in use: {method.name}")
+    :in_use(method) => add_row(edit out, 1, "Method in use: {quoted(method.name)}")
     :several(methods) => {
       add_row(
         edit out,
         1,
         "The samples fit {methods.size} methods, and don't show which is in use:",
       )
-      for method in methods { add_row(edit out, 2, method.name) }
+      for method in methods { add_row(edit out, 2, quoted(method.name)) }
     }
   }
 }
+
+fn add_near_miss(edit out: Text, near_miss: NearMiss, is_tied: Bool, documents: [Document]) {
+  heading = if is_tied { "Equally close" } else { "Closest method" }
+  add_row(edit out, 1, "{heading}: {quoted_list(near_miss.methods)}")
+  for sample in near_miss.samples {
+    document = documents[sample.document]
+    add_row(edit out, 2, document.id)
+    for finding in sample.findings { add_row(edit out, 3, finding_text(finding, document)) }
+  }
+}
+
+fn finding_text(finding: Finding, document: Document) -> Text {
+  difference = finding.difference
+  gap = difference.stated.minus(difference.expected)
+  amounts =
+    "{difference.stated}, not {difference.expected} ({if gap.sign() > 0 { "+" } else { "" }}{gap})"
+  "{figure_name(difference.figure, document)} is {amounts}: {explanation(finding)}"
+}
+
+fn explanation(finding: Finding) -> Text {
+  if finding.other_methods.is_empty() { return "unexplained" }
+  "matches {quoted_list(finding.other_methods)}"
+}
+
+fn figure_name(figure: Figure, document: Document) -> Text {
+  match figure {
+    :line_amount(index) => "{line_name(document, index)} amount"
+    :line_tax(index) => "{line_name(document, index)} tax"
+    :net => "net"
+    :tax => "tax"
+    :total => "total"
+  }
+}
+
+fn line_name(document: Document, index: Size) -> Text {
+  description = document.lines[index].description else return "line {index + 1}"
+  "line {index + 1} ({description})"
+}
+
+fn quoted_list(names: [Text]) -> Text { names.map(name => quoted(name)).join(", ") }
+
+fn quoted(name: Str) -> Text { "\"{name}\"" }
 
 // Every row goes through here, so that text from an add-on can't forge a row or steer the terminal.
 fn add_row(edit out: Text, depth: Size, row: Str) {

@@ -1,0 +1,33 @@
+import ./exact { Cents }
+import ./helpers { inclusive, issued, item, on_total, per_line, telling_items }
+
+fn permitted() -> List<Method> { [per_line(), on_total(), inclusive()] }
+
+fn outline(near_miss: NearMiss) -> Text {
+  places = near_miss.samples.flat_map(sample => sample.findings.map(finding => {
+    "{sample.document} {finding.difference.figure} [{finding.other_methods.join(", ")}]"
+  }))
+
+  "{near_miss.methods.join(", ")}: {places.join("; ")}"
+}
+
+test "the odd sample out is found, with the method that it follows" {
+  usual = issued(per_line(), telling_items())
+  documents = [usual, issued(on_total(), telling_items()), usual]
+  expect closest(permitted(), documents).map(outline)
+    == ["per line: 1 tax [on total]; 1 total [on total]"]
+}
+
+test "when methods are equally close, the misses of each are given" {
+  documents = [issued(per_line(), telling_items()), issued(on_total(), telling_items())]
+  expect closest(permitted(), documents).map(outline) == [
+    "per line: 1 tax [on total]; 1 total [on total]",
+    "on total: 0 tax [per line]; 0 total [per line]",
+  ]
+}
+
+test "methods with the same misses are given together" {
+  var document = issued(per_line(), [item("1", "10"), item("1", "20")])
+  document.lines[1].tax = Cents.of(401)
+  expect closest(permitted(), [document]).map(outline) == ["per line, on total: 0 line_tax(1) []"]
+}
