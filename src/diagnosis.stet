@@ -1,11 +1,13 @@
 // For an add-on that no method explains, finds the closest methods and the figures that they miss.
 import ./calculation { recalculate }
-import ./comparison { Difference, differences }
+import ./causes { Cause }
+import ./comparison { Difference }
 import ./rules { Method }
 import ./samples { Document }
 
 pub data Finding {
   difference: Difference,
+  cause: Cause,
   other_methods: List<Text>,  // the permitted methods that do give the stated figure
 }
 
@@ -34,10 +36,9 @@ pub fn closest(permitted: [Method], documents: [Document]) -> List<NearMiss> {
   near_misses
 }
 
-fn miss_count(method: Method, document: Document) -> Int { missed_by(method, document).size }
-
-fn missed_by(method: Method, document: Document) -> List<Difference> {
-  differences(document, recalculate(method, document.items()))
+// A slip counts once, however many figures it's carried into.
+fn miss_count(method: Method, document: Document) -> Int {
+  causes.misses(method, document).count(miss => miss.cause is not :carried)
 }
 
 fn missed_samples(
@@ -47,8 +48,8 @@ fn missed_samples(
 ) -> List<MissedSample> {
   var samples = List<MissedSample>()
   for index, document in documents {
-    var findings =
-      missed_by(method, document).map(difference => Finding { difference, other_methods: [] })
+    var findings = causes.misses(method, document)
+      .map(miss => Finding { difference: miss.difference, cause: miss.cause, other_methods: [] })
     if findings.is_empty() { continue }
 
     add_other_methods(edit findings, permitted, document)

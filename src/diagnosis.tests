@@ -31,3 +31,12 @@ test "methods with the same misses are given together" {
   document.lines[1].tax = Cents.of(401)
   expect closest(permitted(), [document]).map(outline) == ["per line, on total: 0 line_tax(1) []"]
 }
+
+test "a slip that's carried into the totals doesn't hide the closest method" {
+  // Each method misses all four figures, but only one accounts for the totals.
+  var document = issued(per_line(), [item("1", "21")])
+  document.lines[0].item = item("1", "20")
+  document.lines[0].tax = none
+  expect closest([inclusive(), per_line()], [document]).map(near_miss => near_miss.methods)
+    == [["per line"]]
+}

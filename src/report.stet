@@ -57,8 +57,11 @@ fn finding_text(finding: Finding, document: Document) -> Text {
 }
 
 fn explanation(finding: Finding) -> Text {
-  if finding.other_methods.is_empty() { return "unexplained" }
-  "matches {quoted_list(finding.other_methods)}"
+  others = quoted_list(finding.other_methods)
+  match finding.cause {
+    :carried => "follows from another difference"
+    :unknown => if others.is_empty() { "unexplained" } else { "matches {others}" }
+  }
 }
 
 fn figure_name(figure: Figure, document: Document) -> Text {
