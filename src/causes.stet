@@ -1,32 +1,70 @@
 // Looks for the reason why a stated figure isn't the expected one. A cause never changes a verdict.
 import ./calculation { Charge, Figures, add_up, charge_for, recalculate }
 import ./comparison { Difference, Figure, differences, expected_at }
+import ./double_discount { Way }
 import ./exact { Cents }
 import ./rules { Method }
-import ./samples { Document, Line }
+import ./samples { Document, Item, Line }
 
 pub type Cause =
   | carried  // It follows from another figure that's wrong.
+  | discount_twice
   | unknown
 
 pub data Miss { difference: Difference, cause: Cause }
 
 pub fn misses(method: Method, document: Document) -> List<Miss> {
-  found = differences(document, recalculate(method, document.items()))
+  items = document.items()
+  found = differences(document, recalculate(method, items))
   if found.is_empty() { return [] }
 
   as_stated = add_up(method, document.lines.map(line => stated_charge(method, line)))
-  found.map(difference => Miss {
-    difference,
-    cause: if is_carried(difference, method, document, as_stated) { :carried } else { :unknown },
+  doubled = with_discounts_twice(method, items, as_stated)
+  found.map(difference => {
+    cause: Cause = if is_carried(difference, method, document, as_stated) {
+      :carried
+    } else if doubled.any(figures => expected_at(figures, difference.figure) == difference.stated) {
+      :discount_twice
+    } else {
+      :unknown
+    }
+
+    Miss { difference, cause }
   })
 }
 
-// Returns the charge that a line's stated amount stands for, be it right or wrong.
+// Returns the charge that a line's stated amount stands for, be it right or wrong. Where that can
+// be told, it keeps the part of a cent that the method may carry to the total.
 fn stated_charge(method: Method, line: Line) -> Charge {
   charge = charge_for(method, line.item)
   if charge.amount.rounded(method.mode) == line.amount { return charge }
+
+  for way in Way.all {
+    twice = double_discount.charge(method, line.item, way)
+    if twice.amount.rounded(method.mode) == line.amount { return twice }
+  }
+
   Charge { ..charge, amount: line.amount.exact() }
+}
+
+// Returns the figures for each way of applying the discounts twice. The last takes them off the
+// totals again after tax, and says nothing about the lines.
+fn with_discounts_twice(method: Method, items: [Item], as_stated: Figures) -> List<Figures> {
+  if items.all(item => item.discount is :no_discount) { return [] }
+
+  savings = exact.sum_cents(items.map(item => double_discount.saving(method, item)))
+  var outcomes = Way.all.map(way => {
+    add_up(method, items.map(item => double_discount.charge(method, item, way)))
+  })
+
+  outcomes.push(Figures {
+    ..as_stated,
+    lines: [],
+    net: as_stated.net.minus(savings),
+    total: as_stated.total.minus(savings),
+  })
+
+  outcomes
 }
 
 // `as_stated` is what the method gives if each line's amount is taken as it stands.

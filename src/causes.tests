@@ -35,6 +35,39 @@ test "when prices include tax, a wrong tax is carried into the net" {
   expect causes_of(inclusive(), document) == "net carried, tax unknown"
 }
 
+test "a discount that's applied twice is found on its own line" {
+  method = each(per_line(), on_total(), inclusive(), Method { ..on_total(), round_amounts: :total })
+  (charged, off) = each(("81", "10%"), ("80", "10%"), ("70", "15.00"))
+  var document = issued(method, [item("1", "50", off: "20%"), item("1", charged)])
+  document.lines[1].item = item("4", "25", off)
+  expect causes_of(method, document)
+    == "line_amount(1) discount_twice, line_tax(1) carried, net carried, tax carried, total carried"
+}
+
+test "a cent away from a double discount isn't called one" {
+  var document = issued(per_line(), [item("1", "81.01", rate: "0")])
+  document.lines[0].item = item("4", "25", off: "10%", rate: "0")
+  expect causes_of(per_line(), document) == "line_amount(0) unknown, net carried, total carried"
+}
+
+test "discounts that are taken off the totals again are found, before or after tax" {
+  (net, tax, total, expected) = each(
+    ("125", "25", "150", "net discount_twice, tax discount_twice, total carried"),
+    ("125", "27.50", "152.50", "net discount_twice, total carried"),
+    ("137.50", "27.50", "152.50", "total discount_twice"),
+  )
+  right = issued(per_line(), [item("1", "100", off: "10%"), item("1", "50", off: "2.50")])
+  document = Document { ..right, net: cents(net), tax: cents(tax), total: cents(total) }
+  expect causes_of(per_line(), document) == expected
+}
+
+test "tax on an amount that was discounted twice is found" {
+  right = issued(per_line(), [item("1", "100", off: "10%")])
+  var document = Document { ..right, tax: cents("16.20"), total: cents("106.20") }
+  document.lines[0].tax = cents("16.20")
+  expect causes_of(per_line(), document) == "line_tax(0) discount_twice, tax carried, total carried"
+}
+
 test "misses are never all put down to each other" (
   method: Method,
   errors: [Error; 7],

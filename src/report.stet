@@ -60,6 +60,8 @@ fn explanation(finding: Finding) -> Text {
   others = quoted_list(finding.other_methods)
   match finding.cause {
     :carried => "follows from another difference"
+    :discount_twice =>
+      "discount applied twice{if others.is_empty() { "" } else { ", or {others}" }}"
     :unknown => if others.is_empty() { "unexplained" } else { "matches {others}" }
   }
 }
