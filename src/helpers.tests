@@ -63,3 +63,8 @@ pub fn issued(method: Method, items: [Item], id: Str = "A") -> Document {
 
 // The tax is 0.63 if it's rounded on each line, and 0.62 if it's rounded on the total.
 pub fn telling_items() -> List<Item> { List.filled(3, item("1", "1.03")) }
+
+// Returns a credit note for the invoice "A".
+pub fn credit_note(items: [Item], method: Method = per_line()) -> Document {
+  Document { ..issued(method, items, id: "C"), credits: "A" }
+}

@@ -47,6 +47,24 @@ test "one cent fails an add-on, and leaves the others alone" with scenarios {
   })
 }
 
+test "a credit note without its invoice fails an add-on whose method is known" with scenarios {
+  with_tool(() => {
+    write_file("acme", acme.replace(`"id": "INV-1"`, `"id": "CN-1", "credits": "INV-1"`))
+    expect run_command("--rules rules acme") == CommandResult {
+      exit_code: 1,
+      stdout: """
+        FAIL  Acme Billing (1 sample)
+          Method in use: "tax on each line"
+          Credit notes that don't reverse their invoices:
+            CN-1 credits INV-1, which isn't an invoice among the samples
+
+        1 add-on checked: 0 passed, 1 failed.
+
+        """,
+    }
+  })
+}
+
 test "an add-on can't pass by splitting its methods between files" with scenarios {
   with_tool(() => {
     write_file("more", bright.replace("Bright Till", "acme billing"))

@@ -1,6 +1,7 @@
 // Words a review for the reviewer.
 import printf
 import ./comparison { Figure }
+import ./credits { Audit, Fault, NoteLine }
 import ./diagnosis { Finding, NearMiss }
 import ./inference { Fit }
 import ./review { Review }
@@ -16,6 +17,7 @@ pub fn section(add_on: AddOn, outcome: Review) -> Text {
     add_near_miss(edit out, near_miss, is_tied, add_on.documents)
   }
 
+  add_audit(edit out, outcome.credits, add_on.documents)
   out
 }
 
@@ -65,6 +67,37 @@ fn explanation(finding: Finding) -> Text {
     :unknown => if others.is_empty() { "unexplained" } else { "matches {others}" }
   }
 }
+
+fn add_audit(edit out: Text, audit: Audit, documents: [Document]) {
+  if audit.is_clean() { return }
+
+  add_row(edit out, 1, "Credit notes that don't reverse their invoices:")
+  for index in audit.orphans {
+    note = documents[index]
+    id = note.credits else panic("an orphan is a credit note")
+    add_row(edit out, 2, "{note.id} credits {id}, which isn't an invoice among the samples")
+  }
+
+  for bad in audit.bad_reversals {
+    invoice = documents[bad.invoice]
+    add_row(edit out, 2, "{invoice.id}, credited by {bad.notes.join(", ")}")
+    for fault in bad.faults { add_row(edit out, 3, fault_text(fault, invoice)) }
+  }
+}
+
+fn fault_text(fault: Fault, invoice: Document) -> Text {
+  match fault {
+    :no_such_line(place) => "{place_name(place)} credits a line that the invoice doesn't have"
+    :other_tax_code(place) => "{place_name(place)} has another tax code than the line it credits"
+    :charges_again(place) => "{place_name(place)} has the same sign as the line it credits"
+    :unbalanced(balance) => {
+      amounts = "{balance.invoiced}, and its credit of {balance.credited} leaves {balance.left()}"
+      "{figure_name(balance.figure, invoice)} is {amounts}"
+    }
+  }
+}
+
+fn place_name(place: NoteLine) -> Text { "{place.note} line {place.line + 1}" }
 
 fn figure_name(figure: Figure, document: Document) -> Text {
   match figure {

@@ -1,5 +1,6 @@
 // Decides whether an add-on passes.
 import ./comparison { explains }
+import ./credits { Audit }
 import ./diagnosis { NearMiss }
 import ./inference { Fit }
 import ./rules { Method }
@@ -8,18 +9,22 @@ import ./samples { AddOn }
 pub data Review {
   fit: Fit,
   closest: List<NearMiss>,  // empty if a method fits
+  credits: Audit,
 }
 
 pub fn review(permitted: [Method], add_on: AddOn) -> Review {
-  claim result.passes() == any method in permitted {
+  spec is_consistent = any method in permitted {
     every document in add_on.documents { explains(method, document) }
   }
+
+  claim result.passes() == (is_consistent and credits.audit(add_on.documents).is_clean())
 
   fit = inference.infer(permitted, add_on.documents)
   Review {
     fit,
     closest: if fit is :no_method { diagnosis.closest(permitted, add_on.documents) } else { [] },
+    credits: credits.audit(add_on.documents),
   }
 }
 
-pub fn Review.passes(self) -> Bool { @fit is not :no_method }
+pub fn Review.passes(self) -> Bool { @fit is not :no_method and @credits.is_clean() }

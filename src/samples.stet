@@ -14,9 +14,22 @@ pub type Discount =
 pub data Item { quantity: Fraction, unit_price: Fraction, discount: Discount, tax_rate: TaxRate }
 
 // An item, with the figures that the add-on states for it.
-pub data Line { description: Text?, item: Item, amount: Cents, tax: Cents? }
+pub data Line {
+  description: Text?,
+  item: Item,
+  amount: Cents,
+  tax: Cents?,
+  credits_line: Size? = none,  // which of the invoice's lines, from 0, if not the one in its place
+}
 
-pub data Document { id: Text, lines: List<Line>, net: Cents?, tax: Cents, total: Cents }
+pub data Document {
+  id: Text,
+  credits: Text? = none,  // A credit note has the id of its invoice here.
+  lines: List<Line>,
+  net: Cents?,
+  tax: Cents,
+  total: Cents,
+}
 
 pub data AddOn { name: Text, documents: List<Document> }
 
@@ -52,19 +65,28 @@ pub fn Samples.add_file(edit self, source: [u8], tax_rates: Map<Text, TaxRate>) 
 pub fn Document.items(self) -> List<Item> { @lines.map(line => line.item) }
 
 fn read_document(node: Node, tax_rates: Map<Text, TaxRate>) -> Document {
-  node.deny_unknown_names(["id", "lines", "net", "tax", "total"])
+  node.deny_unknown_names(["id", "credits", "lines", "net", "tax", "total"])
+  credits = node.at("credits").opt_text()
   Document {
     id: fields.name(node.at("id")),
-    lines: node.at("lines").list(min_items: 1, f: line => read_line(line, tax_rates)),
+    credits,
+    lines: node.at("lines").list(min_items: 1, f: line => {
+      if credits is none { refuse_on_invoice(line.at("credits_line")) }
+      read_line(line, tax_rates)
+    }),
     net: fields.optional_cents(node.at("net")),
     tax: fields.cents(node.at("tax")),
     total: fields.cents(node.at("total")),
   }
 }
 
+fn refuse_on_invoice(node: Node) {
+  if node.has_value() { fail node.error("only belongs in a credit note") }
+}
+
 const line_fields: List<Str> = [
   "description", "quantity", "unit_price", "discount_percent", "discount_amount", "tax_code",
-  "amount", "tax",
+  "amount", "tax", "credits_line",
 ]
 
 fn read_line(node: Node, tax_rates: Map<Text, TaxRate>) -> Line {
@@ -82,6 +104,7 @@ fn read_line(node: Node, tax_rates: Map<Text, TaxRate>) -> Line {
     },
     amount: fields.cents(node.at("amount")),
     tax: fields.optional_cents(node.at("tax")),
+    credits_line: node.at("credits_line").opt_int(1, Size.max_items()).map(number => number - 1),
   }
 }
 

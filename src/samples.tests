@@ -80,3 +80,11 @@ expect refusal(with_discount(`"discount_percent": 100.01`))
 
 expect refusal(with_discount(`"discount_percent": 1, "discount_amount": 1`))
   == "documents[0].lines[0] can't have both a discount_percent and a discount_amount"
+
+test "a credit note names its invoice, and may name the lines that it credits" {
+  note = invoice.replace(`"lines": [{`, `"credits": "B", "lines": [{"credits_line": 2, `)
+  document = gather([file_of("Acme", note)])[0].documents[0]
+  expect (document.credits, document.lines[0].credits_line) == (some("B"), some(1))
+  expect refusal([file_of("Acme", note.replace(`"credits": "B", `, ""))])
+    == "documents[0].lines[0].credits_line only belongs in a credit note"
+}

@@ -1,0 +1,110 @@
+// Checks that credit notes reverse their invoices. It compares the documents with each other, so it
+// doesn't depend on the method.
+import ./comparison { Figure }
+import ./exact { Cents }
+import ./samples { Document, Line }
+
+// A line of a credit note, counted from 0.
+pub data NoteLine { note: Text, line: Size }
+
+// A figure of an invoice, and the sum of its credit notes' figures, which has the opposite sign.
+pub data Balance { figure: Figure, invoiced: Cents, credited: Cents }
+
+pub type Fault =
+  | no_such_line(NoteLine)
+  | other_tax_code(NoteLine)
+  | charges_again(NoteLine)
+  | unbalanced(Balance)
+
+// `invoice` is a position among the add-on's documents, and `notes` are ids.
+pub data BadReversal { invoice: Size, notes: List<Text>, faults: List<Fault> }
+
+pub data Audit {
+  orphans: List<Size>,  // the positions of credit notes whose invoice isn't among the samples
+  bad_reversals: List<BadReversal>,
+}
+
+pub fn Audit.is_clean(self) -> Bool { @orphans.is_empty() and @bad_reversals.is_empty() }
+
+pub fn audit(documents: [Document]) -> Audit {
+  notes_for =
+    documents.filter(document => document.credits is not none).group_by(note => note.credits)
+
+  var invoice_ids = Set<Text>(), bad_reversals = List<BadReversal>()
+  for index, invoice in documents {
+    if invoice.credits is not none { continue }
+    invoice_ids.add(invoice.id)
+    notes = notes_for.get(some(invoice.id)) else continue
+    faults = reversal_faults(invoice, notes)
+    if not faults.is_empty() {
+      bad_reversals.push(BadReversal { invoice: index, notes: notes.map(note => note.id), faults })
+    }
+  }
+
+  var orphans = List<Size>()
+  for index, note in documents {
+    if note.credits is some(id) and not invoice_ids.has(id) { orphans.push(index) }
+  }
+
+  Audit { orphans, bad_reversals }
+}
+
+// The notes are judged together, so that an invoice can't be credited twice.
+fn reversal_faults(invoice: Document, notes: [Document]) -> List<Fault> {
+  var faults = List<Fault>(), credits_by_line = List.filled(invoice.lines.size, List<Line>())
+  for note in notes {
+    for index, credit in note.lines {
+      target = credit.credits_line else index
+      place = NoteLine { note: note.id, line: index }
+      if invoice.lines.get(target) is some(line) {
+        if line_fault(line, credit, place) is some(fault) { faults.push(fault) }
+        credits_by_line[target].push(credit)
+      } else {
+        faults.push(:no_such_line(place))
+      }
+    }
+  }
+
+  for balance in line_balances(invoice, credits_by_line) + total_balances(invoice, notes) {
+    if balance.left().sign() != 0 { faults.push(:unbalanced(balance)) }
+  }
+
+  faults
+}
+
+fn line_fault(line: Line, credit: Line, place: NoteLine) -> Fault? {
+  if credit.item.tax_rate.code != line.item.tax_rate.code { return :other_tax_code(place) }
+  if credit.amount.sign() * line.amount.sign() > 0 { return :charges_again(place) }
+  none
+}
+
+// A line's tax is only compared if the invoice and its credit notes all show it.
+fn line_balances(invoice: Document, credits_by_line: [List<Line>]) -> List<Balance> {
+  var balances = List<Balance>()
+  for index, line in invoice.lines {
+    credits = credits_by_line[index]
+    amounts = credits.map(credit => credit.amount)
+    balances.push(Balance.new(:line_amount(index), line.amount, amounts))
+
+    taxes = credits.filter_map(credit => credit.tax)
+    if line.tax is some(tax) and taxes.size == credits.size {
+      balances.push(Balance.new(:line_tax(index), tax, taxes))
+    }
+  }
+
+  balances
+}
+
+// The net needs no balance, since a method only explains one that's the total less the tax.
+fn total_balances(invoice: Document, notes: [Document]) -> List<Balance> {
+  [
+    Balance.new(:tax, invoice.tax, notes.map(note => note.tax)),
+    Balance.new(:total, invoice.total, notes.map(note => note.total)),
+  ]
+}
+
+fn Balance.new(figure: Figure, invoiced: Cents, credits: [Cents]) -> Balance {
+  Balance { figure, invoiced, credited: exact.sum_cents(credits) }
+}
+
+pub fn Balance.left(self) -> Cents { @invoiced.plus(@credited) }
