@@ -53,10 +53,8 @@ pub fn add_up(method: Method, charges: [Charge]) -> Figures {
 fn discounted_amount(method: Method, item: Item) -> Fraction {
   full = item.quantity.times(item.unit_price)
   match (item.discount, method.round_discounts) {
-    (:no_discount, _) => full
-    (:fixed(off), :with_amount | :each_unit) => full.minus(off.exact())
+    (:no_discount, _) | (_, :with_amount) | (:fixed(_), :each_unit) => item.exact_amount()
     (:fixed(off), :separately) => to_cent(method, full).minus(off.exact())
-    (:share(off), :with_amount) => full.reduced_by(off)
     (:share(off), :separately) => to_cent(method, full).minus(to_cent(method, full.times(off)))
     (:share(off), :each_unit) =>
       item.quantity.times(to_cent(method, item.unit_price.reduced_by(off)))

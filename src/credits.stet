@@ -2,7 +2,7 @@
 // doesn't depend on the method.
 import ./comparison { Figure }
 import ./exact { Cents }
-import ./samples { Document, Line }
+import ./samples { Document, Item, Line }
 
 // A line of a credit note, counted from 0.
 pub data NoteLine { note: Text, line: Size }
@@ -14,6 +14,7 @@ pub type Fault =
   | no_such_line(NoteLine)
   | other_tax_code(NoteLine)
   | charges_again(NoteLine)
+  | drops_discount(NoteLine)
   | unbalanced(Balance)
 
 // `invoice` is a position among the add-on's documents, and `notes` are ids.
@@ -65,17 +66,40 @@ fn reversal_faults(invoice: Document, notes: [Document]) -> List<Fault> {
     }
   }
 
+  is_full = notes.any(note => not note.is_partial) or credits_every_line(invoice, credits_by_line)
   for balance in line_balances(invoice, credits_by_line) + total_balances(invoice, notes) {
-    if balance.left().sign() != 0 { faults.push(:unbalanced(balance)) }
+    if not balance.is_acceptable(is_full) { faults.push(:unbalanced(balance)) }
   }
 
   faults
 }
 
+// Partial credit notes may add up to a full credit, either as they're stated or before rounding.
+fn credits_every_line(invoice: Document, credits_by_line: [List<Line>]) -> Bool {
+  for index, line in invoice.lines {
+    credits = credits_by_line[index]
+    stated_left = line.amount.plus(exact.sum_cents(credits.map(credit => credit.amount)))
+    exact_left =
+      line.item.exact_amount().plus(exact.sum(credits.map(credit => credit.item.exact_amount())))
+    if stated_left.sign() != 0 and exact_left.sign() != 0 { return false }
+  }
+
+  true
+}
+
 fn line_fault(line: Line, credit: Line, place: NoteLine) -> Fault? {
   if credit.item.tax_rate.code != line.item.tax_rate.code { return :other_tax_code(place) }
   if credit.amount.sign() * line.amount.sign() > 0 { return :charges_again(place) }
+  if drops_discount(line.item, credit.item) { return :drops_discount(place) }
   none
+}
+
+// Some units that are credited at their list price would fit within the line's amount, so no
+// balance would show it.
+fn drops_discount(sold: Item, returned: Item) -> Bool {
+  is_list_price = sold.unit_price.minus(returned.unit_price).sign() == 0
+    or sold.unit_price.plus(returned.unit_price).sign() == 0
+  sold.discount is :share(_) and returned.discount is :no_discount and is_list_price
 }
 
 // A line's tax is only compared if the invoice and its credit notes all show it.
@@ -108,3 +132,9 @@ fn Balance.new(figure: Figure, invoiced: Cents, credits: [Cents]) -> Balance {
 }
 
 pub fn Balance.left(self) -> Cents { @invoiced.plus(@credited) }
+
+// A full credit leaves nothing, and a partial one leaves between nothing and what was invoiced.
+fn Balance.is_acceptable(self, is_full: Bool) -> Bool {
+  left = @left().sign()
+  if is_full { left == 0 } else { left * @credited.sign() <= 0 }
+}

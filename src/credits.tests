@@ -13,6 +13,7 @@ fn outline(fault: Fault) -> Text {
     :no_such_line(place) => "no_such_line {place.line}"
     :other_tax_code(place) => "other_tax_code {place.line}"
     :charges_again(place) => "charges_again {place.line}"
+    :drops_discount(place) => "drops_discount {place.line}"
     :unbalanced(balance) => "{balance.figure} {balance.left()}"
   }
 }
@@ -45,7 +46,7 @@ test "a credit note that's rounded another way leaves a cent" {
 
 test "a forgotten discount, line or sign is found on its line" {
   expect faults_in([invoice(), credit_note([item("-3", "10"), item("-1", "40", rate: "5")])])
-    == "line_amount(0) -3.00, line_tax(0) -0.60, tax -0.60, total -3.60"
+    == "drops_discount 0, line_amount(0) -3.00, line_tax(0) -0.60, tax -0.60, total -3.60"
   expect faults_in([invoice(), credit_note([item("-3", "10", off: "10%")])])
     == "line_amount(1) 40.00, line_tax(1) 2.00, tax 2.00, total 42.00"
   expect faults_in([invoice(), credit_note(invoice().items())])
@@ -67,4 +68,35 @@ test "a credit note may leave out its lines' tax" {
   var note = full_credit()
   for edit line in note.lines { line.tax = none }
   expect audit([invoice(), note]).is_clean()
+}
+
+fn partial(items: [Item]) -> Document { Document { ..credit_note(items), is_partial: true } }
+
+test "partial credit notes may give back some of an invoice, or all of it" {
+  one_unit = partial([item("-1", "10", off: "10%")])
+  rest = partial([item("-2", "10", off: "10%"), item("-1", "40", rate: "5")])
+  expect audit([invoice(), one_unit]).is_clean()
+  expect audit([invoice(), partial([item("-1", "2.50")])]).is_clean()
+  expect audit([invoice(), one_unit, rest]).is_clean()
+}
+
+test "partial credit notes can't together give back more than a line charged" {
+  two_units = partial([item("-2", "10", off: "10%")])
+  expect faults_in([invoice(), two_units, two_units]) == "line_amount(0) -9.00, line_tax(0) -1.80"
+}
+
+test "a partial credit note can't ignore a discount" {
+  expect faults_in([invoice(), partial([item("-1", "10")])]) == "drops_discount 0"
+  with_voucher = issued(per_line(), [item("1", "50"), item("1", "-5")])
+  expect faults_in([with_voucher, partial([item("-1", "50")])]) == "tax -1.00, total -6.00"
+}
+
+test "partial credit notes that credit everything can't leave a cent" {
+  third = partial([item("-1", "1.01")])
+  expect faults_in([issued(per_line(), [item("3", "1.01")]), third, third, third])
+    == "line_tax(0) 0.01, tax 0.01, total 0.01"
+
+  half = partial([item("-1", "1.004", rate: "0")])
+  expect faults_in([issued(per_line(), [item("2", "1.004", rate: "0")]), half, half])
+    == "line_amount(0) 0.01, total 0.01"
 }

@@ -24,7 +24,8 @@ pub data Line {
 
 pub data Document {
   id: Text,
-  credits: Text? = none,  // A credit note has the id of its invoice here.
+  credits: Text? = none,     // A credit note has the id of its invoice here.
+  is_partial: Bool = false,  // The credit note is only meant to reverse a part of that invoice.
   lines: List<Line>,
   net: Cents?,
   tax: Cents,
@@ -64,12 +65,25 @@ pub fn Samples.add_file(edit self, source: [u8], tax_rates: Map<Text, TaxRate>) 
 
 pub fn Document.items(self) -> List<Item> { @lines.map(line => line.item) }
 
+// The item's value after its discount, with nothing rounded.
+pub fn Item.exact_amount(self) -> Fraction {
+  full = @quantity.times(@unit_price)
+  match @discount {
+    :no_discount => full
+    :share(off) => full.reduced_by(off)
+    :fixed(off) => full.minus(off.exact())
+  }
+}
+
 fn read_document(node: Node, tax_rates: Map<Text, TaxRate>) -> Document {
-  node.deny_unknown_names(["id", "credits", "lines", "net", "tax", "total"])
+  node.deny_unknown_names(["id", "credits", "partial", "lines", "net", "tax", "total"])
   credits = node.at("credits").opt_text()
+  if credits is none { refuse_on_invoice(node.at("partial")) }
+
   Document {
     id: fields.name(node.at("id")),
     credits,
+    is_partial: node.at("partial").opt_bool() else false,
     lines: node.at("lines").list(min_items: 1, f: line => {
       if credits is none { refuse_on_invoice(line.at("credits_line")) }
       read_line(line, tax_rates)

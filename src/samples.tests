@@ -88,3 +88,11 @@ test "a credit note names its invoice, and may name the lines that it credits" {
   expect refusal([file_of("Acme", note.replace(`"credits": "B", `, ""))])
     == "documents[0].lines[0].credits_line only belongs in a credit note"
 }
+
+test "only a credit note can be partial" {
+  expect gather(
+    edited(`"net"`, `"credits": "B", "partial": true, "net"`)
+  )[0].documents[0].is_partial
+  expect refusal(edited(`"net"`, `"partial": true, "net"`))
+    == "documents[0].partial only belongs in a credit note"
+}
