@@ -27,14 +27,66 @@ pub data Audit {
 
 pub fn Audit.is_clean(self) -> Bool { @orphans.is_empty() and @bad_reversals.is_empty() }
 
-pub fn audit(documents: [Document]) -> Audit {
-  notes_for =
-    documents.filter(document => document.credits is not none).group_by(note => note.credits)
+spec fn has_its_invoice(note: Document, documents: [Document]) -> Bool {
+  note.credits is none
+    or any invoice in documents { invoice.credits is none and note.credits == invoice.id }
+}
 
-  var invoice_ids = Set<Text>(), bad_reversals = List<BadReversal>()
+spec fn is_fairly_credited(invoice: Document, documents: [Document]) -> Bool {
+  invoice.credits is not none
+    or is_fair(invoice, documents.filter(note => note.credits == invoice.id))
+}
+
+// Whether the notes give back no more than was invoiced, and all of it if one is a full credit.
+spec fn is_fair(invoice: Document, notes: [Document]) -> Bool {
+  has_fair_totals(invoice, notes, is_full: notes.any(note => not note.is_partial))
+}
+
+spec fn has_fair_totals(invoice: Document, notes: [Document], is_full: Bool) -> Bool {
+  is_fair_refund(invoice.tax.value(), -notes.sum(note => note.tax.value()), is_full)
+    and is_fair_refund(invoice.total.value(), -notes.sum(note => note.total.value()), is_full)
+}
+
+spec fn is_fair_refund(invoiced: Int, refunded: Int, is_full: Bool) -> Bool {
+  if is_full { refunded == invoiced } else { min(invoiced, 0) <= refunded <= max(invoiced, 0) }
+}
+
+pub fn audit(documents: [Document]) -> Audit {
+  claim if result.is_clean() {
+    every document in documents {
+      has_its_invoice(document, documents) and is_fairly_credited(document, documents)
+    }
+  }
+
+  Audit { orphans: find_orphans(documents), bad_reversals: find_bad_reversals(documents) }
+}
+
+fn find_orphans(documents: [Document]) -> List<Size> {
+  claim result.is_empty() == every note in documents { has_its_invoice(note, documents) }
+
+  invoice_ids =
+    Set.of(documents.filter(document => document.credits is none).map(invoice => invoice.id))
+  var orphans = List<Size>()
+  for index, note in documents {
+    if note.credits is some(id) and not invoice_ids.has(id) { orphans.push(index) }
+  }
+
+  orphans
+}
+
+fn find_bad_reversals(documents: [Document]) -> List<BadReversal> {
+  claim if result.is_empty() {
+    every invoice in documents { is_fairly_credited(invoice, documents) }
+  }
+
+  notes_for = documents.group_by(document => document.credits)
+  var bad_reversals = List<BadReversal>()
   for index, invoice in documents {
+    invariant if bad_reversals.is_empty() {
+      every done in documents[..index] { is_fairly_credited(done, documents) }
+    }
+
     if invoice.credits is not none { continue }
-    invoice_ids.add(invoice.id)
     notes = notes_for.get(some(invoice.id)) else continue
     faults = reversal_faults(invoice, notes)
     if not faults.is_empty() {
@@ -42,16 +94,13 @@ pub fn audit(documents: [Document]) -> Audit {
     }
   }
 
-  var orphans = List<Size>()
-  for index, note in documents {
-    if note.credits is some(id) and not invoice_ids.has(id) { orphans.push(index) }
-  }
-
-  Audit { orphans, bad_reversals }
+  bad_reversals
 }
 
 // The notes are judged together, so that an invoice can't be credited twice.
 fn reversal_faults(invoice: Document, notes: [Document]) -> List<Fault> {
+  claim if result.is_empty() { is_fair(invoice, notes) }
+
   var faults = List<Fault>(), credits_by_line = List.filled(invoice.lines.size, List<Line>())
   for note in notes {
     for index, credit in note.lines {
@@ -67,11 +116,17 @@ fn reversal_faults(invoice: Document, notes: [Document]) -> List<Fault> {
   }
 
   is_full = notes.any(note => not note.is_partial) or credits_every_line(invoice, credits_by_line)
-  for balance in line_balances(invoice, credits_by_line) + total_balances(invoice, notes) {
-    if not balance.is_acceptable(is_full) { faults.push(:unbalanced(balance)) }
-  }
-
   faults
+    + unbalanced(line_balances(invoice, credits_by_line), is_full)
+    + total_faults(invoice, notes, is_full)
+}
+
+fn unbalanced(balances: [Balance], is_full: Bool) -> List<Fault> {
+  claim result.is_empty() == balances.all(balance => balance.is_acceptable(is_full))
+
+  balances
+    .filter(balance => not balance.is_acceptable(is_full))
+    .map(balance => Fault.unbalanced(balance))
 }
 
 // Partial credit notes may add up to a full credit, either as they're stated or before rounding.
@@ -120,11 +175,12 @@ fn line_balances(invoice: Document, credits_by_line: [List<Line>]) -> List<Balan
 }
 
 // The net needs no balance, since a method only explains one that's the total less the tax.
-fn total_balances(invoice: Document, notes: [Document]) -> List<Balance> {
-  [
-    Balance.new(:tax, invoice.tax, notes.map(note => note.tax)),
-    Balance.new(:total, invoice.total, notes.map(note => note.total)),
-  ]
+fn total_faults(invoice: Document, notes: [Document], is_full: Bool) -> List<Fault> {
+  claim result.is_empty() == has_fair_totals(invoice, notes, is_full)
+
+  tax = Balance.new(:tax, invoice.tax, notes.map(note => note.tax))
+  total = Balance.new(:total, invoice.total, notes.map(note => note.total))
+  unbalanced([tax, total], is_full)
 }
 
 fn Balance.new(figure: Figure, invoiced: Cents, credits: [Cents]) -> Balance {
@@ -135,6 +191,8 @@ pub fn Balance.left(self) -> Cents { @invoiced.plus(@credited) }
 
 // A full credit leaves nothing, and a partial one leaves between nothing and what was invoiced.
 fn Balance.is_acceptable(self, is_full: Bool) -> Bool {
+  claim result == is_fair_refund(@invoiced.value(), -@credited.value(), is_full)
+
   left = @left().sign()
   if is_full { left == 0 } else { left * @credited.sign() <= 0 }
 }

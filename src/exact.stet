@@ -37,7 +37,11 @@ pub fn Cents.minus(self, other: Cents) -> Cents {
   Cents { count: @count.sub(other.count) }
 }
 
-pub fn Cents.sign(self) -> Int { @count.sign() }
+pub fn Cents.sign(self) -> Int {
+  claim result == @value().sign()
+
+  @count.sign()
+}
 
 pub fn Cents.exact(self) -> Fraction {
   Fraction { numerator: @count, denominator: Integer.from_int(100) }
