@@ -64,6 +64,11 @@ fn discounted_amount(method: Method, item: Item) -> Fraction {
 fn to_cent(method: Method, amount: Fraction) -> Fraction { amount.rounded(method.mode).exact() }
 
 fn exact_tax(method: Method, charge: Charge) -> Fraction {
+  // At 20%, the tax is 20/100 of an amount that excludes it, and 20/120 of one that includes it.
+  spec rate = charge.tax_rate.share
+  spec whole = rate.bottom() + if method.prices is :inclusive { rate.top() } else { 0 }
+  claim result.equals(charge.amount.top() * rate.top(), charge.amount.bottom() * whole)
+
   share = charge.tax_rate.share
   match method.prices {
     :exclusive => charge.amount.times(share)

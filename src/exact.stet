@@ -136,7 +136,11 @@ pub fn Fraction.divided_by(self, other: Fraction) -> Fraction {
 }
 
 // Takes off a share, such as 0.1 for 10%.
-pub fn Fraction.reduced_by(self, share: Fraction) -> Fraction { @minus(@times(share)) }
+pub fn Fraction.reduced_by(self, share: Fraction) -> Fraction {
+  claim result.equals(@top() * (share.bottom() - share.top()), @bottom() * share.bottom())
+
+  @times(Fraction.of(1).minus(share))
+}
 
 pub fn Fraction.rounded(self, mode: Mode) -> Cents {
   claim big.is_rounded_quotient(result.value(), 100 * @top(), @bottom(), mode.rounding)
