@@ -4,9 +4,10 @@ import server/scenarios { CommandResult, run_command, write_file }
 const rules_file: Str = embed "../examples/rules.json"
 const acme: Str = embed "../examples/acme.json"
 const bright: Str = embed "../examples/bright.json"
+const cashew: Str = embed "../examples/cashew.json"
 
 fn with_tool(scene: fn()) {
-  files = [("rules", rules_file), ("acme", acme), ("bright", bright)]
+  files = [("rules", rules_file), ("acme", acme), ("bright", bright), ("cashew", cashew)]
   scenarios.run(main, autostart: false, files: files.map(x => (x.0, x.1.bytes)), scene)
 }
 
@@ -44,6 +45,75 @@ test "one cent fails an add-on, and leaves the others alone" with scenarios {
       """)
     expect outcome.stdout.contains("\nPASS  Bright Till")
     expect outcome.stdout.ends_with("2 add-ons checked: 1 passed, 1 failed.\n")
+  })
+}
+
+test "stray cents, a double discount and a bad credit note are each pointed out" with scenarios {
+  with_tool(() => {
+    expect run_command("--rules rules cashew") == CommandResult {
+      exit_code: 1,
+      stdout: """
+        FAIL  Cashew Books (4 samples)
+          No permitted method explains all the samples.
+          Closest method: "tax on each line"
+            INV-2
+              line 1 (Chairs) amount is 81.00, not 90.00 (-9.00): discount applied twice
+              line 3 (Glue) amount is 3.01, not 3.00 (+0.01): unexplained
+              net is 85.03, not 94.02 (-8.99): follows from another difference
+              tax is 17.00, not 18.80 (-1.80): follows from another difference
+              total is 102.03, not 112.82 (-10.79): follows from another difference
+            CN-1
+              tax is -0.61, not -0.62 (+0.01): matches "tax on the total"
+              total is -3.67, not -3.68 (+0.01): follows from another difference
+          Credit notes that don't reverse their invoices:
+            INV-1, credited by CN-1
+              tax is 0.62, and its credit of -0.61 leaves 0.01
+              total is 3.68, and its credit of -3.67 leaves 0.01
+
+        1 add-on checked: 0 passed, 1 failed.
+
+        """,
+    }
+  })
+}
+
+test "of methods that are equally close, none is called the closest" with scenarios {
+  with_tool(() => {
+    write_file("bright", bright.replace(`"tax": "4.00"`, `"tax": "4.01"`))
+    expect run_command("--rules rules bright").stdout.starts_with("""
+      FAIL  Bright Till (1 sample)
+        No permitted method explains all the samples.
+        Equally close: "tax included, each line", "tax included, on the total"
+          0001
+            tax is 4.01, not 4.00 (+0.01): unexplained
+
+      """)
+  })
+}
+
+test "each fault in a credit note's line is named" with scenarios {
+  (from, to, row) = each(
+    (
+      `"quantity": -1,`,
+      `"credits_line": 3, "quantity": -1,`,
+      "credits a line that the invoice doesn't have",
+    ),
+    (
+      `"standard", "amount": -`,
+      `"zero", "amount": -`,
+      "has another tax code than the line it credits",
+    ),
+    (`"amount": -`, `"amount": `, "has the same sign as the line it credits"),
+    (
+      `"Pens", "quantity": 1,`,
+      `"Pens", "quantity": 1, "discount_percent": 5,`,
+      "leaves out the discount of the line it credits",
+    ),
+  )
+  with_tool(() => {
+    write_file("cashew", cashew.replace(from, to))
+    expect run_command("--rules rules cashew").stdout
+      .contains("credited by CN-1\n      CN-1 line 1 {row}\n")
   })
 }
 
