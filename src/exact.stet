@@ -68,7 +68,7 @@ pub fn Fraction.read(text: Str) -> Fraction? {
   places = after_point else ""
   if not (try whole.bytes.last()).is_digit() or after_point == "" { return none }
 
-  numerator = try Integer.parse_decimal("{whole}{places}")
+  numerator = try Integer.parse_decimal("{whole}{places}", max_digits: text.size)
   Fraction { numerator, denominator: Integer.from_int(10).pow(places.size) }
 }
 

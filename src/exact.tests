@@ -47,3 +47,7 @@ test "a long sum of decimals keeps a small denominator" {
   expect sum.denominator.to_int() == 1000
   expect sum.whole_cents() == Cents.of(1010)
 }
+
+test "a number may have more digits than the library's default of 5,000" {
+  expect rounded("1.004{"9".repeat(6000)}", :half_up) == "1.00"
+}
