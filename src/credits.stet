@@ -43,8 +43,17 @@ spec fn is_fair(invoice: Document, notes: [Document]) -> Bool {
 }
 
 spec fn has_fair_totals(invoice: Document, notes: [Document], is_full: Bool) -> Bool {
-  is_fair_refund(invoice.tax.value(), -notes.sum(note => note.tax.value()), is_full)
+  is_fair_refund(net_of(invoice), -notes.sum(note => net_of(note)), is_full)
+    and is_fair_refund(invoice.tax.value(), -notes.sum(note => note.tax.value()), is_full)
     and is_fair_refund(invoice.total.value(), -notes.sum(note => note.total.value()), is_full)
+}
+
+spec fn net_of(document: Document) -> Int {
+  if document.net is some(net) {
+    net.value()
+  } else {
+    document.total.value() - document.tax.value()
+  }
 }
 
 spec fn is_fair_refund(invoiced: Int, refunded: Int, is_full: Bool) -> Bool {
@@ -174,13 +183,17 @@ fn line_balances(invoice: Document, credits_by_line: [List<Line>]) -> List<Balan
   balances
 }
 
-// The net needs no balance, since a method only explains one that's the total less the tax.
 fn total_faults(invoice: Document, notes: [Document], is_full: Bool) -> List<Fault> {
   claim result.is_empty() == has_fair_totals(invoice, notes, is_full)
 
+  nets = notes.map(note => note.net_amount())
+  prove every index, note in notes { nets[index].value() == net_of(note) }
+  prove nets.sum(cents => cents.value()) == notes.sum(note => net_of(note))
+
+  net = Balance.new(:net, invoice.net_amount(), nets)
   tax = Balance.new(:tax, invoice.tax, notes.map(note => note.tax))
   total = Balance.new(:total, invoice.total, notes.map(note => note.total))
-  unbalanced([tax, total], is_full)
+  unbalanced([net, tax, total], is_full)
 }
 
 fn Balance.new(figure: Figure, invoiced: Cents, credits: [Cents]) -> Balance {

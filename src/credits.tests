@@ -46,9 +46,9 @@ test "a credit note that's rounded another way leaves a cent" {
 
 test "a forgotten discount, line or sign is found on its line" {
   expect faults_in([invoice(), credit_note([item("-3", "10"), item("-1", "40", rate: "5")])])
-    == "drops_discount 0, line_amount(0) -3.00, line_tax(0) -0.60, tax -0.60, total -3.60"
+    == "drops_discount 0, line_amount(0) -3.00, line_tax(0) -0.60, net -3.00, tax -0.60, total -3.60"
   expect faults_in([invoice(), credit_note([item("-3", "10", off: "10%")])])
-    == "line_amount(1) 40.00, line_tax(1) 2.00, tax 2.00, total 42.00"
+    == "line_amount(1) 40.00, line_tax(1) 2.00, net 40.00, tax 2.00, total 42.00"
   expect faults_in([invoice(), credit_note(invoice().items())])
     .starts_with("charges_again 0, charges_again 1, line_amount(0) 54.00")
 }
@@ -88,7 +88,8 @@ test "partial credit notes can't together give back more than a line charged" {
 test "a partial credit note can't ignore a discount" {
   expect faults_in([invoice(), partial([item("-1", "10")])]) == "drops_discount 0"
   with_voucher = issued(per_line(), [item("1", "50"), item("1", "-5")])
-  expect faults_in([with_voucher, partial([item("-1", "50")])]) == "tax -1.00, total -6.00"
+  expect faults_in([with_voucher, partial([item("-1", "50")])])
+    == "net -5.00, tax -1.00, total -6.00"
 }
 
 test "partial credit notes that credit everything can't leave a cent" {
@@ -98,5 +99,12 @@ test "partial credit notes that credit everything can't leave a cent" {
 
   half = partial([item("-1", "1.004", rate: "0")])
   expect faults_in([issued(per_line(), [item("2", "1.004", rate: "0")]), half, half])
-    == "line_amount(0) 0.01, total 0.01"
+    == "line_amount(0) 0.01, net 0.01, total 0.01"
+}
+
+test "a partial credit note can't give back too much net, even if its total fits" {
+  var sold =
+    issued(per_line(), [item("1", "50", rate: "0"), item("1", "100"), item("1", "-20", rate: "0")])
+  if each(true, false) { sold.net = none }
+  expect faults_in([sold, partial([item("-1", "50", rate: "0"), item("-1", "82")])]) == "net -2.00"
 }

@@ -65,6 +65,9 @@ pub fn Samples.add_file(edit self, source: [u8], tax_rates: Map<Text, TaxRate>) 
 
 pub fn Document.items(self) -> List<Item> { @lines.map(line => line.item) }
 
+// A document that doesn't show its net implies one.
+pub fn Document.net_amount(self) -> Cents { @net else @total.minus(@tax) }
+
 // The item's value after its discount, with nothing rounded.
 pub fn Item.exact_amount(self) -> Fraction {
   full = @quantity.times(@unit_price)
