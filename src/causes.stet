@@ -14,6 +14,10 @@ pub type Cause =
 pub data Miss { difference: Difference, cause: Cause }
 
 pub fn misses(method: Method, document: Document) -> List<Miss> {
+  // Looking for causes neither hides a difference nor adds one.
+  claim result.map(miss => miss.difference)
+    == differences(document, recalculate(method, document.items()))
+
   items = document.items()
   found = differences(document, recalculate(method, items))
   if found.is_empty() { return [] }
