@@ -21,3 +21,21 @@
 5. An add-on never passes if its credit notes give back more than was invoiced, or if a full credit
    leaves a cent behind.
 6. Input that can't be understood never gets a verdict.
+
+## Other rules
+- The closest method is the one with the fewest differences, not counting those that follow from
+  another. Methods that tie are all reported, each with its own differences.
+- A cause is given when it reproduces the stated figure to the cent. If both a double discount and
+  another method do, both are named. A cause never changes a verdict.
+- Every method needs net plus tax to equal the total, even one that rounds only the totals.
+- A figure that a sample leaves out isn't checked.
+- A credit note's line must have the tax code of the line that it credits, and not the same sign. At
+  the list price, it can't leave out that line's percentage discount.
+- A partial credit note may be for any amount, but an invoice's notes together can't give back more
+  than any of its lines or totals. Once they credit every line in full, they must cancel it exactly.
+- A credit note whose invoice isn't among that add-on's samples fails the add-on.
+- These are bad input: an unknown field or tax code, a stated amount with part of a cent, a number
+  with an exponent, a negative rate, a discount outside 0 to 100%, a repeated id or method name, and
+  an empty list of methods, documents or lines. A message's path counts from 0, as in `lines[0]`.
+- All amounts are in one currency, with two decimal places.
+- Control characters in an add-on's text are replaced, so that it can't forge a row of the report.
