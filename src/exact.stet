@@ -1,6 +1,7 @@
 // Exact numbers of any size, and the one place where they are rounded to cents.
 import big { Integer }
 import json { Json }
+import ./ratio { Ratio }
 
 // A way of rounding. Each treats a negative amount as it does a positive one, so that a credit note
 // can mirror its invoice. That's why there's no floor or ceiling.
@@ -44,6 +45,8 @@ pub fn Cents.sign(self) -> Int {
 }
 
 pub fn Cents.exact(self) -> Fraction {
+  claim result.value() == Ratio.of(@value(), 100)
+
   Fraction { numerator: @count, denominator: Integer.from_int(100) }
 }
 
@@ -57,6 +60,7 @@ pub Cents is Shown {
 
 pub fn Fraction.of(numerator: Int, denominator: Int = 1) -> Fraction {
   require denominator > 0
+  claim result.value() == Ratio.of(numerator, denominator)
 
   Fraction { numerator: Integer.from_int(numerator), denominator: Integer.from_int(denominator) }
 }
@@ -76,12 +80,25 @@ pub fn Fraction.read(text: Str) -> Fraction? {
 pub spec fn Fraction.top(self) -> Int { @numerator.value() }
 pub spec fn Fraction.bottom(self) -> Int { @denominator.value() }
 
+pub spec fn Fraction.value(self) -> Ratio { Ratio.of(@top(), @bottom()) }
+
 // Whether the fraction has the value `top / bottom`.
 pub spec fn Fraction.equals(self, top: Int, bottom: Int) -> Bool {
   @top() * bottom == top * @bottom()
 }
 
-pub fn Fraction.sign(self) -> Int { @numerator.sign() }
+proof fn Fraction.has_value(self, top: Int, bottom: Int) {
+  require bottom > 0, @equals(top, bottom)
+  claim @value() == Ratio.of(top, bottom)
+
+  ratio.same_value(@top(), @bottom(), top, bottom)
+}
+
+pub fn Fraction.sign(self) -> Int {
+  claim result == @value().top.sign()
+
+  @numerator.sign()
+}
 
 pub fn Fraction.negated(self) -> Fraction {
   claim result.top() == -@top() and result.bottom() == @bottom()
@@ -91,6 +108,10 @@ pub fn Fraction.negated(self) -> Fraction {
 
 pub fn Fraction.plus(self, other: Fraction) -> Fraction {
   claim result.equals(@top() * other.bottom() + other.top() * @bottom(), @bottom() * other.bottom())
+  claim result.value() == @value().plus(other.value()) by {
+    ratio.plus_rule(@top(), @bottom(), other.top(), other.bottom())
+    result.has_value(@top() * other.bottom() + other.top() * @bottom(), @bottom() * other.bottom())
+  }
 
   // Of two decimals' denominators, one divides the other. Keeping that one stops a long sum's
   // denominator from growing with each term.
@@ -112,12 +133,19 @@ pub fn Fraction.plus(self, other: Fraction) -> Fraction {
 
 pub fn Fraction.minus(self, other: Fraction) -> Fraction {
   claim result.equals(@top() * other.bottom() - other.top() * @bottom(), @bottom() * other.bottom())
+  claim result.value() == @value().minus(other.value()) by {
+    ratio.minus_rule(@top(), @bottom(), other.top(), other.bottom())
+    result.has_value(@top() * other.bottom() - other.top() * @bottom(), @bottom() * other.bottom())
+  }
 
   @plus(other.negated())
 }
 
 pub fn Fraction.times(self, other: Fraction) -> Fraction {
   claim result.top() == @top() * other.top() and result.bottom() == @bottom() * other.bottom()
+  claim result.value() == @value().times(other.value()) by {
+    ratio.times_rule(@top(), @bottom(), other.top(), other.bottom())
+  }
 
   Fraction {
     numerator: @numerator.mul(other.numerator),
@@ -128,6 +156,9 @@ pub fn Fraction.times(self, other: Fraction) -> Fraction {
 pub fn Fraction.divided_by(self, other: Fraction) -> Fraction {
   require other.sign() > 0
   claim result.top() == @top() * other.bottom() and result.bottom() == @bottom() * other.top()
+  claim result.value() == @value().divided_by(other.value()) by {
+    ratio.division_rule(@top(), @bottom(), other.top(), other.bottom())
+  }
 
   Fraction {
     numerator: @numerator.mul(other.denominator),
@@ -138,12 +169,16 @@ pub fn Fraction.divided_by(self, other: Fraction) -> Fraction {
 // Takes off a share, such as 0.1 for 10%.
 pub fn Fraction.reduced_by(self, share: Fraction) -> Fraction {
   claim result.equals(@top() * (share.bottom() - share.top()), @bottom() * share.bottom())
+  claim result.value() == @value().times(Ratio.of(1, 1).minus(share.value()))
 
   @times(Fraction.of(1).minus(share))
 }
 
 pub fn Fraction.rounded(self, mode: Mode) -> Cents {
   claim big.is_rounded_quotient(result.value(), 100 * @top(), @bottom(), mode.rounding)
+  claim result.value() == @value().rounded(mode) by {
+    ratio.rounding_rule(result.value(), @top(), @bottom(), mode)
+  }
 
   // Rounding never gains or loses a whole cent.
   claim -@bottom() < result.value() * @bottom() - 100 * @top() < @bottom()
@@ -155,14 +190,25 @@ pub fn Fraction.rounded(self, mode: Mode) -> Cents {
 
 // Returns none if the amount has a fraction of a cent.
 pub fn Fraction.whole_cents(self) -> Cents? {
-  claim if result is some(cents) { @equals(cents.value(), 100) }
+  claim if result is some(cents) { @value() == Ratio.of(cents.value(), 100) } by {
+    if result is some(cents) { @has_value(cents.value(), 100) }
+  }
+
+  claim (result is none) == ((100 * @top()) % @bottom() != 0)
 
   Cents { count: try exact_quotient(@numerator.mul_int(100), @denominator) }
 }
 
 pub fn sum(terms: [Fraction]) -> Fraction {
+  claim result.value() == ratio.total(terms.map(term => term.value()))
+
   var total = Fraction.of(0)
-  for term in terms { total = total.plus(term) }
+  for index, term in terms {
+    invariant total.value() == ratio.total(terms[..index].map(done => done.value()))
+
+    total = total.plus(term)
+  }
+
   total
 }
 
@@ -177,6 +223,9 @@ pub fn sum_cents(terms: [Cents]) -> Cents {
 // Returns none if there's a remainder.
 fn exact_quotient(dividend: Integer, divisor: Integer) -> Integer? {
   claim if result is some(quotient) { quotient.value() * divisor.value() == dividend.value() }
+  claim if divisor.value() > 0 {
+    (result is none) == (dividend.value() % divisor.value() != 0)
+  }
 
   division = try dividend.div_rem_floor(divisor)
   if division.remainder.is_zero() { division.quotient } else { none }

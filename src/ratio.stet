@@ -1,0 +1,163 @@
+// The rational numbers, in which claims say what an amount is. None of this is in the program, and
+// it shares no arithmetic with the code that it describes.
+import big
+import ./exact { Mode }
+
+// It's in lowest terms, so `==` compares values.
+pub spec type Ratio { pub readonly top: Int, pub readonly bottom: Int }
+  claim @bottom > 0 and lowest_terms(@top, @bottom) == (@top, @bottom)
+
+// The number `top / bottom`.
+pub spec fn Ratio.of(top: Int, bottom: Int) -> Ratio {
+  opaque
+
+  require bottom > 0
+  claim result.top * bottom == top * result.bottom
+
+  (reduced_top, reduced_bottom) = lowest_terms(top, bottom)
+  one_lowest_terms(top, bottom, reduced_top, reduced_bottom)
+  Ratio { top: reduced_top, bottom: reduced_bottom }
+}
+
+pub spec fn Ratio.plus(self, other: Ratio) -> Ratio {
+  opaque
+  Ratio.of(@top * other.bottom + other.top * @bottom, @bottom * other.bottom)
+}
+
+pub spec fn Ratio.minus(self, other: Ratio) -> Ratio {
+  opaque
+  Ratio.of(@top * other.bottom - other.top * @bottom, @bottom * other.bottom)
+}
+
+pub spec fn Ratio.times(self, other: Ratio) -> Ratio {
+  opaque
+  Ratio.of(@top * other.top, @bottom * other.bottom)
+}
+
+// Nothing here is divided by zero or less, so that's left as zero.
+pub spec fn Ratio.divided_by(self, other: Ratio) -> Ratio {
+  opaque
+  if other.top > 0 { Ratio.of(@top * other.bottom, @bottom * other.top) } else { Ratio.of(0, 1) }
+}
+
+pub spec fn total(terms: [Ratio]) -> Ratio {
+  last = terms.last() else return Ratio.of(0, 1)
+  total(terms[..terms.size - 1]).plus(last)
+}
+
+// The number of cents that this is rounded to.
+pub spec fn Ratio.rounded(self, mode: Mode) -> Int {
+  opaque
+  whole = (100 * @top).abs() / @bottom
+  rest = (100 * @top).abs() % @bottom
+  goes_up = match mode {
+    :half_up => 2 * rest >= @bottom
+    :half_even => 2 * rest > @bottom or (2 * rest == @bottom and whole % 2 == 1)
+    :half_down => 2 * rest > @bottom
+    :up => rest > 0
+    :down => false
+  }
+
+  size = if goes_up { whole + 1 } else { whole }
+  if @top < 0 { -size } else { size }
+}
+
+// This is Euclid's algorithm.
+spec fn lowest_terms(top: Int, bottom: Int) -> (Int, Int) {
+  require bottom > 0
+  decreases bottom
+  claim result.1 > 0 and result.0 * bottom == top * result.1
+
+  whole = top.floor_div(bottom)
+  rest = top - whole * bottom
+  if rest == 0 { return (whole, 1) }
+
+  inverse = lowest_terms(bottom, rest)
+  (whole * inverse.0 + inverse.1, inverse.0)
+}
+
+proof fn one_lowest_terms(a: Int, b: Int, c: Int, d: Int) {
+  require b > 0, d > 0, a * d == c * b
+  decreases b
+  claim lowest_terms(a, b) == lowest_terms(c, d)
+
+  whole = a.floor_div(b)
+  prove (a - whole * b) * d == (c - whole * d) * b
+  prove 0 <= c - whole * d < d
+  prove c.floor_div(d) == whole
+  if a != whole * b { one_lowest_terms(b, a - whole * b, d, c - whole * d) }
+}
+
+// Fractions with the same value are the same number.
+pub proof fn same_value(a: Int, b: Int, c: Int, d: Int) {
+  require b > 0, d > 0
+  claim (Ratio.of(a, b) == Ratio.of(c, d)) == (a * d == c * b)
+
+  unfold Ratio.of(a, b)
+  unfold Ratio.of(c, d)
+  if a * d == c * b { one_lowest_terms(a, b, c, d) }
+}
+
+// The next four lemmas show that the usual rules hold for fractions that aren't in lowest terms.
+pub proof fn plus_rule(a: Int, b: Int, c: Int, d: Int) {
+  require b > 0, d > 0
+  claim Ratio.of(a, b).plus(Ratio.of(c, d)) == Ratio.of(a * d + c * b, b * d)
+
+  x = Ratio.of(a, b)
+  y = Ratio.of(c, d)
+  unfold x.plus(y)
+  same_value(x.top * y.bottom + y.top * x.bottom, x.bottom * y.bottom, a * d + c * b, b * d)
+}
+
+pub proof fn minus_rule(a: Int, b: Int, c: Int, d: Int) {
+  require b > 0, d > 0
+  claim Ratio.of(a, b).minus(Ratio.of(c, d)) == Ratio.of(a * d - c * b, b * d)
+
+  x = Ratio.of(a, b)
+  y = Ratio.of(c, d)
+  unfold x.minus(y)
+  same_value(x.top * y.bottom - y.top * x.bottom, x.bottom * y.bottom, a * d - c * b, b * d)
+}
+
+pub proof fn times_rule(a: Int, b: Int, c: Int, d: Int) {
+  require b > 0, d > 0
+  claim Ratio.of(a, b).times(Ratio.of(c, d)) == Ratio.of(a * c, b * d)
+
+  x = Ratio.of(a, b)
+  y = Ratio.of(c, d)
+  unfold x.times(y)
+  same_value(x.top * y.top, x.bottom * y.bottom, a * c, b * d)
+}
+
+pub proof fn division_rule(a: Int, b: Int, c: Int, d: Int) {
+  require b > 0, c > 0, d > 0
+  claim Ratio.of(a, b).divided_by(Ratio.of(c, d)) == Ratio.of(a * d, b * c)
+
+  x = Ratio.of(a, b)
+  y = Ratio.of(c, d)
+  unfold x.divided_by(y)
+  same_value(x.top * y.bottom, x.bottom * y.top, a * d, b * c)
+}
+
+// The library's way of stating a rounding allows just one answer, which is the one defined here.
+pub proof fn rounding_rule(cents: Int, top: Int, bottom: Int, mode: Mode) {
+  require bottom > 0, big.is_rounded_quotient(cents, 100 * top, bottom, mode.rounding)
+  claim cents == Ratio.of(top, bottom).rounded(mode)
+
+  x = Ratio.of(top, bottom)
+  prove (cents * bottom - 100 * top) * x.bottom == (cents * x.bottom - 100 * x.top) * bottom
+  prove (top < 0) == (x.top < 0)
+  prove big.is_rounded_quotient(cents, 100 * x.top, x.bottom, mode.rounding) by { cases mode }
+  one_rounding(cents, x, mode)
+}
+
+proof fn one_rounding(cents: Int, x: Ratio, mode: Mode) {
+  require big.is_rounded_quotient(cents, 100 * x.top, x.bottom, mode.rounding)
+  claim cents == x.rounded(mode)
+
+  unfold x.rounded(mode)
+  whole = (100 * x.top).abs() / x.bottom
+  size = if x.top < 0 { -cents } else { cents }
+  prove size == whole or size == whole + 1
+  cases mode, x.top < 0, size == whole
+}
