@@ -1,5 +1,9 @@
 // Works out the figures that a method gives for a document's items.
+part proofs/grouping
+
+import ./definition { Entry, tax_on, tax_rounded_by_rate, tax_rounded_once, tax_share }
 import ./exact { Cents, Fraction }
+import ./ratio { Ratio, total }
 import ./rules { Method, TaxRate }
 import ./samples { Item }
 
@@ -9,14 +13,24 @@ pub data Figures { lines: List<LineFigures>, net: Cents, tax: Cents, total: Cent
 // An amount after its discount, as the method taxes it and adds it up. It may hold part of a cent.
 pub data Charge { amount: Fraction, tax_rate: TaxRate }
 
+pub spec fn Charge.entry(self) -> Entry { Entry { amount: @amount.value(), tax_rate: @tax_rate } }
+
+pub spec fn entries_of(charges: [Charge]) -> [Entry] { charges.map(charge => charge.entry()) }
+
 pub fn recalculate(method: Method, items: [Item]) -> Figures {
+  claim definition.gives(method, items, result)
   claim result.lines.size == items.size
   claim result.net.value() + result.tax.value() == result.total.value()
 
-  add_up(method, items.map(item => charge_for(method, item)))
+  charges = items.map(item => charge_for(method, item))
+  prove every index, item in items { charges[index].entry() == definition.entry_for(method, item) }
+  prove entries_of(charges) == items.map(item => definition.entry_for(method, item))
+  add_up(method, charges)
 }
 
 pub fn charge_for(method: Method, item: Item) -> Charge {
+  claim result.entry() == definition.entry_for(method, item)
+
   amount = discounted_amount(method, item)
   Charge {
     amount: match method.round_amounts {
@@ -28,6 +42,7 @@ pub fn charge_for(method: Method, item: Item) -> Charge {
 }
 
 pub fn add_up(method: Method, charges: [Charge]) -> Figures {
+  claim definition.adds_up_to(method, entries_of(charges), result)
   claim result.lines.size == charges.size
   claim result.net.value() + result.tax.value() == result.total.value()
 
@@ -36,12 +51,15 @@ pub fn add_up(method: Method, charges: [Charge]) -> Figures {
     tax: rounded_tax(method, charge),
   })
 
+  proof lines_add_up(method, lines, entries_of(charges))
+
   by_rate = merge_by_rate(charges)
-  subtotal = exact.sum(by_rate.map(charge => charge.amount)).rounded(method.mode)
+  proof merging_keeps_sums(method, entries_of(by_rate), entries_of(charges))
+  subtotal = total_amount(by_rate).rounded(method.mode)
   tax = match method.round_tax {
     :each_line => exact.sum_cents(lines.map(line => line.tax))
-    :each_rate => exact.sum_cents(by_rate.map(charge => rounded_tax(method, charge)))
-    :total => exact.sum(by_rate.map(charge => exact_tax(method, charge))).rounded(method.tax_mode)
+    :each_rate => tax_rounded_on_each(method, by_rate)
+    :total => total_tax(method, by_rate).rounded(method.tax_mode)
   }
 
   match method.prices {
@@ -51,6 +69,8 @@ pub fn add_up(method: Method, charges: [Charge]) -> Figures {
 }
 
 fn discounted_amount(method: Method, item: Item) -> Fraction {
+  claim result.value() == definition.after_discount(method, item)
+
   full = item.quantity.times(item.unit_price)
   match (item.discount, method.round_discounts) {
     (:no_discount, _) | (_, :with_amount) | (:fixed(_), :each_unit) => item.exact_amount()
@@ -68,22 +88,77 @@ fn exact_tax(method: Method, charge: Charge) -> Fraction {
   spec rate = charge.tax_rate.share
   spec whole = rate.bottom() + if method.prices is :inclusive { rate.top() } else { 0 }
   claim result.equals(charge.amount.top() * rate.top(), charge.amount.bottom() * whole)
+  claim result.value() == tax_on(method, charge.entry())
 
   share = charge.tax_rate.share
   match method.prices {
     :exclusive => charge.amount.times(share)
-    :inclusive => charge.amount.times(share).divided_by(Fraction.of(1).plus(share))
+    :inclusive => {
+      with_tax = Fraction.of(1).plus(share)
+      proof ratio.division_associates(charge.amount.value(), share.value(), with_tax.value())
+      charge.amount.times(share).divided_by(with_tax)
+    }
   }
 }
 
 fn rounded_tax(method: Method, charge: Charge) -> Cents {
+  claim result.value() == tax_on(method, charge.entry()).rounded(method.tax_mode)
+
   exact_tax(method, charge).rounded(method.tax_mode)
 }
 
-// Returns one charge for each tax code.
+fn tax_rounded_on_each(method: Method, charges: [Charge]) -> Cents {
+  claim result.value()
+    == entries_of(charges).sum(entry => tax_on(method, entry).rounded(method.tax_mode))
+
+  taxes = charges.map(charge => rounded_tax(method, charge))
+  prove every index, entry in entries_of(charges) {
+    taxes[index].value() == tax_on(method, entry).rounded(method.tax_mode)
+  }
+
+  exact.sum_cents(taxes)
+}
+
+fn total_tax(method: Method, charges: [Charge]) -> Fraction {
+  claim result.value() == total(entries_of(charges).map(entry => tax_on(method, entry)))
+
+  taxes = charges.map(charge => exact_tax(method, charge))
+  prove taxes.map(tax => tax.value()) == entries_of(charges).map(entry => tax_on(method, entry))
+  exact.sum(taxes)
+}
+
+fn total_amount(charges: [Charge]) -> Fraction {
+  claim result.value() == total(entries_of(charges).map(entry => entry.amount))
+
+  amounts = charges.map(charge => charge.amount)
+  prove amounts.map(amount => amount.value()) == entries_of(charges).map(entry => entry.amount)
+  exact.sum(amounts)
+}
+
+// Returns one charge for each tax code, since a code has just one rate.
 fn merge_by_rate(charges: [Charge]) -> List<Charge> {
-  charges.group_by(charge => charge.tax_rate.code).map((_, group) => Charge {
-    amount: exact.sum(group.map(charge => charge.amount)),
-    tax_rate: group[0].tax_rate,
-  })
+  claim is_merged(entries_of(result), entries_of(charges))
+
+  spec entries = entries_of(charges)
+  var totals = Map<TaxRate, Fraction>()
+  for index, charge in charges {
+    invariant every done in entries[..index] { totals.has(done.tax_rate) }
+    invariant every rate, sum in totals { sum.value() == amount_at(entries[..index], rate) }
+
+    proof one_more_entry(entries, index)
+    prove entries[index] == charge.entry()
+    prove totals.has(charge.tax_rate) or not has_rate(entries[..index], charge.tax_rate)
+    edit sum = totals.get_or_insert_by(charge.tax_rate, () => Fraction.of(0))
+    prove sum.value() == amount_at(entries[..index], charge.tax_rate)
+    sum = sum.plus(charge.amount)
+    prove sum.value() == amount_at(entries[..=index], charge.tax_rate)
+  }
+
+  prove entries[..charges.size] == entries
+  merged = totals.map((tax_rate, amount) => Charge { amount, tax_rate })
+  prove every index, pair in totals.entry_list() {
+    entries_of(merged)[index] == Entry { amount: pair.value.value(), tax_rate: pair.key }
+  }
+
+  merged
 }

@@ -5,7 +5,7 @@ import ./exact { Mode }
 
 // It's in lowest terms, so `==` compares values.
 pub spec type Ratio { pub readonly top: Int, pub readonly bottom: Int }
-  claim @bottom > 0 and lowest_terms(@top, @bottom) == (@top, @bottom)
+  claim @bottom > 0 and is_in_lowest_terms(@top, @bottom)
 
 // The number `top / bottom`.
 pub spec fn Ratio.of(top: Int, bottom: Int) -> Ratio {
@@ -60,6 +60,11 @@ pub spec fn Ratio.rounded(self, mode: Mode) -> Int {
 
   size = if goes_up { whole + 1 } else { whole }
   if @top < 0 { -size } else { size }
+}
+
+spec fn is_in_lowest_terms(top: Int, bottom: Int) -> Bool {
+  opaque
+  bottom > 0 and lowest_terms(top, bottom) == (top, bottom)
 }
 
 // This is Euclid's algorithm.
@@ -145,10 +150,17 @@ pub proof fn rounding_rule(cents: Int, top: Int, bottom: Int, mode: Mode) {
   claim cents == Ratio.of(top, bottom).rounded(mode)
 
   x = Ratio.of(top, bottom)
-  prove (cents * bottom - 100 * top) * x.bottom == (cents * x.bottom - 100 * x.top) * bottom
-  prove (top < 0) == (x.top < 0)
-  prove big.is_rounded_quotient(cents, 100 * x.top, x.bottom, mode.rounding) by { cases mode }
+  same_side(cents * bottom - 100 * top, bottom, cents * x.bottom - 100 * x.top, x.bottom)
+  same_side(top, bottom, x.top, x.bottom)
   one_rounding(cents, x, mode)
+}
+
+// Equal fractions are on the same side of each point at which a rounding changes.
+proof fn same_side(a: Int, b: Int, c: Int, d: Int) {
+  require b > 0, d > 0, a * d == c * b
+  claim a.sign() == c.sign()
+  claim (a < b) == (c < d) and (-b < a) == (-d < c)
+  claim (2 * a - b).sign() == (2 * c - d).sign() and (2 * a + b).sign() == (2 * c + d).sign()
 }
 
 proof fn one_rounding(cents: Int, x: Ratio, mode: Mode) {
@@ -160,4 +172,70 @@ proof fn one_rounding(cents: Int, x: Ratio, mode: Mode) {
   size = if x.top < 0 { -cents } else { cents }
   prove size == whole or size == whole + 1
   cases mode, x.top < 0, size == whole
+}
+
+// The laws of arithmetic, which let a sum be taken in any order.
+pub proof fn zero_laws(x: Ratio) {
+  claim Ratio.of(0, 1).plus(x) == x and x.plus(Ratio.of(0, 1)) == x
+  claim Ratio.of(0, 1).times(x) == Ratio.of(0, 1)
+
+  is_its_own_fraction(x)
+  plus_rule(0, 1, x.top, x.bottom)
+  plus_rule(x.top, x.bottom, 0, 1)
+  times_rule(0, 1, x.top, x.bottom)
+  same_value(0, x.bottom, 0, 1)
+}
+
+pub proof fn plus_commutes(x: Ratio, y: Ratio) {
+  claim x.plus(y) == y.plus(x)
+
+  unfold x.plus(y)
+  unfold y.plus(x)
+}
+
+pub proof fn plus_associates(x: Ratio, y: Ratio, z: Ratio) {
+  claim x.plus(y).plus(z) == x.plus(y.plus(z))
+
+  is_its_own_fraction(x)
+  is_its_own_fraction(z)
+  unfold x.plus(y)
+  unfold y.plus(z)
+  plus_rule(x.top * y.bottom + y.top * x.bottom, x.bottom * y.bottom, z.top, z.bottom)
+  plus_rule(x.top, x.bottom, y.top * z.bottom + z.top * y.bottom, y.bottom * z.bottom)
+}
+
+pub proof fn times_distributes(x: Ratio, y: Ratio, z: Ratio) {
+  claim x.plus(y).times(z) == x.times(z).plus(y.times(z))
+
+  is_its_own_fraction(z)
+  unfold x.plus(y)
+  unfold x.times(z)
+  unfold y.times(z)
+  top = x.top * y.bottom + y.top * x.bottom
+  times_rule(top, x.bottom * y.bottom, z.top, z.bottom)
+  plus_rule(x.top * z.top, x.bottom * z.bottom, y.top * z.top, y.bottom * z.bottom)
+  same_value(
+    top * z.top,
+    x.bottom * y.bottom * z.bottom,
+    x.top * z.top * (y.bottom * z.bottom) + y.top * z.top * (x.bottom * z.bottom),
+    x.bottom * z.bottom * (y.bottom * z.bottom),
+  )
+}
+
+pub proof fn division_associates(x: Ratio, y: Ratio, z: Ratio) {
+  claim if z.top > 0 { x.times(y).divided_by(z) == x.times(y.divided_by(z)) }
+
+  if z.top <= 0 { return }
+  is_its_own_fraction(x)
+  is_its_own_fraction(z)
+  unfold x.times(y)
+  unfold y.divided_by(z)
+  division_rule(x.top * y.top, x.bottom * y.bottom, z.top, z.bottom)
+  times_rule(x.top, x.bottom, y.top * z.bottom, y.bottom * z.top)
+}
+
+proof fn is_its_own_fraction(x: Ratio) {
+  claim Ratio.of(x.top, x.bottom) == x
+
+  unfold Ratio.of(x.top, x.bottom)
 }

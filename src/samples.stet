@@ -3,6 +3,7 @@ import json { Node }
 import unicode
 import ./exact { Cents, Fraction }
 import ./fields
+import ./ratio { Ratio }
 import ./rules { TaxRate }
 
 pub type Discount =
@@ -69,7 +70,18 @@ pub fn Document.items(self) -> List<Item> { @lines.map(line => line.item) }
 pub fn Document.net_amount(self) -> Cents { @net else @total.minus(@tax) }
 
 // The item's value after its discount, with nothing rounded.
+pub spec fn Item.value(self) -> Ratio {
+  full = @quantity.value().times(@unit_price.value())
+  match @discount {
+    :no_discount => full
+    :share(off) => full.times(Ratio.of(1, 1).minus(off.value()))
+    :fixed(off) => full.minus(Ratio.of(off.value(), 100))
+  }
+}
+
 pub fn Item.exact_amount(self) -> Fraction {
+  claim result.value() == @value()
+
   full = @quantity.times(@unit_price)
   match @discount {
     :no_discount => full

@@ -1,0 +1,83 @@
+// What each method means, in rational numbers, as README.md describes it. calculation.stet is
+// proved to give these figures, so the only roundings are the ones that are written here.
+import ./calculation { Figures }
+import ./ratio { Ratio, total }
+import ./rules { Method, TaxRate }
+import ./samples { Item }
+
+// A line's amount after its discount, as the method taxes it and adds it up.
+pub spec data Entry { amount: Ratio, tax_rate: TaxRate }
+
+pub spec fn gives(method: Method, items: [Item], figures: Figures) -> Bool {
+  adds_up_to(method, items.map(item => entry_for(method, item)), figures)
+}
+
+pub spec fn entry_for(method: Method, item: Item) -> Entry {
+  opaque
+  amount = after_discount(method, item)
+  Entry {
+    amount: if method.round_amounts is :each_line { to_cent(method, amount) } else { amount },
+    tax_rate: item.tax_rate,
+  }
+}
+
+pub spec fn after_discount(method: Method, item: Item) -> Ratio {
+  quantity = item.quantity.value()
+  price = item.unit_price.value()
+  full = quantity.times(price)
+  match (method.round_discounts, item.discount) {
+    (:separately, :share(off)) =>
+      to_cent(method, full).minus(to_cent(method, full.times(off.value())))
+    (:separately, :fixed(off)) => to_cent(method, full).minus(Ratio.of(off.value(), 100))
+    (:each_unit, :share(off)) =>
+      quantity.times(to_cent(method, price.times(Ratio.of(1, 1).minus(off.value()))))
+    else => item.value()
+  }
+}
+
+pub spec fn adds_up_to(method: Method, entries: [Entry], figures: Figures) -> Bool {
+  subtotal = if method.prices is :inclusive { figures.total } else { figures.net }
+  figures.lines.size == entries.size
+    and (every index, entry in entries {
+      figures.lines[index].amount.value() == entry.amount.rounded(method.mode)
+        and figures.lines[index].tax.value() == tax_on(method, entry).rounded(method.tax_mode)
+    })
+    and subtotal.value() == total(entries.map(entry => entry.amount)).rounded(method.mode)
+    and figures.tax.value() == document_tax(method, entries)
+    and figures.net.value() + figures.tax.value() == figures.total.value()
+}
+
+pub spec fn document_tax(method: Method, entries: [Entry]) -> Int {
+  match method.round_tax {
+    :each_line => entries.sum(entry => tax_on(method, entry).rounded(method.tax_mode))
+    :each_rate => tax_rounded_by_rate(method, entries)
+    :total => tax_rounded_once(method, entries)
+  }
+}
+
+pub spec fn tax_rounded_by_rate(method: Method, entries: [Entry]) -> Int {
+  decreases entries.size
+
+  first = entries.first() else return 0
+  tax_rounded_once(method, entries.filter(entry => entry.tax_rate == first.tax_rate))
+    + tax_rounded_by_rate(method, entries.filter(entry => entry.tax_rate != first.tax_rate))
+}
+
+pub spec fn tax_rounded_once(method: Method, entries: [Entry]) -> Int {
+  opaque
+  total(entries.map(entry => tax_on(method, entry))).rounded(method.tax_mode)
+}
+
+pub spec fn tax_on(method: Method, entry: Entry) -> Ratio {
+  entry.amount.times(tax_share(method, entry.tax_rate))
+}
+
+// At 20%, the tax is 20/100 of an amount that excludes it, and 20/120 of one that includes it.
+pub spec fn tax_share(method: Method, tax_rate: TaxRate) -> Ratio {
+  rate = tax_rate.share.value()
+  if method.prices is :inclusive { rate.divided_by(Ratio.of(1, 1).plus(rate)) } else { rate }
+}
+
+spec fn to_cent(method: Method, amount: Ratio) -> Ratio {
+  Ratio.of(amount.rounded(method.mode), 100)
+}
