@@ -1,6 +1,7 @@
 // Exact numbers of any size, and the one place where they are rounded to cents.
-import big { Integer }
+import big { Integer, Nat }
 import json { Json }
+import ./decimals
 import ./ratio { Ratio }
 
 // A way of rounding. Each treats a negative amount as it does a positive one, so that a credit note
@@ -52,8 +53,18 @@ pub fn Cents.exact(self) -> Fraction {
 
 pub Cents is Shown {
   fn text(self) -> Text {
+    claim decimals.value_of(result) == some(Ratio.of(@value(), 100))
+
     digits = @count.magnitude.decimal().pad_start(3, '0')
     point = digits.size - 2
+    proof {
+      plain = decimal(@count.magnitude.value())
+      decimal_back(@count.magnitude.value())
+      decimals.leading_zeros(digits.size - plain.size, plain)
+      prove digits == repeated_byte('0', digits.size - plain.size) + plain
+      decimals.two_places(@count.negative, digits)
+    }
+
     "{if @count.negative { "-" } else { "" }}{digits[..point]}.{digits[point..]}"
   }
 }
@@ -68,12 +79,24 @@ pub fn Fraction.of(numerator: Int, denominator: Int = 1) -> Fraction {
 // Reads a plain decimal, such as "-12.5". An exponent is refused, because a few bytes of one could
 // stand for a number that fills the memory.
 pub fn Fraction.read(text: Str) -> Fraction? {
-  (whole, after_point) = text.cut('.')
-  places = after_point else ""
-  if not (try whole.bytes.last()).is_digit() or after_point == "" { return none }
+  claim result?.value() == decimals.value_of(text)
 
-  numerator = try Integer.parse_decimal("{whole}{places}", max_digits: text.size)
-  Fraction { numerator, denominator: Integer.from_int(10).pow(places.size) }
+  is_negative = text.starts_with("-")
+  unsigned = if is_negative or text.starts_with("+") { text[1..] } else { text }
+  (whole, after_point) = unsigned.cut('.')
+  places = after_point else ""
+  proof unfold decimals.value_of(text)
+  if whole.is_empty() or after_point == "" { return none }
+
+  digits = "{whole}{places}"
+  prove decimals.is_digits(digits)
+    == (decimals.is_digits(whole) and (places.is_empty() or decimals.is_digits(places)))
+  size = try Nat.parse_decimal(digits, max_digits: text.size)
+  proof decimals.joined_digits(whole, places)
+  Fraction {
+    numerator: Integer.from_sign_and_magnitude(is_negative, size),
+    denominator: Integer.from_int(10).pow(places.size),
+  }
 }
 
 // The fraction's value is `top() / bottom()`.

@@ -51,3 +51,10 @@ test "a long sum of decimals keeps a small denominator" {
 test "a number may have more digits than the library's default of 5,000" {
   expect rounded("1.004{"9".repeat(6000)}", :half_up) == "1.00"
 }
+
+test "a number may have a sign, and zeros at either end" {
+  (text, count) = each(("+1.5", 150), ("007.100", 710), ("-00.50", -50), ("-0", 0), ("-0.00", 0))
+  expect number(text).whole_cents() == Cents.of(count)
+}
+
+expect Fraction.read(each("+", "+-1", "-+1", "+.5", "1.+5", "1_000", "١")) is none

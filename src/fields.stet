@@ -1,10 +1,35 @@
 // Readers for the kinds of JSON value that the rules and the samples have in common.
 import json { Node }
 import unicode
+import ./decimals
 import ./exact { Cents, Fraction }
+import ./ratio { Ratio }
+
+// The value of a plain decimal, in quotes or not.
+pub spec fn written(node: Node) -> Ratio? {
+  match node.value() {
+    :number(digits) | :text(digits) => decimals.value_of(digits)
+    else => none
+  }
+}
+
+// Whether a field that may be left out holds just this amount, or else is left out.
+pub spec fn holds_cents(node: Node, amount: Cents?) -> Bool {
+  if amount is some(cents) {
+    written(node) == some(Ratio.of(cents.value(), 100))
+  } else {
+    not node.has_value()
+  }
+}
+
+pub spec fn holds_percentage(node: Node, share: Fraction) -> Bool {
+  written(node) is some(percent) and share.value() == percent.times(Ratio.of(1, 100))
+}
 
 // Reads a number, in quotes or not, from its digits. It never passes through a float.
 pub fn number(node: Node) -> Fraction {
+  claim if succeeds { written(node) == some(result.value()) } else { written(node) is none }
+
   digits = match node.value() {
     :number(written) | :text(written) => written
     :missing => fail node.error("is needed")
@@ -15,15 +40,21 @@ pub fn number(node: Node) -> Fraction {
 }
 
 pub fn cents(node: Node) -> Cents {
+  claim if succeeds { holds_cents(node, result) }
+
   number(node).whole_cents() else fail node.error("must be a whole number of cents")
 }
 
 pub fn optional_cents(node: Node) -> Cents? {
+  claim if succeeds { holds_cents(node, result) }
+
   if node.has_value() { cents(node) } else { none }
 }
 
 // Reads a percentage as a share of one, so that 20 is 0.2.
 pub fn percentage(node: Node) -> Fraction {
+  claim if succeeds { holds_percentage(node, result) and result.sign() >= 0 }
+
   percent = number(node)
   if percent.sign() < 0 { fail node.error("can't be negative") }
   percent.times(Fraction.of(1, 100))

@@ -72,6 +72,11 @@ expect refusal(edited("standard", "luxury"))
 expect refusal(edited("3.01", "3.012")) == "documents[0].total must be a whole number of cents"
 expect refusal(edited(`, "total": "3.01"`, "")) == "documents[0].total is needed"
 
+test "a figure has to be a plain decimal" {
+  expect refusal(edited(`"3.01"`, each("null", "true", "[3.01]", "301e-2", `""`)))
+    == "documents[0].total must be a plain decimal number, such as 12.50"
+}
+
 expect refusal(edited(`"net"`, `"nett"`))
   == "documents[0].nett isn't allowed here. Did you mean net?"
 
