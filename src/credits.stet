@@ -2,6 +2,10 @@
 // doesn't depend on the method.
 import ./comparison { Figure }
 import ./exact { Cents }
+import ./reversal {
+  credits_among, credits_for, has_fair_totals, has_its_invoice, is_fair_refund, is_fair_to_line,
+  is_fairly_credited, is_used_up, net_of,
+}
 import ./samples { Document, Item, Line }
 
 // A line of a credit note, counted from 0.
@@ -27,45 +31,8 @@ pub data Audit {
 
 pub fn Audit.is_clean(self) -> Bool { @orphans.is_empty() and @bad_reversals.is_empty() }
 
-spec fn has_its_invoice(note: Document, documents: [Document]) -> Bool {
-  note.credits is none
-    or any invoice in documents { invoice.credits is none and note.credits == invoice.id }
-}
-
-spec fn is_fairly_credited(invoice: Document, documents: [Document]) -> Bool {
-  invoice.credits is not none
-    or is_fair(invoice, documents.filter(note => note.credits == invoice.id))
-}
-
-// Whether the notes give back no more than was invoiced, and all of it if one is a full credit.
-spec fn is_fair(invoice: Document, notes: [Document]) -> Bool {
-  has_fair_totals(invoice, notes, is_full: notes.any(note => not note.is_partial))
-}
-
-spec fn has_fair_totals(invoice: Document, notes: [Document], is_full: Bool) -> Bool {
-  is_fair_refund(net_of(invoice), -notes.sum(note => net_of(note)), is_full)
-    and is_fair_refund(invoice.tax.value(), -notes.sum(note => note.tax.value()), is_full)
-    and is_fair_refund(invoice.total.value(), -notes.sum(note => note.total.value()), is_full)
-}
-
-spec fn net_of(document: Document) -> Int {
-  if document.net is some(net) {
-    net.value()
-  } else {
-    document.total.value() - document.tax.value()
-  }
-}
-
-spec fn is_fair_refund(invoiced: Int, refunded: Int, is_full: Bool) -> Bool {
-  if is_full { refunded == invoiced } else { min(invoiced, 0) <= refunded <= max(invoiced, 0) }
-}
-
 pub fn audit(documents: [Document]) -> Audit {
-  claim if result.is_clean() {
-    every document in documents {
-      has_its_invoice(document, documents) and is_fairly_credited(document, documents)
-    }
-  }
+  claim result.is_clean() == reversal.are_in_order(documents)
 
   Audit { orphans: find_orphans(documents), bad_reversals: find_bad_reversals(documents) }
 }
@@ -84,16 +51,13 @@ fn find_orphans(documents: [Document]) -> List<Size> {
 }
 
 fn find_bad_reversals(documents: [Document]) -> List<BadReversal> {
-  claim if result.is_empty() {
-    every invoice in documents { is_fairly_credited(invoice, documents) }
-  }
+  claim result.is_empty() == every invoice in documents { is_fairly_credited(invoice, documents) }
 
   notes_for = documents.group_by(document => document.credits)
   var bad_reversals = List<BadReversal>()
   for index, invoice in documents {
-    invariant if bad_reversals.is_empty() {
-      every done in documents[..index] { is_fairly_credited(done, documents) }
-    }
+    invariant bad_reversals.is_empty()
+      == every done in documents[..index] { is_fairly_credited(done, documents) }
 
     if invoice.credits is not none { continue }
     notes = notes_for.get(some(invoice.id)) else continue
@@ -108,26 +72,53 @@ fn find_bad_reversals(documents: [Document]) -> List<BadReversal> {
 
 // The notes are judged together, so that an invoice can't be credited twice.
 fn reversal_faults(invoice: Document, notes: [Document]) -> List<Fault> {
-  claim if result.is_empty() { is_fair(invoice, notes) }
+  claim result.is_empty() == reversal.is_fair(invoice, notes)
 
-  var faults = List<Fault>(), credits_by_line = List.filled(invoice.lines.size, List<Line>())
-  for note in notes {
+  credits_by_line = sort_credits(invoice, notes)
+  is_full = notes.any(note => not note.is_partial) or credits_every_line(invoice, credits_by_line)
+  notes.flat_map(note => mismatched_lines(invoice, note))
+    + line_faults(invoice, credits_by_line, is_full)
+    + total_faults(invoice, notes, is_full)
+}
+
+// Returns the notes' lines that credit each of the invoice's.
+fn sort_credits(invoice: Document, notes: [Document]) -> List<List<Line>> {
+  claim result.size == invoice.lines.size
+  claim every target, credits in result { credits == credits_for(notes, target) }
+
+  var credits_by_line = List.filled(invoice.lines.size, List<Line>())
+  for done, note in notes {
+    invariant every target, credits in credits_by_line {
+      credits == credits_for(notes[..done], target)
+    }
+
     for index, credit in note.lines {
-      target = credit.credits_line else index
-      place = NoteLine { note: note.id, line: index }
-      if invoice.lines.get(target) is some(line) {
-        if line_fault(line, credit, place) is some(fault) { faults.push(fault) }
-        credits_by_line[target].push(credit)
-      } else {
-        faults.push(:no_such_line(place))
+      invariant every target, credits in credits_by_line {
+        credits == credits_for(notes[..done], target) + credits_among(note.lines[..index], target)
       }
+
+      target = credit.credits_line else index
+      if target < invoice.lines.size { credits_by_line[target].push(credit) }
     }
   }
 
-  is_full = notes.any(note => not note.is_partial) or credits_every_line(invoice, credits_by_line)
+  credits_by_line
+}
+
+fn mismatched_lines(invoice: Document, note: Document) -> List<Fault> {
+  claim result.is_empty() == reversal.matches_lines(invoice, note)
+
+  var faults = List<Fault>()
+  for index, credit in note.lines {
+    place = NoteLine { note: note.id, line: index }
+    if invoice.lines.get(credit.credits_line else index) is some(line) {
+      if mismatch(line, credit, place) is some(fault) { faults.push(fault) }
+    } else {
+      faults.push(:no_such_line(place))
+    }
+  }
+
   faults
-    + unbalanced(line_balances(invoice, credits_by_line), is_full)
-    + total_faults(invoice, notes, is_full)
 }
 
 fn unbalanced(balances: [Balance], is_full: Bool) -> List<Fault> {
@@ -140,18 +131,30 @@ fn unbalanced(balances: [Balance], is_full: Bool) -> List<Fault> {
 
 // Partial credit notes may add up to a full credit, either as they're stated or before rounding.
 fn credits_every_line(invoice: Document, credits_by_line: [List<Line>]) -> Bool {
+  require credits_by_line.size == invoice.lines.size
+  claim result == every index, line in invoice.lines { is_used_up(line, credits_by_line[index]) }
+
   for index, line in invoice.lines {
-    credits = credits_by_line[index]
-    stated_left = line.amount.plus(exact.sum_cents(credits.map(credit => credit.amount)))
-    exact_left =
-      line.item.exact_amount().plus(exact.sum(credits.map(credit => credit.item.exact_amount())))
-    if stated_left.sign() != 0 and exact_left.sign() != 0 { return false }
+    if not leaves_nothing(line, credits_by_line[index]) { return false }
   }
 
   true
 }
 
-fn line_fault(line: Line, credit: Line, place: NoteLine) -> Fault? {
+fn leaves_nothing(line: Line, credits: [Line]) -> Bool {
+  claim result == is_used_up(line, credits)
+
+  exact_credits = credits.map(credit => credit.item.exact_amount())
+  prove exact_credits.map(amount => amount.value()) == credits.map(credit => credit.item.value())
+
+  stated_left = line.amount.plus(exact.sum_cents(credits.map(credit => credit.amount)))
+  exact_left = line.item.exact_amount().plus(exact.sum(exact_credits))
+  stated_left.sign() == 0 or exact_left.sign() == 0
+}
+
+fn mismatch(line: Line, credit: Line, place: NoteLine) -> Fault? {
+  claim (result is none) == reversal.can_credit(line, credit)
+
   if credit.item.tax_rate.code != line.item.tax_rate.code { return :other_tax_code(place) }
   if credit.amount.sign() * line.amount.sign() > 0 { return :charges_again(place) }
   if drops_discount(line.item, credit.item) { return :drops_discount(place) }
@@ -161,26 +164,37 @@ fn line_fault(line: Line, credit: Line, place: NoteLine) -> Fault? {
 // Some units that are credited at their list price would fit within the line's amount, so no
 // balance would show it.
 fn drops_discount(sold: Item, returned: Item) -> Bool {
+  claim result == reversal.leaves_out_discount(sold, returned)
+
   is_list_price = sold.unit_price.minus(returned.unit_price).sign() == 0
     or sold.unit_price.plus(returned.unit_price).sign() == 0
   sold.discount is :share(_) and returned.discount is :no_discount and is_list_price
 }
 
-// A line's tax is only compared if the invoice and its credit notes all show it.
-fn line_balances(invoice: Document, credits_by_line: [List<Line>]) -> List<Balance> {
-  var balances = List<Balance>()
-  for index, line in invoice.lines {
-    credits = credits_by_line[index]
-    amounts = credits.map(credit => credit.amount)
-    balances.push(Balance.new(:line_amount(index), line.amount, amounts))
+fn line_faults(invoice: Document, credits_by_line: [List<Line>], is_full: Bool) -> List<Fault> {
+  require credits_by_line.size == invoice.lines.size
+  claim result.is_empty()
+    == every index, line in invoice.lines { is_fair_to_line(line, credits_by_line[index], is_full) }
 
-    taxes = credits.filter_map(credit => credit.tax)
-    if line.tax is some(tax) and taxes.size == credits.size {
-      balances.push(Balance.new(:line_tax(index), tax, taxes))
-    }
+  var faults = List<Fault>()
+  for index, line in invoice.lines {
+    faults.append(faults_at(index, line, credits_by_line[index], is_full))
   }
 
-  balances
+  faults
+}
+
+// A line's tax is only compared if the invoice and its credit notes all show it.
+fn faults_at(index: Size, line: Line, credits: [Line], is_full: Bool) -> List<Fault> {
+  claim result.is_empty() == is_fair_to_line(line, credits, is_full)
+
+  amount = Balance.new(:line_amount(index), line.amount, credits.map(credit => credit.amount))
+  taxes = credits.filter_map(credit => credit.tax)
+  if line.tax is some(tax) and taxes.size == credits.size {
+    unbalanced([amount, Balance.new(:line_tax(index), tax, taxes)], is_full)
+  } else {
+    unbalanced([amount], is_full)
+  }
 }
 
 fn total_faults(invoice: Document, notes: [Document], is_full: Bool) -> List<Fault> {

@@ -1,0 +1,111 @@
+// What it means for credit notes to reverse their invoices. credits.audit is proved to find no
+// fault exactly when this holds.
+import ./ratio { Ratio, total }
+import ./samples { Document, Item, Line }
+
+pub spec fn are_in_order(documents: [Document]) -> Bool {
+  every document in documents {
+    has_its_invoice(document, documents) and is_fairly_credited(document, documents)
+  }
+}
+
+pub spec fn has_its_invoice(note: Document, documents: [Document]) -> Bool {
+  note.credits is none
+    or any invoice in documents { invoice.credits is none and note.credits == invoice.id }
+}
+
+pub spec fn is_fairly_credited(invoice: Document, documents: [Document]) -> Bool {
+  notes = notes_for(invoice, documents)
+  invoice.credits is not none or notes.is_empty() or is_fair(invoice, notes)
+}
+
+pub spec fn notes_for(invoice: Document, documents: [Document]) -> [Document] {
+  documents.filter(note => note.credits == invoice.id)
+}
+
+// Whether the notes give back no more than was invoiced, and all of it if they're a full credit.
+pub spec fn is_fair(invoice: Document, notes: [Document]) -> Bool {
+  opaque
+  is_full = notes.any(note => not note.is_partial) or credits_every_line(invoice, notes)
+  (every note in notes { matches_lines(invoice, note) })
+    and has_fair_lines(invoice, notes, is_full)
+    and has_fair_totals(invoice, notes, is_full)
+}
+
+// Those of a note's lines that credit the invoice's line at `target`.
+pub spec fn credits_among(lines: [Line], target: Int) -> [Line] {
+  last = lines.last() else return []
+  earlier = credits_among(lines[..lines.size - 1], target)
+  if (last.credits_line else (lines.size - 1)) == target { earlier + [last] } else { earlier }
+}
+
+pub spec fn credits_for(notes: [Document], target: Int) -> [Line] {
+  last = notes.last() else return []
+  credits_for(notes[..notes.size - 1], target) + credits_among(last.lines, target)
+}
+
+pub spec fn credits_every_line(invoice: Document, notes: [Document]) -> Bool {
+  every index, line in invoice.lines { is_used_up(line, credits_for(notes, index)) }
+}
+
+// Whether nothing is left of the line, either as it's stated or before rounding.
+pub spec fn is_used_up(line: Line, credits: [Line]) -> Bool {
+  opaque
+  line.amount.value() + credits.sum(credit => credit.amount.value()) == 0
+    or line.item.value().plus(total(credits.map(credit => credit.item.value()))).top == 0
+}
+
+pub spec fn matches_lines(invoice: Document, note: Document) -> Bool {
+  every index, credit in note.lines {
+    invoice.lines.get(credit.credits_line else index) is some(line) and can_credit(line, credit)
+  }
+}
+
+pub spec fn can_credit(line: Line, credit: Line) -> Bool {
+  opaque
+  has_same_sign = (line.amount.value() > 0 and credit.amount.value() > 0)
+    or (line.amount.value() < 0 and credit.amount.value() < 0)
+  credit.item.tax_rate.code == line.item.tax_rate.code
+    and not has_same_sign
+    and not leaves_out_discount(line.item, credit.item)
+}
+
+pub spec fn leaves_out_discount(sold: Item, returned: Item) -> Bool {
+  (list_price, price) = (sold.unit_price.value(), returned.unit_price.value())
+  sold.discount is :share(_)
+    and returned.discount is :no_discount
+    and (list_price.minus(price).top == 0 or list_price.plus(price).top == 0)
+}
+
+pub spec fn has_fair_lines(invoice: Document, notes: [Document], is_full: Bool) -> Bool {
+  every index, line in invoice.lines { is_fair_to_line(line, credits_for(notes, index), is_full) }
+}
+
+// A line's tax only counts if the invoice and its credit notes all show it.
+pub spec fn is_fair_to_line(line: Line, credits: [Line], is_full: Bool) -> Bool {
+  opaque
+  is_fair_refund(line.amount.value(), -credits.sum(credit => credit.amount.value()), is_full)
+    and (line.tax is none
+      or credits.any(credit => credit.tax is none)
+      or is_fair_refund(tax_of(line), -credits.sum(credit => tax_of(credit)), is_full))
+}
+
+pub spec fn has_fair_totals(invoice: Document, notes: [Document], is_full: Bool) -> Bool {
+  is_fair_refund(net_of(invoice), -notes.sum(note => net_of(note)), is_full)
+    and is_fair_refund(invoice.tax.value(), -notes.sum(note => note.tax.value()), is_full)
+    and is_fair_refund(invoice.total.value(), -notes.sum(note => note.total.value()), is_full)
+}
+
+pub spec fn tax_of(line: Line) -> Int { line.tax?.value() else 0 }
+
+pub spec fn net_of(document: Document) -> Int {
+  if document.net is some(net) {
+    net.value()
+  } else {
+    document.total.value() - document.tax.value()
+  }
+}
+
+pub spec fn is_fair_refund(invoiced: Int, refunded: Int, is_full: Bool) -> Bool {
+  if is_full { refunded == invoiced } else { min(invoiced, 0) <= refunded <= max(invoiced, 0) }
+}
