@@ -1,5 +1,7 @@
 // Checks that credit notes reverse their invoices. It compares the documents with each other, so it
 // doesn't depend on the method.
+part proofs/refunds
+
 import ./comparison { Figure }
 import ./exact { Cents }
 import ./reversal {

@@ -1,0 +1,109 @@
+// What the audit means for the people who rely on it. The public claims use none of
+// reversal.stet's terms, so a slip in one of those can't hide here too.
+part of credits
+
+// What all of an add-on's credit notes give back on one line of an invoice.
+spec fn refund(documents: [Document], invoice: Document, target: Int) -> Int {
+  -documents.sum(note => if note.credits == invoice.id {
+    stated_for(note.lines, target)
+  } else {
+    0
+  })
+}
+
+spec fn stated_for(lines: [Line], target: Int) -> Int {
+  range_list(0, lines.size).sum(index => {
+    if (lines[index].credits_line else index) == target { lines[index].amount.value() } else { 0 }
+  })
+}
+
+// No line is credited twice, or for more than it charged, and a full credit leaves no cent on it.
+pub proof fn no_line_is_overpaid(documents: [Document], invoice: Document, target: Size) {
+  require documents.has(invoice), invoice.credits is none, target < invoice.lines.size
+
+  spec charged = invoice.lines[target].amount.value()
+  spec refunded = refund(documents, invoice, target)
+  claim if audit(documents).is_clean() {
+    (0 <= refunded <= charged or charged <= refunded <= 0)
+      and (refunded == charged
+        or every note in documents { note.credits != invoice.id or note.is_partial })
+  }
+
+  notes = reversal.notes_for(invoice, documents)
+  sum_for_notes(notes, target)
+  filter_sum(documents, note => note.credits == invoice.id, note => stated_for(note.lines, target))
+  unfold reversal.is_fair(invoice, notes)
+}
+
+// Nor does an invoice get back more than its total, or less after a full credit.
+pub proof fn no_invoice_is_overpaid(documents: [Document], invoice: Document) {
+  require documents.has(invoice), invoice.credits is none
+
+  spec charged = invoice.total.value()
+  spec refunded =
+    -documents.sum(note => if note.credits == invoice.id { note.total.value() } else { 0 })
+  claim if audit(documents).is_clean() {
+    (0 <= refunded <= charged or charged <= refunded <= 0)
+      and (refunded == charged
+        or every note in documents { note.credits != invoice.id or note.is_partial })
+  }
+
+  filter_sum(documents, note => note.credits == invoice.id, note => note.total.value())
+  unfold reversal.is_fair(invoice, reversal.notes_for(invoice, documents))
+}
+
+// An honest add-on isn't refused.
+pub proof fn mirror_image_is_accepted(invoice: Document, note: Document) {
+  require invoice.credits is none, note.credits == invoice.id
+  require note.lines.size == invoice.lines.size
+  require every index, line in invoice.lines { is_mirror_image(line, note.lines[index]) }
+  require note.net_amount().value() == -invoice.net_amount().value()
+  require note.tax.value() == -invoice.tax.value(), note.total.value() == -invoice.total.value()
+  claim audit([invoice, note]).is_clean() and audit([note, invoice]).is_clean()
+
+  prove every index in 0..invoice.lines.size {
+    credits_for([note], index) == [note.lines[index]]
+  } by {
+    credits_in_place(note.lines, index)
+  }
+
+  prove every index, line in invoice.lines {
+    reversal.can_credit(line, note.lines[index])
+      and is_fair_to_line(line, [note.lines[index]], true)
+      and is_fair_to_line(line, [note.lines[index]], false)
+  }
+
+  prove reversal.is_fair(invoice, [note])
+  prove reversal.notes_for(invoice, [invoice, note]) == [note]
+  prove reversal.notes_for(invoice, [note, invoice]) == [note]
+}
+
+spec fn is_mirror_image(line: Line, credit: Line) -> Bool {
+  credit.credits_line is none
+    and credit.item.tax_rate == line.item.tax_rate
+    and (credit.item.discount is :no_discount) == (line.item.discount is :no_discount)
+    and credit.amount.value() == -line.amount.value()
+    and (line.tax is none
+      or credit.tax is none
+      or (credit.tax?.value() else 0) == -(line.tax?.value() else 0))
+}
+
+proof fn sum_for_notes(notes: [Document], target: Int) {
+  claim credits_for(notes, target).sum(credit => credit.amount.value())
+    == notes.sum(note => stated_for(note.lines, target))
+
+  if notes.last() is some(last) {
+    sum_for_notes(notes[..notes.size - 1], target)
+    sum_for_lines(last.lines, target)
+  }
+}
+
+proof fn sum_for_lines(lines: [Line], target: Int) {
+  claim credits_among(lines, target).sum(credit => credit.amount.value())
+    == stated_for(lines, target)
+}
+
+proof fn credits_in_place(lines: [Line], target: Int) {
+  require every line in lines { line.credits_line is none }
+  claim credits_among(lines, target) == if 0 <= target < lines.size { [lines[target]] } else { [] }
+}
