@@ -108,3 +108,116 @@ test "a partial credit note can't give back too much net, even if its total fits
   if each(true, false) { sold.net = none }
   expect faults_in([sold, partial([item("-1", "50", rate: "0"), item("-1", "82")])]) == "net -2.00"
 }
+
+// The claims only say whether there's a fault. This model says which ones, and where. Its amounts
+// are a few cents, so that credits often cancel a line or just miss it.
+type Few = Int where -3 <= it <= 3
+type Target = Size where it <= 2
+
+data PlainLine { amount: Few, tax: Few?, is_reduced: Bool }
+data PlainCredit { line: PlainLine, credits_line: Target? }
+data PlainNote { is_partial: Bool, credits: PlainCredits, tax: Few }
+
+type PlainLines = List<PlainLine> where 1 <= it.size <= 2
+type PlainCredits = List<PlainCredit> where 1 <= it.size <= 3
+type PlainNotes = List<PlainNote> where 1 <= it.size <= 3
+
+fn PlainLine.line(self) -> Line {
+  Line {
+    description: none,
+    item: item("{@amount}", "0.01", rate: if @is_reduced { "5" } else { "20" }),
+    amount: Cents.of(@amount),
+    tax: @tax.map(tax => Cents.of(tax)),
+  }
+}
+
+fn document_of(id: Str, lines: [Line], tax: Int) -> Document {
+  net = exact.sum_cents(lines.map(line => line.amount))
+  Document { id, lines, net: none, tax: Cents.of(tax), total: net.plus(Cents.of(tax)) }
+}
+
+fn model_faults(lines: [PlainLine], tax: Int, notes: [PlainNote]) -> List<Text> {
+  var faults = List<Text>(), targeted = List<(Int, PlainLine)>()
+  for note in notes {
+    for index, credit in note.credits {
+      target = credit.credits_line else index
+      targeted.push((target, credit.line))
+      if target >= lines.size {
+        faults.push("no_such_line {index}")
+      } else if credit.line.is_reduced != lines[target].is_reduced {
+        faults.push("other_tax_code {index}")
+      } else if credit.line.amount * lines[target].amount > 0 {
+        faults.push("charges_again {index}")
+      }
+    }
+  }
+
+  // Each is a figure's name, what was invoiced, and what's left of that.
+  var figures = List<(Text, Int, Int)>(), is_all_credited = true
+  for index, line in lines {
+    credits = targeted.filter(pair => pair.0 == index).map(pair => pair.1)
+    left = line.amount + credits.sum(credit => credit.amount)
+    if left != 0 { is_all_credited = false }
+    figures.push(("line_amount({index})", line.amount, left))
+    if line.tax is some(shown) and credits.all(credit => credit.tax is not none) {
+      figures.push(("line_tax({index})", shown, shown + credits.sum(credit => credit.tax else 0)))
+    }
+  }
+
+  net = lines.sum(line => line.amount)
+  net_left = net + targeted.sum(pair => pair.1.amount)
+  tax_left = tax + notes.sum(note => note.tax)
+  figures.push(("net", net, net_left))
+  figures.push(("tax", tax, tax_left))
+  figures.push(("total", net + tax, net_left + tax_left))
+
+  is_full = is_all_credited or notes.any(note => not note.is_partial)
+  for (name, invoiced, left) in figures {
+    is_within = 0 <= left <= invoiced or invoiced <= left <= 0
+    if not is_within or (is_full and left != 0) { faults.push("{name} {Cents.of(left)}") }
+  }
+
+  faults
+}
+
+test "the faults agree with a plain model" (lines: PlainLines, tax: Few, notes: PlainNotes) {
+  var documents: List<Document> = [document_of("A", lines.map(line => line.line()), tax)]
+  for index, note in notes {
+    credits =
+      note.credits.map(credit => Line { ..credit.line.line(), credits_line: credit.credits_line })
+    plain = document_of("C{index}", credits, note.tax)
+    documents.push(Document { ..plain, credits: "A", is_partial: note.is_partial })
+  }
+
+  expect faults_in(documents) == model_faults(lines, tax, notes).join(", ")
+}
+
+type Units = Int where 1 <= it <= 4
+data Sale { units: Units, dollars: Units, has_discount: Bool }
+type Sales = List<Sale> where 1 <= it.size <= 3
+
+fn Sale.item(self, units: Int) -> Item {
+  item("{units}", "{@dollars}", off: if @has_discount { "10%" } else { "" })
+}
+
+test "units can be returned one by one, but no more than were sold" (sales: Sales) {
+  var documents: List<Document> = [issued(per_line(), sales.map(sale => sale.item(sale.units)))]
+  for index, sale in sales {
+    var note = partial([sale.item(-1)])
+    note.lines[0].credits_line = index
+    for _ in 0..sale.units {
+      documents.push(note)
+      expect audit(documents).is_clean()
+    }
+
+    expect faults_in(documents + [note]).starts_with("line_amount({index}) -")
+  }
+}
+
+test "a fault is put on its own invoice, with that invoice's notes" {
+  other = Document { ..invoice(), id: "B" }
+  again = Document { ..full_credit(), id: "D" }
+  for_other = Document { ..full_credit(), id: "E", credits: "B" }
+  found = audit([for_other, other, full_credit(), invoice(), again]).bad_reversals
+  expect found.map(bad => "{bad.invoice}: {bad.notes.join(" ")}") == ["3: C D"]
+}
