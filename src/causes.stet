@@ -17,13 +17,14 @@ pub fn misses(method: Method, document: Document) -> List<Miss> {
   // Looking for causes neither hides a difference nor adds one.
   claim result.map(miss => miss.difference)
     == differences(document, recalculate(method, document.items()))
+  claim comparison.are_unexplained(method, document, result.map(miss => miss.difference))
+  claim result.is_empty() == comparison.follows(document, method)
 
-  items = document.items()
-  found = differences(document, recalculate(method, items))
+  found = comparison.unexplained(method, document)
   if found.is_empty() { return [] }
 
   as_stated = add_up(method, document.lines.map(line => stated_charge(method, line)))
-  doubled = with_discounts_twice(method, items, as_stated)
+  doubled = with_discounts_twice(method, document.items(), as_stated)
   found.map(difference => {
     cause: Cause = if is_carried(difference, method, document, as_stated) {
       :carried

@@ -1,5 +1,6 @@
 // Compares what a document states with what a method gives, in whole cents.
 import ./calculation { Figures, recalculate }
+import ./definition { figure_at }
 import ./exact { Cents }
 import ./rules { Method }
 import ./samples { Document }
@@ -9,10 +10,63 @@ pub type Figure = line_amount(Size) | line_tax(Size) | net | tax | total
 
 pub data Difference { figure: Figure, stated: Cents, expected: Cents }
 
+// Whether the document shows this figure, and it isn't the one that the method is defined to give.
+pub spec fn is_unexplained(method: Method, document: Document, figure: Figure) -> Bool {
+  stated_at(document, figure) is some(stated)
+    and figure_at(method, document, figure) != stated.value()
+}
+
+pub spec fn follows(document: Document, method: Method) -> Bool {
+  opaque
+  every figure: Figure { not is_unexplained(method, document, figure) }
+}
+
+// Whether these are all the unexplained figures and no others, each with the right amounts.
+pub spec fn are_unexplained(method: Method, document: Document, found: [Difference]) -> Bool {
+  opaque
+  (every figure: Figure {
+    if is_unexplained(method, document, figure) { found.any(listed => listed.figure == figure) }
+  })
+    and every listed in found {
+      is_unexplained(method, document, listed.figure)
+        and stated_at(document, listed.figure) == listed.stated
+        and figure_at(method, document, listed.figure) == listed.expected.value()
+    }
+}
+
 pub fn explains(method: Method, document: Document) -> Bool {
   claim result == states(document, recalculate(method, document.items()))
+  claim result == follows(document, method)
 
-  differences(document, recalculate(method, document.items())).is_empty()
+  unexplained(method, document).is_empty()
+}
+
+pub fn unexplained(method: Method, document: Document) -> List<Difference> {
+  claim are_unexplained(method, document, result)
+  claim result.is_empty() == follows(document, method)
+
+  items = document.items()
+  expected = recalculate(method, items)
+  prove items.map(item => definition.entry_for(method, item))
+    == document.lines.map(line => definition.entry_for(method, line.item))
+  prove every figure: Figure {
+    expected_at(expected, figure)?.value() == figure_at(method, document, figure)
+  } by {
+    unfold figure_at(method, document, figure)
+  }
+
+  prove every figure: Figure {
+    is_wrong(document, expected, figure) == is_unexplained(method, document, figure)
+  } by {
+    if stated_at(document, figure) is some(stated)
+        and expected_at(expected, figure) is some(right) {
+      stated.count.equals_by_value(right.count)
+    }
+  }
+
+  found = differences(document, expected)
+  prove if found.first() is some(first) { is_unexplained(method, document, first.figure) }
+  found
 }
 
 // Whether every figure that the document shows is the expected one.

@@ -1,12 +1,28 @@
 // What each method means, in rational numbers, as README.md describes it. calculation.stet is
 // proved to give these figures, so the only roundings are the ones that are written here.
 import ./calculation { Figures }
+import ./comparison { Figure }
 import ./ratio { Ratio, total }
 import ./rules { Method, TaxRate }
-import ./samples { Item }
+import ./samples { Document, Item }
 
 // A line's amount after its discount, as the method taxes it and adds it up.
 pub spec data Entry { amount: Ratio, tax_rate: TaxRate }
+
+// The number of cents that the method gives for one of a document's figures.
+pub spec fn figure_at(method: Method, document: Document, figure: Figure) -> Int? {
+  opaque
+  entries = document.lines.map(line => entry_for(method, line.item))
+  subtotal = total(entries.map(entry => entry.amount)).rounded(method.mode)
+  tax = document_tax(method, entries)
+  match figure {
+    :line_amount(index) => (try entries.get(index)).amount.rounded(method.mode)
+    :line_tax(index) => tax_on(method, try entries.get(index)).rounded(method.tax_mode)
+    :net => if method.prices is :inclusive { subtotal - tax } else { subtotal }
+    :tax => tax
+    :total => if method.prices is :inclusive { subtotal } else { subtotal + tax }
+  }
+}
 
 pub spec fn gives(method: Method, items: [Item], figures: Figures) -> Bool {
   adds_up_to(method, items.map(item => entry_for(method, item)), figures)

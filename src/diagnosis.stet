@@ -1,7 +1,7 @@
 // For an add-on that no method explains, finds the closest methods and the figures that they miss.
 import ./calculation { recalculate }
 import ./causes { Cause }
-import ./comparison { Difference }
+import ./comparison { Difference, are_unexplained, follows }
 import ./rules { Method }
 import ./samples { Document }
 
@@ -17,28 +17,148 @@ pub data MissedSample { document: Size, findings: List<Finding> }
 // Methods that miss the same figures by the same amounts.
 pub data NearMiss { methods: List<Text>, samples: List<MissedSample> }
 
+spec fn is_closest(method: Method, permitted: [Method], documents: [Document]) -> Bool {
+  opaque
+  every other in permitted { slips(method, documents) <= slips(other, documents) }
+}
+
+spec fn slips(method: Method, documents: [Document]) -> Int {
+  opaque
+  documents.sum(
+    document => causes.misses(method, document).count(miss => miss.cause is not :carried)
+  )
+}
+
+spec fn is_reported(method: Method, documents: [Document], near_misses: [NearMiss]) -> Bool {
+  opaque
+  any near_miss in near_misses {
+    near_miss.methods.has(method.name) and are_missed_by(method, documents, near_miss.samples)
+  }
+}
+
+spec fn names_only_closest(
+  near_miss: NearMiss,
+  permitted: [Method],
+  documents: [Document],
+) -> Bool {
+  opaque
+  not near_miss.methods.is_empty() and every name in near_miss.methods {
+    any method in permitted {
+      method.name == name
+        and is_closest(method, permitted, documents)
+        and are_missed_by(method, documents, near_miss.samples)
+    }
+  }
+}
+
+// Whether these are all the documents that the method doesn't explain, each once and with all its
+// differences, and nothing else.
+spec fn are_missed_by(method: Method, documents: [Document], samples: [MissedSample]) -> Bool {
+  opaque
+  (every index, document in documents {
+    follows(document, method) or any sample in samples { sample.document == index }
+  })
+    and (every sample in samples { is_missed_by(method, documents, sample) })
+    and every at in 1..samples.size { samples[at - 1].document < samples[at].document }
+}
+
+spec fn is_missed_by(method: Method, documents: [Document], sample: MissedSample) -> Bool {
+  documents.get(sample.document) is some(document)
+    and not sample.findings.is_empty()
+    and are_unexplained(method, document, sample.findings.map(finding => finding.difference))
+}
+
 // Methods that are equally close are all returned, so the order of the rules favors none.
 pub fn closest(permitted: [Method], documents: [Document]) -> List<NearMiss> {
-  scores = permitted.map(method => documents.sum(document => miss_count(method, document)))
-  best = scores.min()
+  claim result.is_empty() == permitted.is_empty()
+
+  // Each of the closest methods is named, beside all that it misses, and no other method is.
+  claim every method in permitted {
+    if is_closest(method, permitted, documents) { is_reported(method, documents, result) }
+  }
+
+  claim every near_miss in result { names_only_closest(near_miss, permitted, documents) }
 
   var near_misses = List<NearMiss>()
-  for index, method in permitted {
-    if scores[index] != best { continue }
+  nearest = closest_methods(permitted, documents)
+  for index, method in nearest {
+    invariant near_misses.is_empty() == (index == 0)
+    invariant every done in nearest[..index] { is_reported(done, documents, near_misses) }
+    invariant every near_miss in near_misses { names_only_closest(near_miss, permitted, documents) }
+
     samples = missed_samples(method, permitted, documents)
-    if edit near_misses.first_where(earlier => earlier.samples == samples) is some(same) {
-      same.methods.push(method.name)
+    prove permitted.has(method) and is_closest(method, permitted, documents)
+    spec before = near_misses
+    if near_misses.find_where(earlier => earlier.samples == samples) is some(at) {
+      prove identical(near_misses[at].samples, samples)
+      proof unfold names_only_closest(near_misses[at], permitted, documents)
+      near_misses[at].methods.push(method.name)
+      prove are_missed_by(method, documents, near_misses[at].samples)
+      prove names_only_closest(near_misses[at], permitted, documents)
     } else {
-      near_misses.push(NearMiss { methods: [method.name], samples })
+      near_miss = NearMiss { methods: [method.name], samples }
+      prove names_only_closest(near_miss, permitted, documents)
+      near_misses.push(near_miss)
+    }
+
+    prove is_reported(method, documents, near_misses)
+    prove every done in nearest[..index] { is_reported(done, documents, near_misses) } by {
+      stays_reported(done, documents, before, near_misses)
     }
   }
 
   near_misses
 }
 
+proof fn stays_reported(
+  method: Method,
+  documents: [Document],
+  before: [NearMiss],
+  after: [NearMiss],
+) {
+  require is_reported(method, documents, before), before.size <= after.size
+  require every at, earlier in before {
+    identical(after[at].samples, earlier.samples)
+      and every name in earlier.methods { after[at].methods.has(name) }
+  }
+
+  claim is_reported(method, documents, after)
+}
+
+fn closest_methods(permitted: [Method], documents: [Document]) -> List<Method> {
+  claim result.is_empty() == permitted.is_empty()
+  claim every method in permitted {
+    if is_closest(method, permitted, documents) { result.has(method) }
+  }
+
+  claim every method in result {
+    permitted.has(method) and is_closest(method, permitted, documents)
+  }
+
+  scores = permitted.map(method => distance(method, documents))
+  best = scores.min()
+  prove every index, method in permitted { scores[index] == slips(method, documents) }
+  prove every index, method in permitted {
+    (scores[index] == best) == is_closest(method, permitted, documents)
+  }
+
+  var nearest = List<Method>()
+  for index, method in permitted {
+    invariant nearest == permitted[..index].filter(done => is_closest(done, permitted, documents))
+
+    if scores[index] == best { nearest.push(method) }
+  }
+
+  nearest
+}
+
 // A slip counts once, however many figures it's carried into.
-fn miss_count(method: Method, document: Document) -> Int {
-  causes.misses(method, document).count(miss => miss.cause is not :carried)
+fn distance(method: Method, documents: [Document]) -> Int {
+  claim result == slips(method, documents)
+
+  documents.sum(
+    document => causes.misses(method, document).count(miss => miss.cause is not :carried)
+  )
 }
 
 fn missed_samples(
@@ -46,20 +166,41 @@ fn missed_samples(
   permitted: [Method],
   documents: [Document],
 ) -> List<MissedSample> {
+  claim are_missed_by(method, documents, result)
+
   var samples = List<MissedSample>()
   for index, document in documents {
-    var findings = causes.misses(method, document)
-      .map(miss => Finding { difference: miss.difference, cause: miss.cause, other_methods: [] })
-    if findings.is_empty() { continue }
+    invariant every done, earlier in documents[..index] {
+      follows(earlier, method) or any sample in samples { sample.document == done }
+    }
 
-    add_other_methods(edit findings, permitted, document)
-    samples.push(MissedSample { document: index, findings })
+    invariant every sample in samples {
+      sample.document < index and is_missed_by(method, documents, sample)
+    }
+
+    invariant every at in 1..samples.size { samples[at - 1].document < samples[at].document }
+
+    findings = findings_in(method, permitted, document)
+    if not findings.is_empty() { samples.push(MissedSample { document: index, findings }) }
   }
 
   samples
 }
 
+fn findings_in(method: Method, permitted: [Method], document: Document) -> List<Finding> {
+  claim are_unexplained(method, document, result.map(finding => finding.difference))
+  claim result.is_empty() == follows(document, method)
+
+  var findings = causes.misses(method, document)
+    .map(miss => Finding { difference: miss.difference, cause: miss.cause, other_methods: [] })
+  if not findings.is_empty() { add_other_methods(edit findings, permitted, document) }
+  findings
+}
+
 fn add_other_methods(edit findings: List<Finding>, permitted: [Method], document: Document) {
+  claim findings.size == (old findings).size
+  claim every index, finding in findings { finding.difference == (old findings)[index].difference }
+
   items = document.items()
   for method in permitted {
     figures = recalculate(method, items)

@@ -40,3 +40,50 @@ test "a slip that's carried into the totals doesn't hide the closest method" {
   expect closest([inclusive(), per_line()], [document]).map(near_miss => near_miss.methods)
     == [["per line"]]
 }
+
+type Error = Int where -1 <= it <= 1
+data Sample { follows: Source, tax_error: Error, total_error: Error }
+type Source = Size where it <= 2
+type SomeSamples = List<Sample> where it.size <= 4
+
+fn Sample.document(self) -> Document {
+  right = issued(permitted()[@follows], telling_items())
+  Document {
+    ..right,
+    tax: right.tax.plus(Cents.of(@tax_error)),
+    total: right.total.plus(Cents.of(@total_error)),
+  }
+}
+
+// Returns each method that's named, with its misses.
+fn by_method(near_misses: [NearMiss]) -> Map<Text, List<Text>> {
+  var misses = Map<Text, List<Text>>()
+  for near_miss in near_misses {
+    for name in near_miss.methods {
+      expect not misses.has(name)
+      misses[name] = near_miss.samples.flat_map(sample => sample.findings.map(finding => {
+        "{sample.document} {finding.difference.figure} {finding.cause} {finding.other_methods.sorted()}"
+      }))
+    }
+  }
+
+  misses
+}
+
+test "the order of the rules favors no method, and none is named twice" (samples: SomeSamples) {
+  documents = samples.map(sample => sample.document())
+  expect by_method(closest(permitted(), documents))
+    == by_method(closest(permitted().reversed(), documents))
+}
+
+test "a figure is matched with just those methods that give it" (sample: Sample) {
+  document = sample.document()
+  for finding in findings_in(per_line(), permitted(), document) {
+    giving = permitted().filter(method => {
+      wrong = comparison.unexplained(method, document)
+      wrong.all(difference => difference.figure != finding.difference.figure)
+    })
+
+    expect finding.other_methods == giving.map(method => method.name)
+  }
+}

@@ -19,6 +19,9 @@ pub fn review(permitted: [Method], add_on: AddOn) -> Review {
 
   claim result.passes() == (is_consistent and credits.audit(add_on.documents).is_clean())
   claim result.fit == inference.infer(permitted, add_on.documents)
+  claim result.credits == credits.audit(add_on.documents)
+  claim result.closest
+    == if is_consistent { [] } else { diagnosis.closest(permitted, add_on.documents) }
 
   fit = inference.infer(permitted, add_on.documents)
   Review {
