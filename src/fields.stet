@@ -7,6 +7,7 @@ import ./ratio { Ratio }
 
 // The value of a plain decimal, in quotes or not.
 pub spec fn written(node: Node) -> Ratio? {
+  opaque
   match node.value() {
     :number(digits) | :text(digits) => decimals.value_of(digits)
     else => none

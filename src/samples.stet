@@ -3,6 +3,7 @@ import json { Node }
 import unicode
 import ./exact { Cents, Fraction }
 import ./fields
+import ./layout { are_lines, is_add_on, is_discount, is_document, is_line }
 import ./ratio { Ratio }
 import ./rules { TaxRate }
 
@@ -36,32 +37,69 @@ pub data Document {
 pub data AddOn { name: Text, documents: List<Document> }
 
 // The samples of every add-on, gathered from any number of files.
-pub type Samples { by_name: Map<Text, AddOn> }
+pub type Samples { pub readonly by_name: Map<Text, AddOn> }
+  claim every key, add_on in @by_name { key == unicode.name_key(add_on.name) }
 
-pub fn Samples.new() -> Samples { Samples { by_name: Map() } }
+pub fn Samples.new() -> Samples {
+  claim result.by_name.is_empty()
+
+  Samples { by_name: Map() }
+}
 
 // In the order in which they first appeared.
 pub fn Samples.add_ons(take self) -> List<AddOn> { @by_name.values() }
 
+pub spec fn Samples.documents_of(self, key: Text) -> [Document] {
+  if @by_name.get(key) is some(add_on) { add_on.documents } else { [] }
+}
+
 // Files that name the same add-on are joined, or it could pass with a different method in each.
 pub fn Samples.add_file(edit self, source: [u8], tax_rates: Map<Text, TaxRate>) {
-  file = json.parse(source)
-  file.deny_unknown_names(["add_on", "documents"])
-  name = fields.name(file.at("add_on"))
-  key = unicode.name_key(name)
+  // The file's documents go after those that the add-on had, and nothing else changes.
+  claim if succeeds {
+    part = read(source, tax_rates)
+    joined = unicode.name_key(part.name)
+    @documents_of(joined) == (old self).documents_of(joined) + part.documents and every key: Text {
+      key == joined or @by_name.get(key) == (old @by_name).get(key)
+    }
+  } else {
+    identical(self, old self)
+  }
 
+  part = read(source, tax_rates)
+  key = unicode.name_key(part.name)
   var ids = Set<Text>()
   if @by_name.get(key) is some(earlier) {
     for document in earlier.documents { ids.add(document.id) }
   }
 
-  documents = file.at("documents").list(min_items: 1, f: node => {
-    document = read_document(node, tax_rates)
-    if not ids.add(document.id) { fail node.at("id").error("is the id of an earlier document") }
-    document
-  })
+  for index, document in part.documents {
+    if not ids.add(document.id) { refuse_id(source, index) }
+  }
 
-  @by_name.get_or_insert(key, AddOn { name, documents: [] }).documents.append(documents)
+  @by_name.get_or_insert(key, AddOn { name: part.name, documents: [] }).documents
+    .append(take part.documents)
+}
+
+fn refuse_id(source: [u8], index: Size) {
+  file = json.parse(source)
+  fail file.at("documents").item(index).at("id").error("is the id of an earlier document")
+}
+
+// Reads one file.
+pub fn read(source: [u8], tax_rates: Map<Text, TaxRate>) -> AddOn {
+  claim if succeeds {
+    json.parse(source) returns file and is_add_on(file.root(), tax_rates, result)
+  }
+
+  file = json.parse(source)
+  file.deny_unknown_names(["add_on", "documents"])
+  AddOn {
+    name: fields.name(file.root().at("add_on")),
+    documents: file.root()
+      .at("documents")
+      .list(min_items: 1, f: node => read_document(node, tax_rates)),
+  }
 }
 
 pub fn Document.items(self) -> List<Item> { @lines.map(line => line.item) }
@@ -91,6 +129,10 @@ pub fn Item.exact_amount(self) -> Fraction {
 }
 
 fn read_document(node: Node, tax_rates: Map<Text, TaxRate>) -> Document {
+  claim if succeeds and node.is_parsed() and node.depth_left() > 3 {
+    is_document(node, tax_rates, result)
+  }
+
   node.deny_unknown_names(["id", "credits", "partial", "lines", "net", "tax", "total"])
   credits = node.at("credits").opt_text()
   if credits is none { refuse_on_invoice(node.at("partial")) }
@@ -99,14 +141,17 @@ fn read_document(node: Node, tax_rates: Map<Text, TaxRate>) -> Document {
     id: fields.name(node.at("id")),
     credits,
     is_partial: node.at("partial").opt_bool() else false,
-    lines: node.at("lines").list(min_items: 1, f: line => {
-      if credits is none { refuse_on_invoice(line.at("credits_line")) }
-      read_line(line, tax_rates)
-    }),
+    lines: read_lines(node.at("lines"), tax_rates, is_invoice: credits is none),
     net: fields.optional_cents(node.at("net")),
     tax: fields.cents(node.at("tax")),
     total: fields.cents(node.at("total")),
   }
+}
+
+fn read_lines(node: Node, tax_rates: Map<Text, TaxRate>, is_invoice: Bool) -> List<Line> {
+  claim if succeeds and node.is_parsed() { are_lines(node, tax_rates, result) }
+
+  node.list(min_items: 1, f: line => read_line(line, tax_rates, is_invoice))
 }
 
 fn refuse_on_invoice(node: Node) {
@@ -118,7 +163,10 @@ const line_fields: List<Str> = [
   "amount", "tax", "credits_line",
 ]
 
-fn read_line(node: Node, tax_rates: Map<Text, TaxRate>) -> Line {
+fn read_line(node: Node, tax_rates: Map<Text, TaxRate>, is_invoice: Bool) -> Line {
+  claim if succeeds { is_line(node, tax_rates, result) }
+
+  if is_invoice { refuse_on_invoice(node.at("credits_line")) }
   node.deny_unknown_names(line_fields)
   code = node.at("tax_code")
   tax_rate = tax_rates.get(code.text()) else fail code.error("isn't one of the supplied tax rates")
@@ -139,6 +187,8 @@ fn read_line(node: Node, tax_rates: Map<Text, TaxRate>) -> Line {
 
 // A discount of zero counts as none, since many add-ons fill in both columns on every line.
 fn read_discount(line: Node) -> Discount {
+  claim if succeeds { is_discount(line, result) }
+
   percent = line.at("discount_percent")
   share = if percent.has_value() { fields.percentage(percent) } else { Fraction.of(0) }
   if share.minus(Fraction.of(1)).sign() > 0 { fail percent.error("can't be over 100") }

@@ -101,3 +101,38 @@ test "only a credit note can be partial" {
   expect refusal(edited(`"net"`, `"partial": true, "net"`))
     == "documents[0].partial only belongs in a credit note"
 }
+
+type Owner = acme | acme_in_capitals | bright
+type Number = Int where 0 <= it <= 5
+type Numbers = List<Number> where 1 <= it.size <= 3
+data Upload { owner: Owner, ids: Numbers }
+
+test "each document stays with its add-on, in order, unless its file is refused" (
+  uploads: List<Upload>,
+) {
+  rates: Map<Text, TaxRate> =
+    Map.of_pairs([("standard", TaxRate { code: "standard", share: Fraction.of(1, 5) })])
+  var samples = Samples.new(), model = Map<Bool, List<Text>>()
+  for upload in uploads {
+    name = match upload.owner {
+      :acme => "Acme"
+      :acme_in_capitals => "ACME"
+      :bright => "Bright"
+    }
+
+    ids = upload.ids.map(id => "{id}")
+    file = file_of(name, ids.map(id => invoice.replace(`"A"`, "\"{id}\"")).join(", "))
+
+    is_bright = upload.owner is :bright
+    joined = (copy model.get(is_bright) else []) + ids
+    if Set.of(joined).size == joined.size {
+      samples.add_file(file, rates)
+      model[is_bright] = joined
+    } else {
+      expect samples.add_file(file, rates) fails _
+    }
+  }
+
+  expect samples.add_ons().map(add_on => add_on.documents.map(document => document.id))
+    == model.values()
+}

@@ -1,0 +1,68 @@
+// Where a samples file holds each value. The readers in samples.stet are proved to return just what
+// the file says, with no document or line left out.
+import json { Node }
+import ./fields { holds_cents, holds_percentage, written }
+import ./ratio { Ratio }
+import ./rules { TaxRate }
+import ./samples { AddOn, Discount, Document, Line }
+
+pub spec fn is_add_on(node: Node, tax_rates: Map<Text, TaxRate>, add_on: AddOn) -> Bool {
+  documents = node.at("documents")
+  holds_text(node.at("add_on"), add_on.name)
+    and add_on.documents.size == item_count(documents) > 0
+    and every index, document in add_on.documents {
+      is_document(documents.item(index), tax_rates, document)
+    }
+}
+
+pub spec fn is_document(node: Node, tax_rates: Map<Text, TaxRate>, document: Document) -> Bool {
+  opaque
+  holds_text(node.at("id"), document.id)
+    and holds_text(node.at("credits"), document.credits)
+    and document.is_partial == (node.at("partial").value() is :bool(true))
+    and holds_cents(node.at("net"), document.net)
+    and holds_cents(node.at("tax"), document.tax)
+    and holds_cents(node.at("total"), document.total)
+    and are_lines(node.at("lines"), tax_rates, document.lines)
+}
+
+pub spec fn are_lines(node: Node, tax_rates: Map<Text, TaxRate>, lines: [Line]) -> Bool {
+  opaque
+  lines.size == item_count(node) > 0
+    and every index, line in lines { is_line(node.item(index), tax_rates, line) }
+}
+
+pub spec fn is_line(node: Node, tax_rates: Map<Text, TaxRate>, line: Line) -> Bool {
+  opaque
+  written(node.at("quantity")) == some(line.item.quantity.value())
+    and written(node.at("unit_price")) == some(line.item.unit_price.value())
+    and is_discount(node, line.item.discount)
+    and (node.at("tax_code").text() returns code and tax_rates.get(code) == line.item.tax_rate)
+    and holds_cents(node.at("amount"), line.amount)
+    and holds_cents(node.at("tax"), line.tax)
+    and (node.at("credits_line").opt_int(1, Size.max_items()) returns number
+      and (number else 0) == (line.credits_line else -1) + 1)
+}
+
+pub spec fn is_discount(line: Node, discount: Discount) -> Bool {
+  opaque
+  percent = line.at("discount_percent")
+  amount = line.at("discount_amount")
+  match discount {
+    :no_discount => is_nothing(percent) and is_nothing(amount)
+    :share(off) => holds_percentage(percent, off) and off.value().top > 0 and is_nothing(amount)
+    :fixed(off) => holds_cents(amount, off) and off.value() != 0 and is_nothing(percent)
+  }
+}
+
+spec fn is_nothing(node: Node) -> Bool {
+  not node.has_value() or (written(node) is some(number) and number.top == 0)
+}
+
+spec fn holds_text(node: Node, text: Text?) -> Bool {
+  if node.value() is :text(found) { text == found } else { text is none }
+}
+
+spec fn item_count(list: Node) -> Int {
+  json.item_offsets(list.document_text(), list.offset()).size
+}
