@@ -72,6 +72,27 @@ pub fn optional_choice<T: json.Json + Owned>(node: Node) -> T? {
   if node.has_value() { node.decode<T>() } else { none }
 }
 
+// Returns the position of the first name that's the same as an earlier one.
+pub fn first_repeat(names: [Text]) -> Size? {
+  claim (result is none) == are_distinct(names)
+
+  var seen = Set<Text>()
+  for index, text in names {
+    invariant are_distinct(names[..index])
+    invariant every other: Text { seen.has(other) == names[..index].has(other) }
+
+    if not seen.add(text) { return index }
+  }
+
+  none
+}
+
+pub spec fn are_distinct(names: [Text]) -> Bool {
+  every i in 0..names.size {
+    every j in 0..i { names[i] != names[j] }
+  }
+}
+
 // Says where a file is wrong, and why. The error's own text is meant for logs, and hides names.
 pub fn describe(problem: json.Error) -> Text {
   if problem.path.is_empty() { "{problem.reason}" } else { "{problem.path} {problem.reason}" }

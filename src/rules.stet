@@ -38,25 +38,64 @@ pub data TaxRate { code: Text, share: Fraction } where share.sign() >= 0
 pub data Rules { tax_rates: Map<Text, TaxRate>, methods: List<Method> }
 
 pub fn read(source: [u8]) -> Rules {
+  // Methods are told apart by name in the report, so no two may share one.
+  claim if succeeds {
+    result.methods.size > 0 and has_distinct_names(result.methods)
+  }
+
+  claim if succeeds {
+    json.parse(source) returns file and are_rates_in(file.at("tax_rates"), result.tax_rates)
+  }
+
   file = json.parse(source)
   file.deny_unknown_names(["tax_rates", "methods"])
+  Rules {
+    tax_rates: read_tax_rates(file.at("tax_rates")),
+    methods: read_methods(file.at("methods")),
+  }
+}
+
+spec fn has_distinct_names(methods: [Method]) -> Bool {
+  fields.are_distinct(methods.map(method => method.name))
+}
+
+// Whether each code has the percentage that's written beside it.
+spec fn are_rates_in(node: Node, tax_rates: Map<Text, TaxRate>) -> Bool {
+  opaque
+  node.entries() returns entries and every code, rate in tax_rates {
+    rate.code == code and any entry in entries.list() {
+      entry.name == code and fields.holds_percentage(entry.value, rate.share)
+    }
+  }
+}
+
+fn read_tax_rates(node: Node) -> Map<Text, TaxRate> {
+  claim if succeeds { are_rates_in(node, result) }
 
   var tax_rates = Map<Text, TaxRate>()
-  for entry in file.at("tax_rates").entries() {
+  entries = node.entries().list()
+  for entry in entries {
+    invariant every code, rate in tax_rates {
+      rate.code == code and any done in entries {
+        done.name == code and fields.holds_percentage(done.value, rate.share)
+      }
+    }
+
     tax_rates[entry.name] = TaxRate { code: entry.name, share: fields.percentage(entry.value) }
   }
 
-  var names = Set<Text>()
-  methods = file.at("methods").list(min_items: 1, f: node => {
-    method = read_method(node)
-    if not names.add(method.name) {
-      fail node.at("name").error("is the name of an earlier method")
-    }
+  tax_rates
+}
 
-    method
-  })
+fn read_methods(node: Node) -> List<Method> {
+  claim if succeeds { result.size > 0 and has_distinct_names(result) }
 
-  Rules { tax_rates, methods }
+  methods = node.list(min_items: 1, f: item => read_method(item))
+  if fields.first_repeat(methods.map(method => method.name)) is some(index) {
+    fail node.item(index).at("name").error("is the name of an earlier method")
+  }
+
+  methods
 }
 
 fn read_method(node: Node) -> Method {
