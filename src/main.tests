@@ -91,6 +91,22 @@ test "of methods that are equally close, none is called the closest" with scenar
   })
 }
 
+test "a figure may have two causes, and a line with no description goes by its number"
+    with scenarios {
+  with_tool(() => {
+    // The tax on 0.50 less 10% is 0.09. It's 0.08 after two discounts, or if it's included.
+    line = `{"quantity": 1, "unit_price": 0.5, "discount_percent": 10, "tax_code": "standard", `
+      + `"amount": 0.45, "tax": 0.08}`
+    document = `{"id": "A", "lines": [` + line + `], "net": 0.45, "tax": 0.09, "total": 0.54}`
+    write_file("acme", `{"add_on": "Acme", "documents": [` + document + "]}")
+    expect run_command("--rules rules acme").stdout.contains("""
+          A
+            line 1 tax is 0.08, not 0.09 (-0.01): discount applied twice, or "tax included, each line", "tax included, on the total"
+
+      """)
+  })
+}
+
 test "each fault in a credit note's line is named" with scenarios {
   (from, to, row) = each(
     (

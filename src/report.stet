@@ -2,52 +2,132 @@
 import printf
 import ./comparison { Figure }
 import ./credits { Audit, Fault, NoteLine }
-import ./diagnosis { Finding, NearMiss }
+import ./diagnosis { Finding, MissedSample, NearMiss }
 import ./inference { Fit }
 import ./review { Review }
 import ./samples { AddOn, Document }
 
-pub fn section(add_on: AddOn, outcome: Review) -> Text {
-  var out = ""
-  verdict = if outcome.passes() { "PASS" } else { "FAIL" }
-  add_row(edit out, 0, "{verdict}  {add_on.name} ({add_on.documents.size.with_noun("sample")})")
-  add_fit(edit out, outcome.fit)
-  for near_miss in outcome.closest {
-    is_tied = outcome.closest.size > 1 or near_miss.methods.size > 1
-    add_near_miss(edit out, near_miss, is_tied, add_on.documents)
-  }
+// A line of the report, before it's indented.
+data Row { depth: Size, text: Text }
 
-  add_audit(edit out, outcome.credits, add_on.documents)
-  out
+pub fn section(add_on: AddOn, outcome: Review) -> Text {
+  claim result
+    == (if outcome.passes() { "PASS  " } else { "FAIL  " }) + render(rows(add_on, outcome))
+
+  // Every line but the first is indented, so an add-on's text can't pass for a verdict.
+  claim result.ends_with("\n") and is_indented(result)
+
+  verdict = if outcome.passes() { "PASS" } else { "FAIL" }
+  "{verdict}  {render(rows(add_on, outcome))}"
+}
+
+spec fn is_indented(text: [u8]) -> Bool {
+  every at in 1..text.size { text[at - 1] != '\n' or text[at] == ' ' }
 }
 
 pub fn summary(passed: Int, failed: Int) -> Text {
   "{(passed + failed).with_noun("add-on")} checked: {passed} passed, {failed} failed."
 }
 
-fn add_fit(edit out: Text, fit: Fit) {
+fn rows(add_on: AddOn, outcome: Review) -> List<Row> {
+  claim result.size > 1 and result[0].text.starts_with(add_on.name)
+  claim every index, row in result { (row.depth == 0) == (index == 0) }
+  claim names_methods(result[1..], outcome.fit)
+
+  // The rest is about the closest methods and the credit notes.
+  claim result[1 + fit_size(outcome.fit)..]
+    == closest_rows(outcome.closest, add_on.documents)
+      + audit_rows(outcome.credits, add_on.documents)
+
+  title = Row { depth: 0, text: "{add_on.name} ({add_on.documents.size.with_noun("sample")})" }
+  [title]
+    + fit_rows(outcome.fit)
+    + closest_rows(outcome.closest, add_on.documents)
+    + audit_rows(outcome.credits, add_on.documents)
+}
+
+spec fn fit_size(fit: Fit) -> Int {
+  if fit is :several(methods) { 1 + methods.size } else { 1 }
+}
+
+spec fn figure_count(shown: [Row]) -> Int { shown.count(row => row.depth == 3) }
+
+// Whether the rows begin by naming just the methods that fit, and call one in use only if it is.
+spec fn names_methods(shown: [Row], fit: Fit) -> Bool {
+  opaque
+  shown.size > 0 and match fit {
+    :no_method => shown[0].text == "No permitted method explains all the samples."
+    :in_use(method) => shown[0].text == "Method in use: \"{method.name}\""
+    :several(methods) => shown[0].text
+        == "The samples fit {methods.size} methods, and don't show which is in use:"
+      and shown.size > methods.size
+      and every index, method in methods { shown[1 + index].text == "\"{method.name}\"" }
+  }
+}
+
+fn fit_rows(fit: Fit) -> List<Row> {
   match fit {
-    :no_method => add_row(edit out, 1, "No permitted method explains all the samples.")
-    :in_use(method) => add_row(edit out, 1, "Method in use: {quoted(method.name)}")
+    :no_method => [Row { depth: 1, text: "No permitted method explains all the samples." }]
+    :in_use(method) => [Row { depth: 1, text: "Method in use: {quoted(method.name)}" }]
     :several(methods) => {
-      add_row(
-        edit out,
-        1,
-        "The samples fit {methods.size} methods, and don't show which is in use:",
-      )
-      for method in methods { add_row(edit out, 2, quoted(method.name)) }
+      text = "The samples fit {methods.size} methods, and don't show which is in use:"
+      [Row { depth: 1, text }] + methods.map(method => Row { depth: 2, text: quoted(method.name) })
     }
   }
 }
 
-fn add_near_miss(edit out: Text, near_miss: NearMiss, is_tied: Bool, documents: [Document]) {
-  heading = if is_tied { "Equally close" } else { "Closest method" }
-  add_row(edit out, 1, "{heading}: {quoted_list(near_miss.methods)}")
-  for sample in near_miss.samples {
-    document = documents[sample.document]
-    add_row(edit out, 2, document.id)
-    for finding in sample.findings { add_row(edit out, 3, finding_text(finding, document)) }
+fn closest_rows(closest: [NearMiss], documents: [Document]) -> List<Row> {
+  // Each closest method and each of its findings has a row, and no other figure has one.
+  claim result.is_empty() == closest.is_empty() and every row in result { row.depth > 0 }
+  claim figure_count(result)
+    == closest.sum(near_miss => near_miss.samples.sum(sample => sample.findings.size))
+  claim every near_miss in closest {
+    any row in result {
+      row.depth == 1 and row.text.ends_with(": {quoted_list(near_miss.methods)}")
+    }
   }
+
+  claim every near_miss in closest {
+    every sample in near_miss.samples {
+      every finding in sample.findings {
+        documents.get(sample.document) is some(document)
+          and result.has(Row { depth: 3, text: finding_text(finding, document) })
+      }
+    }
+  }
+
+  var all = List<Row>()
+  for near_miss in closest {
+    is_tied = closest.size > 1 or near_miss.methods.size > 1
+    heading = if is_tied { "Equally close" } else { "Closest method" }
+    all.push(Row { depth: 1, text: "{heading}: {quoted_list(near_miss.methods)}" })
+    all.append(sample_rows(near_miss.samples, documents))
+  }
+
+  all
+}
+
+fn sample_rows(missed: [MissedSample], documents: [Document]) -> List<Row> {
+  claim every row in result { row.depth > 0 }
+  claim figure_count(result) == missed.sum(sample => sample.findings.size)
+  claim every sample in missed {
+    every finding in sample.findings {
+      documents.get(sample.document) is some(document)
+        and result.has(Row { depth: 3, text: finding_text(finding, document) })
+    }
+  }
+
+  var all = List<Row>()
+  for sample in missed {
+    document = documents[sample.document]
+    all.push(Row { depth: 2, text: document.id })
+    all.append(sample.findings.map(finding => Row {
+      depth: 3,
+      text: finding_text(finding, document),
+    }))
+  }
+
+  all
 }
 
 fn finding_text(finding: Finding, document: Document) -> Text {
@@ -68,21 +148,34 @@ fn explanation(finding: Finding) -> Text {
   }
 }
 
-fn add_audit(edit out: Text, audit: Audit, documents: [Document]) {
-  if audit.is_clean() { return }
+fn audit_rows(audit: Audit, documents: [Document]) -> List<Row> {
+  claim result.is_empty() == audit.is_clean()
+  claim every row in result { row.depth > 0 }
+  claim figure_count(result) == audit.bad_reversals.sum(bad => bad.faults.size)
 
-  add_row(edit out, 1, "Credit notes that don't reverse their invoices:")
+  if audit.is_clean() { return [] }
+
+  var all: List<Row> = [Row { depth: 1, text: "Credit notes that don't reverse their invoices:" }]
   for index in audit.orphans {
+    invariant figure_count(all) == 0
+
     note = documents[index]
     id = note.credits else panic("an orphan is a credit note")
-    add_row(edit out, 2, "{note.id} credits {id}, which isn't an invoice among the samples")
+    all.push(Row {
+      depth: 2,
+      text: "{note.id} credits {id}, which isn't an invoice among the samples",
+    })
   }
 
-  for bad in audit.bad_reversals {
+  for index, bad in audit.bad_reversals {
+    invariant figure_count(all) == audit.bad_reversals[..index].sum(done => done.faults.size)
+
     invoice = documents[bad.invoice]
-    add_row(edit out, 2, "{invoice.id}, credited by {bad.notes.join(", ")}")
-    for fault in bad.faults { add_row(edit out, 3, fault_text(fault, invoice)) }
+    all.push(Row { depth: 2, text: "{invoice.id}, credited by {bad.notes.join(", ")}" })
+    all.append(bad.faults.map(fault => Row { depth: 3, text: fault_text(fault, invoice) }))
   }
+
+  all
 }
 
 fn fault_text(fault: Fault, invoice: Document) -> Text {
@@ -120,6 +213,19 @@ fn quoted_list(names: [Text]) -> Text { names.map(name => quoted(name)).join(", 
 fn quoted(name: Str) -> Text { "\"{name}\"" }
 
 // Every row goes through here, so that text from an add-on can't forge a row or steer the terminal.
-fn add_row(edit out: Text, depth: Size, row: Str) {
-  out.add("{"  ".repeat(depth)}{printf.replace_control_chars(row)}\n")
+fn render(shown: [Row]) -> Text {
+  claim result == shown.flat_map(row => row.line().bytes)
+  claim if shown.size > 0 { result.ends_with("\n") }
+  claim if every index, row in shown { index == 0 or row.depth > 0 } { is_indented(result) }
+
+  var out = ""
+  for row in shown { out.add(row.line()) }
+  out
+}
+
+fn Row.line(self) -> Text {
+  claim result == repeated_byte(' ', 2 * @depth) + printf.replace_control_chars(@text) + "\n"
+  claim every at in 0..result.size { (result[at] == '\n') == (at == result.size - 1) }
+
+  "{" ".repeat(2 * @depth)}{printf.replace_control_chars(@text)}\n"
 }
