@@ -7,8 +7,8 @@ import json
 import system
 import ./fields
 import ./report
-import ./review
-import ./rules { Rules }
+import ./review { deserves_pass }
+import ./rules { Method, Rules }
 import ./samples { AddOn, Samples }
 
 // Checks add-ons' sample invoices against the permitted ways of rounding tax and discounts.
@@ -45,15 +45,26 @@ fn read_add_ons(files: [cli.File], permitted: Rules) -> List<AddOn> {
 }
 
 // Returns whether every add-on passes.
-fn run(options: Options) -> Bool {
-  claim if fails { report.section never called }
+fn print_verdicts(methods: [Method], add_ons: [AddOn]) -> Bool {
+  spec passes = add_ons.count(add_on => deserves_pass(methods, add_on))
+  claim result == every add_on in add_ons { deserves_pass(methods, add_on) }
 
-  permitted = read_file(options.rules, source => rules.read(source))
-  add_ons = read_add_ons(options.samples, permitted)
+  // It prints each add-on's own review, in order, and then the right counts.
+  claim Console.print.calls.size == add_ons.size + 1
+  claim before Console.print(text) {
+    if add_ons.get(Console.print.calls.size) is some(add_on) {
+      text == report.section(add_on, review.review(methods, add_on))
+    } else {
+      text == report.summary(passes, add_ons.size - passes)
+    }
+  }
 
   var passed = 0
-  for add_on in add_ons {
-    outcome = review.review(permitted.methods, add_on)
+  for index, add_on in add_ons {
+    invariant Console.print.calls.size == index
+    invariant passed == add_ons[..index].count(done => deserves_pass(methods, done))
+
+    outcome = review.review(methods, add_on)
     if outcome.passes() { passed += 1 }
     Console.print(report.section(add_on, outcome))
   }
@@ -62,7 +73,33 @@ fn run(options: Options) -> Bool {
   passed == add_ons.size
 }
 
+// Returns whether every add-on passes.
+fn run(options: Options) -> Bool {
+  claim if fails { report.section never called }
+  claim if fails { print_verdicts never called } else { last print_verdicts returned result }
+  claim print_verdicts.calls.size <= 1
+  claim before print_verdicts(methods, add_ons) {
+    any rules.read(_) returned permitted {
+      methods == permitted.methods and any read_add_ons(files, given) returned found {
+        files == options.samples and identical(given, permitted) and found == add_ons
+      }
+    }
+  }
+
+  permitted = read_file(options.rules, source => rules.read(source))
+  print_verdicts(permitted.methods, read_add_ons(options.samples, permitted))
+}
+
 fn main() -> u8 {
+  claim never uses Console except [print_verdicts, cli.read, cli.report]
+  claim run.calls.size <= 1
+  claim if run returned true { result == 0 }
+  claim if run returned false { result == 1 }
+  claim if run failed _ { result == 2 }
+
+  // Otherwise the command line was wrong, or asked for help.
+  claim run called or last cli.report returned result
+
   options = cli.read<Options>("invoice-check") catch e { return cli.report(e) }
   all_pass = run(options) catch bad {
     for message in bad.messages { Log.line("invoice-check: {system.unquoted_line(message)}") }

@@ -1,8 +1,9 @@
 // Decides whether an add-on passes.
-import ./comparison { explains }
+import ./comparison { explains, follows }
 import ./credits { Audit }
 import ./diagnosis { NearMiss }
 import ./inference { Fit }
+import ./reversal
 import ./rules { Method }
 import ./samples { AddOn }
 
@@ -12,16 +13,25 @@ pub data Review {
   credits: Audit,
 }
 
+// The rule for a pass, in terms that call none of the program's code.
+pub spec fn deserves_pass(permitted: [Method], add_on: AddOn) -> Bool {
+  opaque
+  (any method in permitted {
+    every document in add_on.documents { follows(document, method) }
+  }) and reversal.are_in_order(add_on.documents)
+}
+
 pub fn review(permitted: [Method], add_on: AddOn) -> Review {
   spec is_consistent = any method in permitted {
     every document in add_on.documents { explains(method, document) }
   }
 
   claim result.passes() == (is_consistent and credits.audit(add_on.documents).is_clean())
+  claim result.passes() == deserves_pass(permitted, add_on)
   claim result.fit == inference.infer(permitted, add_on.documents)
   claim result.credits == credits.audit(add_on.documents)
   claim result.closest
-    == if is_consistent { [] } else { diagnosis.closest(permitted, add_on.documents) }
+    == if result.fit is :no_method { diagnosis.closest(permitted, add_on.documents) } else { [] }
 
   fit = inference.infer(permitted, add_on.documents)
   Review {
