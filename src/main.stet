@@ -33,8 +33,31 @@ fn read_file<T: Owned>(file: cli.File, parse: fn([u8]) -> T fails json.Error) ->
 
 // One bad file stops every verdict, since it may hold the sample that would fail an add-on.
 fn read_add_ons(files: [cli.File], permitted: Rules) -> List<AddOn> {
+  claim if succeeds { io.read never failed and Samples.add_file never failed }
+  claim if succeeds { io.read.calls.size == files.size }
+  claim before io.read(path, _) {
+    files.get(io.read.calls.size) is some(file) and path == file.path()
+  }
+
+  // Each document of each file is with its add-on, and an add-on is never split in two.
+  claim if succeeds {
+    every io.read(_, _) returned source {
+      samples.read(source, permitted.tax_rates) returns part and samples.includes(result, part)
+    }
+  }
+
+  claim if succeeds { samples.are_apart(result) }
+
   var gathered = Samples.new(), messages = List<Text>()
-  for file in files {
+  for index, file in files {
+    invariant io.read.calls.size == index
+    invariant if messages.is_empty() { io.read never failed and Samples.add_file never failed }
+    invariant if messages.is_empty() {
+      every io.read(_, _) returned source {
+        samples.read(source, permitted.tax_rates) returns part and gathered.has_all(part)
+      }
+    }
+
     read_file(file, source => gathered.add_file(source, permitted.tax_rates)) catch bad {
       messages.extend(bad.messages)
     }
@@ -78,6 +101,10 @@ fn run(options: Options) -> Bool {
   claim if fails { report.section never called }
   claim if fails { print_verdicts never called } else { last print_verdicts returned result }
   claim print_verdicts.calls.size <= 1
+  claim before rules.read(source) {
+    any io.read(path, _) returned found { path == options.rules.path() and found == source }
+  }
+
   claim before print_verdicts(methods, add_ons) {
     any rules.read(_) returned permitted {
       methods == permitted.methods and any read_add_ons(files, given) returned found {
@@ -92,7 +119,10 @@ fn run(options: Options) -> Bool {
 
 fn main() -> u8 {
   claim never uses Console except [print_verdicts, cli.read, cli.report]
-  claim run.calls.size <= 1
+  claim before run(options) {
+    not run called and any cli.read<Options>(_, _, _, _, _) returned given { given == options }
+  }
+
   claim if run returned true { result == 0 }
   claim if run returned false { result == 1 }
   claim if run failed _ { result == 2 }

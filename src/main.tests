@@ -160,6 +160,25 @@ test "an add-on can't pass by splitting its methods between files" with scenario
   })
 }
 
+test "one wrong sample fails its add-on, whichever of its files it's in" with scenarios {
+  wrong = each(0..3)
+  with_tool(() => {
+    for index in 0..3 {
+      sample = acme.replace("INV-1", "INV-{index}")
+      write_file(
+        "part{index}",
+        if index == wrong { sample.replace("13.28", "13.27") } else { sample },
+      )
+    }
+
+    outcome = run_command("--rules rules part0 bright part1 part2")
+    expect outcome.exit_code == 1
+    expect outcome.stdout.starts_with("FAIL  Acme Billing (3 samples)\n")
+    expect outcome.stdout.contains("    INV-{wrong}\n      total is 13.27, not 13.28 (-0.01)")
+    expect outcome.stdout.ends_with("2 add-ons checked: 1 passed, 1 failed.\n")
+  })
+}
+
 test "a name can't forge a row of the report" with scenarios {
   with_tool(() => {
     write_file("acme", acme.replace("Acme Billing", `A\nPASS  B\u001b[2J`))

@@ -47,7 +47,39 @@ pub fn Samples.new() -> Samples {
 }
 
 // In the order in which they first appeared.
-pub fn Samples.add_ons(take self) -> List<AddOn> { @by_name.values() }
+pub fn Samples.add_ons(take self) -> List<AddOn> {
+  claim are_apart(result)
+  claim every part: AddOn {
+    if @has_all(part) { includes(result, part) }
+  }
+
+  @by_name.values()
+}
+
+// Whether no two of these are the same add-on.
+pub spec fn are_apart(add_ons: [AddOn]) -> Bool {
+  opaque
+  every i in 0..add_ons.size {
+    every j in 0..i { key_of(add_ons[i]) != key_of(add_ons[j]) }
+  }
+}
+
+// Whether one of these is the add-on that a file names, and has all of that file's documents.
+pub spec fn includes(add_ons: [AddOn], part: AddOn) -> Bool {
+  opaque
+  any add_on in add_ons {
+    key_of(add_on) == key_of(part)
+      and every document in part.documents { add_on.documents.has(document) }
+  }
+}
+
+pub spec fn Samples.has_all(self, part: AddOn) -> Bool {
+  opaque
+  @by_name.get(key_of(part)) is some(add_on)
+    and every document in part.documents { add_on.documents.has(document) }
+}
+
+spec fn key_of(add_on: AddOn) -> Text { unicode.name_key(add_on.name) }
 
 pub spec fn Samples.documents_of(self, key: Text) -> [Document] {
   if @by_name.get(key) is some(add_on) { add_on.documents } else { [] }
@@ -64,6 +96,11 @@ pub fn Samples.add_file(edit self, source: [u8], tax_rates: Map<Text, TaxRate>) 
     }
   } else {
     identical(self, old self)
+  }
+
+  claim if succeeds { read(source, tax_rates) returns part and @has_all(part) }
+  claim every part: AddOn {
+    if (old self).has_all(part) { @has_all(part) }
   }
 
   part = read(source, tax_rates)
