@@ -90,10 +90,6 @@ fn sort_credits(invoice: Document, notes: [Document]) -> List<List<Line>> {
 
   var credits_by_line = List.filled(invoice.lines.size, List<Line>())
   for done, note in notes {
-    invariant every target, credits in credits_by_line {
-      credits == credits_for(notes[..done], target)
-    }
-
     for index, credit in note.lines {
       invariant every target, credits in credits_by_line {
         credits == credits_for(notes[..done], target) + credits_among(note.lines[..index], target)

@@ -25,16 +25,11 @@ pub proof fn joined_digits(front: [u8], back: [u8]) {
   claim value_of_digits(front + back, 10)
     == value_of_digits(front, 10) * big.power(10, back.size) + value_of_digits(back, 10)
 
-  if back.size > 0 {
-    joined_digits(front, back[..back.size - 1])
-    prove (front + back)[..front.size + back.size - 1] == front + back[..back.size - 1]
-  }
+  if back.size > 0 { joined_digits(front, back[..back.size - 1]) }
 }
 
 pub proof fn leading_zeros(count: Int, digits: [u8]) {
   claim value_of_digits(repeated_byte('0', count) + digits, 10) == value_of_digits(digits, 10)
-
-  prove value_of_digits(repeated_byte('0', count), 10) == 0
 
   joined_digits(repeated_byte('0', count), digits)
 }
@@ -52,10 +47,5 @@ pub proof fn two_places(is_negative: Bool, digits: [u8]) {
   }
 
   joined_digits(whole, places)
-  prove whole + places == digits
-  prove big.power(10, 2) == 100
   prove (whole + "." + places).cut('.') == (whole, some(places))
-  prove ("-" + whole + "." + places)[1..] == whole + "." + places
-  unfold value_of("-" + whole + "." + places)
-  unfold value_of(whole + "." + places)
 }

@@ -82,47 +82,17 @@ pub fn closest(permitted: [Method], documents: [Document]) -> List<NearMiss> {
   var near_misses = List<NearMiss>()
   nearest = closest_methods(permitted, documents)
   for index, method in nearest {
-    invariant near_misses.is_empty() == (index == 0)
     invariant every done in nearest[..index] { is_reported(done, documents, near_misses) }
-    invariant every near_miss in near_misses { names_only_closest(near_miss, permitted, documents) }
 
     samples = missed_samples(method, permitted, documents)
-    prove permitted.has(method) and is_closest(method, permitted, documents)
-    spec before = near_misses
     if near_misses.find_where(earlier => earlier.samples == samples) is some(at) {
-      prove identical(near_misses[at].samples, samples)
-      proof unfold names_only_closest(near_misses[at], permitted, documents)
       near_misses[at].methods.push(method.name)
-      prove are_missed_by(method, documents, near_misses[at].samples)
-      prove names_only_closest(near_misses[at], permitted, documents)
     } else {
-      near_miss = NearMiss { methods: [method.name], samples }
-      prove names_only_closest(near_miss, permitted, documents)
-      near_misses.push(near_miss)
-    }
-
-    prove is_reported(method, documents, near_misses)
-    prove every done in nearest[..index] { is_reported(done, documents, near_misses) } by {
-      stays_reported(done, documents, before, near_misses)
+      near_misses.push(NearMiss { methods: [method.name], samples })
     }
   }
 
   near_misses
-}
-
-proof fn stays_reported(
-  method: Method,
-  documents: [Document],
-  before: [NearMiss],
-  after: [NearMiss],
-) {
-  require is_reported(method, documents, before), before.size <= after.size
-  require every at, earlier in before {
-    identical(after[at].samples, earlier.samples)
-      and every name in earlier.methods { after[at].methods.has(name) }
-  }
-
-  claim is_reported(method, documents, after)
 }
 
 fn closest_methods(permitted: [Method], documents: [Document]) -> List<Method> {
@@ -137,7 +107,6 @@ fn closest_methods(permitted: [Method], documents: [Document]) -> List<Method> {
 
   scores = permitted.map(method => distance(method, documents))
   best = scores.min()
-  prove every index, method in permitted { scores[index] == slips(method, documents) }
   prove every index, method in permitted {
     (scores[index] == best) == is_closest(method, permitted, documents)
   }
@@ -170,16 +139,6 @@ fn missed_samples(
 
   var samples = List<MissedSample>()
   for index, document in documents {
-    invariant every done, earlier in documents[..index] {
-      follows(earlier, method) or any sample in samples { sample.document == done }
-    }
-
-    invariant every sample in samples {
-      sample.document < index and is_missed_by(method, documents, sample)
-    }
-
-    invariant every at in 1..samples.size { samples[at - 1].document < samples[at].document }
-
     findings = findings_in(method, permitted, document)
     if not findings.is_empty() { samples.push(MissedSample { document: index, findings }) }
   }

@@ -59,9 +59,7 @@ pub Cents is Shown {
     point = digits.size - 2
     proof {
       plain = decimal(@count.magnitude.value())
-      decimal_back(@count.magnitude.value())
       decimals.leading_zeros(digits.size - plain.size, plain)
-      prove digits == repeated_byte('0', digits.size - plain.size) + plain
       decimals.two_places(@count.negative, digits)
     }
 

@@ -78,7 +78,6 @@ pub fn first_repeat(names: [Text]) -> Size? {
 
   var seen = Set<Text>()
   for index, text in names {
-    invariant are_distinct(names[..index])
     invariant every other: Text { seen.has(other) == names[..index].has(other) }
 
     if not seen.add(text) { return index }

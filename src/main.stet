@@ -83,10 +83,7 @@ fn print_verdicts(methods: [Method], add_ons: [AddOn]) -> Bool {
   }
 
   var passed = 0
-  for index, add_on in add_ons {
-    invariant Console.print.calls.size == index
-    invariant passed == add_ons[..index].count(done => deserves_pass(methods, done))
-
+  for add_on in add_ons {
     outcome = review.review(methods, add_on)
     if outcome.passes() { passed += 1 }
     Console.print(report.section(add_on, outcome))

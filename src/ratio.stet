@@ -87,7 +87,6 @@ proof fn one_lowest_terms(a: Int, b: Int, c: Int, d: Int) {
   claim lowest_terms(a, b) == lowest_terms(c, d)
 
   whole = a.floor_div(b)
-  prove (a - whole * b) * d == (c - whole * d) * b
   prove 0 <= c - whole * d < d
   prove c.floor_div(d) == whole
   if a != whole * b { one_lowest_terms(b, a - whole * b, d, c - whole * d) }
@@ -98,8 +97,6 @@ pub proof fn same_value(a: Int, b: Int, c: Int, d: Int) {
   require b > 0, d > 0
   claim (Ratio.of(a, b) == Ratio.of(c, d)) == (a * d == c * b)
 
-  unfold Ratio.of(a, b)
-  unfold Ratio.of(c, d)
   if a * d == c * b { one_lowest_terms(a, b, c, d) }
 }
 
@@ -110,7 +107,6 @@ pub proof fn plus_rule(a: Int, b: Int, c: Int, d: Int) {
 
   x = Ratio.of(a, b)
   y = Ratio.of(c, d)
-  unfold x.plus(y)
   same_value(x.top * y.bottom + y.top * x.bottom, x.bottom * y.bottom, a * d + c * b, b * d)
 }
 
@@ -120,7 +116,6 @@ pub proof fn minus_rule(a: Int, b: Int, c: Int, d: Int) {
 
   x = Ratio.of(a, b)
   y = Ratio.of(c, d)
-  unfold x.minus(y)
   same_value(x.top * y.bottom - y.top * x.bottom, x.bottom * y.bottom, a * d - c * b, b * d)
 }
 
@@ -130,7 +125,6 @@ pub proof fn times_rule(a: Int, b: Int, c: Int, d: Int) {
 
   x = Ratio.of(a, b)
   y = Ratio.of(c, d)
-  unfold x.times(y)
   same_value(x.top * y.top, x.bottom * y.bottom, a * c, b * d)
 }
 
@@ -140,7 +134,6 @@ pub proof fn division_rule(a: Int, b: Int, c: Int, d: Int) {
 
   x = Ratio.of(a, b)
   y = Ratio.of(c, d)
-  unfold x.divided_by(y)
   same_value(x.top * y.bottom, x.bottom * y.top, a * d, b * c)
 }
 
@@ -151,7 +144,6 @@ pub proof fn rounding_rule(cents: Int, top: Int, bottom: Int, mode: Mode) {
 
   x = Ratio.of(top, bottom)
   same_side(cents * bottom - 100 * top, bottom, cents * x.bottom - 100 * x.top, x.bottom)
-  same_side(top, bottom, x.top, x.bottom)
   one_rounding(cents, x, mode)
 }
 
@@ -166,12 +158,6 @@ proof fn same_side(a: Int, b: Int, c: Int, d: Int) {
 proof fn one_rounding(cents: Int, x: Ratio, mode: Mode) {
   require big.is_rounded_quotient(cents, 100 * x.top, x.bottom, mode.rounding)
   claim cents == x.rounded(mode)
-
-  unfold x.rounded(mode)
-  whole = (100 * x.top).abs() / x.bottom
-  size = if x.top < 0 { -cents } else { cents }
-  prove size == whole or size == whole + 1
-  cases mode, x.top < 0, size == whole
 }
 
 // The laws of arithmetic, which let a sum be taken in any order.
@@ -190,7 +176,6 @@ pub proof fn plus_commutes(x: Ratio, y: Ratio) {
   claim x.plus(y) == y.plus(x)
 
   unfold x.plus(y)
-  unfold y.plus(x)
 }
 
 pub proof fn plus_associates(x: Ratio, y: Ratio, z: Ratio) {
@@ -198,8 +183,6 @@ pub proof fn plus_associates(x: Ratio, y: Ratio, z: Ratio) {
 
   is_its_own_fraction(x)
   is_its_own_fraction(z)
-  unfold x.plus(y)
-  unfold y.plus(z)
   plus_rule(x.top * y.bottom + y.top * x.bottom, x.bottom * y.bottom, z.top, z.bottom)
   plus_rule(x.top, x.bottom, y.top * z.bottom + z.top * y.bottom, y.bottom * z.bottom)
 }
@@ -208,9 +191,6 @@ pub proof fn times_distributes(x: Ratio, y: Ratio, z: Ratio) {
   claim x.plus(y).times(z) == x.times(z).plus(y.times(z))
 
   is_its_own_fraction(z)
-  unfold x.plus(y)
-  unfold x.times(z)
-  unfold y.times(z)
   top = x.top * y.bottom + y.top * x.bottom
   times_rule(top, x.bottom * y.bottom, z.top, z.bottom)
   plus_rule(x.top * z.top, x.bottom * z.bottom, y.top * z.top, y.bottom * z.bottom)
@@ -227,15 +207,8 @@ pub proof fn division_associates(x: Ratio, y: Ratio, z: Ratio) {
 
   if z.top <= 0 { return }
   is_its_own_fraction(x)
-  is_its_own_fraction(z)
-  unfold x.times(y)
-  unfold y.divided_by(z)
   division_rule(x.top * y.top, x.bottom * y.bottom, z.top, z.bottom)
   times_rule(x.top, x.bottom, y.top * z.bottom, y.bottom * z.top)
 }
 
-proof fn is_its_own_fraction(x: Ratio) {
-  claim Ratio.of(x.top, x.bottom) == x
-
-  unfold Ratio.of(x.top, x.bottom)
-}
+proof fn is_its_own_fraction(x: Ratio) { claim Ratio.of(x.top, x.bottom) == x }

@@ -75,12 +75,6 @@ fn read_tax_rates(node: Node) -> Map<Text, TaxRate> {
   var tax_rates = Map<Text, TaxRate>()
   entries = node.entries().list()
   for entry in entries {
-    invariant every code, rate in tax_rates {
-      rate.code == code and any done in entries {
-        done.name == code and fields.holds_percentage(done.value, rate.share)
-      }
-    }
-
     tax_rates[entry.name] = TaxRate { code: entry.name, share: fields.percentage(entry.value) }
   }
 

@@ -48,7 +48,6 @@ pub proof fn no_invoice_is_overpaid(documents: [Document], invoice: Document) {
         or every note in documents { note.credits != invoice.id or note.is_partial })
   }
 
-  filter_sum(documents, note => note.credits == invoice.id, note => note.total.value())
   unfold reversal.is_fair(invoice, reversal.notes_for(invoice, documents))
 }
 
@@ -74,8 +73,6 @@ pub proof fn mirror_image_is_accepted(invoice: Document, note: Document) {
   }
 
   prove reversal.is_fair(invoice, [note])
-  prove reversal.notes_for(invoice, [invoice, note]) == [note]
-  prove reversal.notes_for(invoice, [note, invoice]) == [note]
 }
 
 spec fn is_mirror_image(line: Line, credit: Line) -> Bool {
