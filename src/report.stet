@@ -208,7 +208,11 @@ fn line_name(document: Document, index: Size) -> Text {
   "line {index + 1} ({description})"
 }
 
-fn quoted_list(names: [Text]) -> Text { names.map(name => quoted(name)).join(", ") }
+fn quoted_list(names: [Text]) -> Text {
+  claim result == names.map(name => "\"{name}\"").join(", ")
+
+  names.map(name => quoted(name)).join(", ")
+}
 
 fn quoted(name: Str) -> Text { "\"{name}\"" }
 
