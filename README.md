@@ -77,22 +77,40 @@ the invoice's line in the same place, or the one that its `credits_line` names, 
 has to cancel the invoice exactly, unless it says `"partial": true`.
 
 ## What's proved, and what's tested
-These are proved, for the samples as they were read:
-- An add-on passes exactly when one permitted method gives every figure that its samples state, and
-  no fault is found in its credit notes.
-- The methods that are inferred are exactly those that fit, and one is in use only if no other fits.
-- Comparing a document with a method finds every figure that differs, and no other.
-- If an add-on passes, each of its credit notes has an invoice, and an invoice's notes together give
-  back no more net, tax or total than it charged. If one isn't partial, they give back all of it.
-- Adding, subtracting, multiplying or dividing two numbers is exact, and rounding follows its mode.
-  A recalculated net and tax add up to the total.
+These are proved of every run that ends. The proofs take the standard library's claims as given,
+such as those on JSON and big integers. They don't rule out a crash or running out of memory.
+
+- **Reading.** If there's a verdict, every samples file that was named was read, and each of its
+  documents is with its add-on, with all its lines. Each quantity, price, discount, tax rate and
+  stated figure has exactly the value that was written. No two methods share a name.
+- **Recalculating.** Each figure is the one that its method gives in exact arithmetic, rounded only
+  where [src/definition.stet](src/definition.stet) says.
+- **The verdict.** An add-on passes exactly when one permitted method gives every figure that its
+  samples state, and its credit notes meet the rules in [src/reversal.stet](src/reversal.stet).
+- **The method.** The methods that are named as fitting are exactly those that do, and one is called
+  the method in use only if no other fits.
+- **Credit notes.** If an add-on passes, each of its credit notes has an invoice. An invoice's notes
+  together give back no more than it charged, in any line's amount or in its net, tax or total. If
+  one isn't partial, they give back all of it. The same goes for a line's tax, if they all show it.
+  A lone credit note that mirrors its invoice line for line is accepted.
+- **Differences.** If no method fits, all the closest methods are named, and no other. Each has a
+  row for every figure that it can't explain, in any sample, and for no other figure. The closest
+  are those with the fewest differences, leaving out any that are said to follow from another.
+- **The output.** Each add-on gets one section, which begins with PASS or FAIL as its verdict says,
+  and whose other lines are indented, whatever text the add-on supplied. An amount is printed as its
+  exact value. The exit code is 0 if all pass and 1 if any fails. If a file is refused, it's 2 and
+  no verdict is printed. `--help` also exits with 0.
 
 These are only tested:
-- That each method takes the steps described above. It's compared with two separate calculations,
-  one in the tests and one in Python.
-- Choosing the closest methods, and the cause that's given for a difference.
-- Checking credit notes line by line, and accepting those that are right.
-- Reading the files, the wording of the report and the exit codes.
+- That definition.stet says what this page does. The code that it describes is compared with two
+  separate calculations, one in the tests and one in Python.
+- That good files are accepted, and that an unknown field, a repeated id or a percentage over 100 is
+  refused. Also reading the methods and their defaults from the rules file.
+- The cause that's given for a difference, including whether it follows from another, and so how
+  close a method is. Also the other methods that it's said to match.
+- Which faults are listed for a bad credit note. They're compared with a plain model.
+- The wording of a row about a figure or a fault, the sample and line that it's shown under, and the
+  wording of the last line and of error messages.
 
 Time grows with lines times methods. With 400,000 lines (50 MB) and 12 methods, a failing add-on
 took 40 seconds and 500 MB.
