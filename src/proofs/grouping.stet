@@ -153,10 +153,15 @@ proof fn total_splits(entries: [Entry], rate: TaxRate, f: fn(Entry) -> Ratio) {
   }
 }
 
+spec fn tax_at(method: Method, entries: [Entry], rate: TaxRate) -> Int {
+  opaque
+  tax_rounded_once(method, at_rate(entries, rate))
+}
+
 proof fn rounding_by_rate(method: Method, merged: [Entry], entries: [Entry]) {
   require has_distinct_rates(merged), every entry in entries { has_rate(merged, entry.tax_rate) }
   decreases entries.size
-  claim merged.sum(group => tax_rounded_once(method, at_rate(entries, group.tax_rate)))
+  claim merged.sum(group => tax_at(method, entries, group.tax_rate))
     == tax_rounded_by_rate(method, entries)
 
   prove tax_rounded_once(method, []) == 0 by { unfold Ratio.of(0, 1).rounded(method.tax_mode) }
@@ -174,11 +179,16 @@ proof fn rounding_by_rate(method: Method, merged: [Entry], entries: [Entry]) {
     prove has_rate(merged, first.tax_rate)
     if merged.find_where(group => group.tax_rate == first.tax_rate) is some(at) {
       prove every index, group in merged { index == at or group.tax_rate != first.tax_rate }
+      prove every index, group in merged {
+        index == at
+          or tax_at(method, entries, group.tax_rate) == tax_at(method, others, group.tax_rate)
+      }
+
       sum_differs_at(
         merged,
         at,
-        group => tax_rounded_once(method, at_rate(entries, group.tax_rate)),
-        group => tax_rounded_once(method, at_rate(others, group.tax_rate)),
+        group => tax_at(method, entries, group.tax_rate),
+        group => tax_at(method, others, group.tax_rate),
       )
     }
   }
