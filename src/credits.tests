@@ -92,6 +92,17 @@ test "a partial credit note can't ignore a discount" {
     == "net -5.00, tax -1.00, total -6.00"
 }
 
+test "returned units can't lose a fixed discount, or get a smaller one or one that's doubled" {
+  (sold_with, returned_with) =
+    each(("50.00", ""), ("50%", "1%"), ("20.00", "10.00"), ("20.00", "-20.00"), ("10%", "19%"))
+  sold = issued(per_line(), [item("10", "10", off: sold_with)])
+  expect not audit([sold, partial([item("-5", "10", off: returned_with)])]).is_clean()
+}
+
+test "a credit note may list a discounted line and return none of it" {
+  expect audit([invoice(), partial([item("0", "10"), item("-1", "40", rate: "5")])]).is_clean()
+}
+
 test "partial credit notes that credit everything can't leave a cent" {
   third = partial([item("-1", "1.01")])
   expect faults_in([issued(per_line(), [item("3", "1.01")]), third, third, third])
