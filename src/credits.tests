@@ -1,4 +1,6 @@
+import ./exact { Fraction }
 import ./helpers { cents, credit_note, issued, item, on_total, per_line, telling_items }
+import ./rules { Method }
 
 fn invoice() -> Document {
   issued(per_line(), [item("3", "10", off: "10%"), item("1", "40", rate: "5")])
@@ -223,6 +225,53 @@ test "units can be returned one by one, but no more than were sold" (sales: Sale
 
     expect faults_in(documents + [note]).starts_with("line_amount({index}) -")
   }
+}
+
+// Each is a discount on units that cost 0.10, and the cents that it takes off.
+fn discounts_on(units: Int) -> List<(Text, Int)> {
+  var discounts: List<(Text, Int)> = [("", 0)]
+  for tenths in 1..=10 { discounts.push(("{10 * tenths}%", tenths * units)) }
+  for off in -10..=10 {
+    if off != 0 { discounts.push(("{Cents.of(off)}", off)) }
+  }
+
+  discounts
+}
+
+test "discounted units that are returned at the list price get back what was paid for them" {
+  units = each(1..=3)
+  returned = each(0..=units)
+  for (sold_with, off) in discounts_on(units).filter(pair => 0 < pair.1 <= 10 * units) {
+    sold = issued(per_line(), [item("{units}", "0.10", off: sold_with, rate: "0")])
+    for (returned_with, credited_off) in discounts_on(-returned) {
+      (paid, refund) = (10 * units - off, 10 * returned + credited_off)
+      is_within_a_cent = (refund * units - paid * returned).abs() < units
+      note = partial([item("{-returned}", "0.10", off: returned_with, rate: "0")])
+      expect (sold_with, returned_with, audit([sold, note]).is_clean())
+        == (sold_with, returned_with, is_within_a_cent)
+    }
+  }
+}
+
+type Mills = Int where 0 <= it <= 3000
+
+test "a return that keeps its discount is accepted, however it's rounded" (
+  method: Method,
+  mills: Mills,
+  returned: Units,
+  has_negative_price: Bool,
+) {
+  price = "{1 + mills / 1000}.{(mills % 1000).zero_pad(3)}"
+  share = Fraction.of(-returned, 7).rounded(method.mode)
+  (sold_with, returned_with) = each(("12.5%", "12.5%"), ("1.00", "{share}"))
+  back = if has_negative_price {
+    item("{returned}", "-{price}", off: returned_with)
+  } else {
+    item("{-returned}", price, off: returned_with)
+  }
+
+  sold = issued(method, [item("7", price, off: sold_with)])
+  expect faults_in([sold, Document { ..credit_note([back], method), is_partial: true }]) == ""
 }
 
 test "a fault is put on its own invoice, with that invoice's notes" {
