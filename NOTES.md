@@ -29,8 +29,9 @@
   another method do, both are named. A cause never changes a verdict.
 - Every method needs net plus tax to equal the total, even one that rounds only the totals.
 - A figure that a sample leaves out isn't checked.
-- A credit note's line must have the tax code of the line that it credits, and not the same sign. At
-  the list price, it can't leave out that line's percentage discount.
+- A credit note's line must have the tax code of the line that it credits, and not the same sign.
+- A credit at the list price is a return of units. If they had a discount, it has to give back what
+  was paid for them, to within less than a cent. A `discount_amount` is shared equally among units.
 - A partial credit note may be for any amount, but an invoice's notes together can't give back more
   than any of its lines or totals. Once they credit every line in full, they must cancel it exactly.
 - A credit note whose invoice isn't among that add-on's samples fails the add-on.

@@ -3,7 +3,7 @@
 part proofs/refunds
 
 import ./comparison { Figure }
-import ./exact { Cents }
+import ./exact { Cents, Fraction }
 import ./reversal {
   credits_among, credits_for, has_fair_totals, has_its_invoice, is_fair_refund, is_fair_to_line,
   is_fairly_credited, is_used_up, net_of,
@@ -20,7 +20,7 @@ pub type Fault =
   | no_such_line(NoteLine)
   | other_tax_code(NoteLine)
   | charges_again(NoteLine)
-  | drops_discount(NoteLine)
+  | other_discount(NoteLine)
   | unbalanced(Balance)
 
 // `invoice` is a position among the add-on's documents, and `notes` are ids.
@@ -155,18 +155,30 @@ fn mismatch(line: Line, credit: Line, place: NoteLine) -> Fault? {
 
   if credit.item.tax_rate.code != line.item.tax_rate.code { return :other_tax_code(place) }
   if credit.amount.sign() * line.amount.sign() > 0 { return :charges_again(place) }
-  if drops_discount(line.item, credit.item) { return :drops_discount(place) }
+  if has_other_discount(line, credit) { return :other_discount(place) }
   none
 }
 
-// Some units that are credited at their list price would fit within the line's amount, so no
-// balance would show it.
-fn drops_discount(sold: Item, returned: Item) -> Bool {
-  claim result == reversal.leaves_out_discount(sold, returned)
+// A credit at the list price is a return of units, so it has to keep their share of the discount.
+// Their refund would fit within the line's amount without that, so no balance would show it.
+fn has_other_discount(line: Line, credit: Line) -> Bool {
+  claim result == reversal.changes_discount(line, credit)
 
-  is_list_price = sold.unit_price.minus(returned.unit_price).sign() == 0
-    or sold.unit_price.plus(returned.unit_price).sign() == 0
-  sold.discount is :share(_) and returned.discount is :no_discount and is_list_price
+  (sold, returned) = (line.item, credit.item)
+  sold.discount is not :no_discount
+    and sold.unit_price.abs().minus(returned.unit_price.abs()).sign() == 0
+    and not is_pro_rata(sold, sold.exact_amount(), returned, returned.exact_amount())
+    and not is_pro_rata(sold, line.amount.exact(), returned, credit.amount.exact())
+}
+
+// Whether `credited` is less than a cent from cancelling the returned units' share of `paid`.
+fn is_pro_rata(sold: Item, paid: Fraction, returned: Item, credited: Fraction) -> Bool {
+  claim result == reversal.cancels_share(sold, paid.value(), returned, credited.value())
+
+  // Both sides are multiplied by the units that were sold, since there may be none to divide by.
+  units = sold.quantity.abs()
+  left = paid.times(returned.quantity.abs()).plus(credited.times(units))
+  left.sign() == 0 or left.abs().minus(Fraction.of(1, 100).times(units)).sign() < 0
 }
 
 fn line_faults(invoice: Document, credits_by_line: [List<Line>], is_full: Bool) -> List<Fault> {

@@ -15,7 +15,7 @@ fn outline(fault: Fault) -> Text {
     :no_such_line(place) => "no_such_line {place.line}"
     :other_tax_code(place) => "other_tax_code {place.line}"
     :charges_again(place) => "charges_again {place.line}"
-    :drops_discount(place) => "drops_discount {place.line}"
+    :other_discount(place) => "other_discount {place.line}"
     :unbalanced(balance) => "{balance.figure} {balance.left()}"
   }
 }
@@ -48,7 +48,7 @@ test "a credit note that's rounded another way leaves a cent" {
 
 test "a forgotten discount, line or sign is found on its line" {
   expect faults_in([invoice(), credit_note([item("-3", "10"), item("-1", "40", rate: "5")])])
-    == "drops_discount 0, line_amount(0) -3.00, line_tax(0) -0.60, net -3.00, tax -0.60, total -3.60"
+    == "other_discount 0, line_amount(0) -3.00, line_tax(0) -0.60, net -3.00, tax -0.60, total -3.60"
   expect faults_in([invoice(), credit_note([item("-3", "10", off: "10%")])])
     == "line_amount(1) 40.00, line_tax(1) 2.00, net 40.00, tax 2.00, total 42.00"
   expect faults_in([invoice(), credit_note(invoice().items())])
@@ -88,7 +88,7 @@ test "partial credit notes can't together give back more than a line charged" {
 }
 
 test "a partial credit note can't ignore a discount" {
-  expect faults_in([invoice(), partial([item("-1", "10")])]) == "drops_discount 0"
+  expect faults_in([invoice(), partial([item("-1", "10")])]) == "other_discount 0"
   with_voucher = issued(per_line(), [item("1", "50"), item("1", "-5")])
   expect faults_in([with_voucher, partial([item("-1", "50")])])
     == "net -5.00, tax -1.00, total -6.00"
@@ -98,7 +98,7 @@ test "returned units can't lose a fixed discount, or get a smaller one or one th
   (sold_with, returned_with) =
     each(("50.00", ""), ("50%", "1%"), ("20.00", "10.00"), ("20.00", "-20.00"), ("10%", "19%"))
   sold = issued(per_line(), [item("10", "10", off: sold_with)])
-  expect not audit([sold, partial([item("-5", "10", off: returned_with)])]).is_clean()
+  expect faults_in([sold, partial([item("-5", "10", off: returned_with)])]) == "other_discount 0"
 }
 
 test "a credit note may list a discounted line and return none of it" {

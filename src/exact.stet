@@ -127,6 +127,12 @@ pub fn Fraction.negated(self) -> Fraction {
   Fraction { numerator: @numerator.neg(), denominator: @denominator }
 }
 
+pub fn Fraction.abs(self) -> Fraction {
+  claim result.value() == @value().abs() by { ratio.abs_rule(@top(), @bottom()) }
+
+  if @sign() < 0 { @negated() } else { self }
+}
+
 pub fn Fraction.plus(self, other: Fraction) -> Fraction {
   claim result.equals(@top() * other.bottom() + other.top() * @bottom(), @bottom() * other.bottom())
   claim result.value() == @value().plus(other.value()) by {

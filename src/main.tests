@@ -121,9 +121,9 @@ test "each fault in a credit note's line is named" with scenarios {
     ),
     (`"amount": -`, `"amount": `, "has the same sign as the line it credits"),
     (
-      `"Pens", "quantity": 1,`,
-      `"Pens", "quantity": 1, "discount_percent": 5,`,
-      "leaves out the discount of the line it credits",
+      `"amount": 1.03`,
+      `"discount_percent": 5, "amount": 0.98`,
+      "has another discount than the line it credits",
     ),
   )
   with_tool(() => {

@@ -40,6 +40,11 @@ pub spec fn Ratio.divided_by(self, other: Ratio) -> Ratio {
   if other.top > 0 { Ratio.of(@top * other.bottom, @bottom * other.top) } else { Ratio.of(0, 1) }
 }
 
+pub spec fn Ratio.abs(self) -> Ratio {
+  opaque
+  Ratio.of(@top.abs(), @bottom)
+}
+
 pub spec fn total(terms: [Ratio]) -> Ratio {
   last = terms.last() else return Ratio.of(0, 1)
   total(terms[..terms.size - 1]).plus(last)
@@ -100,7 +105,7 @@ pub proof fn same_value(a: Int, b: Int, c: Int, d: Int) {
   if a * d == c * b { one_lowest_terms(a, b, c, d) }
 }
 
-// The next four lemmas show that the usual rules hold for fractions that aren't in lowest terms.
+// The next five lemmas show that the usual rules hold for fractions that aren't in lowest terms.
 pub proof fn plus_rule(a: Int, b: Int, c: Int, d: Int) {
   require b > 0, d > 0
   claim Ratio.of(a, b).plus(Ratio.of(c, d)) == Ratio.of(a * d + c * b, b * d)
@@ -135,6 +140,14 @@ pub proof fn division_rule(a: Int, b: Int, c: Int, d: Int) {
   x = Ratio.of(a, b)
   y = Ratio.of(c, d)
   same_value(x.top * y.bottom, x.bottom * y.top, a * d, b * c)
+}
+
+pub proof fn abs_rule(a: Int, b: Int) {
+  require b > 0
+  claim Ratio.of(a, b).abs() == Ratio.of(a.abs(), b)
+
+  x = Ratio.of(a, b)
+  same_value(x.top.abs(), x.bottom, a.abs(), b)
 }
 
 // The library's way of stating a rounding allows just one answer, which is the one defined here.
@@ -209,6 +222,16 @@ pub proof fn division_associates(x: Ratio, y: Ratio, z: Ratio) {
   is_its_own_fraction(x)
   division_rule(x.top * y.top, x.bottom * y.bottom, z.top, z.bottom)
   times_rule(x.top, x.bottom, y.top * z.bottom, y.bottom * z.top)
+}
+
+pub proof fn opposites_cancel(top: Int, bottom: Int, x: Ratio) {
+  require bottom > 0
+  claim Ratio.of(top, bottom).times(x).plus(Ratio.of(-top, bottom).times(x)).top == 0
+
+  times_distributes(Ratio.of(top, bottom), Ratio.of(-top, bottom), x)
+  plus_rule(top, bottom, -top, bottom)
+  same_value(0, bottom * bottom, 0, 1)
+  zero_laws(x)
 }
 
 proof fn is_its_own_fraction(x: Ratio) { claim Ratio.of(x.top, x.bottom) == x }

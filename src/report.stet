@@ -183,7 +183,7 @@ fn fault_text(fault: Fault, invoice: Document) -> Text {
     :no_such_line(place) => "{place_name(place)} credits a line that the invoice doesn't have"
     :other_tax_code(place) => "{place_name(place)} has another tax code than the line it credits"
     :charges_again(place) => "{place_name(place)} has the same sign as the line it credits"
-    :drops_discount(place) => "{place_name(place)} leaves out the discount of the line it credits"
+    :other_discount(place) => "{place_name(place)} has another discount than the line it credits"
     :unbalanced(balance) => {
       amounts = "{balance.invoiced}, and its credit of {balance.credited} leaves {balance.left()}"
       "{figure_name(balance.figure, invoice)} is {amounts}"

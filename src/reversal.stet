@@ -67,14 +67,25 @@ pub spec fn can_credit(line: Line, credit: Line) -> Bool {
     or (line.amount.value() < 0 and credit.amount.value() < 0)
   credit.item.tax_rate.code == line.item.tax_rate.code
     and not has_same_sign
-    and not leaves_out_discount(line.item, credit.item)
+    and not changes_discount(line, credit)
 }
 
-pub spec fn leaves_out_discount(sold: Item, returned: Item) -> Bool {
-  (list_price, price) = (sold.unit_price.value(), returned.unit_price.value())
-  sold.discount is :share(_)
-    and returned.discount is :no_discount
-    and (list_price.minus(price).top == 0 or list_price.plus(price).top == 0)
+// Whether discounted units come back at the list price for something other than what was paid for
+// them, both before rounding and as it's stated.
+pub spec fn changes_discount(line: Line, credit: Line) -> Bool {
+  (sold, returned) = (line.item, credit.item)
+  (paid, credited) = (Ratio.of(line.amount.value(), 100), Ratio.of(credit.amount.value(), 100))
+  sold.discount is not :no_discount
+    and sold.unit_price.value().abs().minus(returned.unit_price.value().abs()).top == 0
+    and not cancels_share(sold, sold.value(), returned, returned.value())
+    and not cancels_share(sold, paid, returned, credited)
+}
+
+// Whether paid * returned / sold + credited is less than a cent from zero.
+pub spec fn cancels_share(sold: Item, paid: Ratio, returned: Item, credited: Ratio) -> Bool {
+  units = sold.quantity.value().abs()
+  left = paid.times(returned.quantity.value().abs()).plus(credited.times(units))
+  left.top == 0 or left.abs().minus(Ratio.of(1, 100).times(units)).top < 0
 }
 
 pub spec fn has_fair_lines(invoice: Document, notes: [Document], is_full: Bool) -> Bool {

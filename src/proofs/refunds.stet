@@ -2,6 +2,8 @@
 // reversal.stet's terms, so a slip in one of those can't hide here too.
 part of credits
 
+import ../ratio
+
 // What all of an add-on's credit notes give back on one line of an invoice.
 spec fn refund(documents: [Document], invoice: Document, target: Int) -> Int {
   -documents.sum(note => if note.credits == invoice.id {
@@ -66,9 +68,12 @@ pub proof fn mirror_image_is_accepted(invoice: Document, note: Document) {
     credits_in_place(note.lines, index)
   }
 
+  prove every index, line in invoice.lines { reversal.can_credit(line, note.lines[index]) } by {
+    ratio.opposites_cancel(line.amount.value(), 100, line.item.quantity.value().abs())
+  }
+
   prove every index, line in invoice.lines {
-    reversal.can_credit(line, note.lines[index])
-      and is_fair_to_line(line, [note.lines[index]], true)
+    is_fair_to_line(line, [note.lines[index]], true)
       and is_fair_to_line(line, [note.lines[index]], false)
   }
 
@@ -78,7 +83,7 @@ pub proof fn mirror_image_is_accepted(invoice: Document, note: Document) {
 spec fn is_mirror_image(line: Line, credit: Line) -> Bool {
   credit.credits_line is none
     and credit.item.tax_rate == line.item.tax_rate
-    and (credit.item.discount is :no_discount) == (line.item.discount is :no_discount)
+    and credit.item.quantity.value().abs() == line.item.quantity.value().abs()
     and credit.amount.value() == -line.amount.value()
     and (line.tax is none
       or credit.tax is none
