@@ -105,6 +105,11 @@ test "a credit note may list a discounted line and return none of it" {
   expect audit([invoice(), partial([item("0", "10"), item("-1", "40", rate: "5")])]).is_clean()
 }
 
+test "a free line can't be refunded, even if another credit note charges that back" {
+  sold = issued(per_line(), [item("1", "0"), item("1", "5")])
+  expect not audit([sold, partial([item("-1", "500")]), partial([item("1", "500")])]).is_clean()
+}
+
 test "partial credit notes that credit everything can't leave a cent" {
   third = partial([item("-1", "1.01")])
   expect faults_in([issued(per_line(), [item("3", "1.01")]), third, third, third])
