@@ -37,6 +37,21 @@ pub proof fn no_line_is_overpaid(documents: [Document], invoice: Document, targe
   unfold reversal.is_fair(invoice, notes)
 }
 
+// No credit goes the wrong way, so one that's too large can't be hidden by another.
+pub proof fn each_credit_gives_back(documents: [Document], invoice: Document, note: Document) {
+  require documents.has(invoice), invoice.credits is none
+  require documents.has(note), note.credits == invoice.id
+  claim if audit(documents).is_clean() {
+    every index, credit in note.lines {
+      invoice.lines.get(credit.credits_line else index) is some(line)
+        and (credit.amount.value() >= 0 or line.amount.value() > 0)
+        and (credit.amount.value() <= 0 or line.amount.value() < 0)
+    }
+  }
+
+  unfold reversal.is_fair(invoice, reversal.notes_for(invoice, documents))
+}
+
 // Nor does an invoice get back more than its total, or less after a full credit.
 pub proof fn no_invoice_is_overpaid(documents: [Document], invoice: Document) {
   require documents.has(invoice), invoice.credits is none
