@@ -29,7 +29,8 @@
   another method do, both are named. A cause never changes a verdict.
 - Every method needs net plus tax to equal the total, even one that rounds only the totals.
 - A figure that a sample leaves out isn't checked.
-- A credit note's line must have the tax code of the line that it credits, and not the same sign.
+- A credit note's line must have the tax code of the line that it credits, and the opposite sign or
+  an amount of 0.00. So a line of 0.00 can only be credited with 0.00.
 - A credit at the list price is a return of units. If they had a discount, it has to give back what
   was paid for them, to within less than a cent. A `discount_amount` is shared equally among units.
 - A partial credit note may be for any amount, but an invoice's notes together can't give back more

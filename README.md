@@ -92,7 +92,8 @@ such as those on JSON and big integers. They don't rule out a crash or running o
 - **Credit notes.** If an add-on passes, each of its credit notes has an invoice. An invoice's notes
   together give back no more than it charged, in any line's amount or in its net, tax or total. If
   one isn't partial, they give back all of it. The same goes for a line's tax, if they all show it.
-  A lone credit note that mirrors its invoice line for line is accepted.
+  Each credit is zero or has the opposite sign to its line. A lone credit note that mirrors its
+  invoice line for line is accepted.
 - **Differences.** If no method fits, all the closest methods are named, and no other. Each has a
   row for every figure that it can't explain, in any sample, and for no other figure. The closest
   are those with the fewest differences, leaving out any that are said to follow from another.

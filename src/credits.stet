@@ -20,6 +20,7 @@ pub type Fault =
   | no_such_line(NoteLine)
   | other_tax_code(NoteLine)
   | charges_again(NoteLine)
+  | credits_free_line(NoteLine)
   | other_discount(NoteLine)
   | unbalanced(Balance)
 
@@ -155,6 +156,7 @@ fn mismatch(line: Line, credit: Line, place: NoteLine) -> Fault? {
 
   if credit.item.tax_rate.code != line.item.tax_rate.code { return :other_tax_code(place) }
   if credit.amount.sign() * line.amount.sign() > 0 { return :charges_again(place) }
+  if line.amount.sign() == 0 and credit.amount.sign() != 0 { return :credits_free_line(place) }
   if has_other_discount(line, credit) { return :other_discount(place) }
   none
 }

@@ -15,6 +15,7 @@ fn outline(fault: Fault) -> Text {
     :no_such_line(place) => "no_such_line {place.line}"
     :other_tax_code(place) => "other_tax_code {place.line}"
     :charges_again(place) => "charges_again {place.line}"
+    :credits_free_line(place) => "credits_free_line {place.line}"
     :other_discount(place) => "other_discount {place.line}"
     :unbalanced(balance) => "{balance.figure} {balance.left()}"
   }
@@ -107,7 +108,8 @@ test "a credit note may list a discounted line and return none of it" {
 
 test "a free line can't be refunded, even if another credit note charges that back" {
   sold = issued(per_line(), [item("1", "0"), item("1", "5")])
-  expect not audit([sold, partial([item("-1", "500")]), partial([item("1", "500")])]).is_clean()
+  expect faults_in([sold, partial([item("-1", "500")]), partial([item("1", "500")])])
+    == "credits_free_line 0, credits_free_line 0"
 }
 
 test "partial credit notes that credit everything can't leave a cent" {
@@ -166,6 +168,8 @@ fn model_faults(lines: [PlainLine], tax: Int, notes: [PlainNote]) -> List<Text> 
         faults.push("other_tax_code {index}")
       } else if credit.line.amount * lines[target].amount > 0 {
         faults.push("charges_again {index}")
+      } else if lines[target].amount == 0 and credit.line.amount != 0 {
+        faults.push("credits_free_line {index}")
       }
     }
   }

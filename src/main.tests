@@ -120,6 +120,7 @@ test "each fault in a credit note's line is named" with scenarios {
       "has another tax code than the line it credits",
     ),
     (`"amount": -`, `"amount": `, "has the same sign as the line it credits"),
+    (`"amount": 1.03`, `"amount": 0`, "has an amount, but the line it credits is 0.00"),
     (
       `"amount": 1.03`,
       `"discount_percent": 5, "amount": 0.98`,

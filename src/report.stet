@@ -183,6 +183,8 @@ fn fault_text(fault: Fault, invoice: Document) -> Text {
     :no_such_line(place) => "{place_name(place)} credits a line that the invoice doesn't have"
     :other_tax_code(place) => "{place_name(place)} has another tax code than the line it credits"
     :charges_again(place) => "{place_name(place)} has the same sign as the line it credits"
+    :credits_free_line(place) =>
+      "{place_name(place)} has an amount, but the line it credits is 0.00"
     :other_discount(place) => "{place_name(place)} has another discount than the line it credits"
     :unbalanced(balance) => {
       amounts = "{balance.invoiced}, and its credit of {balance.credited} leaves {balance.left()}"

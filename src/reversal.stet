@@ -63,10 +63,10 @@ pub spec fn matches_lines(invoice: Document, note: Document) -> Bool {
 
 pub spec fn can_credit(line: Line, credit: Line) -> Bool {
   opaque
-  has_same_sign = (line.amount.value() > 0 and credit.amount.value() > 0)
-    or (line.amount.value() < 0 and credit.amount.value() < 0)
+  goes_back =
+    credit.amount.value() == 0 or credit.amount.value().sign() == -line.amount.value().sign()
   credit.item.tax_rate.code == line.item.tax_rate.code
-    and not has_same_sign
+    and goes_back
     and not changes_discount(line, credit)
 }
 
