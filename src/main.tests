@@ -161,6 +161,15 @@ test "an add-on can't pass by splitting its methods between files" with scenario
   })
 }
 
+test "nor by spelling its name in a way that looks the same" with scenarios {
+  name = each("Acme Billing\u{200b}", "Acme\u{a0}Billing", "Acme  Billing")
+  with_tool(() => {
+    write_file("more", bright.replace("Bright Till", name))
+    expect run_command("--rules rules acme more").stdout
+      .ends_with("1 add-on checked: 0 passed, 1 failed.\n")
+  })
+}
+
 test "one wrong sample fails its add-on, whichever of its files it's in" with scenarios {
   wrong = each(0..3)
   with_tool(() => {
