@@ -48,6 +48,24 @@ test "files that name one add-on are joined, however they capitalize it" {
   expect add_ons.map(add_on => "{add_on.name} {add_on.documents.size}") == ["Acme 2", "Other 1"]
 }
 
+fn add_on_count(name: Str, other: Str) -> Int {
+  gather([file_of(name, invoice), file_of(other, invoice.replace(`"A"`, `"B"`))]).size
+}
+
+test "only what can be seen of a name tells add-ons apart" {
+  for code in 0xa0..=0xffff {
+    char = Char.of(u32(code)) else continue
+    if char.is_space() {
+      expect add_on_count("Ab c", "{char}Ab{char}{char}c{char}") == 1
+      expect add_on_count("Ab c", "A{char}b c") == 2
+    } else if unicode.is_default_ignorable(char) {
+      expect add_on_count("Ab c", "{char} A{char}b {char} c{char}") == 1
+    } else if code < 0x400 {
+      expect add_on_count("Ab c", "Ab c{char}") == 2
+    }
+  }
+}
+
 test "a discount is a percentage, an amount or nothing" {
   expect discount_of(`"discount_percent": 0, "discount_amount": null`) is :no_discount
   expect discount_of(`"discount_percent": 0, "discount_amount": 1.5`) == :fixed(Cents.of(150))
