@@ -60,7 +60,8 @@ half up instead, use a `tax_mode` of `half_down`.
 
 ## A samples file
 [examples/cashew.json](examples/cashew.json) shows one. It has the `add_on`'s name and its
-`documents`. Files with the same name in them, whatever its case, are checked as one add-on.
+`documents`. Files with the same name in them are checked as one add-on, whatever its case, the
+width of its spaces or any invisible characters.
 
 | Of a | Required | Optional |
 |-|-|-|

@@ -38,7 +38,7 @@ pub data AddOn { name: Text, documents: List<Document> }
 
 // The samples of every add-on, gathered from any number of files.
 pub type Samples { pub readonly by_name: Map<Text, AddOn> }
-  claim every key, add_on in @by_name { key == unicode.name_key(add_on.name) }
+  claim every key, add_on in @by_name { key == name_key(add_on.name) }
 
 pub fn Samples.new() -> Samples {
   claim result.by_name.is_empty()
@@ -79,7 +79,17 @@ pub spec fn Samples.has_all(self, part: AddOn) -> Bool {
     and every document in part.documents { add_on.documents.has(document) }
 }
 
-spec fn key_of(add_on: AddOn) -> Text { unicode.name_key(add_on.name) }
+// Names are the same if they differ only in case, spacing or characters that can't be seen.
+fn name_key(name: Str) -> Text {
+  var visible = ""
+  for char in name.chars {
+    if not unicode.is_default_ignorable(char) { visible.push_char(char) }
+  }
+
+  unicode.name_key(unicode.words(visible).join(" "))
+}
+
+spec fn key_of(add_on: AddOn) -> Text { name_key(add_on.name) }
 
 pub spec fn Samples.documents_of(self, key: Text) -> [Document] {
   if @by_name.get(key) is some(add_on) { add_on.documents } else { [] }
@@ -90,7 +100,7 @@ pub fn Samples.add_file(edit self, source: [u8], tax_rates: Map<Text, TaxRate>) 
   // The file's documents go after those that the add-on had, and nothing else changes.
   claim if succeeds {
     part = read(source, tax_rates)
-    joined = unicode.name_key(part.name)
+    joined = name_key(part.name)
     @documents_of(joined) == (old self).documents_of(joined) + part.documents and every key: Text {
       key == joined or @by_name.get(key) == (old @by_name).get(key)
     }
@@ -104,7 +114,7 @@ pub fn Samples.add_file(edit self, source: [u8], tax_rates: Map<Text, TaxRate>) 
   }
 
   part = read(source, tax_rates)
-  key = unicode.name_key(part.name)
+  key = name_key(part.name)
   var ids = Set<Text>()
   if @by_name.get(key) is some(earlier) {
     for document in earlier.documents { ids.add(document.id) }
