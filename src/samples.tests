@@ -112,6 +112,11 @@ test "a credit note names its invoice, and may name the lines that it credits" {
     == "documents[0].lines[0].credits_line only belongs in a credit note"
 }
 
+test "the id of a credit note's invoice can't be blank" {
+  expect refusal(edited(`"net"`, each(`"credits": "", "net"`, `"credits": " ", "net"`)))
+    == "documents[0].credits can't be blank"
+}
+
 test "only a credit note can be partial" {
   expect gather(
     edited(`"net"`, `"credits": "B", "partial": true, "net"`)
