@@ -37,8 +37,9 @@
   than any of its lines or totals. Once they credit every line in full, they must cancel it exactly.
 - A credit note whose invoice isn't among that add-on's samples fails the add-on.
 - These are bad input: an unknown field or tax code, a stated amount with part of a cent, a number
-  with an exponent, a negative rate, a discount outside 0 to 100%, a repeated id or method name, and
-  an empty list of methods, documents or lines. A message's path counts from 0, as in `lines[0]`.
+  with an exponent, a negative rate, a discount outside 0 to 100%, a repeated id or method name, a
+  blank name, `id` or `credits`, and an empty list of methods, documents or lines. A message's path
+  counts from 0, as in `lines[0]`.
 - A number may have a `+` or `-`, and zeros at either end. A point needs a digit on each side.
 - All amounts are in one currency, with two decimal places.
 - Control characters in an add-on's text are replaced, so that it can't forge a row of the report.

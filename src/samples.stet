@@ -181,7 +181,7 @@ fn read_document(node: Node, tax_rates: Map<Text, TaxRate>) -> Document {
   }
 
   node.deny_unknown_names(["id", "credits", "partial", "lines", "net", "tax", "total"])
-  credits = node.at("credits").opt_text()
+  credits = if node.at("credits").has_value() { fields.name(node.at("credits")) } else { none }
   if credits is none { refuse_on_invoice(node.at("partial")) }
 
   Document {
