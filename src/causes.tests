@@ -61,6 +61,12 @@ test "discounts that are taken off the totals again are found, before or after t
   expect causes_of(per_line(), document) == expected
 }
 
+test "a discount on the whole invoice that's taken off the totals again is found" {
+  right = issued(per_line(), [item("1", "100"), item("1", "-10")])
+  document = Document { ..right, net: cents("80"), tax: cents("16"), total: cents("96") }
+  expect causes_of(per_line(), document) == "net discount_twice, tax discount_twice, total carried"
+}
+
 test "tax on an amount that was discounted twice is found" {
   right = issued(per_line(), [item("1", "100", off: "10%")])
   var document = Document { ..right, tax: cents("16.20"), total: cents("106.20") }
