@@ -1,4 +1,4 @@
-import ./helpers { cents, inclusive, issued, item, on_total, per_line }
+import ./helpers { cents, credit_note, inclusive, issued, item, on_total, per_line }
 
 fn causes_of(method: Method, document: Document) -> Text {
   misses(method, document).map(miss => "{miss.difference.figure} {miss.cause}").join(", ")
@@ -72,6 +72,53 @@ test "tax on an amount that was discounted twice is found" {
   var document = Document { ..right, tax: cents("16.20"), total: cents("106.20") }
   document.lines[0].tax = cents("16.20")
   expect causes_of(per_line(), document) == "line_tax(0) discount_twice, tax carried, total carried"
+}
+
+type Dollars = Int where 1 <= it <= 40
+
+test "a discount that comes off the totals twice is found, however it's written" (
+  method: Method,
+  off: Dollars,
+  is_credit: Bool,
+  is_after_tax: Bool,
+) {
+  sign = if is_credit { "-" } else { "" }
+  goods = item("{sign}1", "100")
+  items: List<Item> = each(
+    [item("{sign}1", "100", off: "{off}%")],
+    [item("{sign}1", "100", off: "{sign}{off}")],
+    [goods, item("{sign}1", "{-off}")],
+    [item("{sign}1", "{1 - off}"), goods, item("{sign}1", "-1")],
+  )
+
+  right = Document { ..issued(method, items), credits: if is_credit { "B" } else { none } }
+  twice = issued(
+    method,
+    if items.size == 1 {
+      [item("{sign}1", "{100 - 2 * off}")]
+    } else {
+      items + items.filter(line => line != goods)
+    },
+  )
+
+  document = if is_after_tax {
+    Document { ..right, total: right.total.minus(cents("{sign}{off}")) }
+  } else {
+    Document { ..right, net: twice.net, tax: twice.tax, total: twice.total }
+  }
+
+  found = misses(method, document).map(miss => miss.cause)
+  expect found.has(:discount_twice) and not found.has(:unknown)
+}
+
+test "goods that are counted twice aren't called a discount" {
+  right = each(
+    issued(per_line(), [item("1", "10")]),
+    issued(per_line(), [item("-1", "10")]),
+    credit_note([item("-1", "10")]),
+  )
+  document = Document { ..right, total: right.total.plus(right.total) }
+  expect causes_of(per_line(), document) == "total unknown"
 }
 
 test "misses are never all put down to each other" (
