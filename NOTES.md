@@ -27,6 +27,8 @@
   another. Methods that tie are all reported, each with its own differences.
 - A cause is given when it reproduces the stated figure to the cent. If both a double discount and
   another method do, both are named. A cause never changes a verdict.
+- Totals are put down to a double discount if all the lines' own discounts come off them twice, or
+  all the lines with a negative price do. If only some of those do, the totals are "unexplained".
 - Every method needs net plus tax to equal the total, even one that rounds only the totals.
 - A figure that a sample leaves out isn't checked.
 - A credit note's line must have the tax code of the line that it credits, and the opposite sign or

@@ -25,6 +25,7 @@ pub fn misses(method: Method, document: Document) -> List<Miss> {
 
   as_stated = add_up(method, document.lines.map(line => stated_charge(method, line)))
   doubled = with_discounts_twice(method, document.items(), as_stated)
+    + with_discount_lines_twice(method, document, as_stated)
   found.map(difference => {
     cause: Cause = if is_carried(difference, method, document, as_stated) {
       :carried
@@ -52,8 +53,7 @@ fn stated_charge(method: Method, line: Line) -> Charge {
   Charge { ..charge, amount: line.amount.exact() }
 }
 
-// Returns the figures for each way of applying the discounts twice. The last takes them off the
-// totals again after tax, and says nothing about the lines.
+// Returns the figures for each way of applying the lines' own discounts twice.
 fn with_discounts_twice(method: Method, items: [Item], as_stated: Figures) -> List<Figures> {
   if items.all(item => item.discount is :no_discount) { return [] }
 
@@ -62,14 +62,29 @@ fn with_discounts_twice(method: Method, items: [Item], as_stated: Figures) -> Li
     add_up(method, items.map(item => double_discount.charge(method, item, way)))
   })
 
-  outcomes.push(Figures {
-    ..as_stated,
-    lines: [],
-    net: as_stated.net.minus(savings),
-    total: as_stated.total.minus(savings),
-  })
-
+  outcomes.push(less_after_tax(as_stated, savings))
   outcomes
+}
+
+// A discount on the whole document is a line that goes against the others: it's negative on an
+// invoice, and positive on a credit note. Returns the figures if all such lines are counted again.
+fn with_discount_lines_twice(
+  method: Method,
+  document: Document,
+  as_stated: Figures,
+) -> List<Figures> {
+  sign = if document.credits is none { -1 } else { 1 }
+  items = document.items()
+  discounts = items.filter(item => item.exact_amount().sign() == sign)
+  if discounts.is_empty() or items.all(item => item.exact_amount().sign() != -sign) { return [] }
+
+  savings = exact.sum(discounts.map(item => charge_for(method, item).amount)).negated()
+  [recalculate(method, items + discounts), less_after_tax(as_stated, savings.rounded(method.mode))]
+}
+
+// Takes an amount off the totals and leaves the tax alone. The result says nothing about the lines.
+fn less_after_tax(figures: Figures, off: Cents) -> Figures {
+  Figures { ..figures, lines: [], net: figures.net.minus(off), total: figures.total.minus(off) }
 }
 
 // `as_stated` is what the method gives if each line's amount is taken as it stands.
