@@ -1,0 +1,70 @@
+#!/usr/bin/env python3
+"""Checks that the built program's time grows in step with its input."""
+import json
+import os
+import resource
+import subprocess
+import sys
+import tempfile
+
+METHOD = {"name": "exact", "prices": "exclusive", "round_tax": "total", "round_amounts": "total"}
+LINE = {"quantity": 1, "unit_price": 10, "tax_code": "standard", "amount": 10, "tax": 2}
+
+
+def invoice(number, lines, **changes):
+    totals = {"tax": 2 * len(lines), "total": 12 * len(lines)}
+    return {"id": f"I{number}", "lines": lines, **totals, **changes}
+
+
+def samples(documents, name="Test"):
+    return {"add_on": name, "documents": documents}
+
+
+def run(files, exit_code=0, methods=[METHOD], rates={"standard": 20}):
+    """Returns the processor time of the quickest of three runs, which a busy machine barely changes."""
+    with tempfile.TemporaryDirectory(dir=".") as folder:
+        contents = [{"tax_rates": rates, "methods": methods}, *files]
+        names = [str(index) for index in range(len(contents))]
+        for name, content in zip(names, contents):
+            with open(os.path.join(folder, name), "w") as file:
+                json.dump(content, file)
+
+        times = []
+        for _ in range(3):
+            start = time_used()
+            command = [os.path.abspath(os.environ["PROGRAM"]), "--rules", *names]
+            outcome = subprocess.run(command, cwd=folder, capture_output=True, text=True)
+            assert outcome.returncode == exit_code, outcome.stdout[:1000] + outcome.stderr[:1000]
+            times.append(time_used() - start)
+        return min(times)
+
+
+def time_used():
+    usage = resource.getrusage(resource.RUSAGE_CHILDREN)
+    return usage.ru_utime + usage.ru_stime
+
+
+def files_of_one_add_on(scale):
+    return run([
+        samples([invoice(f"{file}-{number}", [LINE]) for number in range(5)])
+        for file in range(400 * scale)
+    ])
+
+
+def methods_that_are_equally_close(scale):
+    methods = [dict(METHOD, name=f"M{number}") for number in range(16 * scale)]
+    return run([samples([invoice(0, [LINE] * 500, total=1)])], 1, methods)
+
+
+def lines_after_a_long_price(scale):
+    long_line = dict(LINE, unit_price="10." + "0" * (20_000 * scale) + "1")
+    return run([samples([invoice(0, [long_line] + [LINE] * (2000 * scale))])])
+
+
+CASES = [files_of_one_add_on, methods_that_are_equally_close, lines_after_a_long_price]
+
+# Eight times the input should take about 8 times as long. A cost that's squared takes up to 64.
+growth = {case.__name__: case(8) / case(1) for case in CASES}
+for name, factor in growth.items():
+    print(f"{name}: {factor:.1f} times as long{', which is too slow' if factor > 24 else ''}")
+sys.exit(max(growth.values()) > 24)
