@@ -61,7 +61,51 @@ def lines_after_a_long_price(scale):
     return run([samples([invoice(0, [long_line] + [LINE] * (2000 * scale))])])
 
 
-CASES = [files_of_one_add_on, methods_that_are_equally_close, lines_after_a_long_price]
+def lines_after_a_long_amount(scale):
+    long_line = dict(LINE, unit_price="1" + "0" * (30_000 * scale), amount=10)
+    return run([samples([invoice(0, [long_line] + [LINE] * (5000 * scale))])], 1)
+
+
+def add_ons(scale):
+    return run([samples([invoice(0, [LINE] * 5)], f"A{number}") for number in range(400 * scale)])
+
+
+def wrong_documents(scale):
+    return run([samples([invoice(number, [LINE], total=1) for number in range(1000 * scale)])], 1)
+
+
+def wrong_lines(scale):
+    lines = [dict(LINE, discount_percent=10), dict(LINE, unit_price=-1)] * (300 * scale)
+    return run([samples([invoice(0, lines)])], 1)
+
+
+def credit_notes_for_one_invoice(scale):
+    count = 2000 * scale
+    credit = dict(LINE, quantity=-1, amount=-10, tax=-2)
+    notes = [
+        invoice(line, [dict(credit, credits_line=line)], tax=-2, total=-12, credits="I0", partial=True)
+        for line in range(1, count + 1)
+    ]
+    return run([samples([invoice(0, [LINE] * count), *notes])])
+
+
+def tax_codes(scale):
+    rates = {f"code {number}": 20 for number in range(3000 * scale)}
+    return run([samples([invoice(0, [dict(LINE, tax_code=code) for code in rates])])], rates=rates)
+
+
+# Each thing that the input can have many of.
+CASES = [
+    add_ons,
+    files_of_one_add_on,
+    wrong_documents,
+    wrong_lines,
+    credit_notes_for_one_invoice,
+    tax_codes,
+    methods_that_are_equally_close,
+    lines_after_a_long_price,
+    lines_after_a_long_amount,
+]
 
 # Eight times the input should take about 8 times as long. A cost that's squared takes up to 64.
 growth = {case.__name__: case(8) / case(1) for case in CASES}
