@@ -37,13 +37,16 @@ pub data Document {
 pub data AddOn { name: Text, documents: List<Document> }
 
 // The samples of every add-on, gathered from any number of files.
-pub type Samples { pub readonly by_name: Map<Text, AddOn> }
+pub type Samples {
+  pub readonly by_name: Map<Text, AddOn>,
+  ids: Set<(Text, Text)>,  // each document's id, after its add-on's key
+}
   claim every key, add_on in @by_name { key == name_key(add_on.name) }
 
 pub fn Samples.new() -> Samples {
   claim result.by_name.is_empty()
 
-  Samples { by_name: Map() }
+  Samples { by_name: Map(), ids: Set() }
 }
 
 // In the order in which they first appeared.
@@ -115,15 +118,13 @@ pub fn Samples.add_file(edit self, source: [u8], tax_rates: Map<Text, TaxRate>) 
 
   part = read(source, tax_rates)
   key = name_key(part.name)
-  var ids = Set<Text>()
-  if @by_name.get(key) is some(earlier) {
-    for document in earlier.documents { ids.add(document.id) }
-  }
-
+  var new_ids = Set<(Text, Text)>()
   for index, document in part.documents {
-    if not ids.add(document.id) { refuse_id(source, index) }
+    id = (key, document.id)
+    if @ids.has(id) or not new_ids.add(id) { refuse_id(source, index) }
   }
 
+  @ids.add_all(new_ids)
   @by_name.get_or_insert(key, AddOn { name: part.name, documents: [] }).documents
     .append(take part.documents)
 }
