@@ -1,7 +1,8 @@
 // For an add-on that no method explains, finds the closest methods and the figures that they miss.
 import ./calculation { recalculate }
 import ./causes { Cause }
-import ./comparison { Difference, are_unexplained, follows }
+import ./comparison { Difference, Figure, are_unexplained, follows }
+import ./exact { Cents }
 import ./rules { Method }
 import ./samples { Document }
 
@@ -10,6 +11,9 @@ pub data Finding {
   cause: Cause,
   other_methods: List<Text>,  // the permitted methods that do give the stated figure
 }
+
+// For some of a document's figures, the names of the permitted methods that give what it states.
+type Matches = Map<Figure, List<Text>>
 
 // `document` is a position among the add-on's documents.
 pub data MissedSample { document: Size, findings: List<Finding> }
@@ -81,10 +85,11 @@ pub fn closest(permitted: [Method], documents: [Document]) -> List<NearMiss> {
 
   var near_misses = List<NearMiss>()
   nearest = closest_methods(permitted, documents)
+  matches = documents.map(document => matches_in(document, nearest, permitted))
   for index, method in nearest {
     invariant every done in nearest[..index] { is_reported(done, documents, near_misses) }
 
-    samples = missed_samples(method, permitted, documents)
+    samples = missed_samples(method, documents, matches)
     if near_misses.find_where(earlier => earlier.samples == samples) is some(at) {
       near_misses[at].methods.push(method.name)
     } else {
@@ -130,43 +135,51 @@ fn distance(method: Method, documents: [Document]) -> Int {
   )
 }
 
-fn missed_samples(
-  method: Method,
-  permitted: [Method],
-  documents: [Document],
-) -> List<MissedSample> {
+fn missed_samples(method: Method, documents: [Document], matches: [Matches]) -> List<MissedSample> {
+  require matches.size == documents.size
   claim are_missed_by(method, documents, result)
 
   var samples = List<MissedSample>()
   for index, document in documents {
-    findings = findings_in(method, permitted, document)
+    findings = findings_in(method, document, matches[index])
     if not findings.is_empty() { samples.push(MissedSample { document: index, findings }) }
   }
 
   samples
 }
 
-fn findings_in(method: Method, permitted: [Method], document: Document) -> List<Finding> {
+fn findings_in(method: Method, document: Document, matches: Matches) -> List<Finding> {
   claim are_unexplained(method, document, result.map(finding => finding.difference))
   claim result.is_empty() == follows(document, method)
 
-  var findings = causes.misses(method, document)
-    .map(miss => Finding { difference: miss.difference, cause: miss.cause, other_methods: [] })
-  if not findings.is_empty() { add_other_methods(edit findings, permitted, document) }
-  findings
+  causes.misses(method, document).map(miss => Finding {
+    difference: miss.difference,
+    cause: miss.cause,
+    other_methods: copy matches.get(miss.difference.figure) else [],
+  })
 }
 
-fn add_other_methods(edit findings: List<Finding>, permitted: [Method], document: Document) {
-  claim findings.size == (old findings).size
-  claim every index, finding in findings { finding.difference == (old findings)[index].difference }
+// Covers each figure that any of the nearest methods misses. They share the answer, since most of
+// the permitted methods may be equally close.
+fn matches_in(document: Document, nearest: [Method], permitted: [Method]) -> Matches {
+  var missed = Map<Figure, Cents>(), matches = Map<Figure, List<Text>>()
+  for method in nearest {
+    for difference in comparison.unexplained(method, document) {
+      missed[difference.figure] = difference.stated
+    }
+  }
+
+  if missed.is_empty() { return matches }
 
   items = document.items()
   for method in permitted {
     figures = recalculate(method, items)
-    for edit finding in findings {
-      if comparison.expected_at(figures, finding.difference.figure) == finding.difference.stated {
-        finding.other_methods.push(method.name)
+    for figure, stated in missed {
+      if comparison.expected_at(figures, figure) == stated {
+        matches.get_or_insert(figure, []).push(method.name)
       }
     }
   }
+
+  matches
 }

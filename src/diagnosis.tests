@@ -78,7 +78,8 @@ test "the order of the rules favors no method, and none is named twice" (samples
 
 test "a figure is matched with just those methods that give it" (sample: Sample) {
   document = sample.document()
-  for finding in findings_in(per_line(), permitted(), document) {
+  matches = matches_in(document, permitted(), permitted())
+  for finding in findings_in(each(permitted()), document, matches) {
     giving = permitted().filter(method => {
       wrong = comparison.unexplained(method, document)
       wrong.all(difference => difference.figure != finding.difference.figure)
