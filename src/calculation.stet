@@ -140,24 +140,27 @@ fn merge_by_rate(charges: [Charge]) -> List<Charge> {
   claim is_merged(entries_of(result), entries_of(charges))
 
   spec entries = entries_of(charges)
-  var totals = Map<TaxRate, Fraction>()
+  var groups = Map<TaxRate, List<Fraction>>()
   for index, charge in charges {
-    invariant every done in entries[..index] { totals.has(done.tax_rate) }
-    invariant every rate, sum in totals { sum.value() == amount_at(entries[..index], rate) }
+    invariant every done in entries[..index] { groups.has(done.tax_rate) }
+    invariant every rate, amounts in groups {
+      total_of(amounts) == amount_at(entries[..index], rate)
+    }
 
     proof one_more_entry(entries, index)
     prove entries[index] == charge.entry()
-    prove totals.has(charge.tax_rate) or not has_rate(entries[..index], charge.tax_rate)
-    edit sum = totals.get_or_insert_by(charge.tax_rate, () => Fraction.of(0))
-    prove sum.value() == amount_at(entries[..index], charge.tax_rate)
-    sum = sum.plus(charge.amount)
-    prove sum.value() == amount_at(entries[..=index], charge.tax_rate)
+    prove groups.has(charge.tax_rate) or not has_rate(entries[..index], charge.tax_rate)
+    edit amounts = groups.get_or_insert(charge.tax_rate, [])
+    prove total_of(amounts) == amount_at(entries[..index], charge.tax_rate)
+    proof one_more_amount(amounts, charge.amount)
+    amounts.push(charge.amount)
+    prove total_of(amounts) == amount_at(entries[..=index], charge.tax_rate)
   }
 
   prove entries[..charges.size] == entries
-  merged = totals.map((tax_rate, amount) => Charge { amount, tax_rate })
-  prove every index, pair in totals.entry_list() {
-    entries_of(merged)[index] == Entry { amount: pair.value.value(), tax_rate: pair.key }
+  merged = groups.map((tax_rate, amounts) => Charge { amount: exact.sum(amounts), tax_rate })
+  prove every index, pair in groups.entry_list() {
+    entries_of(merged)[index] == Entry { amount: total_of(pair.value), tax_rate: pair.key }
   }
 
   merged

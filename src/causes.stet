@@ -108,7 +108,7 @@ fn is_carried(
 }
 
 fn sum_of_line_taxes(document: Document, as_stated: Figures) -> Cents {
-  var sum = Cents.of(0)
-  for index, line in document.lines { sum = sum.plus(line.tax else as_stated.lines[index].tax) }
-  sum
+  exact.sum_cents(List.filled_by(document.lines.size, index => {
+    document.lines[index].tax else as_stated.lines[index].tax
+  }))
 }

@@ -226,25 +226,34 @@ pub fn Fraction.whole_cents(self) -> Cents? {
   Cents { count: try exact_quotient(@numerator.mul_int(100), @denominator) }
 }
 
+// It adds by halves. In a running total, one very long term would slow every addition after it.
 pub fn sum(terms: [Fraction]) -> Fraction {
+  decreases terms.size
   claim result.value() == ratio.total(terms.map(term => term.value()))
 
-  var total = Fraction.of(0)
-  for index, term in terms {
-    invariant total.value() == ratio.total(terms[..index].map(done => done.value()))
-
-    total = total.plus(term)
+  if terms.is_empty() { return Fraction.of(0) }
+  if terms.size == 1 {
+    proof ratio.zero_laws(terms[0].value())
+    return terms[0]
   }
 
-  total
+  (front, back) = (terms[..terms.size / 2], terms[terms.size / 2..])
+  proof ratio.total_of_parts(front.map(term => term.value()), back.map(term => term.value()))
+  prove terms.map(term => term.value())
+    == front.map(term => term.value()) + back.map(term => term.value())
+  sum(front).plus(sum(back))
 }
 
 pub fn sum_cents(terms: [Cents]) -> Cents {
+  decreases terms.size
   claim result.value() == terms.sum(term => term.value())
 
-  var total = Cents.of(0)
-  for term in terms { total = total.plus(term) }
-  total
+  if terms.is_empty() { return Cents.of(0) }
+  if terms.size == 1 { return terms[0] }
+
+  (front, back) = (terms[..terms.size / 2], terms[terms.size / 2..])
+  prove terms == front + back
+  sum_cents(front).plus(sum_cents(back))
 }
 
 // Returns none if there's a remainder.

@@ -200,6 +200,20 @@ pub proof fn plus_associates(x: Ratio, y: Ratio, z: Ratio) {
   plus_rule(x.top, x.bottom, y.top * z.bottom + z.top * y.bottom, y.bottom * z.bottom)
 }
 
+pub proof fn total_of_parts(front: [Ratio], back: [Ratio]) {
+  decreases back.size
+  claim total(front + back) == total(front).plus(total(back))
+
+  if back.last() is some(last) {
+    rest = back[..back.size - 1]
+    total_of_parts(front, rest)
+    prove (front + back)[..front.size + back.size - 1] == front + rest
+    plus_associates(total(front), total(rest), last)
+  } else {
+    zero_laws(total(front))
+  }
+}
+
 pub proof fn times_distributes(x: Ratio, y: Ratio, z: Ratio) {
   claim x.plus(y).times(z) == x.times(z).plus(y.times(z))
 

@@ -32,6 +32,15 @@ spec fn amount_at(entries: [Entry], rate: TaxRate) -> Ratio {
   total(at_rate(entries, rate).map(entry => entry.amount))
 }
 
+spec fn total_of(amounts: [Fraction]) -> Ratio { total(amounts.map(amount => amount.value())) }
+
+proof fn one_more_amount(amounts: [Fraction], next: Fraction) {
+  claim total_of(amounts + [next]) == total_of(amounts).plus(next.value())
+
+  prove (amounts + [next]).map(amount => amount.value())[..amounts.size]
+    == amounts.map(amount => amount.value())
+}
+
 proof fn one_more_entry(entries: [Entry], index: Int) {
   require 0 <= index < entries.size
 
