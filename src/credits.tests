@@ -102,6 +102,13 @@ test "returned units can't lose a fixed discount, or get a smaller one or one th
   expect faults_in([sold, partial([item("-5", "10", off: returned_with)])]) == "other_discount 0"
 }
 
+test "the last unit that's returned may take what's left of a fixed discount" {
+  sold = issued(per_line(), [item("6", "10", off: "1.00", rate: "0")])
+  earlier = List.filled(5, partial([item("-1", "10", off: "-0.17", rate: "0")]))
+  last = partial([item("-1", "10", off: "-0.15", rate: "0")])
+  expect audit([sold] + earlier + [last]).is_clean()
+}
+
 test "a credit note may list a discounted line and return none of it" {
   expect audit([invoice(), partial([item("0", "10"), item("-1", "40", rate: "5")])]).is_clean()
 }
