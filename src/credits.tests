@@ -269,6 +269,22 @@ test "discounted units that are returned at the list price get back what was pai
   }
 }
 
+type Share = Int where 0 <= it <= 30
+type Shares = List<Share> where 1 <= it.size <= 4
+
+test "a fixed discount may be split in any way, if all its units and money come back" (
+  shares: Shares,
+) {
+  off = Cents.of(shares.sum())
+  notes = shares.map(share => partial([item("-1", "10", off: "{Cents.of(-share)}", rate: "0")]))
+  sold = issued(per_line(), [item("{shares.size}", "10", off: "{off}", rate: "0")])
+  expect audit([sold] + notes).is_clean()
+
+  // The same money can't come back for fewer units than were sold.
+  more = item("{shares.size + 1}", "10", off: "{off.plus(cents("10"))}", rate: "0")
+  expect not audit([issued(per_line(), [more])] + notes).is_clean()
+}
+
 type Mills = Int where 0 <= it <= 3000
 
 test "a return that keeps its discount is accepted, however it's rounded" (
