@@ -34,7 +34,8 @@
 - A credit note's line must have the tax code of the line that it credits, and the opposite sign or
   an amount of 0.00. So a line of 0.00 can only be credited with 0.00.
 - A credit at the list price is a return of units. If they had a discount, it has to give back what
-  was paid for them, to within less than a cent. A `discount_amount` is shared equally among units.
+  was paid for them, to within less than a cent. A `discount_amount` is shared equally among units,
+  unless the credits together return every unit and cancel the line.
 - A partial credit note may be for any amount, but an invoice's notes together can't give back more
   than any of its lines or totals. Once they credit every line in full, they must cancel it exactly.
 - A credit note whose invoice isn't among that add-on's samples fails the add-on.

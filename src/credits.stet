@@ -79,7 +79,10 @@ fn reversal_faults(invoice: Document, notes: [Document]) -> List<Fault> {
 
   credits_by_line = sort_credits(invoice, notes)
   is_full = notes.any(note => not note.is_partial) or credits_every_line(invoice, credits_by_line)
-  notes.flat_map(note => mismatched_lines(invoice, note))
+  settled = settled_lines(invoice, credits_by_line)
+  prove settled == reversal.settled_lines(invoice, notes)
+
+  notes.flat_map(note => mismatched_lines(invoice, note, settled))
     + line_faults(invoice, credits_by_line, is_full)
     + total_faults(invoice, notes, is_full)
 }
@@ -104,14 +107,41 @@ fn sort_credits(invoice: Document, notes: [Document]) -> List<List<Line>> {
   credits_by_line
 }
 
-fn mismatched_lines(invoice: Document, note: Document) -> List<Fault> {
-  claim result.is_empty() == reversal.matches_lines(invoice, note)
+// Says of each line whether all its units and all its money have come back.
+fn settled_lines(invoice: Document, credits_by_line: [List<Line>]) -> List<Bool> {
+  require credits_by_line.size == invoice.lines.size
+  claim result.size == invoice.lines.size
+  claim every index, line in invoice.lines {
+    result[index] == reversal.is_settled(line, credits_by_line[index])
+  }
+
+  List.filled_by(
+    invoice.lines.size,
+    index => is_settled(invoice.lines[index], credits_by_line[index]),
+  )
+}
+
+fn is_settled(line: Line, credits: [Line]) -> Bool {
+  claim result == reversal.is_settled(line, credits)
+
+  returned = credits.map(credit => credit.item.quantity.abs())
+  prove returned.map(units => units.value())
+    == credits.map(credit => credit.item.quantity.value().abs())
+
+  line.item.quantity.abs().minus(exact.sum(returned)).sign() == 0
+    and line.amount.plus(exact.sum_cents(credits.map(credit => credit.amount))).sign() == 0
+}
+
+fn mismatched_lines(invoice: Document, note: Document, settled: [Bool]) -> List<Fault> {
+  require settled.size == invoice.lines.size
+  claim result.is_empty() == reversal.matches_lines(invoice, note, settled)
 
   var faults = List<Fault>()
   for index, credit in note.lines {
     place = NoteLine { note: note.id, line: index }
-    if invoice.lines.get(credit.credits_line else index) is some(line) {
-      if mismatch(line, credit, place) is some(fault) { faults.push(fault) }
+    target = credit.credits_line else index
+    if invoice.lines.get(target) is some(line) {
+      if mismatch(line, credit, settled[target], place) is some(fault) { faults.push(fault) }
     } else {
       faults.push(:no_such_line(place))
     }
@@ -151,12 +181,15 @@ fn leaves_nothing(line: Line, credits: [Line]) -> Bool {
   stated_left.sign() == 0 or exact_left.sign() == 0
 }
 
-fn mismatch(line: Line, credit: Line, place: NoteLine) -> Fault? {
-  claim (result is none) == reversal.can_credit(line, credit)
+fn mismatch(line: Line, credit: Line, is_line_settled: Bool, place: NoteLine) -> Fault? {
+  claim (result is none) == reversal.can_credit(line, credit, is_line_settled)
 
   if credit.item.tax_rate.code != line.item.tax_rate.code { return :other_tax_code(place) }
   if credit.amount.sign() * line.amount.sign() > 0 { return :charges_again(place) }
   if line.amount.sign() == 0 and credit.amount.sign() != 0 { return :credits_free_line(place) }
+
+  // A fixed discount seldom divides evenly, so the last return may take what's left of it.
+  if line.item.discount is :fixed(_) and is_line_settled { return none }
   if has_other_discount(line, credit) { return :other_discount(place) }
   none
 }

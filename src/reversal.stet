@@ -27,7 +27,7 @@ pub spec fn notes_for(invoice: Document, documents: [Document]) -> [Document] {
 pub spec fn is_fair(invoice: Document, notes: [Document]) -> Bool {
   opaque
   is_full = notes.any(note => not note.is_partial) or credits_every_line(invoice, notes)
-  (every note in notes { matches_lines(invoice, note) })
+  (every note in notes { matches_lines(invoice, note, settled_lines(invoice, notes)) })
     and has_fair_lines(invoice, notes, is_full)
     and has_fair_totals(invoice, notes, is_full)
 }
@@ -55,19 +55,35 @@ pub spec fn is_used_up(line: Line, credits: [Line]) -> Bool {
     or line.item.value().plus(total(credits.map(credit => credit.item.value()))).top == 0
 }
 
-pub spec fn matches_lines(invoice: Document, note: Document) -> Bool {
+pub spec fn settled_lines(invoice: Document, notes: [Document]) -> [Bool] {
+  range_list(0, invoice.lines.size)
+    .map(index => is_settled(invoice.lines[index], credits_for(notes, index)))
+}
+
+// Whether the credits return all of the line's units, and cancel its stated amount.
+pub spec fn is_settled(line: Line, credits: [Line]) -> Bool {
+  opaque
+  returned = total(credits.map(credit => credit.item.quantity.value().abs()))
+  line.item.quantity.value().abs().minus(returned).top == 0
+    and line.amount.value() + credits.sum(credit => credit.amount.value()) == 0
+}
+
+pub spec fn matches_lines(invoice: Document, note: Document, settled: [Bool]) -> Bool {
   every index, credit in note.lines {
-    invoice.lines.get(credit.credits_line else index) is some(line) and can_credit(line, credit)
+    target = credit.credits_line else index
+    invoice.lines.get(target) is some(line)
+      and can_credit(line, credit, settled.get(target) == true)
   }
 }
 
-pub spec fn can_credit(line: Line, credit: Line) -> Bool {
+pub spec fn can_credit(line: Line, credit: Line, is_line_settled: Bool) -> Bool {
   opaque
   goes_back =
     credit.amount.value() == 0 or credit.amount.value().sign() == -line.amount.value().sign()
   credit.item.tax_rate.code == line.item.tax_rate.code
     and goes_back
-    and not changes_discount(line, credit)
+    and ((line.item.discount is :fixed(_) and is_line_settled)
+      or not changes_discount(line, credit))
 }
 
 // Whether discounted units come back at the list price for something other than what was paid for

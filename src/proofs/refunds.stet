@@ -83,7 +83,10 @@ pub proof fn mirror_image_is_accepted(invoice: Document, note: Document) {
     credits_in_place(note.lines, index)
   }
 
-  prove every index, line in invoice.lines { reversal.can_credit(line, note.lines[index]) } by {
+  prove every index, line in invoice.lines {
+    reversal.can_credit(line, note.lines[index], true)
+      and reversal.can_credit(line, note.lines[index], false)
+  } by {
     ratio.opposites_cancel(line.amount.value(), 100, line.item.quantity.value().abs())
   }
 
