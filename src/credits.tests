@@ -129,6 +129,12 @@ test "partial credit notes that credit everything can't leave a cent" {
     == "line_amount(0) 0.01, net 0.01, total 0.01"
 }
 
+test "lines that round to 0.00 aren't taken as credited when no note credits them" {
+  method = Method { ..on_total(), round_amounts: :total }
+  sold = issued(method, [item("1", "10")] + List.filled(3, item("1", "0.004")))
+  expect audit([sold, partial([item("-1", "10")])]).is_clean()
+}
+
 test "a partial credit note can't give back too much net, even if its total fits" {
   var sold =
     issued(per_line(), [item("1", "50", rate: "0"), item("1", "100"), item("1", "-20", rate: "0")])
