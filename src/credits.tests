@@ -275,6 +275,17 @@ test "discounted units that are returned at the list price get back what was pai
   }
 }
 
+test "one line may be credited while another that's worth anything is kept" (
+  method: Method,
+  mills: Mills,
+) {
+  returned = item("1", "{mills / 1000}.{(mills % 1000).zero_pad(3)}", rate: "0")
+  kept = item(each("1", "3"), each("0.0001", "0.001", "0.004", "0.005", "0.01", "2"), rate: "0")
+  back = Item { ..returned, quantity: Fraction.of(-1) }
+  notes = [Document { ..credit_note([back], method), is_partial: true }]
+  expect faults_in([issued(method, [returned] + List.filled(3, kept))] + notes) == ""
+}
+
 type Share = Int where 0 <= it <= 30
 type Shares = List<Share> where 1 <= it.size <= 4
 
