@@ -38,6 +38,7 @@
   unless the credits together return every unit and cancel the line.
 - A partial credit note may be for any amount, but an invoice's notes together can't give back more
   than any of its lines or totals. Once they credit every line in full, they must cancel it exactly.
+  A line that shows 0.00 but is worth part of a cent has to be credited like any other.
 - A credit note whose invoice isn't among that add-on's samples fails the add-on.
 - These are bad input: an unknown field or tax code, a stated amount with part of a cent, a number
   with an exponent, a negative rate, a discount outside 0 to 100%, a repeated id or method name, a

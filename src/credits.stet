@@ -178,7 +178,10 @@ fn leaves_nothing(line: Line, credits: [Line]) -> Bool {
 
   stated_left = line.amount.plus(exact.sum_cents(credits.map(credit => credit.amount)))
   exact_left = line.item.exact_amount().plus(exact.sum(exact_credits))
-  stated_left.sign() == 0 or exact_left.sign() == 0
+
+  // A line that shows 0.00 may still be worth part of a cent, which some methods carry to the
+  // total.
+  (stated_left.sign() == 0 and line.amount.sign() != 0) or exact_left.sign() == 0
 }
 
 fn mismatch(line: Line, credit: Line, is_line_settled: Bool, place: NoteLine) -> Fault? {

@@ -48,10 +48,12 @@ pub spec fn credits_every_line(invoice: Document, notes: [Document]) -> Bool {
   every index, line in invoice.lines { is_used_up(line, credits_for(notes, index)) }
 }
 
-// Whether nothing is left of the line, either as it's stated or before rounding.
+// Whether nothing is left of the line, either as it's stated or before rounding. For a line that's
+// stated as 0.00, only the second counts.
 pub spec fn is_used_up(line: Line, credits: [Line]) -> Bool {
   opaque
-  line.amount.value() + credits.sum(credit => credit.amount.value()) == 0
+  (line.amount.value() != 0
+      and line.amount.value() + credits.sum(credit => credit.amount.value()) == 0)
     or line.item.value().plus(total(credits.map(credit => credit.item.value()))).top == 0
 }
 
