@@ -5,12 +5,25 @@
   consistent method necessary for a pass. Here it fails the add-on, even when a method fits.
 - **May the last of several partial credit notes absorb a rounding cent?** Here it may not, since no
   method explains it. But notes that credit every line and leave a cent behind are a fault too, so
-  an invoice whose parts don't round to its whole can't be credited in parts and pass.
+  an invoice whose parts don't round to its whole can't be credited in parts and pass. While any
+  line is uncredited, a cent of tax that's left on another isn't noticed.
+- **Should a partial credit at another price than the invoice's be checked?** Here it's taken as a
+  sum of money, and only has to fit within its line. So 10 units sold at 10.00 less 10% may come back
+  at 9.00 less 10%, though that's probably a discount applied twice. Refusing it would refuse some
+  price reductions too.
+- **Must a returned unit keep its share of a `discount_amount`?** Here it must, as it does a
+  percentage. That fails an add-on that leaves the whole discount on the units that are kept.
+- **May a `discount_amount` be larger than its line, or add to it?** Here it may, and is recalculated
+  as it's written. It could be bad input, as a percentage outside 0 to 100 is.
+- **Is a negative document with no `credits` a credit note?** Here it's an invoice, so nothing checks
+  what it reverses. It could fail the add-on, as a credit note without its invoice does.
 - **May an add-on that rounds tax only on the total spread the odd cent over its lines?** Here it
   may not. A tax that's shown on a line has to be that line's own tax, rounded.
 - **How is a discount on a whole invoice shared among tax rates?** The spec doesn't say, so discounts
   belong to lines. One on the whole invoice is entered as a line with a negative price, whose size
-  is taken as given.
+  is taken as given. So a partial credit needn't take its share of that line, and a discount that's
+  entered both ways passes. If such a line makes the invoice's tax negative, a partial credit of
+  taxed goods fails.
 
 ## Rules that must always hold
 1. An add-on passes only if one and the same permitted method explains every figure of every one of
@@ -41,9 +54,10 @@
   A line that shows 0.00 but is worth part of a cent has to be credited like any other.
 - A credit note whose invoice isn't among that add-on's samples fails the add-on.
 - These are bad input: an unknown field or tax code, a stated amount with part of a cent, a number
-  with an exponent, a negative rate, a discount outside 0 to 100%, a repeated id or method name, a
-  blank name, `id` or `credits`, and an empty list of methods, documents or lines. A message's path
-  counts from 0, as in `lines[0]`.
+  with an exponent, a negative rate, a `discount_percent` outside 0 to 100, a repeated key, id or
+  method name, a blank name, `id` or `credits`, and an empty list of methods, documents or lines. A
+  message's path counts from 0, as in `lines[0]`.
+- If `--rules` is given twice, the last is used.
 - A number may have a `+` or `-`, and zeros at either end. A point needs a digit on each side.
 - All amounts are in one currency, with two decimal places.
 - Control characters in an add-on's text are replaced, so that it can't forge a row of the report.

@@ -38,7 +38,8 @@ FAIL  Cashew Books (4 samples)
 ```
 
 The exit code is 0 if every add-on passes, 1 if any fails, and 2 if a file or the command line can't
-be used. In that case each bad file is named, and no add-on gets a verdict.
+be used. In that case each bad file is named, and no add-on gets a verdict. If the report can't be
+written, as on a full disk, it's 101.
 
 ## The rules file
 [examples/rules.json](examples/rules.json) shows one. `tax_rates` gives a percentage for each tax
@@ -74,8 +75,8 @@ percentages may have any number of places, and the rest are in whole cents.
 
 A credit note is a document with `"credits": "ID"`. Its quantities (or else its prices), its
 amounts and any `discount_amount` have the opposite sign to the invoice's. Each of its lines credits
-the invoice's line in the same place, or the one that its `credits_line` names, counting from 1. It
-has to cancel the invoice exactly, unless it says `"partial": true`.
+the invoice's line in the same place, or the one that its `credits_line` names, counting from 1.
+Unless it says `"partial": true`, it and the invoice's other notes have to cancel the invoice exactly.
 
 ## What's proved, and what's tested
 These are proved of every run that ends. The proofs take the standard library's claims as given,
@@ -94,7 +95,7 @@ such as those on JSON and big integers. They don't rule out a crash or running o
   together give back no more than it charged, in any line's amount or in its net, tax or total. If
   one isn't partial, they give back all of it. The same goes for a line's tax, if they all show it.
   Each credit is zero or has the opposite sign to its line. A lone credit note that mirrors its
-  invoice line for line is accepted.
+  invoice's quantities, tax codes and figures line for line is accepted.
 - **Differences.** If no method fits, all the closest methods are named, and no other. Each has a
   row for every figure that it can't explain, in any sample, and for no other figure. The closest
   are those with the fewest differences, leaving out any that are said to follow from another.
@@ -106,6 +107,9 @@ such as those on JSON and big integers. They don't rule out a crash or running o
 These are only tested:
 - That definition.stet says what this page does. The code that it describes is compared with two
   separate calculations, one in the tests and one in Python.
+- That reversal.stet asks the right thing of a returned unit's discount, and of when partial notes
+  add up to a full credit.
+- Which spellings of a name count as the same add-on.
 - That good files are accepted, and that an unknown field, a repeated id or a percentage over 100 is
   refused. Also reading the methods and their defaults from the rules file.
 - The cause that's given for a difference, including whether it follows from another, and so how
@@ -115,4 +119,5 @@ These are only tested:
   wording of the last line and of error messages.
 
 Time grows with lines times methods. With 400,000 lines (50 MB) and 12 methods, a failing add-on
-took 40 seconds and 500 MB.
+took 45 seconds and 500 MB. A very long number costs its length each time that it's used, so a long
+tax rate slows all its lines, and a long price or quantity all the credits of its line.
