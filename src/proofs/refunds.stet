@@ -123,6 +123,14 @@ proof fn sum_for_lines(lines: [Line], target: Int) {
     == stated_for(lines, target)
 }
 
+proof fn sum_of_shown_taxes(credits: [Line]) {
+  decreases credits.size
+  claim credits.filter_map(credit => credit.tax).sum(tax => tax.value())
+    == credits.sum(credit => reversal.tax_of(credit))
+
+  if credits.size > 0 { sum_of_shown_taxes(credits[..credits.size - 1]) }
+}
+
 proof fn credits_in_place(lines: [Line], target: Int) {
   require every line in lines { line.credits_line is none }
   claim credits_among(lines, target) == if 0 <= target < lines.size { [lines[target]] } else { [] }
