@@ -237,10 +237,7 @@ fn faults_at(index: Size, line: Line, credits: [Line], is_full: Bool) -> List<Fa
   claim result.is_empty() == is_fair_to_line(line, credits, is_full)
 
   amount = Balance.new(:line_amount(index), line.amount, credits.map(credit => credit.amount))
-  prove amount.credited.value() == credits.sum(credit => credit.amount.value())
-
   taxes = credits.filter_map(credit => credit.tax)
-  prove (taxes.size == credits.size) == not credits.any(credit => credit.tax is none)
   proof sum_of_shown_taxes(credits)
 
   if line.tax is some(tax) and taxes.size == credits.size {

@@ -30,8 +30,6 @@ pub proof fn joined_digits(front: [u8], back: [u8]) {
 
 pub proof fn leading_zeros(count: Int, digits: [u8]) {
   claim value_of_digits(repeated_byte('0', count) + digits, 10) == value_of_digits(digits, 10)
-
-  joined_digits(repeated_byte('0', count), digits)
 }
 
 pub proof fn two_places(is_negative: Bool, digits: [u8]) {

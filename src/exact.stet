@@ -252,7 +252,6 @@ pub fn sum_cents(terms: [Cents]) -> Cents {
   if terms.size == 1 { return terms[0] }
 
   (front, back) = (terms[..terms.size / 2], terms[terms.size / 2..])
-  prove terms == front + back
   sum_cents(front).plus(sum_cents(back))
 }
 

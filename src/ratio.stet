@@ -180,22 +180,15 @@ pub proof fn zero_laws(x: Ratio) {
 
   is_its_own_fraction(x)
   plus_rule(0, 1, x.top, x.bottom)
-  plus_rule(x.top, x.bottom, 0, 1)
   times_rule(0, 1, x.top, x.bottom)
-  same_value(0, x.bottom, 0, 1)
 }
 
-pub proof fn plus_commutes(x: Ratio, y: Ratio) {
-  claim x.plus(y) == y.plus(x)
-
-  unfold x.plus(y)
-}
+pub proof fn plus_commutes(x: Ratio, y: Ratio) { claim x.plus(y) == y.plus(x) }
 
 pub proof fn plus_associates(x: Ratio, y: Ratio, z: Ratio) {
   claim x.plus(y).plus(z) == x.plus(y.plus(z))
 
   is_its_own_fraction(x)
-  is_its_own_fraction(z)
   plus_rule(x.top * y.bottom + y.top * x.bottom, x.bottom * y.bottom, z.top, z.bottom)
   plus_rule(x.top, x.bottom, y.top * z.bottom + z.top * y.bottom, y.bottom * z.bottom)
 }
@@ -207,7 +200,6 @@ pub proof fn total_of_parts(front: [Ratio], back: [Ratio]) {
   if back.last() is some(last) {
     rest = back[..back.size - 1]
     total_of_parts(front, rest)
-    prove (front + back)[..front.size + back.size - 1] == front + rest
     plus_associates(total(front), total(rest), last)
   } else {
     zero_laws(total(front))
@@ -244,7 +236,6 @@ pub proof fn opposites_cancel(top: Int, bottom: Int, x: Ratio) {
 
   times_distributes(Ratio.of(top, bottom), Ratio.of(-top, bottom), x)
   plus_rule(top, bottom, -top, bottom)
-  same_value(0, bottom * bottom, 0, 1)
   zero_laws(x)
 }
 
