@@ -218,3 +218,64 @@ test "the rules and a sample are both needed" with scenarios {
     expect (outcome.exit_code, outcome.stdout) == (2, "")
   })
 }
+
+// The remaining tests write their own samples, with a tax of 20% that's rounded in one of two ways.
+const two_methods = """
+  \{"tax_rates": \{"standard": "20"}, "methods": [
+    \{"name": "each line", "prices": "exclusive", "round_tax": "each_line"},
+    \{"name": "on the total", "prices": "exclusive", "round_tax": "total"}]}
+  """
+
+fn line_json(quantity: Str, price: Str, amount: Str, more: [(Str, Str)] = []) -> Text {
+  extra = more.map(((name, value)) => ", \"{name}\": {value}").join("")
+  "\{\"quantity\": {quantity}, \"unit_price\": {price}, \"amount\": {amount}, "
+    + "\"tax_code\": \"standard\"{extra}}"
+}
+
+// `totals` has the net, the tax and the total. With `credits`, it's a partial credit note.
+fn document_json(id: Str, lines: [Text], totals: Str, credits: Str = "") -> Text {
+  [net, tax, total] = totals.words().list() else panic("the test gives three totals")
+  link = if credits.is_empty() { "" } else { "\"credits\": \"{credits}\", \"partial\": true, " }
+  "\{\"id\": \"{id}\", {link}\"lines\": [{lines.join(", ")}], "
+    + "\"net\": {net}, \"tax\": {tax}, \"total\": {total}}"
+}
+
+fn file_json(add_on: Str, documents: [Text]) -> Text {
+  "\{\"add_on\": \"{add_on}\", \"documents\": [{documents.join(", ")}]}"
+}
+
+fn expect_report(files: [Text], exit_code: u8, stdout: Str) {
+  with_tool(() => {
+    write_file("rules", two_methods)
+    var command = "--rules rules"
+    for index, file in files {
+      write_file("file{index}", file)
+      command.add(" file{index}")
+    }
+
+    expect run_command(command) == CommandResult { exit_code, stdout }
+  })
+}
+
+test "a refund that names no invoice is listed with the notes that lack theirs" with scenarios {
+  (sold, voucher) = (line_json("1", "10.00", "10.00"), line_json("1", "-10.00", "-10.00"))
+  file = file_json("Acme", [
+    document_json("INV-1", [sold], "10.00 2.00 12.00"),
+    document_json("CN-1", [line_json("-5", "10.00", "-50.00")], "-50.00 -10.00 -60.00"),
+    document_json("CN-2", [line_json("-1", "10.00", "-10.00")], "-10.00 -2.00 -12.00", "INV-9"),
+    document_json("INV-2", [sold, voucher], "0.00 0.00 0.00"),
+  ])
+
+  expect_report([file], exit_code: 1, stdout: """
+    FAIL  Acme (4 samples)
+      The samples fit 2 methods, and don't show which is in use:
+        "each line"
+        "on the total"
+      Credit notes that don't reverse their invoices:
+        CN-1 has a total below zero, but credits no invoice
+        CN-2 credits INV-9, which isn't an invoice among the samples
+
+    1 add-on checked: 0 passed, 1 failed.
+
+    """)
+}
