@@ -227,6 +227,28 @@ test "the faults agree with a plain model" (lines: PlainLines, tax: Few, notes: 
   expect faults_in(documents) == model_faults(lines, tax, notes).join(", ")
 }
 
+// Only its total and its `credits` matter. The ids are positions.
+data Payment { total: Few, credits: Target? }
+type Payments = List<Payment> where it.size <= 4
+
+test "samples that pass never give back more than they charge in all" (payments: Payments) {
+  var documents = List<Document>()
+  for index, payment in payments {
+    line = PlainLine { amount: payment.total, tax: none, is_reduced: false }.line()
+    plain = document_of("{index}", [line], tax: 0)
+    documents.push(Document {
+      ..plain,
+      credits: payment.credits.map(at => "{at}"),
+      is_partial: true,
+    })
+  }
+
+  if audit(documents).is_clean() { expect payments.sum(payment => payment.total) >= 0 }
+  if payments.all(payment => payment.credits is none and payment.total >= 0) {
+    expect audit(documents).is_clean()
+  }
+}
+
 type Units = Int where 1 <= it <= 4
 data Sale { units: Units, dollars: Units, has_discount: Bool }
 type Sales = List<Sale> where 1 <= it.size <= 3

@@ -68,6 +68,16 @@ pub proof fn no_invoice_is_overpaid(documents: [Document], invoice: Document) {
   unfold reversal.is_fair(invoice, reversal.notes_for(invoice, documents))
 }
 
+// Money only goes back against a sample that's an invoice and isn't itself a refund.
+pub proof fn each_refund_has_a_charge(documents: [Document], document: Document) {
+  require documents.has(document), document.total.value() < 0
+  claim if audit(documents).is_clean() {
+    any invoice in documents {
+      invoice.credits is none and document.credits == invoice.id and invoice.total.value() >= 0
+    }
+  }
+}
+
 // An honest add-on isn't refused.
 pub proof fn mirror_image_is_accepted(invoice: Document, note: Document) {
   require invoice.credits is none, note.credits == invoice.id
