@@ -15,8 +15,6 @@
   percentage. That fails an add-on that leaves the whole discount on the units that are kept.
 - **May a `discount_amount` be larger than its line, or add to it?** Here it may, and is recalculated
   as it's written. It could be bad input, as a percentage outside 0 to 100 is.
-- **Is a negative document with no `credits` a credit note?** Here it's an invoice, so nothing checks
-  what it reverses. It could fail the add-on, as a credit note without its invoice does.
 - **May an add-on that rounds tax only on the total spread the odd cent over its lines?** Here it
   may not. A tax that's shown on a line has to be that line's own tax, rounded.
 - **How is a discount on a whole invoice shared among tax rates?** The spec doesn't say, so discounts
@@ -52,7 +50,8 @@
 - A partial credit note may be for any amount, but an invoice's notes together can't give back more
   than any of its lines or totals. Once they credit every line in full, they must cancel it exactly.
   A line that shows 0.00 but is worth part of a cent has to be credited like any other.
-- A credit note whose invoice isn't among that add-on's samples fails the add-on.
+- A credit note whose invoice isn't among that add-on's samples fails the add-on. A document with a
+  total below zero and no `credits` is listed with those, and is otherwise checked as an invoice.
 - These are bad input: an unknown field or tax code, a stated amount with part of a cent, a number
   with an exponent, a negative rate, a `discount_percent` outside 0 to 100, a repeated key, id or
   method name, a blank name, `id` or `credits`, and an empty list of methods, documents or lines. A

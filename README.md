@@ -77,6 +77,7 @@ A credit note is a document with `"credits": "ID"`. Its quantities (or else its 
 amounts and any `discount_amount` have the opposite sign to the invoice's. Each of its lines credits
 the invoice's line in the same place, or the one that its `credits_line` names, counting from 1.
 Unless it says `"partial": true`, it and the invoice's other notes have to cancel the invoice exactly.
+A document with a total below zero and no `credits` fails its add-on.
 
 ## What's proved, and what's tested
 These are proved of every run that ends. The proofs take the standard library's claims as given,
@@ -91,11 +92,12 @@ such as those on JSON and big integers. They don't rule out a crash or running o
   samples state, and its credit notes meet the rules in [src/reversal.stet](src/reversal.stet).
 - **The method.** The methods that are named as fitting are exactly those that do, and one is called
   the method in use only if no other fits.
-- **Credit notes.** If an add-on passes, each of its credit notes has an invoice. An invoice's notes
-  together give back no more than it charged, in any line's amount or in its net, tax or total. If
-  one isn't partial, they give back all of it. The same goes for a line's tax, if they all show it.
-  Each credit is zero or has the opposite sign to its line. A lone credit note that mirrors its
-  invoice's quantities, tax codes and figures line for line is accepted.
+- **Credit notes.** If an add-on passes, each of its credit notes has an invoice, and so does any
+  document with a total below zero. An invoice's notes together give back no more than it charged,
+  in any line's amount or in its net, tax or total. If one isn't partial, they give back all of it.
+  The same goes for a line's tax, if they all show it. Each credit is zero or has the opposite sign
+  to its line. A lone credit note that mirrors its invoice's quantities, tax codes and figures line
+  for line is accepted, unless the invoice's total is below zero.
 - **Differences.** If no method fits, all the closest methods are named, and no other. Each has a
   row for every figure that it can't explain, in any sample, and for no other figure. The closest
   are those with the fewest differences, leaving out any that are said to follow from another.

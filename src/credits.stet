@@ -28,7 +28,7 @@ pub type Fault =
 pub data BadReversal { invoice: Size, notes: List<Text>, faults: List<Fault> }
 
 pub data Audit {
-  orphans: List<Size>,  // the positions of credit notes whose invoice isn't among the samples
+  orphans: List<Size>,  // the positions of refunds that name no invoice, or one that's missing
   bad_reversals: List<BadReversal>,
 }
 
@@ -47,7 +47,13 @@ fn find_orphans(documents: [Document]) -> List<Size> {
     Set.of(documents.filter(document => document.credits is none).map(invoice => invoice.id))
   var orphans = List<Size>()
   for index, note in documents {
-    if note.credits is some(id) and not invoice_ids.has(id) { orphans.push(index) }
+    is_orphan = if note.credits is some(id) {
+      not invoice_ids.has(id)
+    } else {
+      note.total.sign() < 0
+    }
+
+    if is_orphan { orphans.push(index) }
   }
 
   orphans

@@ -42,6 +42,13 @@ test "a credit note needs an invoice, and another credit note won't do" {
   expect audit([invoice(), full_credit(), second]) == Audit { orphans: [2], bad_reversals: [] }
 }
 
+test "a document with a total below zero and no invoice can still be credited like one" {
+  refund = issued(per_line(), [item("-1", "10")])
+  expect audit([refund, credit_note([item("1", "10")])])
+    == Audit { orphans: [0], bad_reversals: [] }
+  expect faults_in([refund, credit_note([item("1", "9")])]).ends_with("total -1.20")
+}
+
 test "a credit note that's rounded another way leaves a cent" {
   note = credit_note(List.filled(3, item("-1", "1.03")), on_total())
   expect faults_in([issued(per_line(), telling_items()), note]) == "tax 0.01, total 0.01"

@@ -159,12 +159,7 @@ fn audit_rows(audit: Audit, documents: [Document]) -> List<Row> {
   for index in audit.orphans {
     invariant figure_count(all) == 0
 
-    note = documents[index]
-    id = note.credits else panic("an orphan is a credit note")
-    all.push(Row {
-      depth: 2,
-      text: "{note.id} credits {id}, which isn't an invoice among the samples",
-    })
+    all.push(Row { depth: 2, text: orphan_text(documents[index]) })
   }
 
   for index, bad in audit.bad_reversals {
@@ -176,6 +171,11 @@ fn audit_rows(audit: Audit, documents: [Document]) -> List<Row> {
   }
 
   all
+}
+
+fn orphan_text(note: Document) -> Text {
+  id = note.credits else return "{note.id} has a total below zero, but credits no invoice"
+  "{note.id} credits {id}, which isn't an invoice among the samples"
 }
 
 fn fault_text(fault: Fault, invoice: Document) -> Text {

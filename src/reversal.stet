@@ -9,8 +9,9 @@ pub spec fn are_in_order(documents: [Document]) -> Bool {
   }
 }
 
+// A document with a total below zero is a refund, so it needs one too.
 pub spec fn has_its_invoice(note: Document, documents: [Document]) -> Bool {
-  note.credits is none
+  (note.credits is none and note.total.value() >= 0)
     or any invoice in documents { invoice.credits is none and note.credits == invoice.id }
 }
 

@@ -115,7 +115,10 @@ def test_exactly_the_methods_that_fit_are_named():
         fitting = [other["name"] for other in METHODS if issue("A", items, other) == invoice]
 
         code, report = check(METHODS, [invoice, credit(invoice, method)])
-        assert code == 0, report
+        # A discount_amount that's larger than its line can take the total below zero.
+        faults = ["    A has a total below zero, but credits no invoice"] if invoice["total"] < 0 else []
+        assert code == len(faults), report
+        assert report.partition("their invoices:\n")[2].splitlines()[:-2] == faults, report
         assert re.findall(r'"(.*)"', report) == fitting, (report, fitting)
         assert ("Method in use" in report) == (len(fitting) == 1), report
 

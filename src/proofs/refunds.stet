@@ -80,7 +80,7 @@ pub proof fn each_refund_has_a_charge(documents: [Document], document: Document)
 
 // An honest add-on isn't refused.
 pub proof fn mirror_image_is_accepted(invoice: Document, note: Document) {
-  require invoice.credits is none, note.credits == invoice.id
+  require invoice.credits is none, invoice.total.value() >= 0, note.credits == invoice.id
   require note.lines.size == invoice.lines.size
   require every index, line in invoice.lines { is_mirror_image(line, note.lines[index]) }
   require note.net_amount().value() == -invoice.net_amount().value()
