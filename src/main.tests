@@ -279,3 +279,65 @@ test "a refund that names no invoice is listed with the notes that lack theirs" 
 
     """)
 }
+
+const ten_percent: List<(Str, Str)> = [("discount_percent", "10")]
+
+fn discounted_sale() -> Text {
+  document_json("INV-1", [line_json("10", "10.00", "90.00", ten_percent)], "90.00 18.00 108.00")
+}
+
+test "a return at the discounted price can't be discounted again" with scenarios {
+  exact_price = line_json("-2", "9.00", "-16.20", ten_percent)
+  rounded_price = line_json("5", "-0.89", "-4.01", ten_percent)
+  files = [
+    file_json("Acme", [
+      discounted_sale(),
+      document_json("CN-1", [exact_price], "-16.20 -3.24 -19.44", "INV-1"),
+    ]),
+    file_json("Bright", [
+      document_json("INV-1", [line_json("10", "0.99", "8.91", ten_percent)], "8.91 1.78 10.69"),
+      document_json("CN-1", [rounded_price], "-4.01 -0.80 -4.81", "INV-1"),
+    ]),
+  ]
+
+  expect_report(files, exit_code: 1, stdout: """
+    FAIL  Acme (2 samples)
+      The samples fit 2 methods, and don't show which is in use:
+        "each line"
+        "on the total"
+      Credit notes that don't reverse their invoices:
+        INV-1, credited by CN-1
+          CN-1 line 1 takes the discount off twice
+
+    FAIL  Bright (2 samples)
+      The samples fit 2 methods, and don't show which is in use:
+        "each line"
+        "on the total"
+      Credit notes that don't reverse their invoices:
+        INV-1, credited by CN-1
+          CN-1 line 1 takes the discount off twice
+
+    2 add-ons checked: 0 passed, 2 failed.
+
+    """)
+}
+
+test "the discounted price with no discount, or another price with one, is a plain sum"
+    with scenarios {
+  other_price = line_json("8", "-1.00", "-7.20", ten_percent)
+  file = file_json("Acme", [
+    discounted_sale(),
+    document_json("CN-1", [line_json("-2", "9.00", "-18.00")], "-18.00 -3.60 -21.60", "INV-1"),
+    document_json("CN-2", [other_price], "-7.20 -1.44 -8.64", "INV-1"),
+  ])
+
+  expect_report([file], exit_code: 0, stdout: """
+    PASS  Acme (3 samples)
+      The samples fit 2 methods, and don't show which is in use:
+        "each line"
+        "on the total"
+
+    1 add-on checked: 1 passed, 0 failed.
+
+    """)
+}
