@@ -304,6 +304,43 @@ test "discounted units that are returned at the list price get back what was pai
   }
 }
 
+type Price = Int where 5 <= it <= 300
+type Percent = Int where 1 <= it <= 60
+
+// The prices of a credit are in hundredths of a cent.
+test "units get back what was paid for them, at the list price or the discounted one" (
+  price: Price,
+  off: Percent,
+  units: Units,
+  has_negative_price: Bool,
+) {
+  sold = issued(per_line(), [item("20", "{Cents.of(price)}", off: "{off}%", rate: "0")])
+  discounted = price * (100 - off)
+  nearby = [-1, 0, 1, 2].map(step => 100 * (discounted / 100 + step))
+  for back in nearby + [100 * price, discounted - 1, discounted, discounted + 1] {
+    for (written, back_off) in [("{off}.0%", off), ("{off + 1}%", off + 1), ("", 0)] {
+      is_rounded = back % 100 == 0 and (back - discounted).abs() < 100
+      is_return = back == 100 * price or (back_off == off and (back == discounted or is_rounded))
+
+      // A cent is 10,000 of these.
+      refund = units * back * (100 - back_off)
+      paid = (20 * discounted + 50) / 100
+      is_fair = (refund - 100 * units * discounted).abs() < 10_000
+        or (20 * ((refund + 5000) / 10_000) - units * paid).abs() < 20
+
+      shown = "{back / 10_000}.{(back % 10_000).zero_pad(4)}"
+      credit = if has_negative_price {
+        item("{units}", "-{shown}", off: written, rate: "0")
+      } else {
+        item("-{units}", shown, off: written, rate: "0")
+      }
+
+      expect (shown, written, audit([sold, partial([credit])]).is_clean())
+        == (shown, written, is_fair or not is_return)
+    }
+  }
+}
+
 test "one line may be credited while another that's worth anything is kept" (
   method: Method,
   mills: Mills,
