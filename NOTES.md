@@ -7,10 +7,6 @@
   method explains it. But notes that credit every line and leave a cent behind are a fault too, so
   an invoice whose parts don't round to its whole can't be credited in parts and pass. While any
   line is uncredited, a cent of tax that's left on another isn't noticed.
-- **Should a partial credit at another price than the invoice's be checked?** Here it's taken as a
-  sum of money, and only has to fit within its line. So 10 units sold at 10.00 less 10% may come back
-  at 9.00 less 10%, though that's probably a discount applied twice. Refusing it would refuse some
-  price reductions too.
 - **Must a returned unit keep its share of a `discount_amount`?** Here it must, as it does a
   percentage. That fails an add-on that leaves the whole discount on the units that are kept.
 - **May a `discount_amount` be larger than its line, or add to it?** Here it may, and is recalculated
@@ -47,6 +43,8 @@
 - A credit at the list price is a return of units. If they had a discount, it has to give back what
   was paid for them, to within less than a cent. A `discount_amount` is shared equally among units,
   unless the credits together return every unit and cancel the line.
+- A return at the discounted price (see README.md) has to meet the same test. A credit gets at most
+  one row of its own, and "takes the discount off twice" only if it has no other fault.
 - A partial credit note may be for any amount, but an invoice's notes together can't give back more
   than any of its lines or totals. Once they credit every line in full, they must cancel it exactly.
   A line that shows 0.00 but is worth part of a cent has to be credited like any other.

@@ -79,6 +79,12 @@ the invoice's line in the same place, or the one that its `credits_line` names, 
 Unless it says `"partial": true`, it and the invoice's other notes have to cancel the invoice exactly.
 A document with a total below zero and no `credits` fails its add-on.
 
+A credit is a return of units, and has to give back what they cost, if it's at a discounted line's
+list price. It's one too if it has its line's `discount_percent`, and its price is the discounted
+unit price, exact or rounded either way to a cent. So units sold at 10.00 less 10% can't come back at
+9.00 less 10%, which "takes the discount off twice". A real price reduction of just that size is
+refused too. Any other price is taken as a plain sum, so a second discount isn't noticed there.
+
 ## What's proved, and what's tested
 These are proved of every run that ends. The proofs take the standard library's claims as given,
 such as those on JSON and big integers. They don't rule out a crash or running out of memory.

@@ -22,6 +22,7 @@ pub type Fault =
   | charges_again(NoteLine)
   | credits_free_line(NoteLine)
   | other_discount(NoteLine)
+  | discount_twice(NoteLine)
   | unbalanced(Balance)
 
 // `invoice` is a position among the add-on's documents, and `notes` are ids.
@@ -200,6 +201,7 @@ fn mismatch(line: Line, credit: Line, is_line_settled: Bool, place: NoteLine) ->
   // A fixed discount seldom divides evenly, so the last return may take what's left of it.
   if line.item.discount is :fixed(_) and is_line_settled { return none }
   if has_other_discount(line, credit) { return :other_discount(place) }
+  if has_discount_twice(line, credit) { return :discount_twice(place) }
   none
 }
 
@@ -210,9 +212,37 @@ fn has_other_discount(line: Line, credit: Line) -> Bool {
 
   (sold, returned) = (line.item, credit.item)
   sold.discount is not :no_discount
-    and sold.unit_price.abs().minus(returned.unit_price.abs()).sign() == 0
-    and not is_pro_rata(sold, sold.exact_amount(), returned, returned.exact_amount())
-    and not is_pro_rata(sold, line.amount.exact(), returned, credit.amount.exact())
+    and is_same_size(sold.unit_price, returned.unit_price)
+    and not refunds_cost(line, credit)
+}
+
+// A credit at the discounted price is a return of units too, if it repeats the line's percentage.
+fn has_discount_twice(line: Line, credit: Line) -> Bool {
+  claim result == reversal.repeats_discount(line, credit)
+
+  (:share(off), :share(again)) = (line.item.discount, credit.item.discount) else return false
+  if off.minus(again).sign() != 0 { return false }
+
+  (discounted, price) = (line.item.unit_price.reduced_by(off), credit.item.unit_price)
+  is_discounted_price = is_same_size(discounted, price)
+    or is_same_size(discounted.rounded(:down).exact(), price)
+    or is_same_size(discounted.rounded(:up).exact(), price)
+  is_discounted_price and not refunds_cost(line, credit)
+}
+
+fn is_same_size(one: Fraction, other: Fraction) -> Bool {
+  claim result == reversal.is_same_size(one.value(), other.value())
+
+  one.abs().minus(other.abs()).sign() == 0
+}
+
+// Whether returned units get back what was paid for them, before rounding or as it's stated.
+fn refunds_cost(line: Line, credit: Line) -> Bool {
+  claim result == reversal.refunds_cost(line, credit)
+
+  (sold, returned) = (line.item, credit.item)
+  is_pro_rata(sold, sold.exact_amount(), returned, returned.exact_amount())
+    or is_pro_rata(sold, line.amount.exact(), returned, credit.amount.exact())
 }
 
 // Whether `credited` is less than a cent from cancelling the returned units' share of `paid`.

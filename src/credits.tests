@@ -17,6 +17,7 @@ fn outline(fault: Fault) -> Text {
     :charges_again(place) => "charges_again {place.line}"
     :credits_free_line(place) => "credits_free_line {place.line}"
     :other_discount(place) => "other_discount {place.line}"
+    :discount_twice(place) => "discount_twice {place.line}"
     :unbalanced(balance) => "{balance.figure} {balance.left()}"
   }
 }
@@ -107,6 +108,14 @@ test "returned units can't lose a fixed discount, or get a smaller one or one th
     each(("50.00", ""), ("50%", "1%"), ("20.00", "10.00"), ("20.00", "-20.00"), ("10%", "19%"))
   sold = issued(per_line(), [item("10", "10", off: sold_with)])
   expect faults_in([sold, partial([item("-5", "10", off: returned_with)])]) == "other_discount 0"
+}
+
+test "a credit that's discounted twice and has another fault keeps just that one" {
+  expect faults_in([invoice(), partial([item("-1", "9", off: "10%")])]) == "discount_twice 0"
+  expect faults_in([invoice(), partial([item("-1", "9", off: "10%", rate: "5")])])
+    == "other_tax_code 0"
+  expect faults_in([invoice(), partial([item("1", "9", off: "10%")])])
+    .starts_with("charges_again 0, line_amount(0)")
 }
 
 test "the last unit that's returned may take what's left of a fixed discount" {

@@ -186,6 +186,7 @@ fn fault_text(fault: Fault, invoice: Document) -> Text {
     :credits_free_line(place) =>
       "{place_name(place)} has an amount, but the line it credits is 0.00"
     :other_discount(place) => "{place_name(place)} has another discount than the line it credits"
+    :discount_twice(place) => "{place_name(place)} takes the discount off twice"
     :unbalanced(balance) => {
       amounts = "{balance.invoiced}, and its credit of {balance.credited} leaves {balance.left()}"
       "{figure_name(balance.figure, invoice)} is {amounts}"

@@ -87,17 +87,36 @@ pub spec fn can_credit(line: Line, credit: Line, is_line_settled: Bool) -> Bool 
     and goes_back
     and ((line.item.discount is :fixed(_) and is_line_settled)
       or not changes_discount(line, credit))
+    and not repeats_discount(line, credit)
 }
 
-// Whether discounted units come back at the list price for something other than what was paid for
-// them, both before rounding and as it's stated.
+// Whether discounted units come back at the list price, for something other than what they cost.
 pub spec fn changes_discount(line: Line, credit: Line) -> Bool {
+  line.item.discount is not :no_discount
+    and is_same_size(line.item.unit_price.value(), credit.item.unit_price.value())
+    and not refunds_cost(line, credit)
+}
+
+// The same, for units that come back at the discounted price with the line's percentage off that.
+pub spec fn repeats_discount(line: Line, credit: Line) -> Bool {
+  (:share(off), :share(again)) = (line.item.discount, credit.item.discount) else return false
+  discounted = line.item.unit_price.value().times(Ratio.of(1, 1).minus(off.value()))
+  price = credit.item.unit_price.value()
+  off.value().minus(again.value()).top == 0
+    and (is_same_size(discounted, price)
+      or is_same_size(Ratio.of(discounted.rounded(:down), 100), price)
+      or is_same_size(Ratio.of(discounted.rounded(:up), 100), price))
+    and not refunds_cost(line, credit)
+}
+
+pub spec fn is_same_size(one: Ratio, other: Ratio) -> Bool { one.abs().minus(other.abs()).top == 0 }
+
+// Whether returned units get back what was paid for them, before rounding or as it's stated.
+pub spec fn refunds_cost(line: Line, credit: Line) -> Bool {
   (sold, returned) = (line.item, credit.item)
   (paid, credited) = (Ratio.of(line.amount.value(), 100), Ratio.of(credit.amount.value(), 100))
-  sold.discount is not :no_discount
-    and sold.unit_price.value().abs().minus(returned.unit_price.value().abs()).top == 0
-    and not cancels_share(sold, sold.value(), returned, returned.value())
-    and not cancels_share(sold, paid, returned, credited)
+  cancels_share(sold, sold.value(), returned, returned.value())
+    or cancels_share(sold, paid, returned, credited)
 }
 
 // Whether paid * returned / sold + credited is less than a cent from zero.
