@@ -55,16 +55,22 @@ def line_amount(item, method):
     return to_cent(amount, method) if method["round_amounts"] == "each_line" else amount
 
 
-def issue(document_id, items, method):
+def issue(document_id, items, method, left={}):
+    """`left` has the figures of any lines that take what's left, by their positions."""
     is_inclusive = method["prices"] == "inclusive"
     lines, taxes, subtotal = [], {}, 0
     for index, item in enumerate(items):
         amount, rate = line_amount(item, method), Decimal(RATES[item["tax_code"]])
+        figures = left.get(index, {})
+        if method["round_amounts"] == "each_line":
+            amount = figures.get("amount", amount)
         tax = amount * rate / (100 + rate if is_inclusive else 100)
+        if method["round_tax"] == "each_line":
+            tax = figures.get("tax", tax)
         group = {"each_line": index, "each_rate": item["tax_code"], "total": 0}[method["round_tax"]]
         taxes[group] = taxes.get(group, 0) + tax
         subtotal += amount
-        lines.append(dict(item, amount=to_cent(amount, method), tax=to_cent(tax, method)))
+        lines.append({**item, "amount": to_cent(amount, method), "tax": to_cent(tax, method), **figures})
 
     tax = sum(to_cent(part, method) for part in taxes.values())
     net = to_cent(subtotal, method) - (tax if is_inclusive else 0)
@@ -91,6 +97,80 @@ def credit(invoice, method):
 
     note = issue("CN-" + invoice["id"], [negated(line) for line in invoice["lines"]], method)
     return dict(note, credits=invoice["id"])
+
+
+def is_credited(line, credits):
+    exact = {"round_discounts": "with_amount", "round_amounts": "total"}
+    cancels_exactly = sum(line_amount(each, exact) for each in [line, *credits]) == 0
+    cancels_as_stated = sum(each["amount"] for each in [line, *credits]) == 0
+    return "exactly" if cancels_exactly else cancels_as_stated and line["amount"] != 0
+
+
+def credits_for(number, notes):
+    return [line for note in notes for line in note["lines"] if line["credits_line"] == number]
+
+
+def with_usual_figures(document, method):
+    return {**document, **issue(document["id"], document["lines"], method)}
+
+
+def with_what_is_left(invoice, earlier, note, method):
+    left = {}
+    for index, credit in enumerate(note["lines"]):
+        line = invoice["lines"][credit["credits_line"] - 1]
+        credits = credits_for(credit["credits_line"], [*earlier, {"lines": note["lines"][: index + 1]}])
+        *before, now = [is_credited(line, credits[: count + 1]) for count in range(len(credits))]
+        if now and not any(before):
+            usual = issue("", [line, *credits[:-1]], method)["lines"]
+            names = ["amount", "tax"] if now == "exactly" else ["tax"]
+            left[index] = {name: -sum(each[name] for each in usual) for name in names}
+
+    result = {**note, **issue(note["id"], note["lines"], method, left)}
+    notes = [*earlier, note]
+    *before, now = [
+        all(is_credited(line, credits_for(at + 1, notes[: count + 1])) for at, line in enumerate(invoice["lines"]))
+        for count in range(len(notes))
+    ]
+    if now and not any(before):
+        for name in ["net", "tax", "total"]:
+            result[name] = -sum(each[name] for each in [with_usual_figures(invoice, method), *earlier])
+    return result
+
+
+def explains(method, invoice, notes):
+    return invoice == with_usual_figures(invoice, method) and all(
+        note in (with_usual_figures(note, method), with_what_is_left(invoice, notes[:at], note, method))
+        for at, note in enumerate(notes)
+    )
+
+
+def random_return(method):
+    """Returns an invoice and its notes. They may stop short, go on too long or skip what's left."""
+    items = [
+        dict(random_item(random.choice([3, 300])), quantity=Decimal(random.randint(1, 4)))
+        for _ in range(random.randint(1, 3))
+    ]
+    invoice, credits = issue("A", items, method), []
+    for number, line in enumerate(invoice["lines"], 1):
+        count = int(line["quantity"])
+        part = dict(line, quantity=Decimal(-1), credits_line=number)
+        if "discount_amount" in line or random.random() < 0.3:
+            sums = [to_cent(line["amount"] / count, method)] * (count - 1)
+            plain = {name: part[name] for name in ["quantity", "tax_code", "credits_line"]}
+            credits += [dict(plain, unit_price=price) for price in [*sums, line["amount"] - sum(sums)]]
+        else:
+            credits += [part] * random.choice([count] * 6 + [count - 1, count + 1])
+        if random.random() < 0.2:
+            credits.append(dict(part, quantity=Decimal(0)))
+
+    random.shuffle(credits)
+    notes = []
+    while credits:
+        size = random.randint(1, 3)
+        note = {"id": f"C{len(notes)}", "credits": "A", "partial": True, "lines": credits[:size]}
+        note, credits = with_usual_figures(note, method), credits[size:]
+        notes.append(with_what_is_left(invoice, notes, note, method) if random.random() < 0.8 else note)
+    return invoice, notes
 
 
 def check(methods, documents):
@@ -123,6 +203,23 @@ def test_exactly_the_methods_that_fit_are_named():
         assert ("Method in use" in report) == (len(fitting) == 1), report
 
 
+def test_exactly_the_methods_that_fit_a_return_are_named():
+    for method in METHODS * 3:
+        invoice, notes = random_return(method)
+        methods = [other for other in METHODS if other is method or random.random() < 0.1]
+        if notes and random.random() < 0.2:
+            note = random.choice(notes)
+            figures, name = random.choice([(note, "net"), (note, "tax"), (note["lines"][-1], "amount")])
+            figures[name] += Decimal(random.choice(["0.01", "-0.01"]))
+        fitting = [other["name"] for other in methods if explains(other, invoice, notes)]
+
+        at = random.randint(0, len(notes))
+        code, report = check(methods, [*notes[:at], invoice, *notes[at:]])
+        named = [] if "No permitted method" in report else re.findall(r'"(.*)"', report)
+        assert named == fitting, (report, fitting, invoice, notes)
+        assert code == (not fitting or "don't reverse" in report), report
+
+
 def test_one_cent_is_found_among_many_lines(invoice_count):
     methods = METHODS[::15]
     method = methods[0]
@@ -149,4 +246,5 @@ def test_one_cent_is_found_among_many_lines(invoice_count):
 
 
 test_exactly_the_methods_that_fit_are_named()
+test_exactly_the_methods_that_fit_a_return_are_named()
 test_one_cent_is_found_among_many_lines(int(sys.argv[1]) if sys.argv[1:] else 1000)
