@@ -55,7 +55,11 @@ pub spec fn is_used_up(line: Line, credits: [Line]) -> Bool {
   opaque
   (line.amount.value() != 0
       and line.amount.value() + credits.sum(credit => credit.amount.value()) == 0)
-    or line.item.value().plus(total(credits.map(credit => credit.item.value()))).top == 0
+    or cancels_exactly(line, credits)
+}
+
+pub spec fn cancels_exactly(line: Line, credits: [Line]) -> Bool {
+  line.item.value().plus(total(credits.map(credit => credit.item.value()))).top == 0
 }
 
 pub spec fn settled_lines(invoice: Document, notes: [Document]) -> [Bool] {

@@ -1,8 +1,9 @@
 // Decides whether an add-on passes.
-import ./comparison { explains, follows }
+import ./comparison { explains }
 import ./credits { Audit }
 import ./diagnosis { NearMiss }
 import ./inference { Fit }
+import ./remainder
 import ./reversal
 import ./rules { Method }
 import ./samples { AddOn }
@@ -16,9 +17,8 @@ pub data Review {
 // The rule for a pass, in terms that call none of the program's code.
 pub spec fn deserves_pass(permitted: [Method], add_on: AddOn) -> Bool {
   opaque
-  (any method in permitted {
-    every document in add_on.documents { follows(document, method) }
-  }) and reversal.are_in_order(add_on.documents)
+  (any method in permitted { remainder.explains_all(method, add_on.documents) })
+    and reversal.are_in_order(add_on.documents)
 }
 
 pub fn review(permitted: [Method], add_on: AddOn) -> Review {
