@@ -185,9 +185,11 @@ fn leaves_nothing(line: Line, credits: [Line]) -> Bool {
 
   stated_left = line.amount.plus(exact.sum_cents(credits.map(credit => credit.amount)))
   exact_left = line.item.exact_amount().plus(exact.sum(exact_credits))
+  is_nothing_left(line, stated_left, exact_left)
+}
 
-  // A line that shows 0.00 may still be worth part of a cent, which some methods carry to the
-  // total.
+// A line that shows 0.00 may still be worth part of a cent, which some methods carry to the total.
+pub fn is_nothing_left(line: Line, stated_left: Cents, exact_left: Fraction) -> Bool {
   (stated_left.sign() == 0 and line.amount.sign() != 0) or exact_left.sign() == 0
 }
 

@@ -1,0 +1,71 @@
+import ./helpers { cents, credit_note, issued, item, per_line }
+
+fn sale(items: [Item]) -> Document { issued(per_line(), items) }
+
+// Each credit is the position of the line that it credits, a quantity and a price.
+fn note(credits: [(Size, Str, Str)]) -> Document {
+  var document = credit_note(credits.map(credit => item(credit.1, credit.2)))
+  for index, credit in credits { document.lines[index].credits_line = credit.0 }
+  document
+}
+
+// A closing credit is shown by how many items it cancels, with "=" if it does so exactly.
+fn outline(documents: [Document]) -> Text {
+  find(documents)
+    .map(entry => {
+      closing = entry else return "none"
+      lines = closing.lines.map(line => {
+        closed = line else return "-"
+        "{closed.items.size}{if closed.is_exact { "=" } else { "" }}"
+      })
+
+      lines.join(" ") + if closing.invoice is none { "" } else { " closes" }
+    })
+    .join(", ")
+}
+
+test "the credit that completes a line closes it, and the last line closes the invoice" {
+  invoice = sale([item("3", "1.03"), item("1", "5")])
+  one = (Size(0), "-1", "1.03")
+  expect outline([note([one]), invoice, note([one, one]), note([(1, "-1", "5")])])
+    == "-, none, - 3=, 1= closes"
+}
+
+test "a line may be closed by its stated amounts, before rounding, or both" {
+  invoice = sale([item("2", "1.004")])
+  (price, expected) = each(("1.004", "2= closes"), ("1.01", "2 closes"), ("1", "-"))
+  expect outline([invoice, note([(0, "-1", "1.004")]), note([(0, "-1", price)])])
+    == "none, -, {expected}"
+}
+
+test "nothing is closed twice, even if it's opened again" {
+  (back, again) = (note([(0, "-1", "5")]), note([(0, "1", "5")]))
+  expect outline([sale([item("1", "5")]), back, note([(0, "0", "5")]), again, back])
+    == "none, 1= closes, -, -, -"
+}
+
+test "a note that goes past the end of a line closes the line, but not the invoice" {
+  expect outline([sale([item("1", "5")]), note([(0, "-1", "5"), (0, "-1", "5")])]) == "none, 1= -"
+}
+
+test "a free line needs no credit, but one that only shows 0.00 does" {
+  (price, expected) = each(("0", "1= closes"), ("0.004", "1="))
+  expect outline([sale([item("1", "5"), item("1", price)]), note([(0, "-1", "5")])])
+    == "none, {expected}"
+}
+
+test "a missing line or invoice is never closed, and each invoice has its own notes" {
+  half = note([(0, "-1", "5")])
+  other = Document { ..sale([item("2", "5")]), id: "B" }
+  expect outline([half, note([(7, "-1", "5")])]) == "none, none"
+  expect outline([sale([item("2", "5")]), other, half, Document { ..half, credits: "B" }])
+    == "none, none, -, -"
+  expect outline([sale([item("1", "5")]), note([(7, "-1", "5")])]) == "none, -"
+}
+
+test "the earlier notes are added up as they're stated, with a net that's implied" {
+  first = Document { ..note([(0, "-1", "5")]), net: none, tax: cents("-1.01") }
+  found = find([sale([item("3", "5")]), first, first, first])
+  expect found[3]?.invoice.map(closed => "{closed.net} {closed.tax} {closed.total}")
+    == "-9.98 -2.02 -12.00"
+}
