@@ -3,10 +3,6 @@
 ## Open questions about the spec
 - **Does a credit note that fails to reverse its invoice fail the add-on?** The spec only makes a
   consistent method necessary for a pass. Here it fails the add-on, even when a method fits.
-- **May the last of several partial credit notes absorb a rounding cent?** Here it may not, since no
-  method explains it. But notes that credit every line and leave a cent behind are a fault too, so
-  an invoice whose parts don't round to its whole can't be credited in parts and pass. While any
-  line is uncredited, a cent of tax that's left on another isn't noticed.
 - **Must a returned unit keep its share of a `discount_amount`?** Here it must, as it does a
   percentage. That fails an add-on that leaves the whole discount on the units that are kept.
 - **May a `discount_amount` be larger than its line, or add to it?** Here it may, and is recalculated
@@ -24,9 +20,10 @@
    its samples. Being one cent out is enough to fail.
 2. Every method that fits is named. One is called the method in use only if no other fits.
 3. Amounts are exact, however large or fine. Nothing is rounded except where the method says so.
-4. Every figure that the closest method can't explain is pointed out, and no other figure is.
+4. Every figure that the closest method can't explain is pointed out, and no other figure is. A
+   credit note that doesn't take what's left in all its figures is judged by the usual ones.
 5. An add-on never passes if its credit notes give back more than was invoiced, or if a full credit
-   leaves a cent behind.
+   leaves a cent behind. Taking what's left is no exception.
 6. Input that can't be understood never gets a verdict.
 
 ## Other rules
@@ -48,6 +45,9 @@
 - A partial credit note may be for any amount, but an invoice's notes together can't give back more
   than any of its lines or totals. Once they credit every line in full, they must cancel it exactly.
   A line that shows 0.00 but is worth part of a cent has to be credited like any other.
+- A closing credit's amount is only added up and taxed in place of the usual one if `round_amounts`
+  is `each_line`, and its tax only if `round_tax` is. A line or an invoice is closed at most once.
+- A figure is only said to match another method if it's that method's usual figure.
 - A credit note whose invoice isn't among that add-on's samples fails the add-on. A document with a
   total below zero and no `credits` is listed with those, and is otherwise checked as an invoice.
 - These are bad input: an unknown field or tax code, a stated amount with part of a cent, a number

@@ -85,6 +85,27 @@ unit price, exact or rounded either way to a cent. So units sold at 10.00 less 1
 9.00 less 10%, which "takes the discount off twice". A real price reduction of just that size is
 refused too. Any other price is taken as a plain sum, so a second discount isn't noticed there.
 
+### Returns in parts
+Parts don't always round to their whole, so the last may take what's left. 3 x 1.03 at 20% has a tax
+of 0.62, and can come back with taxes of -0.21, -0.21 and -0.20.
+
+**The order of an invoice's credit notes matters.** They and their lines are taken in the order
+given, across files as they're named on the command line. A line is credited in full once its
+credits cancel it, as it's stated (unless that's 0.00) or before rounding. A credit *closes* its line
+if it's the first with which that's so, and a note closes the invoice if it's the first with which
+every line is. A method explains a note that has its usual figures, or else all of these:
+
+- A closing credit's tax gives back the method's figure for the invoice's line, less its usual
+  figures for the line's earlier credits. So does its amount, if the credits cancel the line before
+  rounding. Every other line figure is the usual one.
+- Net, tax and total are worked out as usual, from these line figures wherever the method adds up or
+  taxes rounded ones.
+- On the note that closes the invoice, they give back the method's net, tax and total for the
+  invoice instead, less those that the earlier notes state or imply.
+
+A note with neither set of figures is reported against the usual ones. Either way, the notes still
+have to reverse their invoice.
+
 ## What's proved, and what's tested
 These are proved of every run that ends. The proofs take the standard library's claims as given,
 such as those on JSON and big integers. They don't rule out a crash or running out of memory.

@@ -46,13 +46,17 @@ pub fn add_up(method: Method, charges: [Charge]) -> Figures {
   claim result.lines.size == charges.size
   claim result.net.value() + result.tax.value() == result.total.value()
 
-  lines = charges.map(charge => LineFigures {
-    amount: charge.amount.rounded(method.mode),
-    tax: rounded_tax(method, charge),
-  })
-
+  lines = charges.map(charge => line_figures(method, charge))
   proof lines_add_up(method, lines, entries_of(charges))
+  with_totals(method, charges, lines)
+}
 
+pub fn line_figures(method: Method, charge: Charge) -> LineFigures {
+  LineFigures { amount: charge.amount.rounded(method.mode), tax: rounded_tax(method, charge) }
+}
+
+// The tax is the sum of the lines' if the method rounds each, and otherwise comes from the charges.
+pub fn with_totals(method: Method, charges: [Charge], take lines: List<LineFigures>) -> Figures {
   by_rate = merge_by_rate(charges)
   proof merging_keeps_sums(method, entries_of(by_rate), entries_of(charges))
   subtotal = total_amount(by_rate).rounded(method.mode)

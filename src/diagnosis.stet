@@ -1,8 +1,11 @@
 // For an add-on that no method explains, finds the closest methods and the figures that they miss.
 import ./calculation { recalculate }
-import ./causes { Cause }
-import ./comparison { Difference, Figure, are_unexplained, follows }
+import ./causes { Cause, Miss }
+import ./closing { Closing }
+import ./comparison { Difference, Figure, are_unexplained }
 import ./exact { Cents }
+import ./leftover
+import ./remainder { is_explained }
 import ./rules { Method }
 import ./samples { Document }
 
@@ -28,9 +31,11 @@ spec fn is_closest(method: Method, permitted: [Method], documents: [Document]) -
 
 spec fn slips(method: Method, documents: [Document]) -> Int {
   opaque
-  documents.sum(
-    document => causes.misses(method, document).count(miss => miss.cause is not :carried)
-  )
+  range_list(0, documents.size).sum(index => if is_explained(method, documents, index) {
+    0
+  } else {
+    causes.misses(method, documents[index]).count(miss => miss.cause is not :carried)
+  })
 }
 
 spec fn is_reported(method: Method, documents: [Document], near_misses: [NearMiss]) -> Bool {
@@ -59,8 +64,8 @@ spec fn names_only_closest(
 // differences, and nothing else.
 spec fn are_missed_by(method: Method, documents: [Document], samples: [MissedSample]) -> Bool {
   opaque
-  (every index, document in documents {
-    follows(document, method) or any sample in samples { sample.document == index }
+  (every index in 0..documents.size {
+    is_explained(method, documents, index) or any sample in samples { sample.document == index }
   })
     and (every sample in samples { is_missed_by(method, documents, sample) })
     and every at in 1..samples.size { samples[at - 1].document < samples[at].document }
@@ -68,6 +73,7 @@ spec fn are_missed_by(method: Method, documents: [Document], samples: [MissedSam
 
 spec fn is_missed_by(method: Method, documents: [Document], sample: MissedSample) -> Bool {
   documents.get(sample.document) is some(document)
+    and not is_explained(method, documents, sample.document)
     and not sample.findings.is_empty()
     and are_unexplained(method, document, sample.findings.map(finding => finding.difference))
 }
@@ -84,12 +90,13 @@ pub fn closest(permitted: [Method], documents: [Document]) -> List<NearMiss> {
   claim every near_miss in result { names_only_closest(near_miss, permitted, documents) }
 
   var near_misses = List<NearMiss>()
-  nearest = closest_methods(permitted, documents)
+  closings = closing.find(documents)
+  nearest = closest_methods(permitted, documents, closings)
   matches = documents.map(document => matches_in(document, nearest, permitted))
   for index, method in nearest {
     invariant every done in nearest[..index] { is_reported(done, documents, near_misses) }
 
-    samples = missed_samples(method, documents, matches)
+    samples = missed_samples(method, documents, closings, matches)
     if near_misses.find_where(earlier => earlier.samples == samples) is some(at) {
       near_misses[at].methods.push(method.name)
     } else {
@@ -100,7 +107,11 @@ pub fn closest(permitted: [Method], documents: [Document]) -> List<NearMiss> {
   near_misses
 }
 
-fn closest_methods(permitted: [Method], documents: [Document]) -> List<Method> {
+fn closest_methods(
+  permitted: [Method],
+  documents: [Document],
+  closings: [Closing?],
+) -> List<Method> {
   claim result.is_empty() == permitted.is_empty()
   claim every method in permitted {
     if is_closest(method, permitted, documents) { result.has(method) }
@@ -110,7 +121,7 @@ fn closest_methods(permitted: [Method], documents: [Document]) -> List<Method> {
     permitted.has(method) and is_closest(method, permitted, documents)
   }
 
-  scores = permitted.map(method => distance(method, documents))
+  scores = permitted.map(method => distance(method, documents, closings))
   best = scores.min()
   prove every index, method in permitted {
     (scores[index] == best) == is_closest(method, permitted, documents)
@@ -127,32 +138,45 @@ fn closest_methods(permitted: [Method], documents: [Document]) -> List<Method> {
 }
 
 // A slip counts once, however many figures it's carried into.
-fn distance(method: Method, documents: [Document]) -> Int {
+fn distance(method: Method, documents: [Document], closings: [Closing?]) -> Int {
   claim result == slips(method, documents)
 
-  documents.sum(
-    document => causes.misses(method, document).count(miss => miss.cause is not :carried)
-  )
+  var count = 0
+  for index, document in documents {
+    count += misses(method, document, closings[index]).count(miss => miss.cause is not :carried)
+  }
+
+  count
 }
 
-fn missed_samples(method: Method, documents: [Document], matches: [Matches]) -> List<MissedSample> {
+// A note that has neither its usual figures nor what's left is compared with the usual ones.
+fn misses(method: Method, document: Document, closes: Closing?) -> List<Miss> {
+  found = causes.misses(method, document)
+  if found.is_empty() or leftover.is_taken(method, document, closes) { [] } else { found }
+}
+
+fn missed_samples(
+  method: Method,
+  documents: [Document],
+  closings: [Closing?],
+  matches: [Matches],
+) -> List<MissedSample> {
   require matches.size == documents.size
   claim are_missed_by(method, documents, result)
 
   var samples = List<MissedSample>()
   for index, document in documents {
-    findings = findings_in(method, document, matches[index])
+    findings = with_matches(misses(method, document, closings[index]), matches[index])
     if not findings.is_empty() { samples.push(MissedSample { document: index, findings }) }
   }
 
   samples
 }
 
-fn findings_in(method: Method, document: Document, matches: Matches) -> List<Finding> {
-  claim are_unexplained(method, document, result.map(finding => finding.difference))
-  claim result.is_empty() == follows(document, method)
+fn with_matches(found: [Miss], matches: Matches) -> List<Finding> {
+  claim result.map(finding => finding.difference) == found.map(miss => miss.difference)
 
-  causes.misses(method, document).map(miss => Finding {
+  found.map(miss => Finding {
     difference: miss.difference,
     cause: miss.cause,
     other_methods: copy matches.get(miss.difference.figure) else [],

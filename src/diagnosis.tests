@@ -1,5 +1,5 @@
 import ./exact { Cents }
-import ./helpers { inclusive, issued, item, on_total, per_line, telling_items }
+import ./helpers { credit_note, inclusive, issued, item, on_total, per_line, telling_items }
 
 fn permitted() -> List<Method> { [per_line(), on_total(), inclusive()] }
 
@@ -41,6 +41,20 @@ test "a slip that's carried into the totals doesn't hide the closest method" {
     == [["per line"]]
 }
 
+test "a note that takes what's left isn't held against a method, and one that's near it is" {
+  one = credit_note([item("-1", "1.03")])
+  var last = Document { ..one, tax: Cents.of(-20), total: Cents.of(-123) }
+  last.lines[0].tax = Cents.of(-20)
+  wrong = Document { ..issued(per_line(), telling_items(), id: "B"), total: Cents.of(0) }
+  documents = [issued(per_line(), [item("3", "1.03")]), one, one]
+  expect closest(permitted(), documents + [last, wrong]).map(outline) == ["per line: 4 total []"]
+
+  // Its line has the usual tax, and its totals take what's left.
+  last.lines[0].tax = Cents.of(-21)
+  expect closest(permitted(), documents + [last]).map(outline)
+    == ["per line, on total: 3 tax []; 3 total []"]
+}
+
 type Error = Int where -1 <= it <= 1
 data Sample { follows: Source, tax_error: Error, total_error: Error }
 type Source = Size where it <= 2
@@ -79,7 +93,7 @@ test "the order of the rules favors no method, and none is named twice" (samples
 test "a figure is matched with just those methods that give it" (sample: Sample) {
   document = sample.document()
   matches = matches_in(document, permitted(), permitted())
-  for finding in findings_in(each(permitted()), document, matches) {
+  for finding in with_matches(causes.misses(each(permitted()), document), matches) {
     giving = permitted().filter(method => {
       wrong = comparison.unexplained(method, document)
       wrong.all(difference => difference.figure != finding.difference.figure)

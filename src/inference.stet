@@ -1,5 +1,8 @@
 // Infers which of the permitted methods an add-on follows.
+import ./closing { Closing }
 import ./comparison { explains }
+import ./leftover
+import ./remainder { explains_all }
 import ./rules { Method }
 import ./samples { Document }
 
@@ -16,10 +19,16 @@ pub spec fn Fit.names(self, method: Method) -> Bool {
   }
 }
 
-pub fn explains_all(method: Method, documents: [Document]) -> Bool {
-  claim result == every document in documents { explains(method, document) }
+fn fits(method: Method, documents: [Document], closings: [Closing?]) -> Bool {
+  require closings.size == documents.size
 
-  documents.all(document => explains(method, document))
+  for index, document in documents {
+    if not explains(method, document) and not leftover.is_taken(method, document, closings[index]) {
+      return false
+    }
+  }
+
+  true
 }
 
 pub fn infer(permitted: [Method], documents: [Document]) -> Fit {
@@ -33,7 +42,8 @@ pub fn infer(permitted: [Method], documents: [Document]) -> Fit {
   // One is said to be in use just when it's the only one that fits.
   claim (result is :in_use(_)) == (permitted.count(method => explains_all(method, documents)) == 1)
 
-  fitting = permitted.filter(method => explains_all(method, documents))
+  closings = closing.find(documents)
+  fitting = permitted.filter(method => fits(method, documents, closings))
   match fitting {
     [] => :no_method
     [only] => :in_use(only)

@@ -1,5 +1,4 @@
 // Decides whether an add-on passes.
-import ./comparison { explains }
 import ./credits { Audit }
 import ./diagnosis { NearMiss }
 import ./inference { Fit }
@@ -22,10 +21,7 @@ pub spec fn deserves_pass(permitted: [Method], add_on: AddOn) -> Bool {
 }
 
 pub fn review(permitted: [Method], add_on: AddOn) -> Review {
-  spec is_consistent = any method in permitted {
-    every document in add_on.documents { explains(method, document) }
-  }
-
+  spec is_consistent = any method in permitted { remainder.explains_all(method, add_on.documents) }
   claim result.passes() == (is_consistent and credits.audit(add_on.documents).is_clean())
   claim result.passes() == deserves_pass(permitted, add_on)
   claim result.fit == inference.infer(permitted, add_on.documents)
