@@ -89,6 +89,31 @@ def credit_notes_for_one_invoice(scale):
     return run([samples([invoice(0, [LINE] * count), *notes])])
 
 
+def returns_of_one_line(scale, exit_code=0):
+    """Each unit has a tax of 0.206, so the last note has to take what's left."""
+    count = 2000 * scale
+    tax = 206 * count // 10
+    sold = dict(LINE, quantity=count, unit_price=1.03, amount=103 * count / 100, tax=tax / 100)
+    documents = [invoice(0, [sold], tax=tax / 100, total=(103 * count + tax) / 100)]
+    for number, back in enumerate([21] * (count - 1) + [tax - 21 * (count - 1) + exit_code], 1):
+        credit = dict(sold, quantity=-1, amount=-1.03, tax=-back / 100)
+        totals = {"tax": -back / 100, "total": -(103 + back) / 100}
+        documents.append(invoice(number, [credit], credits="I0", partial=True, **totals))
+    return run([samples(documents)], exit_code)
+
+
+def returns_before_a_wrong_one(scale):
+    return returns_of_one_line(scale, exit_code=1)
+
+
+def notes_that_close_an_invoice_again(scale):
+    count = 1000 * scale
+    back = dict(LINE, quantity=-1, amount=-10, tax=-2)
+    notes = [invoice("all", [back] * count, tax=-2 * count, total=-12 * count)]
+    notes += [invoice(number, [[back, LINE][number % 2]], total=1) for number in range(1, count)]
+    return run([samples([invoice(0, [LINE] * count), *(dict(note, credits="I0") for note in notes)])], 1)
+
+
 def tax_codes(scale):
     rates = {f"code {number}": 20 for number in range(3000 * scale)}
     return run([samples([invoice(0, [dict(LINE, tax_code=code) for code in rates])])], rates=rates)
@@ -101,6 +126,9 @@ CASES = [
     wrong_documents,
     wrong_lines,
     credit_notes_for_one_invoice,
+    returns_of_one_line,
+    returns_before_a_wrong_one,
+    notes_that_close_an_invoice_again,
     tax_codes,
     methods_that_are_equally_close,
     lines_after_a_long_price,
