@@ -2,26 +2,28 @@
 // the order of the notes, and not on the method.
 import ./credits
 import ./exact { Cents, Fraction }
-import ./samples { Document, Item, Line }
+import ./samples { Document, Line }
 
 // What a credit note closes. `lines` has an entry for each of the note's.
 pub data Closing { lines: List<ClosedLine?>, invoice: ClosedInvoice? }
 
-// `items` are the invoice's line and its earlier credits. `is_exact` says whether the closing
+// `before` has the invoice's line and its earlier credits. `is_exact` says whether the closing
 // credit cancels them before rounding.
-pub data ClosedLine { items: List<Item>, is_exact: Bool }
+pub data ClosedLine { before: List<read Line>, is_exact: Bool }
 
-// The invoice's items, and the sums of what its earlier notes state or imply.
-pub data ClosedInvoice { items: List<Item>, net: Cents, tax: Cents, total: Cents }
+// The invoice, and the sums of what its earlier notes state or imply.
+pub data ClosedInvoice { invoice: read Document, net: Cents, tax: Cents, total: Cents }
 
 // Returns an entry for each document, which is none unless it credits one of the invoices.
 pub fn find(documents: [Document]) -> List<Closing?> {
   invoices = invoice_positions(documents)
-  var ledgers = Map<Text, Ledger>(), closings = List<Closing?>()
+  var ledgers = List<Ledger?>(), closings = List<Closing?>()
+  ledgers.grow_to(documents.size, none)
   for note in documents {
     if note.credits is some(id) and invoices.get(id) is some(at) {
-      edit ledger = ledgers.get_or_insert_by(id, () => Ledger.new(documents[at]))
+      var ledger = ledgers[at].take() else Ledger.new(documents[at])
       closings.push(ledger.post(note))
+      ledgers[at] = ledger
     } else {
       closings.push(none)
     }
@@ -41,8 +43,8 @@ fn invoice_positions(documents: [Document]) -> Map<Text, Size> {
 
 // An invoice and its notes so far. Posting a note only visits the lines that it credits.
 type Ledger {
-  invoice: Document,
-  notes: List<Document>,
+  invoice: read Document,
+  notes: List<read Document>,
   accounts: List<Account>,
   open_lines: Set<Size>,  // those that don't count as credited in full
   is_closed: Bool,
@@ -58,7 +60,7 @@ fn Ledger.new(invoice: Document) -> Ledger {
   Ledger { invoice, notes: [], accounts, open_lines, is_closed: false }
 }
 
-fn Ledger.post(edit self, note: Document) -> Closing {
+fn Ledger.post(edit self, take note: read Document) -> Closing {
   var lines = List<ClosedLine?>()
   for index, credit in note.lines {
     target = credit.credits_line else index
@@ -82,9 +84,9 @@ fn Ledger.post(edit self, note: Document) -> Closing {
   Closing { lines, invoice }
 }
 
-fn ClosedInvoice.new(invoice: Document, earlier: [Document]) -> ClosedInvoice {
+fn ClosedInvoice.new(invoice: Document, earlier: [read Document]) -> ClosedInvoice {
   ClosedInvoice {
-    items: invoice.items(),
+    invoice,
     net: exact.sum_cents(earlier.map(note => note.net_amount())),
     tax: exact.sum_cents(earlier.map(note => note.tax)),
     total: exact.sum_cents(earlier.map(note => note.total)),
@@ -93,8 +95,8 @@ fn ClosedInvoice.new(invoice: Document, earlier: [Document]) -> ClosedInvoice {
 
 // A line of an invoice and its credits so far, with what they leave of it.
 type Account {
-  line: Line,
-  credits: List<Line>,
+  line: read Line,
+  credits: List<read Line>,
   stated_left: Cents,
   exact_left: Fraction,
   is_closed: Bool,
@@ -112,13 +114,14 @@ fn Account.new(line: Line) -> Account {
 
 fn Account.is_used_up(self) -> Bool { credits.is_nothing_left(@line, @stated_left, @exact_left) }
 
-fn Account.post(edit self, credit: Line) -> ClosedLine? {
+fn Account.post(edit self, take credit: read Line) -> ClosedLine? {
   @stated_left = @stated_left.plus(credit.amount)
   @exact_left = @exact_left.plus(credit.item.exact_amount())
   closes = not @is_closed and credits.is_nothing_left(@line, @stated_left, @exact_left)
   closed = if closes {
-    items = [@line.item] + @credits.map(earlier => earlier.item)
-    ClosedLine { items, is_exact: @exact_left.sign() == 0 }
+    var before: List<read Line> = [@line]
+    before.extend(@credits)
+    ClosedLine { before, is_exact: @exact_left.sign() == 0 }
   } else {
     none
   }

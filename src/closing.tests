@@ -1,4 +1,5 @@
 import ./helpers { cents, credit_note, issued, item, per_line }
+import ./samples { Item }
 
 fn sale(items: [Item]) -> Document { issued(per_line(), items) }
 
@@ -9,14 +10,14 @@ fn note(credits: [(Size, Str, Str)]) -> Document {
   document
 }
 
-// A closing credit is shown by how many items it cancels, with "=" if it does so exactly.
+// A closing credit is shown by how many lines it cancels, with "=" if it does so exactly.
 fn outline(documents: [Document]) -> Text {
   find(documents)
     .map(entry => {
       closing = entry else return "none"
       lines = closing.lines.map(line => {
         closed = line else return "-"
-        "{closed.items.size}{if closed.is_exact { "=" } else { "" }}"
+        "{closed.before.size}{if closed.is_exact { "=" } else { "" }}"
       })
 
       lines.join(" ") + if closing.invoice is none { "" } else { " closes" }

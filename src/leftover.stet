@@ -19,13 +19,13 @@ fn figures(method: Method, items: [Item], closing: Closing) -> Figures {
 
   rows = List.filled_by(items.size, index => row_for(method, items[index], closing.lines[index]))
   added = with_totals(method, rows.map(row => row.charge), rows.map(row => row.figures))
-  invoice = closing.invoice else return added
-  whole = recalculate(method, invoice.items)
+  closed = closing.invoice else return added
+  whole = recalculate(method, closed.invoice.items())
   Figures {
     lines: added.lines,
-    net: cancelling([whole.net, invoice.net]),
-    tax: cancelling([whole.tax, invoice.tax]),
-    total: cancelling([whole.total, invoice.total]),
+    net: cancelling([whole.net, closed.net]),
+    tax: cancelling([whole.tax, closed.tax]),
+    total: cancelling([whole.total, closed.total]),
   }
 }
 
@@ -40,7 +40,7 @@ fn usual_row(method: Method, item: Item) -> Row {
 fn row_for(method: Method, item: Item, closes: ClosedLine?) -> Row {
   var row = usual_row(method, item)
   closed = closes else return row
-  before = closed.items.map(earlier => usual_row(method, earlier).figures)
+  before = closed.before.map(earlier => usual_row(method, earlier.item).figures)
   row.figures.tax = cancelling(before.map(earlier => earlier.tax))
 
   // Otherwise a credit for one unit could take all that's left of the line.
