@@ -52,11 +52,26 @@ pub fn add_up(method: Method, charges: [Charge]) -> Figures {
 }
 
 pub fn line_figures(method: Method, charge: Charge) -> LineFigures {
+  claim result.amount.value() == charge.entry().amount.rounded(method.mode)
+  claim result.tax.value() == tax_on(method, charge.entry()).rounded(method.tax_mode)
+
   LineFigures { amount: charge.amount.rounded(method.mode), tax: rounded_tax(method, charge) }
 }
 
 // The tax is the sum of the lines' if the method rounds each, and otherwise comes from the charges.
 pub fn with_totals(method: Method, charges: [Charge], take lines: List<LineFigures>) -> Figures {
+  claim result.lines == lines
+  claim (if method.prices is :inclusive { result.total } else { result.net }).value()
+    == total(entries_of(charges).map(entry => entry.amount)).rounded(method.mode)
+  claim result.tax.value()
+    == if method.round_tax is :each_line {
+      lines.map(line => line.tax).sum(tax => tax.value())
+    } else {
+      definition.document_tax(method, entries_of(charges))
+    }
+
+  claim result.net.value() + result.tax.value() == result.total.value()
+
   by_rate = merge_by_rate(charges)
   proof merging_keeps_sums(method, entries_of(by_rate), entries_of(charges))
   subtotal = total_amount(by_rate).rounded(method.mode)

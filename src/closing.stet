@@ -2,6 +2,9 @@
 // the order of the notes, and not on the method.
 import ./credits
 import ./exact { Cents, Fraction }
+import ./ratio { Ratio, total }
+import ./remainder { closes_invoice, closes_line, has_closed_invoice, has_closed_line, invoice_of }
+import ./reversal { credits_among, credits_for, is_used_up, net_of, notes_for }
 import ./samples { Document, Line }
 
 // What a credit note closes. `lines` has an entry for each of the note's.
@@ -14,12 +17,79 @@ pub data ClosedLine { before: List<read Line>, is_exact: Bool }
 // The invoice, and the sums of what its earlier notes state or imply.
 pub data ClosedInvoice { invoice: read Document, net: Cents, tax: Cents, total: Cents }
 
+pub spec fn are_closings(closings: [Closing?], documents: [Document]) -> Bool {
+  closings.size == documents.size
+    and every index, found in closings { is_closing_at(found, documents, index) }
+}
+
+pub spec fn is_closing_at(found: Closing?, documents: [Document], index: Int) -> Bool {
+  opaque
+  note = documents.get(index) else return false
+  invoice = invoice_of(note.credits, documents) else return found is none
+  found is some(closing)
+    and is_closing(closing, invoice, notes_for(invoice, documents[..index]), note)
+}
+
+pub spec fn is_closing(
+  closing: Closing,
+  invoice: Document,
+  earlier: [Document],
+  note: Document,
+) -> Bool {
+  closing.lines.size == note.lines.size
+    and (every index, found in closing.lines { is_line_at(found, invoice, earlier, note, index) })
+    and (closing.invoice is not none) == closes_invoice(invoice, earlier, note)
+    and (if closing.invoice is some(closed) { closed.is_for(invoice, earlier) } else { true })
+}
+
+pub spec fn is_line_at(
+  found: ClosedLine?,
+  invoice: Document,
+  earlier: [Document],
+  note: Document,
+  index: Int,
+) -> Bool {
+  opaque
+  credit = note.lines.get(index) else return false
+  target = credit.credits_line else index
+  line = invoice.lines.get(target) else return found is none
+  before = credits_for(earlier, target) + credits_among(note.lines[..index], target)
+  is_line(found, line, before, credit)
+}
+
+pub spec fn is_line(found: ClosedLine?, line: Line, before: [Line], credit: Line) -> Bool {
+  closed = found else return not closes_line(line, before, credit)
+  closes_line(line, before, credit)
+    and closed.before == [line] + before
+    and closed.is_exact == reversal.cancels_exactly(line, before + [credit])
+}
+
+pub spec fn ClosedInvoice.is_for(self, invoice: Document, earlier: [Document]) -> Bool {
+  @invoice == invoice
+    and @net.value() == earlier.sum(note => net_of(note))
+    and @tax.value() == earlier.sum(note => note.tax.value())
+    and @total.value() == earlier.sum(note => note.total.value())
+}
+
 // Returns an entry for each document, which is none unless it credits one of the invoices.
 pub fn find(documents: [Document]) -> List<Closing?> {
+  claim are_closings(result, documents)
+
   invoices = invoice_positions(documents)
   var ledgers = List<Ledger?>(), closings = List<Closing?>()
   ledgers.grow_to(documents.size, none)
-  for note in documents {
+  for index, note in documents {
+    invariant closings.size == index and ledgers.size == documents.size
+    invariant every done, found in closings { is_closing_at(found, documents, done) }
+    invariant every _, at in invoices {
+      notes = notes_for(documents[at], documents[..index])
+      if ledgers[at] is some(ledger) {
+        ledger.invoice == documents[at] and ledger.notes == notes
+      } else {
+        notes.is_empty()
+      }
+    }
+
     if note.credits is some(id) and invoices.get(id) is some(at) {
       var ledger = ledgers[at].take() else Ledger.new(documents[at])
       closings.push(ledger.post(note))
@@ -33,6 +103,11 @@ pub fn find(documents: [Document]) -> List<Closing?> {
 }
 
 fn invoice_positions(documents: [Document]) -> Map<Text, Size> {
+  claim every id, at in result { at < documents.size and documents[at].id == id }
+  claim every id: Text {
+    invoice_of(id, documents) == result.get(id).map(at => documents[at])
+  }
+
   var positions = Map<Text, Size>()
   for index, document in documents {
     if document.credits is none { positions[document.id] = index }
@@ -49,8 +124,42 @@ type Ledger {
   open_lines: Set<Size>,  // those that don't count as credited in full
   is_closed: Bool,
 }
+  claim @accounts.size == @invoice.lines.size
+  claim every index, account in @accounts {
+    account.line == @invoice.lines[index] and account.credits == credits_for(@notes, index)
+  }
+  claim are_open(@open_lines, @accounts)
+  claim @is_closed == has_closed_invoice(@invoice, @notes)
+
+spec fn are_open(open_lines: Set<Size>, accounts: [Account]) -> Bool {
+  (every index in open_lines { index < accounts.size }) and every index, account in accounts {
+    open_lines.has(index) == not is_used_up(account.line, account.credits)
+  }
+}
+
+proof fn none_open(
+  invoice: Document,
+  notes: [Document],
+  open_lines: Set<Size>,
+  accounts: [Account],
+) {
+  require accounts.size == invoice.lines.size, are_open(open_lines, accounts)
+  require every index, account in accounts {
+    account.line == invoice.lines[index] and account.credits == credits_for(notes, index)
+  }
+
+  claim open_lines.is_empty() == reversal.credits_every_line(invoice, notes)
+
+  if open_lines.keys().first() is some(open) {
+    prove open_lines.has(open) and open < accounts.size
+    prove not is_used_up(accounts[open].line, accounts[open].credits)
+    prove not is_used_up(invoice.lines[open], credits_for(notes, open))
+  }
+}
 
 fn Ledger.new(invoice: Document) -> Ledger {
+  claim result.invoice == invoice and result.notes.is_empty()
+
   accounts = invoice.lines.map(line => Account.new(line))
   var open_lines = Set<Size>()
   for index, account in accounts {
@@ -61,8 +170,21 @@ fn Ledger.new(invoice: Document) -> Ledger {
 }
 
 fn Ledger.post(edit self, take note: read Document) -> Closing {
+  claim @invoice == old @invoice and @notes == old @notes + [note]
+  claim is_closing(result, @invoice, old @notes, note)
+
   var lines = List<ClosedLine?>()
   for index, credit in note.lines {
+    invariant @accounts.size == @invoice.lines.size and are_open(@open_lines, @accounts)
+    invariant every target, account in @accounts {
+      account.line == @invoice.lines[target]
+        and account.credits
+          == credits_for(@notes, target) + credits_among(note.lines[..index], target)
+    }
+
+    invariant lines.size == index
+    invariant every done, found in lines { is_line_at(found, @invoice, @notes, note, done) }
+
     target = credit.credits_line else index
     if target >= @accounts.size {
       lines.push(none)
@@ -77,6 +199,12 @@ fn Ledger.post(edit self, take note: read Document) -> Closing {
     }
   }
 
+  prove every target, account in @accounts {
+    account.credits == credits_for(@notes + [note], target)
+  }
+
+  proof none_open(@invoice, @notes + [note], @open_lines, @accounts)
+
   closes = @open_lines.is_empty() and not @is_closed
   invoice = if closes { ClosedInvoice.new(@invoice, @notes) } else { none }
   @notes.push(note)
@@ -85,6 +213,8 @@ fn Ledger.post(edit self, take note: read Document) -> Closing {
 }
 
 fn ClosedInvoice.new(invoice: Document, earlier: [read Document]) -> ClosedInvoice {
+  claim result.is_for(invoice, earlier)
+
   ClosedInvoice {
     invoice,
     net: exact.sum_cents(earlier.map(note => note.net_amount())),
@@ -101,8 +231,30 @@ type Account {
   exact_left: Fraction,
   is_closed: Bool,
 }
+  claim are_left(@line, @credits, @stated_left, @exact_left)
+  claim @is_closed == has_closed_line(@line, @credits)
+
+spec fn are_left(line: Line, lines: [Line], stated: Cents, unrounded: Fraction) -> Bool {
+  stated.value() == line.amount.value() + lines.sum(credit => credit.amount.value())
+    and unrounded.value() == line.item.value().plus(value_of(lines))
+}
+
+spec fn value_of(lines: [Line]) -> Ratio { total(lines.map(credit => credit.item.value())) }
+
+proof fn one_more_credit(line: Line, earlier: [Line], credit: Line) {
+  claim line.item.value().plus(value_of(earlier + [credit]))
+    == line.item.value().plus(value_of(earlier)).plus(credit.item.value())
+
+  prove (earlier + [credit]).map(each_one => each_one.item.value())[..earlier.size]
+    == earlier.map(each_one => each_one.item.value())
+
+  ratio.plus_associates(line.item.value(), value_of(earlier), credit.item.value())
+}
 
 fn Account.new(line: Line) -> Account {
+  claim result.line == line and result.credits.is_empty()
+
+  proof ratio.zero_laws(line.item.value())
   Account {
     line,
     credits: [],
@@ -112,11 +264,22 @@ fn Account.new(line: Line) -> Account {
   }
 }
 
-fn Account.is_used_up(self) -> Bool { credits.is_nothing_left(@line, @stated_left, @exact_left) }
+fn Account.is_used_up(self) -> Bool {
+  claim result == is_used_up(@line, @credits)
+
+  credits.is_nothing_left(@line, @stated_left, @exact_left)
+}
 
 fn Account.post(edit self, take credit: read Line) -> ClosedLine? {
+  claim @line == old @line and @credits == old @credits + [credit]
+  claim is_line(result, @line, old @credits, credit)
+
+  proof one_more_credit(@line, @credits, credit)
   @stated_left = @stated_left.plus(credit.amount)
   @exact_left = @exact_left.plus(credit.item.exact_amount())
+  prove are_left(@line, @credits + [credit], @stated_left, @exact_left)
+  prove credits.is_nothing_left(@line, @stated_left, @exact_left)
+    == is_used_up(@line, @credits + [credit])
   closes = not @is_closed and credits.is_nothing_left(@line, @stated_left, @exact_left)
   closed = if closes {
     var before: List<read Line> = [@line]

@@ -1,7 +1,7 @@
 // For an add-on that no method explains, finds the closest methods and the figures that they miss.
 import ./calculation { recalculate }
 import ./causes { Cause, Miss }
-import ./closing { Closing }
+import ./closing { Closing, are_closings }
 import ./comparison { Difference, Figure, are_unexplained }
 import ./exact { Cents }
 import ./leftover
@@ -31,11 +31,17 @@ spec fn is_closest(method: Method, permitted: [Method], documents: [Document]) -
 
 spec fn slips(method: Method, documents: [Document]) -> Int {
   opaque
-  range_list(0, documents.size).sum(index => if is_explained(method, documents, index) {
-    0
-  } else {
-    causes.misses(method, documents[index]).count(miss => miss.cause is not :carried)
-  })
+  counts = documents.map(
+    document => causes.misses(method, document).count(miss => miss.cause is not :carried)
+  )
+  unexplained_sum(method, documents, counts)
+}
+
+// Adds up those of the counts whose documents the method doesn't explain.
+spec fn unexplained_sum(method: Method, documents: [Document], counts: [Int]) -> Int {
+  last = counts.last() else return 0
+  unexplained_sum(method, documents, counts[..counts.size - 1])
+    + if is_explained(method, documents, counts.size - 1) { 0 } else { last }
 }
 
 spec fn is_reported(method: Method, documents: [Document], near_misses: [NearMiss]) -> Bool {
@@ -112,6 +118,7 @@ fn closest_methods(
   documents: [Document],
   closings: [Closing?],
 ) -> List<Method> {
+  proved require are_closings(closings, documents)
   claim result.is_empty() == permitted.is_empty()
   claim every method in permitted {
     if is_closest(method, permitted, documents) { result.has(method) }
@@ -139,20 +146,31 @@ fn closest_methods(
 
 // A slip counts once, however many figures it's carried into.
 fn distance(method: Method, documents: [Document], closings: [Closing?]) -> Int {
+  proved require are_closings(closings, documents)
   claim result == slips(method, documents)
 
-  var count = 0
-  for index, document in documents {
-    count += misses(method, document, closings[index]).count(miss => miss.cause is not :carried)
+  counts = documents.map(
+    document => causes.misses(method, document).count(miss => miss.cause is not :carried)
+  )
+  var total = 0
+  for index, count in counts {
+    invariant total == unexplained_sum(method, documents, counts[..index])
+
+    if count > 0 and not leftover.is_taken(method, documents, closings, index) { total += count }
   }
 
-  count
+  total
 }
 
 // A note that has neither its usual figures nor what's left is compared with the usual ones.
-fn misses(method: Method, document: Document, closes: Closing?) -> List<Miss> {
-  found = causes.misses(method, document)
-  if found.is_empty() or leftover.is_taken(method, document, closes) { [] } else { found }
+fn misses(method: Method, documents: [Document], closings: [Closing?], index: Size) -> List<Miss> {
+  require index < documents.size
+  proved require are_closings(closings, documents)
+  claim result.is_empty() == is_explained(method, documents, index)
+  claim result.is_empty() or result == causes.misses(method, documents[index])
+
+  found = causes.misses(method, documents[index])
+  if found.is_empty() or leftover.is_taken(method, documents, closings, index) { [] } else { found }
 }
 
 fn missed_samples(
@@ -162,11 +180,12 @@ fn missed_samples(
   matches: [Matches],
 ) -> List<MissedSample> {
   require matches.size == documents.size
+  proved require are_closings(closings, documents)
   claim are_missed_by(method, documents, result)
 
   var samples = List<MissedSample>()
-  for index, document in documents {
-    findings = with_matches(misses(method, document, closings[index]), matches[index])
+  for index in 0..documents.size {
+    findings = with_matches(misses(method, documents, closings, index), matches[index])
     if not findings.is_empty() { samples.push(MissedSample { document: index, findings }) }
   }
 

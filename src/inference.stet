@@ -1,5 +1,5 @@
 // Infers which of the permitted methods an add-on follows.
-import ./closing { Closing }
+import ./closing { Closing, are_closings }
 import ./comparison { explains }
 import ./leftover
 import ./remainder { explains_all }
@@ -20,10 +20,12 @@ pub spec fn Fit.names(self, method: Method) -> Bool {
 }
 
 fn fits(method: Method, documents: [Document], closings: [Closing?]) -> Bool {
-  require closings.size == documents.size
+  proved require are_closings(closings, documents)
+  claim result == explains_all(method, documents)
 
   for index, document in documents {
-    if not explains(method, document) and not leftover.is_taken(method, document, closings[index]) {
+    if not explains(method, document)
+        and not leftover.is_taken(method, documents, closings, index) {
       return false
     }
   }
@@ -43,7 +45,13 @@ pub fn infer(permitted: [Method], documents: [Document]) -> Fit {
   claim (result is :in_use(_)) == (permitted.count(method => explains_all(method, documents)) == 1)
 
   closings = closing.find(documents)
-  fitting = permitted.filter(method => fits(method, documents, closings))
+  var fitting = List<Method>()
+  for index, method in permitted {
+    invariant fitting == permitted[..index].filter(done => explains_all(done, documents))
+
+    if fits(method, documents, closings) { fitting.push(method) }
+  }
+
   match fitting {
     [] => :no_method
     [only] => :in_use(only)

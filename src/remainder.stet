@@ -21,6 +21,8 @@ pub spec fn is_explained(method: Method, documents: [Document], index: Int) -> B
 }
 
 pub spec fn invoice_of(id: Text?, documents: [Document]) -> Document? {
+  claim if id is none { result is none }
+
   last = documents.last() else return none
   if last.credits is none and id == last.id { return last }
   invoice_of(id, documents[..documents.size - 1])
@@ -34,9 +36,9 @@ pub spec fn takes_what_is_left(
   note: Document,
 ) -> Bool {
   opaque
-  lines = note_lines(method, invoice, earlier, note)
+  lines = note_rows(method, invoice, earlier, note.lines)
   totals = if closes_invoice(invoice, earlier, note) {
-    whole = totals_of(method, invoice.lines.map(line => usual(method, line.item)))
+    whole = usual_totals(method, invoice)
     Totals {
       net: -whole.net - earlier.sum(done => net_of(done)),
       tax: -whole.tax - earlier.sum(done => done.tax.value()),
@@ -70,6 +72,10 @@ pub spec fn usual(method: Method, item: Item) -> Row {
   Row { amount: entry.amount.rounded(method.mode), tax, entry }
 }
 
+pub spec fn usual_totals(method: Method, document: Document) -> Totals {
+  totals_of(method, document.lines.map(line => usual(method, line.item)))
+}
+
 pub spec fn totals_of(method: Method, lines: [Row]) -> Totals {
   entries = lines.map(line => line.entry)
   subtotal = total(entries.map(entry => entry.amount)).rounded(method.mode)
@@ -85,40 +91,48 @@ pub spec fn totals_of(method: Method, lines: [Row]) -> Totals {
   }
 }
 
-pub spec fn note_lines(
+pub spec fn note_rows(
   method: Method,
   invoice: Document,
   earlier: [Document],
-  note: Document,
+  lines: [Line],
 ) -> [Row] {
-  range_list(0, note.lines.size).map(index => note_line(method, invoice, earlier, note, index))
+  claim result.size == lines.size
+  claim every index, row in result {
+    row == note_row(method, invoice, earlier, lines[..index], lines[index])
+  }
+
+  last = lines.last() else return []
+  above = lines[..lines.size - 1]
+  note_rows(method, invoice, earlier, above) + [note_row(method, invoice, earlier, above, last)]
 }
 
-pub spec fn note_line(
+// `above` has the note's lines that come before this credit.
+pub spec fn note_row(
   method: Method,
   invoice: Document,
   earlier: [Document],
-  note: Document,
-  index: Int,
+  above: [Line],
+  credit: Line,
 ) -> Row {
-  require 0 <= index < note.lines.size
-
-  credit = note.lines[index]
-  target = credit.credits_line else index
-  before = credits_for(earlier, target) + credits_among(note.lines[..index], target)
+  opaque
+  target = credit.credits_line else above.size
+  before = credits_for(earlier, target) + credits_among(above, target)
   if invoice.lines.get(target) is some(line) and closes_line(line, before, credit) {
-    closing_credit(method, line, before, credit)
+    is_exact = reversal.cancels_exactly(line, before + [credit])
+    closing_credit(method, credit.item, [line] + before, is_exact)
   } else {
     usual(method, credit.item)
   }
 }
 
-pub spec fn closing_credit(method: Method, line: Line, before: [Line], credit: Line) -> Row {
-  own = usual(method, credit.item)
-  tax = -([line] + before).sum(done => usual(method, done.item).tax)
-  if not reversal.cancels_exactly(line, before + [credit]) { return Row { ..own, tax } }
+// `before` has the invoice's line and its earlier credits.
+pub spec fn closing_credit(method: Method, item: Item, before: [Line], is_exact: Bool) -> Row {
+  own = usual(method, item)
+  tax = -before.sum(done => usual(method, done.item).tax)
+  if not is_exact { return Row { ..own, tax } }
 
-  amount = -([line] + before).sum(done => usual(method, done.item).amount)
+  amount = -before.sum(done => usual(method, done.item).amount)
   rounded = Entry { ..own.entry, amount: Ratio.of(amount, 100) }
   Row { amount, tax, entry: if method.round_amounts is :each_line { rounded } else { own.entry } }
 }
