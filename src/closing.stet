@@ -151,9 +151,7 @@ proof fn none_open(
   claim open_lines.is_empty() == reversal.credits_every_line(invoice, notes)
 
   if open_lines.keys().first() is some(open) {
-    prove open_lines.has(open) and open < accounts.size
     prove not is_used_up(accounts[open].line, accounts[open].credits)
-    prove not is_used_up(invoice.lines[open], credits_for(notes, open))
   }
 }
 

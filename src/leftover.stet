@@ -18,8 +18,6 @@ pub fn is_taken(method: Method, documents: [Document], closings: [Closing?], ind
   proved require are_closings(closings, documents)
   claim (follows(documents[index], method) or result) == is_explained(method, documents, index)
 
-  proof unfold closing.is_closing_at(closings[index], documents, index)
-  proof unfold is_explained(method, documents, index)
   closes = closings[index] else return false
   note = documents[index]
   expected = figures(method, note, closes)
@@ -27,7 +25,6 @@ pub fn is_taken(method: Method, documents: [Document], closings: [Closing?], ind
     earlier = reversal.notes_for(invoice, documents[..index])
     same_rows(method, closes, invoice, earlier, note)
     same_figures(note, expected, rows_of(method, note.lines, closes))
-    unfold remainder.takes_what_is_left(method, invoice, earlier, note)
   }
 
   differences(note, expected).is_empty()
@@ -46,10 +43,6 @@ fn figures(method: Method, note: Document, closes: Closing) -> Figures {
   rows = List.filled_by(note.lines.size, index => {
     row_for(method, note.lines[index].item, closes.lines[index])
   })
-
-  prove every index, row in rows {
-    row.value() == row_of(method, note.lines[index].item, closes.lines[index])
-  }
 
   prove rows.map(row => row.value()) == rows_of(method, note.lines, closes)
   added = add_up(method, rows)

@@ -55,15 +55,6 @@ proof fn same_rows(
   require closing.is_closing(closes, invoice, earlier, note)
   claim rows_of(method, note.lines, closes)
     == remainder.note_rows(method, invoice, earlier, note.lines)
-
-  prove every index, found in closes.lines {
-    row_of(method, note.lines[index].item, found)
-      == remainder.note_row(method, invoice, earlier, note.lines[..index], note.lines[index])
-  } by {
-    unfold closing.is_line_at(found, invoice, earlier, note, index)
-    unfold row_of(method, note.lines[index].item, found)
-    unfold remainder.note_row(method, invoice, earlier, note.lines[..index], note.lines[index])
-  }
 }
 
 proof fn same_figures(note: Document, expected: Figures, rows: [remainder.Row]) {
