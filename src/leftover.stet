@@ -21,6 +21,8 @@ pub fn is_taken(method: Method, documents: [Document], closings: [Closing?], ind
   closes = closings[index] else return false
   note = documents[index]
   expected = figures(method, note, closes)
+
+  // They're the figures that remainder.stet defines for this note.
   proof if remainder.invoice_of(note.credits, documents) is some(invoice) {
     earlier = reversal.notes_for(invoice, documents[..index])
     same_rows(method, closes, invoice, earlier, note)

@@ -1,0 +1,97 @@
+// Says in remainder.stet's terms what a Closing holds, and what the ledgers keep as they find it.
+part of closing
+
+pub spec fn are_closings(closings: [Closing?], documents: [Document]) -> Bool {
+  closings.size == documents.size
+    and every index, found in closings { is_closing_at(found, documents, index) }
+}
+
+pub spec fn is_closing_at(found: Closing?, documents: [Document], index: Int) -> Bool {
+  opaque
+  note = documents.get(index) else return false
+  invoice = invoice_of(note.credits, documents) else return found is none
+  found is some(closing)
+    and is_closing(closing, invoice, notes_for(invoice, documents[..index]), note)
+}
+
+pub spec fn is_closing(
+  closing: Closing,
+  invoice: Document,
+  earlier: [Document],
+  note: Document,
+) -> Bool {
+  closing.lines.size == note.lines.size
+    and (every index, found in closing.lines { is_line_at(found, invoice, earlier, note, index) })
+    and (closing.invoice is not none) == closes_invoice(invoice, earlier, note)
+    and (if closing.invoice is some(closed) { closed.is_for(invoice, earlier) } else { true })
+}
+
+pub spec fn is_line_at(
+  found: ClosedLine?,
+  invoice: Document,
+  earlier: [Document],
+  note: Document,
+  index: Int,
+) -> Bool {
+  opaque
+  credit = note.lines.get(index) else return false
+  target = credit.credits_line else index
+  line = invoice.lines.get(target) else return found is none
+  before = credits_for(earlier, target) + credits_among(note.lines[..index], target)
+  is_line(found, line, before, credit)
+}
+
+pub spec fn is_line(found: ClosedLine?, line: Line, before: [Line], credit: Line) -> Bool {
+  closed = found else return not closes_line(line, before, credit)
+  closes_line(line, before, credit)
+    and closed.before == [line] + before
+    and closed.is_exact == reversal.cancels_exactly(line, before + [credit])
+}
+
+pub spec fn ClosedInvoice.is_for(self, invoice: Document, earlier: [Document]) -> Bool {
+  @invoice == invoice
+    and @net.value() == earlier.sum(note => net_of(note))
+    and @tax.value() == earlier.sum(note => note.tax.value())
+    and @total.value() == earlier.sum(note => note.total.value())
+}
+
+spec fn are_open(open_lines: Set<Size>, accounts: [Account]) -> Bool {
+  (every index in open_lines { index < accounts.size }) and every index, account in accounts {
+    open_lines.has(index) == not is_used_up(account.line, account.credits)
+  }
+}
+
+proof fn none_open(
+  invoice: Document,
+  notes: [Document],
+  open_lines: Set<Size>,
+  accounts: [Account],
+) {
+  require accounts.size == invoice.lines.size, are_open(open_lines, accounts)
+  require every index, account in accounts {
+    account.line == invoice.lines[index] and account.credits == credits_for(notes, index)
+  }
+
+  claim open_lines.is_empty() == reversal.credits_every_line(invoice, notes)
+
+  if open_lines.keys().first() is some(open) {
+    prove not is_used_up(accounts[open].line, accounts[open].credits)
+  }
+}
+
+spec fn are_left(line: Line, lines: [Line], stated: Cents, unrounded: Fraction) -> Bool {
+  stated.value() == line.amount.value() + lines.sum(credit => credit.amount.value())
+    and unrounded.value() == line.item.value().plus(value_of(lines))
+}
+
+spec fn value_of(lines: [Line]) -> Ratio { total(lines.map(credit => credit.item.value())) }
+
+proof fn one_more_credit(line: Line, earlier: [Line], credit: Line) {
+  claim line.item.value().plus(value_of(earlier + [credit]))
+    == line.item.value().plus(value_of(earlier)).plus(credit.item.value())
+
+  prove (earlier + [credit]).map(done => done.item.value())[..earlier.size]
+    == earlier.map(done => done.item.value())
+
+  ratio.plus_associates(line.item.value(), value_of(earlier), credit.item.value())
+}
