@@ -1,5 +1,5 @@
 import ./exact { Cents }
-import ./helpers { credit_note, issued, item }
+import ./helpers { credit_note, issued, item, per_line }
 import ./samples { Document }
 
 type Units = Int where 2 <= it <= 5
@@ -59,4 +59,20 @@ test "the last note of a return can't give back a cent more or less" (
   }
 
   expect not passes(method, documents)
+}
+
+test "the last tax may go the other way, if the earlier ones were rounded past the whole" {
+  one = Document { ..credit_note([item("-1", "0.03")]), is_partial: true }
+  var last = Document { ..one, tax: Cents.of(1), total: Cents.of(-2) }
+  last.lines[0].tax = Cents.of(1)
+  documents = [issued(per_line(), [item("5", "0.03")]), one, one, one, one, last]
+  expect documents.map(document => "{document.tax}").join(" ")
+    == "0.03 -0.01 -0.01 -0.01 -0.01 0.01"
+  expect passes(per_line(), documents)
+  expect not passes(per_line(), documents[..5])
+}
+
+test "a return can't go on after the note that takes what's left" (method: Method, sales: Sales) {
+  documents = returned_in_parts(method, sales)
+  expect not passes(method, documents + [documents[each(1, documents.size - 1)]])
 }
