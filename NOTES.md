@@ -1,19 +1,12 @@
 # Notes
 
 ## Open questions about the spec
-- **Does a credit note that fails to reverse its invoice fail the add-on?** The spec only makes a
-  consistent method necessary for a pass. Here it fails the add-on, even when a method fits.
-- **Must a returned unit keep its share of a `discount_amount`?** Here it must, as it does a
-  percentage. That fails an add-on that leaves the whole discount on the units that are kept.
-- **May a `discount_amount` be larger than its line, or add to it?** Here it may, and is recalculated
-  as it's written. It could be bad input, as a percentage outside 0 to 100 is.
-- **May an add-on that rounds tax only on the total spread the odd cent over its lines?** Here it
-  may not. A tax that's shown on a line has to be that line's own tax, rounded.
-- **How is a discount on a whole invoice shared among tax rates?** The spec doesn't say, so discounts
-  belong to lines. One on the whole invoice is entered as a line with a negative price, whose size
-  is taken as given. So a partial credit needn't take its share of that line, and a discount that's
-  entered both ways passes. If such a line makes the invoice's tax negative, a partial credit of
-  taxed goods fails.
+- **May the note that takes what's left charge tax back?** 5 x 0.03 at 20% has a tax of 0.03. Four
+  returns give back 0.04, so the fifth has a tax of +0.01. Here that passes, since the notes are
+  judged together, though the first four would fail by themselves.
+- **Should an invoice stay fully credited once a note has closed it?** Here it needn't. Notes that
+  cancel a line before rounding and leave a cent of it fail. But if a later credit for part of a
+  cent shows 0.00, they no longer cancel it, so they count as partial and pass.
 
 ## Rules that must always hold
 1. An add-on passes only if one and the same permitted method explains every figure of every one of
@@ -35,21 +28,30 @@
   all the lines with a negative price do. If only some of those do, the totals are "unexplained".
 - Every method needs net plus tax to equal the total, even one that rounds only the totals.
 - A figure that a sample leaves out isn't checked.
+- Tax that's rounded on the total may not be spread over the lines. A tax that's shown on a line is
+  that line's own, rounded, or else what a closing credit has left.
+- A `discount_amount` of any size or sign is recalculated as it's written.
+- A discount on a whole invoice is a line with a negative price, whose size is taken as given. So a
+  partial credit needn't take its share of that line, and a discount that's entered both ways
+  passes. If such a line makes the invoice's tax negative, a partial credit of taxed goods fails.
+- A bad credit note fails the add-on, even when a method fits.
 - A credit note's line must have the tax code of the line that it credits, and the opposite sign or
   an amount of 0.00. So a line of 0.00 can only be credited with 0.00.
 - A credit at the list price is a return of units. If they had a discount, it has to give back what
-  was paid for them, to within less than a cent. A `discount_amount` is shared equally among units,
-  unless the credits together return every unit and cancel the line.
+  was paid for them, to within less than a cent. So returned units keep an equal share of a
+  `discount_amount`, unless the credits together return every unit and cancel the line.
 - A return at the discounted price (see README.md) has to meet the same test. A credit gets at most
   one row of its own, and "takes the discount off twice" only if it has no other fault.
 - A partial credit note may be for any amount, but an invoice's notes together can't give back more
   than any of its lines or totals. Once they credit every line in full, they must cancel it exactly.
   A line that shows 0.00 but is worth part of a cent has to be credited like any other.
+- Tax that's left on one line isn't a fault while another line is uncredited.
 - A closing credit's amount is only added up and taxed in place of the usual one if `round_amounts`
   is `each_line`, and its tax only if `round_tax` is. A line or an invoice is closed at most once.
 - A figure is only said to match another method if it's that method's usual figure.
 - A credit note whose invoice isn't among that add-on's samples fails the add-on. A document with a
   total below zero and no `credits` is listed with those, and is otherwise checked as an invoice.
+- An add-on's name comes from its own file.
 - These are bad input: an unknown field or tax code, a stated amount with part of a cent, a number
   with an exponent, a negative rate, a `discount_percent` outside 0 to 100, a repeated key, id or
   method name, a blank name, `id` or `credits`, and an empty list of methods, documents or lines. A

@@ -76,13 +76,13 @@ percentages may have any number of places, and the rest are in whole cents.
 A credit note is a document with `"credits": "ID"`. Its quantities (or else its prices), its
 amounts and any `discount_amount` have the opposite sign to the invoice's. Each of its lines credits
 the invoice's line in the same place, or the one that its `credits_line` names, counting from 1.
-Unless it says `"partial": true`, it and the invoice's other notes have to cancel the invoice exactly.
-A document with a total below zero and no `credits` fails its add-on.
+Unless it says `"partial": true`, it and the invoice's other notes have to cancel the invoice
+exactly. A document with a total below zero and no `credits` fails its add-on.
 
 A credit is a return of units, and has to give back what they cost, if it's at a discounted line's
 list price. It's one too if it has its line's `discount_percent`, and its price is the discounted
-unit price, exact or rounded either way to a cent. So units sold at 10.00 less 10% can't come back at
-9.00 less 10%, which "takes the discount off twice". A real price reduction of just that size is
+unit price, exact or rounded either way to a cent. So units sold at 10.00 less 10% can't come back
+at 9.00 less 10%, which "takes the discount off twice". A real price reduction of just that size is
 refused too. Any other price is taken as a plain sum, so a second discount isn't noticed there.
 
 ### Returns in parts
@@ -91,9 +91,9 @@ of 0.62, and can come back with taxes of -0.21, -0.21 and -0.20.
 
 **The order of an invoice's credit notes matters.** They and their lines are taken in the order
 given, across files as they're named on the command line. A line is credited in full once its
-credits cancel it, as it's stated (unless that's 0.00) or before rounding. A credit *closes* its line
-if it's the first with which that's so, and a note closes the invoice if it's the first with which
-every line is. A method explains a note that has its usual figures, or else all of these:
+credits cancel it, as it's stated (unless that's 0.00) or before rounding. A credit *closes* its
+line if it's the first with which that's so, and a note closes the invoice if it's the first with
+which every line is. A method explains a note that has its usual figures, or else all of these:
 
 - A closing credit's tax gives back the method's figure for the invoice's line, less its usual
   figures for the line's earlier credits. So does its amount, if the credits cancel the line before
@@ -114,9 +114,12 @@ such as those on JSON and big integers. They don't rule out a crash or running o
   documents is with its add-on, with all its lines. Each quantity, price, discount, tax rate and
   stated figure has exactly the value that was written. No two methods share a name.
 - **Recalculating.** Each figure is the one that its method gives in exact arithmetic, rounded only
-  where [src/definition.stet](src/definition.stet) says.
+  where [src/definition.stet](src/definition.stet) says. The credits and notes that close a line or
+  an invoice, and what's left for them, are those that [src/remainder.stet](src/remainder.stet)
+  defines.
 - **The verdict.** An add-on passes exactly when one permitted method gives every figure that its
-  samples state, and its credit notes meet the rules in [src/reversal.stet](src/reversal.stet).
+  samples state, and its credit notes meet the rules in [src/reversal.stet](src/reversal.stet). A
+  credit note's figures are either all the usual ones, or all those that take what's left.
 - **The method.** The methods that are named as fitting are exactly those that do, and one is called
   the method in use only if no other fits.
 - **Credit notes.** If an add-on passes, each of its credit notes has an invoice, and so does any
@@ -124,10 +127,12 @@ such as those on JSON and big integers. They don't rule out a crash or running o
   in any line's amount or in its net, tax or total. If one isn't partial, they give back all of it.
   The same goes for a line's tax, if they all show it. Each credit is zero or has the opposite sign
   to its line. A lone credit note that mirrors its invoice's quantities, tax codes and figures line
-  for line is accepted, unless the invoice's total is below zero.
-- **Differences.** If no method fits, all the closest methods are named, and no other. Each has a
-  row for every figure that it can't explain, in any sample, and for no other figure. The closest
-  are those with the fewest differences, leaving out any that are said to follow from another.
+  for line is accepted, unless the invoice's total is below zero. All this holds whether or not a
+  note takes what's left.
+- **Differences.** If no method fits, all the closest methods are named, and no other. In each
+  sample that it can't explain, each has a row for every figure that isn't the usual one, and it has
+  no other rows. The closest are those with the fewest differences, leaving out any that are said to
+  follow from another.
 - **The output.** Each add-on gets one section, which begins with PASS or FAIL as its verdict says,
   and whose other lines are indented, whatever text the add-on supplied. An amount is printed as its
   exact value. The exit code is 0 if all pass and 1 if any fails. If a file is refused, it's 2 and
@@ -136,8 +141,11 @@ such as those on JSON and big integers. They don't rule out a crash or running o
 These are only tested:
 - That definition.stet says what this page does. The code that it describes is compared with two
   separate calculations, one in the tests and one in Python.
-- That reversal.stet asks the right thing of a returned unit's discount, and of when partial notes
-  add up to a full credit.
+- That remainder.stet does too, and that an honest return in parts passes. The code is compared
+  with a slow model in Python.
+- That reversal.stet asks the right thing of a returned unit's discount, at the list price or the
+  discounted one, and of when partial notes add up to a full credit.
+- That files are joined in the order in which they're named.
 - Which spellings of a name count as the same add-on.
 - That good files are accepted, and that an unknown field, a repeated id or a percentage over 100 is
   refused. Also reading the methods and their defaults from the rules file.
@@ -148,5 +156,6 @@ These are only tested:
   wording of the last line and of error messages.
 
 Time grows with lines times methods. With 400,000 lines (50 MB) and 12 methods, a failing add-on
-took 45 seconds and 500 MB. A very long number costs its length each time that it's used, so a long
-tax rate slows all its lines, and a long price or quantity all the credits of its line.
+took 45 seconds and 500 MB. It grows in step with the number of credit notes, too. A very long
+number costs its length each time that it's used, so a long tax rate slows all its lines, and a long
+price, quantity or amount, in a line or one of its credits, slows all the credits of that line.
