@@ -1,12 +1,11 @@
 # Notes
 
 ## Open questions about the spec
-- **May the note that takes what's left charge tax back?** 5 x 0.03 at 20% has a tax of 0.03. Four
-  returns give back 0.04, so the fifth has a tax of +0.01. Here that passes, since the notes are
-  judged together, though the first four would fail by themselves.
-- **Should an invoice stay fully credited once a note has closed it?** Here it needn't. Notes that
-  cancel a line before rounding and leave a cent of it fail. But if a later credit for part of a
-  cent shows 0.00, they no longer cancel it, so they count as partial and pass.
+- **May a note with no discount of its own take what's left of its invoice's?** Here it may, since
+  only another percentage or amount rules that out. It still has to state the `discount`.
+- **Should a credit of 0.00 count towards the cents by which a partial credit's discount may be
+  out?** Here it does, like any credit of a line that takes part. So a note with 500 empty credits
+  can keep 5.00 less of the discount than it should. The invoice's totals still limit the refund.
 
 ## Rules that must always hold
 1. An add-on passes only if one and the same permitted method explains every figure of every one of
@@ -16,8 +15,13 @@
 4. Every figure that the closest method can't explain is pointed out, and no other figure is. A
    credit note that doesn't take what's left in all its figures is judged by the usual ones.
 5. An add-on never passes if its credit notes give back more than was invoiced, or if a full credit
-   leaves a cent behind. Taking what's left is no exception.
+   leaves a cent behind. Taking what's left is no exception. Once a note has closed an invoice, its
+   notes together must cancel it exactly, whatever follows.
 6. Input that can't be understood never gets a verdict.
+7. An invoice's shares, before any rounding for show, add up to exactly its discount, and each lies
+   between zero and its line's amount.
+8. A lone mirror image reverses its invoice.
+9. Time grows about in step with lines and notes.
 
 ## Other rules
 - The closest method is the one with the fewest differences, not counting those that follow from
@@ -30,10 +34,18 @@
 - A figure that a sample leaves out isn't checked.
 - Tax that's rounded on the total may not be spread over the lines. A tax that's shown on a line is
   that line's own, rounded, or else what a closing credit has left.
-- A `discount_amount` of any size or sign is recalculated as it's written.
-- A discount on a whole invoice is a line with a negative price, whose size is taken as given. So a
-  partial credit needn't take its share of that line, and a discount that's entered both ways
+- A line's `discount_amount` of any size or sign is recalculated as it's written.
+- A discount that's written as a line with a negative price has its size taken as given. So a
+  partial credit needn't take its share of that line, and a discount that's also entered another way
   passes. If such a line makes the invoice's tax negative, a partial credit of taxed goods fails.
+- A document's `discount_percent` or `discount_amount` of zero counts as none, and needs no
+  `discount`. The right sign for its amount goes by whether it has `credits`, and not by its total.
+- A document's discount is doubled, compounded or replaced by its stated `discount` both on the
+  method's line amounts and on the stated ones, and either may give a cause. Nothing follows from a
+  `discount` of the wrong sign, or from a wrong share.
+- A share or a `discount` can follow from a wrong line amount, as a tax can.
+- A credit's own `discountable` decides how its note is recalculated. That of the line which it
+  credits decides whether it has to keep a share. They needn't agree.
 - A bad credit note fails the add-on, even when a method fits.
 - A credit note's line must have the tax code of the line that it credits, and the opposite sign or
   an amount of 0.00. So a line of 0.00 can only be credited with 0.00.
@@ -45,6 +57,7 @@
 - A partial credit note may be for any amount, but an invoice's notes together can't give back more
   than any of its lines or totals. Once they credit every line in full, they must cancel it exactly.
   A line that shows 0.00 but is worth part of a cent has to be credited like any other.
+- The note that takes what's left may charge tax back, if the earlier ones gave back too much.
 - Tax that's left on one line isn't a fault while another line is uncredited.
 - A closing credit's amount is only added up and taxed in place of the usual one if `round_amounts`
   is `each_line`, and its tax only if `round_tax` is. A line or an invoice is closed at most once.
