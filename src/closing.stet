@@ -2,11 +2,10 @@
 // the order of the notes, and not on the method.
 part proofs/ledgers
 
-import ./credits
 import ./exact { Cents, Fraction }
 import ./ratio { Ratio, total }
-import ./remainder { closes_invoice, closes_line, has_closed_invoice, has_closed_line, invoice_of }
-import ./reversal { credits_among, credits_for, is_used_up, net_of, notes_for }
+import ./remainder { closes_invoice, closes_line, has_closed_line, invoice_of }
+import ./reversal { credits_among, credits_for, has_closed_invoice, is_used_up, net_of, notes_for }
 import ./samples { Document, Line }
 
 // What a credit note closes. `lines` has an entry for each of the note's.
@@ -48,6 +47,20 @@ pub fn find(documents: [Document]) -> List<Closing?> {
   }
 
   closings
+}
+
+// Whether one of the invoice's notes closes it.
+pub fn is_closed(invoice: Document, notes: [Document]) -> Bool {
+  claim result == has_closed_invoice(invoice, notes)
+
+  var ledger = Ledger.new(invoice)
+  for index, note in notes {
+    invariant ledger.invoice == invoice and ledger.notes == notes[..index]
+
+    _ = ledger.post(note)
+  }
+
+  ledger.is_closed
 }
 
 fn invoice_positions(documents: [Document]) -> Map<Text, Size> {
@@ -172,7 +185,7 @@ fn Account.new(line: Line) -> Account {
 fn Account.is_used_up(self) -> Bool {
   claim result == is_used_up(@line, @credits)
 
-  credits.is_nothing_left(@line, @stated_left, @exact_left)
+  is_nothing_left(@line, @stated_left, @exact_left)
 }
 
 fn Account.post(edit self, take credit: read Line) -> ClosedLine? {
@@ -183,9 +196,8 @@ fn Account.post(edit self, take credit: read Line) -> ClosedLine? {
   @stated_left = @stated_left.plus(credit.amount)
   @exact_left = @exact_left.plus(credit.item.exact_amount())
   prove are_left(@line, @credits + [credit], @stated_left, @exact_left)
-  prove credits.is_nothing_left(@line, @stated_left, @exact_left)
-    == is_used_up(@line, @credits + [credit])
-  closes = not @is_closed and credits.is_nothing_left(@line, @stated_left, @exact_left)
+  prove is_nothing_left(@line, @stated_left, @exact_left) == is_used_up(@line, @credits + [credit])
+  closes = not @is_closed and is_nothing_left(@line, @stated_left, @exact_left)
   closed = if closes {
     var before: List<read Line> = [@line]
     before.extend(@credits)
@@ -197,4 +209,9 @@ fn Account.post(edit self, take credit: read Line) -> ClosedLine? {
   @credits.push(credit)
   if closes { @is_closed = true }
   closed
+}
+
+// A line that shows 0.00 may still be worth part of a cent, which some methods carry to the total.
+fn is_nothing_left(line: Line, stated_left: Cents, exact_left: Fraction) -> Bool {
+  (stated_left.sign() == 0 and line.amount.sign() != 0) or exact_left.sign() == 0
 }

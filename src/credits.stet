@@ -2,11 +2,12 @@
 // doesn't depend on the method.
 part proofs/refunds
 
+import ./closing
 import ./comparison { Figure }
 import ./exact { Cents, Fraction }
 import ./reversal {
   credits_among, credits_for, has_fair_totals, has_its_invoice, is_fair_refund, is_fair_to_line,
-  is_fairly_credited, is_used_up, net_of,
+  is_fairly_credited, net_of,
 }
 import ./samples { Document, Item, Line }
 
@@ -85,7 +86,7 @@ fn reversal_faults(invoice: Document, notes: [Document]) -> List<Fault> {
   claim result.is_empty() == reversal.is_fair(invoice, notes)
 
   credits_by_line = sort_credits(invoice, notes)
-  is_full = notes.any(note => not note.is_partial) or credits_every_line(invoice, credits_by_line)
+  is_full = notes.any(note => not note.is_partial) or closing.is_closed(invoice, notes)
   settled = settled_lines(invoice, credits_by_line)
   prove settled == reversal.settled_lines(invoice, notes)
 
@@ -163,34 +164,6 @@ fn unbalanced(balances: [Balance], is_full: Bool) -> List<Fault> {
   balances
     .filter(balance => not balance.is_acceptable(is_full))
     .map(balance => Fault.unbalanced(balance))
-}
-
-// Partial credit notes may add up to a full credit, either as they're stated or before rounding.
-fn credits_every_line(invoice: Document, credits_by_line: [List<Line>]) -> Bool {
-  require credits_by_line.size == invoice.lines.size
-  claim result == every index, line in invoice.lines { is_used_up(line, credits_by_line[index]) }
-
-  for index, line in invoice.lines {
-    if not leaves_nothing(line, credits_by_line[index]) { return false }
-  }
-
-  true
-}
-
-fn leaves_nothing(line: Line, credits: [Line]) -> Bool {
-  claim result == is_used_up(line, credits)
-
-  exact_credits = credits.map(credit => credit.item.exact_amount())
-  prove exact_credits.map(amount => amount.value()) == credits.map(credit => credit.item.value())
-
-  stated_left = line.amount.plus(exact.sum_cents(credits.map(credit => credit.amount)))
-  exact_left = line.item.exact_amount().plus(exact.sum(exact_credits))
-  is_nothing_left(line, stated_left, exact_left)
-}
-
-// A line that shows 0.00 may still be worth part of a cent, which some methods carry to the total.
-pub fn is_nothing_left(line: Line, stated_left: Cents, exact_left: Fraction) -> Bool {
-  (stated_left.sign() == 0 and line.amount.sign() != 0) or exact_left.sign() == 0
 }
 
 fn mismatch(line: Line, credit: Line, is_line_settled: Bool, place: NoteLine) -> Fault? {

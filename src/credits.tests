@@ -145,6 +145,15 @@ test "partial credit notes that credit everything can't leave a cent" {
     == "line_amount(0) 0.01, net 0.01, total 0.01"
 }
 
+test "an invoice stays closed, whatever follows the note that closes it" {
+  sold = issued(per_line(), [item("2", "1.004")])
+  (half, speck) = (partial([item("-1", "1.004")]), partial([item("-1", "0.001")]))
+  expect faults_in([sold, half, half, speck]) == "line_amount(0) 0.01, net 0.01, total 0.01"
+
+  // In this order, no note closes it.
+  expect faults_in([sold, half, speck, half]) == ""
+}
+
 test "lines that round to 0.00 aren't taken as credited when no note credits them" {
   method = Method { ..on_total(), round_amounts: :total }
   sold = issued(method, [item("1", "10")] + List.filled(3, item("1", "0.004")))
@@ -186,7 +195,7 @@ fn document_of(id: Str, lines: [Line], tax: Int) -> Document {
 }
 
 fn model_faults(lines: [PlainLine], tax: Int, notes: [PlainNote]) -> List<Text> {
-  var faults = List<Text>(), targeted = List<(Int, PlainLine)>()
+  var faults = List<Text>(), targeted = List<(Int, PlainLine)>(), is_closed = false
   for note in notes {
     for index, credit in note.credits {
       target = credit.credits_line else index
@@ -201,14 +210,19 @@ fn model_faults(lines: [PlainLine], tax: Int, notes: [PlainNote]) -> List<Text> 
         faults.push("credits_free_line {index}")
       }
     }
+
+    left = List.filled_by(lines.size, index => {
+      lines[index].amount + targeted.filter(pair => pair.0 == index).sum(pair => pair.1.amount)
+    })
+
+    if left.all(amount => amount == 0) { is_closed = true }
   }
 
   // Each is a figure's name, what was invoiced, and what's left of that.
-  var figures = List<(Text, Int, Int)>(), is_all_credited = true
+  var figures = List<(Text, Int, Int)>()
   for index, line in lines {
     credits = targeted.filter(pair => pair.0 == index).map(pair => pair.1)
     left = line.amount + credits.sum(credit => credit.amount)
-    if left != 0 { is_all_credited = false }
     figures.push(("line_amount({index})", line.amount, left))
     if line.tax is some(shown) and credits.all(credit => credit.tax is not none) {
       figures.push(("line_tax({index})", shown, shown + credits.sum(credit => credit.tax else 0)))
@@ -222,7 +236,7 @@ fn model_faults(lines: [PlainLine], tax: Int, notes: [PlainNote]) -> List<Text> 
   figures.push(("tax", tax, tax_left))
   figures.push(("total", net + tax, net_left + tax_left))
 
-  is_full = is_all_credited or notes.any(note => not note.is_partial)
+  is_full = is_closed or notes.any(note => not note.is_partial)
   for (name, invoiced, left) in figures {
     is_within = 0 <= left <= invoiced or invoiced <= left <= 0
     if not is_within or (is_full and left != 0) { faults.push("{name} {Cents.of(left)}") }

@@ -471,3 +471,29 @@ test "a credit for one unit can't take what's left of nine" with scenarios {
 
     """)
 }
+
+test "a note after the one that closes an invoice can't excuse the cent that's left"
+    with scenarios {
+  half = line_json("-1", "1.004", "-1.00")
+  file = file_json("Acme", [
+    document_json("INV-1", [line_json("2", "1.004", "2.01")], "2.01 0.40 2.41"),
+    document_json("CN-1", [half], "-1.00 -0.20 -1.20", "INV-1"),
+    document_json("CN-2", [half], "-1.00 -0.20 -1.20", "INV-1"),
+    document_json("CN-3", [line_json("-1", "0.001", "0.00")], "0.00 0.00 0.00", "INV-1"),
+  ])
+
+  expect_report([file], exit_code: 1, stdout: """
+    FAIL  Acme (4 samples)
+      The samples fit 2 methods, and don't show which is in use:
+        "each line"
+        "on the total"
+      Credit notes that don't reverse their invoices:
+        INV-1, credited by CN-1, CN-2, CN-3
+          line 1 amount is 2.01, and its credit of -2.00 leaves 0.01
+          net is 2.01, and its credit of -2.00 leaves 0.01
+          total is 2.41, and its credit of -2.40 leaves 0.01
+
+    1 add-on checked: 0 passed, 1 failed.
+
+    """)
+}

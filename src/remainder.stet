@@ -3,7 +3,9 @@
 import ./comparison { follows }
 import ./definition { Entry, document_tax, entry_for, tax_on }
 import ./ratio { Ratio, total }
-import ./reversal { credits_among, credits_every_line, credits_for, is_used_up, net_of, notes_for }
+import ./reversal {
+  credits_among, credits_every_line, credits_for, has_closed_invoice, is_used_up, net_of, notes_for,
+}
 import ./rules { Method }
 import ./samples { Document, Item, Line }
 
@@ -150,9 +152,4 @@ pub spec fn has_closed_line(line: Line, credits: [Line]) -> Bool {
 // Whether the note is the first with which every line does.
 pub spec fn closes_invoice(invoice: Document, earlier: [Document], note: Document) -> Bool {
   credits_every_line(invoice, earlier + [note]) and not has_closed_invoice(invoice, earlier)
-}
-
-pub spec fn has_closed_invoice(invoice: Document, notes: [Document]) -> Bool {
-  notes.size > 0
-    and (credits_every_line(invoice, notes) or has_closed_invoice(invoice, notes[..notes.size - 1]))
 }

@@ -27,7 +27,7 @@ pub spec fn notes_for(invoice: Document, documents: [Document]) -> [Document] {
 // Whether the notes give back no more than was invoiced, and all of it if they're a full credit.
 pub spec fn is_fair(invoice: Document, notes: [Document]) -> Bool {
   opaque
-  is_full = notes.any(note => not note.is_partial) or credits_every_line(invoice, notes)
+  is_full = notes.any(note => not note.is_partial) or has_closed_invoice(invoice, notes)
   (every note in notes { matches_lines(invoice, note, settled_lines(invoice, notes)) })
     and has_fair_lines(invoice, notes, is_full)
     and has_fair_totals(invoice, notes, is_full)
@@ -43,6 +43,12 @@ pub spec fn credits_among(lines: [Line], target: Int) -> [Line] {
 pub spec fn credits_for(notes: [Document], target: Int) -> [Line] {
   last = notes.last() else return []
   credits_for(notes[..notes.size - 1], target) + credits_among(last.lines, target)
+}
+
+// Whether every line was credited in full after one of the notes, whatever followed it.
+pub spec fn has_closed_invoice(invoice: Document, notes: [Document]) -> Bool {
+  notes.size > 0
+    and (credits_every_line(invoice, notes) or has_closed_invoice(invoice, notes[..notes.size - 1]))
 }
 
 pub spec fn credits_every_line(invoice: Document, notes: [Document]) -> Bool {
