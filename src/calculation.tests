@@ -1,5 +1,5 @@
 import ./exact { Mode }
-import ./helpers { inclusive, item, on_total, per_line }
+import ./helpers { inclusive, item, on_total, per_line, unrounded }
 import ./rules { AmountRounding, DiscountRounding, Prices, TaxRounding }
 
 fn totals(method: Method, items: [Item]) -> Text {
@@ -27,7 +27,7 @@ test "tax is taken out of prices that include it" {
 test "parts of a cent are dropped on each line, or carried to the total" {
   items = [item("1", "1.004"), item("1", "1.004")]
   expect totals(on_total(), items) == "2.00 + 0.40 = 2.40"
-  expect totals(Method { ..on_total(), round_amounts: :total }, items) == "2.01 + 0.40 = 2.41"
+  expect totals(unrounded(), items) == "2.01 + 0.40 = 2.41"
 }
 
 test "a discount is rounded with the amount, separately or on each unit" {

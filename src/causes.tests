@@ -1,4 +1,4 @@
-import ./helpers { cents, credit_note, inclusive, issued, item, on_total, per_line }
+import ./helpers { cents, credit_note, inclusive, issued, item, on_total, per_line, unrounded }
 
 fn causes_of(method: Method, document: Document) -> Text {
   misses(method, document).map(miss => "{miss.difference.figure} {miss.cause}").join(", ")
@@ -36,7 +36,7 @@ test "when prices include tax, a wrong tax is carried into the net" {
 }
 
 test "a discount that's applied twice is found on its own line" {
-  method = each(per_line(), on_total(), inclusive(), Method { ..on_total(), round_amounts: :total })
+  method = each(per_line(), on_total(), inclusive(), unrounded())
   (charged, off) = each(("81", "10%"), ("80", "10%"), ("70", "15.00"))
   var document = issued(method, [item("1", "50", off: "20%"), item("1", charged)])
   document.lines[1].item = item("4", "25", off)

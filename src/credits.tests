@@ -1,5 +1,5 @@
 import ./exact { Fraction }
-import ./helpers { cents, credit_note, issued, item, on_total, per_line, telling_items }
+import ./helpers { cents, credit_note, issued, item, on_total, per_line, telling_items, unrounded }
 import ./rules { Method }
 
 fn invoice() -> Document {
@@ -155,7 +155,7 @@ test "an invoice stays closed, whatever follows the note that closes it" {
 }
 
 test "lines that round to 0.00 aren't taken as credited when no note credits them" {
-  method = Method { ..on_total(), round_amounts: :total }
+  method = unrounded()
   sold = issued(method, [item("1", "10")] + List.filled(3, item("1", "0.004")))
   expect audit([sold, partial([item("-1", "10")])]).is_clean()
 }

@@ -19,12 +19,17 @@ pub fn per_line() -> Method {
     round_tax: :each_line,
     round_amounts: :each_line,
     round_discounts: :with_amount,
+    share_discount: :largest_remainder,
     mode: :half_up,
     tax_mode: :half_up,
   }
 }
 
 pub fn on_total() -> Method { Method { ..per_line(), name: "on total", round_tax: :total } }
+
+pub fn unrounded() -> Method {
+  Method { ..on_total(), round_amounts: :total, share_discount: :exact }
+}
 
 pub fn inclusive() -> Method {
   Method { ..per_line(), name: "inclusive", prices: :inclusive }

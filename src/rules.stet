@@ -17,10 +17,17 @@ pub type DiscountRounding =
   | separately   // The full amount and the discount are each rounded, and then subtracted.
   | each_unit    // The discounted unit price is rounded, and then multiplied by the quantity.
 
+// How a discount on a whole document is shared among its lines.
+pub type Sharing =
+  | largest_remainder  // Shares are rounded down, and the largest remainders get the spare cents.
+  | each_line          // A percentage is rounded on each line. An amount is shared as above.
+  | exact              // Shares are only rounded to be shown.
+
 Prices is Json
 TaxRounding is Json
 AmountRounding is Json
 DiscountRounding is Json
+Sharing is Json
 
 pub data Method {
   name: Text,
@@ -28,9 +35,10 @@ pub data Method {
   round_tax: TaxRounding,
   round_amounts: AmountRounding,
   round_discounts: DiscountRounding,
+  share_discount: Sharing,
   mode: Mode,
   tax_mode: Mode,
-}
+} where round_amounts is :each_line or share_discount is :exact
 
 // `share` is 0.2 for a rate of 20%.
 pub data TaxRate { code: Text, share: Fraction } where share.sign() >= 0
@@ -94,18 +102,35 @@ fn read_methods(node: Node) -> List<Method> {
 
 fn read_method(node: Node) -> Method {
   node.deny_unknown_names([
-    "name", "prices", "round_tax", "round_amounts", "round_discounts", "mode", "tax_mode",
+    "name", "prices", "round_tax", "round_amounts", "round_discounts", "share_discount", "mode",
+    "tax_mode",
   ])
 
   mode = fields.optional_choice<Mode>(node.at("mode")) else :half_up
+  name = fields.name(node.at("name"))
+  prices = node.at("prices").decode<Prices>()
+  round_tax = node.at("round_tax").decode<TaxRounding>()
+  round_amounts = fields.optional_choice<AmountRounding>(node.at("round_amounts")) else :each_line
   Method {
-    name: fields.name(node.at("name")),
-    prices: node.at("prices").decode<Prices>(),
-    round_tax: node.at("round_tax").decode<TaxRounding>(),
-    round_amounts: fields.optional_choice<AmountRounding>(node.at("round_amounts")) else :each_line,
+    name,
+    prices,
+    round_tax,
+    round_amounts,
     round_discounts: fields.optional_choice<DiscountRounding>(node.at("round_discounts"))
       else :with_amount,
+    share_discount: read_sharing(node.at("share_discount"), round_amounts),
     mode,
     tax_mode: fields.optional_choice<Mode>(node.at("tax_mode")) else mode,
   }
+}
+
+// A share in whole cents could be larger than an amount that isn't rounded.
+fn read_sharing(node: Node, round_amounts: AmountRounding) -> Sharing {
+  chosen = fields.optional_choice<Sharing>(node)
+  if round_amounts is :each_line { return chosen else :largest_remainder }
+  if chosen is some(sharing) and sharing is not :exact {
+    fail node.error("must be exact when round_amounts is total")
+  }
+
+  :exact
 }

@@ -24,6 +24,7 @@ test "a method's other choices have defaults" {
       round_tax: :total,
       round_amounts: :each_line,
       round_discounts: :with_amount,
+      share_discount: :largest_remainder,
       mode: :half_up,
       tax_mode: :half_up,
     },
@@ -43,10 +44,23 @@ test "each choice can be made, and tax follows the mode unless it has its own" {
       round_tax: :each_rate,
       round_amounts: :total,
       round_discounts: :each_unit,
+      share_discount: :exact,
       mode: :half_even,
       tax_mode,
     },
   ]
+}
+
+test "a discount can be shared in any way, unless amounts are only rounded on the total" {
+  sharing = each(Sharing.all)
+  method = plain_method.replace("}", ", \"share_discount\": \"{sharing}\"}")
+  expect read(file_with(method)).methods[0].share_discount == sharing
+  expect refusal(file_with(method.replace("}", `, "round_amounts": "total"}`)))
+    == if sharing is :exact {
+      "accepted"
+    } else {
+      "methods[0].share_discount must be exact when round_amounts is total"
+    }
 }
 
 expect refusal(file_with(rate: "-1")) == "tax_rates.city can't be negative"
