@@ -51,6 +51,30 @@ pub spec fn after_discount(method: Method, item: Item) -> Ratio {
   }
 }
 
+// One weight's part of `cents`. It's rounded down, and gets a spare cent if its turn comes.
+pub spec fn apportioned(cents: Int, weights: [Int], index: Int) -> Int {
+  opaque
+  whole = weights.sum()
+  weight = weights.get(index) else return 0
+  if whole <= 0 { return 0 }
+
+  spare = cents - weights.sum(other => (cents * other).floor_div(whole))
+  turn = turn_of(weights.map(other => (cents * other).floor_mod(whole)), index)
+  (cents * weight).floor_div(whole) + if turn < spare { 1 } else { 0 }
+}
+
+pub spec fn turn_of(remainders: [Int], index: Int) -> Int {
+  range_list(0, remainders.size).count(other => goes_first(remainders, other, index))
+}
+
+// The larger remainder does, or else the earlier line.
+pub spec fn goes_first(remainders: [Int], one: Int, other: Int) -> Bool {
+  0 <= one < remainders.size
+    and 0 <= other < remainders.size
+    and (remainders[one] > remainders[other]
+      or (remainders[one] == remainders[other] and one < other))
+}
+
 pub spec fn adds_up_to(method: Method, entries: [Entry], figures: Figures) -> Bool {
   subtotal = if method.prices is :inclusive { figures.total } else { figures.net }
   figures.lines.size == entries.size
