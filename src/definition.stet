@@ -4,7 +4,7 @@ import ./calculation { Figures }
 import ./comparison { Figure }
 import ./ratio { Ratio, total }
 import ./rules { Method, TaxRate }
-import ./samples { Document, Item }
+import ./samples { Coupon, Discount, Document, Item }
 
 // A line's amount after its discount, as the method taxes it and adds it up.
 pub spec data Entry { amount: Ratio, tax_rate: TaxRate }
@@ -48,6 +48,54 @@ pub spec fn after_discount(method: Method, item: Item) -> Ratio {
     (:each_unit, :share(off)) =>
       quantity.times(to_cent(method, price.times(Ratio.of(1, 1).minus(off.value()))))
     else => item.value()
+  }
+}
+
+// Each line's share of the document's discount. There are none if it has no discount.
+pub spec fn shares_for(method: Method, coupon: Coupon, items: [Item]) -> [Ratio] {
+  opaque
+
+  claim result.size == if coupon.off is :no_discount { 0 } else { items.size }
+
+  if coupon.off is :no_discount { return [] }
+  sizes = items.map(item => size_of(coupon, item, entry_for(method, item).amount))
+  shares_by_size(method, coupon.off, sizes).map(share => share.times(sign_of(coupon)))
+}
+
+pub spec fn sign_of(coupon: Coupon) -> Ratio {
+  Ratio.of(if coupon.is_credit { -1 } else { 1 }, 1)
+}
+
+// The size of a line's amount if it takes part in the discount, and otherwise zero.
+pub spec fn size_of(coupon: Coupon, item: Item, amount: Ratio) -> Ratio {
+  size = amount.times(sign_of(coupon))
+  if item.is_discountable and size.top > 0 { size } else { Ratio.of(0, 1) }
+}
+
+pub spec fn shares_by_size(method: Method, off: Discount, sizes: [Ratio]) -> [Ratio] {
+  claim result.size == sizes.size
+
+  rate = rate_of(off, total(sizes))
+  match (method.share_discount, off) {
+    (:exact, _) => sizes.map(size => size.times(rate))
+    (:each_line, :share(_)) => sizes.map(size => to_cent(method, size.times(rate)))
+    else => {
+      cents = total(sizes).times(rate).rounded(method.mode)
+      weights = sizes.map(size => size.rounded(method.mode))  // They're whole cents already.
+      range_list(0, sizes.size).map(index => Ratio.of(apportioned(cents, weights, index), 100))
+    }
+  }
+}
+
+// The part of `sum` that a discount takes off. A fixed one takes at most all of it.
+pub spec fn rate_of(off: Discount, sum: Ratio) -> Ratio {
+  match off {
+    :no_discount => Ratio.of(0, 1)
+    :share(rate) => rate.value()
+    :fixed(cents) => {
+      size = Ratio.of(cents.value(), 100).abs()
+      if size.minus(sum).top < 0 { size.divided_by(sum) } else { Ratio.of(1, 1) }
+    }
   }
 }
 

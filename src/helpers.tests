@@ -35,20 +35,23 @@ pub fn inclusive() -> Method {
   Method { ..per_line(), name: "inclusive", prices: :inclusive }
 }
 
-// `off` is a percentage such as "10%", or an amount such as "1.50". The rate is its own tax code.
-pub fn item(quantity: Str, unit_price: Str, off: Str = "", rate: Str = "20") -> Item {
-  discount: Discount = if off.is_empty() {
+// `off` is a percentage such as "10%", or an amount such as "1.50".
+pub fn discount(off: Str) -> Discount {
+  if off.is_empty() {
     :no_discount
   } else if off.strip_suffix("%") is some(share) {
     :share(percent(share))
   } else {
     :fixed(cents(off))
   }
+}
 
+// The rate is its own tax code.
+pub fn item(quantity: Str, unit_price: Str, off: Str = "", rate: Str = "20") -> Item {
   Item {
     quantity: number(quantity),
     unit_price: number(unit_price),
-    discount,
+    discount: discount(off),
     tax_rate: TaxRate { code: rate, share: percent(rate) },
   }
 }

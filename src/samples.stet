@@ -10,10 +10,19 @@ import ./rules { TaxRate }
 pub type Discount =
   | no_discount
   | share(Fraction)  // 0.1 for 10% off
-  | fixed(Cents)     // off the whole line, and not off each unit
+  | fixed(Cents)     // off the whole line or document, and not off each unit
+
+// A discount on a whole document. On a credit note, it comes off the amounts that are below zero.
+pub data Coupon { off: Discount = :no_discount, is_credit: Bool = false }
 
 // What was sold. It's all that a recalculation gets to see, so it can't copy a stated figure.
-pub data Item { quantity: Fraction, unit_price: Fraction, discount: Discount, tax_rate: TaxRate }
+pub data Item {
+  quantity: Fraction,
+  unit_price: Fraction,
+  discount: Discount,
+  tax_rate: TaxRate,
+  is_discountable: Bool = true,
+}
 
 // An item, with the figures that the add-on states for it.
 pub data Line {
@@ -151,6 +160,10 @@ pub fn read(source: [u8], tax_rates: Map<Text, TaxRate>) -> AddOn {
 }
 
 pub fn Document.items(self) -> List<Item> { @lines.map(line => line.item) }
+
+pub fn Coupon.sign(self) -> Int {
+  if @is_credit { -1 } else { 1 }
+}
 
 // A document that doesn't show its net implies one.
 pub fn Document.net_amount(self) -> Cents { @net else @total.minus(@tax) }
