@@ -1,14 +1,17 @@
 // Works out the figures that a method gives for a document's items.
 part proofs/grouping
 
-import ./definition { Entry, tax_on, tax_rounded_by_rate, tax_rounded_once, tax_share }
+import ./definition {
+  Entry, less_share, less_shares, tax_on, tax_rounded_by_rate, tax_rounded_once, tax_share,
+}
 import ./exact { Cents, Fraction }
 import ./ratio { Ratio, total }
 import ./rules { Method, TaxRate }
-import ./samples { Item }
+import ./samples { Coupon, Item }
+import ./sharing { values_of }
 
-pub data LineFigures { amount: Cents, tax: Cents }
-pub data Figures { lines: List<LineFigures>, net: Cents, tax: Cents, total: Cents }
+pub data LineFigures { amount: Cents, share: Cents, tax: Cents }
+pub data Figures { lines: List<LineFigures>, discount: Cents, net: Cents, tax: Cents, total: Cents }
 
 // An amount after its discount, as the method taxes it and adds it up. It may hold part of a cent.
 pub data Charge { amount: Fraction, tax_rate: TaxRate }
@@ -17,15 +20,16 @@ pub spec fn Charge.entry(self) -> Entry { Entry { amount: @amount.value(), tax_r
 
 pub spec fn entries_of(charges: [Charge]) -> [Entry] { charges.map(charge => charge.entry()) }
 
-pub fn recalculate(method: Method, items: [Item]) -> Figures {
-  claim definition.gives(method, items, result)
+pub fn recalculate(method: Method, coupon: Coupon, items: [Item]) -> Figures {
+  claim definition.gives(method, coupon, items, result)
   claim result.lines.size == items.size
   claim result.net.value() + result.tax.value() == result.total.value()
 
   charges = items.map(item => charge_for(method, item))
   prove every index, item in items { charges[index].entry() == definition.entry_for(method, item) }
   prove entries_of(charges) == items.map(item => definition.entry_for(method, item))
-  add_up(method, charges)
+  shares = sharing.shares(method, coupon, items, charges)
+  add_up(method, charges, shares)
 }
 
 pub fn charge_for(method: Method, item: Item) -> Charge {
@@ -41,26 +45,59 @@ pub fn charge_for(method: Method, item: Item) -> Charge {
   }
 }
 
-pub fn add_up(method: Method, charges: [Charge]) -> Figures {
-  claim definition.adds_up_to(method, entries_of(charges), result)
-  claim result.lines.size == charges.size
+// `shares` is empty if the document has no discount.
+pub fn add_up(method: Method, take charges: List<Charge>, shares: [Fraction]) -> Figures {
+  require shares.size <= charges.size
+  claim definition.adds_up_to(method, entries_of(old charges), values_of(shares), result)
+  claim result.lines.size == (old charges).size
   claim result.net.value() + result.tax.value() == result.total.value()
 
-  lines = charges.map(charge => line_figures(method, charge))
-  proof lines_add_up(method, lines, entries_of(charges))
-  with_totals(method, charges, lines)
+  lines =
+    List.filled_by(charges.size, index => line_figures(method, charges[index], shares.get(index)))
+  taxed = take_off(charges, shares)
+  proof lines_add_up(method, lines, entries_of(taxed))
+  with_totals(method, taxed, lines, discount: exact.sum(shares).rounded(method.mode))
 }
 
-pub fn line_figures(method: Method, charge: Charge) -> LineFigures {
-  claim result.amount.value() == charge.entry().amount.rounded(method.mode)
-  claim result.tax.value() == tax_on(method, charge.entry()).rounded(method.tax_mode)
+fn take_off(take charges: List<Charge>, shares: [Fraction]) -> List<Charge> {
+  require shares.size <= charges.size
+  claim entries_of(result) == less_shares(entries_of(old charges), values_of(shares))
 
-  LineFigures { amount: charge.amount.rounded(method.mode), tax: rounded_tax(method, charge) }
+  for index, share in shares { charges[index] = charges[index].less(share) }
+  charges
+}
+
+pub fn Charge.less(self, share: Fraction) -> Charge {
+  claim result.entry() == less_share(@entry(), share.value())
+
+  Charge { amount: @amount.minus(share), tax_rate: @tax_rate }
+}
+
+// The amount is shown before the share, and taxed after it.
+pub fn line_figures(method: Method, charge: Charge, share: Fraction?) -> LineFigures {
+  claim result.amount.value() == charge.entry().amount.rounded(method.mode)
+  claim result.share.value() == definition.shown(method, share?.value())
+  claim result.tax.value()
+    == tax_on(method, less_share(charge.entry(), share?.value())).rounded(method.tax_mode)
+
+  amount = charge.amount.rounded(method.mode)
+  off = share
+    else return LineFigures { amount, share: Cents.of(0), tax: rounded_tax(method, charge) }
+  LineFigures {
+    amount,
+    share: off.rounded(method.mode),
+    tax: rounded_tax(method, charge.less(off)),
+  }
 }
 
 // The tax is the sum of the lines' if the method rounds each, and otherwise comes from the charges.
-pub fn with_totals(method: Method, charges: [Charge], take lines: List<LineFigures>) -> Figures {
-  claim result.lines == lines
+pub fn with_totals(
+  method: Method,
+  charges: [Charge],
+  take lines: List<LineFigures>,
+  take discount: Cents,
+) -> Figures {
+  claim result.lines == lines and result.discount == discount
   claim (if method.prices is :inclusive { result.total } else { result.net }).value()
     == total(entries_of(charges).map(entry => entry.amount)).rounded(method.mode)
   claim result.tax.value()
@@ -82,8 +119,8 @@ pub fn with_totals(method: Method, charges: [Charge], take lines: List<LineFigur
   }
 
   match method.prices {
-    :exclusive => Figures { lines, net: subtotal, tax, total: subtotal.plus(tax) }
-    :inclusive => Figures { lines, net: subtotal.minus(tax), tax, total: subtotal }
+    :exclusive => Figures { lines, discount, net: subtotal, tax, total: subtotal.plus(tax) }
+    :inclusive => Figures { lines, discount, net: subtotal.minus(tax), tax, total: subtotal }
   }
 }
 

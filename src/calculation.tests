@@ -3,7 +3,7 @@ import ./helpers { inclusive, item, on_total, per_line, unrounded }
 import ./rules { AmountRounding, DiscountRounding, Prices, TaxRounding }
 
 fn totals(method: Method, items: [Item]) -> Text {
-  figures = recalculate(method, items)
+  figures = recalculate(method, Coupon {}, items)
   "{figures.net} + {figures.tax} = {figures.total}"
 }
 
@@ -38,8 +38,8 @@ test "a discount is rounded with the amount, separately or on each unit" {
     (DiscountRounding.each_unit, "3.39"),
   )
   method = Method { ..per_line(), round_discounts }
-  expect "{recalculate(method, [item("3", "1.25", off: "10%")]).net}" == expected
-  expect "{recalculate(method, [item("3", "1.25", off: "0.50")]).net}" == "3.25"
+  expect "{recalculate(method, Coupon {}, [item("3", "1.25", off: "10%")]).net}" == expected
+  expect "{recalculate(method, Coupon {}, [item("3", "1.25", off: "0.50")]).net}" == "3.25"
 }
 
 // The model counts in fixed fractions of a cent, and shares no arithmetic with the code.
@@ -56,13 +56,19 @@ table Rate      | percent: Int {
   high          | 25
 }
 
-data PlainItem { quantity: Tenths, price: Mills, discount: PlainDiscount, rate: Rate }
+data PlainItem {
+  quantity: Tenths,
+  price: Mills,
+  discount: PlainDiscount,
+  rate: Rate,
+  is_discountable: Bool,
+}
 
 const parts_per_cent = 10_000  // Enough for tenths times mills times a percentage.
 const tax_scale = 21_000       // A multiple of 100, and of 100 plus each rate.
 
-fn model_round(parts: Int, per_cent: Int, mode: Mode) -> Int {
-  whole = parts.abs() / per_cent
+fn model_round(parts: i128, per_cent: i128, mode: Mode) -> Int {
+  whole = Int(parts.abs() / per_cent)
   twice_rest = 2 * (parts.abs() % per_cent)
   goes_up = match mode {
     :half_up => twice_rest >= per_cent
@@ -72,7 +78,7 @@ fn model_round(parts: Int, per_cent: Int, mode: Mode) -> Int {
     :down => false
   }
 
-  parts.sign() * if goes_up { whole + 1 } else { whole }
+  Int(parts.sign()) * if goes_up { whole + 1 } else { whole }
 }
 
 fn model_snap(parts: Int, mode: Mode) -> Int {
@@ -98,31 +104,76 @@ fn model_amount(method: Method, plain: PlainItem) -> Int {
   if method.round_amounts is :each_line { model_snap(amount, method.mode) } else { amount }
 }
 
-// Rounds the tax on these items once.
-fn model_tax(method: Method, items: [PlainItem]) -> Int {
-  parts = items.sum(plain => {
-    base = if method.prices is :inclusive { 100 + plain.rate.percent } else { 100 }
-    model_amount(method, plain) * plain.rate.percent * (tax_scale / base)
-  })
+// Returns each line's share times `scale`, and then that scale, which keeps exact shares whole.
+fn model_shares(method: Method, off: PlainDiscount, sizes: [Int]) -> (List<Int>, Int) {
+  sum = sizes.sum()
+  whole = match off {
+    :nothing => 0
+    :percent(percent) => sum * percent / 100
+    :cents(count) => min(Int(count).abs() * parts_per_cent, sum)
+  }
 
-  model_round(parts, parts_per_cent * tax_scale, method.tax_mode)
+  if sum == 0 { return (sizes, 1) }
+  match (method.share_discount, off) {
+    (:exact, :percent(percent)) => (sizes.map(size => size * percent), 100)
+    (:exact, _) => (sizes.map(size => size * whole), sum)
+    (:each_line, :percent(percent)) =>
+      (sizes.map(size => model_snap(size * percent / 100, method.mode)), 1)
+    else => {
+      cents = model_round(whole, parts_per_cent, method.mode)
+      var shares = sizes.map(size => cents * size / sum)
+      var rests = sizes.map(size => cents * size % sum)
+      while shares.sum() < cents {
+        index = rests.find_max_by(rest => rest) else panic("there's a line")
+        shares[index] += 1
+        rests[index] = 0
+      }
+
+      (shares.map(share => share * parts_per_cent), 1)
+    }
+  }
 }
 
-fn model(method: Method, items: [PlainItem]) -> Figures {
-  lines = items.map(plain => LineFigures {
-    amount: Cents.of(model_round(model_amount(method, plain), parts_per_cent, method.mode)),
-    tax: Cents.of(model_tax(method, [plain])),
+// An amount less its share, times the shares' scale.
+data PlainCharge { amount: Int, rate: Rate }
+
+// Rounds the tax on these charges once.
+fn model_tax(method: Method, charges: [PlainCharge], scale: Int) -> Int {
+  var parts = i128(0)
+  for charge in charges {
+    base = if method.prices is :inclusive { 100 + charge.rate.percent } else { 100 }
+    parts += i128(charge.amount) * charge.rate.percent * (tax_scale / base)
+  }
+
+  model_round(parts, i128(scale) * parts_per_cent * tax_scale, method.tax_mode)
+}
+
+fn model(method: Method, off: PlainDiscount, items: [PlainItem]) -> Figures {
+  sizes =
+    items.map(plain => if plain.is_discountable { max(model_amount(method, plain), 0) } else { 0 })
+  (shares, scale) = model_shares(method, off, sizes)
+  charges = List.filled_by(items.size, index => PlainCharge {
+    amount: model_amount(method, items[index]) * scale - shares[index],
+    rate: items[index].rate,
   })
 
-  sum = model_round(items.sum(plain => model_amount(method, plain)), parts_per_cent, method.mode)
+  lines = List.filled_by(items.size, index => LineFigures {
+    amount: Cents.of(model_round(model_amount(method, items[index]), parts_per_cent, method.mode)),
+    share: Cents.of(model_round(shares[index], scale * parts_per_cent, method.mode)),
+    tax: Cents.of(model_tax(method, [charges[index]], scale)),
+  })
+
+  discount = Cents.of(model_round(shares.sum(), scale * parts_per_cent, method.mode))
+  sum = model_round(charges.sum(charge => charge.amount), scale * parts_per_cent, method.mode)
   tax = match method.round_tax {
-    :each_line => items.sum(plain => model_tax(method, [plain]))
-    :each_rate => Rate.all.sum(rate => model_tax(method, items.filter(plain => plain.rate == rate)))
-    :total => model_tax(method, items)
+    :each_line => charges.sum(charge => model_tax(method, [charge], scale))
+    :each_rate =>
+      Rate.all.sum(rate => model_tax(method, charges.filter(charge => charge.rate == rate), scale))
+    :total => model_tax(method, charges, scale)
   }
 
   net = if method.prices is :inclusive { sum - tax } else { sum }
-  Figures { lines, net: Cents.of(net), tax: Cents.of(tax), total: Cents.of(net + tax) }
+  Figures { lines, discount, net: Cents.of(net), tax: Cents.of(tax), total: Cents.of(net + tax) }
 }
 
 // A sign of -1 gives the item as it would be on a credit note.
@@ -130,22 +181,41 @@ fn PlainItem.item(self, sign: Int = 1) -> Item {
   Item {
     quantity: Fraction.of(sign * @quantity, 10),
     unit_price: Fraction.of(@price, 1000),
-    discount: match @discount {
-      :nothing => :no_discount
-      :percent(percent) => :share(Fraction.of(percent, 100))
-      :cents(count) => :fixed(Cents.of(sign * Int(count)))
-    },
+    discount: @discount.discount(sign),
     tax_rate: TaxRate { code: @rate.name, share: Fraction.of(@rate.percent, 100) },
+    is_discountable: @is_discountable,
   }
 }
 
-test "every method agrees with a plain model" (method: Method, items: List<PlainItem>) {
-  expect recalculate(method, items.map(plain => plain.item())) == model(method, items)
+fn PlainDiscount.discount(self, sign: Int) -> samples.Discount {
+  match self {
+    :nothing => :no_discount
+    :percent(percent) => :share(Fraction.of(percent, 100))
+    :cents(count) => :fixed(Cents.of(sign * Int(count)))
+  }
 }
 
-test "negative quantities reverse every total" (method: Method, items: List<PlainItem>) {
-  sold = recalculate(method, items.map(plain => plain.item()))
-  returned = recalculate(method, items.map(plain => plain.item(-1)))
+fn figures_of(method: Method, off: PlainDiscount, items: [PlainItem], sign: Int = 1) -> Figures {
+  coupon = Coupon { off: off.discount(sign), is_credit: sign < 0 }
+  recalculate(method, coupon, items.map(plain => plain.item(sign)))
+}
+
+test "every method agrees with a plain model" (
+  method: Method,
+  off: PlainDiscount,
+  items: List<PlainItem>,
+) {
+  expect figures_of(method, off, items) == model(method, off, items)
+}
+
+test "negative quantities reverse every total" (
+  method: Method,
+  off: PlainDiscount,
+  items: List<PlainItem>,
+) {
+  sold = figures_of(method, off, items)
+  returned = figures_of(method, off, items, sign: -1)
+  expect sold.discount.plus(returned.discount) == Cents.of(0)
   expect sold.net.plus(returned.net) == Cents.of(0)
   expect sold.tax.plus(returned.tax) == Cents.of(0)
   expect sold.total.plus(returned.total) == Cents.of(0)

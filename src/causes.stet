@@ -4,7 +4,8 @@ import ./comparison { Difference, Figure, differences, expected_at }
 import ./double_discount { Way }
 import ./exact { Cents }
 import ./rules { Method }
-import ./samples { Document, Item, Line }
+import ./samples { Coupon, Document, Item, Line }
+import ./sharing
 
 pub type Cause =
   | carried  // It follows from another figure that's wrong.
@@ -16,16 +17,18 @@ pub data Miss { difference: Difference, cause: Cause }
 pub fn misses(method: Method, document: Document) -> List<Miss> {
   // Looking for causes neither hides a difference nor adds one.
   claim result.map(miss => miss.difference)
-    == differences(document, recalculate(method, document.items()))
+    == differences(document, recalculate(method, document.coupon(), document.items()))
   claim comparison.are_unexplained(method, document, result.map(miss => miss.difference))
   claim result.is_empty() == comparison.follows(document, method)
 
   found = comparison.unexplained(method, document)
   if found.is_empty() { return [] }
 
-  as_stated = add_up(method, document.lines.map(line => stated_charge(method, line)))
-  doubled = with_discounts_twice(method, document.items(), as_stated)
-    + with_discount_lines_twice(method, document, as_stated)
+  (coupon, items) = (document.coupon(), document.items())
+  as_stated =
+    figures_for(method, coupon, items, document.lines.map(line => stated_charge(method, line)))
+  doubled = with_discounts_twice(method, coupon, items, as_stated)
+    + with_discount_lines_twice(method, coupon, items, as_stated)
   found.map(difference => {
     cause: Cause = if is_carried(difference, method, document, as_stated) {
       :carried
@@ -37,6 +40,17 @@ pub fn misses(method: Method, document: Document) -> List<Miss> {
 
     Miss { difference, cause }
   })
+}
+
+// What the method gives if the items have these charges.
+fn figures_for(
+  method: Method,
+  coupon: Coupon,
+  items: [Item],
+  take charges: List<Charge>,
+) -> Figures {
+  shares = sharing.shares(method, coupon, items, charges)
+  add_up(method, charges, shares)
 }
 
 // Returns the charge that a line's stated amount stands for, be it right or wrong. Where that can
@@ -54,32 +68,40 @@ fn stated_charge(method: Method, line: Line) -> Charge {
 }
 
 // Returns the figures for each way of applying the lines' own discounts twice.
-fn with_discounts_twice(method: Method, items: [Item], as_stated: Figures) -> List<Figures> {
+fn with_discounts_twice(
+  method: Method,
+  coupon: Coupon,
+  items: [Item],
+  as_stated: Figures,
+) -> List<Figures> {
   if items.all(item => item.discount is :no_discount) { return [] }
 
   savings = exact.sum_cents(items.map(item => double_discount.saving(method, item)))
   var outcomes = Way.all.map(way => {
-    add_up(method, items.map(item => double_discount.charge(method, item, way)))
+    figures_for(method, coupon, items, items.map(item => double_discount.charge(method, item, way)))
   })
 
   outcomes.push(less_after_tax(as_stated, savings))
   outcomes
 }
 
-// A discount on the whole document is a line that goes against the others: it's negative on an
+// A discount may be written as a line that goes against the others: it's negative on an
 // invoice, and positive on a credit note. Returns the figures if all such lines are counted again.
 fn with_discount_lines_twice(
   method: Method,
-  document: Document,
+  coupon: Coupon,
+  items: [Item],
   as_stated: Figures,
 ) -> List<Figures> {
-  sign = if document.credits is none { -1 } else { 1 }
-  items = document.items()
+  sign = -coupon.sign()
   discounts = items.filter(item => item.exact_amount().sign() == sign)
   if discounts.is_empty() or items.all(item => item.exact_amount().sign() != -sign) { return [] }
 
   savings = exact.sum(discounts.map(item => charge_for(method, item).amount)).negated()
-  [recalculate(method, items + discounts), less_after_tax(as_stated, savings.rounded(method.mode))]
+  [
+    recalculate(method, coupon, items + discounts),
+    less_after_tax(as_stated, savings.rounded(method.mode)),
+  ]
 }
 
 // Takes an amount off the totals and leaves the tax alone. The result says nothing about the lines.
@@ -99,7 +121,7 @@ fn is_carried(
 
   adds_up = (document.net else as_stated.net).plus(document.tax) == document.total
   match difference.figure {
-    :line_amount(_) | :line_tax(_) => false
+    :line_amount(_) | :line_share(_) | :line_tax(_) | :discount => false
     :tax =>
       method.round_tax is :each_line and document.tax == sum_of_line_taxes(document, as_stated)
     :net => method.prices is :inclusive and adds_up

@@ -6,7 +6,14 @@ import ./rules { Method }
 import ./samples { Document }
 
 // One of a document's amounts. Lines are counted from 0.
-pub type Figure = line_amount(Size) | line_tax(Size) | net | tax | total
+pub type Figure =
+  | line_amount(Size)
+  | line_share(Size)
+  | line_tax(Size)
+  | discount
+  | net
+  | tax
+  | total
 
 pub data Difference { figure: Figure, stated: Cents, expected: Cents }
 
@@ -35,7 +42,7 @@ pub spec fn are_unexplained(method: Method, document: Document, found: [Differen
 }
 
 pub fn explains(method: Method, document: Document) -> Bool {
-  claim result == states(document, recalculate(method, document.items()))
+  claim result == states(document, recalculate(method, document.coupon(), document.items()))
   claim result == follows(document, method)
 
   unexplained(method, document).is_empty()
@@ -46,7 +53,7 @@ pub fn unexplained(method: Method, document: Document) -> List<Difference> {
   claim result.is_empty() == follows(document, method)
 
   items = document.items()
-  expected = recalculate(method, items)
+  expected = recalculate(method, document.coupon(), items)
   prove items.map(item => definition.entry_for(method, item))
     == document.lines.map(line => definition.entry_for(method, line.item))
   prove every figure: Figure {
@@ -74,8 +81,10 @@ pub spec fn states(document: Document, expected: Figures) -> Bool {
   document.lines.size == expected.lines.size
     and (every index, line in document.lines {
       line.amount == expected.lines[index].amount
+        and (line.discount_share is none or line.discount_share == expected.lines[index].share)
         and (line.tax is none or line.tax == expected.lines[index].tax)
     })
+    and (document.discount is none or document.discount == expected.discount)
     and (document.net is none or document.net == expected.net)
     and document.tax == expected.tax
     and document.total == expected.total
@@ -84,7 +93,9 @@ pub spec fn states(document: Document, expected: Figures) -> Bool {
 pub spec fn stated_at(document: Document, figure: Figure) -> Cents? {
   match figure {
     :line_amount(index) => document.lines.get(index)?.amount
+    :line_share(index) => document.lines.get(index)?.discount_share
     :line_tax(index) => document.lines.get(index)?.tax
+    :discount => document.discount
     :net => document.net
     :tax => document.tax
     :total => document.total
@@ -94,7 +105,9 @@ pub spec fn stated_at(document: Document, figure: Figure) -> Cents? {
 pub fn expected_at(expected: Figures, figure: Figure) -> Cents? {
   match figure {
     :line_amount(index) => expected.lines.get(index)?.amount
+    :line_share(index) => expected.lines.get(index)?.share
     :line_tax(index) => expected.lines.get(index)?.tax
+    :discount => expected.discount
     :net => expected.net
     :tax => expected.tax
     :total => expected.total
@@ -124,9 +137,11 @@ pub fn differences(document: Document, expected: Figures) -> List<Difference> {
   var found = List<Difference>()
   for index, line in document.lines {
     compare(edit found, :line_amount(index), line.amount, expected.lines[index].amount)
+    compare(edit found, :line_share(index), line.discount_share, expected.lines[index].share)
     compare(edit found, :line_tax(index), line.tax, expected.lines[index].tax)
   }
 
+  compare(edit found, :discount, document.discount, expected.discount)
   compare(edit found, :net, document.net, expected.net)
   compare(edit found, :tax, document.tax, expected.tax)
   compare(edit found, :total, document.total, expected.total)

@@ -13,19 +13,24 @@ pub spec data Entry { amount: Ratio, tax_rate: TaxRate }
 pub spec fn figure_at(method: Method, document: Document, figure: Figure) -> Int? {
   opaque
   entries = document.lines.map(line => entry_for(method, line.item))
-  subtotal = total(entries.map(entry => entry.amount)).rounded(method.mode)
-  tax = document_tax(method, entries)
+  shares = shares_in(method, document)
+  taxed = less_shares(entries, shares)
+  subtotal = total(taxed.map(entry => entry.amount)).rounded(method.mode)
+  tax = document_tax(method, taxed)
   match figure {
     :line_amount(index) => (try entries.get(index)).amount.rounded(method.mode)
-    :line_tax(index) => tax_on(method, try entries.get(index)).rounded(method.tax_mode)
+    :line_share(index) => if index < entries.size { shown(method, shares.get(index)) } else { none }
+    :line_tax(index) => tax_on(method, try taxed.get(index)).rounded(method.tax_mode)
+    :discount => total(shares).rounded(method.mode)
     :net => if method.prices is :inclusive { subtotal - tax } else { subtotal }
     :tax => tax
     :total => if method.prices is :inclusive { subtotal } else { subtotal + tax }
   }
 }
 
-pub spec fn gives(method: Method, items: [Item], figures: Figures) -> Bool {
-  adds_up_to(method, items.map(item => entry_for(method, item)), figures)
+pub spec fn gives(method: Method, coupon: Coupon, items: [Item], figures: Figures) -> Bool {
+  entries = items.map(item => entry_for(method, item))
+  adds_up_to(method, entries, shares_for(method, coupon, items), figures)
 }
 
 pub spec fn entry_for(method: Method, item: Item) -> Entry {
@@ -49,6 +54,11 @@ pub spec fn after_discount(method: Method, item: Item) -> Ratio {
       quantity.times(to_cent(method, price.times(Ratio.of(1, 1).minus(off.value()))))
     else => item.value()
   }
+}
+
+pub spec fn shares_in(method: Method, document: Document) -> [Ratio] {
+  coupon = Coupon { off: document.off, is_credit: document.credits is not none }
+  shares_for(method, coupon, document.lines.map(line => line.item))
 }
 
 // Each line's share of the document's discount. There are none if it has no discount.
@@ -123,15 +133,36 @@ pub spec fn goes_first(remainders: [Int], one: Int, other: Int) -> Bool {
       or (remainders[one] == remainders[other] and one < other))
 }
 
-pub spec fn adds_up_to(method: Method, entries: [Entry], figures: Figures) -> Bool {
+pub spec fn shown(method: Method, share: Ratio?) -> Int { share?.rounded(method.mode) else 0 }
+
+pub spec fn less_share(entry: Entry, share: Ratio?) -> Entry {
+  if share is some(off) { Entry { ..entry, amount: entry.amount.minus(off) } } else { entry }
+}
+
+pub spec fn less_shares(entries: [Entry], shares: [Ratio]) -> [Entry] {
+  claim result.size == entries.size
+  claim every index, entry in result { entry == less_share(entries[index], shares.get(index)) }
+
+  range_list(0, entries.size).map(index => less_share(entries[index], shares.get(index)))
+}
+
+pub spec fn adds_up_to(
+  method: Method,
+  entries: [Entry],
+  shares: [Ratio],
+  figures: Figures,
+) -> Bool {
+  taxed = less_shares(entries, shares)
   subtotal = if method.prices is :inclusive { figures.total } else { figures.net }
   figures.lines.size == entries.size
-    and (every index, entry in entries {
-      figures.lines[index].amount.value() == entry.amount.rounded(method.mode)
-        and figures.lines[index].tax.value() == tax_on(method, entry).rounded(method.tax_mode)
+    and (every index, line in figures.lines {
+      line.amount.value() == entries[index].amount.rounded(method.mode)
+        and line.share.value() == shown(method, shares.get(index))
+        and line.tax.value() == tax_on(method, taxed[index]).rounded(method.tax_mode)
     })
-    and subtotal.value() == total(entries.map(entry => entry.amount)).rounded(method.mode)
-    and figures.tax.value() == document_tax(method, entries)
+    and figures.discount.value() == total(shares).rounded(method.mode)
+    and subtotal.value() == total(taxed.map(entry => entry.amount)).rounded(method.mode)
+    and figures.tax.value() == document_tax(method, taxed)
     and figures.net.value() + figures.tax.value() == figures.total.value()
 }
 

@@ -2,7 +2,7 @@
 import ./calculation
 import ./exact { Cents, Fraction }
 import ./rules { Method, TaxRate }
-import ./samples { Discount, Document, Item, Line }
+import ./samples { Coupon, Discount, Document, Item, Line }
 
 pub fn number(text: Str) -> Fraction { Fraction.read(text) else panic("the test gives a number") }
 
@@ -57,22 +57,39 @@ pub fn item(quantity: Str, unit_price: Str, off: Str = "", rate: Str = "20") -> 
 }
 
 // Returns the document that an add-on which follows this method would issue.
-pub fn issued(method: Method, items: [Item], id: Str = "A") -> Document {
-  figures = calculation.recalculate(method, items)
+pub fn issued(
+  method: Method,
+  items: [Item],
+  id: Str = "A",
+  off: Str = "",
+  credits: Text? = none,
+) -> Document {
+  coupon = Coupon { off: discount(off), is_credit: credits is not none }
+  figures = calculation.recalculate(method, coupon, items)
   lines = List.filled_by(items.size, index => Line {
     description: none,
     item: items[index],
     amount: figures.lines[index].amount,
+    discount_share: if off.is_empty() { none } else { figures.lines[index].share },
     tax: figures.lines[index].tax,
   })
 
-  Document { id, lines, net: figures.net, tax: figures.tax, total: figures.total }
+  Document {
+    id,
+    credits,
+    off: coupon.off,
+    lines,
+    discount: if off.is_empty() { none } else { figures.discount },
+    net: figures.net,
+    tax: figures.tax,
+    total: figures.total,
+  }
 }
 
 // The tax is 0.63 if it's rounded on each line, and 0.62 if it's rounded on the total.
 pub fn telling_items() -> List<Item> { List.filled(3, item("1", "1.03")) }
 
 // Returns a credit note for the invoice "A".
-pub fn credit_note(items: [Item], method: Method = per_line()) -> Document {
-  Document { ..issued(method, items, id: "C"), credits: "A" }
+pub fn credit_note(items: [Item], method: Method = per_line(), off: Str = "") -> Document {
+  issued(method, items, id: "C", off, credits: "A")
 }

@@ -52,6 +52,7 @@ fn figures(method: Method, note: Document, closes: Closing) -> Figures {
   whole = add_up(method, usual_rows(method, closed.invoice.lines))
   Figures {
     lines: added.lines,
+    discount: added.discount,
     net: cancelling([whole.net, closed.net]),
     tax: cancelling([whole.tax, closed.tax]),
     total: cancelling([whole.total, closed.total]),
@@ -65,7 +66,7 @@ fn usual_row(method: Method, item: Item) -> Row {
   claim result.value() == usual(method, item)
 
   charge = charge_for(method, item)
-  Row { figures: line_figures(method, charge), charge }
+  Row { figures: line_figures(method, charge, none), charge }
 }
 
 fn usual_rows(method: Method, lines: [Line]) -> List<Row> {
@@ -98,7 +99,7 @@ fn add_up(method: Method, rows: [Row]) -> Figures {
 
   charges = rows.map(row => row.charge)
   prove entries_of(charges) == values.map(row => row.entry)
-  with_totals(method, charges, rows.map(row => row.figures))
+  with_totals(method, charges, rows.map(row => row.figures), discount: Cents.of(0))
 }
 
 fn cancelling(amounts: [Cents]) -> Cents {

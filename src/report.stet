@@ -199,7 +199,9 @@ fn place_name(place: NoteLine) -> Text { "{place.note} line {place.line + 1}" }
 fn figure_name(figure: Figure, document: Document) -> Text {
   match figure {
     :line_amount(index) => "{line_name(document, index)} amount"
+    :line_share(index) => "{line_name(document, index)} discount share"
     :line_tax(index) => "{line_name(document, index)} tax"
+    :discount => "discount"
     :net => "net"
     :tax => "tax"
     :total => "total"

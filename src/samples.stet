@@ -29,15 +29,18 @@ pub data Line {
   description: Text?,
   item: Item,
   amount: Cents,
+  discount_share: Cents? = none,
   tax: Cents?,
   credits_line: Size? = none,  // which of the invoice's lines, from 0, if not the one in its place
 }
 
 pub data Document {
   id: Text,
-  credits: Text? = none,     // A credit note has the id of its invoice here.
-  is_partial: Bool = false,  // The credit note is only meant to reverse a part of that invoice.
+  credits: Text? = none,         // A credit note has the id of its invoice here.
+  is_partial: Bool = false,      // The credit note is only meant to reverse a part of that invoice.
+  off: Discount = :no_discount,  // on the whole document
   lines: List<Line>,
+  discount: Cents? = none,  // what `off` is said to take off
   net: Cents?,
   tax: Cents,
   total: Cents,
@@ -160,6 +163,8 @@ pub fn read(source: [u8], tax_rates: Map<Text, TaxRate>) -> AddOn {
 }
 
 pub fn Document.items(self) -> List<Item> { @lines.map(line => line.item) }
+
+pub fn Document.coupon(self) -> Coupon { Coupon { off: @off, is_credit: @credits is not none } }
 
 pub fn Coupon.sign(self) -> Int {
   if @is_credit { -1 } else { 1 }
