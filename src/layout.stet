@@ -20,6 +20,8 @@ pub spec fn is_document(node: Node, tax_rates: Map<Text, TaxRate>, document: Doc
   holds_text(node.at("id"), document.id)
     and holds_text(node.at("credits"), document.credits)
     and document.is_partial == (node.at("partial").value() is :bool(true))
+    and is_discount(node, document.off)
+    and holds_cents(node.at("discount"), document.discount)
     and holds_cents(node.at("net"), document.net)
     and holds_cents(node.at("tax"), document.tax)
     and holds_cents(node.at("total"), document.total)
@@ -38,16 +40,18 @@ pub spec fn is_line(node: Node, tax_rates: Map<Text, TaxRate>, line: Line) -> Bo
     and written(node.at("unit_price")) == some(line.item.unit_price.value())
     and is_discount(node, line.item.discount)
     and (node.at("tax_code").text() returns code and tax_rates.get(code) == line.item.tax_rate)
+    and line.item.is_discountable == (node.at("discountable").value() is not :bool(false))
     and holds_cents(node.at("amount"), line.amount)
+    and holds_cents(node.at("discount_share"), line.discount_share)
     and holds_cents(node.at("tax"), line.tax)
     and (node.at("credits_line").opt_int(1, Size.max_items()) returns number
       and (number else 0) == (line.credits_line else -1) + 1)
 }
 
-pub spec fn is_discount(line: Node, discount: Discount) -> Bool {
+pub spec fn is_discount(node: Node, discount: Discount) -> Bool {
   opaque
-  percent = line.at("discount_percent")
-  amount = line.at("discount_amount")
+  percent = node.at("discount_percent")
+  amount = node.at("discount_amount")
   match discount {
     :no_discount => is_nothing(percent) and is_nothing(amount)
     :share(off) => holds_percentage(percent, off) and off.value().top > 0 and is_nothing(amount)

@@ -226,18 +226,33 @@ const two_methods = """
     \{"name": "on the total", "prices": "exclusive", "round_tax": "total"}]}
   """
 
-fn line_json(quantity: Str, price: Str, amount: Str, more: [(Str, Str)] = []) -> Text {
-  extra = more.map(((name, value)) => ", \"{name}\": {value}").join("")
+fn members_json(members: [(Str, Str)]) -> Text {
+  members.map(((name, value)) => ", \"{name}\": {value}").join("")
+}
+
+fn line_json(
+  quantity: Str,
+  price: Str,
+  amount: Str,
+  more: [(Str, Str)] = [],
+  code: Str = "standard",
+) -> Text {
   "\{\"quantity\": {quantity}, \"unit_price\": {price}, \"amount\": {amount}, "
-    + "\"tax_code\": \"standard\"{extra}}"
+    + "\"tax_code\": \"{code}\"{members_json(more)}}"
 }
 
 // `totals` has the net, the tax and the total. With `credits`, it's a partial credit note.
-fn document_json(id: Str, lines: [Text], totals: Str, credits: Str = "") -> Text {
+fn document_json(
+  id: Str,
+  lines: [Text],
+  totals: Str,
+  credits: Str = "",
+  more: [(Str, Str)] = [],
+) -> Text {
   [net, tax, total] = totals.words().list() else panic("the test gives three totals")
   link = if credits.is_empty() { "" } else { "\"credits\": \"{credits}\", \"partial\": true, " }
   "\{\"id\": \"{id}\", {link}\"lines\": [{lines.join(", ")}], "
-    + "\"net\": {net}, \"tax\": {tax}, \"total\": {total}}"
+    + "\"net\": {net}, \"tax\": {tax}, \"total\": {total}{members_json(more)}}"
 }
 
 fn file_json(add_on: Str, documents: [Text]) -> Text {
@@ -245,8 +260,12 @@ fn file_json(add_on: Str, documents: [Text]) -> Text {
 }
 
 fn expect_report(files: [Text], exit_code: u8, stdout: Str) {
+  expect_under(two_methods, files, exit_code, stdout)
+}
+
+fn expect_under(permitted: Str, files: [Text], exit_code: u8, stdout: Str) {
   with_tool(() => {
-    write_file("rules", two_methods)
+    write_file("rules", permitted)
     var command = "--rules rules"
     for index, file in files {
       write_file("file{index}", file)
@@ -496,4 +515,131 @@ test "a note after the one that closes an invoice can't excuse the cent that's l
     1 add-on checked: 0 passed, 1 failed.
 
     """)
+}
+
+// From here on, documents have discounts of their own, and tax is rounded on each line.
+fn method_json(name: Str, prices: Str = "exclusive", more: [(Str, Str)] = []) -> Text {
+  "\{\"name\": \"{name}\", \"prices\": \"{prices}\", "
+    + "\"round_tax\": \"each_line\"{members_json(more)}}"
+}
+
+fn rules_json(methods: [Text]) -> Text {
+  `{"tax_rates": {"standard": 20, "zero": 0}, "methods": [` + methods.join(", ") + "]}"
+}
+
+fn spread() -> Text { rules_json([method_json("spread")]) }
+
+const by_line: List<(Str, Str)> = [("share_discount", `"each_line"`)]
+const excluded: List<(Str, Str)> = [("discountable", "false")]
+
+// `off` is a percentage such as "10%", or an amount such as "1.50".
+fn coupon(off: Str, discount: Str) -> List<(Str, Str)> {
+  name = if off.ends_with("%") { "discount_percent" } else { "discount_amount" }
+  [(name, off.trim_suffix("%")), ("discount", discount)]
+}
+
+fn share(amount: Str) -> List<(Str, Str)> { [("discount_share", amount)] }
+
+fn shared_by_three(last_share: Str, discount: Str, totals: Str) -> Text {
+  first = line_json("1", "10.05", "10.05", share("1.01"))
+  last = line_json("1", "10.05", "10.05", share(last_share), code: "zero")
+  lines = [first, first, last, line_json("1", "4.00", "4.00", excluded)]
+  document_json("INV-1", lines, totals, more: coupon("10%", discount))
+}
+
+test "the shares of a discount show which method is in use" with scenarios {
+  permitted = rules_json([
+    method_json("spread"),
+    method_json("by line", more: by_line),
+    method_json("exact", more: [("share_discount", `"exact"`)]),
+  ])
+  files = [
+    file_json("Acme", [shared_by_three("1.00", "3.02", "31.13 4.42 35.55")]),
+    file_json("Bright", [shared_by_three("1.01", "3.03", "31.12 4.42 35.54")]),
+    file_json("Cashew", [shared_by_three("1.01", "3.02", "31.14 4.42 35.56")]),
+  ]
+
+  expect_under(permitted, files, exit_code: 0, stdout: """
+    PASS  Acme (1 sample)
+      Method in use: "spread"
+
+    PASS  Bright (1 sample)
+      Method in use: "by line"
+
+    PASS  Cashew (1 sample)
+      Method in use: "exact"
+
+    3 add-ons checked: 3 passed, 0 failed.
+
+    """)
+}
+
+test "a fixed discount includes tax if prices do, and stops at what it can come off"
+    with scenarios {
+  permitted = rules_json([
+    method_json("spread", "inclusive"),
+    method_json("by line", "inclusive", by_line),
+    method_json("tax on top"),
+  ])
+  mixed = [
+    line_json("1", "10.00", "10.00", share("3.33"), code: "zero"),
+    line_json("2", "10.00", "20.00", share("6.67") + [("tax", "2.22")]),
+    line_json("1", "-1.20", "-1.20", share("0.00") + [("tax", "-0.20")]),
+  ]
+  sold = [line_json("1", "8.00", "8.00", share("8.00")), line_json("1", "6.00", "6.00", excluded)]
+  back = [
+    line_json("-1", "8.00", "-8.00", share("-8.00")),
+    line_json("-1", "6.00", "-6.00", excluded),
+  ]
+  in_full = coupon("-10.00", "-8.00") + [("credits", `"INV-2"`)]
+  file = file_json("Acme", [
+    document_json("INV-1", mixed, "16.78 2.02 18.80", more: coupon("10.00", "10.00")),
+    document_json("INV-2", sold, "5.00 1.00 6.00", more: coupon("10.00", "8.00")),
+    document_json("CN-1", back, "-5.00 -1.00 -6.00", more: in_full),
+  ])
+
+  expect_under(permitted, [file], exit_code: 0, stdout: """
+    PASS  Acme (3 samples)
+      The samples fit 2 methods, and don't show which is in use:
+        "spread"
+        "by line"
+
+    1 add-on checked: 1 passed, 0 failed.
+
+    """)
+}
+
+test "a discount that all comes off the taxed line is pointed out" with scenarios {
+  lines = [
+    line_json("1", "60.00", "60.00", share("10.00") + [("description", `"Lamp"`)]),
+    line_json("1", "40.00", "40.00", share("0.00"), code: "zero"),
+  ]
+  invoice = document_json("INV-1", lines, "90.00 10.00 100.00", more: coupon("10.00", "10.00"))
+  expect_under(spread(), [file_json("Acme", [invoice])], exit_code: 1, stdout: """
+    FAIL  Acme (1 sample)
+      No permitted method explains all the samples.
+      Closest method: "spread"
+        INV-1
+          line 1 (Lamp) discount share is 10.00, not 6.00 (+4.00): unexplained
+          line 2 discount share is 0.00, not 4.00 (-4.00): unexplained
+          tax is 10.00, not 10.80 (-0.80): unexplained
+          total is 100.00, not 100.80 (-0.80): follows from another difference
+
+    1 add-on checked: 0 passed, 1 failed.
+
+    """)
+}
+
+test "a method can't round shares if it doesn't round amounts" with scenarios {
+  late = [("round_amounts", `"total"`), ("share_discount", `"largest_remainder"`)]
+  with_tool(() => {
+    write_file("rules", rules_json([method_json("late", more: late)]))
+    expect run_command("--rules rules acme") == CommandResult {
+      exit_code: 2,
+      stderr: """
+        invoice-check: rules: methods[0].share_discount must be exact when round_amounts is total
+
+        """,
+    }
+  })
 }

@@ -194,24 +194,52 @@ pub fn Item.exact_amount(self) -> Fraction {
   }
 }
 
+const document_fields: List<Str> = [
+  "id", "credits", "partial", "discount_percent", "discount_amount", "lines", "discount", "net",
+  "tax", "total",
+]
+
 fn read_document(node: Node, tax_rates: Map<Text, TaxRate>) -> Document {
   claim if succeeds and node.is_parsed() and node.depth_left() > 3 {
     is_document(node, tax_rates, result)
   }
 
-  node.deny_unknown_names(["id", "credits", "partial", "lines", "net", "tax", "total"])
+  node.deny_unknown_names(document_fields)
   credits = if node.at("credits").has_value() { fields.name(node.at("credits")) } else { none }
   if credits is none { refuse_on_invoice(node.at("partial")) }
+  off = read_coupon(node, is_invoice: credits is none)
 
   Document {
     id: fields.name(node.at("id")),
     credits,
     is_partial: node.at("partial").opt_bool() else false,
+    off,
     lines: read_lines(node.at("lines"), tax_rates, is_invoice: credits is none),
+    discount: if off is :no_discount {
+      fields.optional_cents(node.at("discount"))
+    } else {
+      fields.cents(node.at("discount"))
+    },
     net: fields.optional_cents(node.at("net")),
     tax: fields.cents(node.at("tax")),
     total: fields.cents(node.at("total")),
   }
+}
+
+fn read_coupon(document: Node, is_invoice: Bool) -> Discount {
+  claim if succeeds { is_discount(document, result) }
+  claim if succeeds and result is :fixed(cents) { (cents.value() > 0) == is_invoice }
+
+  off = read_discount(document)
+  if off is :fixed(cents) {
+    amount = document.at("discount_amount")
+    if is_invoice and cents.sign() < 0 { fail amount.error("can't be negative on an invoice") }
+    if not is_invoice and cents.sign() > 0 {
+      fail amount.error("can't be positive on a credit note")
+    }
+  }
+
+  off
 }
 
 fn read_lines(node: Node, tax_rates: Map<Text, TaxRate>, is_invoice: Bool) -> List<Line> {
@@ -226,7 +254,7 @@ fn refuse_on_invoice(node: Node) {
 
 const line_fields: List<Str> = [
   "description", "quantity", "unit_price", "discount_percent", "discount_amount", "tax_code",
-  "amount", "tax", "credits_line",
+  "discountable", "amount", "discount_share", "tax", "credits_line",
 ]
 
 fn read_line(node: Node, tax_rates: Map<Text, TaxRate>, is_invoice: Bool) -> Line {
@@ -244,26 +272,28 @@ fn read_line(node: Node, tax_rates: Map<Text, TaxRate>, is_invoice: Bool) -> Lin
       unit_price: fields.number(node.at("unit_price")),
       discount: read_discount(node),
       tax_rate,
+      is_discountable: node.at("discountable").opt_bool() else true,
     },
     amount: fields.cents(node.at("amount")),
+    discount_share: fields.optional_cents(node.at("discount_share")),
     tax: fields.optional_cents(node.at("tax")),
     credits_line: node.at("credits_line").opt_int(1, Size.max_items()).map(number => number - 1),
   }
 }
 
 // A discount of zero counts as none, since many add-ons fill in both columns on every line.
-fn read_discount(line: Node) -> Discount {
-  claim if succeeds { is_discount(line, result) }
+fn read_discount(node: Node) -> Discount {
+  claim if succeeds { is_discount(node, result) }
 
-  percent = line.at("discount_percent")
+  percent = node.at("discount_percent")
   share = if percent.has_value() { fields.percentage(percent) } else { Fraction.of(0) }
   if share.minus(Fraction.of(1)).sign() > 0 { fail percent.error("can't be over 100") }
-  amount = fields.optional_cents(line.at("discount_amount")) else Cents.of(0)
+  amount = fields.optional_cents(node.at("discount_amount")) else Cents.of(0)
 
   match (share.sign() != 0, amount.sign() != 0) {
     (false, false) => :no_discount
     (true, false) => :share(share)
     (false, true) => :fixed(amount)
-    (true, true) => fail line.error("can't have both a discount_percent and a discount_amount")
+    (true, true) => fail node.error("can't have both a discount_percent and a discount_amount")
   }
 }

@@ -104,6 +104,44 @@ expect refusal(with_discount(`"discount_percent": 100.01`))
 expect refusal(with_discount(`"discount_percent": 1, "discount_amount": 1`))
   == "documents[0].lines[0] can't have both a discount_percent and a discount_amount"
 
+fn with_coupon(members: Str) -> List<Text> { edited(`"net"`, members + `, "net"`) }
+
+test "a document's discount is read like a line's, with what it took off" {
+  document = gather(with_coupon(`"discount_amount": 5, "discount": 2.51`))[0].documents[0]
+  expect (document.off, document.discount) == (:fixed(Cents.of(500)), some(Cents.of(251)))
+  expect gather(with_coupon(`"discount_percent": 0, "discount_amount": 0`))[0].documents[0].off
+    is :no_discount
+}
+
+test "a document's discount has to be stated, and to have the right sign" {
+  (members, problem) = each(
+    (`"discount_percent": 10`, ".discount is needed"),
+    (`"discount_amount": 1`, ".discount is needed"),
+    (`"discount": 0.001`, ".discount must be a whole number of cents"),
+    (`"discount_percent": 101, "discount": 1`, ".discount_percent can't be over 100"),
+    (`"discount_amount": -1, "discount": -1`, ".discount_amount can't be negative on an invoice"),
+    (
+      `"credits": "B", "discount_amount": 1, "discount": -1`,
+      ".discount_amount can't be positive on a credit note",
+    ),
+    (
+      `"discount_percent": 1, "discount_amount": 1, "discount": 1`,
+      " can't have both a discount_percent and a discount_amount",
+    ),
+  )
+  expect refusal(with_coupon(members)) == "documents[0]{problem}"
+}
+
+test "a line may state its share, and is discountable unless it says otherwise" {
+  (written, expected) = each(("true", true), ("null", true), ("false", false))
+  members = `"discount_share": 0.25, "discountable": ` + written
+  line = gather(with_discount(members))[0].documents[0].lines[0]
+  expect (line.discount_share, line.item.is_discountable) == (some(Cents.of(25)), expected)
+}
+
+expect refusal(with_discount(`"discountable": "no"`))
+  == "documents[0].lines[0].discountable must be true or false"
+
 test "a credit note names its invoice, and may name the lines that it credits" {
   note = invoice.replace(`"lines": [{`, `"credits": "B", "lines": [{"credits_line": 2, `)
   document = gather([file_of("Acme", note)])[0].documents[0]
