@@ -4,7 +4,7 @@ import ./comparison { Difference, Figure, differences, expected_at }
 import ./double_discount { Way }
 import ./exact { Cents }
 import ./rules { Method }
-import ./samples { Coupon, Document, Item, Line }
+import ./samples { Coupon, Discount, Document, Item, Line }
 import ./sharing
 
 pub type Cause =
@@ -27,12 +27,16 @@ pub fn misses(method: Method, document: Document) -> List<Miss> {
   (coupon, items) = (document.coupon(), document.items())
   as_stated =
     figures_for(method, coupon, items, document.lines.map(line => stated_charge(method, line)))
+  restated = with_stated_discount(method, document, found)
   doubled = with_discounts_twice(method, coupon, items, as_stated)
     + with_discount_lines_twice(method, coupon, items, as_stated)
+  coupon_twice = with_coupon_twice(method, document, found, as_stated)
   found.map(difference => {
-    cause: Cause = if is_carried(difference, method, document, as_stated) {
+    cause: Cause = if is_carried(difference, method, document, as_stated, restated) {
       :carried
-    } else if doubled.any(figures => expected_at(figures, difference.figure) == difference.stated) {
+    } else if is_given_by(doubled, difference) {
+      :discount_twice
+    } else if difference.figure is not :line_amount(_) and is_given_by(coupon_twice, difference) {
       :discount_twice
     } else {
       :unknown
@@ -40,6 +44,10 @@ pub fn misses(method: Method, document: Document) -> List<Miss> {
 
     Miss { difference, cause }
   })
+}
+
+fn is_given_by(outcomes: [Figures], difference: Difference) -> Bool {
+  outcomes.any(figures => expected_at(figures, difference.figure) == difference.stated)
 }
 
 // What the method gives if the items have these charges.
@@ -104,20 +112,65 @@ fn with_discount_lines_twice(
   ]
 }
 
+// Returns the figures for each way of applying the document's discount twice.
+fn with_coupon_twice(
+  method: Method,
+  document: Document,
+  found: [Difference],
+  as_stated: Figures,
+) -> List<Figures> {
+  larger: List<Discount> = match document.off {
+    :no_discount => return []
+    :fixed(off) => [:fixed(off.plus(off))]
+    :share(off) => [:share(off.plus(off)), :share(off.plus(off.reduced_by(off)))]
+  }
+
+  larger.flat_map(off => with_coupon(method, document, found, off))
+    + [less_after_tax(as_stated, as_stated.discount)]
+}
+
+// If the document's `discount` is wrong, returns the figures with that as its `discount_amount`.
+fn with_stated_discount(method: Method, document: Document, found: [Difference]) -> List<Figures> {
+  wrong = found.first_where(difference => difference.figure is :discount) else return []
+  if wrong.stated.sign() == -document.coupon().sign() { return [] }
+  with_coupon(method, document, found, :fixed(wrong.stated))
+}
+
+// Returns the figures with another discount on the document, from the method's amounts and also
+// from the stated ones if those differ.
+fn with_coupon(
+  method: Method,
+  document: Document,
+  found: [Difference],
+  off: Discount,
+) -> List<Figures> {
+  (coupon, items) = (Coupon { ..document.coupon(), off }, document.items())
+  var outcomes: List<Figures> = [recalculate(method, coupon, items)]
+  if found.any(difference => difference.figure is :line_amount(_)) {
+    charges = document.lines.map(line => stated_charge(method, line))
+    outcomes.push(figures_for(method, coupon, items, charges))
+  }
+
+  outcomes
+}
+
 // Takes an amount off the totals and leaves the tax alone. The result says nothing about the lines.
 fn less_after_tax(figures: Figures, off: Cents) -> Figures {
   Figures { ..figures, lines: [], net: figures.net.minus(off), total: figures.total.minus(off) }
 }
 
-// `as_stated` is what the method gives if each line's amount is taken as it stands.
+// `as_stated` is what the method gives if each line's amount is taken as it stands, and
+// `restated` is what it gives if a wrong `discount` is.
 fn is_carried(
   difference: Difference,
   method: Method,
   document: Document,
   as_stated: Figures,
+  restated: [Figures],
 ) -> Bool {
   if difference.figure is :line_amount(_) { return false }
   if expected_at(as_stated, difference.figure) == difference.stated { return true }
+  if difference.figure is not :discount and is_given_by(restated, difference) { return true }
 
   adds_up = (document.net else as_stated.net).plus(document.tax) == document.total
   match difference.figure {

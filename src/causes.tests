@@ -1,4 +1,6 @@
-import ./helpers { cents, credit_note, inclusive, issued, item, on_total, per_line, unrounded }
+import ./helpers {
+  cents, credit_note, discount, inclusive, issued, item, on_total, per_line, unrounded,
+}
 
 fn causes_of(method: Method, document: Document) -> Text {
   misses(method, document).map(miss => "{miss.difference.figure} {miss.cause}").join(", ")
@@ -74,6 +76,53 @@ test "tax on an amount that was discounted twice is found" {
   expect causes_of(per_line(), document) == "line_tax(0) discount_twice, tax carried, total carried"
 }
 
+test "a document's discount that's doubled or compounded is found, and the rest follows" (
+  method: Method,
+) {
+  (taken, off) = each(("20%", "10%"), ("19%", "10%"), ("30.00", "15.00"))
+  document = Document { ..issued(method, [item("4", "25")], off: taken), off: discount(off) }
+  expect causes_of(method, document)
+    == "line_share(0) carried, line_tax(0) carried, discount discount_twice, " + all_carried
+}
+
+const all_carried = "net carried, tax carried, total carried"
+
+test "the rest follows from any other discount, or from none, but that's unexplained" {
+  (taken, off) = each(("10.50", "10%"), ("0.00", "10%"), ("10.00", ""))
+  document = Document { ..issued(per_line(), [item("4", "25")], off: taken), off: discount(off) }
+  expect causes_of(per_line(), document)
+    == "line_share(0) carried, line_tax(0) carried, discount unknown, " + all_carried
+}
+
+test "nothing follows from a discount of the wrong sign" {
+  taken = issued(per_line(), [item("4", "25", rate: "0")], off: "5.00")
+  document = Document { ..taken, off: discount("10%"), discount: cents("-5") }
+  expect causes_of(per_line(), document)
+    == "line_share(0) unknown, discount unknown, net unknown, total carried"
+}
+
+test "a wrong amount is carried into the discount, and is never put down to it" {
+  (taken, cause) = each(("10%", "carried"), ("20%", "discount_twice"), ("12%", "unknown"))
+  var document = Document {
+    ..issued(per_line(), [item("1", "110")], off: taken),
+    off: discount("10%"),
+  }
+
+  document.lines[0].item = item("1", "100")
+  expect causes_of(per_line(), document)
+    == "line_amount(0) unknown, line_share(0) carried, line_tax(0) carried, discount {cause}, "
+      + all_carried
+}
+
+test "a line's discount that's applied twice is still found under the document's" {
+  (sold, twice) =
+    each((item("1", "100", off: "10%"), item("1", "81")), (item("1", "-10"), item("1", "-20")))
+  right = issued(per_line(), [item("1", "50"), sold], off: "50%")
+  wrong = issued(per_line(), [item("1", "50"), twice], off: "50%")
+  document = Document { ..right, net: wrong.net, tax: wrong.tax, total: wrong.total }
+  expect causes_of(per_line(), document) == "net discount_twice, tax discount_twice, total carried"
+}
+
 type Dollars = Int where 1 <= it <= 40
 
 test "a discount that comes off the totals twice is found, however it's written" (
@@ -123,15 +172,18 @@ test "goods that are counted twice aren't called a discount" {
 
 test "misses are never all put down to each other" (
   method: Method,
-  errors: [Error; 7],
+  errors: [Error; 10],
   has_net: Bool,
 ) {
-  var document = issued(method, [item("3", "1.255", off: "10%"), item("1", "0.994", rate: "5")])
+  items = [item("3", "1.255", off: "10%"), item("1", "0.994", rate: "5")]
+  var document = issued(method, items, off: each("", "15%", "1.00"))
   for index, edit line in document.lines {
     line.amount = line.amount.plus(Cents.of(errors[index]))
     line.tax = line.tax?.plus(Cents.of(errors[index + 2]))
+    line.discount_share = line.discount_share?.plus(Cents.of(errors[index + 7]))
   }
 
+  document.discount = document.discount?.plus(Cents.of(errors[9]))
   document.net = if has_net { document.net?.plus(Cents.of(errors[4])) } else { none }
   document.tax = document.tax.plus(Cents.of(errors[5]))
   document.total = document.total.plus(Cents.of(errors[6]))

@@ -643,3 +643,36 @@ test "a method can't round shares if it doesn't round amounts" with scenarios {
     }
   })
 }
+
+fn sale_of_ten(id: Str, off: [(Str, Str)], totals: Str) -> Text {
+  document_json(id, [line_json("10", "10.00", "100.00")], totals, more: off)
+}
+
+test "a discount that's compounded, doubled or taken off after tax is pointed out" with scenarios {
+  file = file_json("Acme", [
+    sale_of_ten("INV-1", coupon("10%", "19.00"), "81.00 16.20 97.20"),
+    sale_of_ten("INV-2", coupon("15.00", "15.00"), "70.00 14.00 84.00"),
+    sale_of_ten("INV-3", coupon("10%", "10.00"), "80.00 18.00 98.00"),
+  ])
+
+  expect_under(spread(), [file], exit_code: 1, stdout: """
+    FAIL  Acme (3 samples)
+      No permitted method explains all the samples.
+      Closest method: "spread"
+        INV-1
+          discount is 19.00, not 10.00 (+9.00): discount applied twice
+          net is 81.00, not 90.00 (-9.00): follows from another difference
+          tax is 16.20, not 18.00 (-1.80): follows from another difference
+          total is 97.20, not 108.00 (-10.80): follows from another difference
+        INV-2
+          net is 70.00, not 85.00 (-15.00): discount applied twice
+          tax is 14.00, not 17.00 (-3.00): discount applied twice
+          total is 84.00, not 102.00 (-18.00): follows from another difference
+        INV-3
+          net is 80.00, not 90.00 (-10.00): discount applied twice
+          total is 98.00, not 108.00 (-10.00): follows from another difference
+
+    1 add-on checked: 0 passed, 1 failed.
+
+    """)
+}
