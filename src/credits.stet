@@ -25,6 +25,7 @@ pub type Fault =
   | other_discount(NoteLine)
   | discount_twice(NoteLine)
   | unbalanced(Balance)
+  | other_share(Balance, due: Cents)
 
 // `invoice` is a position among the add-on's documents, and `notes` are ids.
 pub data BadReversal { invoice: Size, notes: List<Text>, faults: List<Fault> }
@@ -92,6 +93,7 @@ fn reversal_faults(invoice: Document, notes: [Document]) -> List<Fault> {
 
   notes.flat_map(note => mismatched_lines(invoice, note, settled))
     + line_faults(invoice, credits_by_line, is_full)
+    + discount_faults(invoice, notes, credits_by_line, is_full)
     + total_faults(invoice, notes, is_full)
 }
 
@@ -256,6 +258,62 @@ fn faults_at(index: Size, line: Line, credits: [Line], is_full: Bool) -> List<Fa
   } else {
     unbalanced([amount], is_full)
   }
+}
+
+// Short of a full credit, the credits also have to keep their share of the invoice's discount.
+fn discount_faults(
+  invoice: Document,
+  notes: [Document],
+  credits_by_line: [List<Line>],
+  is_full: Bool,
+) -> List<Fault> {
+  require credits_by_line.size == invoice.lines.size
+  proved require every target, credits in credits_by_line { credits == credits_for(notes, target) }
+  claim result.is_empty() == reversal.has_fair_discount(invoice, notes, is_full)
+
+  balance =
+    Balance.new(:discount, invoice.discount_taken(), notes.map(note => note.discount_taken()))
+  if not balance.is_acceptable(is_full) { return [:unbalanced(balance)] }
+  if is_full { return [] }
+
+  var amounts = List<Cents>()
+  for index, line in invoice.lines {
+    invariant amounts
+      == reversal.sharing_credits(invoice.lines[..index], notes).map(credit => credit.amount)
+
+    if takes_part(line) {
+      amounts.append(credits_by_line[index].map(credit => credit.amount))
+    }
+  }
+
+  due = exact.sum_cents(amounts).exact().times(stated_rate(invoice))
+  gap = balance.credited.exact().minus(due).abs()
+  if gap.minus(Fraction.of(amounts.size + 1, 100)).sign() <= 0 { return [] }
+  [:other_share(balance, due: due.rounded(:half_up))]
+}
+
+// The part of its lines' stated amounts that the invoice's discount takes off.
+fn stated_rate(invoice: Document) -> Fraction {
+  claim result.value() == reversal.stated_rate(invoice)
+
+  if invoice.off is :share(rate) { return rate }
+  sum = exact.sum_cents(invoice.lines.map(line => if takes_part(line) {
+    line.amount
+  } else {
+    Cents.of(0)
+  }))
+
+  if sum.sign() > 0 {
+    invoice.discount_taken().exact().divided_by(sum.exact())
+  } else {
+    Fraction.of(0)
+  }
+}
+
+fn takes_part(line: Line) -> Bool {
+  claim result == reversal.takes_part(line)
+
+  line.item.is_discountable and line.amount.sign() > 0
 }
 
 fn total_faults(invoice: Document, notes: [Document], is_full: Bool) -> List<Fault> {

@@ -19,6 +19,7 @@ fn outline(fault: Fault) -> Text {
     :other_discount(place) => "other_discount {place.line}"
     :discount_twice(place) => "discount_twice {place.line}"
     :unbalanced(balance) => "{balance.figure} {balance.left()}"
+    :other_share(balance, due) => "other_share {balance.credited} {due}"
   }
 }
 
@@ -81,7 +82,9 @@ test "a credit note may leave out its lines' tax" {
   expect audit([invoice(), note]).is_clean()
 }
 
-fn partial(items: [Item]) -> Document { Document { ..credit_note(items), is_partial: true } }
+fn partial(items: [Item], off: Str = "") -> Document {
+  Document { ..credit_note(items, per_line(), off), is_partial: true }
+}
 
 test "partial credit notes may give back some of an invoice, or all of it" {
   one_unit = partial([item("-1", "10", off: "10%")])
@@ -165,6 +168,53 @@ test "a partial credit note can't give back too much net, even if its total fits
     issued(per_line(), [item("1", "50", rate: "0"), item("1", "100"), item("1", "-20", rate: "0")])
   if each(true, false) { sold.net = none }
   expect faults_in([sold, partial([item("-1", "50", rate: "0"), item("-1", "82")])]) == "net -2.00"
+}
+
+test "a discount is reversed as the net is, and a missing one counts as 0.00" {
+  sold = issued(per_line(), [item("10", "10", rate: "0")], off: "10.00")
+  note = credit_note([item("-10", "10", rate: "0")], off: "-10.00")
+  expect audit([sold, note]).is_clean()
+  expect faults_in([sold, Document { ..note, discount: none }]) == "discount 10.00"
+  expect faults_in([Document { ..sold, discount: none }, note]) == "discount -10.00"
+  expect faults_in([sold, partial([item("-5", "10", rate: "0")], off: "-10.01")])
+    == "discount -0.01"
+}
+
+test "credits keep their share at any price, to a cent for each, plus one" {
+  sold = issued(per_line(), [item("10", "10")], off: each("10%", "10.00"))
+  (count, gap) = (each(1..=3), each(-5..=5))
+  kept = Cents.of(gap - 70 * count)
+  notes =
+    [partial([item("1", "-7")], off: "{kept}")] + List.filled(count - 1, partial([item("-1", "7")]))
+  expect faults_in([sold] + notes)
+    == if gap.abs() <= count + 1 { "" } else { "other_share {kept} {Cents.of(-70 * count)}" }
+}
+
+test "the share that's due is only rounded to be shown" {
+  sold = issued(per_line(), [item("10", "10.05")], off: "10%")
+  (kept, is_near) = each(("-0.98", false), ("-0.99", true), ("-1.02", true), ("-1.03", false))
+  expect faults_in([sold, partial([item("-1", "10.05")], off: kept)])
+    == if is_near { "" } else { "other_share {kept} -1.01" }
+}
+
+test "only the credits of lines that take part have a share, or allow a cent" {
+  postage = Item { ..item("1", "50"), is_discountable: false }
+  sold = issued(per_line(), [item("2", "50"), postage, item("2", "-5")], off: each("10%", "10.00"))
+  back = [item("-1", "50"), item("-1", "50"), item("-1", "-5")]
+  expect faults_in([sold, partial(back, off: "-5.02")]) == ""
+  expect faults_in([sold, partial(back, off: "-5.03")]) == "other_share -5.03 -5.00"
+}
+
+test "a credit can't lose its share by saying that it isn't discountable" {
+  sold = issued(per_line(), [item("2", "50")], off: "10%")
+  note = partial([Item { ..item("-1", "50"), is_discountable: false }], off: "10%")
+  expect faults_in([sold, note]) == "other_share 0.00 -5.00"
+}
+
+test "no share is due if no line takes part" {
+  postage = Item { ..item("2", "50"), is_discountable: false }
+  sold = Document { ..issued(per_line(), [postage], off: "10.00"), discount: cents("10") }
+  expect faults_in([sold, partial([item("-1", "50")], off: "-5.00")]) == "other_share -5.00 0.00"
 }
 
 // The claims only say whether there's a fault. This model says which ones, and where. Its amounts

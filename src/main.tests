@@ -676,3 +676,35 @@ test "a discount that's compounded, doubled or taken off after tax is pointed ou
 
     """)
 }
+
+test "a refund can't ignore its invoice's discount, or leave a cent of it" with scenarios {
+  invoice = sale_of_ten("INV-1", coupon("10.00", "10.00"), "90.00 18.00 108.00")
+  (half, whole) = (line_json("-5", "10.00", "-50.00"), line_json("-10", "10.00", "-100.00"))
+  in_full = coupon("-9.99", "-9.99") + [("credits", `"INV-1"`)]
+  files = [
+    file_json("Acme", [invoice, document_json("CN-1", [half], "-50.00 -10.00 -60.00", "INV-1")]),
+    file_json("Bright", [
+      invoice,
+      document_json("CN-1", [whole], "-90.01 -18.00 -108.01", more: in_full),
+    ]),
+  ]
+
+  expect_under(spread(), files, exit_code: 1, stdout: """
+    FAIL  Acme (2 samples)
+      Method in use: "spread"
+      Credit notes that don't reverse their invoices:
+        INV-1, credited by CN-1
+          discount is 10.00, and its credit of 0.00 should be -5.00
+
+    FAIL  Bright (2 samples)
+      Method in use: "spread"
+      Credit notes that don't reverse their invoices:
+        INV-1, credited by CN-1
+          discount is 10.00, and its credit of -9.99 leaves 0.01
+          net is 90.00, and its credit of -90.01 leaves -0.01
+          total is 108.00, and its credit of -108.01 leaves -0.01
+
+    2 add-ons checked: 0 passed, 2 failed.
+
+    """)
+}

@@ -191,6 +191,8 @@ fn fault_text(fault: Fault, invoice: Document) -> Text {
       amounts = "{balance.invoiced}, and its credit of {balance.credited} leaves {balance.left()}"
       "{figure_name(balance.figure, invoice)} is {amounts}"
     }
+    :other_share(balance, due) =>
+      "discount is {balance.invoiced}, and its credit of {balance.credited} should be {due}"
   }
 }
 

@@ -30,6 +30,7 @@ pub spec fn is_fair(invoice: Document, notes: [Document]) -> Bool {
   is_full = notes.any(note => not note.is_partial) or has_closed_invoice(invoice, notes)
   (every note in notes { matches_lines(invoice, note, settled_lines(invoice, notes)) })
     and has_fair_lines(invoice, notes, is_full)
+    and has_fair_discount(invoice, notes, is_full)
     and has_fair_totals(invoice, notes, is_full)
 }
 
@@ -148,6 +149,41 @@ pub spec fn is_fair_to_line(line: Line, credits: [Line], is_full: Bool) -> Bool 
       or credits.any(credit => credit.tax is none)
       or is_fair_refund(tax_of(line), -credits.sum(credit => tax_of(credit)), is_full))
 }
+
+pub spec fn has_fair_discount(invoice: Document, notes: [Document], is_full: Bool) -> Bool {
+  is_fair_refund(discount_of(invoice), -notes.sum(note => discount_of(note)), is_full)
+    and (is_full or keeps_share(invoice, notes))
+}
+
+// Whether the notes' discounts are what their credits call for, to a cent for each, plus one.
+pub spec fn keeps_share(invoice: Document, notes: [Document]) -> Bool {
+  opaque
+  credits = sharing_credits(invoice.lines, notes)
+  due = Ratio.of(credits.sum(credit => credit.amount.value()), 100).times(stated_rate(invoice))
+  gap = Ratio.of(notes.sum(note => discount_of(note)), 100).minus(due).abs()
+  gap.minus(Ratio.of(credits.size + 1, 100)).top <= 0
+}
+
+// The credits of those of an invoice's lines that take part in its discount.
+pub spec fn sharing_credits(lines: [Line], notes: [Document]) -> [Line] {
+  last = lines.last() else return []
+  sharing_credits(lines[..lines.size - 1], notes)
+    + if takes_part(last) { credits_for(notes, lines.size - 1) } else { [] }
+}
+
+pub spec fn takes_part(line: Line) -> Bool { line.item.is_discountable and line.amount.value() > 0 }
+
+pub spec fn stated_rate(invoice: Document) -> Ratio {
+  if invoice.off is :share(rate) { return rate.value() }
+  sum = invoice.lines.filter(line => takes_part(line)).sum(line => line.amount.value())
+  if sum > 0 {
+    Ratio.of(discount_of(invoice), 100).divided_by(Ratio.of(sum, 100))
+  } else {
+    Ratio.of(0, 1)
+  }
+}
+
+pub spec fn discount_of(document: Document) -> Int { document.discount?.value() else 0 }
 
 pub spec fn has_fair_totals(invoice: Document, notes: [Document], is_full: Bool) -> Bool {
   is_fair_refund(net_of(invoice), -notes.sum(note => net_of(note)), is_full)

@@ -173,6 +173,8 @@ pub fn Coupon.sign(self) -> Int {
 // A document that doesn't show its net implies one.
 pub fn Document.net_amount(self) -> Cents { @net else @total.minus(@tax) }
 
+pub fn Document.discount_taken(self) -> Cents { @discount else Cents.of(0) }
+
 // The item's value after its discount, with nothing rounded.
 pub spec fn Item.value(self) -> Ratio {
   full = @quantity.value().times(@unit_price.value())

@@ -68,6 +68,26 @@ pub proof fn no_invoice_is_overpaid(documents: [Document], invoice: Document) {
   unfold reversal.is_fair(invoice, reversal.notes_for(invoice, documents))
 }
 
+// Nor do its notes take back more of its discount than it gave, or less after a full credit.
+pub proof fn no_discount_is_overdrawn(documents: [Document], invoice: Document) {
+  require documents.has(invoice), invoice.credits is none
+
+  spec given = invoice.discount?.value() else 0
+  spec taken = -documents.sum(note => if note.credits == invoice.id {
+    note.discount?.value() else 0
+  } else {
+    0
+  })
+
+  claim if audit(documents).is_clean() {
+    (0 <= taken <= given or given <= taken <= 0)
+      and (taken == given
+        or every note in documents { note.credits != invoice.id or note.is_partial })
+  }
+
+  unfold reversal.is_fair(invoice, reversal.notes_for(invoice, documents))
+}
+
 // Money only goes back against a sample that's an invoice and isn't itself a refund.
 pub proof fn each_refund_has_a_charge(documents: [Document], document: Document) {
   require documents.has(document), document.total.value() < 0
@@ -85,6 +105,14 @@ pub proof fn mirror_image_is_accepted(invoice: Document, note: Document) {
   require every index, line in invoice.lines { is_mirror_image(line, note.lines[index]) }
   require note.net_amount().value() == -invoice.net_amount().value()
   require note.tax.value() == -invoice.tax.value(), note.total.value() == -invoice.total.value()
+  require reversal.discount_of(note) == -reversal.discount_of(invoice)
+
+  // Under a discount, a line that shows 0.00 has to be mirrored before rounding too.
+  require (invoice.off is :no_discount and invoice.discount is none)
+    or every index, line in invoice.lines {
+      line.amount.value() != 0 or line.item.value().plus(note.lines[index].item.value()).top == 0
+    }
+
   claim audit([invoice, note]).is_clean() and audit([note, invoice]).is_clean()
 
   prove every index in 0..invoice.lines.size {
