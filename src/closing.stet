@@ -4,19 +4,32 @@ part proofs/ledgers
 
 import ./exact { Cents, Fraction }
 import ./ratio { Ratio, total }
-import ./remainder { closes_invoice, closes_line, has_closed_line, invoice_of }
-import ./reversal { credits_among, credits_for, has_closed_invoice, is_used_up, net_of, notes_for }
+import ./remainder {
+  Source, closes_invoice, closes_line, has_closed_line, invoice_of, sources_among, sources_for,
+}
+import ./reversal {
+  credits_among, credits_for, discount_of, has_closed_invoice, is_used_up, net_of, notes_for,
+}
 import ./samples { Document, Line }
 
 // What a credit note closes. `lines` has an entry for each of the note's.
-pub data Closing { lines: List<ClosedLine?>, invoice: ClosedInvoice? }
+pub data Closing { lines: List<ClosedLine?>, invoice: ClosedInvoice?, may_take_what_is_left: Bool }
 
 // `before` has the invoice's line and its earlier credits. `is_exact` says whether the closing
 // credit cancels them before rounding.
-pub data ClosedLine { before: List<read Line>, is_exact: Bool }
+pub data ClosedLine { before: List<Place>, is_exact: Bool }
+
+// A position among the add-on's documents, and one among that document's lines.
+pub data Place { document: Size, line: Size }
 
 // The invoice, and the sums of what its earlier notes state or imply.
-pub data ClosedInvoice { invoice: read Document, net: Cents, tax: Cents, total: Cents }
+pub data ClosedInvoice {
+  invoice: read Document,
+  discount: Cents,
+  net: Cents,
+  tax: Cents,
+  total: Cents,
+}
 
 // Returns an entry for each document, which is none unless it credits one of the invoices.
 pub fn find(documents: [Document]) -> List<Closing?> {
@@ -31,15 +44,15 @@ pub fn find(documents: [Document]) -> List<Closing?> {
     invariant every _, at in invoices {
       notes = notes_for(documents[at], documents[..index])
       if ledgers[at] is some(ledger) {
-        ledger.invoice == documents[at] and ledger.notes == notes
+        ledger.documents == documents and ledger.invoice == documents[at] and ledger.notes == notes
       } else {
         notes.is_empty()
       }
     }
 
     if note.credits is some(id) and invoices.get(id) is some(at) {
-      var ledger = ledgers[at].take() else Ledger.new(documents[at])
-      closings.push(ledger.post(note))
+      var ledger = ledgers[at].take() else Ledger.new(documents[at], at, proof_only(documents))
+      closings.push(ledger.post(note, index))
       ledgers[at] = ledger
     } else {
       closings.push(none)
@@ -53,11 +66,12 @@ pub fn find(documents: [Document]) -> List<Closing?> {
 pub fn is_closed(invoice: Document, notes: [Document]) -> Bool {
   claim result == has_closed_invoice(invoice, notes)
 
-  var ledger = Ledger.new(invoice)
+  var ledger = Ledger.new(invoice, 0, proof_only([invoice] + notes))
   for index, note in notes {
     invariant ledger.invoice == invoice and ledger.notes == notes[..index]
+    invariant ledger.documents == [invoice] + notes
 
-    _ = ledger.post(note)
+    _ = ledger.post(note, index + 1)
   }
 
   ledger.is_closed
@@ -79,6 +93,7 @@ fn invoice_positions(documents: [Document]) -> Map<Text, Size> {
 
 // An invoice and its notes so far. Posting a note only visits the lines that it credits.
 type Ledger {
+  documents: ProofOnly<List<Document>>,  // those that its places refer to
   invoice: read Document,
   notes: List<read Document>,
   accounts: List<Account>,
@@ -89,24 +104,32 @@ type Ledger {
   claim every index, account in @accounts {
     account.line == @invoice.lines[index] and account.credits == credits_for(@notes, index)
   }
+  claim every index, account in @accounts {
+    are_at(account.places, @documents, sources_for(@invoice, @notes, index))
+  }
   claim are_open(@open_lines, @accounts)
   claim @is_closed == has_closed_invoice(@invoice, @notes)
 
-fn Ledger.new(invoice: Document) -> Ledger {
-  claim result.invoice == invoice and result.notes.is_empty()
+fn Ledger.new(invoice: Document, position: Size, documents: ProofOnly<List<Document>>) -> Ledger {
+  proved require documents.get(position) == invoice
+  claim result.documents == documents and result.invoice == invoice and result.notes.is_empty()
 
-  accounts = invoice.lines.map(line => Account.new(line))
+  accounts = List.filled_by(invoice.lines.size, line => {
+    Account.new(invoice.lines[line], Place { document: position, line })
+  })
+
   var open_lines = Set<Size>()
   for index, account in accounts {
     if not account.is_used_up() { open_lines.add(index) }
   }
 
-  Ledger { invoice, notes: [], accounts, open_lines, is_closed: false }
+  Ledger { documents, invoice, notes: [], accounts, open_lines, is_closed: false }
 }
 
-fn Ledger.post(edit self, take note: read Document) -> Closing {
-  claim @invoice == old @invoice and @notes == old @notes + [note]
-  claim is_closing(result, @invoice, old @notes, note)
+fn Ledger.post(edit self, take note: read Document, position: Size) -> Closing {
+  proved require @documents.get(position) == note
+  claim @documents == old @documents and @invoice == old @invoice and @notes == old @notes + [note]
+  claim is_closing(result, @documents, @invoice, old @notes, note)
 
   var lines = List<ClosedLine?>()
   for index, credit in note.lines {
@@ -117,8 +140,16 @@ fn Ledger.post(edit self, take note: read Document) -> Closing {
           == credits_for(@notes, target) + credits_among(note.lines[..index], target)
     }
 
+    invariant every target, account in @accounts {
+      sources =
+        sources_for(@invoice, @notes, target) + sources_among(note, note.lines[..index], target)
+      are_at(account.places, @documents, sources)
+    }
+
     invariant lines.size == index
-    invariant every done, found in lines { is_line_at(found, @invoice, @notes, note, done) }
+    invariant every done, found in lines {
+      is_line_at(found, @documents, @invoice, @notes, note, done)
+    }
 
     target = credit.credits_line else index
     if target >= @accounts.size {
@@ -126,7 +157,7 @@ fn Ledger.post(edit self, take note: read Document) -> Closing {
       continue
     }
 
-    lines.push(@accounts[target].post(credit))
+    lines.push(@accounts[target].post(credit, Place { document: position, line: index }))
     if @accounts[target].is_used_up() {
       _ = @open_lines.swap_remove(target)
     } else {
@@ -144,7 +175,18 @@ fn Ledger.post(edit self, take note: read Document) -> Closing {
   invoice = if closes { ClosedInvoice.new(@invoice, @notes) } else { none }
   @notes.push(note)
   if closes { @is_closed = true }
-  Closing { lines, invoice }
+  Closing { lines, invoice, may_take_what_is_left: may_take_what_is_left(@invoice, note) }
+}
+
+// What's left doesn't depend on the note's discount, so that could otherwise be anything.
+fn may_take_what_is_left(invoice: Document, note: Document) -> Bool {
+  claim result == remainder.may_take_what_is_left(invoice, note)
+
+  match note.off {
+    :no_discount => true
+    :share(rate) => invoice.off is :share(given) and rate.minus(given).sign() == 0
+    :fixed(off) => off.minus(note.discount_taken()).sign() == 0
+  }
 }
 
 fn ClosedInvoice.new(invoice: Document, earlier: [read Document]) -> ClosedInvoice {
@@ -152,6 +194,7 @@ fn ClosedInvoice.new(invoice: Document, earlier: [read Document]) -> ClosedInvoi
 
   ClosedInvoice {
     invoice,
+    discount: exact.sum_cents(earlier.map(note => note.discount_taken())),
     net: exact.sum_cents(earlier.map(note => note.net_amount())),
     tax: exact.sum_cents(earlier.map(note => note.tax)),
     total: exact.sum_cents(earlier.map(note => note.total)),
@@ -161,7 +204,8 @@ fn ClosedInvoice.new(invoice: Document, earlier: [read Document]) -> ClosedInvoi
 // A line of an invoice and its credits so far, with what they leave of it.
 type Account {
   line: read Line,
-  credits: List<read Line>,
+  credits: ProofOnly<List<Line>>,
+  places: List<Place>,  // of the line, and then of its credits
   stated_left: Cents,
   exact_left: Fraction,
   is_closed: Bool,
@@ -169,13 +213,14 @@ type Account {
   claim are_left(@line, @credits, @stated_left, @exact_left)
   claim @is_closed == has_closed_line(@line, @credits)
 
-fn Account.new(line: Line) -> Account {
-  claim result.line == line and result.credits.is_empty()
+fn Account.new(line: Line, place: Place) -> Account {
+  claim result.line == line and result.credits.is_empty() and result.places == [place]
 
   proof ratio.zero_laws(line.item.value())
   Account {
     line,
-    credits: [],
+    credits: proof_only([]),
+    places: [place],
     stated_left: line.amount,
     exact_left: line.item.exact_amount(),
     is_closed: false,
@@ -188,9 +233,11 @@ fn Account.is_used_up(self) -> Bool {
   is_nothing_left(@line, @stated_left, @exact_left)
 }
 
-fn Account.post(edit self, take credit: read Line) -> ClosedLine? {
+fn Account.post(edit self, credit: Line, place: Place) -> ClosedLine? {
   claim @line == old @line and @credits == old @credits + [credit]
+  claim @places == old @places + [place]
   claim is_line(result, @line, old @credits, credit)
+  claim if result is some(closed) { closed.before == old @places }
 
   proof one_more_credit(@line, @credits, credit)
   @stated_left = @stated_left.plus(credit.amount)
@@ -199,14 +246,13 @@ fn Account.post(edit self, take credit: read Line) -> ClosedLine? {
   prove is_nothing_left(@line, @stated_left, @exact_left) == is_used_up(@line, @credits + [credit])
   closes = not @is_closed and is_nothing_left(@line, @stated_left, @exact_left)
   closed = if closes {
-    var before: List<read Line> = [@line]
-    before.extend(@credits)
-    ClosedLine { before, is_exact: @exact_left.sign() == 0 }
+    ClosedLine { before: @places, is_exact: @exact_left.sign() == 0 }
   } else {
     none
   }
 
-  @credits.push(credit)
+  @credits = proof_only(@credits + [credit])
+  @places.push(place)
   if closes { @is_closed = true }
   closed
 }

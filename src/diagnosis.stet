@@ -4,7 +4,7 @@ import ./causes { Cause, Miss }
 import ./closing { Closing, are_closings }
 import ./comparison { Difference, Figure, are_unexplained }
 import ./exact { Cents }
-import ./leftover
+import ./leftover { Shares, are_usual_shares }
 import ./remainder { is_explained }
 import ./rules { Method }
 import ./samples { Document }
@@ -152,25 +152,38 @@ fn distance(method: Method, documents: [Document], closings: [Closing?]) -> Int 
   counts = documents.map(
     document => causes.misses(method, document).count(miss => miss.cause is not :carried)
   )
+  shares = leftover.usual_shares(method, documents)
   var total = 0
   for index, count in counts {
     invariant total == unexplained_sum(method, documents, counts[..index])
 
-    if count > 0 and not leftover.is_taken(method, documents, closings, index) { total += count }
+    if count > 0 and not leftover.is_taken(method, documents, closings, shares, index) {
+      total += count
+    }
   }
 
   total
 }
 
 // A note that has neither its usual figures nor what's left is compared with the usual ones.
-fn misses(method: Method, documents: [Document], closings: [Closing?], index: Size) -> List<Miss> {
+fn misses(
+  method: Method,
+  documents: [Document],
+  closings: [Closing?],
+  shares: [Shares],
+  index: Size,
+) -> List<Miss> {
   require index < documents.size
-  proved require are_closings(closings, documents)
+  proved require are_closings(closings, documents), are_usual_shares(shares, method, documents)
   claim result.is_empty() == is_explained(method, documents, index)
   claim result.is_empty() or result == causes.misses(method, documents[index])
 
   found = causes.misses(method, documents[index])
-  if found.is_empty() or leftover.is_taken(method, documents, closings, index) { [] } else { found }
+  if found.is_empty() or leftover.is_taken(method, documents, closings, shares, index) {
+    []
+  } else {
+    found
+  }
 }
 
 fn missed_samples(
@@ -183,9 +196,10 @@ fn missed_samples(
   proved require are_closings(closings, documents)
   claim are_missed_by(method, documents, result)
 
+  shares = leftover.usual_shares(method, documents)
   var samples = List<MissedSample>()
   for index in 0..documents.size {
-    findings = with_matches(misses(method, documents, closings, index), matches[index])
+    findings = with_matches(misses(method, documents, closings, shares, index), matches[index])
     if not findings.is_empty() { samples.push(MissedSample { document: index, findings }) }
   }
 

@@ -23,9 +23,14 @@ fn fits(method: Method, documents: [Document], closings: [Closing?]) -> Bool {
   proved require are_closings(closings, documents)
   claim result == explains_all(method, documents)
 
-  for index, document in documents {
-    if not explains(method, document)
-        and not leftover.is_taken(method, documents, closings, index) {
+  // Most methods are settled here, without sharing every document's discount.
+  first = documents.find_where(document => not explains(method, document)) else return true
+  if documents[first].credits is none { return false }
+
+  shares = leftover.usual_shares(method, documents)
+  for index in first..documents.size {
+    if not explains(method, documents[index])
+        and not leftover.is_taken(method, documents, closings, shares, index) {
       return false
     }
   }

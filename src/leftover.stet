@@ -4,102 +4,185 @@ part proofs/closed_figures
 import ./calculation {
   Charge, Figures, LineFigures, charge_for, entries_of, line_figures, with_totals,
 }
-import ./closing { ClosedInvoice, ClosedLine, Closing, are_closings }
+import ./closing {
+  ClosedInvoice, ClosedLine, Closing, Place, are_at, are_closings, is_at, is_closing,
+}
 import ./comparison { differences, follows }
-import ./exact { Cents }
-import ./remainder { Totals, closing_credit, is_explained, totals_of, usual, usual_totals }
+import ./definition { shares_in }
+import ./exact { Cents, Fraction }
+import ./remainder {
+  Source, Totals, closing_credit, is_explained, note_totals, row_with, sources_of, totals_of, usual,
+  usual_totals,
+}
 import ./reversal
 import ./rules { Method }
-import ./samples { Document, Item, Line }
+import ./samples { Document, Item }
+import ./sharing { values_of }
+
+// Each line's share of its document's discount, or nothing if there's no discount.
+pub type Shares = List<Fraction>
+
+// A share depends on its whole document, so they're worked out once, and not for each closing
+// credit.
+pub fn usual_shares(method: Method, documents: [Document]) -> List<Shares> {
+  claim are_usual_shares(result, method, documents)
+
+  documents.map(document => shares_of(method, document))
+}
+
+fn shares_of(method: Method, document: Document) -> Shares {
+  claim values_of(result) == shares_in(method, document)
+
+  if document.off is :no_discount { return [] }
+  items = document.items()
+  sharing.shares(method, document.coupon(), items, items.map(item => charge_for(method, item)))
+}
 
 // Whether the document at `index` is a credit note whose figures all take what's left.
-pub fn is_taken(method: Method, documents: [Document], closings: [Closing?], index: Size) -> Bool {
+pub fn is_taken(
+  method: Method,
+  documents: [Document],
+  closings: [Closing?],
+  shares: [Shares],
+  index: Size,
+) -> Bool {
   require index < documents.size
-  proved require are_closings(closings, documents)
+  proved require are_closings(closings, documents), are_usual_shares(shares, method, documents)
   claim (follows(documents[index], method) or result) == is_explained(method, documents, index)
 
   closes = closings[index] else return false
+  if not closes.may_take_what_is_left { return false }
   note = documents[index]
-  expected = figures(method, note, closes)
+  expected = figures(method, documents, shares, index, closes)
 
   // They're the figures that remainder.stet defines for this note.
   proof if remainder.invoice_of(note.credits, documents) is some(invoice) {
     earlier = reversal.notes_for(invoice, documents[..index])
-    same_rows(method, closes, invoice, earlier, note)
-    same_figures(note, expected, rows_of(method, note.lines, closes))
+    same_rows(method, documents, closes, invoice, earlier, note)
+    same_figures(note, expected, rows_of(method, documents, note, closes))
   }
 
   differences(note, expected).is_empty()
 }
 
-fn figures(method: Method, note: Document, closes: Closing) -> Figures {
-  require closes.lines.size == note.lines.size
-  claim are_rows(result.lines, rows_of(method, note.lines, closes))
+fn figures(
+  method: Method,
+  documents: [Document],
+  shares: [Shares],
+  index: Size,
+  closes: Closing,
+) -> Figures {
+  require index < documents.size, closes.lines.size == documents[index].lines.size
+  proved require are_usual_shares(shares, method, documents)
+  spec values = rows_of(method, documents, documents[index], closes)
+  claim are_rows(result.lines, values)
   claim totals_in(result)
     == if closes.invoice is some(closed) {
       left_of(method, closed)
     } else {
-      totals_of(method, rows_of(method, note.lines, closes))
+      note_totals(method, documents[index], values)
     }
 
-  rows = List.filled_by(note.lines.size, index => {
-    row_for(method, note.lines[index].item, closes.lines[index])
+  rows = List.filled_by(closes.lines.size, line => {
+    row_for(method, documents, shares, Place { document: index, line }, closes.lines[line])
   })
 
-  prove rows.map(row => row.value()) == rows_of(method, note.lines, closes)
-  added = add_up(method, rows)
+  prove rows.map(row => row.value()) == values
+  discount = if method.share_discount is :exact {
+    exact.sum(shares[index]).rounded(method.mode)
+  } else {
+    exact.sum_cents(rows.map(row => row.figures.share))
+  }
+
+  added = add_up(method, rows, discount)
   closed = closes.invoice else return added
-  whole = add_up(method, usual_rows(method, closed.invoice.lines))
+  whole = usual_figures(method, closed.invoice)
   Figures {
     lines: added.lines,
-    discount: added.discount,
+    discount: cancelling([whole.discount, closed.discount]),
     net: cancelling([whole.net, closed.net]),
     tax: cancelling([whole.tax, closed.tax]),
     total: cancelling([whole.total, closed.total]),
   }
 }
 
+fn usual_figures(method: Method, document: Document) -> Figures {
+  claim totals_in(result) == usual_totals(method, document)
+
+  shares = shares_of(method, document)
+  rows = List.filled_by(document.lines.size, index => {
+    usual_row(method, document.lines[index].item, shares.get(index))
+  })
+
+  prove rows.map(row => row.value()) == sources_of(document).map(source => usual(method, source))
+  add_up(method, rows, discount: exact.sum(shares).rounded(method.mode))
+}
+
 // A line's figures, and the charge that the method taxes and adds up for it.
 data Row { figures: LineFigures, charge: Charge }
 
-fn usual_row(method: Method, item: Item) -> Row {
-  claim result.value() == usual(method, item)
+fn Row.new(take figures: LineFigures, take charge: Charge, share: Fraction?) -> Row {
+  Row { figures, charge: if share is some(off) { charge.less(off) } else { charge } }
+}
+
+fn usual_row(method: Method, item: Item, share: Fraction?) -> Row {
+  claim result.value() == row_with(method, item, share?.value())
 
   charge = charge_for(method, item)
-  Row { figures: line_figures(method, charge, none), charge }
+  Row.new(line_figures(method, charge, share), charge, share)
 }
 
-fn usual_rows(method: Method, lines: [Line]) -> List<Row> {
-  claim result.map(row => row.value()) == lines.map(line => usual(method, line.item))
+fn usual_row_at(method: Method, documents: [Document], shares: [Shares], place: Place) -> Row {
+  proved require are_usual_shares(shares, method, documents)
+  claim source_at(documents, place) is some(source) and result.value() == usual(method, source)
 
-  lines.map(line => usual_row(method, line.item))
+  item = documents[place.document].lines[place.line].item
+  usual_row(method, item, shares[place.document].get(place.line))
 }
 
-fn row_for(method: Method, item: Item, closes: ClosedLine?) -> Row {
-  claim result.value() == row_of(method, item, closes)
+fn row_for(
+  method: Method,
+  documents: [Document],
+  shares: [Shares],
+  place: Place,
+  closes: ClosedLine?,
+) -> Row {
+  proved require are_usual_shares(shares, method, documents)
+  claim source_at(documents, place) is some(own)
+    and result.value() == row_of(method, documents, own, closes)
 
-  var row = usual_row(method, item)
-  closed = closes else return row
-  before = closed.before.map(earlier => usual_row(method, earlier.item))
-  proof same_sums(method, before, closed.before)
-  row.figures.tax = cancelling(before.map(earlier => earlier.figures.tax))
+  closed = closes else return usual_row_at(method, documents, shares, place)
+  before = closed.before.map(earlier => usual_row_at(method, documents, shares, earlier))
+  proof same_sums(method, before, sources_at(documents, closed.before))
+  var charge = charge_for(method, documents[place.document].lines[place.line].item)
+  var left = LineFigures {
+    amount: charge.amount.rounded(method.mode),
+    share: cancelling(before.map(earlier => earlier.figures.share)),
+    tax: cancelling(before.map(earlier => earlier.figures.tax)),
+  }
 
   // Otherwise a credit for one unit could take all that's left of the line.
   if closed.is_exact {
-    row.figures.amount = cancelling(before.map(earlier => earlier.figures.amount))
-    if method.round_amounts is :each_line { row.charge.amount = row.figures.amount.exact() }
+    left.amount = cancelling(before.map(earlier => earlier.figures.amount))
+    if method.round_amounts is :each_line { charge.amount = left.amount.exact() }
   }
 
-  row
+  if method.share_discount is :exact {
+    return Row.new(left, charge, shares[place.document].get(place.line))
+  }
+
+  share = left.share.exact()
+  Row.new(left, charge, share)
 }
 
-fn add_up(method: Method, rows: [Row]) -> Figures {
+fn add_up(method: Method, rows: [Row], take discount: Cents) -> Figures {
   spec values = rows.map(row => row.value())
-  claim are_rows(result.lines, values) and totals_in(result) == totals_of(method, values)
+  claim are_rows(result.lines, values)
+  claim totals_in(result) == totals_of(method, values, discount.value())
 
   charges = rows.map(row => row.charge)
   prove entries_of(charges) == values.map(row => row.entry)
-  with_totals(method, charges, rows.map(row => row.figures), discount: Cents.of(0))
+  with_totals(method, charges, rows.map(row => row.figures), discount)
 }
 
 fn cancelling(amounts: [Cents]) -> Cents {

@@ -708,3 +708,28 @@ test "a refund can't ignore its invoice's discount, or leave a cent of it" with 
 
     """)
 }
+
+fn discounted_return(id: Str, off: Str, discount: Str, totals: Str) -> Text {
+  line = line_json("-1", "10.05", "-10.05", share(discount))
+  document_json(id, [line], totals, "INV-1", coupon(off, discount))
+}
+
+test "the credit that closes a line may take what's left of its share" with scenarios {
+  sold = [line_json("3", "10.05", "30.15", share("3.02")), line_json("1", "4.00", "4.00", excluded)]
+  postage = line_json("-1", "4.00", "-4.00", [("credits_line", "2")])
+  file = file_json("Acme", [
+    document_json("INV-1", sold, "31.13 6.23 37.36", more: coupon("10%", "3.02")),
+    discounted_return("CN-1", "10%", "-1.01", "-9.04 -1.81 -10.85"),
+    discounted_return("CN-2", "-1.01", "-1.01", "-9.04 -1.81 -10.85"),
+    discounted_return("CN-3", "10%", "-1.00", "-9.05 -1.81 -10.86"),
+    document_json("CN-4", [postage], "-4.00 -0.80 -4.80", "INV-1"),
+  ])
+
+  expect_under(spread(), [file], exit_code: 0, stdout: """
+    PASS  Acme (5 samples)
+      Method in use: "spread"
+
+    1 add-on checked: 1 passed, 0 failed.
+
+    """)
+}

@@ -1,10 +1,11 @@
 // What it means for a credit note to take what's left, as README.md describes it. closing.stet is
 // proved to follow this.
 import ./comparison { follows }
-import ./definition { Entry, document_tax, entry_for, tax_on }
+import ./definition { Entry, document_tax, entry_for, less_share, shares_in, shown, tax_on }
 import ./ratio { Ratio, total }
 import ./reversal {
-  credits_among, credits_every_line, credits_for, has_closed_invoice, is_used_up, net_of, notes_for,
+  credits_among, credits_every_line, credits_for, discount_of, has_closed_invoice, is_used_up,
+  net_of, notes_for,
 }
 import ./rules { Method }
 import ./samples { Document, Item, Line }
@@ -38,47 +39,95 @@ pub spec fn takes_what_is_left(
   note: Document,
 ) -> Bool {
   opaque
-  lines = note_rows(method, invoice, earlier, note.lines)
+  lines = note_rows(method, invoice, earlier, note)
   totals = if closes_invoice(invoice, earlier, note) {
     whole = usual_totals(method, invoice)
     Totals {
+      discount: -whole.discount - earlier.sum(done => discount_of(done)),
       net: -whole.net - earlier.sum(done => net_of(done)),
       tax: -whole.tax - earlier.sum(done => done.tax.value()),
       total: -whole.total - earlier.sum(done => done.total.value()),
     }
   } else {
-    totals_of(method, lines)
+    note_totals(method, note, lines)
   }
 
-  states(note, lines, totals)
+  may_take_what_is_left(invoice, note) and states(note, lines, totals)
 }
 
+pub spec fn may_take_what_is_left(invoice: Document, note: Document) -> Bool {
+  match note.off {
+    :no_discount => true
+    :share(rate) => invoice.off is :share(given) and rate.value().minus(given.value()).top == 0
+    :fixed(off) => off.value() == discount_of(note)
+  }
+}
+
+// A line's item and where it stands, since its share depends on the rest of its document.
+pub spec data Source { item: Item, document: Document, index: Int }
+
 // A line's figures in cents, and the entry that the method taxes and adds up for it.
-pub spec data Row { amount: Int, tax: Int, entry: Entry }
-pub spec data Totals { net: Int, tax: Int, total: Int }
+pub spec data Row { amount: Int, share: Int, tax: Int, entry: Entry }
+pub spec data Totals { discount: Int, net: Int, tax: Int, total: Int }
 
 pub spec fn states(note: Document, lines: [Row], totals: Totals) -> Bool {
   note.lines.size == lines.size
     and (every index, line in note.lines {
       line.amount.value() == lines[index].amount
+        and (line.discount_share is none or line.discount_share?.value() == lines[index].share)
         and (line.tax is none or line.tax?.value() == lines[index].tax)
     })
+    and (note.discount is none or note.discount?.value() == totals.discount)
     and (note.net is none or note.net?.value() == totals.net)
     and note.tax.value() == totals.tax
     and note.total.value() == totals.total
 }
 
-pub spec fn usual(method: Method, item: Item) -> Row {
-  entry = entry_for(method, item)
+pub spec fn sources_of(document: Document) -> [Source] {
+  claim result.size == document.lines.size
+  claim every index, source in result {
+    source == Source { item: document.lines[index].item, document, index }
+  }
+
+  range_list(0, document.lines.size)
+    .map(index => Source { item: document.lines[index].item, document, index })
+}
+
+pub spec fn usual_share(method: Method, source: Source) -> Ratio? {
+  shares_in(method, source.document).get(source.index)
+}
+
+pub spec fn usual(method: Method, source: Source) -> Row {
+  row_with(method, source.item, usual_share(method, source))
+}
+
+pub spec fn row_with(method: Method, item: Item, share: Ratio?) -> Row {
+  full = entry_for(method, item)
+  entry = less_share(full, share)
   tax = tax_on(method, entry).rounded(method.tax_mode)
-  Row { amount: entry.amount.rounded(method.mode), tax, entry }
+  Row { amount: full.amount.rounded(method.mode), share: shown(method, share), tax, entry }
+}
+
+pub spec fn usual_discount(method: Method, document: Document) -> Int {
+  total(shares_in(method, document)).rounded(method.mode)
 }
 
 pub spec fn usual_totals(method: Method, document: Document) -> Totals {
-  totals_of(method, document.lines.map(line => usual(method, line.item)))
+  lines = sources_of(document).map(source => usual(method, source))
+  totals_of(method, lines, usual_discount(method, document))
 }
 
-pub spec fn totals_of(method: Method, lines: [Row]) -> Totals {
+pub spec fn note_totals(method: Method, note: Document, lines: [Row]) -> Totals {
+  discount = if method.share_discount is :exact {
+    usual_discount(method, note)
+  } else {
+    lines.sum(line => line.share)
+  }
+
+  totals_of(method, lines, discount)
+}
+
+pub spec fn totals_of(method: Method, lines: [Row], discount: Int) -> Totals {
   entries = lines.map(line => line.entry)
   subtotal = total(entries.map(entry => entry.amount)).rounded(method.mode)
   tax = if method.round_tax is :each_line {
@@ -88,8 +137,8 @@ pub spec fn totals_of(method: Method, lines: [Row]) -> Totals {
   }
 
   match method.prices {
-    :exclusive => Totals { net: subtotal, tax, total: subtotal + tax }
-    :inclusive => Totals { net: subtotal - tax, tax, total: subtotal }
+    :exclusive => Totals { discount, net: subtotal, tax, total: subtotal + tax }
+    :inclusive => Totals { discount, net: subtotal - tax, tax, total: subtotal }
   }
 }
 
@@ -97,16 +146,15 @@ pub spec fn note_rows(
   method: Method,
   invoice: Document,
   earlier: [Document],
-  lines: [Line],
+  note: Document,
 ) -> [Row] {
-  claim result.size == lines.size
+  claim result.size == note.lines.size
   claim every index, row in result {
-    row == note_row(method, invoice, earlier, lines[..index], lines[index])
+    row == note_row(method, invoice, earlier, note, note.lines[..index], note.lines[index])
   }
 
-  last = lines.last() else return []
-  above = lines[..lines.size - 1]
-  note_rows(method, invoice, earlier, above) + [note_row(method, invoice, earlier, above, last)]
+  range_list(0, note.lines.size)
+    .map(index => note_row(method, invoice, earlier, note, note.lines[..index], note.lines[index]))
 }
 
 // `above` has the note's lines that come before this credit.
@@ -114,29 +162,59 @@ pub spec fn note_row(
   method: Method,
   invoice: Document,
   earlier: [Document],
+  note: Document,
   above: [Line],
   credit: Line,
 ) -> Row {
   opaque
+  own = Source { item: credit.item, document: note, index: above.size }
   target = credit.credits_line else above.size
   before = credits_for(earlier, target) + credits_among(above, target)
   if invoice.lines.get(target) is some(line) and closes_line(line, before, credit) {
     is_exact = reversal.cancels_exactly(line, before + [credit])
-    closing_credit(method, credit.item, [line] + before, is_exact)
+    cancelled = sources_for(invoice, earlier, target) + sources_among(note, above, target)
+    closing_credit(method, own, cancelled, is_exact)
   } else {
-    usual(method, credit.item)
+    usual(method, own)
   }
 }
 
-// `before` has the invoice's line and its earlier credits.
-pub spec fn closing_credit(method: Method, item: Item, before: [Line], is_exact: Bool) -> Row {
-  own = usual(method, item)
-  tax = -before.sum(done => usual(method, done.item).tax)
-  if not is_exact { return Row { ..own, tax } }
+// The invoice's line at `target`, and then its credits.
+pub spec fn sources_for(invoice: Document, notes: [Document], target: Int) -> [Source] {
+  line = invoice.lines.get(target) else return []
+  last = notes.last() else return [Source { item: line.item, document: invoice, index: target }]
+  sources_for(invoice, notes[..notes.size - 1], target) + sources_among(last, last.lines, target)
+}
 
-  amount = -before.sum(done => usual(method, done.item).amount)
-  rounded = Entry { ..own.entry, amount: Ratio.of(amount, 100) }
-  Row { amount, tax, entry: if method.round_amounts is :each_line { rounded } else { own.entry } }
+// `lines` has the note's first few.
+pub spec fn sources_among(note: Document, lines: [Line], target: Int) -> [Source] {
+  last = lines.last() else return []
+  index = lines.size - 1
+  earlier = sources_among(note, lines[..index], target)
+  if (last.credits_line else index) != target { return earlier }
+  earlier + [Source { item: last.item, document: note, index }]
+}
+
+// `before` has the invoice's line and its earlier credits.
+pub spec fn closing_credit(method: Method, own: Source, before: [Source], is_exact: Bool) -> Row {
+  amount = if is_exact {
+    -before.sum(done => usual(method, done).amount)
+  } else {
+    usual(method, own).amount
+  }
+
+  share = -before.sum(done => usual(method, done).share)
+  tax = -before.sum(done => usual(method, done).tax)
+
+  var full = entry_for(method, own.item)
+  if is_exact and method.round_amounts is :each_line { full.amount = Ratio.of(amount, 100) }
+  off = if method.share_discount is :exact {
+    usual_share(method, own)
+  } else {
+    some(Ratio.of(share, 100))
+  }
+
+  Row { amount, share, tax, entry: less_share(full, off) }
 }
 
 // Whether the credit is the first with which the line counts as credited in full.

@@ -1,5 +1,5 @@
 import ./exact { Cents }
-import ./helpers { credit_note, issued, item, per_line }
+import ./helpers { credit_note, discount, issued, item, per_line }
 import ./samples { Document }
 
 type Units = Int where 2 <= it <= 5
@@ -15,21 +15,31 @@ fn Sale.item(self, units: Int) -> samples.Item {
 
 fn left_of(figures: [Cents]) -> Cents { Cents.of(0).minus(exact.sum_cents(figures)) }
 
+const coupons: List<Text> = ["", "7.5%"]
+
 // The units come back one by one, and the last note has a unit of each line and cancels each
 // figure.
-fn returned_in_parts(method: Method, sales: [Sale]) -> List<Document> {
-  var documents: List<Document> = [issued(method, sales.map(sale => sale.item(sale.units)))]
-  var last = Document { ..credit_note(sales.map(sale => sale.item(-1)), method), is_partial: true }
+fn returned_in_parts(method: Method, sales: [Sale], off: Str) -> List<Document> {
+  var documents: List<Document> = [
+    issued(method, sales.map(sale => sale.item(sale.units)), "A", off),
+  ]
+  var last = Document {
+    ..credit_note(sales.map(sale => sale.item(-1)), method, off),
+    is_partial: true,
+  }
+
   for index, sale in sales {
-    var note = Document { ..credit_note([sale.item(-1)], method), is_partial: true }
+    var note = Document { ..credit_note([sale.item(-1)], method, off), is_partial: true }
     note.lines[0].credits_line = index
     documents.append(List.filled(sale.units - 1, note))
 
     lines = [documents[0].lines[index]] + List.filled(sale.units - 1, note.lines[0])
     last.lines[index].amount = left_of(lines.map(line => line.amount))
+    last.lines[index].discount_share = left_of(lines.filter_map(line => line.discount_share))
     last.lines[index].tax = left_of(lines.filter_map(line => line.tax))
   }
 
+  last.discount = left_of(documents.map(document => document.discount_taken()))
   last.net = left_of(documents.map(document => document.net_amount()))
   last.tax = left_of(documents.map(document => document.tax))
   last.total = left_of(documents.map(document => document.total))
@@ -41,20 +51,22 @@ fn passes(method: Method, documents: [Document]) -> Bool {
 }
 
 test "an honest return in parts passes under any method" (method: Method, sales: Sales) {
-  expect passes(method, returned_in_parts(method, sales))
+  expect passes(method, returned_in_parts(method, sales, each(coupons)))
 }
 
 test "the last note of a return can't give back a cent more or less" (
   method: Method,
   sales: Sales,
 ) {
-  var documents = returned_in_parts(method, sales)
+  var documents = returned_in_parts(method, sales, each(coupons))
   error = Cents.of(each(1, -1))
   edit last = documents[documents.size - 1]
-  match each(0..4) {
+  match each(0..6) {
     0 => last.lines[0].amount = last.lines[0].amount.plus(error)
     1 => last.lines[0].tax = last.lines[0].tax?.plus(error)
     2 => (last.net, last.total) = (last.net?.plus(error), last.total.plus(error))
+    3 => last.lines[0].discount_share = last.lines[0].discount_share?.plus(error)
+    4 => last.discount = last.discount?.plus(error)
     else => (last.tax, last.total) = (last.tax.plus(error), last.total.plus(error))
   }
 
@@ -73,6 +85,38 @@ test "the last tax may go the other way, if the earlier ones were rounded past t
 }
 
 test "a return can't go on after the note that takes what's left" (method: Method, sales: Sales) {
-  documents = returned_in_parts(method, sales)
+  documents = returned_in_parts(method, sales, each(coupons))
   expect not passes(method, documents + [documents[each(1, documents.size - 1)]])
+}
+
+test "only a note whose own discount agrees may take what's left" {
+  sale = Sale { units: 3, mills: 1050, has_discount: false, is_reduced: false }
+  var documents = returned_in_parts(per_line(), [sale], "10%")
+  expect documents.map(document => "{document.discount_taken()}")
+    == ["0.32", "-0.11", "-0.11", "-0.10"]
+
+  (sold_with, returned_with, is_allowed) = each(
+    ("10%", "10.0%", true),
+    ("10%", "-0.10", true),
+    ("10%", "", true),
+    ("0.32", "-0.10", true),
+    ("10%", "11%", false),
+    ("10%", "-0.11", false),
+    ("0.32", "10%", false),
+  )
+  documents[0].off = discount(sold_with)
+  documents[3].off = discount(returned_with)
+  expect passes(per_line(), documents) == is_allowed
+}
+
+test "a lone mirror image passes under any method and discount" (
+  method: Method,
+  sales: Sales,
+  is_partial: Bool,
+) {
+  (off, back) = each(("7.5%", "7.5%"), ("100%", "100%"), ("0.01", "-0.01"), ("7.77", "-7.77"))
+  twice = sales + sales  // so that remainders tie
+  invoice = issued(method, twice.map(sale => sale.item(sale.units)), "A", off)
+  note = credit_note(twice.map(sale => sale.item(-sale.units)), method, back)
+  expect passes(method, [invoice, Document { ..note, is_partial }])
 }

@@ -4,31 +4,58 @@ part of leftover
 spec fn Row.value(self) -> remainder.Row {
   remainder.Row {
     amount: @figures.amount.value(),
+    share: @figures.share.value(),
     tax: @figures.tax.value(),
     entry: @charge.entry(),
   }
 }
 
-spec fn row_of(method: Method, item: Item, closes: ClosedLine?) -> remainder.Row {
-  opaque
-  closed = closes else return usual(method, item)
-  closing_credit(method, item, closed.before, closed.is_exact)
+pub spec fn are_usual_shares(shares: [Shares], method: Method, documents: [Document]) -> Bool {
+  shares.size == documents.size and every index, document in documents {
+    values_of(shares[index]) == shares_in(method, document)
+  }
 }
 
-spec fn rows_of(method: Method, lines: [Line], closes: Closing) -> [remainder.Row] {
-  claim result.size == lines.size
-  claim every index, row in result {
-    row == row_of(method, lines[index].item, closes.lines.get(index) else none)
+spec fn source_at(documents: [Document], place: Place) -> Source? {
+  document = try documents.get(place.document)
+  Source { item: (try document.lines.get(place.line)).item, document, index: place.line }
+}
+
+spec fn sources_at(documents: [Document], places: [Place]) -> [Source] {
+  claim if every place in places { source_at(documents, place) is not none } {
+    result.size == places.size
+      and every at, place in places { source_at(documents, place) == some(result[at]) }
   }
 
-  last = lines.last() else return []
-  rows_of(method, lines[..lines.size - 1], closes)
-    + [row_of(method, last.item, closes.lines.get(lines.size - 1) else none)]
+  last = places.last() else return []
+  source = source_at(documents, last) else return []
+  sources_at(documents, places[..places.size - 1]) + [source]
+}
+
+spec fn row_of(
+  method: Method,
+  documents: [Document],
+  own: Source,
+  closes: ClosedLine?,
+) -> remainder.Row {
+  opaque
+  closed = closes else return usual(method, own)
+  closing_credit(method, own, sources_at(documents, closed.before), closed.is_exact)
+}
+
+spec fn rows_of(
+  method: Method,
+  documents: [Document],
+  note: Document,
+  closes: Closing,
+) -> [remainder.Row] {
+  sources_of(note).map(own => row_of(method, documents, own, closes.lines.get(own.index) else none))
 }
 
 spec fn left_of(method: Method, closed: ClosedInvoice) -> Totals {
   whole = usual_totals(method, closed.invoice)
   Totals {
+    discount: -whole.discount - closed.discount.value(),
     net: -whole.net - closed.net.value(),
     tax: -whole.tax - closed.tax.value(),
     total: -whole.total - closed.total.value(),
@@ -37,24 +64,32 @@ spec fn left_of(method: Method, closed: ClosedInvoice) -> Totals {
 
 spec fn are_rows(lines: [LineFigures], rows: [remainder.Row]) -> Bool {
   lines.size == rows.size and every index, line in lines {
-    line.amount.value() == rows[index].amount and line.tax.value() == rows[index].tax
+    line.amount.value() == rows[index].amount
+      and line.share.value() == rows[index].share
+      and line.tax.value() == rows[index].tax
   }
 }
 
 spec fn totals_in(given: Figures) -> Totals {
-  Totals { net: given.net.value(), tax: given.tax.value(), total: given.total.value() }
+  Totals {
+    discount: given.discount.value(),
+    net: given.net.value(),
+    tax: given.tax.value(),
+    total: given.total.value(),
+  }
 }
 
 proof fn same_rows(
   method: Method,
+  documents: [Document],
   closes: Closing,
   invoice: Document,
   earlier: [Document],
   note: Document,
 ) {
-  require closing.is_closing(closes, invoice, earlier, note)
-  claim rows_of(method, note.lines, closes)
-    == remainder.note_rows(method, invoice, earlier, note.lines)
+  require is_closing(closes, documents, invoice, earlier, note)
+  claim rows_of(method, documents, note, closes)
+    == remainder.note_rows(method, invoice, earlier, note)
 }
 
 proof fn same_figures(note: Document, expected: Figures, rows: [remainder.Row]) {
@@ -63,22 +98,31 @@ proof fn same_figures(note: Document, expected: Figures, rows: [remainder.Row]) 
 
   prove every index, line in note.lines {
     (line.amount == expected.lines[index].amount) == (line.amount.value() == rows[index].amount)
+      and (line.discount_share == expected.lines[index].share)
+        == (line.discount_share?.value() == rows[index].share)
       and (line.tax == expected.lines[index].tax) == (line.tax?.value() == rows[index].tax)
   } by {
     line.amount.count.equals_by_value(expected.lines[index].amount.count)
+    if line.discount_share is some(share) {
+      share.count.equals_by_value(expected.lines[index].share.count)
+    }
+
     if line.tax is some(tax) { tax.count.equals_by_value(expected.lines[index].tax.count) }
   }
 
+  if note.discount is some(discount) { discount.count.equals_by_value(expected.discount.count) }
   if note.net is some(net) { net.count.equals_by_value(expected.net.count) }
   note.tax.count.equals_by_value(expected.tax.count)
   note.total.count.equals_by_value(expected.total.count)
 }
 
-proof fn same_sums(method: Method, rows: [Row], lines: [Line]) {
-  require rows.size == lines.size
-  require every index, row in rows { row.value() == usual(method, lines[index].item) }
+proof fn same_sums(method: Method, rows: [Row], sources: [Source]) {
+  require rows.size == sources.size
+  require every index, row in rows { row.value() == usual(method, sources[index]) }
   claim rows.map(row => row.figures.tax).sum(tax => tax.value())
-    == lines.sum(line => usual(method, line.item).tax)
+    == sources.sum(source => usual(method, source).tax)
+  claim rows.map(row => row.figures.share).sum(share => share.value())
+    == sources.sum(source => usual(method, source).share)
   claim rows.map(row => row.figures.amount).sum(amount => amount.value())
-    == lines.sum(line => usual(method, line.item).amount)
+    == sources.sum(source => usual(method, source).amount)
 }

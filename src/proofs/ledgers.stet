@@ -11,23 +11,28 @@ pub spec fn is_closing_at(found: Closing?, documents: [Document], index: Int) ->
   note = documents.get(index) else return false
   invoice = invoice_of(note.credits, documents) else return found is none
   found is some(closing)
-    and is_closing(closing, invoice, notes_for(invoice, documents[..index]), note)
+    and is_closing(closing, documents, invoice, notes_for(invoice, documents[..index]), note)
 }
 
 pub spec fn is_closing(
   closing: Closing,
+  documents: [Document],
   invoice: Document,
   earlier: [Document],
   note: Document,
 ) -> Bool {
   closing.lines.size == note.lines.size
-    and (every index, found in closing.lines { is_line_at(found, invoice, earlier, note, index) })
+    and (every index, found in closing.lines {
+      is_line_at(found, documents, invoice, earlier, note, index)
+    })
     and (closing.invoice is not none) == closes_invoice(invoice, earlier, note)
     and (if closing.invoice is some(closed) { closed.is_for(invoice, earlier) } else { true })
+    and closing.may_take_what_is_left == remainder.may_take_what_is_left(invoice, note)
 }
 
 pub spec fn is_line_at(
   found: ClosedLine?,
+  documents: [Document],
   invoice: Document,
   earlier: [Document],
   note: Document,
@@ -38,18 +43,31 @@ pub spec fn is_line_at(
   target = credit.credits_line else index
   line = invoice.lines.get(target) else return found is none
   before = credits_for(earlier, target) + credits_among(note.lines[..index], target)
+  sources = sources_for(invoice, earlier, target) + sources_among(note, note.lines[..index], target)
   is_line(found, line, before, credit)
+    and (if found is some(closed) { are_at(closed.before, documents, sources) } else { true })
+}
+
+pub spec fn are_at(places: [Place], documents: [Document], sources: [Source]) -> Bool {
+  opaque
+  places.size == sources.size and every at, place in places { is_at(place, documents, sources[at]) }
+}
+
+pub spec fn is_at(place: Place, documents: [Document], source: Source) -> Bool {
+  documents.get(place.document) is some(document)
+    and document.lines.get(place.line) is some(line)
+    and source == Source { item: line.item, document, index: place.line }
 }
 
 pub spec fn is_line(found: ClosedLine?, line: Line, before: [Line], credit: Line) -> Bool {
   closed = found else return not closes_line(line, before, credit)
   closes_line(line, before, credit)
-    and closed.before == [line] + before
     and closed.is_exact == reversal.cancels_exactly(line, before + [credit])
 }
 
 pub spec fn ClosedInvoice.is_for(self, invoice: Document, earlier: [Document]) -> Bool {
   @invoice == invoice
+    and @discount.value() == earlier.sum(note => discount_of(note))
     and @net.value() == earlier.sum(note => net_of(note))
     and @tax.value() == earlier.sum(note => note.tax.value())
     and @total.value() == earlier.sum(note => note.total.value())
