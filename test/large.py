@@ -30,12 +30,15 @@ CHOICES = {
     "round_tax": ["each_line", "each_rate", "total"],
     "round_amounts": ["each_line", "total"],
     "round_discounts": ["with_amount", "separately", "each_unit"],
+    "share_discount": ["largest_remainder", "each_line", "exact"],
     "mode": list(MODES),
 }
 METHODS = [
     dict(zip(CHOICES, values), name=" ".join(values))
     for values in itertools.product(*CHOICES.values())
 ]
+METHODS = [each for each in METHODS if each["round_amounts"] != "total" or each["share_discount"] == "exact"]
+CENT = Decimal("0.01")
 
 
 def to_cent(amount, method):
@@ -55,26 +58,62 @@ def line_amount(item, method):
     return to_cent(amount, method) if method["round_amounts"] == "each_line" else amount
 
 
-def issue(document_id, items, method, left={}):
+def shares_of(amounts, heading, method):
+    """`amounts` has zero for each line that doesn't take part."""
+    whole, percent = sum(amounts), heading.get("discount_percent", 0)
+    if not whole:
+        return amounts
+    if percent and method["share_discount"] == "each_line":
+        return [to_cent(amount * percent / 100, method) for amount in amounts]
+
+    discount = whole * percent / 100 if percent else min(heading.get("discount_amount", 0), whole, key=abs)
+    if method["share_discount"] == "exact":
+        return [discount * amount / whole for amount in amounts]
+
+    cents = abs(to_cent(discount, method)) * 100
+    quotas = [divmod(cents * abs(amount), abs(whole)) for amount in amounts]
+    spare = int(cents - sum(share for share, _ in quotas))
+    lucky = set(sorted(range(len(quotas)), key=lambda at: (-quotas[at][1], at))[:spare])
+    return [(share + (at in lucky)) * CENT.copy_sign(whole) for at, (share, _) in enumerate(quotas)]
+
+
+def issue(heading, items, method, left={}):
     """`left` has the figures of any lines that take what's left, by their positions."""
-    is_inclusive = method["prices"] == "inclusive"
-    lines, taxes, subtotal = [], {}, 0
-    for index, item in enumerate(items):
-        amount, rate = line_amount(item, method), Decimal(RATES[item["tax_code"]])
-        figures = left.get(index, {})
+    is_inclusive, sign = method["prices"] == "inclusive", -1 if "credits" in heading else 1
+    amounts = [line_amount(item, method) for item in items]
+    taking_part = [
+        amount if item.get("discountable", True) and amount * sign > 0 else Decimal(0)
+        for item, amount in zip(items, amounts)
+    ]
+    shares = shares_of(taking_part, heading, method)
+
+    lines, taxes, subtotal, discount = [], {}, 0, 0
+    for index, (item, amount, share) in enumerate(zip(items, amounts, shares)):
+        rate, figures = Decimal(RATES[item["tax_code"]]), left.get(index, {})
         if method["round_amounts"] == "each_line":
             amount = figures.get("amount", amount)
-        tax = amount * rate / (100 + rate if is_inclusive else 100)
+        if method["share_discount"] != "exact":
+            share = figures.get("discount_share", share)
+        tax = (amount - share) * rate / (100 + rate if is_inclusive else 100)
         if method["round_tax"] == "each_line":
             tax = figures.get("tax", tax)
         group = {"each_line": index, "each_rate": item["tax_code"], "total": 0}[method["round_tax"]]
         taxes[group] = taxes.get(group, 0) + tax
-        subtotal += amount
-        lines.append({**item, "amount": to_cent(amount, method), "tax": to_cent(tax, method), **figures})
+        subtotal += amount - share
+        discount += share
+        shown = {"amount": amount, "discount_share": share, "tax": tax}
+        lines.append({**item, **{name: to_cent(value, method) for name, value in shown.items()}, **figures})
 
     tax = sum(to_cent(part, method) for part in taxes.values())
     net = to_cent(subtotal, method) - (tax if is_inclusive else 0)
-    return {"id": document_id, "lines": lines, "net": net, "tax": tax, "total": net + tax}
+    totals = {"discount": to_cent(discount, method), "net": net, "tax": tax, "total": net + tax}
+    return {**heading, "lines": lines, **totals}
+
+
+def random_heading(document_id):
+    percent = Decimal(random.choice(["10", "12.5", "50", "100"]))
+    amount = random.randint(1, random.choice([5, 500])) * CENT
+    return {"id": document_id, **random.choice([{}, {}, {"discount_percent": percent}, {"discount_amount": amount}])}
 
 
 def random_item(max_price=100_000):
@@ -88,6 +127,8 @@ def random_item(max_price=100_000):
         item["discount_percent"] = Decimal(random.choice(["10", "12.5", "50"]))
     if kind == 2:
         item["discount_amount"] = Decimal(random.randint(1, 500)) / 100
+    if random.random() < 0.2:
+        item["discountable"] = False
     return item
 
 
@@ -95,8 +136,8 @@ def credit(invoice, method):
     def negated(line):
         return {k: -v if k in ("quantity", "discount_amount") else v for k, v in line.items()}
 
-    note = issue("CN-" + invoice["id"], [negated(line) for line in invoice["lines"]], method)
-    return dict(note, credits=invoice["id"])
+    heading = dict(negated(invoice), id="CN-" + invoice["id"], credits=invoice["id"])
+    return issue(heading, [negated(line) for line in invoice["lines"]], method)
 
 
 def is_credited(line, credits):
@@ -111,30 +152,56 @@ def credits_for(number, notes):
 
 
 def with_usual_figures(document, method):
-    return {**document, **issue(document["id"], document["lines"], method)}
+    return issue(document, document["lines"], method)
 
 
 def with_what_is_left(invoice, earlier, note, method):
+    """Returns None if the note's own discount rules that out."""
+    usual_invoice, *usual_notes = [with_usual_figures(each, method) for each in [invoice, *earlier, note]]
     left = {}
     for index, credit in enumerate(note["lines"]):
-        line = invoice["lines"][credit["credits_line"] - 1]
-        credits = credits_for(credit["credits_line"], [*earlier, {"lines": note["lines"][: index + 1]}])
+        number = credit["credits_line"]
+        line = invoice["lines"][number - 1]
+        credits = credits_for(number, [*earlier, {"lines": note["lines"][: index + 1]}])
         *before, now = [is_credited(line, credits[: count + 1]) for count in range(len(credits))]
         if now and not any(before):
-            usual = issue("", [line, *credits[:-1]], method)["lines"]
-            names = ["amount", "tax"] if now == "exactly" else ["tax"]
+            usual = [usual_invoice["lines"][number - 1], *credits_for(number, usual_notes)[: len(before)]]
+            names = ["discount_share", "tax"] + ["amount"] * (now == "exactly")
             left[index] = {name: -sum(each[name] for each in usual) for name in names}
 
-    result = {**note, **issue(note["id"], note["lines"], method, left)}
-    notes = [*earlier, note]
-    *before, now = [
+    result = issue(note, note["lines"], method, left)
+    if is_closed(invoice, [*earlier, note]) and not is_closed(invoice, earlier):
+        for name in ["discount", "net", "tax", "total"]:
+            result[name] = -sum(each[name] for each in [usual_invoice, *earlier])
+
+    has_other_percent = "discount_percent" in note and note["discount_percent"] != invoice.get("discount_percent")
+    has_other_amount = note.get("discount_amount", 0) not in (0, result["discount"])
+    return None if has_other_percent or has_other_amount else result
+
+
+def is_closed(invoice, notes):
+    return any(
         all(is_credited(line, credits_for(at + 1, notes[: count + 1])) for at, line in enumerate(invoice["lines"]))
         for count in range(len(notes))
-    ]
-    if now and not any(before):
-        for name in ["net", "tax", "total"]:
-            result[name] = -sum(each[name] for each in [with_usual_figures(invoice, method), *earlier])
-    return result
+    )
+
+
+def discount_faults(invoice, notes):
+    """The notes are all partial."""
+    given, back = invoice["discount"], sum(note["discount"] for note in notes)
+    start = f"discount is {given + 0}, and its credit of {back}"
+    if is_closed(invoice, notes) or not min(given, 0) <= -back <= max(given, 0):
+        return [f"{start} leaves {given + back}"] if given + back else []
+
+    lines = enumerate(invoice["lines"], 1)
+    amounts = {at: line["amount"] for at, line in lines if line.get("discountable", True) and line["amount"] > 0}
+    credits = [credit["amount"] for number in amounts for credit in credits_for(number, notes)]
+    if "discount_percent" in invoice:
+        due = sum(credits) * invoice["discount_percent"] / 100
+    else:
+        due = sum(credits) * given / sum(amounts.values()) if amounts else 0
+    is_near = abs(back - due) <= (len(credits) + 1) * CENT
+    return [] if is_near else [f"{start} should be {to_cent(due, {'mode': 'half_up'}) + 0}"]
 
 
 def explains(method, invoice, notes):
@@ -144,13 +211,25 @@ def explains(method, invoice, notes):
     )
 
 
+def random_coupon(invoice, earlier, note):
+    """It's usually near the note's share of the invoice's discount, or else what's left of that."""
+    if not invoice["discount"]:
+        return {}
+    if "discount_percent" in invoice and random.random() < 0.7:
+        return {"discount_percent": invoice["discount_percent"]}
+    part = invoice["discount"] * len(note["lines"]) / sum(line["quantity"] for line in invoice["lines"])
+    left = sum(each["discount"] for each in [invoice, *earlier])
+    amounts = [{"discount_amount": -abs(amount.quantize(CENT))} for amount in [part, part, left, left]]
+    return random.choice([*amounts, {}, {"discount_percent": Decimal(10)}])
+
+
 def random_return(method):
     """Returns an invoice and its notes. They may stop short, go on too long or skip what's left."""
     items = [
         dict(random_item(random.choice([3, 300])), quantity=Decimal(random.randint(1, 4)))
         for _ in range(random.randint(1, 3))
     ]
-    invoice, credits = issue("A", items, method), []
+    invoice, credits = issue(random_heading("A"), items, method), []
     for number, line in enumerate(invoice["lines"], 1):
         count = int(line["quantity"])
         part = dict(line, quantity=Decimal(-1), credits_line=number)
@@ -168,8 +247,9 @@ def random_return(method):
     while credits:
         size = random.randint(1, 3)
         note = {"id": f"C{len(notes)}", "credits": "A", "partial": True, "lines": credits[:size]}
+        note.update(random_coupon(invoice, notes, note))
         note, credits = with_usual_figures(note, method), credits[size:]
-        notes.append(with_what_is_left(invoice, notes, note, method) if random.random() < 0.8 else note)
+        notes.append(random.random() < 0.8 and with_what_is_left(invoice, notes, note, method) or note)
     return invoice, notes
 
 
@@ -191,8 +271,8 @@ def test_exactly_the_methods_that_fit_are_named():
     for method in METHODS:
         max_price = random.choice([1000, 100_000, 10**40])
         items = [random_item(max_price) for _ in range(random.randint(1, 12))]
-        invoice = issue("A", items, method)
-        fitting = [other["name"] for other in METHODS if issue("A", items, other) == invoice]
+        invoice = issue(random_heading("A"), items, method)
+        fitting = [other["name"] for other in METHODS if with_usual_figures(invoice, other) == invoice]
 
         code, report = check(METHODS, [invoice, credit(invoice, method)])
         # A discount_amount that's larger than its line can take the total below zero.
@@ -209,7 +289,8 @@ def test_exactly_the_methods_that_fit_a_return_are_named():
         methods = [other for other in METHODS if other is method or random.random() < 0.1]
         if notes and random.random() < 0.2:
             note = random.choice(notes)
-            figures, name = random.choice([(note, "net"), (note, "tax"), (note["lines"][-1], "amount")])
+            name = random.choice(["discount", "net", "tax", "amount", "discount_share"])
+            figures = note if name in note else note["lines"][-1]
             figures[name] += Decimal(random.choice(["0.01", "-0.01"]))
         fitting = [other["name"] for other in methods if explains(other, invoice, notes)]
 
@@ -218,16 +299,19 @@ def test_exactly_the_methods_that_fit_a_return_are_named():
         named = [] if "No permitted method" in report else re.findall(r'"(.*)"', report)
         assert named == fitting, (report, fitting, invoice, notes)
         assert code == (not fitting or "don't reverse" in report), report
+        rows = re.findall(r"discount is .*, and its credit .*", report)
+        assert rows == discount_faults(invoice, notes), (report, invoice, notes)
 
 
 def test_one_cent_is_found_among_many_lines(invoice_count):
-    methods = METHODS[::15]
+    methods = METHODS[::30]
     method = methods[0]
     invoices = [
-        issue(f"I{number}", [random_item() for _ in range(10)], method)
+        issue(random_heading(f"I{number}"), [random_item() for _ in range(10)], method)
         for number in range(invoice_count)
     ]
-    long_invoice = issue("long", [random_item() for _ in range(5 * invoice_count)], method)
+    heading = {"id": "long", "discount_amount": Decimal("1234.56")}
+    long_invoice = issue(heading, [random_item() for _ in range(5 * invoice_count)], method)
     documents = invoices + [credit(invoice, method) for invoice in invoices[::2]] + [long_invoice]
 
     code, report = check(methods, documents)
