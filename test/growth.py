@@ -114,6 +114,35 @@ def notes_that_close_an_invoice_again(scale):
     return run([samples([invoice(0, [LINE] * count), *(dict(note, credits="I0") for note in notes)])], 1)
 
 
+SHARING = [
+    dict(METHOD, name=name, round_amounts="each_line", share_discount=name)
+    for name in ["largest_remainder", "each_line", "exact"]
+]
+
+
+def lines_that_share_a_discount(scale):
+    """The remainders differ, so about half of the lines get a spare cent."""
+    prices = [f"{number % 89}.{number % 997}" for number in range(500 * scale)]
+    lines = [dict(LINE, unit_price=price, discountable=price[-1] != "7") for price in prices]
+    return run([samples([invoice(0, lines, discount_amount=777.77, discount=1)])], 1, [METHOD, *SHARING[:2]])
+
+
+def notes_that_take_the_last_of_a_share(scale):
+    """Each line has a share of 0.01. One note returns half of every line, with all the shares."""
+    count = 500 * scale
+    sold = dict(LINE, quantity=2, unit_price=0.05, amount=0.1, tax=0)
+    half = dict(sold, quantity=-1, amount=-0.05)
+    heading = {"discount_percent": 10, "tax": 0}
+    note = {"credits": "I0", "partial": True, **heading}
+    documents = [
+        invoice(0, [sold] * count, discount=count / 100, total=9 * count / 100, **heading),
+        invoice("all", [half] * count, discount=-count / 100, total=-4 * count / 100, **note),
+    ]
+    for line in range(1, count + 1):
+        documents.append(invoice(line, [dict(half, credits_line=line)], discount=0, total=-0.05, **note))
+    return run([samples(documents)], methods=SHARING, rates={"standard": 0})
+
+
 def tax_codes(scale):
     rates = {f"code {number}": 20 for number in range(3000 * scale)}
     return run([samples([invoice(0, [dict(LINE, tax_code=code) for code in rates])])], rates=rates)
@@ -129,6 +158,8 @@ CASES = [
     returns_of_one_line,
     returns_before_a_wrong_one,
     notes_that_close_an_invoice_again,
+    lines_that_share_a_discount,
+    notes_that_take_the_last_of_a_share,
     tax_codes,
     methods_that_are_equally_close,
     lines_after_a_long_price,
