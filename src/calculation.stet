@@ -63,7 +63,17 @@ fn take_off(take charges: List<Charge>, shares: [Fraction]) -> List<Charge> {
   require shares.size <= charges.size
   claim entries_of(result) == less_shares(entries_of(old charges), values_of(shares))
 
-  for index, share in shares { charges[index] = charges[index].less(share) }
+  spec taxed = less_shares(entries_of(charges), values_of(shares))
+  for index, share in shares {
+    invariant charges.size == (old charges).size
+    invariant every at, charge in charges {
+      if at < index { charge.entry() == taxed[at] } else { charge == (old charges)[at] }
+    }
+
+    charges[index] = charges[index].less(share)
+  }
+
+  prove every at, charge in charges { charge.entry() == taxed[at] }
   charges
 }
 

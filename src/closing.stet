@@ -192,10 +192,16 @@ fn may_take_what_is_left(invoice: Document, note: Document) -> Bool {
 fn ClosedInvoice.new(invoice: Document, earlier: [read Document]) -> ClosedInvoice {
   claim result.is_for(invoice, earlier)
 
+  discounts = earlier.map(note => note.discount_taken())
+  prove every index, note in earlier { discounts[index].value() == discount_of(note) }
+  prove discounts.sum(cents => cents.value()) == earlier.sum(note => discount_of(note))
+  nets = earlier.map(note => note.net_amount())
+  prove every index, note in earlier { nets[index].value() == net_of(note) }
+  prove nets.sum(cents => cents.value()) == earlier.sum(note => net_of(note))
   ClosedInvoice {
     invoice,
-    discount: exact.sum_cents(earlier.map(note => note.discount_taken())),
-    net: exact.sum_cents(earlier.map(note => note.net_amount())),
+    discount: exact.sum_cents(discounts),
+    net: exact.sum_cents(nets),
     tax: exact.sum_cents(earlier.map(note => note.tax)),
     total: exact.sum_cents(earlier.map(note => note.total)),
   }

@@ -271,8 +271,10 @@ fn discount_faults(
   proved require every target, credits in credits_by_line { credits == credits_for(notes, target) }
   claim result.is_empty() == reversal.has_fair_discount(invoice, notes, is_full)
 
-  balance =
-    Balance.new(:discount, invoice.discount_taken(), notes.map(note => note.discount_taken()))
+  discounts = notes.map(note => note.discount_taken())
+  prove every index, note in notes { discounts[index].value() == reversal.discount_of(note) }
+  prove discounts.sum(cents => cents.value()) == notes.sum(note => reversal.discount_of(note))
+  balance = Balance.new(:discount, invoice.discount_taken(), discounts)
   if not balance.is_acceptable(is_full) { return [:unbalanced(balance)] }
   if is_full { return [] }
 
@@ -286,6 +288,9 @@ fn discount_faults(
     }
   }
 
+  prove amounts.sum(cents => cents.value())
+    == reversal.sharing_credits(invoice.lines, notes).sum(credit => credit.amount.value())
+  proof unfold reversal.keeps_share(invoice, notes)
   due = exact.sum_cents(amounts).exact().times(stated_rate(invoice))
   gap = balance.credited.exact().minus(due).abs()
   if gap.minus(Fraction.of(amounts.size + 1, 100)).sign() <= 0 { return [] }
@@ -297,12 +302,14 @@ fn stated_rate(invoice: Document) -> Fraction {
   claim result.value() == reversal.stated_rate(invoice)
 
   if invoice.off is :share(rate) { return rate }
-  sum = exact.sum_cents(invoice.lines.map(line => if takes_part(line) {
-    line.amount
-  } else {
-    Cents.of(0)
-  }))
+  amounts = invoice.lines.map(line => if takes_part(line) { line.amount } else { Cents.of(0) })
+  prove every index, line in invoice.lines {
+    amounts[index].value() == if reversal.takes_part(line) { line.amount.value() } else { 0 }
+  }
 
+  sum = exact.sum_cents(amounts)
+  prove sum.value()
+    == invoice.lines.sum(line => if reversal.takes_part(line) { line.amount.value() } else { 0 })
   if sum.sign() > 0 {
     invoice.discount_taken().exact().divided_by(sum.exact())
   } else {

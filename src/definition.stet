@@ -2,6 +2,7 @@
 // proved to give these figures, so the only roundings are the ones that are written here.
 import ./calculation { Figures }
 import ./comparison { Figure }
+import ./exact { Mode }
 import ./ratio { Ratio, total }
 import ./rules { Method, TaxRate }
 import ./samples { Coupon, Discount, Document, Item }
@@ -68,8 +69,11 @@ pub spec fn shares_for(method: Method, coupon: Coupon, items: [Item]) -> [Ratio]
   claim result.size == if coupon.off is :no_discount { 0 } else { items.size }
 
   if coupon.off is :no_discount { return [] }
-  sizes = items.map(item => size_of(coupon, item, entry_for(method, item).amount))
-  shares_by_size(method, coupon.off, sizes).map(share => share.times(sign_of(coupon)))
+  scaled(shares_by_size(method, coupon.off, sizes_for(method, coupon, items)), sign_of(coupon))
+}
+
+pub spec fn sizes_for(method: Method, coupon: Coupon, items: [Item]) -> [Ratio] {
+  items.map(item => size_of(coupon, item, entry_for(method, item).amount))
 }
 
 pub spec fn sign_of(coupon: Coupon) -> Ratio {
@@ -87,15 +91,24 @@ pub spec fn shares_by_size(method: Method, off: Discount, sizes: [Ratio]) -> [Ra
 
   rate = rate_of(off, total(sizes))
   match (method.share_discount, off) {
-    (:exact, _) => sizes.map(size => size.times(rate))
-    (:each_line, :share(_)) => sizes.map(size => to_cent(method, size.times(rate)))
+    (:exact, _) => scaled(sizes, rate)
+    (:each_line, :share(_)) => from_cents(in_cents(scaled(sizes, rate), method.mode))
     else => {
-      cents = total(sizes).times(rate).rounded(method.mode)
-      weights = sizes.map(size => size.rounded(method.mode))  // They're whole cents already.
-      range_list(0, sizes.size).map(index => Ratio.of(apportioned(cents, weights, index), 100))
+      weights = in_cents(sizes, method.mode)  // They're whole cents already.
+      from_cents(apportioned(total(sizes).times(rate).rounded(method.mode), weights))
     }
   }
 }
+
+pub spec fn scaled(amounts: [Ratio], factor: Ratio) -> [Ratio] {
+  amounts.map(amount => amount.times(factor))
+}
+
+pub spec fn in_cents(amounts: [Ratio], mode: Mode) -> [Int] {
+  amounts.map(amount => amount.rounded(mode))
+}
+
+pub spec fn from_cents(counts: [Int]) -> [Ratio] { counts.map(count => Ratio.of(count, 100)) }
 
 // The part of `sum` that a discount takes off. A fixed one takes at most all of it.
 pub spec fn rate_of(off: Discount, sum: Ratio) -> Ratio {
@@ -109,16 +122,31 @@ pub spec fn rate_of(off: Discount, sum: Ratio) -> Ratio {
   }
 }
 
-// One weight's part of `cents`. It's rounded down, and gets a spare cent if its turn comes.
-pub spec fn apportioned(cents: Int, weights: [Int], index: Int) -> Int {
-  opaque
-  whole = weights.sum()
-  weight = weights.get(index) else return 0
-  if whole <= 0 { return 0 }
+pub spec fn apportioned(cents: Int, weights: [Int]) -> [Int] {
+  claim result.size == weights.size
+  claim every index, part in result { part == part_at(cents, weights, index) }
 
-  spare = cents - weights.sum(other => (cents * other).floor_div(whole))
-  turn = turn_of(weights.map(other => (cents * other).floor_mod(whole)), index)
-  (cents * weight).floor_div(whole) + if turn < spare { 1 } else { 0 }
+  range_list(0, weights.size).map(index => part_at(cents, weights, index))
+}
+
+// One weight's part of `cents`. It's rounded down, and gets a spare cent if its turn comes.
+pub spec fn part_at(cents: Int, weights: [Int], index: Int) -> Int {
+  opaque
+  if weights.sum() <= 0 { return 0 }
+
+  floors = floors_of(cents, weights)
+  is_lucky = turn_of(remainders_of(cents, weights), index) < cents - floors.sum()
+  (floors.get(index) else 0) + if is_lucky { 1 } else { 0 }
+}
+
+pub spec fn floors_of(cents: Int, weights: [Int]) -> [Int] {
+  whole = weights.sum()
+  if whole > 0 { weights.map(weight => (cents * weight).floor_div(whole)) } else { [] }
+}
+
+pub spec fn remainders_of(cents: Int, weights: [Int]) -> [Int] {
+  whole = weights.sum()
+  if whole > 0 { weights.map(weight => (cents * weight).floor_mod(whole)) } else { [] }
 }
 
 pub spec fn turn_of(remainders: [Int], index: Int) -> Int {

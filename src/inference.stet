@@ -27,8 +27,11 @@ fn fits(method: Method, documents: [Document], closings: [Closing?]) -> Bool {
   first = documents.find_where(document => not explains(method, document)) else return true
   if documents[first].credits is none { return false }
 
+  prove every done in 0..first { comparison.follows(documents[done], method) }
   shares = leftover.usual_shares(method, documents)
   for index in first..documents.size {
+    invariant every done in 0..index { remainder.is_explained(method, documents, done) }
+
     if not explains(method, documents[index])
         and not leftover.is_taken(method, documents, closings, shares, index) {
       return false

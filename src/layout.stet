@@ -21,6 +21,12 @@ pub spec fn is_document(node: Node, tax_rates: Map<Text, TaxRate>, document: Doc
     and holds_text(node.at("credits"), document.credits)
     and document.is_partial == (node.at("partial").value() is :bool(true))
     and is_discount(node, document.off)
+    and (if document.off is :fixed(cents) {
+      (cents.value() > 0) == (document.credits is none)
+    } else {
+      true
+    })
+    and (document.off is :no_discount or document.discount is not none)
     and holds_cents(node.at("discount"), document.discount)
     and holds_cents(node.at("net"), document.net)
     and holds_cents(node.at("tax"), document.tax)
@@ -40,7 +46,8 @@ pub spec fn is_line(node: Node, tax_rates: Map<Text, TaxRate>, line: Line) -> Bo
     and written(node.at("unit_price")) == some(line.item.unit_price.value())
     and is_discount(node, line.item.discount)
     and (node.at("tax_code").text() returns code and tax_rates.get(code) == line.item.tax_rate)
-    and line.item.is_discountable == (node.at("discountable").value() is not :bool(false))
+    and (node.at("discountable").opt_bool() returns flag
+      and line.item.is_discountable == (flag != false))
     and holds_cents(node.at("amount"), line.amount)
     and holds_cents(node.at("discount_share"), line.discount_share)
     and holds_cents(node.at("tax"), line.tax)
@@ -54,7 +61,9 @@ pub spec fn is_discount(node: Node, discount: Discount) -> Bool {
   amount = node.at("discount_amount")
   match discount {
     :no_discount => is_nothing(percent) and is_nothing(amount)
-    :share(off) => holds_percentage(percent, off) and off.value().top > 0 and is_nothing(amount)
+    :share(off) => holds_percentage(percent, off)
+      and 0 < off.value().top <= off.value().bottom
+      and is_nothing(amount)
     :fixed(off) => holds_cents(amount, off) and off.value() != 0 and is_nothing(percent)
   }
 }

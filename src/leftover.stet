@@ -11,12 +11,12 @@ import ./comparison { differences, follows }
 import ./definition { shares_in }
 import ./exact { Cents, Fraction }
 import ./remainder {
-  Source, Totals, closing_credit, is_explained, note_totals, row_with, sources_of, totals_of, usual,
+  Source, Totals, closing_credit, is_explained, note_totals, row_with, totals_of, usual,
   usual_totals,
 }
 import ./reversal
 import ./rules { Method }
-import ./samples { Document, Item }
+import ./samples { Document, Item, Line }
 import ./sharing { values_of }
 
 // Each line's share of its document's discount, or nothing if there's no discount.
@@ -59,7 +59,7 @@ pub fn is_taken(
   proof if remainder.invoice_of(note.credits, documents) is some(invoice) {
     earlier = reversal.notes_for(invoice, documents[..index])
     same_rows(method, documents, closes, invoice, earlier, note)
-    same_figures(note, expected, rows_of(method, documents, note, closes))
+    same_figures(note, expected, rows_of(method, documents, note, note.lines, closes))
   }
 
   differences(note, expected).is_empty()
@@ -74,7 +74,7 @@ fn figures(
 ) -> Figures {
   require index < documents.size, closes.lines.size == documents[index].lines.size
   proved require are_usual_shares(shares, method, documents)
-  spec values = rows_of(method, documents, documents[index], closes)
+  spec values = rows_of(method, documents, documents[index], documents[index].lines, closes)
   claim are_rows(result.lines, values)
   claim totals_in(result)
     == if closes.invoice is some(closed) {
@@ -88,6 +88,8 @@ fn figures(
   })
 
   prove rows.map(row => row.value()) == values
+  prove rows.map(row => row.figures.share).sum(share => share.value())
+    == values.sum(row => row.share)
   discount = if method.share_discount is :exact {
     exact.sum(shares[index]).rounded(method.mode)
   } else {
@@ -114,22 +116,29 @@ fn usual_figures(method: Method, document: Document) -> Figures {
     usual_row(method, document.lines[index].item, shares.get(index))
   })
 
-  prove rows.map(row => row.value()) == sources_of(document).map(source => usual(method, source))
+  prove every index, line in document.lines {
+    rows[index].value() == row_with(method, line.item, values_of(shares).get(index))
+  }
+
+  prove every index, line in document.lines {
+    rows[index].value() == usual(method, Source { item: line.item, document, index })
+  }
+
+  prove rows.map(row => row.value()) == remainder.usual_rows(method, document, document.lines)
   add_up(method, rows, discount: exact.sum(shares).rounded(method.mode))
 }
 
 // A line's figures, and the charge that the method taxes and adds up for it.
 data Row { figures: LineFigures, charge: Charge }
 
-fn Row.new(take figures: LineFigures, take charge: Charge, share: Fraction?) -> Row {
-  Row { figures, charge: if share is some(off) { charge.less(off) } else { charge } }
-}
-
 fn usual_row(method: Method, item: Item, share: Fraction?) -> Row {
   claim result.value() == row_with(method, item, share?.value())
 
   charge = charge_for(method, item)
-  Row.new(line_figures(method, charge, share), charge, share)
+  Row {
+    figures: line_figures(method, charge, share),
+    charge: if share is some(off) { charge.less(off) } else { charge },
+  }
 }
 
 fn usual_row_at(method: Method, documents: [Document], shares: [Shares], place: Place) -> Row {
@@ -148,15 +157,19 @@ fn row_for(
   closes: ClosedLine?,
 ) -> Row {
   proved require are_usual_shares(shares, method, documents)
-  claim source_at(documents, place) is some(own)
-    and result.value() == row_of(method, documents, own, closes)
+  claim source_at(documents, place) is some(source)
+    and result.value() == row_of(method, documents, source, closes)
 
-  closed = closes else return usual_row_at(method, documents, shares, place)
+  own = usual_row_at(method, documents, shares, place)
+  closed = closes else return own
   before = closed.before.map(earlier => usual_row_at(method, documents, shares, earlier))
+  prove every at, earlier in closed.before {
+    source_at(documents, earlier) is some(source) and before[at].value() == usual(method, source)
+  }
+
   proof same_sums(method, before, sources_at(documents, closed.before))
-  var charge = charge_for(method, documents[place.document].lines[place.line].item)
   var left = LineFigures {
-    amount: charge.amount.rounded(method.mode),
+    amount: own.figures.amount,
     share: cancelling(before.map(earlier => earlier.figures.share)),
     tax: cancelling(before.map(earlier => earlier.figures.tax)),
   }
@@ -164,15 +177,34 @@ fn row_for(
   // Otherwise a credit for one unit could take all that's left of the line.
   if closed.is_exact {
     left.amount = cancelling(before.map(earlier => earlier.figures.amount))
-    if method.round_amounts is :each_line { charge.amount = left.amount.exact() }
   }
 
-  if method.share_discount is :exact {
-    return Row.new(left, charge, shares[place.document].get(place.line))
-  }
+  item = documents[place.document].lines[place.line].item
+  share = shares[place.document].get(place.line)
+  charge = closing_charge(method, item, share, left, closed.is_exact)
+  Row { figures: left, charge }
+}
 
-  share = left.share.exact()
-  Row.new(left, charge, share)
+fn closing_charge(
+  method: Method,
+  item: Item,
+  share: Fraction?,
+  left: LineFigures,
+  is_exact: Bool,
+) -> Charge {
+  claim result.entry() == remainder.closing_entry(
+    method,
+    item,
+    share?.value(),
+    left.amount.value(),
+    left.share.value(),
+    is_exact,
+  )
+
+  var charge = charge_for(method, item)
+  if is_exact and method.round_amounts is :each_line { charge.amount = left.amount.exact() }
+  if method.share_discount is not :exact { return charge.less(left.share.exact()) }
+  if share is some(off) { charge.less(off) } else { charge }
 }
 
 fn add_up(method: Method, rows: [Row], take discount: Cents) -> Figures {

@@ -239,4 +239,74 @@ pub proof fn opposites_cancel(top: Int, bottom: Int, x: Ratio) {
   zero_laws(x)
 }
 
+pub proof fn at_most_one(x: Ratio) {
+  claim (x.minus(Ratio.of(1, 1)).top <= 0) == (x.top <= x.bottom)
+
+  is_its_own_fraction(x)
+  minus_rule(x.top, x.bottom, 1, 1)
+}
+
+pub proof fn times_one(x: Ratio) {
+  claim x.times(Ratio.of(1, 1)) == x
+
+  is_its_own_fraction(x)
+  times_rule(x.top, x.bottom, 1, 1)
+}
+
+pub proof fn times_undoes_division(x: Ratio, y: Ratio) {
+  require y.top > 0
+  claim y.times(x.divided_by(y)) == x
+
+  is_its_own_fraction(x)
+  is_its_own_fraction(y)
+  times_rule(y.top, y.bottom, x.top * y.bottom, x.bottom * y.top)
+  same_value(y.top * (x.top * y.bottom), y.bottom * (x.bottom * y.top), x.top, x.bottom)
+}
+
+pub proof fn total_times(terms: [Ratio], products: [Ratio], factor: Ratio) {
+  require products.size == terms.size
+  require every index, term in terms { products[index] == term.times(factor) }
+  decreases terms.size
+  claim total(products) == total(terms).times(factor)
+
+  zero_laws(factor)
+  last = terms.size - 1
+  if last < 0 { return }
+  total_times(terms[..last], products[..last], factor)
+  times_distributes(total(terms[..last]), terms[last], factor)
+}
+
+pub proof fn total_of_cents(terms: [Ratio], counts: [Int]) {
+  require counts.size == terms.size
+  require every index, term in terms { term == Ratio.of(counts[index], 100) }
+  decreases terms.size
+  claim total(terms) == Ratio.of(counts.sum(), 100)
+
+  same_value(0, 1, 0, 100)
+  last = terms.size - 1
+  if last < 0 { return }
+  total_of_cents(terms[..last], counts[..last])
+  plus_rule(counts[..last].sum(), 100, counts[last], 100)
+  same_value(counts[..last].sum() * 100 + counts[last] * 100, 10_000, counts.sum(), 100)
+}
+
+pub proof fn total_is_not_negative(terms: [Ratio]) {
+  require every term in terms { term.top >= 0 }
+  decreases terms.size
+  claim total(terms).top >= 0
+
+  if terms.size > 0 { total_is_not_negative(terms[..terms.size - 1]) }
+}
+
+pub proof fn rounding_keeps_cents(cents: Int, mode: Mode) {
+  claim Ratio.of(cents, 100).rounded(mode) == cents
+
+  rounding_rule(cents, cents, 100, mode)
+}
+
+pub proof fn rounding_stays_within(x: Ratio, cents: Int, mode: Mode) {
+  require 0 <= 100 * x.top <= cents * x.bottom
+  claim 0 <= x.rounded(mode) <= cents
+}
+
 proof fn is_its_own_fraction(x: Ratio) { claim Ratio.of(x.top, x.bottom) == x }

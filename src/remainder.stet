@@ -39,7 +39,7 @@ pub spec fn takes_what_is_left(
   note: Document,
 ) -> Bool {
   opaque
-  lines = note_rows(method, invoice, earlier, note)
+  lines = note_rows(method, invoice, earlier, note, note.lines)
   totals = if closes_invoice(invoice, earlier, note) {
     whole = usual_totals(method, invoice)
     Totals {
@@ -83,14 +83,17 @@ pub spec fn states(note: Document, lines: [Row], totals: Totals) -> Bool {
     and note.total.value() == totals.total
 }
 
-pub spec fn sources_of(document: Document) -> [Source] {
-  claim result.size == document.lines.size
-  claim every index, source in result {
-    source == Source { item: document.lines[index].item, document, index }
+// `lines` has the document's, or its first few.
+pub spec fn usual_rows(method: Method, document: Document, lines: [Line]) -> [Row] {
+  claim result.size == lines.size
+  claim every index, row in result {
+    row == usual(method, Source { item: lines[index].item, document, index })
   }
 
-  range_list(0, document.lines.size)
-    .map(index => Source { item: document.lines[index].item, document, index })
+  last = lines.last() else return []
+  index = lines.size - 1
+  usual_rows(method, document, lines[..index])
+    + [usual(method, Source { item: last.item, document, index })]
 }
 
 pub spec fn usual_share(method: Method, source: Source) -> Ratio? {
@@ -113,7 +116,7 @@ pub spec fn usual_discount(method: Method, document: Document) -> Int {
 }
 
 pub spec fn usual_totals(method: Method, document: Document) -> Totals {
-  lines = sources_of(document).map(source => usual(method, source))
+  lines = usual_rows(method, document, document.lines)
   totals_of(method, lines, usual_discount(method, document))
 }
 
@@ -147,14 +150,17 @@ pub spec fn note_rows(
   invoice: Document,
   earlier: [Document],
   note: Document,
+  lines: [Line],
 ) -> [Row] {
-  claim result.size == note.lines.size
+  claim result.size == lines.size
   claim every index, row in result {
-    row == note_row(method, invoice, earlier, note, note.lines[..index], note.lines[index])
+    row == note_row(method, invoice, earlier, note, lines[..index], lines[index])
   }
 
-  range_list(0, note.lines.size)
-    .map(index => note_row(method, invoice, earlier, note, note.lines[..index], note.lines[index]))
+  last = lines.last() else return []
+  above = lines[..lines.size - 1]
+  note_rows(method, invoice, earlier, note, above)
+    + [note_row(method, invoice, earlier, note, above, last)]
 }
 
 // `above` has the note's lines that come before this credit.
@@ -197,24 +203,28 @@ pub spec fn sources_among(note: Document, lines: [Line], target: Int) -> [Source
 
 // `before` has the invoice's line and its earlier credits.
 pub spec fn closing_credit(method: Method, own: Source, before: [Source], is_exact: Bool) -> Row {
-  amount = if is_exact {
-    -before.sum(done => usual(method, done).amount)
-  } else {
-    usual(method, own).amount
-  }
-
+  amount_left = -before.sum(done => usual(method, done).amount)
+  amount = if is_exact { amount_left } else { usual(method, own).amount }
   share = -before.sum(done => usual(method, done).share)
   tax = -before.sum(done => usual(method, done).tax)
+  entry = closing_entry(method, own.item, usual_share(method, own), amount, share, is_exact)
+  Row { amount, share, tax, entry }
+}
 
-  var full = entry_for(method, own.item)
-  if is_exact and method.round_amounts is :each_line { full.amount = Ratio.of(amount, 100) }
-  off = if method.share_discount is :exact {
-    usual_share(method, own)
-  } else {
-    some(Ratio.of(share, 100))
-  }
-
-  Row { amount, share, tax, entry: less_share(full, off) }
+// What's taxed and added up for a closing credit that shows `amount` and `share`.
+pub spec fn closing_entry(
+  method: Method,
+  item: Item,
+  own_share: Ratio?,
+  amount: Int,
+  share: Int,
+  is_exact: Bool,
+) -> Entry {
+  opaque
+  own = entry_for(method, item)
+  rounded = Entry { ..own, amount: Ratio.of(amount, 100) }
+  full = if is_exact and method.round_amounts is :each_line { rounded } else { own }
+  less_share(full, if method.share_discount is :exact { own_share } else { Ratio.of(share, 100) })
 }
 
 // Whether the credit is the first with which the line counts as credited in full.

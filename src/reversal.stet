@@ -175,7 +175,7 @@ pub spec fn takes_part(line: Line) -> Bool { line.item.is_discountable and line.
 
 pub spec fn stated_rate(invoice: Document) -> Ratio {
   if invoice.off is :share(rate) { return rate.value() }
-  sum = invoice.lines.filter(line => takes_part(line)).sum(line => line.amount.value())
+  sum = invoice.lines.sum(line => if takes_part(line) { line.amount.value() } else { 0 })
   if sum > 0 {
     Ratio.of(discount_of(invoice), 100).divided_by(Ratio.of(sum, 100))
   } else {

@@ -173,7 +173,11 @@ pub fn Coupon.sign(self) -> Int {
 // A document that doesn't show its net implies one.
 pub fn Document.net_amount(self) -> Cents { @net else @total.minus(@tax) }
 
-pub fn Document.discount_taken(self) -> Cents { @discount else Cents.of(0) }
+pub fn Document.discount_taken(self) -> Cents {
+  claim result.value() == (@discount?.value() else 0)
+
+  @discount else Cents.of(0)
+}
 
 // The item's value after its discount, with nothing rounded.
 pub spec fn Item.value(self) -> Ratio {
@@ -290,6 +294,7 @@ fn read_discount(node: Node) -> Discount {
   percent = node.at("discount_percent")
   share = if percent.has_value() { fields.percentage(percent) } else { Fraction.of(0) }
   if share.minus(Fraction.of(1)).sign() > 0 { fail percent.error("can't be over 100") }
+  proof ratio.at_most_one(share.value())
   amount = fields.optional_cents(node.at("discount_amount")) else Cents.of(0)
 
   match (share.sign() != 0, amount.sign() != 0) {

@@ -1,9 +1,11 @@
 // Shares a discount on a whole document among its lines.
-import ./apportionment { apportion }
+part proofs/fair_shares
+
+import ./apportionment { apportion, counts_of }
 import ./calculation { Charge }
 import ./definition
-import ./exact { Fraction }
-import ./ratio { Ratio }
+import ./exact { Cents, Fraction, Mode }
+import ./ratio { Ratio, total }
 import ./rules { Method }
 import ./samples { Coupon, Discount, Item }
 
@@ -27,7 +29,17 @@ pub fn shares(method: Method, coupon: Coupon, items: [Item], charges: [Charge]) 
     if items[index].is_discountable and size.sign() > 0 { size } else { Fraction.of(0) }
   })
 
-  by_size(method, coupon.off, sizes).map(share => share.times(sign))
+  prove every index, item in items {
+    sizes[index].value() == definition.size_of(coupon, item, charges[index].amount.value())
+  }
+
+  prove if every index, item in items {
+    charges[index].entry() == definition.entry_for(method, item)
+  } {
+    values_of(sizes) == definition.sizes_for(method, coupon, items)
+  }
+
+  scaled(by_size(method, coupon.off, sizes), sign)
 }
 
 fn by_size(method: Method, off: Discount, sizes: [Fraction]) -> List<Fraction> {
@@ -36,13 +48,31 @@ fn by_size(method: Method, off: Discount, sizes: [Fraction]) -> List<Fraction> {
   sum = exact.sum(sizes)
   rate = rate_of(off, sum)
   match (method.share_discount, off) {
-    (:exact, _) => sizes.map(size => size.times(rate))
-    (:each_line, :share(_)) => sizes.map(size => size.times(rate).rounded(method.mode).exact())
+    (:exact, _) => scaled(sizes, rate)
+    (:each_line, :share(_)) => as_fractions(rounded(scaled(sizes, rate), method.mode))
     else => {
-      weights = sizes.map(size => size.rounded(method.mode))  // They're whole cents already.
-      apportion(sum.times(rate).rounded(method.mode), weights).map(part => part.exact())
+      weights = rounded(sizes, method.mode)  // They're whole cents already.
+      as_fractions(apportion(sum.times(rate).rounded(method.mode), weights))
     }
   }
+}
+
+fn scaled(amounts: [Fraction], factor: Fraction) -> List<Fraction> {
+  claim values_of(result) == definition.scaled(values_of(amounts), factor.value())
+
+  amounts.map(amount => amount.times(factor))
+}
+
+fn rounded(amounts: [Fraction], mode: Mode) -> List<Cents> {
+  claim counts_of(result) == definition.in_cents(values_of(amounts), mode)
+
+  amounts.map(amount => amount.rounded(mode))
+}
+
+fn as_fractions(amounts: [Cents]) -> List<Fraction> {
+  claim values_of(result) == definition.from_cents(counts_of(amounts))
+
+  amounts.map(amount => amount.exact())
 }
 
 // The part of `sum` that a discount takes off.

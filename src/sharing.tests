@@ -1,5 +1,4 @@
 import ./calculation { charge_for }
-import ./exact { Cents }
 import ./helpers { discount, item, per_line }
 import ./rules { Sharing }
 

@@ -47,9 +47,20 @@ spec fn rows_of(
   method: Method,
   documents: [Document],
   note: Document,
+  lines: [Line],
   closes: Closing,
 ) -> [remainder.Row] {
-  sources_of(note).map(own => row_of(method, documents, own, closes.lines.get(own.index) else none))
+  claim result.size == lines.size
+  claim every index, row in result {
+    own = Source { item: lines[index].item, document: note, index }
+    row == row_of(method, documents, own, closes.lines.get(index) else none)
+  }
+
+  last = lines.last() else return []
+  index = lines.size - 1
+  own = Source { item: last.item, document: note, index }
+  rows_of(method, documents, note, lines[..index], closes)
+    + [row_of(method, documents, own, closes.lines.get(index) else none)]
 }
 
 spec fn left_of(method: Method, closed: ClosedInvoice) -> Totals {
@@ -79,6 +90,10 @@ spec fn totals_in(given: Figures) -> Totals {
   }
 }
 
+proof fn same_sources(places: [Place], documents: [Document], sources: [Source]) {
+  claim if are_at(places, documents, sources) { sources_at(documents, places) == sources }
+}
+
 proof fn same_rows(
   method: Method,
   documents: [Document],
@@ -88,8 +103,27 @@ proof fn same_rows(
   note: Document,
 ) {
   require is_closing(closes, documents, invoice, earlier, note)
-  claim rows_of(method, documents, note, closes)
-    == remainder.note_rows(method, invoice, earlier, note)
+  claim rows_of(method, documents, note, note.lines, closes)
+    == remainder.note_rows(method, invoice, earlier, note, note.lines)
+
+  prove every index, credit in note.lines {
+    own = Source { item: credit.item, document: note, index }
+    row_of(method, documents, own, closes.lines[index])
+      == remainder.note_row(method, invoice, earlier, note, note.lines[..index], credit)
+  } by {
+    target = credit.credits_line else index
+    if closes.lines[index] is some(closed) {
+      same_sources(
+        closed.before,
+        documents,
+        remainder.sources_for(invoice, earlier, target)
+          + remainder.sources_among(note, note.lines[..index], target),
+      )
+    }
+
+    unfold closing.is_line_at(closes.lines[index], documents, invoice, earlier, note, index)
+    unfold remainder.note_row(method, invoice, earlier, note, note.lines[..index], credit)
+  }
 }
 
 proof fn same_figures(note: Document, expected: Figures, rows: [remainder.Row]) {

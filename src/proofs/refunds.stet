@@ -2,7 +2,7 @@
 // reversal.stet's terms, so a slip in one of those can't hide here too.
 part of credits
 
-import ../ratio
+import ../ratio { Ratio }
 
 // What all of an add-on's credit notes give back on one line of an invoice.
 spec fn refund(documents: [Document], invoice: Document, target: Int) -> Int {
@@ -133,7 +133,36 @@ pub proof fn mirror_image_is_accepted(invoice: Document, note: Document) {
       and is_fair_to_line(line, [note.lines[index]], false)
   }
 
+  if invoice.off is :no_discount and invoice.discount is none {
+    nothing_is_due(invoice, [note])
+  } else {
+    prove every index, line in invoice.lines { reversal.is_used_up(line, [note.lines[index]]) } by {
+      value = note.lines[index].item.value()
+      ratio.zero_laws(value)
+      prove [note.lines[index]].map(credit => credit.item.value()) == [value]
+      prove ratio.total([value]) == value by { unfold ratio.total([value]) 2 }
+    }
+
+    prove reversal.has_closed_invoice(invoice, [note])
+  }
+
   prove reversal.is_fair(invoice, [note])
+}
+
+proof fn nothing_is_due(invoice: Document, notes: [Document]) {
+  require invoice.off is :no_discount, invoice.discount is none
+  require notes.sum(note => reversal.discount_of(note)) == 0
+  claim reversal.keeps_share(invoice, notes)
+
+  credits = reversal.sharing_credits(invoice.lines, notes)
+  prove reversal.stated_rate(invoice).top == 0
+  due = Ratio.of(credits.sum(credit => credit.amount.value()), 100)
+    .times(reversal.stated_rate(invoice))
+  prove due.top == 0
+  prove Ratio.of(0, 100).minus(due).top == 0
+  gap = Ratio.of(0, 100).minus(due).abs()
+  prove gap.top == 0
+  prove gap.minus(Ratio.of(credits.size + 1, 100)).top <= 0
 }
 
 spec fn is_mirror_image(line: Line, credit: Line) -> Bool {
