@@ -199,6 +199,16 @@ fn missed_samples(
   shares = leftover.usual_shares(method, documents)
   var samples = List<MissedSample>()
   for index in 0..documents.size {
+    invariant every done in 0..index {
+      is_explained(method, documents, done) or any sample in samples { sample.document == done }
+    }
+
+    invariant every sample in samples {
+      sample.document < index and is_missed_by(method, documents, sample)
+    }
+
+    invariant every at in 1..samples.size { samples[at - 1].document < samples[at].document }
+
     findings = with_matches(misses(method, documents, closings, shares, index), matches[index])
     if not findings.is_empty() { samples.push(MissedSample { document: index, findings }) }
   }
