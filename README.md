@@ -52,6 +52,7 @@ code, and each of the `methods` has these fields:
 | `round_tax` | on `each_line`, once for `each_rate` (that is, each tax code), or only on the `total` | required |
 | `round_amounts` | on `each_line`, before it's taxed and added up, or only on the `total` | `each_line` |
 | `round_discounts` | `with_amount`: not by themselves. `separately`: the full amount and the discount are rounded, then subtracted. `each_unit`: the price after a percentage discount is rounded, then multiplied | `with_amount` |
+| `share_discount` | `largest_remainder`, `each_line` or `exact`: how [a discount on the whole document](#a-discount-on-the-whole-document) is shared. It has to be `exact` if `round_amounts` is `total` | `largest_remainder`, or `exact` if it has to be |
 | `mode` | `half_up`, `half_even`, `half_down`, `up` or `down`, where up is away from zero | `half_up` |
 | `tax_mode` | the same, for tax alone | `mode` |
 
@@ -66,18 +67,53 @@ width of its spaces or any invisible characters.
 
 | Of a | Required | Optional |
 |-|-|-|
-| document | `id`, `lines`, `tax`, `total` | `net` |
-| line | `quantity`, `unit_price`, `tax_code`, `amount` | `description`, `tax`, and `discount_percent` or `discount_amount` |
+| document | `id`, `lines`, `tax`, `total` | `net`, `discount`, and `discount_percent` or `discount_amount` |
+| line | `quantity`, `unit_price`, `tax_code`, `amount` | `description`, `tax`, `discount_share`, `discountable`, and `discount_percent` or `discount_amount` |
 
-Numbers are plain decimals of any length, in quotes or not. A line's `amount` is after its discount,
-and includes tax if prices do. A `discount_amount` is for the whole line. Quantities, prices and
-percentages may have any number of places, and the rest are in whole cents.
+Numbers are plain decimals of any length, in quotes or not. A line's `amount` is after its own
+discount, and includes tax if prices do. Its `discount_amount` is for the whole line. Quantities,
+prices and percentages may have any number of places, and the rest are in whole cents.
 
+### A discount on the whole document
+A document with a `discount_percent` or a `discount_amount` has to state its `discount`, which is
+what that took off. A line may state its `discount_share`, and its `amount` is before that. These
+amounts include tax if prices do. Without such a discount, methods give 0.00 for both figures.
+
+A line *takes part* if the method's amount for it is above zero, unless it says
+`"discountable": false`. The discount is the percentage of those amounts' sum, or the
+`discount_amount` up to that sum. It's shared in proportion to them, as `share_discount` says:
+
+- `largest_remainder`: the discount is first rounded by `mode`. Shares are rounded down, and the
+  spare cents go one each to the largest remainders. Earlier lines win ties.
+- `each_line`: a percentage is rounded by `mode` on each line, and the discount is their sum. A
+  `discount_amount` is shared as above.
+- `exact`: the shares and the discount are only rounded to be shown.
+
+Each line is taxed and added up at its amount less its share, which isn't rounded again.
+
+The report says "discount applied twice" of a figure that comes from doubling the percentage or the
+amount, from compounding the percentage (19% for 10%), or from taking the discount off the net and
+the total again. If `discount` is wrong, a figure that comes from using it as the `discount_amount`
+"follows from another difference".
+
+### Credit notes
 A credit note is a document with `"credits": "ID"`. Its quantities (or else its prices), its
 amounts and any `discount_amount` have the opposite sign to the invoice's. Each of its lines credits
 the invoice's line in the same place, or the one that its `credits_line` names, counting from 1.
 Unless it says `"partial": true`, it and the invoice's other notes have to cancel the invoice
 exactly. A document with a total below zero and no `credits` fails its add-on.
+
+A note is recalculated with its own discount, which its lines below zero share by size. Its
+`discount`, shares and `discount_amount` are negative, and a document's `discount_amount` of the
+wrong sign is bad input. Notes have to reverse `discount` as they do net, and a missing one counts
+as 0.00. Their shares aren't compared with the invoice's.
+
+Short of a full credit, credits have to keep their share of the discount, whatever their price.
+Going by stated figures, the credits of the invoice's lines that take part are added up. That's
+multiplied by its percentage, or else by its `discount` over those lines' amounts (zero if there are
+none). **The notes' discounts together may differ from the result by a cent for each such credit,
+plus one.** A smaller error isn't noticed until the invoice is credited in full. A larger one gets a
+row such as `discount is 10.00, and its credit of 0.00 should be -5.00`.
 
 A credit is a return of units, and has to give back what they cost, if it's at a discounted line's
 list price. It's one too if it has its line's `discount_percent`, and its price is the discounted
@@ -95,16 +131,19 @@ credits cancel it, as it's stated (unless that's 0.00) or before rounding. A cre
 line if it's the first with which that's so, and a note closes the invoice if it's the first with
 which every line is. A method explains a note that has its usual figures, or else all of these:
 
-- A closing credit's tax gives back the method's figure for the invoice's line, less its usual
-  figures for the line's earlier credits. So does its amount, if the credits cancel the line before
-  rounding. Every other line figure is the usual one.
-- Net, tax and total are worked out as usual, from these line figures wherever the method adds up or
-  taxes rounded ones.
-- On the note that closes the invoice, they give back the method's net, tax and total for the
-  invoice instead, less those that the earlier notes state or imply.
+- A closing credit's tax and share give back the method's figures for the invoice's line, less its
+  usual figures for the line's earlier credits. So does its amount, if the credits cancel the line
+  before rounding. Every other line figure is the usual one.
+- The `discount` is the sum of these shares. Net, tax and total are worked out as usual, from these
+  line figures wherever the method adds up or taxes rounded ones. If `share_discount` is `exact`,
+  sums still use the usual shares.
+- On the note that closes the invoice, all four give back the method's figures for the invoice
+  instead, less those that the earlier notes state or imply.
 
-A note with neither set of figures is reported against the usual ones. Either way, the notes still
-have to reverse their invoice.
+A note can't take what's left if it has a percentage that isn't its invoice's, or a
+`discount_amount` that isn't its `discount`. A note with neither set of figures is reported against
+the usual ones. Either way, the notes still have to reverse their invoice. Once one has closed it,
+they have to cancel it exactly, whatever follows.
 
 ## What's proved, and what's tested
 These are proved of every run that ends. The proofs take the standard library's claims as given,
@@ -117,6 +156,9 @@ such as those on JSON and big integers. They don't rule out a crash or running o
   where [src/definition.stet](src/definition.stet) says. The credits and notes that close a line or
   an invoice, and what's left for them, are those that [src/remainder.stet](src/remainder.stet)
   defines.
+- **Sharing a discount.** Under any method, an invoice's shares add up to exactly its discount,
+  before any rounding for show. Each lies between zero and its line's amount, and a line that takes
+  no part gets nothing.
 - **The verdict.** An add-on passes exactly when one permitted method gives every figure that its
   samples state, and its credit notes meet the rules in [src/reversal.stet](src/reversal.stet). A
   credit note's figures are either all the usual ones, or all those that take what's left.
@@ -125,10 +167,11 @@ such as those on JSON and big integers. They don't rule out a crash or running o
 - **Credit notes.** If an add-on passes, each of its credit notes has an invoice, and so does any
   document with a total below zero. An invoice's notes together give back no more than it charged,
   in any line's amount or in its net, tax or total. If one isn't partial, they give back all of it.
-  The same goes for a line's tax, if they all show it. Each credit is zero or has the opposite sign
-  to its line. A lone credit note that mirrors its invoice's quantities, tax codes and figures line
-  for line is accepted, unless the invoice's total is below zero. All this holds whether or not a
-  note takes what's left.
+  The same goes for its `discount`, and for a line's tax if they all show it. Each credit is zero or
+  has the opposite sign to its line. A lone credit note that mirrors its invoice's quantities, tax
+  codes and figures line for line is accepted as reversing it, unless the invoice's total is below
+  zero. If the invoice states a `discount`, a line that shows 0.00 has to be mirrored before
+  rounding too. All this holds whether or not a note takes what's left.
 - **Differences.** If no method fits, all the closest methods are named, and no other. In each
   sample that it can't explain, each has a row for every figure that isn't the usual one, and it has
   no other rows. The closest are those with the fewest differences, leaving out any that are said to
@@ -144,11 +187,12 @@ These are only tested:
 - That remainder.stet does too, and that an honest return in parts passes. The code is compared
   with a slow model in Python.
 - That reversal.stet asks the right thing of a returned unit's discount, at the list price or the
-  discounted one, and of when partial notes add up to a full credit.
+  discounted one, of the share that a partial credit keeps, and of when partial notes add up to a
+  full credit.
 - That files are joined in the order in which they're named.
 - Which spellings of a name count as the same add-on.
-- That good files are accepted, and that an unknown field, a repeated id or a percentage over 100 is
-  refused. Also reading the methods and their defaults from the rules file.
+- That good files are accepted, and that an unknown field or a repeated id is refused. Also
+  reading the methods and their defaults from the rules file.
 - The cause that's given for a difference, including whether it follows from another, and so how
   close a method is. Also the other methods that it's said to match.
 - Which faults are listed for a bad credit note. They're compared with a plain model.
@@ -156,6 +200,8 @@ These are only tested:
   wording of the last line and of error messages.
 
 Time grows with lines times methods. With 400,000 lines (50 MB) and 12 methods, a failing add-on
-took 45 seconds and 500 MB. It grows in step with the number of credit notes, too. A very long
-number costs its length each time that it's used, so a long tax rate slows all its lines, and a long
-price, quantity or amount, in a line or one of its credits, slows all the credits of that line.
+took 36 seconds and 600 MB, or 67 seconds if most of the lines shared a discount. It grows in step
+with the number of credit notes, too. A very long number costs its length each time that it's used,
+so a long tax rate slows all its lines, and a long price, quantity or amount, in a line or one of
+its credits, slows all the credits of that line. A long number in a document's discount, or in a
+line that takes part, can cost time and memory for each line of that document.
