@@ -54,17 +54,12 @@ fn turns(remainders: [big.Integer]) -> List<Int> {
   claim every index, turn in result { turn == turn_of(rests, index) }
 
   var queue = List.filled_by(remainders.size, index => index)
-  prove queue == range_list(0, rests.size)
   queue.sort_with((one, other) => is_ahead(remainders, one, other))
-  prove every i in 0..queue.size {
-    every j in 0..i { not goes_first(rests, queue[i], queue[j]) }
-  }
 
   proof places_are_turns(rests, queue)
 
   var places = List.filled(remainders.size, 0)
   for place, index in queue {
-    invariant places.size == rests.size
     invariant every done in 0..place { places[queue[done]] == turn_of(rests, queue[done]) }
 
     places[index] = place

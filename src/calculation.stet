@@ -65,7 +65,6 @@ fn take_off(take charges: List<Charge>, shares: [Fraction]) -> List<Charge> {
 
   spec taxed = less_shares(entries_of(charges), values_of(shares))
   for index, share in shares {
-    invariant charges.size == (old charges).size
     invariant every at, charge in charges {
       if at < index { charge.entry() == taxed[at] } else { charge == (old charges)[at] }
     }
@@ -73,7 +72,6 @@ fn take_off(take charges: List<Charge>, shares: [Fraction]) -> List<Charge> {
     charges[index] = charges[index].less(share)
   }
 
-  prove every at, charge in charges { charge.entry() == taxed[at] }
   charges
 }
 

@@ -69,7 +69,6 @@ pub fn is_closed(invoice: Document, notes: [Document]) -> Bool {
   var ledger = Ledger.new(invoice, 0, proof_only([invoice] + notes))
   for index, note in notes {
     invariant ledger.invoice == invoice and ledger.notes == notes[..index]
-    invariant ledger.documents == [invoice] + notes
 
     _ = ledger.post(note, index + 1)
   }
@@ -248,7 +247,6 @@ fn Account.post(edit self, credit: Line, place: Place) -> ClosedLine? {
   proof one_more_credit(@line, @credits, credit)
   @stated_left = @stated_left.plus(credit.amount)
   @exact_left = @exact_left.plus(credit.item.exact_amount())
-  prove are_left(@line, @credits + [credit], @stated_left, @exact_left)
   prove is_nothing_left(@line, @stated_left, @exact_left) == is_used_up(@line, @credits + [credit])
   closes = not @is_closed and is_nothing_left(@line, @stated_left, @exact_left)
   closed = if closes {

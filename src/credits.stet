@@ -303,9 +303,6 @@ fn stated_rate(invoice: Document) -> Fraction {
 
   if invoice.off is :share(rate) { return rate }
   amounts = invoice.lines.map(line => if takes_part(line) { line.amount } else { Cents.of(0) })
-  prove every index, line in invoice.lines {
-    amounts[index].value() == if reversal.takes_part(line) { line.amount.value() } else { 0 }
-  }
 
   sum = exact.sum_cents(amounts)
   prove sum.value()

@@ -241,17 +241,9 @@ pub proof fn opposites_cancel(top: Int, bottom: Int, x: Ratio) {
 
 pub proof fn at_most_one(x: Ratio) {
   claim (x.minus(Ratio.of(1, 1)).top <= 0) == (x.top <= x.bottom)
-
-  is_its_own_fraction(x)
-  minus_rule(x.top, x.bottom, 1, 1)
 }
 
-pub proof fn times_one(x: Ratio) {
-  claim x.times(Ratio.of(1, 1)) == x
-
-  is_its_own_fraction(x)
-  times_rule(x.top, x.bottom, 1, 1)
-}
+pub proof fn times_one(x: Ratio) { claim x.times(Ratio.of(1, 1)) == x }
 
 pub proof fn times_undoes_division(x: Ratio, y: Ratio) {
   require y.top > 0
@@ -282,7 +274,6 @@ pub proof fn total_of_cents(terms: [Ratio], counts: [Int]) {
   decreases terms.size
   claim total(terms) == Ratio.of(counts.sum(), 100)
 
-  same_value(0, 1, 0, 100)
   last = terms.size - 1
   if last < 0 { return }
   total_of_cents(terms[..last], counts[..last])
@@ -300,13 +291,6 @@ pub proof fn total_is_not_negative(terms: [Ratio]) {
 
 pub proof fn rounding_keeps_cents(cents: Int, mode: Mode) {
   claim Ratio.of(cents, 100).rounded(mode) == cents
-
-  rounding_rule(cents, cents, 100, mode)
-}
-
-pub proof fn rounding_stays_within(x: Ratio, cents: Int, mode: Mode) {
-  require 0 <= 100 * x.top <= cents * x.bottom
-  claim 0 <= x.rounded(mode) <= cents
 }
 
 proof fn is_its_own_fraction(x: Ratio) { claim Ratio.of(x.top, x.bottom) == x }

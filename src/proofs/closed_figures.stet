@@ -120,9 +120,6 @@ proof fn same_rows(
           + remainder.sources_among(note, note.lines[..index], target),
       )
     }
-
-    unfold closing.is_line_at(closes.lines[index], documents, invoice, earlier, note, index)
-    unfold remainder.note_row(method, invoice, earlier, note, note.lines[..index], credit)
   }
 }
 

@@ -123,7 +123,6 @@ proof fn rate_is_fair(off: Discount, sum: Ratio) {
   if size.minus(sum).top < 0 {
     ratio.times_undoes_division(size, sum)
     is_at_most_one(size.top * sum.bottom, size.bottom * sum.top)
-    unfold size.divided_by(sum)
   }
 }
 
@@ -166,13 +165,10 @@ proof fn apportioned_shares_are_fair(method: Method, sizes: [Ratio], rate: Ratio
   spec weights = definition.in_cents(sizes, method.mode)
   spec counts = definition.apportioned(cents, weights)
   spec given = definition.from_cents(counts)
-  claim every index, size in sizes { is_between(given[index], size) } by {
-    cents_are_between(counts[index], weights[index])
-  }
+  claim every index, size in sizes { is_between(given[index], size) }
 
   claim total(given) == Ratio.of(cents, 100)
 
-  prove every weight in weights { weight >= 0 }
   ratio.total_of_cents(sizes, weights)
   rounded_product_is_between(weights.sum(), rate, method.mode)
   apportionment.parts_are_fair(cents, weights)
@@ -193,14 +189,11 @@ proof fn rounded_product_is_between(cents: Int, rate: Ratio, mode: Mode) {
   product = Ratio.of(cents, 100).times(rate)
   product_is_between(Ratio.of(cents, 100), rate)
   prove 100 * product.top <= cents * product.bottom
-  ratio.rounding_stays_within(product, cents, mode)
 }
 
 proof fn is_at_most_one(top: Int, bottom: Int) {
   require 0 <= top < bottom
   claim is_between(Ratio.of(top, bottom), Ratio.of(1, 1))
-
-  prove Ratio.of(top, bottom).top <= Ratio.of(top, bottom).bottom
 }
 
 proof fn cents_are_between(part: Int, whole: Int) {

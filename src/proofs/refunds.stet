@@ -140,9 +140,10 @@ pub proof fn mirror_image_is_accepted(invoice: Document, note: Document) {
       value = note.lines[index].item.value()
       ratio.zero_laws(value)
       prove [note.lines[index]].map(credit => credit.item.value()) == [value]
-      prove ratio.total([value]) == value by { unfold ratio.total([value]) 2 }
+      prove ratio.total([value]) == value
     }
 
+    // So it's a full credit, which has no share to keep.
     prove reversal.has_closed_invoice(invoice, [note])
   }
 

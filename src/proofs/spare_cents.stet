@@ -10,12 +10,7 @@ proof fn places_are_turns(rests: [Int], queue: [Int]) {
   claim every place, index in queue { 0 <= index < rests.size and turn_of(rests, index) == place }
   claim every index in 0..rests.size { queue.has(index) }
 
-  indexes = range_list(0, rests.size)
-  permutation_distinct(queue, indexes, index => index)
-  prove every index in 0..rests.size { indexes[index] == index and indexes.has(index) }
-  prove every index in queue { 0 <= index < rests.size }
   prove every place, index in queue { turn_of(rests, index) == place } by {
-    prove every at, other in queue { goes_first(rests, other, index) == (at < place) }
     count_of_front(queue, place, other => goes_first(rests, other, index))
   }
 }
@@ -23,8 +18,6 @@ proof fn places_are_turns(rests: [Int], queue: [Int]) {
 proof fn count_of_front(queue: [Int], size: Int, passes: fn(Int) -> Bool) {
   require 0 <= size <= queue.size, every at, other in queue { passes(other) == (at < size) }
   claim queue.count(passes) == size
-
-  count_join(queue[..size], queue[size..], passes)
 }
 
 pub proof fn parts_are_fair(cents: Int, weights: [Int]) {
@@ -34,27 +27,21 @@ pub proof fn parts_are_fair(cents: Int, weights: [Int]) {
 
   whole = weights.sum()
   parts = apportioned(cents, weights)
-  if whole == 0 {
-    prove every part in parts { part == 0 }
-    return
-  }
+  if whole == 0 { return }
 
   floors = floors_of(cents, weights)
   rests = remainders_of(cents, weights)
   spare = cents - floors.sum()
-  prove every index, weight in weights {
-    floors[index] * whole + rests[index] == cents * weight and 0 <= rests[index] < whole
-  }
 
   quotas_add_up(cents, whole, weights, floors, rests)
   enough_remainders(rests, whole)
+
+  // The remainders make up the spare cents, and each is less than one, so there are enough of them.
   prove spare * whole == rests.sum()
   prove 0 <= spare <= rests.count(rest => rest > 0)
 
   prove every index, part in parts {
     part == floors[index] + if turn_of(rests, index) < spare { 1 } else { 0 }
-  } by {
-    unfold part_at(cents, weights, index)
   }
 
   each_turn_is_taken(rests, spare)
@@ -96,16 +83,6 @@ proof fn enough_remainders(rests: [Int], whole: Int) {
 proof fn no_remainder_goes_last(rests: [Int], index: Int) {
   require 0 <= index < rests.size, rests[index] == 0
   claim turn_of(rests, index) >= rests.count(rest => rest > 0)
-
-  count_by_index(rests, rest => rest > 0, other => goes_first(rests, other, index))
-}
-
-proof fn count_by_index(rests: [Int], passes: fn(Int) -> Bool, passes_at: fn(Int) -> Bool) {
-  require every index, rest in rests { not passes(rest) or passes_at(index) }
-  decreases rests.size
-  claim rests.count(passes) <= range_list(0, rests.size).count(passes_at)
-
-  if rests.size > 0 { count_by_index(rests[..rests.size - 1], passes, passes_at) }
 }
 
 proof fn sum_with_extras(parts: [Int], floors: [Int], is_lucky: fn(Int) -> Bool) {
@@ -127,16 +104,6 @@ proof fn each_turn_is_taken(rests: [Int], spare: Int) {
   claim range_list(0, rests.size).count(index => turn_of(rests, index) < spare) == spare
 
   indexes = range_list(0, rests.size)
-  prove every index in 0..rests.size { 0 <= turn_of(rests, index) < rests.size } by {
-    count_is_less(indexes, index, other => goes_first(rests, other, index), _ => true)
-  }
-
-  prove every one in 0..rests.size {
-    every other in 0..one { turn_of(rests, one) != turn_of(rests, other) }
-  } by {
-    turns_are_in_order(rests, one, other)
-    turns_are_in_order(rests, other, one)
-  }
 
   keys_below(indexes, index => turn_of(rests, index), spare)
 }
@@ -148,24 +115,4 @@ proof fn keys_below(indexes: [Int], key: fn(Int) -> Int, limit: Int) {
 
   pigeonhole_in_range(indexes.filter(index => key(index) < limit), key, 0, limit)
   pigeonhole_in_range(indexes.filter(index => key(index) >= limit), key, limit, indexes.size)
-}
-
-proof fn turns_are_in_order(rests: [Int], one: Int, other: Int) {
-  claim if goes_first(rests, one, other) { turn_of(rests, one) < turn_of(rests, other) }
-
-  if not goes_first(rests, one, other) { return }
-  count_is_less(
-    range_list(0, rests.size),
-    one,
-    index => goes_first(rests, index, one),
-    index => goes_first(rests, index, other),
-  )
-}
-
-proof fn count_is_less(indexes: [Int], at: Int, narrow: fn(Int) -> Bool, wide: fn(Int) -> Bool) {
-  require 0 <= at < indexes.size, wide(indexes[at]), not narrow(indexes[at])
-  require every index in indexes { wide(index) or not narrow(index) }
-  claim indexes.count(narrow) < indexes.count(wide)
-
-  prove indexes.without(at).count(narrow) <= indexes.without(at).count(wide)
 }
