@@ -32,11 +32,12 @@ pub fn misses(method: Method, document: Document) -> List<Miss> {
     + with_discount_lines_twice(method, coupon, items, as_stated)
   coupon_twice = with_coupon_twice(method, document, found, as_stated)
   found.map(difference => {
+    // An amount is before its share, so the document's discount can't account for it.
+    is_twice = is_given_by(doubled, difference)
+      or (difference.figure is not :line_amount(_) and is_given_by(coupon_twice, difference))
     cause: Cause = if is_carried(difference, method, document, as_stated, restated) {
       :carried
-    } else if is_given_by(doubled, difference) {
-      :discount_twice
-    } else if difference.figure is not :line_amount(_) and is_given_by(coupon_twice, difference) {
+    } else if is_twice {
       :discount_twice
     } else {
       :unknown
