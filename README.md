@@ -112,7 +112,7 @@ Short of a full credit, credits have to keep their share of the discount, whatev
 Going by stated figures, the credits of the invoice's lines that take part are added up. That's
 multiplied by its percentage, or else by its `discount` over those lines' amounts (zero if there are
 none). **The notes' discounts together may differ from the result by a cent for each such credit,
-plus one.** A smaller error isn't noticed until the invoice is credited in full. A larger one gets a
+plus one.** A smaller gap isn't noticed until the invoice is credited in full. A larger one gets a
 row such as `discount is 10.00, and its credit of 0.00 should be -5.00`.
 
 A credit is a return of units, and has to give back what they cost, if it's at a discounted line's
@@ -151,7 +151,9 @@ such as those on JSON and big integers. They don't rule out a crash or running o
 
 - **Reading.** If there's a verdict, every samples file that was named was read, and each of its
   documents is with its add-on, with all its lines. Each quantity, price, discount, tax rate and
-  stated figure has exactly the value that was written. No two methods share a name.
+  stated figure has exactly the value that was written. No `discount_percent` is over 100. A
+  document with a discount states its `discount`, and its `discount_amount` has the right sign. No
+  two methods share a name.
 - **Recalculating.** Each figure is the one that its method gives in exact arithmetic, rounded only
   where [src/definition.stet](src/definition.stet) says. The credits and notes that close a line or
   an invoice, and what's left for them, are those that [src/remainder.stet](src/remainder.stet)
