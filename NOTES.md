@@ -1,11 +1,10 @@
 # Notes
 
 ## Open questions about the spec
-- **May a note with no discount of its own take what's left of its invoice's?** Here it may, since
-  only another percentage or amount rules that out. It still has to state the `discount`.
-- **Should a credit of 0.00 count towards the cents by which a partial credit's discount may be
-  out?** Here it does, like any credit of a line that takes part. So a note with 500 empty credits
-  can keep 5.00 less of the discount than it should. The invoice's totals still limit the refund.
+- **What should the report say if the declared method fits, and so does another?** The ticket for
+  `declares` would call it the method in use, which rule 2 and SPEC.md forbid. So the report names
+  all that fit, just as if nothing were declared, and the add-on can pass. Should that list mark the
+  declared one?
 
 ## Rules that must always hold
 1. An add-on passes only if one and the same permitted method explains every figure of every one of
@@ -22,6 +21,7 @@
    between zero and its line's amount.
 8. A lone mirror image reverses its invoice.
 9. Time grows about in step with lines and notes.
+10. An add-on that declares a method passes only if that method explains all its samples.
 
 ## Other rules
 - The closest method is the one with the fewest differences, not counting those that follow from
@@ -46,6 +46,8 @@
 - A share or a `discount` can follow from a wrong line amount, as a tax can.
 - A credit's own `discountable` decides how its note is recalculated. That of the line which it
   credits decides whether it has to keep a share. They needn't agree.
+- A credit of 0.00 counts towards the cents by which a partial credit's discount may be out, since
+  it can be worth part of a cent.
 - A bad credit note fails the add-on, even when a method fits.
 - A credit note's line must have the tax code of the line that it credits, and the opposite sign or
   an amount of 0.00. So a line of 0.00 can only be credited with 0.00.
@@ -58,6 +60,8 @@
   than any of its lines or totals. Once they credit every line in full, they must cancel it exactly.
   A line that shows 0.00 but is worth part of a cent has to be credited like any other.
 - The note that takes what's left may charge tax back, if the earlier ones gave back too much.
+- A note with no discount of its own may take what's left of its invoice's. It still has to state
+  the `discount`.
 - Tax that's left on one line isn't a fault while another line is uncredited.
 - A closing credit's amount is only added up and taxed in place of the usual one if `round_amounts`
   is `each_line`, and its tax only if `round_tax` is. A line or an invoice is closed at most once.
@@ -65,6 +69,8 @@
 - A credit note whose invoice isn't among that add-on's samples fails the add-on. A document with a
   total below zero and no `credits` is listed with those, and is otherwise checked as an invoice.
 - An add-on's name comes from its own file.
+- `"declares": null` is bad input, like anything else that isn't a permitted method's name.
+- A file that's refused declares nothing, so a later file isn't refused for disagreeing with it.
 - These are bad input: an unknown field or tax code, a stated amount with part of a cent, a number
   with an exponent, a negative rate, a `discount_percent` outside 0 to 100, a repeated key, id or
   method name, a blank name, `id` or `credits`, and an empty list of methods, documents or lines. A
