@@ -19,13 +19,22 @@ pub spec fn Fit.names(self, method: Method) -> Bool {
   }
 }
 
-fn fits(method: Method, documents: [Document], closings: [Closing?]) -> Bool {
+// Whether the method explains every document before this one, but not this one.
+pub spec fn is_first_unexplained(method: Method, documents: [Document], index: Size) -> Bool {
+  index < documents.size
+    and not remainder.is_explained(method, documents, index)
+    and every earlier in 0..index { remainder.is_explained(method, documents, earlier) }
+}
+
+// Returns the position of the first document that the method doesn't explain.
+pub fn first_unexplained(method: Method, documents: [Document], closings: [Closing?]) -> Size? {
   proved require are_closings(closings, documents)
-  claim result == explains_all(method, documents)
+  claim (result is none) == explains_all(method, documents)
+  claim if result is some(index) { is_first_unexplained(method, documents, index) }
 
   // Most methods are settled here, without sharing every document's discount.
-  first = documents.find_where(document => not explains(method, document)) else return true
-  if documents[first].credits is none { return false }
+  first = documents.find_where(document => not explains(method, document)) else return none
+  if documents[first].credits is none { return first }
 
   prove every done in 0..first { comparison.follows(documents[done], method) }
   shares = leftover.usual_shares(method, documents)
@@ -34,11 +43,11 @@ fn fits(method: Method, documents: [Document], closings: [Closing?]) -> Bool {
 
     if not explains(method, documents[index])
         and not leftover.is_taken(method, documents, closings, shares, index) {
-      return false
+      return index
     }
   }
 
-  true
+  none
 }
 
 pub fn infer(permitted: [Method], documents: [Document]) -> Fit {
@@ -57,7 +66,7 @@ pub fn infer(permitted: [Method], documents: [Document]) -> Fit {
   for index, method in permitted {
     invariant fitting == permitted[..index].filter(done => explains_all(done, documents))
 
-    if fits(method, documents, closings) { fitting.push(method) }
+    if first_unexplained(method, documents, closings) is none { fitting.push(method) }
   }
 
   match fitting {
