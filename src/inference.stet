@@ -11,7 +11,7 @@ pub type Fit =
   | in_use(Method)
   | several(List<Method>)  // The samples can't tell these apart.
 
-pub spec fn Fit.names(self, method: Method) -> Bool {
+pub fn Fit.names(self, method: Method) -> Bool {
   match self {
     :no_method => false
     :in_use(only) => only == method

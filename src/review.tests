@@ -1,5 +1,5 @@
 import ./exact { Cents }
-import ./helpers { credit_note, discount, issued, item, per_line }
+import ./helpers { credit_note, discount, issued, item, on_total, per_line, telling_items }
 import ./samples { Document }
 
 type Units = Int where 2 <= it <= 5
@@ -119,4 +119,13 @@ test "a lone mirror image passes under any method and discount" (
   invoice = issued(method, twice.map(sale => sale.item(sale.units)), "A", off)
   note = credit_note(twice.map(sale => sale.item(-sale.units)), method, back)
   expect passes(method, [invoice, Document { ..note, is_partial }])
+}
+
+test "an add-on that declares the wrong method fails, though another fits" {
+  (used, declared) = (each(per_line(), on_total()), each(per_line(), on_total()))
+  documents = [issued(used, [item("1", "10")]), issued(used, telling_items(), "B")]
+  outcome = review([per_line(), on_total()], AddOn { name: "Test", declares: declared, documents })
+  expect outcome.fit == :in_use(used)
+  expect outcome.passes() == (declared == used)
+  expect outcome.counterexample == if declared == used { none } else { some(1) }
 }

@@ -5,7 +5,7 @@ import ./exact { Cents, Fraction }
 import ./fields
 import ./layout { are_lines, is_add_on, is_discount, is_document, is_line }
 import ./ratio { Ratio }
-import ./rules { TaxRate }
+import ./rules { Method, TaxRate }
 
 pub type Discount =
   | no_discount
@@ -46,7 +46,11 @@ pub data Document {
   total: Cents,
 }
 
-pub data AddOn { name: Text, documents: List<Document> }
+pub data AddOn {
+  name: Text,
+  declares: Method? = none,  // the method that its listing gives
+  documents: List<Document>,
+}
 
 // The samples of every add-on, gathered from any number of files.
 pub type Samples {
