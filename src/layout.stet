@@ -3,16 +3,22 @@
 import json { Node }
 import ./fields { holds_cents, holds_percentage, written }
 import ./ratio { Ratio }
-import ./rules { TaxRate }
+import ./rules { Method, Rules, TaxRate }
 import ./samples { AddOn, Discount, Document, Line }
 
-pub spec fn is_add_on(node: Node, tax_rates: Map<Text, TaxRate>, add_on: AddOn) -> Bool {
+pub spec fn is_add_on(node: Node, permitted: Rules, add_on: AddOn) -> Bool {
   documents = node.at("documents")
   holds_text(node.at("add_on"), add_on.name)
+    and is_declaration(node.at("declares"), permitted.methods, add_on.declares)
     and add_on.documents.size == item_count(documents) > 0
     and every index, document in add_on.documents {
-      is_document(documents.item(index), tax_rates, document)
+      is_document(documents.item(index), permitted.tax_rates, document)
     }
+}
+
+pub spec fn is_declaration(node: Node, permitted: [Method], declares: Method?) -> Bool {
+  method = declares else return node.value() is :missing
+  permitted.has(method) and holds_text(node, method.name)
 }
 
 pub spec fn is_document(node: Node, tax_rates: Map<Text, TaxRate>, document: Document) -> Bool {

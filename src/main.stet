@@ -42,7 +42,7 @@ fn read_add_ons(files: [cli.File], permitted: Rules) -> List<AddOn> {
   // Each document of each file is with its add-on, and an add-on is never split in two.
   claim if succeeds {
     every io.read(_, _) returned source {
-      samples.read(source, permitted.tax_rates) returns part and samples.includes(result, part)
+      samples.read(source, permitted) returns part and samples.includes(result, part)
     }
   }
 
@@ -54,11 +54,11 @@ fn read_add_ons(files: [cli.File], permitted: Rules) -> List<AddOn> {
     invariant if messages.is_empty() { io.read never failed and Samples.add_file never failed }
     invariant if messages.is_empty() {
       every io.read(_, _) returned source {
-        samples.read(source, permitted.tax_rates) returns part and gathered.has_all(part)
+        samples.read(source, permitted) returns part and gathered.has_all(part)
       }
     }
 
-    read_file(file, source => gathered.add_file(source, permitted.tax_rates)) catch bad {
+    read_file(file, source => gathered.add_file(source, permitted)) catch bad {
       messages.extend(bad.messages)
     }
   }

@@ -255,8 +255,9 @@ fn document_json(
     + "\"net\": {net}, \"tax\": {tax}, \"total\": {total}{members_json(more)}}"
 }
 
-fn file_json(add_on: Str, documents: [Text]) -> Text {
-  "\{\"add_on\": \"{add_on}\", \"documents\": [{documents.join(", ")}]}"
+fn file_json(add_on: Str, documents: [Text], declares: Str = "") -> Text {
+  declaration = if declares.is_empty() { "" } else { "\"declares\": \"{declares}\", " }
+  "\{\"add_on\": \"{add_on}\", {declaration}\"documents\": [{documents.join(", ")}]}"
 }
 
 fn expect_report(files: [Text], exit_code: u8, stdout: Str) {
@@ -732,4 +733,38 @@ test "the credit that closes a line may take what's left of its share" with scen
     1 add-on checked: 1 passed, 0 failed.
 
     """)
+}
+
+// Both methods explain this.
+fn plain_sale(id: Str, total: Str = "24.00") -> Text {
+  document_json(id, [line_json("2", "10.00", "20.00")], "20.00 4.00 {total}")
+}
+
+const taxed_on_each_line = "3.06 0.62 3.68"
+const taxed_on_the_total = "3.06 0.61 3.67"
+
+fn telling_sale(id: Str, totals: Str) -> Text {
+  document_json(id, [line_json("1", "1.03", "1.03"), line_json("1", "2.03", "2.03")], totals)
+}
+
+test "a file is refused if it declares an unknown method, or a second one" with scenarios {
+  (first, second, problem) = each(
+    (
+      "Each Line",
+      file_json("Bright", [telling_sale("B-1", taxed_on_the_total)]),
+      "a.json: declares isn't the name of a permitted method",
+    ),
+    (
+      "each line",
+      file_json("ACME", [plain_sale("INV-2")], declares: "on the total"),
+      "b.json: declares isn't the method that an earlier file gave for this add-on",
+    ),
+  )
+  with_tool(() => {
+    write_file("rules", two_methods)
+    write_file("a.json", file_json("Acme", [telling_sale("INV-1", taxed_on_each_line)], first))
+    write_file("b.json", second)
+    expect run_command("--rules rules a.json b.json")
+      == CommandResult { exit_code: 2, stderr: "invoice-check: {problem}\n" }
+  })
 }

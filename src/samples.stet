@@ -3,9 +3,9 @@ import json { Node }
 import unicode
 import ./exact { Cents, Fraction }
 import ./fields
-import ./layout { are_lines, is_add_on, is_discount, is_document, is_line }
+import ./layout { are_lines, is_add_on, is_declaration, is_discount, is_document, is_line }
 import ./ratio { Ratio }
-import ./rules { Method, TaxRate }
+import ./rules { Method, Rules, TaxRate }
 
 pub type Discount =
   | no_discount
@@ -83,11 +83,12 @@ pub spec fn are_apart(add_ons: [AddOn]) -> Bool {
   }
 }
 
-// Whether one of these is the add-on that a file names, and has all of that file's documents.
+// Whether one of these is the add-on that a file names, and has its documents and any declaration.
 pub spec fn includes(add_ons: [AddOn], part: AddOn) -> Bool {
   opaque
   any add_on in add_ons {
     key_of(add_on) == key_of(part)
+      and (part.declares is none or add_on.declares == part.declares)
       and every document in part.documents { add_on.documents.has(document) }
   }
 }
@@ -95,6 +96,7 @@ pub spec fn includes(add_ons: [AddOn], part: AddOn) -> Bool {
 pub spec fn Samples.has_all(self, part: AddOn) -> Bool {
   opaque
   @by_name.get(key_of(part)) is some(add_on)
+    and (part.declares is none or add_on.declares == part.declares)
     and every document in part.documents { add_on.documents.has(document) }
 }
 
@@ -114,11 +116,13 @@ pub spec fn Samples.documents_of(self, key: Text) -> [Document] {
   if @by_name.get(key) is some(add_on) { add_on.documents } else { [] }
 }
 
+pub fn Samples.declared_by(self, key: Text) -> Method? { @by_name.get(key)?.declares }
+
 // Files that name the same add-on are joined, or it could pass with a different method in each.
-pub fn Samples.add_file(edit self, source: [u8], tax_rates: Map<Text, TaxRate>) {
+pub fn Samples.add_file(edit self, source: [u8], permitted: Rules) {
   // The file's documents go after those that the add-on had, and nothing else changes.
   claim if succeeds {
-    part = read(source, tax_rates)
+    part = read(source, permitted)
     joined = name_key(part.name)
     @documents_of(joined) == (old self).documents_of(joined) + part.documents and every key: Text {
       key == joined or @by_name.get(key) == (old @by_name).get(key)
@@ -127,13 +131,22 @@ pub fn Samples.add_file(edit self, source: [u8], tax_rates: Map<Text, TaxRate>) 
     identical(self, old self)
   }
 
-  claim if succeeds { read(source, tax_rates) returns part and @has_all(part) }
+  // The first declaration stands, and an add-on has none unless one of its files does.
+  claim if succeeds {
+    part = read(source, permitted)
+    @declared_by(key_of(part)) == ((old self).declared_by(key_of(part)) else part.declares)
+  }
+
+  claim if succeeds { read(source, permitted) returns part and @has_all(part) }
   claim every part: AddOn {
     if (old self).has_all(part) { @has_all(part) }
   }
 
-  part = read(source, tax_rates)
+  part = read(source, permitted)
   key = name_key(part.name)
+  declares = @declared_by(key) else part.declares
+  if part.declares is not none and part.declares != declares { refuse_declaration(source) }
+
   var new_ids = Set<(Text, Text)>()
   for index, document in part.documents {
     id = (key, document.id)
@@ -141,8 +154,14 @@ pub fn Samples.add_file(edit self, source: [u8], tax_rates: Map<Text, TaxRate>) 
   }
 
   @ids.add_all(new_ids)
-  @by_name.get_or_insert(key, AddOn { name: part.name, documents: [] }).documents
-    .append(take part.documents)
+  edit add_on = @by_name.get_or_insert(key, AddOn { name: part.name, documents: [] })
+  add_on.declares = declares
+  add_on.documents.append(take part.documents)
+}
+
+fn refuse_declaration(source: [u8]) {
+  file = json.parse(source)
+  fail file.at("declares").error("isn't the method that an earlier file gave for this add-on")
 }
 
 fn refuse_id(source: [u8], index: Size) {
@@ -151,19 +170,29 @@ fn refuse_id(source: [u8], index: Size) {
 }
 
 // Reads one file.
-pub fn read(source: [u8], tax_rates: Map<Text, TaxRate>) -> AddOn {
+pub fn read(source: [u8], permitted: Rules) -> AddOn {
   claim if succeeds {
-    json.parse(source) returns file and is_add_on(file.root(), tax_rates, result)
+    json.parse(source) returns file and is_add_on(file.root(), permitted, result)
   }
 
   file = json.parse(source)
-  file.deny_unknown_names(["add_on", "documents"])
+  file.deny_unknown_names(["add_on", "declares", "documents"])
   AddOn {
     name: fields.name(file.root().at("add_on")),
+    declares: read_declaration(file.root().at("declares"), permitted.methods),
     documents: file.root()
       .at("documents")
-      .list(min_items: 1, f: node => read_document(node, tax_rates)),
+      .list(min_items: 1, f: node => read_document(node, permitted.tax_rates)),
   }
+}
+
+fn read_declaration(node: Node, permitted: [Method]) -> Method? {
+  claim if succeeds { is_declaration(node, permitted, result) }
+
+  if node.value() is :missing { return none }
+  name = node.as_text()
+  permitted.first_where(method => name == method.name)
+    else fail node.error("isn't the name of a permitted method")
 }
 
 pub fn Document.items(self) -> List<Item> { @lines.map(line => line.item) }

@@ -1,3 +1,5 @@
+import ./helpers { on_total, per_line }
+
 const invoice = `{"id": "A", "lines": [{"description": "Pens", "quantity": 2, `
   + `"unit_price": "1.255", "tax_code": "standard", "amount": 2.51, "tax": 0.5}], `
   + `"net": "2.51", "tax": "0.50", "total": "3.01"}`
@@ -6,13 +8,14 @@ fn file_of(name: Str, documents: Str) -> Text {
   `{"add_on": "` + name + `", "documents": [` + documents + "]}"
 }
 
-fn gather(files: [Text]) -> List<AddOn> {
+fn supplied_rules() -> Rules {
   standard = TaxRate { code: "standard", share: Fraction.of(1, 5) }
-  var samples = Samples.new()
-  for file in files {
-    samples.add_file(file, Map.of_pairs([("standard", standard)]))
-  }
+  Rules { tax_rates: Map.of_pairs([("standard", standard)]), methods: [per_line(), on_total()] }
+}
 
+fn gather(files: [Text]) -> List<AddOn> {
+  var samples = Samples.new()
+  for file in files { samples.add_file(file, supplied_rules()) }
   samples.add_ons()
 }
 
@@ -163,6 +166,39 @@ test "only a credit note can be partial" {
     == "documents[0].partial only belongs in a credit note"
 }
 
+// `declares` is JSON, or is empty to leave the field out.
+fn declaring(declares: Str, id: Str = "A", name: Str = "Acme") -> Text {
+  file = file_of(name, invoice.replace(`"A"`, "\"{id}\""))
+  if declares.is_empty() { return file }
+  file.replace(`"documents"`, `"declares": ` + declares + `, "documents"`)
+}
+
+test "a declaration in any of an add-on's files covers that add-on, and no other" {
+  (first, second, third) = (each("", `"on total"`), each("", `"on total"`), each("", `"on total"`))
+  add_ons = gather([
+    declaring(first),
+    declaring(`"per line"`, name: "Bright"),
+    declaring(second, "B", "ACME"),
+    declaring("", name: "Cashew"),
+    declaring(third, "C"),
+  ])
+  declared = if "{first}{second}{third}".is_empty() { none } else { some(on_total()) }
+  expect add_ons.map(add_on => add_on.declares) == [declared, some(per_line()), none]
+}
+
+test "a declaration has to be exactly the name of a permitted method" {
+  written = each(`"Per Line"`, `"per line "`, `"per"`, `""`, "null", "false", "0", `["per line"]`)
+  expect refusal([declaring(written)]) == "declares isn't the name of a permitted method"
+}
+
+test "a later file can't declare another method" {
+  expect refusal([
+    declaring(`"per line"`),
+    declaring("", "B"),
+    declaring(`"on total"`, "C", "ACME"),
+  ]) == "declares isn't the method that an earlier file gave for this add-on"
+}
+
 type Owner = acme | acme_in_capitals | bright
 type Number = Int where 0 <= it <= 5
 type Numbers = List<Number> where 1 <= it.size <= 3
@@ -171,8 +207,6 @@ data Upload { owner: Owner, ids: Numbers }
 test "each document stays with its add-on, in order, unless its file is refused" (
   uploads: List<Upload>,
 ) {
-  rates: Map<Text, TaxRate> =
-    Map.of_pairs([("standard", TaxRate { code: "standard", share: Fraction.of(1, 5) })])
   var samples = Samples.new(), model = Map<Bool, List<Text>>()
   for upload in uploads {
     name = match upload.owner {
@@ -187,10 +221,10 @@ test "each document stays with its add-on, in order, unless its file is refused"
     is_bright = upload.owner is :bright
     joined = (copy model.get(is_bright) else []) + ids
     if Set.of(joined).size == joined.size {
-      samples.add_file(file, rates)
+      samples.add_file(file, supplied_rules())
       model[is_bright] = joined
     } else {
-      expect samples.add_file(file, rates) fails _
+      expect samples.add_file(file, supplied_rules()) fails _
     }
   }
 
