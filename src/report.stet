@@ -5,6 +5,7 @@ import ./credits { Audit, Fault, NoteLine }
 import ./diagnosis { Finding, MissedSample, NearMiss }
 import ./inference { Fit }
 import ./review { Review }
+import ./rules { Method }
 import ./samples { AddOn, Document }
 
 // A line of the report, before it's indented.
@@ -32,16 +33,25 @@ pub fn summary(passed: Int, failed: Int) -> Text {
 fn rows(add_on: AddOn, outcome: Review) -> List<Row> {
   claim result.size > 1 and result[0].text.starts_with(add_on.name)
   claim every index, row in result { (row.depth == 0) == (index == 0) }
-  claim names_methods(result[1..], outcome.fit)
+
+  // A wrong declaration has one row, straight under the title.
+  claim if add_on.declares is some(declared) and outcome.counterexample is some(index) {
+    add_on.documents.get(index) is some(sample)
+      and result[1].text == "Declares \"{declared.name}\", which doesn't explain {sample.id}."
+  }
+
+  spec fit_start = if add_on.declares is none or outcome.counterexample is none { 1 } else { 2 }
+  claim names_methods(result[fit_start..], outcome.fit, add_on.declares)
 
   // The rest is about the closest methods and the credit notes.
-  claim result[1 + fit_size(outcome.fit)..]
+  claim result[fit_start + fit_size(outcome.fit)..]
     == closest_rows(outcome.closest, add_on.documents)
       + audit_rows(outcome.credits, add_on.documents)
 
   title = Row { depth: 0, text: "{add_on.name} ({add_on.documents.size.with_noun("sample")})" }
   [title]
-    + fit_rows(outcome.fit)
+    + declaration_rows(add_on, outcome.counterexample)
+    + fit_rows(outcome.fit, add_on.declares)
     + closest_rows(outcome.closest, add_on.documents)
     + audit_rows(outcome.credits, add_on.documents)
 }
@@ -53,10 +63,12 @@ spec fn fit_size(fit: Fit) -> Int {
 spec fn figure_count(shown: [Row]) -> Int { shown.count(row => row.depth == 3) }
 
 // Whether the rows begin by naming just the methods that fit, and call one in use only if it is.
-spec fn names_methods(shown: [Row], fit: Fit) -> Bool {
+spec fn names_methods(shown: [Row], fit: Fit, declares: Method?) -> Bool {
   opaque
   shown.size > 0 and match fit {
     :no_method => shown[0].text == "No permitted method explains all the samples."
+    :in_use(method) if declares == method =>
+      shown[0].text == "Method in use: \"{method.name}\", as declared"
     :in_use(method) => shown[0].text == "Method in use: \"{method.name}\""
     :several(methods) => shown[0].text
         == "The samples fit {methods.size} methods, and don't show which is in use:"
@@ -65,10 +77,21 @@ spec fn names_methods(shown: [Row], fit: Fit) -> Bool {
   }
 }
 
-fn fit_rows(fit: Fit) -> List<Row> {
+fn declaration_rows(add_on: AddOn, counterexample: Size?) -> List<Row> {
+  declared = add_on.declares else return []
+  index = counterexample else return []
+  id = add_on.documents[index].id
+  [Row { depth: 1, text: "Declares {quoted(declared.name)}, which doesn't explain {id}." }]
+}
+
+// A declaration doesn't choose among several methods that fit. Only samples show which is in use.
+fn fit_rows(fit: Fit, declares: Method?) -> List<Row> {
   match fit {
     :no_method => [Row { depth: 1, text: "No permitted method explains all the samples." }]
-    :in_use(method) => [Row { depth: 1, text: "Method in use: {quoted(method.name)}" }]
+    :in_use(method) => {
+      confirmation = if declares == method { ", as declared" } else { "" }
+      [Row { depth: 1, text: "Method in use: {quoted(method.name)}{confirmation}" }]
+    }
     :several(methods) => {
       text = "The samples fit {methods.size} methods, and don't show which is in use:"
       [Row { depth: 1, text }] + methods.map(method => Row { depth: 2, text: quoted(method.name) })
