@@ -89,7 +89,7 @@ def credit_notes_for_one_invoice(scale):
     return run([samples([invoice(0, [LINE] * count), *notes])])
 
 
-def returns_of_one_line(scale, exit_code=0):
+def returns_of_one_line(scale, exit_code=0, **declaration):
     """Each unit has a tax of 0.206, so the last note has to take what's left."""
     count = 2000 * scale
     tax = 206 * count // 10
@@ -99,11 +99,15 @@ def returns_of_one_line(scale, exit_code=0):
         credit = dict(sold, quantity=-1, amount=-1.03, tax=-back / 100)
         totals = {"tax": -back / 100, "total": -(103 + back) / 100}
         documents.append(invoice(number, [credit], credits="I0", partial=True, **totals))
-    return run([samples(documents)], exit_code)
+    return run([dict(samples(documents), **declaration)], exit_code)
 
 
 def returns_before_a_wrong_one(scale):
     return returns_of_one_line(scale, exit_code=1)
+
+
+def returns_before_one_against_a_declaration(scale):
+    return returns_of_one_line(scale, exit_code=1, declares=METHOD["name"])
 
 
 def notes_that_close_an_invoice_again(scale):
@@ -157,6 +161,7 @@ CASES = [
     credit_notes_for_one_invoice,
     returns_of_one_line,
     returns_before_a_wrong_one,
+    returns_before_one_against_a_declaration,
     notes_that_close_an_invoice_again,
     lines_that_share_a_discount,
     notes_that_take_the_last_of_a_share,

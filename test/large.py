@@ -211,6 +211,17 @@ def explains(method, invoice, notes):
     )
 
 
+def first_unexplained(method, invoice, notes, documents):
+    for document in documents:
+        if document == with_usual_figures(document, method):
+            continue
+        if document is invoice:
+            return document["id"]
+        if document != with_what_is_left(invoice, notes[: notes.index(document)], document, method):
+            return document["id"]
+    return None
+
+
 def random_coupon(invoice, earlier, note):
     """It's usually near the note's share of the invoice's discount, or else what's left of that."""
     if not invoice["discount"]:
@@ -253,10 +264,10 @@ def random_return(method):
     return invoice, notes
 
 
-def check(methods, documents):
+def check(methods, documents, **declaration):
     files = {
         "rules.json": {"tax_rates": RATES, "methods": methods},
-        "samples.json": {"add_on": "Test", "documents": documents},
+        "samples.json": {"add_on": "Test", **declaration, "documents": documents},
     }
     for name, contents in files.items():
         with open(name, "w") as file:
@@ -331,6 +342,29 @@ def test_one_cent_is_found_among_many_lines(invoice_count):
     ], report
 
 
+def test_a_declaration_changes_only_its_own_row():
+    for method in METHODS:
+        invoice, notes = random_return(method)
+        methods = [other for other in METHODS if other is method or random.random() < 0.02]
+        at = random.randint(0, len(notes))
+        documents = [*notes[:at], invoice, *notes[at:]]
+        if random.random() < 0.2:
+            random.choice(documents)["tax"] += CENT
+        declared = random.choice([method, random.choice(methods)])
+        name, missed = declared["name"], first_unexplained(declared, invoice, notes, documents)
+
+        code, report = check(methods, documents)
+        if missed:
+            title, *rows, _ = report.splitlines()
+            row = f'  Declares "{name}", which doesn\'t explain {missed}.'
+            expected = 1, "\n".join(["FAIL" + title[4:], row, *rows, "1 add-on checked: 0 passed, 1 failed.\n"])
+        else:
+            expected = code, report.replace(f'in use: "{name}"', f'in use: "{name}", as declared')
+        outcome = check(methods, documents, declares=name)
+        assert outcome == expected, (outcome, expected, documents)
+
+
 test_exactly_the_methods_that_fit_are_named()
 test_exactly_the_methods_that_fit_a_return_are_named()
 test_one_cent_is_found_among_many_lines(int(sys.argv[1]) if sys.argv[1:] else 1000)
+test_a_declaration_changes_only_its_own_row()
