@@ -3,7 +3,7 @@
 Recalculates an add-on's sample invoices under each permitted way of rounding tax and discounts. It
 says which method the add-on follows, or points to the figures that no consistent method explains.
 An add-on passes if one method explains all its samples to the cent, and its credit notes reverse
-their invoices.
+their invoices. If it [declares a method](#a-declared-method), that one has to explain them.
 
     stet build
     tmp/main --rules examples/rules.json examples/acme.json examples/bright.json examples/cashew.json
@@ -73,6 +73,31 @@ width of its spaces or any invisible characters.
 Numbers are plain decimals of any length, in quotes or not. A line's `amount` is after its own
 discount, and includes tax if prices do. Its `discount_amount` is for the whole line. Quantities,
 prices and percentages may have any number of places, and the rest are in whole cents.
+
+### A declared method
+Beside `add_on`, a file may have `"declares": "NAME"`, for the method that the add-on's listing
+gives. NAME has to be exactly the name of a permitted method, and anything else is bad input. A
+declaration covers all of that add-on's files, so only one of them needs it. A later file may repeat
+it, but is bad input if it declares another method.
+
+If the declared method is the only one that explains all the samples, the report confirms it:
+
+    PASS  Acme (2 samples)
+      Method in use: "each line", as declared
+
+If others explain them too, the add-on can still pass. But the samples don't show which is in use,
+so the report names them all, as if nothing were declared. Either way, a bad credit note still fails
+the add-on.
+
+If the declared method doesn't explain them all, the add-on fails, even if another method does:
+
+    FAIL  Acme (2 samples)
+      Declares "on the total", which doesn't explain INV-2.
+      Method in use: "each line"
+
+That row names the first such sample, in the order given, across files as they're named on the
+command line. A credit note that [takes what's left](#returns-in-parts) counts as explained. The
+rows below it are the same as with no declaration.
 
 ### A discount on the whole document
 A document with a `discount_percent` or a `discount_amount` has to state its `discount`, which is
@@ -153,7 +178,8 @@ such as those on JSON and big integers. They don't rule out a crash or running o
   documents is with its add-on, with all its lines. Each quantity, price, discount, tax rate and
   stated figure has exactly the value that was written. No `discount_percent` is over 100. A
   document with a discount states its `discount`, and its `discount_amount` has the right sign. No
-  two methods share a name.
+  two methods share a name. Each `declares` is exactly a permitted method's name, and that's the
+  method that its add-on is held to, so no two of an add-on's files disagree.
 - **Recalculating.** Each figure is the one that its method gives in exact arithmetic, rounded only
   where [src/definition.stet](src/definition.stet) says. The credits and notes that close a line or
   an invoice, and what's left for them, are those that [src/remainder.stet](src/remainder.stet)
@@ -163,9 +189,12 @@ such as those on JSON and big integers. They don't rule out a crash or running o
   no part gets nothing.
 - **The verdict.** An add-on passes exactly when one permitted method gives every figure that its
   samples state, and its credit notes meet the rules in [src/reversal.stet](src/reversal.stet). A
-  credit note's figures are either all the usual ones, or all those that take what's left.
+  credit note's figures are either all the usual ones, or all those that take what's left. If the
+  add-on declares a method, that one has to give them.
 - **The method.** The methods that are named as fitting are exactly those that do, and one is called
-  the method in use only if no other fits.
+  the method in use only if no other fits. It's said to be "as declared" exactly when it's the
+  declared one. If the declared method doesn't explain every sample, the row under the title names
+  the first that it doesn't, and otherwise there's no such row.
 - **Credit notes.** If an add-on passes, each of its credit notes has an invoice, and so does any
   document with a total below zero. An invoice's notes together give back no more than it charged,
   in any line's amount or in its net, tax or total. If one isn't partial, they give back all of it.
