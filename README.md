@@ -178,8 +178,8 @@ such as those on JSON and big integers. They don't rule out a crash or running o
   documents is with its add-on, with all its lines. Each quantity, price, discount, tax rate and
   stated figure has exactly the value that was written. No `discount_percent` is over 100. A
   document with a discount states its `discount`, and its `discount_amount` has the right sign. No
-  two methods share a name. Each `declares` is exactly a permitted method's name, and that's the
-  method that its add-on is held to, so no two of an add-on's files disagree.
+  two methods share a name. Each `declares` is exactly a permitted method's name. Its add-on is held
+  to that method, and no two of its files declare different ones.
 - **Recalculating.** Each figure is the one that its method gives in exact arithmetic, rounded only
   where [src/definition.stet](src/definition.stet) says. The credits and notes that close a line or
   an invoice, and what's left for them, are those that [src/remainder.stet](src/remainder.stet)
@@ -187,36 +187,41 @@ such as those on JSON and big integers. They don't rule out a crash or running o
 - **Sharing a discount.** Under any method, an invoice's shares add up to exactly its discount,
   before any rounding for show. Each lies between zero and its line's amount, and a line that takes
   no part gets nothing.
-- **The verdict.** An add-on passes exactly when one permitted method gives every figure that its
-  samples state, and its credit notes meet the rules in [src/reversal.stet](src/reversal.stet). A
-  credit note's figures are either all the usual ones, or all those that take what's left. If the
-  add-on declares a method, that one has to give them.
+- **The verdict.** An add-on passes exactly when some permitted method gives every figure that its
+  samples state, and its credit notes meet the rules in [src/reversal.stet](src/reversal.stet). If
+  it declares a method, that method has to give those figures. A credit note's figures are either
+  all the usual ones, or all those that take what's left.
 - **The method.** The methods that are named as fitting are exactly those that do, and one is called
   the method in use only if no other fits. It's said to be "as declared" exactly when it's the
   declared one. If the declared method doesn't explain every sample, the row under the title names
   the first that it doesn't, and otherwise there's no such row.
-- **Credit notes.** If an add-on passes, each of its credit notes has an invoice, and so does any
-  document with a total below zero. An invoice's notes together give back no more than it charged,
-  in any line's amount or in its net, tax or total. If one isn't partial, they give back all of it.
-  The same goes for its `discount`, and for a line's tax if they all show it. Each credit is zero or
-  has the opposite sign to its line. A lone credit note that mirrors its invoice's quantities, tax
-  codes and figures line for line is accepted as reversing it, unless the invoice's total is below
+- **Credit notes.** If an add-on passes, these hold, whether or not a note takes what's left:
+  - Each credit note has an invoice, and so does any document with a total below zero.
+  - Added together, an invoice's notes give back no more than its net, tax, total or `discount`, or
+    any line's amount. That goes for a line's tax too, if the invoice and the notes all show it.
+  - If any of its notes isn't partial, together they give back exactly those figures.
+  - Each credit's amount is zero or has the opposite sign to its line's.
+
+  These limits are on the notes' sum, and not on each note. One note can refund more than the whole
+  invoice and still pass, if a later one charges the excess back ([REVIEWS.md](REVIEWS.md), bug 1).
+- **A mirror image.** If an invoice's only note mirrors its quantities, tax codes and figures line
+  for line, it counts as reversing the invoice. This isn't proved if the invoice's total is below
   zero. If the invoice states a `discount`, a line that shows 0.00 has to be mirrored before
-  rounding too. All this holds whether or not a note takes what's left.
-- **Differences.** If no method fits, all the closest methods are named, and no other. In each
-  sample that it can't explain, each has a row for every figure that isn't the usual one, and it has
-  no other rows. The closest are those with the fewest differences, leaving out any that are said to
-  follow from another.
+  rounding too.
+- **Differences.** If no method fits, the closest methods are all found and named. They're those
+  with the fewest differences, not counting any that follow from another. In each sample that such a
+  method can't explain, every figure that isn't the usual one gets a row, and no other figure does.
 - **The output.** Each add-on gets one section, which begins with PASS or FAIL as its verdict says,
-  and whose other lines are indented, whatever text the add-on supplied. An amount is printed as its
-  exact value. The exit code is 0 if all pass and 1 if any fails. If a file is refused, it's 2 and
-  no verdict is printed. `--help` also exits with 0.
+  and whose other lines are indented, whatever text the add-on supplied. Printing an amount never
+  changes its value. The exit code is 0 if all pass and 1 if any fails. If a file is refused, it's 2
+  and no verdict is printed. `--help` also exits with 0.
 
 These are only tested:
 - That definition.stet says what this page does. The code that it describes is compared with two
   separate calculations, one in the tests and one in Python.
-- That remainder.stet does too, and that an honest return in parts passes. The code is compared
-  with a slow model in Python.
+- That remainder.stet does too. The code is compared with a slow model in Python.
+- That an honest return in parts passes, when its last note closes every line. Other honest returns
+  can fail by a cent, as when postage is kept ([REVIEWS.md](REVIEWS.md), bug 2).
 - That reversal.stet asks the right thing of a returned unit's discount, at the list price or the
   discounted one, of the share that a partial credit keeps, and of when partial notes add up to a
   full credit.
@@ -227,8 +232,8 @@ These are only tested:
 - The cause that's given for a difference, including whether it follows from another, and so how
   close a method is. Also the other methods that it's said to match.
 - Which faults are listed for a bad credit note. They're compared with a plain model.
-- The wording of a row about a figure or a fault, the sample and line that it's shown under, and the
-  wording of the last line and of error messages.
+- What a row about a figure or a fault says, including which amounts it shows, and the method,
+  sample and line that it's shown under. Also the wording of the last line and of error messages.
 
 Time grows with lines times methods. With 400,000 lines (50 MB) and 12 methods, a failing add-on
 took 36 seconds and 600 MB, or 67 seconds if most of the lines shared a discount. It grows in step
