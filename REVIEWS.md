@@ -94,3 +94,93 @@ The report, and cost:
   returned item (quantity -1) that's counted twice on an invoice is "discount applied twice".
 - An add-on can stall the reviewer's machine. An 830 KB file, with a `discount_percent` of 100,000
   digits over 10,000 lines, took 27 seconds and 5.7 GB under one method with `exact` shares.
+
+## 2027-01-07, second review, at 994510b
+Three more bugs, numbered on from those above. The code is the same, so those still stand.
+
+Tried, with nothing else found:
+- 6,000 random returns in parts against a separate model, under methods drawn from all 1,800, each
+  in full and cut short. Of those cut short, 19 failed by a cent, much as in bug 2. Two full ones
+  failed on a `discount`, and in the one that I read, my note was at fault.
+- 4,000 more with a declared method: with a cent changed, split over two files, and shuffled with
+  extreme values. There was no panic, and splitting never changed a report.
+- Odd values in the rules file, and text that tries to forge a row.
+- 40,000 files, 40,000 add-ons, 80,000 bad notes ahead of their invoices, 1,800 methods that all
+  fail, 8,000 different rates, and numbers of a million digits. Each took under 10 seconds.
+
+The inputs below use examples/rules.json unless they say otherwise.
+
+### Bug 4. Under `each_unit`, a right credit fails, and one that's 8.00 too large passes
+Permit just `{"name": "m", "prices": "exclusive", "round_tax": "each_line", "round_discounts":
+"each_unit"}`. Units at 0.10 less 25% then cost 0.08 each. Of 1,600, 1,500 come back at that price:
+```json
+{"add_on": "A", "documents": [
+  {"id": "INV-1", "tax": 25.60, "total": 153.60, "lines": [
+    {"quantity": 1600, "unit_price": 0.10, "discount_percent": 25, "tax_code": "standard",
+     "amount": 128}]},
+  {"id": "CN-1", "credits": "INV-1", "partial": true, "tax": -24, "total": -144, "lines": [
+    {"quantity": -1500, "unit_price": 0.08, "tax_code": "standard", "amount": -120}]}]}
+```
+**Right answer:** PASS. The note's figures are the method's, and the buyer keeps 100 units, which
+cost 8.00. NOTES.md says that a partial credit note may be for any amount.
+
+**The program:** FAIL, with `line 1 amount is 128.00, and its credit of -120.00 leaves 8.00`, and
+three more rows. Returning 1,499 or 1,501 units passes.
+
+Now give that note an amount of -128, a tax of -25.60 and a total of -153.60.
+
+**Right answer:** FAIL. 1,500 x 0.08 is 120.00 under any rounding, so 8.00 is unexplained, and the
+100 units that were kept are refunded too. **The program:** PASS, exit 0.
+
+A plain sum does the same. Against 100 x 0.25 less 10% (23.00), partial credits of 22.49 and 22.51
+pass, but 22.50 fails, and -1 x 22.50 passes with an amount of -23.00. As with bugs 1 and 2, this
+follows the letter of README.md's "Returns in parts", so mending it means changing a rule.
+
+### Bug 5. A document's discount that's applied twice is often called "unexplained"
+```json
+{"add_on": "A", "documents": [
+  {"id": "INV-1", "discount_percent": 10, "discount": 2.46, "tax": 1.98, "total": 11.86, "lines": [
+    {"quantity": 1, "unit_price": 12.34, "tax_code": "standard", "amount": 12.34}]}]}
+```
+**Right answer:** "discount applied twice". The discount is 1.23, and exactly twice that came off.
+SPEC.md says that such discounts are pointed out. The same mistake with the 10% on the line (an
+amount of 9.88) does get that cause.
+
+**The program:** `discount is 2.46, not 1.23 (+1.23): unexplained`, and no row says "twice". Nor
+does any if `discount` shows 1.23 beside the same tax and total. The verdict, FAIL, is right.
+
+Of the 9,000 prices from 10.00 to 99.99 with 10% off, it misses 4,500. If the second 10% comes off
+the rounded remainder (10.04, less 1.00, less 0.90), it misses 1,890.
+
+### Bug 6. A Turkish name in capitals is another add-on (minor)
+**Input:** two files, each with an invoice of three lines of 1 x 1.03 at the standard rate. `Işık`
+declares "tax on each line" and has a tax of 0.63. `IŞIK` has a tax of 0.62. **Right answer:** one
+add-on, which fails, since README.md joins files with the same name "whatever its case". `Straße`
+and `STRASSE` are joined. **The program:** two add-ons, which pass under different methods, exit 0.
+
+### More known gaps, for the owner to decide
+README.md or NOTES.md allows each of these, or doesn't rule it out. I ran each.
+
+Wrong samples that pass:
+- **An add-on can supply its own rules,** since the last `--rules` is used. Its folder holds an
+  empty file named `--rules=.x.json`, and a hidden `.x.json` with a standard rate of 1%. Run there,
+  `--rules ../rules.json *.json` passes a tax of 1.00 on 100.00. The report doesn't say which rules
+  it used. With `./*.json`, the empty file is refused.
+- **A document's percentage taken twice on a return at the list price.** Sell 2 x 100.00 with 10%
+  off the document. One comes back with 10% off the line and 10% off the note: 81.00 for 90.00.
+- **A line's `discount_amount` taken twice on a return.** Sell 10 x 10.00 less 10.00. Two come back
+  at 9.00, less 2.00: 16.00 for 18.00.
+- **A refund with no invoice, if its total isn't below zero.** -600.00 at 20% and 720.00 at 0%, with
+  no `credits`, gives back 120.00 of tax that no sample charged.
+
+Honest samples that fail:
+- **A line that comes back with just its stated share.** Round nothing until the total, and sell
+  100.00 and 20 lines of 0.5 x 0.99, less 54.95. The first line's share is 50.00. Returning it gets
+  `its credit of -50.00 should be -49.95`.
+- **Cheap units, one at a time.** 10 x 0.10 at 5% has a tax of 0.05, and each return has -0.01. The
+  sixth fails with that tax or with none. Unlike bug 2, this is under "tax on each line" too.
+- **One note to a file.** A shell lists CN-10 before CN-8 and CN-9. If CN-10 takes what's left, its
+  cent is then "unexplained", with no hint that the order is the cause.
+
+Cost:
+- A 1.4 MB file, with an `add_on` name of 200,000 letters and 10,000 invoices, took 3.8 GB.
