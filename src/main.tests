@@ -219,6 +219,18 @@ test "the rules and a sample are both needed" with scenarios {
   })
 }
 
+test "a second --rules is refused, however it's written, even for the same file" with scenarios {
+  first = each("--rules rules", "-r rules")
+  second = each("--rules=.x.json", "--rules .x.json", "-r.x.json", "-r .x.json", "--rules rules")
+  command = each("{first} {second} acme", "{first} acme {second}")
+  with_tool(() => {
+    write_file(".x.json", rules_file)
+    outcome = run_command(command)
+    expect (outcome.exit_code, outcome.stdout) == (2, "")
+    expect outcome.stderr.contains("--rules")
+  })
+}
+
 // The remaining tests write their own samples, with a tax of 20% that's rounded in one of two ways.
 const two_methods = """
   \{"tax_rates": \{"standard": "20"}, "methods": [
