@@ -75,7 +75,6 @@
   with an exponent, a negative rate, a `discount_percent` outside 0 to 100, a repeated key, id or
   method name, a blank name, `id` or `credits`, and an empty list of methods, documents or lines. A
   message's path counts from 0, as in `lines[0]`.
-- If `--rules` is given twice, the last is used.
 - A number may have a `+` or `-`, and zeros at either end. A point needs a digit on each side.
 - All amounts are in one currency, with two decimal places.
 - Control characters in an add-on's text are replaced, so that it can't forge a row of the report.

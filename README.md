@@ -41,6 +41,9 @@ The exit code is 0 if every add-on passes, 1 if any fails, and 2 if a file or th
 be used. In that case each bad file is named, and no add-on gets a verdict. If the report can't be
 written, as on a full disk, it's 101.
 
+A second `--rules` or `-r` is refused, even for the same file. So with `*.json`, an add-on can't
+replace your rules by a file that's named like that option.
+
 ## The rules file
 [examples/rules.json](examples/rules.json) shows one. `tax_rates` gives a percentage for each tax
 code, and each of the `methods` has these fields:

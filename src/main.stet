@@ -127,7 +127,11 @@ fn main() -> u8 {
   // Otherwise the command line was wrong, or asked for help.
   claim run called or last cli.report returned result
 
-  options = cli.read<Options>("invoice-check") catch e { return cli.report(e) }
+  // With `*.json`, an add-on could add its own --rules by the name of a file.
+  options = cli.read<Options>("invoice-check", reject_repeats: true) catch e {
+    return cli.report(e)
+  }
+
   all_pass = run(options) catch bad {
     for message in bad.messages { Log.line("invoice-check: {system.unquoted_line(message)}") }
     return 2
