@@ -253,7 +253,8 @@ fn line_json(
     + "\"tax_code\": \"{code}\"{members_json(more)}}"
 }
 
-// `totals` has the net, the tax and the total. With `credits`, it's a partial credit note.
+// `totals` has the net (or "_" to leave it out), the tax and the total. With `credits`, it's a
+// partial credit note.
 fn document_json(
   id: Str,
   lines: [Text],
@@ -263,8 +264,9 @@ fn document_json(
 ) -> Text {
   [net, tax, total] = totals.words().list() else panic("the test gives three totals")
   link = if credits.is_empty() { "" } else { "\"credits\": \"{credits}\", \"partial\": true, " }
+  shown_net = if net == "_" { "" } else { "\"net\": {net}, " }
   "\{\"id\": \"{id}\", {link}\"lines\": [{lines.join(", ")}], "
-    + "\"net\": {net}, \"tax\": {tax}, \"total\": {total}{members_json(more)}}"
+    + "{shown_net}\"tax\": {tax}, \"total\": {total}{members_json(more)}}"
 }
 
 fn file_json(add_on: Str, documents: [Text], declares: Str = "") -> Text {
@@ -684,6 +686,44 @@ test "a discount that's compounded, doubled or taken off after tax is pointed ou
         INV-3
           net is 80.00, not 90.00 (-10.00): discount applied twice
           total is 98.00, not 108.00 (-10.00): follows from another difference
+
+    1 add-on checked: 0 passed, 1 failed.
+
+    """)
+}
+
+test "so is a discount that's rounded before it's applied again" with scenarios {
+  (dearer, cheaper) = (line_json("1", "12.34", "12.34"), line_json("1", "10.04", "10.04"))
+  shared = ["0.68", "0.66", "0.66"].map(amount => line_json("1", "10", "10.00", share(amount)))
+  file = file_json("Acme", [
+    document_json("INV-1", [dearer], "_ 1.98 11.86", more: coupon("10%", "2.46")),
+    document_json("INV-2", [dearer], "_ 1.98 11.86", more: coupon("10%", "1.23")),
+    document_json("INV-3", [cheaper], "_ 1.63 9.77", more: coupon("10%", "1.90")),
+    document_json("INV-4", shared, "_ 5.60 33.60", more: coupon("1.00", "2.00")),
+  ])
+
+  expect_under(spread(), [file], exit_code: 1, stdout: """
+    FAIL  Acme (4 samples)
+      No permitted method explains all the samples.
+      Closest method: "spread"
+        INV-1
+          discount is 2.46, not 1.23 (+1.23): discount applied twice
+          tax is 1.98, not 2.22 (-0.24): follows from another difference
+          total is 11.86, not 13.33 (-1.47): follows from another difference
+        INV-2
+          tax is 1.98, not 2.22 (-0.24): discount applied twice
+          total is 11.86, not 13.33 (-1.47): discount applied twice
+        INV-3
+          discount is 1.90, not 1.00 (+0.90): discount applied twice
+          tax is 1.63, not 1.81 (-0.18): follows from another difference
+          total is 9.77, not 10.85 (-1.08): follows from another difference
+        INV-4
+          line 1 discount share is 0.68, not 0.34 (+0.34): discount applied twice
+          line 2 discount share is 0.66, not 0.33 (+0.33): discount applied twice
+          line 3 discount share is 0.66, not 0.33 (+0.33): follows from another difference
+          discount is 2.00, not 1.00 (+1.00): discount applied twice
+          tax is 5.60, not 5.79 (-0.19): discount applied twice
+          total is 33.60, not 34.79 (-1.19): discount applied twice
 
     1 add-on checked: 0 passed, 1 failed.
 
