@@ -87,6 +87,55 @@ test "a document's discount that's doubled or compounded is found, and the rest 
 
 const all_carried = "net carried, tax carried, total carried"
 
+type Price = Int where 1 <= it <= 9999
+type Prices = List<Price> where 1 <= it.size <= 4
+type Repeat = whole_discount | each_share | second_pass
+
+// Returns what an add-on issues if it takes its own results through the discount once more.
+fn discounted_again(method: Method, once: Document, off: Str, repeat: Repeat) -> Document {
+  if repeat is :whole_discount {
+    twice = once.discount_taken().plus(once.discount_taken())
+    return Document { ..issued(method, once.items(), "A", "{twice}", once.credits), off: once.off }
+  }
+
+  reduced = once.lines.map(line => {
+    share = line.discount_share else panic("the document has a discount")
+    taken = if repeat is :each_share { share.plus(share) } else { share }
+    item("1", "{line.amount.minus(taken)}")
+  })
+
+  again = issued(method, reduced, "A", if repeat is :each_share { "0%" } else { off }, once.credits)
+  var document = Document { ..once, net: again.net, tax: again.tax, total: again.total }
+  for index, edit line in document.lines {
+    second = again.lines[index]
+    line.discount_share = second.discount_share?.plus(line.amount.minus(second.amount))
+    line.tax = second.tax
+  }
+
+  document.discount = exact.sum_cents(document.lines.filter_map(line => line.discount_share))
+  document
+}
+
+test "a document's discount that's applied twice leaves nothing unexplained, at any price" (
+  method: Method,
+  prices: Prices,
+  is_credit: Bool,
+  has_wrong_amount: Bool,
+) {
+  // Exact shares aren't rounded, so repeating them is doubling or compounding the discount.
+  repeat = if method.share_discount is :exact { Repeat.whole_discount } else { each(Repeat.all) }
+  sign = if is_credit { "-" } else { "" }
+  off = each("10%", "12.5%", "{sign}1.00")
+  items = prices.map(price => item("{sign}1", "{Cents.of(price)}"))
+  once = issued(method, items, "A", off, credits: if is_credit { "B" } else { none })
+  var document = discounted_again(method, once, off, repeat)
+  if has_wrong_amount { document.lines[0].item = item("{sign}1", "200") }
+
+  unexplained = misses(method, document).filter(miss => miss.cause is :unknown)
+  expect unexplained.map(miss => "{miss.difference.figure}").join(", ")
+    == if has_wrong_amount { "line_amount(0)" } else { "" }
+}
+
 test "the rest follows from any other discount, or from none, but that's unexplained" {
   (taken, off) = each(("10.50", "10%"), ("0.00", "10%"), ("10.00", ""))
   document = Document { ..issued(per_line(), [item("4", "25")], off: taken), off: discount(off) }
