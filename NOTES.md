@@ -40,7 +40,7 @@
   passes. If such a line makes the invoice's tax negative, a partial credit of taxed goods fails.
 - A document's `discount_percent` or `discount_amount` of zero counts as none, and needs no
   `discount`. The right sign for its amount goes by whether it has `credits`, and not by its total.
-- A document's discount is doubled, compounded or replaced by its stated `discount` both on the
+- A document's discount is applied twice, or replaced by its stated `discount`, both on the
   method's line amounts and on the stated ones, and either may give a cause. Nothing follows from a
   `discount` of the wrong sign, or from a wrong share.
 - A share or a `discount` can follow from a wrong line amount, as a tax can.

@@ -119,10 +119,17 @@ A line *takes part* if the method's amount for it is above zero, unless it says
 
 Each line is taxed and added up at its amount less its share, which isn't rounded again.
 
-The report says "discount applied twice" of a figure that comes from doubling the percentage or the
-amount, from compounding the percentage (19% for 10%), or from taking the discount off the net and
-the total again. If `discount` is wrong, a figure that comes from using it as the `discount_amount`
-"follows from another difference".
+The report says "discount applied twice" of a figure that comes from any of these:
+
+- doubling the percentage or the amount, or compounding the percentage (19% for 10%)
+- a `discount_amount` of twice the method's `discount` (2.46 for 10% of 12.34)
+- doubling each line's share
+- sharing the discount again over the amounts less their shares, and adding each line's two shares
+  (1.00 and then 0.90 for 10% of 10.04)
+- taking the discount off the net and the total again
+
+But if `discount` is wrong, a figure that comes from using it as the `discount_amount` "follows from
+another difference".
 
 ### Credit notes
 A credit note is a document with `"credits": "ID"`. Its quantities (or else its prices), its

@@ -4,7 +4,7 @@ import ./comparison { Difference, Figure, differences, expected_at }
 import ./double_discount { Way }
 import ./exact { Cents }
 import ./rules { Method }
-import ./samples { Coupon, Discount, Document, Item, Line }
+import ./samples { Coupon, Document, Item, Line }
 import ./sharing
 
 pub type Cause =
@@ -120,39 +120,37 @@ fn with_coupon_twice(
   found: [Difference],
   as_stated: Figures,
 ) -> List<Figures> {
-  larger: List<Discount> = match document.off {
-    :no_discount => return []
-    :fixed(off) => [:fixed(off.plus(off))]
-    :share(off) => [:share(off.plus(off)), :share(off.plus(off.reduced_by(off)))]
+  if document.off is :no_discount { return [] }
+
+  (coupon, items) = (document.coupon(), document.items())
+  var outcomes: List<Figures> = [less_after_tax(as_stated, as_stated.discount)]
+  for charges in possible_charges(method, document, found) {
+    for shares in double_discount.shares(method, coupon, items, charges) {
+      outcomes.push(add_up(method, copy charges, shares))
+    }
   }
 
-  larger.flat_map(off => with_coupon(method, document, found, off))
-    + [less_after_tax(as_stated, as_stated.discount)]
+  outcomes
 }
 
 // If the document's `discount` is wrong, returns the figures with that as its `discount_amount`.
 fn with_stated_discount(method: Method, document: Document, found: [Difference]) -> List<Figures> {
   wrong = found.first_where(difference => difference.figure is :discount) else return []
   if wrong.stated.sign() == -document.coupon().sign() { return [] }
-  with_coupon(method, document, found, :fixed(wrong.stated))
+
+  (coupon, items) = (Coupon { ..document.coupon(), off: :fixed(wrong.stated) }, document.items())
+  possible_charges(method, document, found)
+    .map(charges => figures_for(method, coupon, items, charges))
 }
 
-// Returns the figures with another discount on the document, from the method's amounts and also
-// from the stated ones if those differ.
-fn with_coupon(
-  method: Method,
-  document: Document,
-  found: [Difference],
-  off: Discount,
-) -> List<Figures> {
-  (coupon, items) = (Coupon { ..document.coupon(), off }, document.items())
-  var outcomes: List<Figures> = [recalculate(method, coupon, items)]
+// Returns the method's charges for the lines, and also the stated ones if those differ.
+fn possible_charges(method: Method, document: Document, found: [Difference]) -> List<List<Charge>> {
+  var possible: List<List<Charge>> = [document.lines.map(line => charge_for(method, line.item))]
   if found.any(difference => difference.figure is :line_amount(_)) {
-    charges = document.lines.map(line => stated_charge(method, line))
-    outcomes.push(figures_for(method, coupon, items, charges))
+    possible.push(document.lines.map(line => stated_charge(method, line)))
   }
 
-  outcomes
+  possible
 }
 
 // Takes an amount off the totals and leaves the tax alone. The result says nothing about the lines.

@@ -2,7 +2,8 @@
 import ./calculation { Charge, charge_for }
 import ./exact { Cents, Fraction }
 import ./rules { Method }
-import ./samples { Item }
+import ./samples { Coupon, Discount, Item }
+import ./sharing
 
 // The usual ways of making the mistake. Some differ from each other only by a cent.
 pub type Way =
@@ -24,6 +25,35 @@ pub fn charge(method: Method, item: Item, way: Way) -> Charge {
 // How much the item's discount takes off its line.
 pub fn saving(method: Method, item: Item) -> Cents {
   line_amount(method, Item { ..item, discount: :no_discount }).minus(line_amount(method, item))
+}
+
+// Returns the lines' shares for each way of applying a document's discount twice. Ways often agree,
+// and are then listed once.
+pub fn shares(
+  method: Method,
+  coupon: Coupon,
+  items: [Item],
+  charges: [Charge],
+) -> List<List<Fraction>> {
+  var larger: List<Discount> = match coupon.off {
+    :no_discount => return []
+    :fixed(off) => [:fixed(off.plus(off))]
+    :share(off) => [:share(off.plus(off)), :share(off.plus(off.reduced_by(off)))]
+  }
+
+  first = sharing.shares(method, coupon, items, charges)
+  discount = exact.sum(first).rounded(method.mode)
+  larger.push_unique(:fixed(discount.plus(discount)))
+
+  reduced = List.filled_by(first.size, index => charges[index].less(first[index]))
+  second = sharing.shares(method, coupon, items, reduced)
+  var ways: List<List<Fraction>> = [first.map(share => share.plus(share))]
+  ways.push_unique(List.filled_by(first.size, index => first[index].plus(second[index])))
+  for off in larger {
+    ways.push_unique(sharing.shares(method, Coupon { ..coupon, off }, items, charges))
+  }
+
+  ways
 }
 
 fn with_share_twice(method: Method, item: Item, off: Fraction, way: Way) -> Item {
