@@ -787,6 +787,45 @@ test "the credit that closes a line may take what's left of its share" with scen
     """)
 }
 
+test "a line whose unit price was rounded isn't closed by just its value" with scenarios {
+  permitted = rules_json([method_json("each unit", more: [("round_discounts", `"each_unit"`)])])
+  sold = line_json("1600", "0.10", "128.00", [("discount_percent", "25")])
+  returns = [
+    ("Acme", line_json("-1500", "0.08", "-120.00"), "_ -24.00 -144.00"),
+    ("Bright", line_json("-1500", "0.08", "-128.00"), "_ -25.60 -153.60"),
+    ("Cashew", line_json("-1600", "0.075", "-120.00"), "_ -24.00 -144.00"),
+  ]
+  files = returns.map(((name, credit, totals)) => file_json(name, [
+    document_json("INV-1", [sold], "_ 25.60 153.60"),
+    document_json("CN-1", [credit], totals, "INV-1"),
+  ]))
+
+  expect_under(permitted, files, exit_code: 1, stdout: """
+    PASS  Acme (2 samples)
+      Method in use: "each unit"
+
+    FAIL  Bright (2 samples)
+      No permitted method explains all the samples.
+      Closest method: "each unit"
+        CN-1
+          line 1 amount is -128.00, not -120.00 (-8.00): unexplained
+          tax is -25.60, not -24.00 (-1.60): follows from another difference
+          total is -153.60, not -144.00 (-9.60): follows from another difference
+
+    FAIL  Cashew (2 samples)
+      Method in use: "each unit"
+      Credit notes that don't reverse their invoices:
+        INV-1, credited by CN-1
+          line 1 amount is 128.00, and its credit of -120.00 leaves 8.00
+          net is 128.00, and its credit of -120.00 leaves 8.00
+          tax is 25.60, and its credit of -24.00 leaves 1.60
+          total is 153.60, and its credit of -144.00 leaves 9.60
+
+    3 add-ons checked: 1 passed, 2 failed.
+
+    """)
+}
+
 // Both methods explain this.
 fn plain_sale(id: Str, total: Str = "24.00") -> Text {
   document_json(id, [line_json("2", "10.00", "20.00")], "20.00 4.00 {total}")
