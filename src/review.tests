@@ -109,6 +109,32 @@ test "only a note whose own discount agrees may take what's left" {
   expect passes(per_line(), documents) == is_allowed
 }
 
+type Bulk = Int where 2 <= it <= 2000
+type Percent = Int where 1 <= it <= 90
+
+test "a credit for part of a line passes at its own value, and never at the whole line's" (
+  method: Method,
+  units: Bulk,
+  mills: Mills,
+  off: Percent,
+) {
+  price = "{mills / 1000}.{(mills % 1000).zero_pad(3)}"
+  invoice = issued(method, [item("{units}", price, "{off}%", rate: "0")])
+  sold = invoice.lines[0]
+
+  // These are the sums that could be taken for the whole line.
+  near = each(sold.amount, sold.item.exact_amount().rounded(:half_up))
+  value = near.plus(Cents.of(each(-2..=2)))
+  rest = sold.amount.minus(value).count.to_int() else panic("the amounts are small")
+  if rest.abs() <= 1 { return }
+
+  refund = each(value, sold.amount)
+  var note = credit_note([item("-1", "{refund}", rate: "0")], method)
+  note.lines[0].item.unit_price = value.exact()
+  expect passes(method, [invoice, Document { ..note, is_partial: true }])
+    == (refund == value and rest > 0)
+}
+
 test "a lone mirror image passes under any method and discount" (
   method: Method,
   sales: Sales,
