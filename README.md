@@ -175,6 +175,10 @@ which every line is. A method explains a note that has its usual figures, or els
 - On the note that closes the invoice, all four give back the method's figures for the invoice
   instead, less those that the earlier notes state or imply.
 
+If a line's stated amount is more than a cent from its value before rounding, credits only cancel it
+"before rounding" if their quantities, ignoring signs, also add up to its own. Under `each_unit`,
+1,600 x 0.10 less 25% is stated as 128.00 and worth 120.00, so 1,500 x 0.08 doesn't close it.
+
 A note can't take what's left if it has a percentage that isn't its invoice's, or a
 `discount_amount` that isn't its `discount`. A note with neither set of figures is reported against
 the usual ones. Either way, the notes still have to reverse their invoice. Once one has closed it,

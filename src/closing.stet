@@ -211,31 +211,22 @@ type Account {
   line: read Line,
   credits: ProofOnly<List<Line>>,
   places: List<Place>,  // of the line, and then of its credits
-  stated_left: Cents,
-  exact_left: Fraction,
+  left: Left,
   is_closed: Bool,
 }
-  claim are_left(@line, @credits, @stated_left, @exact_left)
+  claim @left.is_for(@line, @credits)
   claim @is_closed == has_closed_line(@line, @credits)
 
 fn Account.new(line: Line, place: Place) -> Account {
   claim result.line == line and result.credits.is_empty() and result.places == [place]
 
-  proof ratio.zero_laws(line.item.value())
-  Account {
-    line,
-    credits: proof_only([]),
-    places: [place],
-    stated_left: line.amount,
-    exact_left: line.item.exact_amount(),
-    is_closed: false,
-  }
+  Account { line, credits: proof_only([]), places: [place], left: Left.new(line), is_closed: false }
 }
 
 fn Account.is_used_up(self) -> Bool {
   claim result == is_used_up(@line, @credits)
 
-  is_nothing_left(@line, @stated_left, @exact_left)
+  @left.is_nothing(@line)
 }
 
 fn Account.post(edit self, credit: Line, place: Place) -> ClosedLine? {
@@ -245,12 +236,11 @@ fn Account.post(edit self, credit: Line, place: Place) -> ClosedLine? {
   claim if result is some(closed) { closed.before == old @places }
 
   proof one_more_credit(@line, @credits, credit)
-  @stated_left = @stated_left.plus(credit.amount)
-  @exact_left = @exact_left.plus(credit.item.exact_amount())
-  prove is_nothing_left(@line, @stated_left, @exact_left) == is_used_up(@line, @credits + [credit])
-  closes = not @is_closed and is_nothing_left(@line, @stated_left, @exact_left)
+  @left.post(credit)
+  prove @left.is_for(@line, @credits + [credit])
+  closes = not @is_closed and @left.is_nothing(@line)
   closed = if closes {
-    ClosedLine { before: @places, is_exact: @exact_left.sign() == 0 }
+    ClosedLine { before: @places, is_exact: @left.is_exactly_nothing(@line) }
   } else {
     none
   }
@@ -261,7 +251,35 @@ fn Account.post(edit self, credit: Line, place: Place) -> ClosedLine? {
   closed
 }
 
+// What credits leave of a line, as it's stated and before rounding.
+data Left {
+  stated: Cents,
+  unrounded: Fraction,
+  units_back: Fraction?,  // only counted if the line is stated more than a cent from its value
+}
+
+fn Left.new(line: Line) -> Left {
+  claim result.is_for(line, [])
+
+  proof ratio.zero_laws(line.item.value())
+  unrounded = line.item.exact_amount()
+  is_near = line.amount.exact().minus(unrounded).abs().minus(Fraction.of(1, 100)).sign() <= 0
+  Left { stated: line.amount, unrounded, units_back: if is_near { none } else { Fraction.of(0) } }
+}
+
+fn Left.post(edit self, credit: Line) {
+  @stated = @stated.plus(credit.amount)
+  @unrounded = @unrounded.plus(credit.item.exact_amount())
+  @units_back = @units_back?.plus(credit.item.quantity.abs())
+}
+
 // A line that shows 0.00 may still be worth part of a cent, which some methods carry to the total.
-fn is_nothing_left(line: Line, stated_left: Cents, exact_left: Fraction) -> Bool {
-  (stated_left.sign() == 0 and line.amount.sign() != 0) or exact_left.sign() == 0
+fn Left.is_nothing(self, line: Line) -> Bool {
+  (@stated.sign() == 0 and line.amount.sign() != 0) or @is_exactly_nothing(line)
+}
+
+fn Left.is_exactly_nothing(self, line: Line) -> Bool {
+  if @unrounded.sign() != 0 { return false }
+  units = @units_back else return true
+  line.item.quantity.abs().minus(units).sign() == 0
 }

@@ -39,6 +39,16 @@ test "a line may be closed by its stated amounts, before rounding, or both" {
     == "none, -, {expected}"
 }
 
+test "a line that's more than a cent from its value needs all its units to cancel exactly" {
+  (amount, is_near) = each(("2.98", false), ("2.99", true), ("3.01", true), ("3.02", false))
+  (quantity, price, is_all) =
+    each(("-2", "1", true), ("2", "-1", true), ("-1", "2", false), ("-4", "0.5", false))
+  var invoice = sale([item("3", "1")])
+  invoice.lines[0].amount = cents(amount)
+  expect outline([invoice, note([(0, "-1", "1")]), note([(0, quantity, price)])])
+    == "none, -, {if is_near or is_all { "2= closes" } else { "-" }}"
+}
+
 test "nothing is closed twice, even if it's opened again" {
   (back, again) = (note([(0, "-1", "5")]), note([(0, "1", "5")]))
   expect outline([sale([item("1", "5")]), back, note([(0, "0", "5")]), again, back])

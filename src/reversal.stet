@@ -65,8 +65,25 @@ pub spec fn is_used_up(line: Line, credits: [Line]) -> Bool {
     or cancels_exactly(line, credits)
 }
 
+// If rounding moved the line by more than a cent, some of its units may be worth all of it before
+// rounding. So then they all have to come back.
 pub spec fn cancels_exactly(line: Line, credits: [Line]) -> Bool {
   line.item.value().plus(total(credits.map(credit => credit.item.value()))).top == 0
+    and (is_near_its_value(line) or units_left(line, credits).top == 0)
+}
+
+pub spec fn is_near_its_value(line: Line) -> Bool {
+  opaque
+  gap = Ratio.of(line.amount.value(), 100).minus(line.item.value()).abs()
+  gap.minus(Ratio.of(1, 100)).top <= 0
+}
+
+pub spec fn units_left(line: Line, credits: [Line]) -> Ratio {
+  line.item.quantity.value().abs().minus(units_in(credits))
+}
+
+pub spec fn units_in(credits: [Line]) -> Ratio {
+  total(credits.map(credit => credit.item.quantity.value().abs()))
 }
 
 pub spec fn settled_lines(invoice: Document, notes: [Document]) -> [Bool] {
@@ -77,8 +94,7 @@ pub spec fn settled_lines(invoice: Document, notes: [Document]) -> [Bool] {
 // Whether the credits return all of the line's units, and cancel its stated amount.
 pub spec fn is_settled(line: Line, credits: [Line]) -> Bool {
   opaque
-  returned = total(credits.map(credit => credit.item.quantity.value().abs()))
-  line.item.quantity.value().abs().minus(returned).top == 0
+  units_left(line, credits).top == 0
     and line.amount.value() + credits.sum(credit => credit.amount.value()) == 0
 }
 

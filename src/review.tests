@@ -131,8 +131,11 @@ test "a credit for part of a line passes at its own value, and never at the whol
   refund = each(value, sold.amount)
   var note = credit_note([item("-1", "{refund}", rate: "0")], method)
   note.lines[0].item.unit_price = value.exact()
+
+  // At the list price, it's a return of one unit that ignores the discount.
+  is_list_price = value.exact().minus(sold.item.unit_price).sign() == 0
   expect passes(method, [invoice, Document { ..note, is_partial: true }])
-    == (refund == value and rest > 0)
+    == (refund == value and rest > 0 and not is_list_price)
 }
 
 test "a lone mirror image passes under any method and discount" (

@@ -143,6 +143,8 @@ def credit(invoice, method):
 def is_credited(line, credits):
     exact = {"round_discounts": "with_amount", "round_amounts": "total"}
     cancels_exactly = sum(line_amount(each, exact) for each in [line, *credits]) == 0
+    if abs(line["amount"] - line_amount(line, exact)) > CENT:
+        cancels_exactly &= sum(abs(each["quantity"]) for each in credits) == abs(line["quantity"])
     cancels_as_stated = sum(each["amount"] for each in [line, *credits]) == 0
     return "exactly" if cancels_exactly else cancels_as_stated and line["amount"] != 0
 

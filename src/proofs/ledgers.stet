@@ -97,9 +97,11 @@ proof fn none_open(
   }
 }
 
-spec fn are_left(line: Line, lines: [Line], stated: Cents, unrounded: Fraction) -> Bool {
-  stated.value() == line.amount.value() + lines.sum(credit => credit.amount.value())
-    and unrounded.value() == line.item.value().plus(value_of(lines))
+spec fn Left.is_for(self, line: Line, credits: [Line]) -> Bool {
+  @stated.value() == line.amount.value() + credits.sum(credit => credit.amount.value())
+    and @unrounded.value() == line.item.value().plus(value_of(credits))
+    and (@units_back is none) == reversal.is_near_its_value(line)
+    and (@units_back is none or @units_back?.value() == reversal.units_in(credits))
 }
 
 spec fn value_of(lines: [Line]) -> Ratio { total(lines.map(credit => credit.item.value())) }
@@ -107,7 +109,11 @@ spec fn value_of(lines: [Line]) -> Ratio { total(lines.map(credit => credit.item
 proof fn one_more_credit(line: Line, earlier: [Line], credit: Line) {
   claim line.item.value().plus(value_of(earlier + [credit]))
     == line.item.value().plus(value_of(earlier)).plus(credit.item.value())
+  claim reversal.units_in(earlier + [credit])
+    == reversal.units_in(earlier).plus(credit.item.quantity.value().abs())
 
+  prove (earlier + [credit]).map(done => done.item.quantity.value().abs())[..earlier.size]
+    == earlier.map(done => done.item.quantity.value().abs())
   prove (earlier + [credit]).map(done => done.item.value())[..earlier.size]
     == earlier.map(done => done.item.value())
 

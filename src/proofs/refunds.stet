@@ -141,6 +141,12 @@ pub proof fn mirror_image_is_accepted(invoice: Document, note: Document) {
       ratio.zero_laws(value)
       prove [note.lines[index]].map(credit => credit.item.value()) == [value]
       prove ratio.total([value]) == value
+
+      units = line.item.quantity.value().abs()
+      ratio.zero_laws(units)
+      prove [note.lines[index]].map(credit => credit.item.quantity.value().abs()) == [units]
+      prove ratio.total([units]) == units
+      prove units.minus(units).top == 0
     }
 
     // So it's a full credit, which has no share to keep.
