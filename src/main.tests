@@ -826,6 +826,133 @@ test "a line whose unit price was rounded isn't closed by just its value" with s
     """)
 }
 
+const of_line_two: List<(Str, Str)> = [("credits_line", "2")]
+
+fn sale_of_two() -> Text {
+  sold = line_json("2", "100", "200.00")
+  document_json("INV-1", [sold], "_ 36.00 216.00", more: coupon("10%", "20.00"))
+}
+
+fn return_of_hundred(id: Str, totals: Str, off: [(Str, Str)] = []) -> Text {
+  document_json(id, [line_json("-1", "100", "-100.00")], totals, "INV-1", off)
+}
+
+test "a later note can't make up for a wrong refund" with scenarios {
+  goods = line_json("1", "100", "100.00")
+  (extra, extra_back) =
+    (line_json("1", "10", "10.00"), line_json("-1", "10", "-10.00", of_line_two))
+  (voucher, voucher_back) =
+    (line_json("1", "-50", "-50.00"), line_json("-1", "-50", "50.00", of_line_two))
+  files = [
+    file_json("Acme", [
+      document_json("INV-1", [goods, extra], "_ 11.00 66.00", more: coupon("50%", "55.00")),
+      return_of_hundred("CN-1", "_ -20.00 -120.00"),
+      document_json("CN-2", [extra_back], "_ 9.00 54.00", "INV-1", coupon("50%", "-55.00")),
+    ]),
+    file_json("Bright", [
+      sale_of_two(),
+      return_of_hundred("CN-1", "_ -16.00 -96.00", coupon("20%", "-20.00")),
+      return_of_hundred("CN-2", "_ -20.00 -120.00", coupon("10%", "0.00")),
+    ]),
+    file_json("Cashew", [
+      document_json("INV-1", [goods, voucher], "_ 10.00 60.00"),
+      return_of_hundred("CN-1", "_ -20.00 -120.00"),
+      document_json("CN-2", [voucher_back], "_ 10.00 60.00", "INV-1"),
+    ]),
+  ]
+
+  expect_under(rules_json([method_json("each line")]), files, exit_code: 1, stdout: """
+    FAIL  Acme (3 samples)
+      Method in use: "each line"
+      Credit notes that don't reverse their invoices:
+        INV-1, credited by CN-1
+          discount is 55.00, and its credit of 0.00 should be -50.00
+          net is 55.00, and its credit of -100.00 leaves -45.00
+          tax is 11.00, and its credit of -20.00 leaves -9.00
+          total is 66.00, and its credit of -120.00 leaves -54.00
+
+    FAIL  Bright (3 samples)
+      Method in use: "each line"
+      Credit notes that don't reverse their invoices:
+        INV-1, credited by CN-1
+          discount is 20.00, and its credit of -20.00 should be -10.00
+
+    FAIL  Cashew (3 samples)
+      Method in use: "each line"
+      Credit notes that don't reverse their invoices:
+        INV-1, credited by CN-1
+          net is 50.00, and its credit of -100.00 leaves -50.00
+          tax is 10.00, and its credit of -20.00 leaves -10.00
+          total is 60.00, and its credit of -120.00 leaves -60.00
+
+    3 add-ons checked: 0 passed, 3 failed.
+
+    """)
+}
+
+// The goods come back first, so for a while the voucher has been refunded too.
+fn return_before_voucher(voucher: Str, total: Str) -> List<Text> {
+  sold = [
+    line_json("1", "10", "10.00", code: "zero"),
+    line_json("1", "-{voucher}", "-{voucher}", code: "zero"),
+  ]
+  first = line_json("-1", "10", "-10.00", code: "zero")
+  second = line_json("-1", "-{voucher}", voucher, of_line_two, code: "zero")
+  [
+    document_json("INV-1", sold, "_ 0.00 {total}"),
+    document_json("CN-1", [first], "_ 0.00 -10.00", "INV-1"),
+    document_json("CN-2", [second], "_ 0.00 {voucher}", "INV-1"),
+  ]
+}
+
+test "the notes so far may be a few cents out, and a fault in all of them comes first"
+    with scenarios {
+  unit = line_json("-1", "0.03", "-0.03")
+  files = [
+    file_json("Acme", [
+      document_json("INV-1", [line_json("4", "0.03", "0.12")], "_ 0.02 0.14"),
+      document_json("CN-1", [unit], "_ -0.01 -0.04", "INV-1"),
+      document_json("CN-2", [unit], "_ -0.01 -0.04", "INV-1"),
+      document_json("CN-3", [unit], "_ -0.01 -0.04", "INV-1"),
+      document_json("CN-4", [unit], "_ 0.01 -0.02", "INV-1"),
+    ]),
+    file_json("Bright", return_before_voucher("0.02", total: "9.98")),
+    file_json("Cashew", return_before_voucher("0.03", total: "9.97")),
+    file_json("Delta", [
+      sale_of_two(),
+      return_of_hundred("CN-1", "_ -20.00 -120.00"),
+      return_of_hundred("CN-2", "_ -18.00 -108.00", coupon("10%", "-10.00")),
+    ]),
+  ]
+
+  expect_under(rules_json([method_json("each line")]), files, exit_code: 1, stdout: """
+    PASS  Acme (5 samples)
+      Method in use: "each line"
+
+    PASS  Bright (3 samples)
+      Method in use: "each line"
+
+    FAIL  Cashew (3 samples)
+      Method in use: "each line"
+      Credit notes that don't reverse their invoices:
+        INV-1, credited by CN-1
+          net is 9.97, and its credit of -10.00 leaves -0.03
+          total is 9.97, and its credit of -10.00 leaves -0.03
+
+    FAIL  Delta (3 samples)
+      Method in use: "each line"
+      Credit notes that don't reverse their invoices:
+        INV-1, credited by CN-1, CN-2
+          discount is 20.00, and its credit of -10.00 leaves 10.00
+          net is 180.00, and its credit of -190.00 leaves -10.00
+          tax is 36.00, and its credit of -38.00 leaves -2.00
+          total is 216.00, and its credit of -228.00 leaves -12.00
+
+    4 add-ons checked: 2 passed, 2 failed.
+
+    """)
+}
+
 // Both methods explain this.
 fn plain_sale(id: Str, total: Str = "24.00") -> Text {
   document_json(id, [line_json("2", "10.00", "20.00")], "20.00 4.00 {total}")
