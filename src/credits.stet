@@ -6,8 +6,8 @@ import ./closing
 import ./comparison { Figure }
 import ./exact { Cents, Fraction }
 import ./reversal {
-  credits_among, credits_for, has_fair_totals, has_its_invoice, is_fair_refund, is_fair_to_line,
-  is_fairly_credited, net_of,
+  credits_among, credits_for, discount_of, has_fair_totals, has_its_invoice, is_fair_refund,
+  is_fair_to_line, is_fairly_credited, net_of,
 }
 import ./samples { Document, Item, Line }
 

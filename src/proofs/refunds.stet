@@ -1,5 +1,5 @@
-// What the audit means for the people who rely on it. The public claims use none of
-// reversal.stet's terms, so a slip in one of those can't hide here too.
+// What the audit means for the people who rely on it. The public claims state their limits on
+// refunds without reversal.stet's terms, so a slip in one of those can't hide here too.
 part of credits
 
 import ../ratio { Ratio }
@@ -86,6 +86,27 @@ pub proof fn no_discount_is_overdrawn(documents: [Document], invoice: Document) 
   }
 
   unfold reversal.is_fair(invoice, reversal.notes_for(invoice, documents))
+}
+
+// While an invoice is open, its notes so far are never far beyond it, whatever notes follow.
+pub proof fn no_later_note_hides_a_refund(documents: [Document], invoice: Document, count: Size) {
+  spec notes = documents.filter(note => note.credits == invoice.id)
+
+  require documents.has(invoice), invoice.credits is none, 0 < count < notes.size
+
+  spec so_far = notes[..count]
+  spec slack = so_far.sum(note => note.lines.size) + 1
+  claim if audit(documents).is_clean() and not reversal.has_closed_invoice(invoice, so_far) {
+    is_up_to(invoice.total.value(), -so_far.sum(note => note.total.value()), slack)
+      and is_up_to(invoice.tax.value(), -so_far.sum(note => note.tax.value()), slack)
+      and is_up_to(net_of(invoice), -so_far.sum(note => net_of(note)), slack)
+      and is_up_to(discount_of(invoice), -so_far.sum(note => discount_of(note)), slack)
+      and reversal.keeps_share(invoice, so_far)
+  }
+}
+
+spec fn is_up_to(charged: Int, refunded: Int, slack: Int) -> Bool {
+  -slack <= refunded <= charged + slack or charged - slack <= refunded <= slack
 }
 
 // Money only goes back against a sample that's an invoice and isn't itself a refund.
