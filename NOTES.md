@@ -22,6 +22,8 @@
 8. A lone mirror image reverses its invoice.
 9. Time grows about in step with lines and notes.
 10. An add-on that declares a method passes only if that method explains all its samples.
+11. A later note never hides an earlier one that breaks the limits on an invoice's notes so far
+    (README.md, "Credit notes").
 
 ## Other rules
 - The closest method is the one with the fewest differences, not counting those that follow from
@@ -48,6 +50,8 @@
   credits decides whether it has to keep a share. They needn't agree.
 - A credit of 0.00 counts towards the cents by which a partial credit's discount may be out, since
   it can be worth part of a cent.
+- The limits on the notes so far hold whether or not those say `"partial": true`. Every line of
+  theirs allows a cent on the totals, but only credits of lines that take part allow one on the share.
 - A bad credit note fails the add-on, even when a method fits.
 - A credit note's line must have the tax code of the line that it credits, and the opposite sign or
   an amount of 0.00. So a line of 0.00 can only be credited with 0.00.

@@ -150,6 +150,13 @@ none). **The notes' discounts together may differ from the result by a cent for 
 plus one.** A smaller gap isn't noticed until the invoice is credited in full. A larger one gets a
 row such as `discount is 10.00, and its credit of 0.00 should be -5.00`.
 
+**A later note can't make up for a wrong one.** After each of an invoice's notes, stopping before the
+last or one that [closes it](#returns-in-parts), the notes so far have to keep their share in the
+same way. They also have to give back between zero and the invoice's net, tax, total and `discount`.
+Each of those may miss by a cent for each credit (a line of a note) so far, plus one. At the first
+breach, the invoice is listed as credited by just those notes, with the rows that they'd get if they
+were partial and alone. An invoice whose notes fail together gets only those rows.
+
 A credit is a return of units, and has to give back what they cost, if it's at a discounted line's
 list price. It's one too if it has its line's `discount_percent`, and its price is the discounted
 unit price, exact or rounded either way to a cent. So units sold at 10.00 less 10% can't come back
@@ -215,9 +222,9 @@ such as those on JSON and big integers. They don't rule out a crash or running o
     any line's amount. That goes for a line's tax too, if the invoice and the notes all show it.
   - If any of its notes isn't partial, together they give back exactly those figures.
   - Each credit's amount is zero or has the opposite sign to its line's.
-
-  These limits are on the notes' sum, and not on each note. One note can refund more than the whole
-  invoice and still pass, if a later one charges the excess back ([REVIEWS.md](REVIEWS.md), bug 1).
+  - After each note before the last, while the invoice isn't closed, the notes so far keep their
+    share of its discount. They give back between zero and its net, tax, total and `discount`, to
+    within a cent for each credit so far, plus one.
 - **A mirror image.** If an invoice's only note mirrors its quantities, tax codes and figures line
   for line, it counts as reversing the invoice. This isn't proved if the invoice's total is below
   zero. If the invoice states a `discount`, a line that shows 0.00 has to be mirrored before

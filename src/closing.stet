@@ -62,18 +62,27 @@ pub fn find(documents: [Document]) -> List<Closing?> {
   closings
 }
 
-// Whether one of the invoice's notes closes it.
-pub fn is_closed(invoice: Document, notes: [Document]) -> Bool {
-  claim result == has_closed_invoice(invoice, notes)
-
-  var ledger = Ledger.new(invoice, 0, proof_only([invoice] + notes))
-  for index, note in notes {
-    invariant ledger.invoice == invoice and ledger.notes == notes[..index]
-
-    _ = ledger.post(note, index + 1)
+// Returns how many notes come before the one that closes the invoice, or all if none does.
+pub fn notes_while_open(invoice: Document, notes: [Document]) -> Size {
+  claim result <= notes.size
+  claim every count in 0..=notes.size {
+    has_closed_invoice(invoice, notes[..count]) == (count > result)
   }
 
-  ledger.is_closed
+  var ledger = Ledger.new(invoice, 0, proof_only([invoice] + notes)), open: Size = 0
+  for index, note in notes {
+    invariant ledger.invoice == invoice and ledger.notes == notes[..index]
+    invariant open <= index
+    invariant every count in 0..=index {
+      has_closed_invoice(invoice, notes[..count]) == (count > open)
+    }
+
+    _ = ledger.post(note, index + 1)
+    prove ledger.notes == notes[..index + 1] and notes[..index + 1][..index] == notes[..index]
+    if not ledger.is_closed { open = index + 1 }
+  }
+
+  open
 }
 
 fn invoice_positions(documents: [Document]) -> Map<Text, Size> {

@@ -1,6 +1,6 @@
 // Checks that credit notes reverse their invoices. It compares the documents with each other, so it
 // doesn't depend on the method.
-part proofs/refunds
+part interim, proofs/refunds, proofs/tallies
 
 import ./closing
 import ./comparison { Figure }
@@ -73,21 +73,41 @@ fn find_bad_reversals(documents: [Document]) -> List<BadReversal> {
 
     if invoice.credits is not none { continue }
     notes = notes_for.get(some(invoice.id)) else continue
-    faults = reversal_faults(invoice, notes)
+    (count, faults) = first_faults(invoice, notes)
     if not faults.is_empty() {
-      bad_reversals.push(BadReversal { invoice: index, notes: notes.map(note => note.id), faults })
+      ids = notes[..count].map(note => note.id)
+      bad_reversals.push(BadReversal { invoice: index, notes: ids, faults })
     }
   }
 
   bad_reversals
 }
 
+// Returns the faults of all the notes, or else of the first few that break the limits, after how
+// many notes that is.
+fn first_faults(invoice: Document, notes: [Document]) -> (Size, List<Fault>) {
+  require notes.size > 0
+  claim result.1.is_empty()
+    == (reversal.is_fair(invoice, notes) and reversal.stays_within_limits(invoice, notes))
+
+  open = closing.notes_while_open(invoice, notes)
+  prove notes[..notes.size] == notes
+  is_full = open < notes.size or notes.any(note => not note.is_partial)
+  faults = reversal_faults(invoice, notes, is_full)
+  if not faults.is_empty() { return (notes.size, faults) }
+
+  early = notes[..min(open, notes.size - 1)]
+  prove every size in 1..=early.size { early[..size] == notes[..size] }
+  count = first_breach(invoice, early) else return (notes.size, [])
+  proof partial_credit_is_within_limits(invoice, notes[..count])
+  (count, reversal_faults(invoice, notes[..count], is_full: false))
+}
+
 // The notes are judged together, so that an invoice can't be credited twice.
-fn reversal_faults(invoice: Document, notes: [Document]) -> List<Fault> {
-  claim result.is_empty() == reversal.is_fair(invoice, notes)
+fn reversal_faults(invoice: Document, notes: [Document], is_full: Bool) -> List<Fault> {
+  claim result.is_empty() == reversal.is_fair_as(invoice, notes, is_full)
 
   credits_by_line = sort_credits(invoice, notes)
-  is_full = notes.any(note => not note.is_partial) or closing.is_closed(invoice, notes)
   settled = settled_lines(invoice, credits_by_line)
   prove settled == reversal.settled_lines(invoice, notes)
 
@@ -292,9 +312,12 @@ fn discount_faults(
     == reversal.sharing_credits(invoice.lines, notes).sum(credit => credit.amount.value())
   proof unfold reversal.keeps_share(invoice, notes)
   due = exact.sum_cents(amounts).exact().times(stated_rate(invoice))
-  gap = balance.credited.exact().minus(due).abs()
-  if gap.minus(Fraction.of(amounts.size + 1, 100)).sign() <= 0 { return [] }
+  if is_near_share(balance.credited, due, amounts.size) { return [] }
   [:other_share(balance, due: due.rounded(:half_up))]
+}
+
+fn is_near_share(kept: Cents, due: Fraction, credit_count: Int) -> Bool {
+  kept.exact().minus(due).abs().minus(Fraction.of(credit_count + 1, 100)).sign() <= 0
 }
 
 // The part of its lines' stated amounts that the invoice's discount takes off.

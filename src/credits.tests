@@ -184,10 +184,49 @@ test "credits keep their share at any price, to a cent for each, plus one" {
   sold = issued(per_line(), [item("10", "10")], off: each("10%", "10.00"))
   (count, gap) = (each(1..=3), each(-5..=5))
   kept = Cents.of(gap - 70 * count)
-  notes =
-    [partial([item("1", "-7")], off: "{kept}")] + List.filled(count - 1, partial([item("-1", "7")]))
+  last = partial([item("1", "-7")], off: "{Cents.of(gap - 70)}")
+  notes = List.filled(count - 1, partial([item("-1", "7")], off: "-0.70")) + [last]
   expect faults_in([sold] + notes)
     == if gap.abs() <= count + 1 { "" } else { "other_share {kept} {Cents.of(-70 * count)}" }
+}
+
+test "so do the credits so far, even if the next note makes up the gap" {
+  sold = issued(per_line(), [item("10", "10")], off: each("10%", "10.00"))
+  (count, gap) = (each(1..=3), each(-5..=5))
+  notes = List.filled(count - 1, partial([item("-1", "7")], off: "-0.70"))
+    + [gap, -gap].map(error => partial([item("1", "-7")], off: "{Cents.of(error - 70)}"))
+  (kept, due) = (Cents.of(gap - 70 * count), Cents.of(-70 * count))
+  expect faults_in([sold] + notes)
+    == if gap.abs() <= count + 1 { "" } else { "other_share {kept} {due}" }
+}
+
+test "each total so far may pass zero or the invoice's by a cent for each credit, plus one" {
+  sign = each(1, -1)
+  sold = issued(per_line(), List.filled(3, item("{2 * sign}", "10")))
+  (count, excess, is_over) = (each(1..=3), each(0..=5), each(true, false))
+  var first = partial(List.filled(count, item("{-sign}", "10")))
+  var second = partial([item("0", "10")])
+  (name, invoiced) = each(("net", 6000), ("tax", 1200), ("total", 7200))
+  refund = sign * if is_over { invoiced + excess } else { -excess }
+  (back, again) = (Cents.of(-refund), Cents.of(refund))
+  match name {
+    "net" => (first.net, second.net) = (some(back), some(again))
+    "tax" => (first.tax, second.tax) = (back, again)
+    else => (first.total, second.total) = (back, again)
+  }
+
+  expect faults_in([sold, first, second])
+    == if excess <= count + 1 { "" } else { "{name} {Cents.of(sign * invoiced - refund)}" }
+}
+
+test "the first notes that break the limits get the rows of a partial credit, and are named alone" {
+  sold = issued(per_line(), [item("3", "10", rate: "0"), item("1", "-15", rate: "0")])
+  unit = credit_note([item("-1", "10", rate: "0")])
+  var voucher = partial([item("-1", "-15", rate: "0")])
+  voucher.lines[0].credits_line = 1
+  documents = [sold] + ["D", "E", "F"].map(id => Document { ..unit, id }) + [voucher]
+  expect faults_in(documents) == "net -5.00, total -5.00"
+  expect audit(documents).bad_reversals[0].notes == ["D", "E"]
 }
 
 test "the share that's due is only rounded to be shown" {
@@ -245,6 +284,28 @@ fn document_of(id: Str, lines: [Line], tax: Int) -> Document {
 }
 
 fn model_faults(lines: [PlainLine], tax: Int, notes: [PlainNote]) -> List<Text> {
+  (together, _) = model_together(lines, tax, notes)
+  if not together.is_empty() { return together }
+
+  for count in 1..notes.size {
+    so_far = notes[..count].map(note => PlainNote { ..note, is_partial: true })
+    (alone, is_closed) = model_together(lines, tax, so_far)
+    if is_closed { break }
+
+    credits = so_far.flat_map(note => note.credits)
+    (net, net_back) = (lines.sum(line => line.amount), -credits.sum(credit => credit.line.amount))
+    tax_back = -so_far.sum(note => note.tax)
+    for (invoiced, back) in [(net, net_back), (tax, tax_back), (net + tax, net_back + tax_back)] {
+      miss = back - back.clamp(min(invoiced, 0), max(invoiced, 0))
+      if miss.abs() > credits.size + 1 { return alone }
+    }
+  }
+
+  []
+}
+
+// Returns the faults of the notes' sums, and whether one of the notes closes the invoice.
+fn model_together(lines: [PlainLine], tax: Int, notes: [PlainNote]) -> (List<Text>, Bool) {
   var faults = List<Text>(), targeted = List<(Int, PlainLine)>(), is_closed = false
   for note in notes {
     for index, credit in note.credits {
@@ -292,7 +353,7 @@ fn model_faults(lines: [PlainLine], tax: Int, notes: [PlainNote]) -> List<Text> 
     if not is_within or (is_full and left != 0) { faults.push("{name} {Cents.of(left)}") }
   }
 
-  faults
+  (faults, is_closed)
 }
 
 test "the faults agree with a plain model" (lines: PlainLines, tax: Few, notes: PlainNotes) {

@@ -17,7 +17,9 @@ pub spec fn has_its_invoice(note: Document, documents: [Document]) -> Bool {
 
 pub spec fn is_fairly_credited(invoice: Document, documents: [Document]) -> Bool {
   notes = notes_for(invoice, documents)
-  invoice.credits is not none or notes.is_empty() or is_fair(invoice, notes)
+  invoice.credits is not none
+    or notes.is_empty()
+    or (is_fair(invoice, notes) and stays_within_limits(invoice, notes))
 }
 
 pub spec fn notes_for(invoice: Document, documents: [Document]) -> [Document] {
@@ -28,10 +30,36 @@ pub spec fn notes_for(invoice: Document, documents: [Document]) -> [Document] {
 pub spec fn is_fair(invoice: Document, notes: [Document]) -> Bool {
   opaque
   is_full = notes.any(note => not note.is_partial) or has_closed_invoice(invoice, notes)
+  is_fair_as(invoice, notes, is_full)
+}
+
+pub spec fn is_fair_as(invoice: Document, notes: [Document], is_full: Bool) -> Bool {
   (every note in notes { matches_lines(invoice, note, settled_lines(invoice, notes)) })
     and has_fair_lines(invoice, notes, is_full)
     and has_fair_discount(invoice, notes, is_full)
     and has_fair_totals(invoice, notes, is_full)
+}
+
+// Whether the limits hold after each note, up to the last or the one that closes the invoice.
+pub spec fn stays_within_limits(invoice: Document, notes: [Document]) -> Bool {
+  opaque
+  every count in 1..notes.size {
+    has_closed_invoice(invoice, notes[..count]) or is_within_limits(invoice, notes[..count])
+  }
+}
+
+pub spec fn is_within_limits(invoice: Document, notes: [Document]) -> Bool {
+  opaque
+  slack = notes.sum(note => note.lines.size) + 1
+  keeps_share(invoice, notes)
+    and is_nearly_fair(discount_of(invoice), -notes.sum(note => discount_of(note)), slack)
+    and is_nearly_fair(net_of(invoice), -notes.sum(note => net_of(note)), slack)
+    and is_nearly_fair(invoice.tax.value(), -notes.sum(note => note.tax.value()), slack)
+    and is_nearly_fair(invoice.total.value(), -notes.sum(note => note.total.value()), slack)
+}
+
+pub spec fn is_nearly_fair(invoiced: Int, refunded: Int, slack: Int) -> Bool {
+  min(invoiced, 0) - slack <= refunded <= max(invoiced, 0) + slack
 }
 
 // Those of a note's lines that credit the invoice's line at `target`.
@@ -182,6 +210,8 @@ pub spec fn keeps_share(invoice: Document, notes: [Document]) -> Bool {
 
 // The credits of those of an invoice's lines that take part in its discount.
 pub spec fn sharing_credits(lines: [Line], notes: [Document]) -> [Line] {
+  claim if notes.is_empty() { result.is_empty() }
+
   last = lines.last() else return []
   sharing_credits(lines[..lines.size - 1], notes)
     + if takes_part(last) { credits_for(notes, lines.size - 1) } else { [] }

@@ -118,6 +118,19 @@ def notes_that_close_an_invoice_again(scale):
     return run([samples([invoice(0, [LINE] * count), *(dict(note, credits="I0") for note in notes)])], 1)
 
 
+def notes_before_a_breach(scale):
+    """The last tenth of the goods take the refunds past the invoice. Then the voucher comes back."""
+    tenth = 200 * scale
+    voucher, voucher_back, unit_back = [
+        dict(LINE, quantity=units, amount=10 * units, tax=2 * units) for units in [-tenth, tenth, -1]
+    ]
+    documents = [invoice(0, [LINE] * (10 * tenth) + [voucher], tax=18 * tenth, total=108 * tenth)]
+    for line, credit in enumerate([unit_back] * (10 * tenth) + [voucher_back], 1):
+        totals = {"tax": credit["tax"], "total": credit["amount"] + credit["tax"]}
+        documents.append(invoice(line, [dict(credit, credits_line=line)], credits="I0", **totals))
+    return run([samples(documents)], 1)
+
+
 SHARING = [
     dict(METHOD, name=name, round_amounts="each_line", share_discount=name)
     for name in ["largest_remainder", "each_line", "exact"]
@@ -163,6 +176,7 @@ CASES = [
     returns_before_a_wrong_one,
     returns_before_one_against_a_declaration,
     notes_that_close_an_invoice_again,
+    notes_before_a_breach,
     lines_that_share_a_discount,
     notes_that_take_the_last_of_a_share,
     tax_codes,

@@ -194,7 +194,13 @@ def discount_faults(invoice, notes):
     start = f"discount is {given + 0}, and its credit of {back}"
     if is_closed(invoice, notes) or not min(given, 0) <= -back <= max(given, 0):
         return [f"{start} leaves {given + back}"] if given + back else []
+    due = missed_share(invoice, notes)
+    return [] if due is None else [f"{start} should be {to_cent(due, {'mode': 'half_up'}) + 0}"]
 
+
+def missed_share(invoice, notes):
+    """Returns the share of the discount that the notes should keep, unless they're near it."""
+    given, back = invoice["discount"], sum(note["discount"] for note in notes)
     lines = enumerate(invoice["lines"], 1)
     amounts = {at: line["amount"] for at, line in lines if line.get("discountable", True) and line["amount"] > 0}
     credits = [credit["amount"] for number in amounts for credit in credits_for(number, notes)]
@@ -202,8 +208,21 @@ def discount_faults(invoice, notes):
         due = sum(credits) * invoice["discount_percent"] / 100
     else:
         due = sum(credits) * given / sum(amounts.values()) if amounts else 0
-    is_near = abs(back - due) <= (len(credits) + 1) * CENT
-    return [] if is_near else [f"{start} should be {to_cent(due, {'mode': 'half_up'}) + 0}"]
+    return None if abs(back - due) <= (len(credits) + 1) * CENT else due
+
+
+def first_breach(invoice, notes):
+    for so_far in [notes[:count] for count in range(1, len(notes))]:
+        if is_closed(invoice, so_far):
+            break
+        if missed_share(invoice, so_far) is not None:
+            return so_far
+        slack = (sum(len(note["lines"]) for note in so_far) + 1) * CENT
+        for name in ["discount", "net", "tax", "total"]:
+            low, high = sorted([0, invoice[name]])
+            if not low - slack <= -sum(note[name] for note in so_far) <= high + slack:
+                return so_far
+    return None
 
 
 def explains(method, invoice, notes):
@@ -313,7 +332,11 @@ def test_exactly_the_methods_that_fit_a_return_are_named():
         assert named == fitting, (report, fitting, invoice, notes)
         assert code == (not fitting or "don't reverse" in report), report
         rows = re.findall(r"discount is .*, and its credit .*", report)
-        assert rows == discount_faults(invoice, notes), (report, invoice, notes)
+        listed = [note for note in notes if re.search(rf"credited by .*\b{note['id']}\b", report)]
+        if listed != notes:
+            assert not discount_faults(invoice, notes), (report, invoice, notes)
+            assert listed == (first_breach(invoice, notes) or []), (report, invoice, notes)
+        assert rows == discount_faults(invoice, listed or notes), (report, invoice, notes)
 
 
 def test_one_cent_is_found_among_many_lines(invoice_count):
