@@ -953,6 +953,84 @@ test "the notes so far may be a few cents out, and a fault in all of them comes 
     """)
 }
 
+// Two units and untaxed postage are sold, and the units come back one at a time.
+fn return_without_postage(price: Str, amount: Str, totals: [Str]) -> List<Text> {
+  sold = [line_json("2", price, amount), line_json("1", "5", "5.00", code: "zero")]
+  unit = line_json("-1", price, "-{price}")
+  [
+    document_json("INV-1", sold, totals[0]),
+    document_json("CN-1", [unit], totals[1], "INV-1"),
+    document_json("CN-2", [unit], totals[2], "INV-1"),
+  ]
+}
+
+test "the last of the taxed goods may take the tax that's left, though postage is kept"
+    with scenarios {
+  permitted = rules_json([
+    `{"name": "on the total", "prices": "exclusive", "round_tax": "total"}`,
+    `{"name": "included", "prices": "inclusive", "round_tax": "each_rate"}`,
+  ])
+  returns = [
+    ("Acme", "1.03", "2.06", ["_ 0.41 7.47", "_ -0.21 -1.24", "-1.03 -0.20 -1.23"]),
+    ("Bright", "1.05", "2.10", ["_ 0.35 7.10", "_ -0.18 -1.05", "-0.88 -0.17 -1.05"]),
+    ("Cashew", "1.02", "2.04", ["_ 0.41 7.45", "_ -0.20 -1.22", "_ -0.20 -1.22"]),
+    ("Delta", "1.03", "2.06", ["_ 0.41 7.47", "_ -0.21 -1.24", "_ -0.21 -1.24"]),
+  ]
+  files = returns.map(((name, price, amount, totals)) => {
+    file_json(name, return_without_postage(price, amount, totals))
+  })
+
+  expect_under(permitted, files, exit_code: 1, stdout: """
+    PASS  Acme (3 samples)
+      Method in use: "on the total"
+
+    PASS  Bright (3 samples)
+      Method in use: "included"
+
+    PASS  Cashew (3 samples)
+      Method in use: "on the total"
+
+    FAIL  Delta (3 samples)
+      Method in use: "on the total"
+      Credit notes that don't reverse their invoices:
+        INV-1, credited by CN-1, CN-2
+          tax is 0.41, and its credit of -0.42 leaves -0.01
+
+    4 add-ons checked: 3 passed, 1 failed.
+
+    """)
+}
+
+test "with exact shares, the last of the discounted goods may take the discount that's left"
+    with scenarios {
+  permitted = rules_json([method_json("exact shares", more: [("share_discount", `"exact"`)])])
+  postage = line_json("1", "5", "5.00", excluded, code: "zero")
+  unit = line_json("-1", "1.05", "-1.05", code: "zero")
+  sales = [("Acme", "2", "2.10", "0.21", "6.89"), ("Bright", "3", "3.15", "0.32", "7.84")]
+  files = sales.map(((name, units, amount, discount, total)) => {
+    sold = [line_json(units, "1.05", amount, code: "zero"), postage]
+    file_json(name, [
+      document_json("INV-1", sold, "_ 0.00 {total}", more: coupon("10%", discount)),
+      document_json("CN-1", [unit], "_ 0.00 -0.95", "INV-1", coupon("10%", "-0.11")),
+      document_json("CN-2", [unit], "_ 0.00 -0.95", "INV-1", coupon("10%", "-0.10")),
+    ])
+  })
+
+  expect_under(permitted, files, exit_code: 1, stdout: """
+    PASS  Acme (3 samples)
+      Method in use: "exact shares"
+
+    FAIL  Bright (3 samples)
+      No permitted method explains all the samples.
+      Closest method: "exact shares"
+        CN-2
+          discount is -0.10, not -0.11 (+0.01): unexplained
+
+    2 add-ons checked: 1 passed, 1 failed.
+
+    """)
+}
+
 // Both methods explain this.
 fn plain_sale(id: Str, total: Str = "24.00") -> Text {
   document_json(id, [line_json("2", "10.00", "20.00")], "20.00 4.00 {total}")
