@@ -1,13 +1,13 @@
 import ./exact { Cents }
 import ./helpers { credit_note, discount, issued, item, on_total, per_line, telling_items }
-import ./samples { Document }
+import ./samples { Document, Item }
 
 type Units = Int where 2 <= it <= 5
 type Mills = Int where 500 <= it <= 3000
 data Sale { units: Units, mills: Mills, has_discount: Bool, is_reduced: Bool }
 type Sales = List<Sale> where 1 <= it.size <= 3
 
-fn Sale.item(self, units: Int) -> samples.Item {
+fn Sale.item(self, units: Int) -> Item {
   price = "{@mills / 1000}.{(@mills % 1000).zero_pad(3)}"
   off = if @has_discount { "12.5%" } else { "" }
   item("{units}", price, off, rate: if @is_reduced { "5.5" } else { "20" })
@@ -71,6 +71,72 @@ test "the last note of a return can't give back a cent more or less" (
   }
 
   expect not passes(method, documents)
+}
+
+type Price = Int where 50 <= it <= 300
+type Rate = standard | reduced | zero
+data Purchase { units: Units, price: Price, rate: Rate, is_discountable: Bool }
+type Purchases = List<Purchase> where 1 <= it.size <= 3
+
+fn Purchase.item(self, units: Int) -> Item {
+  rate = match @rate {
+    :standard => "20"
+    :reduced => "5.5"
+    :zero => "0"
+  }
+
+  Item { ..item("{units}", "{Cents.of(@price)}", rate: rate), is_discountable: @is_discountable }
+}
+
+// The units come back one by one, and the postage is kept. The last note with a discounted unit
+// cancels the discount, and the last with a taxed one cancels the tax.
+fn returned_without_postage(method: Method, purchases: [Purchase], off: Str) -> List<Document> {
+  postage = Item { ..item("1", "5", rate: "0"), is_discountable: false }
+  invoice = issued(method, purchases.map(bought => bought.item(bought.units)) + [postage], "A", off)
+  var documents: List<Document> = [invoice]
+  for index, bought in purchases {
+    var notes = List.filled(bought.units, credit_note([bought.item(-1)], method, off))
+    if method.share_discount is not :exact {
+      lines = [copy invoice.lines[index]] + notes[1..].map(note => note.lines[0])
+      share = left_of(lines.filter_map(line => line.discount_share))
+      notes[notes.size - 1] = credit_note([bought.item(-1)], method, "{share}")
+    }
+
+    for edit note in notes {
+      note.is_partial = true
+      note.lines[0].credits_line = index
+      note.lines[0].tax = none
+    }
+
+    documents.append(notes)
+  }
+
+  if documents.find_last_where(note => note.lines[0].item.is_discountable) is some(last) {
+    gap = left_of(documents.map(document => document.discount_taken()))
+    documents[last].discount = documents[last].discount_taken().plus(gap)
+  }
+
+  if documents.find_last_where(note => note.lines[0].item.tax_rate.code != "0") is some(last) {
+    gap = left_of(documents.map(document => document.tax))
+    edit note = documents[last]
+    note.tax = note.tax.plus(gap)
+    match method.prices {
+      :exclusive => note.total = note.total.plus(gap)
+      :inclusive => note.net = note.net?.minus(gap)
+    }
+  }
+
+  documents
+}
+
+test "a return that keeps only its postage may give back exactly the tax and the discount" (
+  method: Method,
+  purchases: Purchases,
+) {
+  documents = returned_without_postage(method, purchases, each(coupons))
+  expect left_of(documents.map(document => document.tax)) == Cents.of(0)
+  expect left_of(documents.map(document => document.discount_taken())) == Cents.of(0)
+  expect passes(method, documents)
 }
 
 test "the last tax may go the other way, if the earlier ones were rounded past the whole" {

@@ -158,7 +158,6 @@ def with_usual_figures(document, method):
 
 
 def with_what_is_left(invoice, earlier, note, method):
-    """Returns None if the note's own discount rules that out."""
     usual_invoice, *usual_notes = [with_usual_figures(each, method) for each in [invoice, *earlier, note]]
     left = {}
     for index, credit in enumerate(note["lines"]):
@@ -175,15 +174,42 @@ def with_what_is_left(invoice, earlier, note, method):
     if is_closed(invoice, [*earlier, note]) and not is_closed(invoice, earlier):
         for name in ["discount", "net", "tax", "total"]:
             result[name] = -sum(each[name] for each in [usual_invoice, *earlier])
+    return result
 
+
+def is_barred(invoice, note):
     has_other_percent = "discount_percent" in note and note["discount_percent"] != invoice.get("discount_percent")
-    has_other_amount = note.get("discount_amount", 0) not in (0, result["discount"])
-    return None if has_other_percent or has_other_amount else result
+    return has_other_percent or note.get("discount_amount", 0) not in (0, note["discount"])
 
 
-def is_closed(invoice, notes):
+def permitted_figures(invoice, earlier, note, method):
+    """Returns the note with each set of figures that the method explains, from the usual one on."""
+    def is_first_to_close(counts):
+        return is_closed(invoice, [*earlier, note], counts) and not is_closed(invoice, earlier, counts)
+
+    def left(name):
+        return -sum(each[name] for each in [with_usual_figures(invoice, method), *earlier])
+
+    def with_tax(way, tax):
+        net = way["total"] - tax if method["prices"] == "inclusive" else way["net"]
+        return dict(way, net=net, tax=tax, total=net + tax)
+
+    def takes_part(line):
+        return line.get("discountable", True) and line_amount(line, method) > 0
+
+    ways = [with_usual_figures(note, method), with_what_is_left(invoice, earlier, note, method)]
+    if not is_closed(invoice, [*earlier, note]):
+        if is_first_to_close(lambda line: Decimal(RATES[line["tax_code"]]) > 0):
+            ways += [with_tax(way, left("tax")) for way in ways]
+        if method["share_discount"] == "exact" and is_first_to_close(takes_part):
+            ways += [dict(way, discount=left("discount")) for way in ways]
+    return ways[:1] + [way for way in ways[1:] if not is_barred(invoice, way)]
+
+
+def is_closed(invoice, notes, counts=lambda line: True):
+    lines = [(number, line) for number, line in enumerate(invoice["lines"], 1) if counts(line)]
     return any(
-        all(is_credited(line, credits_for(at + 1, notes[: count + 1])) for at, line in enumerate(invoice["lines"]))
+        all(is_credited(line, credits_for(number, notes[: count + 1])) for number, line in lines)
         for count in range(len(notes))
     )
 
@@ -227,8 +253,7 @@ def first_breach(invoice, notes):
 
 def explains(method, invoice, notes):
     return invoice == with_usual_figures(invoice, method) and all(
-        note in (with_usual_figures(note, method), with_what_is_left(invoice, notes[:at], note, method))
-        for at, note in enumerate(notes)
+        note in permitted_figures(invoice, notes[:at], note, method) for at, note in enumerate(notes)
     )
 
 
@@ -238,7 +263,7 @@ def first_unexplained(method, invoice, notes, documents):
             continue
         if document is invoice:
             return document["id"]
-        if document != with_what_is_left(invoice, notes[: notes.index(document)], document, method):
+        if document not in permitted_figures(invoice, notes[: notes.index(document)], document, method):
             return document["id"]
     return None
 
@@ -255,14 +280,16 @@ def random_coupon(invoice, earlier, note):
     return random.choice([*amounts, {}, {"discount_percent": Decimal(10)}])
 
 
-def random_return(method):
+def random_return(method, keeps_a_line=False):
     """Returns an invoice and its notes. They may stop short, go on too long or skip what's left."""
     items = [
         dict(random_item(random.choice([3, 300])), quantity=Decimal(random.randint(1, 4)))
         for _ in range(random.randint(1, 3))
     ]
-    invoice, credits = issue(random_heading("A"), items, method), []
-    for number, line in enumerate(invoice["lines"], 1):
+    postage = dict(random_item(), tax_code="zero", discountable=False)
+    kept = [random.choice([postage, postage, random_item(3)])] if keeps_a_line else []
+    invoice, credits = issue(random_heading("A"), items + kept, method), []
+    for number, line in enumerate(invoice["lines"][: len(items)], 1):
         count = int(line["quantity"])
         part = dict(line, quantity=Decimal(-1), credits_line=number)
         if "discount_amount" in line or random.random() < 0.3:
@@ -281,7 +308,8 @@ def random_return(method):
         note = {"id": f"C{len(notes)}", "credits": "A", "partial": True, "lines": credits[:size]}
         note.update(random_coupon(invoice, notes, note))
         note, credits = with_usual_figures(note, method), credits[size:]
-        notes.append(random.random() < 0.8 and with_what_is_left(invoice, notes, note, method) or note)
+        ways = permitted_figures(invoice, notes, note, method)
+        notes.append(ways[-1] if random.random() < 0.6 else random.choice(ways))
     return invoice, notes
 
 
@@ -316,8 +344,8 @@ def test_exactly_the_methods_that_fit_are_named():
 
 
 def test_exactly_the_methods_that_fit_a_return_are_named():
-    for method in METHODS * 3:
-        invoice, notes = random_return(method)
+    for keeps_a_line, method in itertools.product([False, False, False, True, True], METHODS):
+        invoice, notes = random_return(method, keeps_a_line)
         methods = [other for other in METHODS if other is method or random.random() < 0.1]
         if notes and random.random() < 0.2:
             note = random.choice(notes)
