@@ -1,19 +1,32 @@
-// Finds the credits that close a line, and the notes that close an invoice. That only depends on
-// the order of the notes, and not on the method.
+// Finds the credits that close a line, and the notes that close an invoice. That depends on the
+// order of the notes. A method only decides which lines take part in a discount.
 part proofs/ledgers
 
+import ./calculation { charge_for }
 import ./exact { Cents, Fraction }
 import ./ratio { Ratio, total }
 import ./remainder {
-  Source, closes_invoice, closes_line, has_closed_line, invoice_of, sources_among, sources_for,
+  Source, closes_goods, closes_invoice, closes_line, has_closed_line, invoice_of, sources_among,
+  sources_for,
 }
 import ./reversal {
   credits_among, credits_for, discount_of, has_closed_invoice, is_used_up, net_of, notes_for,
 }
+import ./rules { Method }
 import ./samples { Document, Line }
 
-// What a credit note closes. `lines` has an entry for each of the note's.
-pub data Closing { lines: List<ClosedLine?>, invoice: ClosedInvoice?, may_take_what_is_left: Bool }
+// Some of an invoice's lines, which may all come back while others, such as postage, are kept.
+pub type Goods =
+  | taxed               // those at a rate above zero
+  | discounted(Method)  // those that take part in its discount
+
+// What a credit note closes.
+pub data Closing {
+  lines: List<ClosedLine?>,  // one for each of the note's
+  invoice: ClosedInvoice?,
+  goods: ClosedInvoice?,  // if it's the first note with which they're all credited in full
+  may_take_what_is_left: Bool,
+}
 
 // `before` has the invoice's line and its earlier credits. `is_exact` says whether the closing
 // credit cancels them before rounding.
@@ -32,26 +45,30 @@ pub data ClosedInvoice {
 }
 
 // Returns an entry for each document, which is none unless it credits one of the invoices.
-pub fn find(documents: [Document]) -> List<Closing?> {
-  claim are_closings(result, documents)
+pub fn find(documents: [Document], goods: Goods = :taxed) -> List<Closing?> {
+  claim are_closings_for(goods, result, documents)
 
   invoices = invoice_positions(documents)
   var ledgers = List<Ledger?>(), closings = List<Closing?>()
   ledgers.grow_to(documents.size, none)
   for index, note in documents {
     invariant closings.size == index and ledgers.size == documents.size
-    invariant every done, found in closings { is_closing_at(found, documents, done) }
+    invariant every done, found in closings { is_closing_at(found, documents, goods, done) }
     invariant every _, at in invoices {
       notes = notes_for(documents[at], documents[..index])
       if ledgers[at] is some(ledger) {
-        ledger.documents == documents and ledger.invoice == documents[at] and ledger.notes == notes
+        ledger.documents == documents
+          and ledger.goods == goods
+          and ledger.invoice == documents[at]
+          and ledger.notes == notes
       } else {
         notes.is_empty()
       }
     }
 
     if note.credits is some(id) and invoices.get(id) is some(at) {
-      var ledger = ledgers[at].take() else Ledger.new(documents[at], at, proof_only(documents))
+      var ledger =
+        ledgers[at].take() else Ledger.new(documents[at], at, goods, proof_only(documents))
       closings.push(ledger.post(note, index))
       ledgers[at] = ledger
     } else {
@@ -69,7 +86,7 @@ pub fn notes_while_open(invoice: Document, notes: [Document]) -> Size {
     has_closed_invoice(invoice, notes[..count]) == (count > result)
   }
 
-  var ledger = Ledger.new(invoice, 0, proof_only([invoice] + notes)), open: Size = 0
+  var ledger = Ledger.new(invoice, 0, :taxed, proof_only([invoice] + notes)), open: Size = 0
   for index, note in notes {
     invariant ledger.invoice == invoice and ledger.notes == notes[..index]
     invariant open <= index
@@ -107,6 +124,9 @@ type Ledger {
   accounts: List<Account>,
   open_lines: Set<Size>,  // those that don't count as credited in full
   is_closed: Bool,
+  goods: read Goods,
+  open_goods: Set<Size>,  // the open lines that are among them
+  are_goods_closed: Bool,
 }
   claim @accounts.size == @invoice.lines.size
   claim every index, account in @accounts {
@@ -117,31 +137,65 @@ type Ledger {
   }
   claim are_open(@open_lines, @accounts)
   claim @is_closed == has_closed_invoice(@invoice, @notes)
+  claim are_open_goods(@open_goods, @goods, @invoice, @open_lines)
+  claim @are_goods_closed == remainder.has_closed_goods(@goods, @invoice, @notes)
 
-fn Ledger.new(invoice: Document, position: Size, documents: ProofOnly<List<Document>>) -> Ledger {
+fn Ledger.new(
+  invoice: Document,
+  position: Size,
+  goods: Goods,
+  documents: ProofOnly<List<Document>>,
+) -> Ledger {
   proved require documents.get(position) == invoice
   claim result.documents == documents and result.invoice == invoice and result.notes.is_empty()
+  claim result.goods == goods
 
   accounts = List.filled_by(invoice.lines.size, line => {
     Account.new(invoice.lines[line], Place { document: position, line })
   })
 
-  var open_lines = Set<Size>()
+  var open_lines = Set<Size>(), open_goods = Set<Size>()
   for index, account in accounts {
-    if not account.is_used_up() { open_lines.add(index) }
+    invariant are_open_goods(open_goods, goods, invoice, open_lines)
+
+    if account.is_used_up() { continue }
+    open_lines.add(index)
+    if goods.has(account.line) { open_goods.add(index) }
   }
 
-  Ledger { documents, invoice, notes: [], accounts, open_lines, is_closed: false }
+  Ledger {
+    documents,
+    invoice,
+    notes: [],
+    accounts,
+    open_lines,
+    is_closed: false,
+    goods,
+    open_goods,
+    are_goods_closed: false,
+  }
+}
+
+fn Goods.has(self, line: Line) -> Bool {
+  claim result == remainder.is_among(self, line)
+
+  match self {
+    :taxed => line.item.tax_rate.share.sign() > 0
+    :discounted(method) =>
+      line.item.is_discountable and charge_for(method, line.item).amount.sign() > 0
+  }
 }
 
 fn Ledger.post(edit self, take note: read Document, position: Size) -> Closing {
   proved require @documents.get(position) == note
   claim @documents == old @documents and @invoice == old @invoice and @notes == old @notes + [note]
-  claim is_closing(result, @documents, @invoice, old @notes, note)
+  claim @goods == old @goods
+  claim is_closing(result, @documents, @goods, @invoice, old @notes, note)
 
   var lines = List<ClosedLine?>()
   for index, credit in note.lines {
     invariant @accounts.size == @invoice.lines.size and are_open(@open_lines, @accounts)
+    invariant are_open_goods(@open_goods, @goods, @invoice, @open_lines)
     invariant every target, account in @accounts {
       account.line == @invoice.lines[target]
         and account.credits
@@ -168,8 +222,9 @@ fn Ledger.post(edit self, take note: read Document, position: Size) -> Closing {
     lines.push(@accounts[target].post(credit, Place { document: position, line: index }))
     if @accounts[target].is_used_up() {
       _ = @open_lines.swap_remove(target)
-    } else {
-      @open_lines.add(target)
+      _ = @open_goods.swap_remove(target)
+    } else if @open_lines.add(target) and @goods.has(@invoice.lines[target]) {
+      @open_goods.add(target)
     }
   }
 
@@ -178,12 +233,16 @@ fn Ledger.post(edit self, take note: read Document, position: Size) -> Closing {
   }
 
   proof none_open(@invoice, @notes + [note], @open_lines, @accounts)
+  proof no_goods_open(@goods, @invoice, @notes + [note], @open_goods)
 
   closes = @open_lines.is_empty() and not @is_closed
   invoice = if closes { ClosedInvoice.new(@invoice, @notes) } else { none }
+  is_last_of_goods = @open_goods.is_empty() and not @are_goods_closed
+  goods = if is_last_of_goods { ClosedInvoice.new(@invoice, @notes) } else { none }
   @notes.push(note)
   if closes { @is_closed = true }
-  Closing { lines, invoice, may_take_what_is_left: may_take_what_is_left(@invoice, note) }
+  if is_last_of_goods { @are_goods_closed = true }
+  Closing { lines, invoice, goods, may_take_what_is_left: may_take_what_is_left(@invoice, note) }
 }
 
 // What's left doesn't depend on the note's discount, so that could otherwise be anything.

@@ -1,4 +1,4 @@
-import ./helpers { cents, credit_note, issued, item, per_line }
+import ./helpers { cents, credit_note, issued, item, per_line, unrounded }
 import ./samples { Item }
 
 fn sale(items: [Item]) -> Document { issued(per_line(), items) }
@@ -79,4 +79,31 @@ test "the earlier notes are added up as they're stated, with a net that's implie
   found = find([sale([item("3", "5")]), first, first, first])
   expect found[3]?.invoice.map(closed => "{closed.net} {closed.tax} {closed.total}")
     == "-9.98 -2.02 -12.00"
+}
+
+// Returns the positions of the notes that close the goods.
+fn last_of(goods: Goods, documents: [Document]) -> List<Int> {
+  found = find(documents, goods)
+  List.filled_by(found.size, index => Int(index)).filter(index => found[index]?.goods is not none)
+}
+
+test "taxed and discounted goods are each closed once, though postage is kept" {
+  taxed = Item { ..item("1", "5"), is_discountable: false }
+  discounted = item("1", "5", rate: "0")
+  invoice = sale([taxed, discounted, Item { ..discounted, is_discountable: false }])
+  (first, again, second) = (note([(0, "-1", "5")]), note([(0, "1", "5")]), note([(1, "-1", "5")]))
+  documents = [invoice, first, second, again, first]
+  expect last_of(:taxed, documents) == [1]
+  expect last_of(:discounted(per_line()), documents) == [2]
+}
+
+test "goods aren't closed while one of their lines has been opened again" {
+  (first, again, second) = (note([(0, "-1", "5")]), note([(0, "1", "5")]), note([(1, "-1", "5")]))
+  expect last_of(:taxed, [sale(List.filled(2, item("1", "5"))), first, again, second, first]) == [4]
+}
+
+test "the method decides whether a line that shows 0.00 is among the discounted goods" {
+  documents = [sale([item("1", "5"), item("1", "0.004")]), note([(0, "-1", "5")])]
+  expect last_of(:discounted(per_line()), documents) == [1]
+  expect last_of(:discounted(unrounded()), documents).is_empty()
 }

@@ -1,5 +1,6 @@
 // What it means for a credit note to take what's left, as README.md describes it. closing.stet is
 // proved to follow this.
+import ./closing { Goods }
 import ./comparison { follows }
 import ./definition { Entry, document_tax, entry_for, less_share, shares_in, shown, tax_on }
 import ./ratio { Ratio, total }
@@ -240,4 +241,35 @@ pub spec fn has_closed_line(line: Line, credits: [Line]) -> Bool {
 // Whether the note is the first with which every line does.
 pub spec fn closes_invoice(invoice: Document, earlier: [Document], note: Document) -> Bool {
   credits_every_line(invoice, earlier + [note]) and not has_closed_invoice(invoice, earlier)
+}
+
+// The same, for just the lines that are among the goods.
+pub spec fn closes_goods(
+  goods: Goods,
+  invoice: Document,
+  earlier: [Document],
+  note: Document,
+) -> Bool {
+  credits_goods(goods, invoice, earlier + [note]) and not has_closed_goods(goods, invoice, earlier)
+}
+
+pub spec fn has_closed_goods(goods: Goods, invoice: Document, notes: [Document]) -> Bool {
+  notes.size > 0
+    and (credits_goods(goods, invoice, notes)
+      or has_closed_goods(goods, invoice, notes[..notes.size - 1]))
+}
+
+pub spec fn credits_goods(goods: Goods, invoice: Document, notes: [Document]) -> Bool {
+  opaque
+  every index, line in invoice.lines {
+    not is_among(goods, line) or is_used_up(line, credits_for(notes, index))
+  }
+}
+
+pub spec fn is_among(goods: Goods, line: Line) -> Bool {
+  opaque
+  match goods {
+    :taxed => line.item.tax_rate.share.value().top > 0
+    :discounted(method) => line.item.is_discountable and entry_for(method, line.item).amount.top > 0
+  }
 }

@@ -102,7 +102,7 @@ proof fn same_rows(
   earlier: [Document],
   note: Document,
 ) {
-  require is_closing(closes, documents, invoice, earlier, note)
+  require is_closing(closes, documents, :taxed, invoice, earlier, note)
   claim rows_of(method, documents, note, note.lines, closes)
     == remainder.note_rows(method, invoice, earlier, note, note.lines)
 

@@ -2,21 +2,31 @@
 part of closing
 
 pub spec fn are_closings(closings: [Closing?], documents: [Document]) -> Bool {
-  closings.size == documents.size
-    and every index, found in closings { is_closing_at(found, documents, index) }
+  are_closings_for(:taxed, closings, documents)
 }
 
-pub spec fn is_closing_at(found: Closing?, documents: [Document], index: Int) -> Bool {
+pub spec fn are_closings_for(goods: Goods, closings: [Closing?], documents: [Document]) -> Bool {
+  closings.size == documents.size
+    and every index, found in closings { is_closing_at(found, documents, goods, index) }
+}
+
+pub spec fn is_closing_at(
+  found: Closing?,
+  documents: [Document],
+  goods: Goods,
+  index: Int,
+) -> Bool {
   opaque
   note = documents.get(index) else return false
   invoice = invoice_of(note.credits, documents) else return found is none
   found is some(closing)
-    and is_closing(closing, documents, invoice, notes_for(invoice, documents[..index]), note)
+    and is_closing(closing, documents, goods, invoice, notes_for(invoice, documents[..index]), note)
 }
 
 pub spec fn is_closing(
   closing: Closing,
   documents: [Document],
+  goods: Goods,
   invoice: Document,
   earlier: [Document],
   note: Document,
@@ -27,6 +37,8 @@ pub spec fn is_closing(
     })
     and (closing.invoice is not none) == closes_invoice(invoice, earlier, note)
     and (if closing.invoice is some(closed) { closed.is_for(invoice, earlier) } else { true })
+    and (closing.goods is not none) == closes_goods(goods, invoice, earlier, note)
+    and (if closing.goods is some(closed) { closed.is_for(invoice, earlier) } else { true })
     and closing.may_take_what_is_left == remainder.may_take_what_is_left(invoice, note)
 }
 
@@ -94,6 +106,32 @@ proof fn none_open(
 
   if open_lines.keys().first() is some(open) {
     prove not is_used_up(accounts[open].line, accounts[open].credits)
+  }
+}
+
+spec fn are_open_goods(
+  open_goods: Set<Size>,
+  goods: Goods,
+  invoice: Document,
+  open_lines: Set<Size>,
+) -> Bool {
+  (every index in open_goods { index < invoice.lines.size })
+    and every index, line in invoice.lines {
+      open_goods.has(index) == (open_lines.has(index) and remainder.is_among(goods, line))
+    }
+}
+
+proof fn no_goods_open(goods: Goods, invoice: Document, notes: [Document], open_goods: Set<Size>) {
+  require every index in open_goods { index < invoice.lines.size }
+  require every index, line in invoice.lines {
+    open_goods.has(index)
+      == (remainder.is_among(goods, line) and not is_used_up(line, credits_for(notes, index)))
+  }
+
+  claim open_goods.is_empty() == remainder.credits_goods(goods, invoice, notes)
+
+  if open_goods.keys().first() is some(open) {
+    prove not is_used_up(invoice.lines[open], credits_for(notes, open))
   }
 }
 
