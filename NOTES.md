@@ -12,7 +12,7 @@
 2. Every method that fits is named. One is called the method in use only if no other fits.
 3. Amounts are exact, however large or fine. Nothing is rounded except where the method says so.
 4. Every figure that the closest method can't explain is pointed out, and no other figure is. A
-   credit note that doesn't take what's left in all its figures is judged by the usual ones.
+   credit note that fits no way of taking what's left is judged by its usual figures.
 5. An add-on never passes if its credit notes give back more than was invoiced, or if a full credit
    leaves a cent behind. Taking what's left is no exception. Once a note has closed an invoice, its
    notes together must cancel it exactly, whatever follows.
@@ -24,6 +24,8 @@
 10. An add-on that declares a method passes only if that method explains all its samples.
 11. A later note never hides an earlier one that breaks the limits on an invoice's notes so far
     (README.md, "Credit notes").
+12. A return in parts that keeps only untaxed, undiscounted postage may give back exactly the tax and
+    discount invoiced.
 
 ## Other rules
 - The closest method is the one with the fewest differences, not counting those that follow from
@@ -66,6 +68,8 @@
 - The note that takes what's left may charge tax back, if the earlier ones gave back too much.
 - A note with no discount of its own may take what's left of its invoice's. It still has to state
   the `discount`.
+- For the `discount` that's left, a line takes part by the method's amount, and not its stated one.
+  If no line takes part, or none is taxed, the first note counts as crediting them all.
 - Tax that's left on one line isn't a fault while another line is uncredited.
 - A closing credit's amount is only added up and taxed in place of the usual one if `round_amounts`
   is `each_line`, and its tax only if `round_tax` is. A line or an invoice is closed at most once.

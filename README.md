@@ -186,9 +186,18 @@ If a line's stated amount is more than a cent from its value before rounding, cr
 "before rounding" if their quantities, ignoring signs, also add up to its own. Under `each_unit`,
 1,600 x 0.10 less 25% is stated as 128.00 and worth 120.00, so 1,500 x 0.08 doesn't close it.
 
-A note can't take what's left if it has a percentage that isn't its invoice's, or a
-`discount_amount` that isn't its `discount`. A note with neither set of figures is reported against
-the usual ones. Either way, the notes still have to reverse their invoice. Once one has closed it,
+If some lines, such as postage, are kept, a note that doesn't close the invoice may also do either
+or both of these. Its other figures are one of the two sets above, and neither makes a full credit.
+
+- The first note with which every line at a rate above zero is credited in full may give back the
+  tax that's left. That's the method's tax for the invoice, less what the earlier notes state. Its
+  total moves by as much, or its net if prices include tax.
+- With `exact` shares, the first note with which every line that takes part is credited in full may
+  likewise give back the `discount` that's left. No other figure moves.
+
+A note can't take what's left in any of these ways if it has a percentage that isn't its invoice's,
+or a `discount_amount` that isn't its `discount`. A note that fits nothing is reported against its
+usual figures. Either way, the notes still have to reverse their invoice. Once one has closed it,
 they have to cancel it exactly, whatever follows.
 
 ## What's proved, and what's tested
@@ -202,16 +211,16 @@ such as those on JSON and big integers. They don't rule out a crash or running o
   two methods share a name. Each `declares` is exactly a permitted method's name. Its add-on is held
   to that method, and no two of its files declare different ones.
 - **Recalculating.** Each figure is the one that its method gives in exact arithmetic, rounded only
-  where [src/definition.stet](src/definition.stet) says. The credits and notes that close a line or
-  an invoice, and what's left for them, are those that [src/remainder.stet](src/remainder.stet)
-  defines.
+  where [src/definition.stet](src/definition.stet) says. The credits and notes that close a line, an
+  invoice or its taxed or discounted lines, and what's left for them, are those that
+  [src/remainder.stet](src/remainder.stet) defines.
 - **Sharing a discount.** Under any method, an invoice's shares add up to exactly its discount,
   before any rounding for show. Each lies between zero and its line's amount, and a line that takes
   no part gets nothing.
 - **The verdict.** An add-on passes exactly when some permitted method gives every figure that its
   samples state, and its credit notes meet the rules in [src/reversal.stet](src/reversal.stet). If
-  it declares a method, that method has to give those figures. A credit note's figures are either
-  all the usual ones, or all those that take what's left.
+  it declares a method, that method has to give those figures. A credit note's figures are the usual
+  ones, or take what's left in one of the ways that remainder.stet allows.
 - **The method.** The methods that are named as fitting are exactly those that do, and one is called
   the method in use only if no other fits. It's said to be "as declared" exactly when it's the
   declared one. If the declared method doesn't explain every sample, the row under the title names
@@ -241,8 +250,8 @@ These are only tested:
 - That definition.stet says what this page does. The code that it describes is compared with two
   separate calculations, one in the tests and one in Python.
 - That remainder.stet does too. The code is compared with a slow model in Python.
-- That an honest return in parts passes, when its last note closes every line. Other honest returns
-  can fail by a cent, as when postage is kept ([REVIEWS.md](REVIEWS.md), bug 2).
+- That an honest return in parts passes, when its last note closes every line, or when it keeps only
+  untaxed, undiscounted postage and gives back exactly the tax and discount.
 - That reversal.stet asks the right thing of a returned unit's discount, at the list price or the
   discounted one, of the share that a partial credit keeps, and of when partial notes add up to a
   full credit.

@@ -46,6 +46,7 @@ pub data ClosedInvoice {
 
 // Returns an entry for each document, which is none unless it credits one of the invoices.
 pub fn find(documents: [Document], goods: Goods = :taxed) -> List<Closing?> {
+  from documents
   claim are_closings_for(goods, result, documents)
 
   invoices = invoice_positions(documents)
@@ -69,7 +70,7 @@ pub fn find(documents: [Document], goods: Goods = :taxed) -> List<Closing?> {
     if note.credits is some(id) and invoices.get(id) is some(at) {
       var ledger =
         ledgers[at].take() else Ledger.new(documents[at], at, goods, proof_only(documents))
-      closings.push(ledger.post(note, index))
+      closings.push(ledger.post(note, index, goods))
       ledgers[at] = ledger
     } else {
       closings.push(none)
@@ -94,7 +95,7 @@ pub fn notes_while_open(invoice: Document, notes: [Document]) -> Size {
       has_closed_invoice(invoice, notes[..count]) == (count > open)
     }
 
-    _ = ledger.post(note, index + 1)
+    _ = ledger.post(note, index + 1, :taxed)
     prove ledger.notes == notes[..index + 1] and notes[..index + 1][..index] == notes[..index]
     if not ledger.is_closed { open = index + 1 }
   }
@@ -124,7 +125,7 @@ type Ledger {
   accounts: List<Account>,
   open_lines: Set<Size>,  // those that don't count as credited in full
   is_closed: Bool,
-  goods: read Goods,
+  goods: ProofOnly<Goods>,
   open_goods: Set<Size>,  // the open lines that are among them
   are_goods_closed: Bool,
 }
@@ -146,6 +147,7 @@ fn Ledger.new(
   goods: Goods,
   documents: ProofOnly<List<Document>>,
 ) -> Ledger {
+  from invoice
   proved require documents.get(position) == invoice
   claim result.documents == documents and result.invoice == invoice and result.notes.is_empty()
   claim result.goods == goods
@@ -170,7 +172,7 @@ fn Ledger.new(
     accounts,
     open_lines,
     is_closed: false,
-    goods,
+    goods: proof_only(goods),
     open_goods,
     are_goods_closed: false,
   }
@@ -186,8 +188,9 @@ fn Goods.has(self, line: Line) -> Bool {
   }
 }
 
-fn Ledger.post(edit self, take note: read Document, position: Size) -> Closing {
-  proved require @documents.get(position) == note
+fn Ledger.post(edit self, take note: read Document, position: Size, goods: Goods) -> Closing {
+  from self
+  proved require @documents.get(position) == note, goods == @goods
   claim @documents == old @documents and @invoice == old @invoice and @notes == old @notes + [note]
   claim @goods == old @goods
   claim is_closing(result, @documents, @goods, @invoice, old @notes, note)
@@ -223,7 +226,7 @@ fn Ledger.post(edit self, take note: read Document, position: Size) -> Closing {
     if @accounts[target].is_used_up() {
       _ = @open_lines.swap_remove(target)
       _ = @open_goods.swap_remove(target)
-    } else if @open_lines.add(target) and @goods.has(@invoice.lines[target]) {
+    } else if @open_lines.add(target) and goods.has(@invoice.lines[target]) {
       @open_goods.add(target)
     }
   }
@@ -238,11 +241,16 @@ fn Ledger.post(edit self, take note: read Document, position: Size) -> Closing {
   closes = @open_lines.is_empty() and not @is_closed
   invoice = if closes { ClosedInvoice.new(@invoice, @notes) } else { none }
   is_last_of_goods = @open_goods.is_empty() and not @are_goods_closed
-  goods = if is_last_of_goods { ClosedInvoice.new(@invoice, @notes) } else { none }
+  closed = if is_last_of_goods { ClosedInvoice.new(@invoice, @notes) } else { none }
   @notes.push(note)
   if closes { @is_closed = true }
   if is_last_of_goods { @are_goods_closed = true }
-  Closing { lines, invoice, goods, may_take_what_is_left: may_take_what_is_left(@invoice, note) }
+  Closing {
+    lines,
+    invoice,
+    goods: closed,
+    may_take_what_is_left: may_take_what_is_left(@invoice, note),
+  }
 }
 
 // What's left doesn't depend on the note's discount, so that could otherwise be anything.

@@ -4,7 +4,7 @@ import ./causes { Cause, Miss }
 import ./closing { Closing, are_closings }
 import ./comparison { Difference, Figure, are_unexplained }
 import ./exact { Cents }
-import ./leftover { Shares, are_usual_shares }
+import ./leftover { Basis }
 import ./remainder { is_explained }
 import ./rules { Method }
 import ./samples { Document }
@@ -152,12 +152,12 @@ fn distance(method: Method, documents: [Document], closings: [Closing?]) -> Int 
   counts = documents.map(
     document => causes.misses(method, document).count(miss => miss.cause is not :carried)
   )
-  shares = leftover.usual_shares(method, documents)
+  basis = Basis.new(method, documents)
   var total = 0
   for index, count in counts {
     invariant total == unexplained_sum(method, documents, counts[..index])
 
-    if count > 0 and not leftover.is_taken(method, documents, closings, shares, index) {
+    if count > 0 and not leftover.is_taken(method, documents, closings, basis, index) {
       total += count
     }
   }
@@ -170,16 +170,16 @@ fn misses(
   method: Method,
   documents: [Document],
   closings: [Closing?],
-  shares: [Shares],
+  basis: Basis,
   index: Size,
 ) -> List<Miss> {
   require index < documents.size
-  proved require are_closings(closings, documents), are_usual_shares(shares, method, documents)
+  proved require are_closings(closings, documents), basis.is_for(method, documents)
   claim result.is_empty() == is_explained(method, documents, index)
   claim result.is_empty() or result == causes.misses(method, documents[index])
 
   found = causes.misses(method, documents[index])
-  if found.is_empty() or leftover.is_taken(method, documents, closings, shares, index) {
+  if found.is_empty() or leftover.is_taken(method, documents, closings, basis, index) {
     []
   } else {
     found
@@ -196,7 +196,7 @@ fn missed_samples(
   proved require are_closings(closings, documents)
   claim are_missed_by(method, documents, result)
 
-  shares = leftover.usual_shares(method, documents)
+  basis = Basis.new(method, documents)
   var samples = List<MissedSample>()
   for index in 0..documents.size {
     invariant every done in 0..index {
@@ -209,7 +209,7 @@ fn missed_samples(
 
     invariant every at in 1..samples.size { samples[at - 1].document < samples[at].document }
 
-    findings = with_matches(misses(method, documents, closings, shares, index), matches[index])
+    findings = with_matches(misses(method, documents, closings, basis, index), matches[index])
     if not findings.is_empty() { samples.push(MissedSample { document: index, findings }) }
   }
 

@@ -1,7 +1,7 @@
 // Infers which of the permitted methods an add-on follows.
 import ./closing { Closing, are_closings }
 import ./comparison { explains }
-import ./leftover
+import ./leftover { Basis }
 import ./remainder { explains_all }
 import ./rules { Method }
 import ./samples { Document }
@@ -37,12 +37,12 @@ pub fn first_unexplained(method: Method, documents: [Document], closings: [Closi
   if documents[first].credits is none { return first }
 
   prove every done in 0..first { comparison.follows(documents[done], method) }
-  shares = leftover.usual_shares(method, documents)
+  basis = Basis.new(method, documents)
   for index in first..documents.size {
     invariant every done in 0..index { remainder.is_explained(method, documents, done) }
 
     if not explains(method, documents[index])
-        and not leftover.is_taken(method, documents, closings, shares, index) {
+        and not leftover.is_taken(method, documents, closings, basis, index) {
       return index
     }
   }

@@ -22,12 +22,22 @@ import ./sharing { values_of }
 // Each line's share of its document's discount, or nothing if there's no discount.
 pub type Shares = List<Fraction>
 
-// A share depends on its whole document, so they're worked out once, and not for each closing
-// credit.
-pub fn usual_shares(method: Method, documents: [Document]) -> List<Shares> {
-  claim are_usual_shares(result, method, documents)
+// What a method gives that depends on a whole document or on all its notes. It's worked out once,
+// and not for each closing credit.
+pub data Basis {
+  shares: List<Shares>,
+  discounted: List<Closing?>?,  // the closings of the discounted goods, if a note could use them
+}
 
-  documents.map(document => shares_of(method, document))
+pub fn Basis.new(method: Method, documents: [Document]) -> Basis {
+  claim result.is_for(method, documents)
+
+  is_needed = method.share_discount is :exact
+    and documents.any(note => note.credits is not none and note.discount is not none)
+  Basis {
+    shares: documents.map(document => shares_of(method, document)),
+    discounted: if is_needed { closing.find(documents, :discounted(method)) } else { none },
+  }
 }
 
 fn shares_of(method: Method, document: Document) -> Shares {
@@ -38,22 +48,22 @@ fn shares_of(method: Method, document: Document) -> Shares {
   sharing.shares(method, document.coupon(), items, items.map(item => charge_for(method, item)))
 }
 
-// Whether the document at `index` is a credit note whose figures all take what's left.
+// Whether the document at `index` is a credit note that takes what's left.
 pub fn is_taken(
   method: Method,
   documents: [Document],
   closings: [Closing?],
-  shares: [Shares],
+  basis: Basis,
   index: Size,
 ) -> Bool {
   require index < documents.size
-  proved require are_closings(closings, documents), are_usual_shares(shares, method, documents)
+  proved require are_closings(closings, documents), basis.is_for(method, documents)
   claim (follows(documents[index], method) or result) == is_explained(method, documents, index)
 
   closes = closings[index] else return false
   if not closes.may_take_what_is_left { return false }
   note = documents[index]
-  expected = figures(method, documents, shares, index, closes)
+  expected = figures(method, documents, basis.shares, index, closes)
 
   // They're the figures that remainder.stet defines for this note.
   proof if remainder.invoice_of(note.credits, documents) is some(invoice) {
@@ -62,6 +72,66 @@ pub fn is_taken(
     same_figures(note, expected, rows_of(method, documents, note, note.lines, closes))
   }
 
+  if differences(note, expected).is_empty() { return true }
+  if closes.invoice is not none { return false }
+
+  discounted = if basis.discounted is some(found) { found[index]?.goods } else { none }
+  taken = Taken.new(method, note, closes.goods, discounted)
+  if not taken.tax and not taken.discount { return false }
+
+  spec rows = rows_of(method, documents, note, note.lines, closes)
+  if taken.explains(method, note, expected, proof_only(rows)) { return true }
+  spec usual_rows = remainder.usual_rows(method, note, note.lines)
+  taken.explains(method, note, usual_figures(method, note), proof_only(usual_rows))
+}
+
+// Which of a note's totals give back what's left, now that the last of some goods are back.
+data Taken { tax: Bool, discount: Bool }
+
+fn Taken.new(
+  method: Method,
+  note: Document,
+  taxed: ClosedInvoice?,
+  discounted: ClosedInvoice?,
+) -> Taken {
+  claim result.tax == (taxed is some(closed) and note.tax.value() == left_of(method, closed).tax)
+  claim result.discount
+    == (discounted is some(closed) and note.discount?.value() == left_of(method, closed).discount)
+
+  Taken {
+    tax: taxed is some(closed) and note.tax.minus(totals_left(method, closed).tax).sign() == 0,
+    discount: discounted is some(closed)
+      and note.discount is some(stated)
+      and stated.minus(totals_left(method, closed).discount).sign() == 0,
+  }
+}
+
+// Whether the note has the expected figures, once they've made way for those totals.
+fn Taken.explains(
+  self,
+  method: Method,
+  note: Document,
+  take expected: Figures,
+  rows: ProofOnly<List<remainder.Row>>,
+) -> Bool {
+  proved require are_rows(expected.lines, rows), rows.size == note.lines.size
+  claim result == remainder.states(
+    note,
+    rows,
+    remainder.with_stated(method, note, totals_in(old expected), @tax, @discount),
+  )
+
+  if @discount { expected.discount = note.discount_taken() }
+  if @tax {
+    change = note.tax.minus(expected.tax)
+    expected.tax = note.tax
+    match method.prices {
+      :exclusive => expected.total = expected.total.plus(change)
+      :inclusive => expected.net = expected.net.minus(change)
+    }
+  }
+
+  proof same_figures(note, expected, rows)
   differences(note, expected).is_empty()
 }
 
@@ -98,9 +168,16 @@ fn figures(
 
   added = add_up(method, rows, discount)
   closed = closes.invoice else return added
+  Figures { ..totals_left(method, closed), lines: added.lines }
+}
+
+// The result says nothing about the lines.
+fn totals_left(method: Method, closed: ClosedInvoice) -> Figures {
+  claim totals_in(result) == left_of(method, closed)
+
   whole = usual_figures(method, closed.invoice)
   Figures {
-    lines: added.lines,
+    lines: [],
     discount: cancelling([whole.discount, closed.discount]),
     net: cancelling([whole.net, closed.net]),
     tax: cancelling([whole.tax, closed.tax]),
@@ -109,6 +186,7 @@ fn figures(
 }
 
 fn usual_figures(method: Method, document: Document) -> Figures {
+  claim are_rows(result.lines, remainder.usual_rows(method, document, document.lines))
   claim totals_in(result) == usual_totals(method, document)
 
   shares = shares_of(method, document)

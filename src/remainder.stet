@@ -15,7 +15,7 @@ pub spec fn explains_all(method: Method, documents: [Document]) -> Bool {
   every index in 0..documents.size { is_explained(method, documents, index) }
 }
 
-// A document states its usual figures, or else all the figures that take what's left.
+// A document states its usual figures, or else ones that take what's left.
 pub spec fn is_explained(method: Method, documents: [Document], index: Int) -> Bool {
   opaque
   document = documents.get(index) else return false
@@ -41,19 +41,50 @@ pub spec fn takes_what_is_left(
 ) -> Bool {
   opaque
   lines = note_rows(method, invoice, earlier, note, note.lines)
-  totals = if closes_invoice(invoice, earlier, note) {
-    whole = usual_totals(method, invoice)
-    Totals {
-      discount: -whole.discount - earlier.sum(done => discount_of(done)),
-      net: -whole.net - earlier.sum(done => net_of(done)),
-      tax: -whole.tax - earlier.sum(done => done.tax.value()),
-      total: -whole.total - earlier.sum(done => done.total.value()),
-    }
-  } else {
-    note_totals(method, note, lines)
-  }
+  if not may_take_what_is_left(invoice, note) { return false }
+  left = totals_left(method, invoice, earlier)
+  if closes_invoice(invoice, earlier, note) { return states(note, lines, left) }
 
-  may_take_what_is_left(invoice, note) and states(note, lines, totals)
+  totals = note_totals(method, note, lines)
+  if states(note, lines, totals) { return true }
+
+  takes_tax = closes_goods(:taxed, invoice, earlier, note) and note.tax.value() == left.tax
+  takes_discount = method.share_discount is :exact
+    and closes_goods(:discounted(method), invoice, earlier, note)
+    and note.discount?.value() == left.discount
+  moved = with_stated(method, note, totals, takes_tax, takes_discount)
+  usual_moved = with_stated(method, note, usual_totals(method, note), takes_tax, takes_discount)
+  (takes_tax or takes_discount)
+    and (states(note, lines, moved)
+      or states(note, usual_rows(method, note, note.lines), usual_moved))
+}
+
+pub spec fn totals_left(method: Method, invoice: Document, earlier: [Document]) -> Totals {
+  whole = usual_totals(method, invoice)
+  Totals {
+    discount: -whole.discount - earlier.sum(done => discount_of(done)),
+    net: -whole.net - earlier.sum(done => net_of(done)),
+    tax: -whole.tax - earlier.sum(done => done.tax.value()),
+    total: -whole.total - earlier.sum(done => done.total.value()),
+  }
+}
+
+// Puts in the note's own tax, its `discount` or both. The total moves with the tax, or the net does
+// if prices include it.
+pub spec fn with_stated(
+  method: Method,
+  note: Document,
+  totals: Totals,
+  takes_tax: Bool,
+  takes_discount: Bool,
+) -> Totals {
+  change = if takes_tax { note.tax.value() - totals.tax } else { 0 }
+  Totals {
+    discount: if takes_discount { discount_of(note) } else { totals.discount },
+    net: totals.net - if method.prices is :inclusive { change } else { 0 },
+    tax: totals.tax + change,
+    total: totals.total + if method.prices is :exclusive { change } else { 0 },
+  }
 }
 
 pub spec fn may_take_what_is_left(invoice: Document, note: Document) -> Bool {

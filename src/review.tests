@@ -1,5 +1,7 @@
 import ./exact { Cents }
-import ./helpers { credit_note, discount, issued, item, on_total, per_line, telling_items }
+import ./helpers {
+  credit_note, discount, issued, item, on_total, per_line, telling_items, unrounded,
+}
 import ./samples { Document, Item }
 
 type Units = Int where 2 <= it <= 5
@@ -137,6 +139,15 @@ test "a return that keeps only its postage may give back exactly the tax and the
   expect left_of(documents.map(document => document.tax)) == Cents.of(0)
   expect left_of(documents.map(document => document.discount_taken())) == Cents.of(0)
   expect passes(method, documents)
+}
+
+test "but its nets can't be rounded up past the invoice's" {
+  bought = Purchase { units: 4, price: 105, rate: :zero, is_discountable: true }
+  var documents = returned_without_postage(unrounded(), [bought], "10%")
+  (price, is_covered) = each(("0.02", true), ("0.01", false))
+  postage = Item { ..item("1", price, rate: "0"), is_discountable: false }
+  documents[0] = issued(unrounded(), [bought.item(4), postage], "A", "10%")
+  expect passes(unrounded(), documents) == is_covered
 }
 
 test "the last tax may go the other way, if the earlier ones were rounded past the whole" {

@@ -160,6 +160,25 @@ def notes_that_take_the_last_of_a_share(scale):
     return run([samples(documents)], methods=SHARING, rates={"standard": 0})
 
 
+def returns_that_keep_the_postage(scale):
+    """Each unit has a discount of 0.105 and a tax of 0.189. The last takes what's left of both."""
+    count = 1000 * scale
+    unit = {"quantity": -1, "unit_price": 1.05, "tax_code": "standard", "amount": -1.05}
+    # The postage has to cover the half cent of net that each note rounds up.
+    postage = dict(LINE, quantity=count, amount=10 * count, tax_code="zero", tax=0, discountable=False)
+    discount, tax = 105 * count // 10, 189 * count // 10
+
+    def totals(discount, net, tax):
+        return {"discount_percent": 10, "discount": discount / 100, "tax": tax / 100, "total": (net + tax) / 100}
+
+    sold = [dict(unit, quantity=1, amount=1.05)] * count + [postage]
+    documents = [invoice(0, sold, **totals(discount, 9 * discount + 1000 * count, tax))]
+    last = totals(11 * (count - 1) - discount, -95, 19 * (count - 1) - tax)
+    for line, figures in enumerate([totals(-11, -95, -19)] * (count - 1) + [last], 1):
+        documents.append(invoice(line, [dict(unit, credits_line=line)], credits="I0", partial=True, **figures))
+    return run([samples(documents)], rates={"standard": 20, "zero": 0})
+
+
 def tax_codes(scale):
     rates = {f"code {number}": 20 for number in range(3000 * scale)}
     return run([samples([invoice(0, [dict(LINE, tax_code=code) for code in rates])])], rates=rates)
@@ -179,6 +198,7 @@ CASES = [
     notes_before_a_breach,
     lines_that_share_a_discount,
     notes_that_take_the_last_of_a_share,
+    returns_that_keep_the_postage,
     tax_codes,
     methods_that_are_equally_close,
     lines_after_a_long_price,

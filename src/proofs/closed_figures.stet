@@ -10,7 +10,18 @@ spec fn Row.value(self) -> remainder.Row {
   }
 }
 
-pub spec fn are_usual_shares(shares: [Shares], method: Method, documents: [Document]) -> Bool {
+pub spec fn Basis.is_for(self, method: Method, documents: [Document]) -> Bool {
+  are_usual_shares(@shares, method, documents)
+    and if @discounted is some(found) {
+      method.share_discount is :exact
+        and closing.are_closings_for(:discounted(method), found, documents)
+    } else {
+      method.share_discount is not :exact
+        or every note in documents { note.credits is none or note.discount is none }
+    }
+}
+
+spec fn are_usual_shares(shares: [Shares], method: Method, documents: [Document]) -> Bool {
   shares.size == documents.size and every index, document in documents {
     values_of(shares[index]) == shares_in(method, document)
   }
