@@ -1,10 +1,16 @@
 # Notes
 
 ## Open questions about the spec
-- **What should the report say if the declared method fits, and so does another?** The ticket for
-  `declares` would call it the method in use, which rule 2 and SPEC.md forbid. So the report names
-  all that fit, just as if nothing were declared, and the add-on can pass. Should that list mark the
-  declared one?
+- **Should the `discount` that's left have to come off the refund?** With `exact` shares no other
+  figure moves, as the ticket says. So of 100.00 less 50% at 20%, with 60.00 of postage, the goods
+  can come back with no discount of their own, a `discount` of -50.00 and a total of -110.00. They
+  cost 60.00, and the add-on passes.
+- **Should the limits on the notes so far cover one that closes the invoice but isn't the last?**
+  They stop before it, as the ticket says, so rule 11 doesn't cover it. Under `each_unit`, sell 200.00
+  and -1,600 x 0.10 less 25% (72.00). A closing note can refund 80.00 if the next charges 8.00.
+- **Should the last of the goods take the net that's left too?** Rules 5 and 12 clash if the notes'
+  nets are rounded up by more than the postage, and rule 5 wins. With `exact` shares, 4 x 1.05 less
+  10% and 0.01 of postage is 3.79, and its units come back for 3.80, which fails.
 
 ## Rules that must always hold
 1. An add-on passes only if one and the same permitted method explains every figure of every one of
@@ -25,7 +31,7 @@
 11. A later note never hides an earlier one that breaks the limits on an invoice's notes so far
     (README.md, "Credit notes").
 12. A return in parts that keeps only untaxed, undiscounted postage may give back exactly the tax and
-    discount invoiced.
+    discount invoiced, so long as it keeps to rules 5 and 11.
 
 ## Other rules
 - The closest method is the one with the fewest differences, not counting those that follow from

@@ -89,8 +89,8 @@ If the declared method is the only one that explains all the samples, the report
       Method in use: "each line", as declared
 
 If others explain them too, the add-on can still pass. But the samples don't show which is in use,
-so the report names them all, as if nothing were declared. Either way, a bad credit note still fails
-the add-on.
+so the report names them all, and doesn't mark the declared one. Either way, a bad credit note still
+fails the add-on.
 
 If the declared method doesn't explain them all, the add-on fails, even if another method does:
 
@@ -200,6 +200,33 @@ or a `discount_amount` that isn't its `discount`. A note that fits nothing is re
 usual figures. Either way, the notes still have to reverse their invoice. Once one has closed it,
 they have to cancel it exactly, whatever follows.
 
+## Remaining limits
+[REVIEWS.md](REVIEWS.md) and the questions in [NOTES.md](NOTES.md) have inputs for these.
+
+Wrong samples that pass:
+- A return is discounted twice by way of the document's percentage or a line's `discount_amount`.
+  Or it loses its line's discount, at a price that's a cent off the list price.
+- A coupon is a negative line, and a partial return ignores it but stays within the invoice. Or it's
+  entered both as a line and as a `discount_amount`.
+- A line's `discount_amount` is split unevenly between returns, once every unit is back.
+- A note moves its share to a line at another rate, or adds credits of 0.00 to widen the tolerances.
+- With `exact` shares, a note states the `discount` that's left without taking it off the refund.
+- The note that closes an invoice gives back too much, and a later one charges that back. A single
+  line's tax is also only limited for all the notes together.
+- A refund of tax names no invoice, and its total isn't below zero.
+- An add-on uses two names, and a different method under each. Letters that only look alike aren't
+  joined, and nor are Turkish `Işık` and `IŞIK`.
+
+Honest samples that fail, or are refused:
+- Goods come back before a negative line does, and so go past the invoice's net, tax or total.
+- A line comes back with just its own share, but many other lines' rounding puts that outside the
+  tolerance. This and the one above fail even if the rest comes back later.
+- Many small returns are each rounded up, and go past the invoice's figure without reaching a note
+  that may take what's left. Only the note that closes the invoice may do so for the net.
+- Units that are worth part of a cent close their line before the last is back.
+- A shell lists CN-10 before CN-9, and the report doesn't say that the order is the cause.
+- `credits_line` is in quotes, or has a decimal point.
+
 ## What's proved, and what's tested
 These are proved of every run that ends. The proofs take the standard library's claims as given,
 such as those on JSON and big integers. They don't rule out a crash or running out of memory.
@@ -270,4 +297,6 @@ took 36 seconds and 600 MB, or 67 seconds if most of the lines shared a discount
 with the number of credit notes, too. A very long number costs its length each time that it's used,
 so a long tax rate slows all its lines, and a long price, quantity or amount, in a line or one of
 its credits, slows all the credits of that line. A long number in a document's discount, or in a
-line that takes part, can cost time and memory for each line of that document.
+line that takes part, can cost time and memory for each line of that document. A long total,
+discount or amount, in an invoice or one of its notes, slows each of that invoice's later notes. A
+long `add_on` name costs memory for each of its documents.

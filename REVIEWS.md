@@ -1,4 +1,6 @@
 # Reviews
+Bugs 1, 2, 4 and 5 below have since been fixed, and a second `--rules` is refused. README.md lists
+the limits that remain.
 
 ## 2027-01-07, at b914961
 Three bugs, all in credit notes. In the first two the program follows README.md's detailed rules
