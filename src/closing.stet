@@ -158,8 +158,6 @@ fn Ledger.new(
 
   var open_lines = Set<Size>(), open_goods = Set<Size>()
   for index, account in accounts {
-    invariant are_open_goods(open_goods, goods, invoice, open_lines)
-
     if account.is_used_up() { continue }
     open_lines.add(index)
     if goods.has(account.line) { open_goods.add(index) }

@@ -83,22 +83,22 @@ fn find_bad_reversals(documents: [Document]) -> List<BadReversal> {
   bad_reversals
 }
 
-// Returns the faults of all the notes, or else of the first few that break the limits, after how
-// many notes that is.
+// Returns how many of the notes to list, and their faults. That's all of them, unless they're fair
+// together and the first few break the limits.
 fn first_faults(invoice: Document, notes: [Document]) -> (Size, List<Fault>) {
   require notes.size > 0
   claim result.1.is_empty()
     == (reversal.is_fair(invoice, notes) and reversal.stays_within_limits(invoice, notes))
 
   open = closing.notes_while_open(invoice, notes)
-  prove notes[..notes.size] == notes
   is_full = open < notes.size or notes.any(note => not note.is_partial)
   faults = reversal_faults(invoice, notes, is_full)
   if not faults.is_empty() { return (notes.size, faults) }
 
   early = notes[..min(open, notes.size - 1)]
-  prove every size in 1..=early.size { early[..size] == notes[..size] }
   count = first_breach(invoice, early) else return (notes.size, [])
+
+  // Notes that break the limits always have a fault to show.
   proof partial_credit_is_within_limits(invoice, notes[..count])
   (count, reversal_faults(invoice, notes[..count], is_full: false))
 }

@@ -15,10 +15,8 @@ fn first_breach(invoice: Document, notes: [Document]) -> Size? {
   var tally = Tally.new()
   for index, note in notes {
     invariant tally.is_for(invoice, notes[..index])
-    invariant every count in 1..=index { reversal.is_within_limits(invoice, notes[..count]) }
 
     tally.add(invoice, note, proof_only(notes[..index]))
-    prove notes[..index] + [note] == notes[..index + 1]
     if not tally.is_within_limits(invoice, rate, proof_only(notes[..index + 1])) {
       return index + 1
     }

@@ -52,7 +52,6 @@ proof fn one_more_note(lines: [Line], earlier: [Document], note: Document) {
     == credits_for(earlier, last) + credits_among(note.lines, last)
 }
 
-// So notes that break the limits always have a fault to show.
 proof fn partial_credit_is_within_limits(invoice: Document, notes: [Document]) {
   claim if reversal.is_fair_as(invoice, notes, false) { reversal.is_within_limits(invoice, notes) }
 }
