@@ -6,8 +6,9 @@
   can come back with no discount of their own, a `discount` of -50.00 and a total of -110.00. They
   cost 60.00, and the add-on passes.
 - **Should the limits on the notes so far cover one that closes the invoice but isn't the last?**
-  They stop before it, as the ticket says, so rule 11 doesn't cover it. Under `each_unit`, sell 200.00
-  and -1,600 x 0.10 less 25% (72.00). A closing note can refund 80.00 if the next charges 8.00.
+  They stop before it, as the ticket says, so rule 11 doesn't cover it. Under `each_unit`, sell
+  200.00 and -1,600 x 0.10 less 25% (72.00). A closing note can refund 80.00 if the next charges
+  8.00.
 - **Should the last of the goods take the net that's left too?** Rules 5 and 12 clash if the notes'
   nets are rounded up by more than the postage, and rule 5 wins. With `exact` shares, 4 x 1.05 less
   10% and 0.01 of postage is 3.79, and its units come back for 3.80, which fails.
@@ -30,8 +31,8 @@
 10. An add-on that declares a method passes only if that method explains all its samples.
 11. A later note never hides an earlier one that breaks the limits on an invoice's notes so far
     (README.md, "Credit notes").
-12. A return in parts that keeps only untaxed, undiscounted postage may give back exactly the tax and
-    discount invoiced, so long as it keeps to rules 5 and 11.
+12. A return in parts that keeps only untaxed, undiscounted postage may give back exactly the tax
+    and discount invoiced, so long as it keeps to rules 5 and 11.
 
 ## Other rules
 - The closest method is the one with the fewest differences, not counting those that follow from
@@ -59,7 +60,8 @@
 - A credit of 0.00 counts towards the cents by which a partial credit's discount may be out, since
   it can be worth part of a cent.
 - The limits on the notes so far hold whether or not those say `"partial": true`. Every line of
-  theirs allows a cent on the totals, but only credits of lines that take part allow one on the share.
+  theirs allows a cent on the totals, but only credits of lines that take part allow one on the
+  share.
 - A bad credit note fails the add-on, even when a method fits.
 - A credit note's line must have the tax code of the line that it credits, and the opposite sign or
   an amount of 0.00. So a line of 0.00 can only be credited with 0.00.

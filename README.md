@@ -150,12 +150,12 @@ none). **The notes' discounts together may differ from the result by a cent for 
 plus one.** A smaller gap isn't noticed until the invoice is credited in full. A larger one gets a
 row such as `discount is 10.00, and its credit of 0.00 should be -5.00`.
 
-**A later note can't make up for a wrong one.** After each of an invoice's notes, stopping before the
-last or one that [closes it](#returns-in-parts), the notes so far have to keep their share in the
-same way. They also have to give back between zero and the invoice's net, tax, total and `discount`.
-Each of those may miss by a cent for each credit (a line of a note) so far, plus one. At the first
-breach, the invoice is listed as credited by just those notes, with the rows that they'd get if they
-were partial and alone. An invoice whose notes fail together gets only those rows.
+**A later note can't make up for a wrong one.** After each of an invoice's notes, stopping before
+the last or one that [closes it](#returns-in-parts), the notes so far have to keep their share in
+the same way. They also have to give back between zero and the invoice's net, tax, total and
+`discount`. Each of those may miss by a cent for each credit (a line of a note) so far, plus one. At
+the first breach, the invoice is listed as credited by just those notes, with the rows that they'd
+get if they were partial and alone. An invoice whose notes fail together gets only those rows.
 
 A credit is a return of units, and has to give back what they cost, if it's at a discounted line's
 list price. It's one too if it has its line's `discount_percent`, and its price is the discounted
@@ -282,21 +282,22 @@ These are only tested:
 - That reversal.stet asks the right thing of a returned unit's discount, at the list price or the
   discounted one, of the share that a partial credit keeps, and of when partial notes add up to a
   full credit.
-- That files are joined in the order in which they're named.
+- That files are joined in the order in which they're named, and that a second `--rules` is refused.
 - Which spellings of a name count as the same add-on.
 - That good files are accepted, and that an unknown field or a repeated id is refused. Also
   reading the methods and their defaults from the rules file.
 - The cause that's given for a difference, including whether it follows from another, and so how
   close a method is. Also the other methods that it's said to match.
-- Which faults are listed for a bad credit note. They're compared with a plain model.
+- Which faults are listed for a bad credit note, and under which notes. They're compared with plain
+  models.
 - What a row about a figure or a fault says, including which amounts it shows, and the method,
   sample and line that it's shown under. Also the wording of the last line and of error messages.
 
 Time grows with lines times methods. With 400,000 lines (50 MB) and 12 methods, a failing add-on
-took 36 seconds and 600 MB, or 67 seconds if most of the lines shared a discount. It grows in step
-with the number of credit notes, too. A very long number costs its length each time that it's used,
-so a long tax rate slows all its lines, and a long price, quantity or amount, in a line or one of
-its credits, slows all the credits of that line. A long number in a document's discount, or in a
-line that takes part, can cost time and memory for each line of that document. A long total,
-discount or amount, in an invoice or one of its notes, slows each of that invoice's later notes. A
-long `add_on` name costs memory for each of its documents.
+took 36 seconds and 600 MB, or 76 seconds and 740 MB if every document had a wrong discount. It
+grows in step with the number of credit notes, too. A very long number costs its length each time
+that it's used, so a long tax rate slows all its lines, and a long price, quantity or amount, in a
+line or one of its credits, slows all the credits of that line. A long number in a document's
+discount, or in a line that takes part, can cost time and memory for each line of that document. A
+long total, discount or amount, in an invoice or one of its notes, slows each of that invoice's
+later notes. A long `add_on` name costs memory for each of its documents.
