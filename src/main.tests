@@ -1001,9 +1001,12 @@ test "the last of the taxed goods may take the tax that's left, though postage i
     """)
 }
 
+fn exact_shares() -> Text {
+  method_json("exact shares", more: [("share_discount", `"exact"`)])
+}
+
 test "with exact shares, the last of the discounted goods may take the discount that's left"
     with scenarios {
-  permitted = rules_json([method_json("exact shares", more: [("share_discount", `"exact"`)])])
   postage = line_json("1", "5", "5.00", excluded, code: "zero")
   unit = line_json("-1", "1.05", "-1.05", code: "zero")
   sales = [("Acme", "2", "2.10", "0.21", "6.89"), ("Bright", "3", "3.15", "0.32", "7.84")]
@@ -1016,7 +1019,7 @@ test "with exact shares, the last of the discounted goods may take the discount 
     ])
   })
 
-  expect_under(permitted, files, exit_code: 1, stdout: """
+  expect_under(rules_json([exact_shares()]), files, exit_code: 1, stdout: """
     PASS  Acme (3 samples)
       Method in use: "exact shares"
 
@@ -1027,6 +1030,168 @@ test "with exact shares, the last of the discounted goods may take the discount 
           discount is -0.10, not -0.11 (+0.01): unexplained
 
     2 add-ons checked: 1 passed, 1 failed.
+
+    """)
+}
+
+const at_the_end =
+  `{"name": "at the end", "prices": "exclusive", "round_tax": "total", "round_amounts": "total"}`
+
+// The goods cost 43.20, with their discount and tax.
+fn sale_with_postage() -> Text {
+  sold = [line_json("1", "40", "40.00"), line_json("1", "4.95", "4.95", excluded)]
+  document_json("INV-1", sold, "_ 8.19 49.14", more: coupon("10%", "4.00"))
+}
+
+// `off` is the note's own discount, if it has one. Either way, it states a `discount` of -4.00.
+fn goods_returned(add_on: Str, off: Str, totals: Str, marks: [(Str, Str)] = []) -> Text {
+  stated = if off.is_empty() { [("discount", "-4.00")] } else { coupon(off, "-4.00") }
+  note = document_json("CN-1", [line_json("-1", "40", "-40.00", marks)], totals, "INV-1", stated)
+  file_json(add_on, [sale_with_postage(), note])
+}
+
+test "a return can't show its discount without taking it off" with scenarios {
+  on_the_total = `{"name": "on the total", "prices": "exclusive", "round_tax": "total"}`
+  permitted = rules_json([method_json("each line"), on_the_total, at_the_end])
+  files = [
+    goods_returned("Acme", "", "_ -8.00 -48.00"),
+    goods_returned("Bright", "10%", "_ -7.20 -43.20"),
+  ]
+
+  expect_under(permitted, files, exit_code: 1, stdout: """
+    FAIL  Acme (2 samples)
+      No permitted method explains all the samples.
+      Equally close: "each line", "on the total", "at the end"
+        CN-1
+          discount is -4.00, not 0.00 (-4.00): unexplained
+
+    PASS  Bright (2 samples)
+      The samples fit 3 methods, and don't show which is in use:
+        "each line"
+        "on the total"
+        "at the end"
+
+    2 add-ons checked: 1 passed, 1 failed.
+
+    """)
+}
+
+test "nor if it takes the tax that's left as well" with scenarios {
+  sold = [line_json("1", "100", "100.00"), line_json("1", "60", "60.00", excluded, code: "zero")]
+  goods = line_json("-1", "100", "-100.00")
+  file = file_json("Acme", [
+    document_json("INV-1", sold, "_ 10.00 120.00", more: coupon("50%", "50.00")),
+    document_json("CN-1", [goods], "_ -10.00 -110.00", "INV-1", [("discount", "-50.00")]),
+  ])
+
+  expect_under(rules_json([at_the_end]), [file], exit_code: 1, stdout: """
+    FAIL  Acme (2 samples)
+      No permitted method explains all the samples.
+      Closest method: "at the end"
+        CN-1
+          discount is -50.00, not 0.00 (-50.00): unexplained
+          tax is -10.00, not -20.00 (+10.00): follows from another difference
+          total is -110.00, not -120.00 (+10.00): follows from another difference
+
+    1 add-on checked: 0 passed, 1 failed.
+
+    """)
+}
+
+test "nor if it carries a discount that none of its lines takes part in" with scenarios {
+  files = [
+    goods_returned("Acme", "10%", "_ -8.00 -48.00", excluded),
+    goods_returned("Bright", "-4.00", "_ -8.00 -48.00", excluded),
+  ]
+
+  expect_under(rules_json([exact_shares()]), files, exit_code: 1, stdout: """
+    FAIL  Acme (2 samples)
+      No permitted method explains all the samples.
+      Closest method: "exact shares"
+        CN-1
+          discount is -4.00, not 0.00 (-4.00): unexplained
+
+    FAIL  Bright (2 samples)
+      No permitted method explains all the samples.
+      Closest method: "exact shares"
+        CN-1
+          discount is -4.00, not 0.00 (-4.00): unexplained
+
+    2 add-ons checked: 0 passed, 2 failed.
+
+    """)
+}
+
+test "the discount that's left may be two cents from the usual one for each credit so far"
+    with scenarios {
+  sales = [("Acme", "0.40", "1.04", "15.30", "-0.04"), ("Bright", "0.50", "1.05", "15.39", "-0.05")]
+  files = sales.map(((name, price, discount, total, left)) => {
+    sold = [
+      line_json("1", "10", "10.00", code: "zero"),
+      line_json("1", price, price, code: "zero"),
+      line_json("1", "4.95", "4.95", excluded),
+    ]
+    first = line_json("-1", "10", "-10.00", code: "zero")
+    second = line_json("-1", price, "-{price}", of_line_two, code: "zero")
+    file_json(name, [
+      document_json("INV-1", sold, "_ 0.99 {total}", more: coupon("10%", discount)),
+      document_json("CN-1", [first], "_ 0.00 -9.00", "INV-1", coupon("10%", "-1.00")),
+      document_json("CN-2", [second], "_ 0.00 -{price}", "INV-1", [("discount", left)]),
+    ])
+  })
+
+  expect_under(rules_json([exact_shares()]), files, exit_code: 1, stdout: """
+    PASS  Acme (3 samples)
+      Method in use: "exact shares"
+
+    FAIL  Bright (3 samples)
+      No permitted method explains all the samples.
+      Closest method: "exact shares"
+        CN-2
+          discount is -0.05, not 0.00 (-0.05): unexplained
+
+    2 add-ons checked: 1 passed, 1 failed.
+
+    """)
+}
+
+test "that covers the rounding of many notes, and doesn't bind one that closes its invoice"
+    with scenarios {
+  sold = [
+    line_json("6", "1.05", "6.30", code: "zero"),
+    line_json("1", "4.95", "4.95", excluded, code: "zero"),
+  ]
+  unit = line_json("-1", "1.05", "-1.05", code: "zero")
+  var in_parts: List<Text> = [
+    document_json("INV-1", sold, "_ 0.00 10.62", more: coupon("10%", "0.63")),
+  ]
+  for number in 1..=6 {
+    off = coupon("10%", if number < 6 { "-0.11" } else { "-0.08" })
+    in_parts.push(document_json("CN-{number}", [unit], "_ 0.00 -0.95", "INV-1", off))
+  }
+
+  everything = [line_json("-1", "40", "-40.00"), line_json("-1", "4.95", "-4.95")]
+  closing = document_json("CN-1", everything, "_ -8.19 -49.14", "INV-1", [("discount", "-4.00")])
+  files = [file_json("Acme", in_parts), file_json("Bright", [sale_with_postage(), closing])]
+  expect_under(rules_json([exact_shares()]), files, exit_code: 0, stdout: """
+    PASS  Acme (7 samples)
+      Method in use: "exact shares"
+
+    PASS  Bright (2 samples)
+      Method in use: "exact shares"
+
+    2 add-ons checked: 2 passed, 0 failed.
+
+    """)
+}
+
+test "a partial return needs a discount of its own only if shares are exact" with scenarios {
+  permitted = rules_json([method_json("each line"), exact_shares()])
+  expect_under(permitted, [goods_returned("Acme", "", "_ -7.20 -43.20")], exit_code: 0, stdout: """
+    PASS  Acme (2 samples)
+      Method in use: "each line"
+
+    1 add-on checked: 1 passed, 0 failed.
 
     """)
 }
