@@ -1,6 +1,7 @@
 // Infers which of the permitted methods an add-on follows.
 import ./closing { Closing, are_closings }
 import ./comparison { explains }
+import ./definition { figure_at }
 import ./leftover { Basis }
 import ./remainder { explains_all }
 import ./rules { Method }
@@ -74,4 +75,31 @@ pub fn infer(permitted: [Method], documents: [Document]) -> Fit {
     [only] => :in_use(only)
     else => :several(fitting)
   }
+}
+
+// With exact shares, the `discount` that a partial return shows is what comes off its refund, but
+// for rounding.
+pub proof fn shown_discount_comes_off(
+  permitted: [Method],
+  method: Method,
+  documents: [Document],
+  invoice: Document,
+  index: Size,
+) {
+  require index < documents.size, method.share_discount is :exact
+  require remainder.invoice_of(documents[index].credits, documents) == invoice
+
+  spec note = documents[index]
+  spec earlier = documents[..index].filter(other => other.credits == invoice.id)
+  spec credits = earlier.sum(other => other.lines.size) + note.lines.size
+  claim if infer(permitted, documents).names(method) and note.discount is some(shown) {
+    remainder.closes_invoice(invoice, earlier, note)
+      or (figure_at(method, note, :discount) is some(taken_off)
+        and (shown.value() - taken_off).abs() <= 2 * credits)
+  }
+
+  unfold remainder.is_explained(method, documents, index)
+  unfold remainder.takes_what_is_left(method, invoice, earlier, note)
+  unfold comparison.follows(note, method)
+  unfold figure_at(method, note, :discount)
 }

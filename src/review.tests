@@ -150,6 +150,58 @@ test "but its nets can't be rounded up past the invoice's" {
   expect passes(unrounded(), documents) == is_covered
 }
 
+type LineCount = Int where 1 <= it <= 3
+type LineCounts = List<LineCount> where 1 <= it.size <= 4
+
+// Units at 10.00 less 10% come back on notes with these numbers of lines, and the postage is kept.
+// The last note has one more line, and states the discount that's left. That's `gap` cents more
+// than the note takes off, because it and the invoice disagree on whether that line is
+// discountable.
+fn returned_with_gap(method: Method, line_counts: [LineCount], gap: Int) -> List<Document> {
+  price = "{Cents.of(10 * gap.abs())}"
+  disputed = Item { ..item("1", price, rate: "0"), is_discountable: gap > 0 }
+  postage = Item { ..item("1", "100"), is_discountable: false }
+  invoice = issued(method, [item("{line_counts.sum()}", "10"), disputed, postage], "A", "10%")
+  var documents: List<Document> = [invoice]
+  for index, count in line_counts {
+    is_last = index == line_counts.size - 1
+    var items = List.filled(count, item("-1", "10"))
+    if is_last {
+      items.push(Item { ..item("-1", price, rate: "0"), is_discountable: gap < 0 })
+    }
+
+    var note = Document { ..credit_note(items, method, "10%"), is_partial: true }
+    for at in 0..items.size {
+      note.lines[at].credits_line = if at < count { 0 } else { 1 }
+    }
+
+    if is_last {
+      note.discount = left_of(documents.map(document => document.discount_taken()))
+    }
+
+    documents.push(note)
+  }
+
+  documents
+}
+
+test "with exact shares, a discount may be out either way by two cents a credit, and no more" (
+  drawn: Method,
+  line_counts: LineCounts,
+) {
+  method = Method { ..drawn, share_discount: :exact }
+  limit = 2 * (line_counts.sum() + 1)
+  gap = each(1, limit, limit + 1, 400)
+  returned = returned_with_gap(method, line_counts, each(gap, -gap))
+
+  // Neither another invoice's credits nor later ones count.
+  other = issued(method, [item("1", "10")], "B")
+  other_note = issued(method, [item("-1", "10")], "D", credits: "B")
+  var later = Document { ..credit_note([item("-1", "1")], method), is_partial: true }
+  later.lines[0].credits_line = 2
+  expect passes(method, [other, other_note] + returned + [later]) == (gap <= limit)
+}
+
 test "the last tax may go the other way, if the earlier ones were rounded past the whole" {
   one = Document { ..credit_note([item("-1", "0.03")]), is_partial: true }
   var last = Document { ..one, tax: Cents.of(1), total: Cents.of(-2) }

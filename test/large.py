@@ -201,7 +201,9 @@ def permitted_figures(invoice, earlier, note, method):
     if not is_closed(invoice, [*earlier, note]):
         if is_first_to_close(lambda line: Decimal(RATES[line["tax_code"]]) > 0):
             ways += [with_tax(way, left("tax")) for way in ways]
-        if method["share_discount"] == "exact" and is_first_to_close(takes_part):
+        credit_count = sum(len(each["lines"]) for each in [*earlier, note])
+        is_rounding = abs(left("discount") - ways[0]["discount"]) <= 2 * credit_count * CENT
+        if method["share_discount"] == "exact" and is_first_to_close(takes_part) and is_rounding:
             ways += [dict(way, discount=left("discount")) for way in ways]
     return ways[:1] + [way for way in ways[1:] if not is_barred(invoice, way)]
 
@@ -347,6 +349,9 @@ def test_exactly_the_methods_that_fit_a_return_are_named():
     for keeps_a_line, method in itertools.product([False, False, False, True, True], METHODS):
         invoice, notes = random_return(method, keeps_a_line)
         methods = [other for other in METHODS if other is method or random.random() < 0.1]
+        if notes and keeps_a_line and random.random() < 0.5:
+            # It states the discount that's left, whether or not it may.
+            notes[-1]["discount"] = -sum(each["discount"] for each in [invoice, *notes[:-1]])
         if notes and random.random() < 0.2:
             note = random.choice(notes)
             name = random.choice(["discount", "net", "tax", "amount", "discount_share"])
