@@ -1,10 +1,6 @@
 # Notes
 
 ## Open questions about the spec
-- **Should the `discount` that's left have to come off the refund?** With `exact` shares no other
-  figure moves, as the ticket says. So of 100.00 less 50% at 20%, with 60.00 of postage, the goods
-  can come back with no discount of their own, a `discount` of -50.00 and a total of -110.00. They
-  cost 60.00, and the add-on passes.
 - **Should the limits on the notes so far cover one that closes the invoice but isn't the last?**
   They stop before it, as the ticket says, so rule 11 doesn't cover it. Under `each_unit`, sell
   200.00 and -1,600 x 0.10 less 25% (72.00). A closing note can refund 80.00 if the next charges
@@ -32,7 +28,10 @@
 11. A later note never hides an earlier one that breaks the limits on an invoice's notes so far
     (README.md, "Credit notes").
 12. A return in parts that keeps only untaxed, undiscounted postage may give back exactly the tax
-    and discount invoiced, so long as it keeps to rules 5 and 11.
+    and discount invoiced, so long as it keeps to rules 5, 11 and 13.
+13. With `exact` shares, a note that doesn't close its invoice never passes with a `discount` that's
+    further from what the method takes off it than two cents for each of that invoice's credits so
+    far, its own included.
 
 ## Other rules
 - The closest method is the one with the fewest differences, not counting those that follow from
@@ -74,8 +73,10 @@
   than any of its lines or totals. Once they credit every line in full, they must cancel it exactly.
   A line that shows 0.00 but is worth part of a cent has to be credited like any other.
 - The note that takes what's left may charge tax back, if the earlier ones gave back too much.
-- A note with no discount of its own may take what's left of its invoice's. It still has to state
-  the `discount`.
+- A note with no discount of its own may take what's left of its invoice's, within rule 13. It still
+  has to state the `discount`.
+- Every line of an invoice's notes so far allows two cents under rule 13, even a credit of 0.00 or
+  of a line that takes no part in the discount.
 - For the `discount` that's left, a line takes part by the method's amount, and not its stated one.
   If no line takes part, or none is taxed, the first note counts as crediting them all.
 - Tax that's left on one line isn't a fault while another line is uncredited.

@@ -193,7 +193,10 @@ or both of these. Its other figures are one of the two sets above, and neither m
   tax that's left. That's the method's tax for the invoice, less what the earlier notes state. Its
   total moves by as much, or its net if prices include tax.
 - With `exact` shares, the first note with which every line that takes part is credited in full may
-  likewise give back the `discount` that's left. No other figure moves.
+  likewise give back the `discount` that's left. No other figure moves, so this is only for
+  rounding. **It may differ from the note's usual `discount`, either way, by at most two cents for
+  each credit of that invoice so far,** this note's included. So with `exact` shares, a partial
+  return has to carry its own `discount_percent` or `discount_amount`.
 
 A note can't take what's left in any of these ways if it has a percentage that isn't its invoice's,
 or a `discount_amount` that isn't its `discount`. A note that fits nothing is reported against its
@@ -210,7 +213,6 @@ Wrong samples that pass:
   entered both as a line and as a `discount_amount`.
 - A line's `discount_amount` is split unevenly between returns, once every unit is back.
 - A note moves its share to a line at another rate, or adds credits of 0.00 to widen the tolerances.
-- With `exact` shares, a note states the `discount` that's left without taking it off the refund.
 - The note that closes an invoice gives back too much, and a later one charges that back. A single
   line's tax is also only limited for all the notes together.
 - A refund of tax names no invoice, and its total isn't below zero.
@@ -218,6 +220,8 @@ Wrong samples that pass:
   joined, and nor are Turkish `Işık` and `IŞIK`.
 
 Honest samples that fail, or are refused:
+- With `exact` shares, a partial return refunds what the goods cost and states its `discount`, but
+  carries no percentage or amount of its own.
 - Goods come back before a negative line does, and so go past the invoice's net, tax or total.
 - A line comes back with just its own share, but many other lines' rounding puts that outside the
   tolerance. This and the one above fail even if the rest comes back later.
@@ -261,6 +265,9 @@ such as those on JSON and big integers. They don't rule out a crash or running o
   - After each note before the last, while the invoice isn't closed, the notes so far keep their
     share of its discount. They give back between zero and its net, tax, total and `discount`, to
     within a cent for each credit so far, plus one.
+- **A return's discount.** If a method with `exact` shares fits, any `discount` on a note that
+  doesn't close its invoice is the one that the method gives for that note, to within two cents for
+  each credit of that invoice so far.
 - **A mirror image.** If an invoice's only note mirrors its quantities, tax codes and figures line
   for line, it counts as reversing the invoice. This isn't proved if the invoice's total is below
   zero. If the invoice states a `discount`, a line that shows 0.00 has to be mirrored before
@@ -278,7 +285,7 @@ These are only tested:
   separate calculations, one in the tests and one in Python.
 - That remainder.stet does too. The code is compared with a slow model in Python.
 - That an honest return in parts passes, when its last note closes every line, or when it keeps only
-  untaxed, undiscounted postage and gives back exactly the tax and discount.
+  untaxed, undiscounted postage and gives back exactly the tax and discount, within the limits above.
 - That reversal.stet asks the right thing of a returned unit's discount, at the list price or the
   discounted one, of the share that a partial credit keeps, and of when partial notes add up to a
   full credit.

@@ -38,6 +38,7 @@ pub data Place { document: Size, line: Size }
 // The invoice, and the sums of what its earlier notes state or imply.
 pub data ClosedInvoice {
   invoice: read Document,
+  credits: Int,  // how many lines those notes have
   discount: Cents,
   net: Cents,
   tax: Cents,
@@ -273,6 +274,7 @@ fn ClosedInvoice.new(invoice: Document, earlier: [read Document]) -> ClosedInvoi
   prove nets.sum(cents => cents.value()) == earlier.sum(note => net_of(note))
   ClosedInvoice {
     invoice,
+    credits: earlier.sum(note => note.lines.size),
     discount: exact.sum_cents(discounts),
     net: exact.sum_cents(nets),
     tax: exact.sum_cents(earlier.map(note => note.tax)),

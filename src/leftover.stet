@@ -76,7 +76,7 @@ pub fn is_taken(
   if closes.invoice is not none { return false }
 
   discounted = if basis.discounted is some(found) { found[index]?.goods } else { none }
-  taken = Taken.new(method, note, closes.goods, discounted)
+  taken = Taken.new(method, note, closes.goods, discounted, expected.discount)
   if not taken.tax and not taken.discount { return false }
 
   spec rows = rows_of(method, documents, note, note.lines, closes)
@@ -93,17 +93,30 @@ fn Taken.new(
   note: Document,
   taxed: ClosedInvoice?,
   discounted: ClosedInvoice?,
+  taken_off: Cents,
 ) -> Taken {
   claim result.tax == (taxed is some(closed) and note.tax.value() == left_of(method, closed).tax)
   claim result.discount
-    == (discounted is some(closed) and note.discount?.value() == left_of(method, closed).discount)
+    == (discounted is some(closed)
+      and note.discount?.value() == left_of(method, closed).discount
+      and (left_of(method, closed).discount - taken_off.value()).abs()
+        <= 2 * (closed.credits + note.lines.size))
 
   Taken {
     tax: taxed is some(closed) and note.tax.minus(totals_left(method, closed).tax).sign() == 0,
     discount: discounted is some(closed)
       and note.discount is some(stated)
-      and stated.minus(totals_left(method, closed).discount).sign() == 0,
+      and stated.minus(totals_left(method, closed).discount).sign() == 0
+      and is_rounding(stated.minus(taken_off), credits: closed.credits + note.lines.size),
   }
+}
+
+// No other figure moves with the `discount` that's left, so it may only make up for rounding.
+fn is_rounding(gap: Cents, credits: Int) -> Bool {
+  claim result == (gap.value().abs() <= 2 * credits)
+
+  limit = Cents.of(2 * credits)
+  gap.minus(limit).sign() <= 0 and gap.plus(limit).sign() >= 0
 }
 
 // Whether the note has the expected figures, once they've made way for those totals.

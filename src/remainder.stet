@@ -49,9 +49,11 @@ pub spec fn takes_what_is_left(
   if states(note, lines, totals) { return true }
 
   takes_tax = closes_goods(:taxed, invoice, earlier, note) and note.tax.value() == left.tax
+  credits = earlier.sum(done => done.lines.size) + note.lines.size
   takes_discount = method.share_discount is :exact
     and closes_goods(:discounted(method), invoice, earlier, note)
     and note.discount?.value() == left.discount
+    and (left.discount - usual_discount(method, note)).abs() <= 2 * credits
   moved = with_stated(method, note, totals, takes_tax, takes_discount)
   usual_moved = with_stated(method, note, usual_totals(method, note), takes_tax, takes_discount)
   (takes_tax or takes_discount)
