@@ -1,13 +1,7 @@
 # Notes
 
 ## Open questions about the spec
-- **Should the limits on the notes so far cover one that closes the invoice but isn't the last?**
-  They stop before it, as the ticket says, so rule 11 doesn't cover it. Under `each_unit`, sell
-  200.00 and -1,600 x 0.10 less 25% (72.00). A closing note can refund 80.00 if the next charges
-  8.00.
-- **Should the last of the goods take the net that's left too?** Rules 5 and 12 clash if the notes'
-  nets are rounded up by more than the postage, and rule 5 wins. With `exact` shares, 4 x 1.05 less
-  10% and 0.01 of postage is 3.79, and its units come back for 3.80, which fails.
+None.
 
 ## Rules that must always hold
 1. An add-on passes only if one and the same permitted method explains every figure of every one of

@@ -204,7 +204,7 @@ usual figures. Either way, the notes still have to reverse their invoice. Once o
 they have to cancel it exactly, whatever follows.
 
 ## Remaining limits
-[REVIEWS.md](REVIEWS.md) and the questions in [NOTES.md](NOTES.md) have inputs for these.
+[REVIEWS.md](REVIEWS.md) has inputs for most of these.
 
 Wrong samples that pass:
 - A return is discounted twice by way of the document's percentage or a line's `discount_amount`.
@@ -213,8 +213,11 @@ Wrong samples that pass:
   entered both as a line and as a `discount_amount`.
 - A line's `discount_amount` is split unevenly between returns, once every unit is back.
 - A note moves its share to a line at another rate, or adds credits of 0.00 to widen the tolerances.
-- The note that closes an invoice gives back too much, and a later one charges that back. A single
-  line's tax is also only limited for all the notes together.
+  With `exact` shares, each of those lets it show two more cents of `discount` than it takes off.
+- The note that closes an invoice gives back too much, and a later one charges that back, since the
+  limits on the notes so far stop before it. Under `each_unit`, sell 200.00 and -1,600 x 0.10 less
+  25% (72.00). A closing note can refund 80.00 if the next charges 8.00.
+- A note gives back too much of a single line's tax, and a later one makes up for it.
 - A refund of tax names no invoice, and its total isn't below zero.
 - An add-on uses two names, and a different method under each. Letters that only look alike aren't
   joined, and nor are Turkish `Işık` and `IŞIK`.
@@ -226,7 +229,8 @@ Honest samples that fail, or are refused:
 - A line comes back with just its own share, but many other lines' rounding puts that outside the
   tolerance. This and the one above fail even if the rest comes back later.
 - Many small returns are each rounded up, and go past the invoice's figure without reaching a note
-  that may take what's left. Only the note that closes the invoice may do so for the net.
+  that may take what's left. Only the note that closes the invoice may do so for the net. With
+  `exact` shares, 4 x 1.05 less 10% and 0.01 of postage is 3.79, and its units come back for 3.80.
 - Units that are worth part of a cent close their line before the last is back.
 - A shell lists CN-10 before CN-9, and the report doesn't say that the order is the cause.
 - `credits_line` is in quotes, or has a decimal point.
