@@ -99,7 +99,4 @@ pub proof fn shown_discount_comes_off(
   }
 
   unfold remainder.is_explained(method, documents, index)
-  unfold remainder.takes_what_is_left(method, invoice, earlier, note)
-  unfold comparison.follows(note, method)
-  unfold figure_at(method, note, :discount)
 }

@@ -14,6 +14,7 @@ fn first_breach(invoice: Document, notes: [Document]) -> Size? {
   rate = stated_rate(invoice)
   var tally = Tally.new()
   for index, note in notes {
+    // The running sums stand in for adding up the notes so far again.
     invariant tally.is_for(invoice, notes[..index])
 
     tally.add(invoice, note, proof_only(notes[..index]))
