@@ -289,7 +289,8 @@ These are only tested:
   separate calculations, one in the tests and one in Python.
 - That remainder.stet does too. The code is compared with a slow model in Python.
 - That an honest return in parts passes, when its last note closes every line, or when it keeps only
-  untaxed, undiscounted postage and gives back exactly the tax and discount, within the limits above.
+  untaxed, undiscounted postage and gives back exactly the tax and discount, within the limits on
+  this page.
 - That reversal.stet asks the right thing of a returned unit's discount, at the list price or the
   discounted one, of the share that a partial credit keeps, and of when partial notes add up to a
   full credit.
