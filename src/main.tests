@@ -1,14 +1,34 @@
 // These tests run the real main on a simulated machine.
 import server/scenarios { CommandResult, run_command, write_file }
+import ./end_to_end/builders {
+  coupon, document_json, expect_refusal, expect_report, file_json, line_json, method_json, share,
+}
+import ./end_to_end/fixtures {
+  each_line, either_rounding, excluded, of_line_two, on_the_total, return_of_one, sale_of_ten,
+  sale_of_three, taxed_on_each_line, taxed_on_the_total, telling_sale, ten_percent,
+}
 
 const rules_file: Str = embed "../examples/rules.json"
 const acme: Str = embed "../examples/acme.json"
 const bright: Str = embed "../examples/bright.json"
 const cashew: Str = embed "../examples/cashew.json"
 
-fn with_tool(scene: fn()) {
+// The machine starts with the files in examples/, without their extensions.
+pub fn with_tool(scene: fn()) {
   files = [("rules", rules_file), ("acme", acme), ("bright", bright), ("cashew", cashew)]
   scenarios.run(main, autostart: false, files: files.map(x => (x.0, x.1.bytes)), scene)
+}
+
+fn spread() -> Text { method_json("spread") }
+
+const by_line: List<(Str, Str)> = [("share_discount", `"each_line"`)]
+
+fn exact_shares() -> Text {
+  method_json("exact shares", more: [("share_discount", `"exact"`)])
+}
+
+fn at_the_end() -> Text {
+  method_json("at the end", round_tax: "total", more: [("round_amounts", `"total"`)])
 }
 
 test "add-ons pass with the one method that fits, or with several" with scenarios {
@@ -231,66 +251,6 @@ test "a second --rules is refused, however it's written, even for the same file"
   })
 }
 
-// The remaining tests write their own samples, with a tax of 20% that's rounded in one of two ways.
-const two_methods = """
-  \{"tax_rates": \{"standard": "20"}, "methods": [
-    \{"name": "each line", "prices": "exclusive", "round_tax": "each_line"},
-    \{"name": "on the total", "prices": "exclusive", "round_tax": "total"}]}
-  """
-
-fn members_json(members: [(Str, Str)]) -> Text {
-  members.map(((name, value)) => ", \"{name}\": {value}").join("")
-}
-
-fn line_json(
-  quantity: Str,
-  price: Str,
-  amount: Str,
-  more: [(Str, Str)] = [],
-  code: Str = "standard",
-) -> Text {
-  "\{\"quantity\": {quantity}, \"unit_price\": {price}, \"amount\": {amount}, "
-    + "\"tax_code\": \"{code}\"{members_json(more)}}"
-}
-
-// `totals` has the net (or "_" to leave it out), the tax and the total. With `credits`, it's a
-// partial credit note.
-fn document_json(
-  id: Str,
-  lines: [Text],
-  totals: Str,
-  credits: Str = "",
-  more: [(Str, Str)] = [],
-) -> Text {
-  [net, tax, total] = totals.words().list() else panic("the test gives three totals")
-  link = if credits.is_empty() { "" } else { "\"credits\": \"{credits}\", \"partial\": true, " }
-  shown_net = if net == "_" { "" } else { "\"net\": {net}, " }
-  "\{\"id\": \"{id}\", {link}\"lines\": [{lines.join(", ")}], "
-    + "{shown_net}\"tax\": {tax}, \"total\": {total}{members_json(more)}}"
-}
-
-fn file_json(add_on: Str, documents: [Text], declares: Str = "") -> Text {
-  declaration = if declares.is_empty() { "" } else { "\"declares\": \"{declares}\", " }
-  "\{\"add_on\": \"{add_on}\", {declaration}\"documents\": [{documents.join(", ")}]}"
-}
-
-fn expect_report(files: [Text], exit_code: u8, stdout: Str) {
-  expect_under(two_methods, files, exit_code, stdout)
-}
-
-fn expect_under(permitted: Str, files: [Text], exit_code: u8, stdout: Str) {
-  with_tool(() => {
-    write_file("rules", permitted)
-    var command = "--rules rules"
-    for index, file in files {
-      write_file("file{index}", file)
-      command.add(" file{index}")
-    }
-
-    expect run_command(command) == CommandResult { exit_code, stdout }
-  })
-}
-
 test "a refund that names no invoice is listed with the notes that lack theirs" with scenarios {
   (sold, voucher) = (line_json("1", "10.00", "10.00"), line_json("1", "-10.00", "-10.00"))
   file = file_json("Acme", [
@@ -300,7 +260,7 @@ test "a refund that names no invoice is listed with the notes that lack theirs" 
     document_json("INV-2", [sold, voucher], "0.00 0.00 0.00"),
   ])
 
-  expect_report([file], exit_code: 1, stdout: """
+  expect_report(either_rounding(), [file], exit_code: 1, stdout: """
     FAIL  Acme (4 samples)
       The samples fit 2 methods, and don't show which is in use:
         "each line"
@@ -313,8 +273,6 @@ test "a refund that names no invoice is listed with the notes that lack theirs" 
 
     """)
 }
-
-const ten_percent: List<(Str, Str)> = [("discount_percent", "10")]
 
 fn discounted_sale() -> Text {
   document_json("INV-1", [line_json("10", "10.00", "90.00", ten_percent)], "90.00 18.00 108.00")
@@ -334,7 +292,7 @@ test "a return at the discounted price can't be discounted again" with scenarios
     ]),
   ]
 
-  expect_report(files, exit_code: 1, stdout: """
+  expect_report(either_rounding(), files, exit_code: 1, stdout: """
     FAIL  Acme (2 samples)
       The samples fit 2 methods, and don't show which is in use:
         "each line"
@@ -365,7 +323,7 @@ test "the discounted price with no discount, or another price with one, is a pla
     document_json("CN-2", [other_price], "-7.20 -1.44 -8.64", "INV-1"),
   ])
 
-  expect_report([file], exit_code: 0, stdout: """
+  expect_report(either_rounding(), [file], exit_code: 0, stdout: """
     PASS  Acme (3 samples)
       The samples fit 2 methods, and don't show which is in use:
         "each line"
@@ -376,22 +334,13 @@ test "the discounted price with no discount, or another price with one, is a pla
     """)
 }
 
-// The tax on three units is 0.62, and on one it's 0.21.
-fn sale_of_three() -> Text {
-  document_json("INV-1", [line_json("3", "1.03", "3.09")], "3.09 0.62 3.71")
-}
-
-fn return_of_one(id: Str, totals: Str = "-1.03 -0.21 -1.24") -> Text {
-  document_json(id, [line_json("-1", "1.03", "-1.03")], totals, "INV-1")
-}
-
 test "the last of several returns may take what's left, even in another file" with scenarios {
   files = [
     file_json("Acme", [sale_of_three(), return_of_one("CN-1"), return_of_one("CN-2")]),
     file_json("Acme", [return_of_one("CN-3", "-1.03 -0.20 -1.23")]),
   ]
 
-  expect_report(files, exit_code: 0, stdout: """
+  expect_report(either_rounding(), files, exit_code: 0, stdout: """
     PASS  Acme (4 samples)
       The samples fit 2 methods, and don't show which is in use:
         "each line"
@@ -416,7 +365,7 @@ test "a credit may take what's left of its line while another line is kept" with
     document_json("CN-2", [second, kept], "-1.03 -0.20 -1.23", "INV-1"),
   ])
 
-  expect_report([file], exit_code: 0, stdout: """
+  expect_report(either_rounding(), [file], exit_code: 0, stdout: """
     PASS  Acme (3 samples)
       Method in use: "each line"
 
@@ -427,7 +376,7 @@ test "a credit may take what's left of its line while another line is kept" with
 
 test "the last note may take what's left of the totals, after lines or plain sums" with scenarios {
   two_lines = [line_json("1", "1.03", "1.03"), line_json("1", "2.03", "2.03")]
-  second_line = line_json("-1", "2.03", "-2.03", [("credits_line", "2")])
+  second_line = line_json("-1", "2.03", "-2.03", of_line_two)
   files = [
     file_json("Acme", [
       document_json("INV-1", two_lines, "3.06 0.61 3.67"),
@@ -441,7 +390,7 @@ test "the last note may take what's left of the totals, after lines or plain sum
     ]),
   ]
 
-  expect_report(files, exit_code: 0, stdout: """
+  expect_report(either_rounding(), files, exit_code: 0, stdout: """
     PASS  Acme (3 samples)
       Method in use: "on the total"
 
@@ -462,7 +411,7 @@ test "returns can't give back too much, and only the last may take what's left" 
     file_json("Bright", [sale_of_three(), first, return_of_one("CN-2", "-1.03 -0.20 -1.23"), last]),
   ]
 
-  expect_report(files, exit_code: 1, stdout: """
+  expect_report(either_rounding(), files, exit_code: 1, stdout: """
     FAIL  Acme (4 samples)
       The samples fit 2 methods, and don't show which is in use:
         "each line"
@@ -491,7 +440,7 @@ test "a credit for one unit can't take what's left of nine" with scenarios {
     document_json("CN-2", [line_json("-1", "10.00", "-90.00")], "-90.00 -18.00 -108.00", "INV-1"),
   ])
 
-  expect_report([file], exit_code: 1, stdout: """
+  expect_report(either_rounding(), [file], exit_code: 1, stdout: """
     FAIL  Acme (3 samples)
       No permitted method explains all the samples.
       Equally close: "each line", "on the total"
@@ -516,7 +465,7 @@ test "a note after the one that closes an invoice can't excuse the cent that's l
     document_json("CN-3", [line_json("-1", "0.001", "0.00")], "0.00 0.00 0.00", "INV-1"),
   ])
 
-  expect_report([file], exit_code: 1, stdout: """
+  expect_report(either_rounding(), [file], exit_code: 1, stdout: """
     FAIL  Acme (4 samples)
       The samples fit 2 methods, and don't show which is in use:
         "each line"
@@ -532,29 +481,6 @@ test "a note after the one that closes an invoice can't excuse the cent that's l
     """)
 }
 
-// From here on, documents have discounts of their own, and tax is rounded on each line.
-fn method_json(name: Str, prices: Str = "exclusive", more: [(Str, Str)] = []) -> Text {
-  "\{\"name\": \"{name}\", \"prices\": \"{prices}\", "
-    + "\"round_tax\": \"each_line\"{members_json(more)}}"
-}
-
-fn rules_json(methods: [Text]) -> Text {
-  `{"tax_rates": {"standard": 20, "zero": 0}, "methods": [` + methods.join(", ") + "]}"
-}
-
-fn spread() -> Text { rules_json([method_json("spread")]) }
-
-const by_line: List<(Str, Str)> = [("share_discount", `"each_line"`)]
-const excluded: List<(Str, Str)> = [("discountable", "false")]
-
-// `off` is a percentage such as "10%", or an amount such as "1.50".
-fn coupon(off: Str, discount: Str) -> List<(Str, Str)> {
-  name = if off.ends_with("%") { "discount_percent" } else { "discount_amount" }
-  [(name, off.trim_suffix("%")), ("discount", discount)]
-}
-
-fn share(amount: Str) -> List<(Str, Str)> { [("discount_share", amount)] }
-
 fn shared_by_three(last_share: Str, discount: Str, totals: Str) -> Text {
   first = line_json("1", "10.05", "10.05", share("1.01"))
   last = line_json("1", "10.05", "10.05", share(last_share), code: "zero")
@@ -563,18 +489,18 @@ fn shared_by_three(last_share: Str, discount: Str, totals: Str) -> Text {
 }
 
 test "the shares of a discount show which method is in use" with scenarios {
-  permitted = rules_json([
+  permitted = [
     method_json("spread"),
     method_json("by line", more: by_line),
     method_json("exact", more: [("share_discount", `"exact"`)]),
-  ])
+  ]
   files = [
     file_json("Acme", [shared_by_three("1.00", "3.02", "31.13 4.42 35.55")]),
     file_json("Bright", [shared_by_three("1.01", "3.03", "31.12 4.42 35.54")]),
     file_json("Cashew", [shared_by_three("1.01", "3.02", "31.14 4.42 35.56")]),
   ]
 
-  expect_under(permitted, files, exit_code: 0, stdout: """
+  expect_report(permitted, files, exit_code: 0, stdout: """
     PASS  Acme (1 sample)
       Method in use: "spread"
 
@@ -591,11 +517,11 @@ test "the shares of a discount show which method is in use" with scenarios {
 
 test "a fixed discount includes tax if prices do, and stops at what it can come off"
     with scenarios {
-  permitted = rules_json([
+  permitted = [
     method_json("spread", "inclusive"),
-    method_json("by line", "inclusive", by_line),
+    method_json("by line", "inclusive", more: by_line),
     method_json("tax on top"),
-  ])
+  ]
   mixed = [
     line_json("1", "10.00", "10.00", share("3.33"), code: "zero"),
     line_json("2", "10.00", "20.00", share("6.67") + [("tax", "2.22")]),
@@ -613,7 +539,7 @@ test "a fixed discount includes tax if prices do, and stops at what it can come 
     document_json("CN-1", back, "-5.00 -1.00 -6.00", more: in_full),
   ])
 
-  expect_under(permitted, [file], exit_code: 0, stdout: """
+  expect_report(permitted, [file], exit_code: 0, stdout: """
     PASS  Acme (3 samples)
       The samples fit 2 methods, and don't show which is in use:
         "spread"
@@ -630,7 +556,7 @@ test "a discount that all comes off the taxed line is pointed out" with scenario
     line_json("1", "40.00", "40.00", share("0.00"), code: "zero"),
   ]
   invoice = document_json("INV-1", lines, "90.00 10.00 100.00", more: coupon("10.00", "10.00"))
-  expect_under(spread(), [file_json("Acme", [invoice])], exit_code: 1, stdout: """
+  expect_report([spread()], [file_json("Acme", [invoice])], exit_code: 1, stdout: """
     FAIL  Acme (1 sample)
       No permitted method explains all the samples.
       Closest method: "spread"
@@ -647,20 +573,11 @@ test "a discount that all comes off the taxed line is pointed out" with scenario
 
 test "a method can't round shares if it doesn't round amounts" with scenarios {
   late = [("round_amounts", `"total"`), ("share_discount", `"largest_remainder"`)]
-  with_tool(() => {
-    write_file("rules", rules_json([method_json("late", more: late)]))
-    expect run_command("--rules rules acme") == CommandResult {
-      exit_code: 2,
-      stderr: """
-        invoice-check: rules: methods[0].share_discount must be exact when round_amounts is total
-
-        """,
-    }
-  })
-}
-
-fn sale_of_ten(id: Str, off: [(Str, Str)], totals: Str) -> Text {
-  document_json(id, [line_json("10", "10.00", "100.00")], totals, more: off)
+  expect_refusal(
+    [method_json("late", more: late)],
+    [file_json("Acme", [sale_of_three()])],
+    "rules: methods[0].share_discount must be exact when round_amounts is total",
+  )
 }
 
 test "a discount that's compounded, doubled or taken off after tax is pointed out" with scenarios {
@@ -670,7 +587,7 @@ test "a discount that's compounded, doubled or taken off after tax is pointed ou
     sale_of_ten("INV-3", coupon("10%", "10.00"), "80.00 18.00 98.00"),
   ])
 
-  expect_under(spread(), [file], exit_code: 1, stdout: """
+  expect_report([spread()], [file], exit_code: 1, stdout: """
     FAIL  Acme (3 samples)
       No permitted method explains all the samples.
       Closest method: "spread"
@@ -702,7 +619,7 @@ test "so is a discount that's rounded before it's applied again" with scenarios 
     document_json("INV-4", shared, "_ 5.60 33.60", more: coupon("1.00", "2.00")),
   ])
 
-  expect_under(spread(), [file], exit_code: 1, stdout: """
+  expect_report([spread()], [file], exit_code: 1, stdout: """
     FAIL  Acme (4 samples)
       No permitted method explains all the samples.
       Closest method: "spread"
@@ -742,7 +659,7 @@ test "a refund can't ignore its invoice's discount, or leave a cent of it" with 
     ]),
   ]
 
-  expect_under(spread(), files, exit_code: 1, stdout: """
+  expect_report([spread()], files, exit_code: 1, stdout: """
     FAIL  Acme (2 samples)
       Method in use: "spread"
       Credit notes that don't reverse their invoices:
@@ -769,7 +686,7 @@ fn discounted_return(id: Str, off: Str, discount: Str, totals: Str) -> Text {
 
 test "the credit that closes a line may take what's left of its share" with scenarios {
   sold = [line_json("3", "10.05", "30.15", share("3.02")), line_json("1", "4.00", "4.00", excluded)]
-  postage = line_json("-1", "4.00", "-4.00", [("credits_line", "2")])
+  postage = line_json("-1", "4.00", "-4.00", of_line_two)
   file = file_json("Acme", [
     document_json("INV-1", sold, "31.13 6.23 37.36", more: coupon("10%", "3.02")),
     discounted_return("CN-1", "10%", "-1.01", "-9.04 -1.81 -10.85"),
@@ -778,7 +695,7 @@ test "the credit that closes a line may take what's left of its share" with scen
     document_json("CN-4", [postage], "-4.00 -0.80 -4.80", "INV-1"),
   ])
 
-  expect_under(spread(), [file], exit_code: 0, stdout: """
+  expect_report([spread()], [file], exit_code: 0, stdout: """
     PASS  Acme (5 samples)
       Method in use: "spread"
 
@@ -788,7 +705,7 @@ test "the credit that closes a line may take what's left of its share" with scen
 }
 
 test "a line whose unit price was rounded isn't closed by just its value" with scenarios {
-  permitted = rules_json([method_json("each unit", more: [("round_discounts", `"each_unit"`)])])
+  permitted = [method_json("each unit", more: [("round_discounts", `"each_unit"`)])]
   sold = line_json("1600", "0.10", "128.00", [("discount_percent", "25")])
   returns = [
     ("Acme", line_json("-1500", "0.08", "-120.00"), "_ -24.00 -144.00"),
@@ -800,7 +717,7 @@ test "a line whose unit price was rounded isn't closed by just its value" with s
     document_json("CN-1", [credit], totals, "INV-1"),
   ]))
 
-  expect_under(permitted, files, exit_code: 1, stdout: """
+  expect_report(permitted, files, exit_code: 1, stdout: """
     PASS  Acme (2 samples)
       Method in use: "each unit"
 
@@ -825,8 +742,6 @@ test "a line whose unit price was rounded isn't closed by just its value" with s
 
     """)
 }
-
-const of_line_two: List<(Str, Str)> = [("credits_line", "2")]
 
 fn sale_of_two() -> Text {
   sold = line_json("2", "100", "200.00")
@@ -861,7 +776,7 @@ test "a later note can't make up for a wrong refund" with scenarios {
     ]),
   ]
 
-  expect_under(rules_json([method_json("each line")]), files, exit_code: 1, stdout: """
+  expect_report([each_line()], files, exit_code: 1, stdout: """
     FAIL  Acme (3 samples)
       Method in use: "each line"
       Credit notes that don't reverse their invoices:
@@ -925,7 +840,7 @@ test "the notes so far may be a few cents out, and a fault in all of them comes 
     ]),
   ]
 
-  expect_under(rules_json([method_json("each line")]), files, exit_code: 1, stdout: """
+  expect_report([each_line()], files, exit_code: 1, stdout: """
     PASS  Acme (5 samples)
       Method in use: "each line"
 
@@ -966,10 +881,7 @@ fn return_without_postage(price: Str, amount: Str, totals: [Str]) -> List<Text> 
 
 test "the last of the taxed goods may take the tax that's left, though postage is kept"
     with scenarios {
-  permitted = rules_json([
-    `{"name": "on the total", "prices": "exclusive", "round_tax": "total"}`,
-    `{"name": "included", "prices": "inclusive", "round_tax": "each_rate"}`,
-  ])
+  permitted = [on_the_total(), method_json("included", "inclusive", round_tax: "each_rate")]
   returns = [
     ("Acme", "1.03", "2.06", ["_ 0.41 7.47", "_ -0.21 -1.24", "-1.03 -0.20 -1.23"]),
     ("Bright", "1.05", "2.10", ["_ 0.35 7.10", "_ -0.18 -1.05", "-0.88 -0.17 -1.05"]),
@@ -980,7 +892,7 @@ test "the last of the taxed goods may take the tax that's left, though postage i
     file_json(name, return_without_postage(price, amount, totals))
   })
 
-  expect_under(permitted, files, exit_code: 1, stdout: """
+  expect_report(permitted, files, exit_code: 1, stdout: """
     PASS  Acme (3 samples)
       Method in use: "on the total"
 
@@ -1001,10 +913,6 @@ test "the last of the taxed goods may take the tax that's left, though postage i
     """)
 }
 
-fn exact_shares() -> Text {
-  method_json("exact shares", more: [("share_discount", `"exact"`)])
-}
-
 test "with exact shares, the last of the discounted goods may take the discount that's left"
     with scenarios {
   postage = line_json("1", "5", "5.00", excluded, code: "zero")
@@ -1019,7 +927,7 @@ test "with exact shares, the last of the discounted goods may take the discount 
     ])
   })
 
-  expect_under(rules_json([exact_shares()]), files, exit_code: 1, stdout: """
+  expect_report([exact_shares()], files, exit_code: 1, stdout: """
     PASS  Acme (3 samples)
       Method in use: "exact shares"
 
@@ -1033,9 +941,6 @@ test "with exact shares, the last of the discounted goods may take the discount 
 
     """)
 }
-
-const at_the_end =
-  `{"name": "at the end", "prices": "exclusive", "round_tax": "total", "round_amounts": "total"}`
 
 // The goods cost 43.20, with their discount and tax.
 fn sale_with_postage() -> Text {
@@ -1051,14 +956,13 @@ fn goods_returned(add_on: Str, off: Str, totals: Str, marks: [(Str, Str)] = []) 
 }
 
 test "a return can't show its discount without taking it off" with scenarios {
-  on_the_total = `{"name": "on the total", "prices": "exclusive", "round_tax": "total"}`
-  permitted = rules_json([method_json("each line"), on_the_total, at_the_end])
+  permitted = [each_line(), on_the_total(), at_the_end()]
   files = [
     goods_returned("Acme", "", "_ -8.00 -48.00"),
     goods_returned("Bright", "10%", "_ -7.20 -43.20"),
   ]
 
-  expect_under(permitted, files, exit_code: 1, stdout: """
+  expect_report(permitted, files, exit_code: 1, stdout: """
     FAIL  Acme (2 samples)
       No permitted method explains all the samples.
       Equally close: "each line", "on the total", "at the end"
@@ -1084,7 +988,7 @@ test "nor if it takes the tax that's left as well" with scenarios {
     document_json("CN-1", [goods], "_ -10.00 -110.00", "INV-1", [("discount", "-50.00")]),
   ])
 
-  expect_under(rules_json([at_the_end]), [file], exit_code: 1, stdout: """
+  expect_report([at_the_end()], [file], exit_code: 1, stdout: """
     FAIL  Acme (2 samples)
       No permitted method explains all the samples.
       Closest method: "at the end"
@@ -1104,7 +1008,7 @@ test "nor if it carries a discount that none of its lines takes part in" with sc
     goods_returned("Bright", "-4.00", "_ -8.00 -48.00", excluded),
   ]
 
-  expect_under(rules_json([exact_shares()]), files, exit_code: 1, stdout: """
+  expect_report([exact_shares()], files, exit_code: 1, stdout: """
     FAIL  Acme (2 samples)
       No permitted method explains all the samples.
       Closest method: "exact shares"
@@ -1140,7 +1044,7 @@ test "the discount that's left may be two cents from the usual one for each cred
     ])
   })
 
-  expect_under(rules_json([exact_shares()]), files, exit_code: 1, stdout: """
+  expect_report([exact_shares()], files, exit_code: 1, stdout: """
     PASS  Acme (3 samples)
       Method in use: "exact shares"
 
@@ -1173,7 +1077,7 @@ test "that covers the rounding of many notes, and doesn't bind one that closes i
   everything = [line_json("-1", "40", "-40.00"), line_json("-1", "4.95", "-4.95")]
   closing = document_json("CN-1", everything, "_ -8.19 -49.14", "INV-1", [("discount", "-4.00")])
   files = [file_json("Acme", in_parts), file_json("Bright", [sale_with_postage(), closing])]
-  expect_under(rules_json([exact_shares()]), files, exit_code: 0, stdout: """
+  expect_report([exact_shares()], files, exit_code: 0, stdout: """
     PASS  Acme (7 samples)
       Method in use: "exact shares"
 
@@ -1186,14 +1090,19 @@ test "that covers the rounding of many notes, and doesn't bind one that closes i
 }
 
 test "a partial return needs a discount of its own only if shares are exact" with scenarios {
-  permitted = rules_json([method_json("each line"), exact_shares()])
-  expect_under(permitted, [goods_returned("Acme", "", "_ -7.20 -43.20")], exit_code: 0, stdout: """
-    PASS  Acme (2 samples)
-      Method in use: "each line"
+  permitted = [each_line(), exact_shares()]
+  expect_report(
+    permitted,
+    [goods_returned("Acme", "", "_ -7.20 -43.20")],
+    exit_code: 0,
+    stdout: """
+      PASS  Acme (2 samples)
+        Method in use: "each line"
 
-    1 add-on checked: 1 passed, 0 failed.
+      1 add-on checked: 1 passed, 0 failed.
 
-    """)
+      """,
+  )
 }
 
 // Both methods explain this.
@@ -1201,33 +1110,21 @@ fn plain_sale(id: Str, total: Str = "24.00") -> Text {
   document_json(id, [line_json("2", "10.00", "20.00")], "20.00 4.00 {total}")
 }
 
-const taxed_on_each_line = "3.06 0.62 3.68"
-const taxed_on_the_total = "3.06 0.61 3.67"
-
-fn telling_sale(id: Str, totals: Str) -> Text {
-  document_json(id, [line_json("1", "1.03", "1.03"), line_json("1", "2.03", "2.03")], totals)
-}
-
 test "a file is refused if it declares an unknown method, or a second one" with scenarios {
   (first, second, problem) = each(
     (
       "Each Line",
       file_json("Bright", [telling_sale("B-1", taxed_on_the_total)]),
-      "a.json: declares isn't the name of a permitted method",
+      "file0: declares isn't the name of a permitted method",
     ),
     (
       "each line",
       file_json("ACME", [plain_sale("INV-2")], declares: "on the total"),
-      "b.json: declares isn't the method that an earlier file gave for this add-on",
+      "file1: declares isn't the method that an earlier file gave for this add-on",
     ),
   )
-  with_tool(() => {
-    write_file("rules", two_methods)
-    write_file("a.json", file_json("Acme", [telling_sale("INV-1", taxed_on_each_line)], first))
-    write_file("b.json", second)
-    expect run_command("--rules rules a.json b.json")
-      == CommandResult { exit_code: 2, stderr: "invoice-check: {problem}\n" }
-  })
+  file = file_json("Acme", [telling_sale("INV-1", taxed_on_each_line)], declares: first)
+  expect_refusal(either_rounding(), [file, second], problem)
 }
 
 test "a declared method is confirmed, for that add-on alone" with scenarios {
@@ -1237,7 +1134,7 @@ test "a declared method is confirmed, for that add-on alone" with scenarios {
     file_json("Bright", [telling_sale("B-1", taxed_on_the_total)]),
   ]
 
-  expect_report(files, exit_code: 0, stdout: """
+  expect_report(either_rounding(), files, exit_code: 0, stdout: """
     PASS  Acme (2 samples)
       Method in use: "each line", as declared
 
@@ -1256,7 +1153,7 @@ test "an add-on fails if it follows another method than it declares" with scenar
     file_json("Bright", [telling_sale("B-1", taxed_on_the_total)], declares: "on the total"),
   ]
 
-  expect_report(files, exit_code: 1, stdout: """
+  expect_report(either_rounding(), files, exit_code: 1, stdout: """
     FAIL  Acme (2 samples)
       Declares "on the total", which doesn't explain INV-2.
       Method in use: "each line"
@@ -1276,7 +1173,8 @@ test "a declaration doesn't change which method is closest" with scenarios {
     plain_sale("INV-3", total: "24.01"),
   ]
 
-  expect_report([file_json("Acme", sales, declares: "on the total")], exit_code: 1, stdout: """
+  file = file_json("Acme", sales, declares: "on the total")
+  expect_report(either_rounding(), [file], exit_code: 1, stdout: """
     FAIL  Acme (3 samples)
       Declares "on the total", which doesn't explain INV-9.
       No permitted method explains all the samples.
@@ -1296,7 +1194,7 @@ test "a declared method explains an earlier file's note that takes what's left" 
     file_json("Acme", [telling_sale("INV-2", taxed_on_each_line)], declares: "each line"),
   ]
 
-  expect_report(files, exit_code: 0, stdout: """
+  expect_report(either_rounding(), files, exit_code: 0, stdout: """
     PASS  Acme (5 samples)
       Method in use: "each line", as declared
 
@@ -1309,7 +1207,8 @@ test "a bad credit note fails an add-on whose declaration is right" with scenari
   full_credit = return_of_one("CN-1").replace(`"partial": true, `, "")
   documents = [telling_sale("INV-1", taxed_on_each_line), full_credit]
 
-  expect_report([file_json("Acme", documents, declares: "each line")], exit_code: 1, stdout: """
+  file = file_json("Acme", documents, declares: "each line")
+  expect_report(either_rounding(), [file], exit_code: 1, stdout: """
     FAIL  Acme (2 samples)
       Method in use: "each line", as declared
       Credit notes that don't reverse their invoices:
@@ -1331,7 +1230,7 @@ test "the first sample against a declaration goes by the order of the files" wit
     file_json("Acme", [telling_sale("INV-4", taxed_on_the_total)], declares: "each line"),
   ]
 
-  expect_report(files, exit_code: 1, stdout: """
+  expect_report(either_rounding(), files, exit_code: 1, stdout: """
     FAIL  Acme (4 samples)
       Declares "each line", which doesn't explain INV-7.
       Method in use: "on the total"
@@ -1344,7 +1243,7 @@ test "the first sample against a declaration goes by the order of the files" wit
 test "a declared method isn't called the one in use while another fits too" with scenarios {
   file = file_json("Acme", [plain_sale("INV-1")], declares: each("each line", "on the total"))
 
-  expect_report([file], exit_code: 0, stdout: """
+  expect_report(either_rounding(), [file], exit_code: 0, stdout: """
     PASS  Acme (1 sample)
       The samples fit 2 methods, and don't show which is in use:
         "each line"
@@ -1356,16 +1255,21 @@ test "a declared method isn't called the one in use while another fits too" with
 }
 
 test "a wrong declaration fails an add-on that several other methods fit" with scenarios {
-  file = bright.replace(`"documents"`, `"declares": "tax on each line", "documents"`)
+  with_tool(() => {
+    declaration = `"declares": "tax on each line", "documents"`
+    write_file("bright", bright.replace(`"documents"`, declaration))
+    expect run_command("--rules rules bright") == CommandResult {
+      exit_code: 1,
+      stdout: """
+        FAIL  Bright Till (1 sample)
+          Declares "tax on each line", which doesn't explain 0001.
+          The samples fit 2 methods, and don't show which is in use:
+            "tax included, each line"
+            "tax included, on the total"
 
-  expect_under(rules_file, [file], exit_code: 1, stdout: """
-    FAIL  Bright Till (1 sample)
-      Declares "tax on each line", which doesn't explain 0001.
-      The samples fit 2 methods, and don't show which is in use:
-        "tax included, each line"
-        "tax included, on the total"
+        1 add-on checked: 0 passed, 1 failed.
 
-    1 add-on checked: 0 passed, 1 failed.
-
-    """)
+        """,
+    }
+  })
 }
