@@ -7,6 +7,9 @@ pub fn on_the_total() -> Text { method_json("on the total", round_tax: "total") 
 
 pub fn either_rounding() -> List<Text> { [each_line(), on_the_total()] }
 
+// A document's discount is spread by the largest remainders, which is the default.
+pub fn spread() -> Text { method_json("spread") }
+
 pub const ten_percent: List<(Str, Str)> = [("discount_percent", "10")]
 pub const excluded: List<(Str, Str)> = [("discountable", "false")]
 pub const of_line_two: List<(Str, Str)> = [("credits_line", "2")]
