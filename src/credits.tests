@@ -190,7 +190,7 @@ test "credits keep their share at any price, to a cent for each, plus one" {
     == if gap.abs() <= count + 1 { "" } else { "other_share {kept} {Cents.of(-70 * count)}" }
 }
 
-test "so do the credits so far, even if the next note makes up the gap" {
+test "the credits so far keep their share, even if the next note makes up the gap" {
   sold = issued(per_line(), [item("10", "10")], off: each("10%", "10.00"))
   (count, gap) = (each(1..=3), each(-5..=5))
   notes = List.filled(count - 1, partial([item("-1", "7")], off: "-0.70"))

@@ -163,7 +163,7 @@ test "an add-on can't pass by splitting its methods between files" with scenario
   })
 }
 
-test "nor by spelling its name in a way that looks the same" with scenarios {
+test "an add-on can't become two by spelling its name in a way that looks the same" with scenarios {
   name = each("Acme Billing\u{200b}", "Acme\u{a0}Billing", "Acme  Billing")
   with_tool(() => {
     write_file("more", bright.replace("Bright Till", name))

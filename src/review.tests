@@ -141,7 +141,7 @@ test "a return that keeps only its postage may give back exactly the tax and the
   expect passes(method, documents)
 }
 
-test "but its nets can't be rounded up past the invoice's" {
+test "a return that keeps its postage can't have its nets rounded up past the invoice's" {
   bought = Purchase { units: 4, price: 105, rate: :zero, is_discountable: true }
   var documents = returned_without_postage(unrounded(), [bought], "10%")
   (price, is_covered) = each(("0.02", true), ("0.01", false))

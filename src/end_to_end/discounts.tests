@@ -135,7 +135,7 @@ test "a discount that's compounded, doubled or taken off after tax is pointed ou
     """)
 }
 
-test "so is a discount that's rounded before it's applied again" with scenarios {
+test "a discount that's rounded before it's applied again is pointed out" with scenarios {
   (dearer, cheaper) = (line_json("1", "12.34", "12.34"), line_json("1", "10.04", "10.04"))
   shared = ["0.68", "0.66", "0.66"].map(amount => line_json("1", "10", "10.00", share(amount)))
   file = file_json("Acme", [

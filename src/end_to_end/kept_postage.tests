@@ -123,7 +123,7 @@ test "a return can't show its discount without taking it off" with scenarios {
     """)
 }
 
-test "nor if it takes the tax that's left as well" with scenarios {
+test "taking the tax that's left doesn't excuse a discount that's only shown" with scenarios {
   sold = [line_json("1", "100", "100.00"), line_json("1", "60", "60.00", excluded, code: "zero")]
   goods = line_json("-1", "100", "-100.00")
   file = file_json("Acme", [
@@ -145,7 +145,7 @@ test "nor if it takes the tax that's left as well" with scenarios {
     """)
 }
 
-test "nor if it carries a discount that none of its lines takes part in" with scenarios {
+test "a return can't show a discount that none of its lines takes part in" with scenarios {
   files = [
     goods_returned("Acme", "10%", "_ -8.00 -48.00", excluded),
     goods_returned("Bright", "-4.00", "_ -8.00 -48.00", excluded),
@@ -202,7 +202,7 @@ test "the discount that's left may be two cents from the usual one for each cred
     """)
 }
 
-test "that covers the rounding of many notes, and doesn't bind one that closes its invoice"
+test "the two-cent limit covers many notes' rounding, and doesn't bind a closing note"
     with scenarios {
   sold = [
     line_json("6", "1.05", "6.30", code: "zero"),
