@@ -1,5 +1,8 @@
 import ./exact { Fraction }
-import ./helpers { cents, credit_note, issued, item, on_total, per_line, telling_items, unrounded }
+import ./helpers {
+  cents, credit_note, issued, item, on_total, partial, per_line, price_in_mills, telling_items,
+  unrounded,
+}
 import ./rules { Method }
 
 fn invoice() -> Document {
@@ -80,10 +83,6 @@ test "a credit note may leave out its lines' tax" {
   var note = full_credit()
   for edit line in note.lines { line.tax = none }
   expect audit([invoice(), note]).is_clean()
-}
-
-fn partial(items: [Item], off: Str = "") -> Document {
-  Document { ..credit_note(items, per_line(), off), is_partial: true }
 }
 
 test "partial credit notes may give back some of an invoice, or all of it" {
@@ -475,14 +474,16 @@ test "units get back what was paid for them, at the list price or the discounted
   }
 }
 
+type Mills = Int where 0 <= it <= 3000
+
 test "one line may be credited while another that's worth anything is kept" (
   method: Method,
   mills: Mills,
 ) {
-  returned = item("1", "{mills / 1000}.{(mills % 1000).zero_pad(3)}", rate: "0")
+  returned = item("1", price_in_mills(mills), rate: "0")
   kept = item(each("1", "3"), each("0.0001", "0.001", "0.004", "0.005", "0.01", "2"), rate: "0")
   back = Item { ..returned, quantity: Fraction.of(-1) }
-  notes = [Document { ..credit_note([back], method), is_partial: true }]
+  notes = [partial([back], method)]
   expect faults_in([issued(method, [returned] + List.filled(3, kept))] + notes) == ""
 }
 
@@ -502,15 +503,13 @@ test "a fixed discount may be split in any way, if all its units and money come 
   expect not audit([issued(per_line(), [more])] + notes).is_clean()
 }
 
-type Mills = Int where 0 <= it <= 3000
-
 test "a return that keeps its discount is accepted, however it's rounded" (
   method: Method,
   mills: Mills,
   returned: Units,
   has_negative_price: Bool,
 ) {
-  price = "{1 + mills / 1000}.{(mills % 1000).zero_pad(3)}"
+  price = price_in_mills(1000 + mills)
   share = Fraction.of(-returned, 7).rounded(method.mode)
   (sold_with, returned_with) = each(("12.5%", "12.5%"), ("1.00", "{share}"))
   back = if has_negative_price {
@@ -520,7 +519,7 @@ test "a return that keeps its discount is accepted, however it's rounded" (
   }
 
   sold = issued(method, [item("7", price, off: sold_with)])
-  expect faults_in([sold, Document { ..credit_note([back], method), is_partial: true }]) == ""
+  expect faults_in([sold, partial([back], method)]) == ""
 }
 
 test "a fault is put on its own invoice, with that invoice's notes" {

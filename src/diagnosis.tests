@@ -1,7 +1,8 @@
 import ./exact { Cents }
-import ./helpers { credit_note, inclusive, issued, item, on_total, per_line, telling_items }
-
-fn permitted() -> List<Method> { [per_line(), on_total(), inclusive()] }
+import ./helpers {
+  Thirds, inclusive, issued, item, on_total, per_line, return_in_thirds, telling_items,
+  three_methods,
+}
 
 fn outline(near_miss: NearMiss) -> Text {
   places = near_miss.samples.flat_map(sample => sample.findings.map(finding => {
@@ -14,13 +15,13 @@ fn outline(near_miss: NearMiss) -> Text {
 test "the odd sample out is found, with the method that it follows" {
   usual = issued(per_line(), telling_items())
   documents = [usual, issued(on_total(), telling_items()), usual]
-  expect closest(permitted(), documents).map(outline)
+  expect closest(three_methods(), documents).map(outline)
     == ["per line: 1 tax [on total]; 1 total [on total]"]
 }
 
 test "when methods are equally close, the misses of each are given" {
   documents = [issued(per_line(), telling_items()), issued(on_total(), telling_items())]
-  expect closest(permitted(), documents).map(outline) == [
+  expect closest(three_methods(), documents).map(outline) == [
     "per line: 1 tax [on total]; 1 total [on total]",
     "on total: 0 tax [per line]; 0 total [per line]",
   ]
@@ -29,7 +30,8 @@ test "when methods are equally close, the misses of each are given" {
 test "methods with the same misses are given together" {
   var document = issued(per_line(), [item("1", "10"), item("1", "20")])
   document.lines[1].tax = Cents.of(401)
-  expect closest(permitted(), [document]).map(outline) == ["per line, on total: 0 line_tax(1) []"]
+  expect closest(three_methods(), [document]).map(outline)
+    == ["per line, on total: 0 line_tax(1) []"]
 }
 
 test "a slip that's carried into the totals doesn't hide the closest method" {
@@ -42,16 +44,14 @@ test "a slip that's carried into the totals doesn't hide the closest method" {
 }
 
 test "a note that takes what's left isn't held against a method, and one that's near it is" {
-  one = credit_note([item("-1", "1.03")])
-  var last = Document { ..one, tax: Cents.of(-20), total: Cents.of(-123) }
-  last.lines[0].tax = Cents.of(-20)
+  Thirds { invoice, usual, last } = return_in_thirds()
   wrong = Document { ..issued(per_line(), telling_items(), id: "B"), total: Cents.of(0) }
-  documents = [issued(per_line(), [item("3", "1.03")]), one, one]
-  expect closest(permitted(), documents + [last, wrong]).map(outline) == ["per line: 4 total []"]
+  expect closest(three_methods(), [invoice, usual, usual, last, wrong]).map(outline)
+    == ["per line: 4 total []"]
 
   // Its line has the usual tax, and its totals take what's left.
-  last.lines[0].tax = Cents.of(-21)
-  expect closest(permitted(), documents + [last]).map(outline)
+  near = Document { ..last, lines: usual.lines }
+  expect closest(three_methods(), [invoice, usual, usual, near]).map(outline)
     == ["per line, on total: 3 tax []; 3 total []"]
 }
 
@@ -61,7 +61,7 @@ type Source = Size where it <= 2
 type SomeSamples = List<Sample> where it.size <= 4
 
 fn Sample.document(self) -> Document {
-  right = issued(permitted()[@follows], telling_items())
+  right = issued(three_methods()[@follows], telling_items())
   Document {
     ..right,
     tax: right.tax.plus(Cents.of(@tax_error)),
@@ -86,15 +86,15 @@ fn by_method(near_misses: [NearMiss]) -> Map<Text, List<Text>> {
 
 test "the order of the rules favors no method, and none is named twice" (samples: SomeSamples) {
   documents = samples.map(sample => sample.document())
-  expect by_method(closest(permitted(), documents))
-    == by_method(closest(permitted().reversed(), documents))
+  expect by_method(closest(three_methods(), documents))
+    == by_method(closest(three_methods().reversed(), documents))
 }
 
 test "a figure is matched with just those methods that give it" (sample: Sample) {
   document = sample.document()
-  matches = matches_in(document, permitted(), permitted())
-  for finding in with_matches(causes.misses(each(permitted()), document), matches) {
-    giving = permitted().filter(method => {
+  matches = matches_in(document, three_methods(), three_methods())
+  for finding in with_matches(causes.misses(each(three_methods()), document), matches) {
+    giving = three_methods().filter(method => {
       wrong = comparison.unexplained(method, document)
       wrong.all(difference => difference.figure != finding.difference.figure)
     })

@@ -12,6 +12,9 @@ pub fn cents(text: Str) -> Cents {
 
 pub fn percent(text: Str) -> Fraction { number(text).times(Fraction.of(1, 100)) }
 
+// A mill is a tenth of a cent.
+pub fn price_in_mills(mills: Size) -> Text { "{mills / 1000}.{(mills % 1000).zero_pad(3)}" }
+
 pub fn per_line() -> Method {
   Method {
     name: "per line",
@@ -34,6 +37,8 @@ pub fn unrounded() -> Method {
 pub fn inclusive() -> Method {
   Method { ..per_line(), name: "inclusive", prices: :inclusive }
 }
+
+pub fn three_methods() -> List<Method> { [per_line(), on_total(), inclusive()] }
 
 // `off` is a percentage such as "10%", or an amount such as "1.50".
 pub fn discount(off: Str) -> Discount {
@@ -92,4 +97,19 @@ pub fn telling_items() -> List<Item> { List.filled(3, item("1", "1.03")) }
 // Returns a credit note for the invoice "A".
 pub fn credit_note(items: [Item], method: Method = per_line(), off: Str = "") -> Document {
   issued(method, items, id: "C", off, credits: "A")
+}
+
+pub fn partial(items: [Item], method: Method = per_line(), off: Str = "") -> Document {
+  Document { ..credit_note(items, method, off), is_partial: true }
+}
+
+// A return of 3 x 1.03, one unit at a time. The tax is 0.62, and a unit's is usually 0.21. The last
+// note takes the 0.20 that's left after two usual ones.
+pub data Thirds { invoice: Document, usual: Document, last: Document }
+
+pub fn return_in_thirds() -> Thirds {
+  usual = partial([item("-1", "1.03")])
+  var last = Document { ..usual, tax: cents("-0.20"), total: cents("-1.23") }
+  last.lines[0].tax = cents("-0.20")
+  Thirds { invoice: issued(per_line(), [item("3", "1.03")]), usual, last }
 }

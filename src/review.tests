@@ -1,6 +1,7 @@
 import ./exact { Cents }
 import ./helpers {
-  credit_note, discount, issued, item, on_total, per_line, telling_items, unrounded,
+  credit_note, discount, issued, item, on_total, partial, per_line, price_in_mills, telling_items,
+  unrounded,
 }
 import ./samples { Document, Item }
 
@@ -10,7 +11,7 @@ data Sale { units: Units, mills: Mills, has_discount: Bool, is_reduced: Bool }
 type Sales = List<Sale> where 1 <= it.size <= 3
 
 fn Sale.item(self, units: Int) -> Item {
-  price = "{@mills / 1000}.{(@mills % 1000).zero_pad(3)}"
+  price = price_in_mills(@mills)
   off = if @has_discount { "12.5%" } else { "" }
   item("{units}", price, off, rate: if @is_reduced { "5.5" } else { "20" })
 }
@@ -25,13 +26,10 @@ fn returned_in_parts(method: Method, sales: [Sale], off: Str) -> List<Document> 
   var documents: List<Document> = [
     issued(method, sales.map(sale => sale.item(sale.units)), "A", off),
   ]
-  var last = Document {
-    ..credit_note(sales.map(sale => sale.item(-1)), method, off),
-    is_partial: true,
-  }
+  var last = partial(sales.map(sale => sale.item(-1)), method, off)
 
   for index, sale in sales {
-    var note = Document { ..credit_note([sale.item(-1)], method, off), is_partial: true }
+    var note = partial([sale.item(-1)], method, off)
     note.lines[0].credits_line = index
     documents.append(List.filled(sale.units - 1, note))
 
@@ -97,15 +95,14 @@ fn returned_without_postage(method: Method, purchases: [Purchase], off: Str) -> 
   invoice = issued(method, purchases.map(bought => bought.item(bought.units)) + [postage], "A", off)
   var documents: List<Document> = [invoice]
   for index, bought in purchases {
-    var notes = List.filled(bought.units, credit_note([bought.item(-1)], method, off))
+    var notes = List.filled(bought.units, partial([bought.item(-1)], method, off))
     if method.share_discount is not :exact {
       lines = [copy invoice.lines[index]] + notes[1..].map(note => note.lines[0])
       share = left_of(lines.filter_map(line => line.discount_share))
-      notes[notes.size - 1] = credit_note([bought.item(-1)], method, "{share}")
+      notes[notes.size - 1] = partial([bought.item(-1)], method, "{share}")
     }
 
     for edit note in notes {
-      note.is_partial = true
       note.lines[0].credits_line = index
       note.lines[0].tax = none
     }
@@ -170,7 +167,7 @@ fn returned_with_gap(method: Method, line_counts: [LineCount], gap: Int) -> List
       items.push(Item { ..item("-1", price, rate: "0"), is_discountable: gap < 0 })
     }
 
-    var note = Document { ..credit_note(items, method, "10%"), is_partial: true }
+    var note = partial(items, method, "10%")
     for at in 0..items.size {
       note.lines[at].credits_line = if at < count { 0 } else { 1 }
     }
@@ -197,13 +194,13 @@ test "with exact shares, a discount may be out either way by two cents a credit,
   // Neither another invoice's credits nor later ones count.
   other = issued(method, [item("1", "10")], "B")
   other_note = issued(method, [item("-1", "10")], "D", credits: "B")
-  var later = Document { ..credit_note([item("-1", "1")], method), is_partial: true }
+  var later = partial([item("-1", "1")], method)
   later.lines[0].credits_line = 2
   expect passes(method, [other, other_note] + returned + [later]) == (gap <= limit)
 }
 
 test "the last tax may go the other way, if the earlier ones were rounded past the whole" {
-  one = Document { ..credit_note([item("-1", "0.03")]), is_partial: true }
+  one = partial([item("-1", "0.03")])
   var last = Document { ..one, tax: Cents.of(1), total: Cents.of(-2) }
   last.lines[0].tax = Cents.of(1)
   documents = [issued(per_line(), [item("5", "0.03")]), one, one, one, one, last]
@@ -247,7 +244,7 @@ test "a credit for part of a line passes at its own value, and never at the whol
   mills: Mills,
   off: Percent,
 ) {
-  price = "{mills / 1000}.{(mills % 1000).zero_pad(3)}"
+  price = price_in_mills(mills)
   invoice = issued(method, [item("{units}", price, "{off}%", rate: "0")])
   sold = invoice.lines[0]
 
@@ -258,13 +255,12 @@ test "a credit for part of a line passes at its own value, and never at the whol
   if rest.abs() <= 1 { return }
 
   refund = each(value, sold.amount)
-  var note = credit_note([item("-1", "{refund}", rate: "0")], method)
+  var note = partial([item("-1", "{refund}", rate: "0")], method)
   note.lines[0].item.unit_price = value.exact()
 
   // At the list price, it's a return of one unit that ignores the discount.
   is_list_price = value.exact().minus(sold.item.unit_price).sign() == 0
-  expect passes(method, [invoice, Document { ..note, is_partial: true }])
-    == (refund == value and rest > 0 and not is_list_price)
+  expect passes(method, [invoice, note]) == (refund == value and rest > 0 and not is_list_price)
 }
 
 test "a lone mirror image passes under any method and discount" (
