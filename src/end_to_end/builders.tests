@@ -29,7 +29,9 @@ fn expect_result(methods: [Text], files: [Text], expected: CommandResult) {
 }
 
 fn rules_json(methods: [Text]) -> Text {
-  `{"tax_rates": {"standard": 20, "zero": "0"}, "methods": [` + methods.join(", ") + "]}"
+  `{"tax_rates": {"standard": 20, "reduced": 5, "zero": "0"}, "methods": [`
+    + methods.join(", ")
+    + "]}"
 }
 
 // Here and below, `more` has further members, each as its name and its JSON.

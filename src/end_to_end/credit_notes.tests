@@ -54,6 +54,40 @@ test "a refund that names no invoice is listed with the notes that lack theirs" 
     """)
 }
 
+test "the faults of single credits are listed in order, before those of the sums" with scenarios {
+  pair = line_json("2", "10.00", "20.00")
+  half_price = line_json("10", "10.00", "50.00", [("discount_percent", "50")])
+  sold = [pair, pair, line_json("1", "0.00", "0.00"), half_price]
+  back = [
+    line_json("-1", "10.00", "-10.00", code: "zero"),
+    line_json("1", "1.00", "1.00"),
+    line_json("-1", "1.00", "-1.00"),
+    line_json("-1", "10.00", "-10.00"),
+    line_json("-1", "1.00", "-1.00"),
+  ]
+  file = file_json("Acme", [
+    document_json("INV-1", sold, "_ 18.00 108.00"),
+    document_json("CN-1", back, "_ -2.20 -23.20", "INV-1"),
+  ])
+
+  expect_report([each_line()], [file], exit_code: 1, stdout: """
+    FAIL  Acme (2 samples)
+      Method in use: "each line"
+      Credit notes that don't reverse their invoices:
+        INV-1, credited by CN-1
+          CN-1 line 1 has another tax code than the line it credits
+          CN-1 line 2 has the same sign as the line it credits
+          CN-1 line 3 has an amount, but the line it credits is 0.00
+          CN-1 line 4 has another discount than the line it credits
+          CN-1 line 5 credits a line that the invoice doesn't have
+          line 2 amount is 20.00, and its credit of 1.00 leaves 21.00
+          line 3 amount is 0.00, and its credit of -1.00 leaves -1.00
+
+    1 add-on checked: 0 passed, 1 failed.
+
+    """)
+}
+
 test "a return at the discounted price can't be discounted again" with scenarios {
   exact_price = line_json("-2", "9.00", "-16.20", ten_percent)
   rounded_price = line_json("5", "-0.89", "-4.01", ten_percent)

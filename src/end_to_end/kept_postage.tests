@@ -98,6 +98,57 @@ test "with exact shares, the last of the discounted goods may take the discount 
     """)
 }
 
+test "taxed and discounted goods each have their own last note, which goes by the order"
+    with scenarios {
+  permitted = method_json("exact shares", round_tax: "total", more: [("share_discount", `"exact"`)])
+  sold = [
+    line_json("2", "1.03", "2.06", excluded),
+    line_json("2", "1.05", "2.10", code: "zero"),
+    line_json("1", "5.00", "5.00", excluded, code: "zero"),
+  ]
+  invoice = document_json("INV-1", sold, "_ 0.41 9.36", more: coupon("10%", "0.21"))
+
+  taxed = line_json("-1", "1.03", "-1.03")
+  first_taxed = document_json("CN-1", [taxed], "_ -0.21 -1.24", "INV-1")
+  last_taxed = document_json("CN-3", [taxed], "_ -0.20 -1.23", "INV-1")
+
+  unit = line_json("-1", "1.05", "-1.05", of_line_two, code: "zero")
+  first_discounted = document_json("CN-2", [unit], "_ 0.00 -0.95", "INV-1", coupon("10%", "-0.11"))
+  last_discounted = document_json("CN-4", [unit], "_ 0.00 -0.95", "INV-1", coupon("10%", "-0.10"))
+
+  others = [
+    document_json("INV-2", [line_json("1", "1.03", "1.03")], "_ 0.21 1.24"),
+    document_json("CN-5", [taxed], "_ -0.21 -1.24", more: [("credits", `"INV-2"`)]),
+  ]
+  files = [
+    file_json(
+      "Acme",
+      [first_taxed, first_discounted] + others + [last_taxed, invoice, last_discounted],
+    ),
+    file_json(
+      "Bright",
+      [last_taxed, last_discounted] + others + [first_taxed, invoice, first_discounted],
+    ),
+  ]
+
+  expect_report([permitted], files, exit_code: 1, stdout: """
+    PASS  Acme (7 samples)
+      Method in use: "exact shares"
+
+    FAIL  Bright (7 samples)
+      No permitted method explains all the samples.
+      Closest method: "exact shares"
+        CN-3
+          tax is -0.20, not -0.21 (+0.01): unexplained
+          total is -1.23, not -1.24 (+0.01): follows from another difference
+        CN-4
+          discount is -0.10, not -0.11 (+0.01): unexplained
+
+    2 add-ons checked: 1 passed, 1 failed.
+
+    """)
+}
+
 test "a return can't show its discount without taking it off" with scenarios {
   permitted = [each_line(), on_the_total(), at_the_end()]
   files = [
