@@ -2,12 +2,12 @@
 part proofs/grouping
 
 import ./definition {
-  Entry, less_share, less_shares, tax_on, tax_rounded_by_rate, tax_rounded_once, tax_share,
+  Entry, less_share, less_shares, tax_fraction, tax_on, tax_rounded_by_rate, tax_rounded_once,
 }
 import ./exact { Cents, Fraction }
 import ./ratio { Ratio, total }
 import ./rules { Method, TaxRate }
-import ./samples { Coupon, Item }
+import ./samples { Item, SharedTerms }
 import ./sharing { values_of }
 
 pub data LineFigures { amount: Cents, share: Cents, tax: Cents }
@@ -20,15 +20,15 @@ pub spec fn Charge.entry(self) -> Entry { Entry { amount: @amount.value(), tax_r
 
 pub spec fn entries_of(charges: [Charge]) -> [Entry] { charges.map(charge => charge.entry()) }
 
-pub fn recalculate(method: Method, coupon: Coupon, items: [Item]) -> Figures {
-  claim definition.gives(method, coupon, items, result)
+pub fn recalculate(method: Method, shared: SharedTerms, items: [Item]) -> Figures {
+  claim definition.gives(method, shared, items, result)
   claim result.lines.size == items.size
   claim result.net.value() + result.tax.value() == result.total.value()
 
   charges = items.map(item => charge_for(method, item))
   prove every index, item in items { charges[index].entry() == definition.entry_for(method, item) }
   prove entries_of(charges) == items.map(item => definition.entry_for(method, item))
-  shares = sharing.shares(method, coupon, items, charges)
+  shares = sharing.shares(method, shared, items, charges)
   add_up(method, charges, shares)
 }
 
@@ -89,12 +89,12 @@ pub fn line_figures(method: Method, charge: Charge, share: Fraction?) -> LineFig
     == tax_on(method, less_share(charge.entry(), share?.value())).rounded(method.tax_mode)
 
   amount = charge.amount.rounded(method.mode)
-  off = share
+  own_share = share
     else return LineFigures { amount, share: Cents.of(0), tax: rounded_tax(method, charge) }
   LineFigures {
     amount,
-    share: off.rounded(method.mode),
-    tax: rounded_tax(method, charge.less(off)),
+    share: own_share.rounded(method.mode),
+    tax: rounded_tax(method, charge.less(own_share)),
   }
 }
 
@@ -136,12 +136,13 @@ fn discounted_amount(method: Method, item: Item) -> Fraction {
   claim result.value() == definition.after_discount(method, item)
 
   full = item.quantity.times(item.unit_price)
-  match (item.discount, method.round_discounts) {
+  match (item.discount_terms, method.round_discounts) {
     (:no_discount, _) | (_, :with_amount) | (:fixed(_), :each_unit) => item.exact_amount()
-    (:fixed(off), :separately) => to_cent(method, full).minus(off.exact())
-    (:share(off), :separately) => to_cent(method, full).minus(to_cent(method, full.times(off)))
-    (:share(off), :each_unit) =>
-      item.quantity.times(to_cent(method, item.unit_price.reduced_by(off)))
+    (:fixed(cents), :separately) => to_cent(method, full).minus(cents.exact())
+    (:percentage(rate), :separately) =>
+      to_cent(method, full).minus(to_cent(method, full.times(rate)))
+    (:percentage(rate), :each_unit) =>
+      item.quantity.times(to_cent(method, item.unit_price.reduced_by(rate)))
   }
 }
 
@@ -149,18 +150,18 @@ fn to_cent(method: Method, amount: Fraction) -> Fraction { amount.rounded(method
 
 fn exact_tax(method: Method, charge: Charge) -> Fraction {
   // At 20%, the tax is 20/100 of an amount that excludes it, and 20/120 of one that includes it.
-  spec rate = charge.tax_rate.share
+  spec rate = charge.tax_rate.fraction
   spec whole = rate.bottom() + if method.prices is :inclusive { rate.top() } else { 0 }
   claim result.equals(charge.amount.top() * rate.top(), charge.amount.bottom() * whole)
   claim result.value() == tax_on(method, charge.entry())
 
-  share = charge.tax_rate.share
+  fraction = charge.tax_rate.fraction
   match method.prices {
-    :exclusive => charge.amount.times(share)
+    :exclusive => charge.amount.times(fraction)
     :inclusive => {
-      with_tax = Fraction.of(1).plus(share)
-      proof ratio.division_associates(charge.amount.value(), share.value(), with_tax.value())
-      charge.amount.times(share).divided_by(with_tax)
+      with_tax = Fraction.of(1).plus(fraction)
+      proof ratio.division_associates(charge.amount.value(), fraction.value(), with_tax.value())
+      charge.amount.times(fraction).divided_by(with_tax)
     }
   }
 }

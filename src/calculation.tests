@@ -1,9 +1,9 @@
 import ./exact { Mode }
 import ./helpers { inclusive, item, on_total, per_line, unrounded }
-import ./rules { AmountRounding, DiscountRounding, Prices, TaxRounding }
+import ./rules { DiscountRounding }
 
 fn totals(method: Method, items: [Item]) -> Text {
-  figures = recalculate(method, Coupon {}, items)
+  figures = recalculate(method, SharedTerms {}, items)
   "{figures.net} + {figures.tax} = {figures.total}"
 }
 
@@ -38,15 +38,15 @@ test "a discount is rounded with the amount, separately or on each unit" {
     (DiscountRounding.each_unit, "3.39"),
   )
   method = Method { ..per_line(), round_discounts }
-  expect "{recalculate(method, Coupon {}, [item("3", "1.25", off: "10%")]).net}" == expected
-  expect "{recalculate(method, Coupon {}, [item("3", "1.25", off: "0.50")]).net}" == "3.25"
+  expect "{recalculate(method, SharedTerms {}, [item("3", "1.25", terms: "10%")]).net}" == expected
+  expect "{recalculate(method, SharedTerms {}, [item("3", "1.25", terms: "0.50")]).net}" == "3.25"
 }
 
 // The model counts in fixed fractions of a cent, and shares no arithmetic with the code.
 type Tenths = Int where -50 <= it <= 50
 type Mills = Int where -3000 <= it <= 30_000
 type Percent = Int where 1 <= it <= 100
-type PlainDiscount = nothing | percent(Percent) | cents(i8)
+type PlainTerms = nothing | percent(Percent) | cents(i8)
 
 table Rate      | percent: Int {
   zero          | 0
@@ -59,7 +59,7 @@ table Rate      | percent: Int {
 data PlainItem {
   quantity: Tenths,
   price: Mills,
-  discount: PlainDiscount,
+  terms: PlainTerms,
   rate: Rate,
   is_discountable: Bool,
 }
@@ -87,34 +87,34 @@ fn model_snap(parts: Int, mode: Mode) -> Int {
 
 fn model_amount(method: Method, plain: PlainItem) -> Int {
   var amount = plain.quantity * plain.price * 100
-  off = match plain.discount {
+  saving = match plain.terms {
     :nothing => 0
     :percent(percent) => plain.quantity * plain.price * percent
     :cents(count) => Int(count) * parts_per_cent
   }
 
-  if method.round_discounts is :separately and plain.discount is not :nothing {
-    amount = model_snap(amount, method.mode) - model_snap(off, method.mode)
-  } else if method.round_discounts is :each_unit and plain.discount is :percent(percent) {
+  if method.round_discounts is :separately and plain.terms is not :nothing {
+    amount = model_snap(amount, method.mode) - model_snap(saving, method.mode)
+  } else if method.round_discounts is :each_unit and plain.terms is :percent(percent) {
     amount = model_snap(plain.price * (100 - percent) * 10, method.mode) * plain.quantity / 10
   } else {
-    amount -= off
+    amount -= saving
   }
 
   if method.round_amounts is :each_line { model_snap(amount, method.mode) } else { amount }
 }
 
 // Returns each line's share times `scale`, and then that scale, which keeps exact shares whole.
-fn model_shares(method: Method, off: PlainDiscount, sizes: [Int]) -> (List<Int>, Int) {
+fn model_shares(method: Method, terms: PlainTerms, sizes: [Int]) -> (List<Int>, Int) {
   sum = sizes.sum()
-  whole = match off {
+  whole = match terms {
     :nothing => 0
     :percent(percent) => sum * percent / 100
     :cents(count) => min(Int(count).abs() * parts_per_cent, sum)
   }
 
   if sum == 0 { return (sizes, 1) }
-  match (method.share_discount, off) {
+  match (method.share_discount, terms) {
     (:exact, :percent(percent)) => (sizes.map(size => size * percent), 100)
     (:exact, _) => (sizes.map(size => size * whole), sum)
     (:each_line, :percent(percent)) =>
@@ -148,10 +148,10 @@ fn model_tax(method: Method, charges: [PlainCharge], scale: Int) -> Int {
   model_round(parts, i128(scale) * parts_per_cent * tax_scale, method.tax_mode)
 }
 
-fn model(method: Method, off: PlainDiscount, items: [PlainItem]) -> Figures {
+fn model(method: Method, terms: PlainTerms, items: [PlainItem]) -> Figures {
   sizes =
     items.map(plain => if plain.is_discountable { max(model_amount(method, plain), 0) } else { 0 })
-  (shares, scale) = model_shares(method, off, sizes)
+  (shares, scale) = model_shares(method, terms, sizes)
   charges = List.filled_by(items.size, index => PlainCharge {
     amount: model_amount(method, items[index]) * scale - shares[index],
     rate: items[index].rate,
@@ -181,40 +181,40 @@ fn PlainItem.item(self, sign: Int = 1) -> Item {
   Item {
     quantity: Fraction.of(sign * @quantity, 10),
     unit_price: Fraction.of(@price, 1000),
-    discount: @discount.discount(sign),
-    tax_rate: TaxRate { code: @rate.name, share: Fraction.of(@rate.percent, 100) },
+    discount_terms: @terms.signed(sign),
+    tax_rate: TaxRate { code: @rate.name, fraction: Fraction.of(@rate.percent, 100) },
     is_discountable: @is_discountable,
   }
 }
 
-fn PlainDiscount.discount(self, sign: Int) -> samples.Discount {
+fn PlainTerms.signed(self, sign: Int) -> samples.DiscountTerms {
   match self {
     :nothing => :no_discount
-    :percent(percent) => :share(Fraction.of(percent, 100))
+    :percent(percent) => :percentage(Fraction.of(percent, 100))
     :cents(count) => :fixed(Cents.of(sign * Int(count)))
   }
 }
 
-fn figures_of(method: Method, off: PlainDiscount, items: [PlainItem], sign: Int = 1) -> Figures {
-  coupon = Coupon { off: off.discount(sign), is_credit: sign < 0 }
-  recalculate(method, coupon, items.map(plain => plain.item(sign)))
+fn figures_of(method: Method, terms: PlainTerms, items: [PlainItem], sign: Int = 1) -> Figures {
+  shared = SharedTerms { terms: terms.signed(sign), is_credit: sign < 0 }
+  recalculate(method, shared, items.map(plain => plain.item(sign)))
 }
 
 test "every method agrees with a plain model" (
   method: Method,
-  off: PlainDiscount,
+  terms: PlainTerms,
   items: List<PlainItem>,
 ) {
-  expect figures_of(method, off, items) == model(method, off, items)
+  expect figures_of(method, terms, items) == model(method, terms, items)
 }
 
 test "negative quantities reverse every total" (
   method: Method,
-  off: PlainDiscount,
+  terms: PlainTerms,
   items: List<PlainItem>,
 ) {
-  sold = figures_of(method, off, items)
-  returned = figures_of(method, off, items, sign: -1)
+  sold = figures_of(method, terms, items)
+  returned = figures_of(method, terms, items, sign: -1)
   expect sold.discount.plus(returned.discount) == Cents.of(0)
   expect sold.net.plus(returned.net) == Cents.of(0)
   expect sold.tax.plus(returned.tax) == Cents.of(0)

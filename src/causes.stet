@@ -1,10 +1,10 @@
 // Looks for the reason why a stated figure isn't the expected one. A cause never changes a verdict.
 import ./calculation { Charge, Figures, add_up, charge_for, recalculate }
-import ./comparison { Difference, Figure, differences, expected_at }
+import ./comparison { Difference, differences, expected_at }
 import ./double_discount { Way }
 import ./exact { Cents }
 import ./rules { Method }
-import ./samples { Coupon, Document, Item, Line }
+import ./samples { Document, Item, Line, SharedTerms }
 import ./sharing
 
 pub type Cause =
@@ -17,24 +17,24 @@ pub data Miss { difference: Difference, cause: Cause }
 pub fn misses(method: Method, document: Document) -> List<Miss> {
   // Looking for causes neither hides a difference nor adds one.
   claim result.map(miss => miss.difference)
-    == differences(document, recalculate(method, document.coupon(), document.items()))
+    == differences(document, recalculate(method, document.shared_terms(), document.items()))
   claim comparison.are_unexplained(method, document, result.map(miss => miss.difference))
   claim result.is_empty() == comparison.follows(document, method)
 
   found = comparison.unexplained(method, document)
   if found.is_empty() { return [] }
 
-  (coupon, items) = (document.coupon(), document.items())
+  (shared, items) = (document.shared_terms(), document.items())
   as_stated =
-    figures_for(method, coupon, items, document.lines.map(line => stated_charge(method, line)))
+    figures_for(method, shared, items, document.lines.map(line => stated_charge(method, line)))
   restated = with_stated_discount(method, document, found)
-  doubled = with_discounts_twice(method, coupon, items, as_stated)
-    + with_discount_lines_twice(method, coupon, items, as_stated)
-  coupon_twice = with_coupon_twice(method, document, found, as_stated)
+  lines_twice = with_discounts_twice(method, shared, items, as_stated)
+    + with_discount_lines_twice(method, shared, items, as_stated)
+  document_twice = with_document_discount_twice(method, document, found, as_stated)
   found.map(difference => {
     // An amount is before its share, so the document's discount can't account for it.
-    is_twice = is_given_by(doubled, difference)
-      or (difference.figure is not :line_amount(_) and is_given_by(coupon_twice, difference))
+    is_twice = is_given_by(lines_twice, difference)
+      or (difference.figure is not :line_amount(_) and is_given_by(document_twice, difference))
     cause: Cause = if is_carried(difference, method, document, as_stated, restated) {
       :carried
     } else if is_twice {
@@ -54,11 +54,11 @@ fn is_given_by(outcomes: [Figures], difference: Difference) -> Bool {
 // What the method gives if the items have these charges.
 fn figures_for(
   method: Method,
-  coupon: Coupon,
+  shared: SharedTerms,
   items: [Item],
   take charges: List<Charge>,
 ) -> Figures {
-  shares = sharing.shares(method, coupon, items, charges)
+  shares = sharing.shares(method, shared, items, charges)
   add_up(method, charges, shares)
 }
 
@@ -79,15 +79,15 @@ fn stated_charge(method: Method, line: Line) -> Charge {
 // Returns the figures for each way of applying the lines' own discounts twice.
 fn with_discounts_twice(
   method: Method,
-  coupon: Coupon,
+  shared: SharedTerms,
   items: [Item],
   as_stated: Figures,
 ) -> List<Figures> {
-  if items.all(item => item.discount is :no_discount) { return [] }
+  if items.all(item => item.discount_terms is :no_discount) { return [] }
 
   savings = exact.sum_cents(items.map(item => double_discount.saving(method, item)))
   var outcomes = Way.all.map(way => {
-    figures_for(method, coupon, items, items.map(item => double_discount.charge(method, item, way)))
+    figures_for(method, shared, items, items.map(item => double_discount.charge(method, item, way)))
   })
 
   outcomes.push(less_after_tax(as_stated, savings))
@@ -98,34 +98,34 @@ fn with_discounts_twice(
 // invoice, and positive on a credit note. Returns the figures if all such lines are counted again.
 fn with_discount_lines_twice(
   method: Method,
-  coupon: Coupon,
+  shared: SharedTerms,
   items: [Item],
   as_stated: Figures,
 ) -> List<Figures> {
-  sign = -coupon.sign()
+  sign = -shared.sign()
   discounts = items.filter(item => item.exact_amount().sign() == sign)
   if discounts.is_empty() or items.all(item => item.exact_amount().sign() != -sign) { return [] }
 
   savings = exact.sum(discounts.map(item => charge_for(method, item).amount)).negated()
   [
-    recalculate(method, coupon, items + discounts),
+    recalculate(method, shared, items + discounts),
     less_after_tax(as_stated, savings.rounded(method.mode)),
   ]
 }
 
 // Returns the figures for each way of applying the document's discount twice.
-fn with_coupon_twice(
+fn with_document_discount_twice(
   method: Method,
   document: Document,
   found: [Difference],
   as_stated: Figures,
 ) -> List<Figures> {
-  if document.off is :no_discount { return [] }
+  if document.discount_terms is :no_discount { return [] }
 
-  (coupon, items) = (document.coupon(), document.items())
+  (shared, items) = (document.shared_terms(), document.items())
   var outcomes: List<Figures> = [less_after_tax(as_stated, as_stated.discount)]
   for charges in possible_charges(method, document, found) {
-    for shares in double_discount.shares(method, coupon, items, charges) {
+    for shares in double_discount.shares(method, shared, items, charges) {
       outcomes.push(add_up(method, copy charges, shares))
     }
   }
@@ -136,11 +136,12 @@ fn with_coupon_twice(
 // If the document's `discount` is wrong, returns the figures with that as its `discount_amount`.
 fn with_stated_discount(method: Method, document: Document, found: [Difference]) -> List<Figures> {
   wrong = found.first_where(difference => difference.figure is :discount) else return []
-  if wrong.stated.sign() == -document.coupon().sign() { return [] }
+  if wrong.stated.sign() == -document.shared_terms().sign() { return [] }
 
-  (coupon, items) = (Coupon { ..document.coupon(), off: :fixed(wrong.stated) }, document.items())
+  shared = SharedTerms { ..document.shared_terms(), terms: :fixed(wrong.stated) }
+  items = document.items()
   possible_charges(method, document, found)
-    .map(charges => figures_for(method, coupon, items, charges))
+    .map(charges => figures_for(method, shared, items, charges))
 }
 
 // Returns the method's charges for the lines, and also the stated ones if those differ.
@@ -154,8 +155,13 @@ fn possible_charges(method: Method, document: Document, found: [Difference]) -> 
 }
 
 // Takes an amount off the totals and leaves the tax alone. The result says nothing about the lines.
-fn less_after_tax(figures: Figures, off: Cents) -> Figures {
-  Figures { ..figures, lines: [], net: figures.net.minus(off), total: figures.total.minus(off) }
+fn less_after_tax(figures: Figures, amount: Cents) -> Figures {
+  Figures {
+    ..figures,
+    lines: [],
+    net: figures.net.minus(amount),
+    total: figures.total.minus(amount),
+  }
 }
 
 // `as_stated` is what the method gives if each line's amount is taken as it stands, and

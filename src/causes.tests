@@ -1,5 +1,5 @@
 import ./helpers {
-  cents, credit_note, discount, inclusive, issued, item, on_total, per_line, unrounded,
+  cents, credit_note, inclusive, issued, item, on_total, per_line, terms_of, unrounded,
 }
 
 fn causes_of(method: Method, document: Document) -> Text {
@@ -39,16 +39,16 @@ test "when prices include tax, a wrong tax is carried into the net" {
 
 test "a discount that's applied twice is found on its own line" {
   method = each(per_line(), on_total(), inclusive(), unrounded())
-  (charged, off) = each(("81", "10%"), ("80", "10%"), ("70", "15.00"))
-  var document = issued(method, [item("1", "50", off: "20%"), item("1", charged)])
-  document.lines[1].item = item("4", "25", off)
+  (charged, terms) = each(("81", "10%"), ("80", "10%"), ("70", "15.00"))
+  var document = issued(method, [item("1", "50", terms: "20%"), item("1", charged)])
+  document.lines[1].item = item("4", "25", terms)
   expect causes_of(method, document)
     == "line_amount(1) discount_twice, line_tax(1) carried, net carried, tax carried, total carried"
 }
 
 test "a cent away from a double discount isn't called one" {
   var document = issued(per_line(), [item("1", "81.01", rate: "0")])
-  document.lines[0].item = item("4", "25", off: "10%", rate: "0")
+  document.lines[0].item = item("4", "25", terms: "10%", rate: "0")
   expect causes_of(per_line(), document) == "line_amount(0) unknown, net carried, total carried"
 }
 
@@ -58,7 +58,7 @@ test "discounts that are taken off the totals again are found, before or after t
     ("125", "27.50", "152.50", "net discount_twice, total carried"),
     ("137.50", "27.50", "152.50", "total discount_twice"),
   )
-  right = issued(per_line(), [item("1", "100", off: "10%"), item("1", "50", off: "2.50")])
+  right = issued(per_line(), [item("1", "100", terms: "10%"), item("1", "50", terms: "2.50")])
   document = Document { ..right, net: cents(net), tax: cents(tax), total: cents(total) }
   expect causes_of(per_line(), document) == expected
 }
@@ -70,7 +70,7 @@ test "a discount on the whole invoice that's taken off the totals again is found
 }
 
 test "tax on an amount that was discounted twice is found" {
-  right = issued(per_line(), [item("1", "100", off: "10%")])
+  right = issued(per_line(), [item("1", "100", terms: "10%")])
   var document = Document { ..right, tax: cents("16.20"), total: cents("106.20") }
   document.lines[0].tax = cents("16.20")
   expect causes_of(per_line(), document) == "line_tax(0) discount_twice, tax carried, total carried"
@@ -79,8 +79,12 @@ test "tax on an amount that was discounted twice is found" {
 test "a document's discount that's doubled or compounded is found, and the rest follows" (
   method: Method,
 ) {
-  (taken, off) = each(("20%", "10%"), ("19%", "10%"), ("30.00", "15.00"))
-  document = Document { ..issued(method, [item("4", "25")], off: taken), off: discount(off) }
+  (taken, terms) = each(("20%", "10%"), ("19%", "10%"), ("30.00", "15.00"))
+  document = Document {
+    ..issued(method, [item("4", "25")], terms: taken),
+    discount_terms: terms_of(terms),
+  }
+
   expect causes_of(method, document)
     == "line_share(0) carried, line_tax(0) carried, discount discount_twice, " + all_carried
 }
@@ -92,10 +96,13 @@ type Prices = List<Price> where 1 <= it.size <= 4
 type Repeat = whole_discount | each_share | second_pass
 
 // Returns what an add-on issues if it takes its own results through the discount once more.
-fn discounted_again(method: Method, once: Document, off: Str, repeat: Repeat) -> Document {
+fn discounted_again(method: Method, once: Document, terms: Str, repeat: Repeat) -> Document {
   if repeat is :whole_discount {
     twice = once.discount_taken().plus(once.discount_taken())
-    return Document { ..issued(method, once.items(), "A", "{twice}", once.credits), off: once.off }
+    return Document {
+      ..issued(method, once.items(), "A", "{twice}", once.credits),
+      discount_terms: once.discount_terms,
+    }
   }
 
   reduced = once.lines.map(line => {
@@ -104,7 +111,8 @@ fn discounted_again(method: Method, once: Document, off: Str, repeat: Repeat) ->
     item("1", "{line.amount.minus(taken)}")
   })
 
-  again = issued(method, reduced, "A", if repeat is :each_share { "0%" } else { off }, once.credits)
+  again =
+    issued(method, reduced, "A", if repeat is :each_share { "0%" } else { terms }, once.credits)
   var document = Document { ..once, net: again.net, tax: again.tax, total: again.total }
   for index, edit line in document.lines {
     second = again.lines[index]
@@ -125,10 +133,10 @@ test "a document's discount that's applied twice leaves nothing unexplained, at 
   // Exact shares aren't rounded, so repeating them is doubling or compounding the discount.
   repeat = if method.share_discount is :exact { Repeat.whole_discount } else { each(Repeat.all) }
   sign = if is_credit { "-" } else { "" }
-  off = each("10%", "12.5%", "{sign}1.00")
+  terms = each("10%", "12.5%", "{sign}1.00")
   items = prices.map(price => item("{sign}1", "{Cents.of(price)}"))
-  once = issued(method, items, "A", off, credits: if is_credit { "B" } else { none })
-  var document = discounted_again(method, once, off, repeat)
+  once = issued(method, items, "A", terms, credits: if is_credit { "B" } else { none })
+  var document = discounted_again(method, once, terms, repeat)
   if has_wrong_amount { document.lines[0].item = item("{sign}1", "200") }
 
   unexplained = misses(method, document).filter(miss => miss.cause is :unknown)
@@ -137,15 +145,19 @@ test "a document's discount that's applied twice leaves nothing unexplained, at 
 }
 
 test "the rest follows from any other discount, or from none, but that's unexplained" {
-  (taken, off) = each(("10.50", "10%"), ("0.00", "10%"), ("10.00", ""))
-  document = Document { ..issued(per_line(), [item("4", "25")], off: taken), off: discount(off) }
+  (taken, terms) = each(("10.50", "10%"), ("0.00", "10%"), ("10.00", ""))
+  document = Document {
+    ..issued(per_line(), [item("4", "25")], terms: taken),
+    discount_terms: terms_of(terms),
+  }
+
   expect causes_of(per_line(), document)
     == "line_share(0) carried, line_tax(0) carried, discount unknown, " + all_carried
 }
 
 test "nothing follows from a discount of the wrong sign" {
-  taken = issued(per_line(), [item("4", "25", rate: "0")], off: "5.00")
-  document = Document { ..taken, off: discount("10%"), discount: cents("-5") }
+  taken = issued(per_line(), [item("4", "25", rate: "0")], terms: "5.00")
+  document = Document { ..taken, discount_terms: terms_of("10%"), discount: cents("-5") }
   expect causes_of(per_line(), document)
     == "line_share(0) unknown, discount unknown, net unknown, total carried"
 }
@@ -153,8 +165,8 @@ test "nothing follows from a discount of the wrong sign" {
 test "a wrong amount is carried into the discount, and is never put down to it" {
   (taken, cause) = each(("10%", "carried"), ("20%", "discount_twice"), ("12%", "unknown"))
   var document = Document {
-    ..issued(per_line(), [item("1", "110")], off: taken),
-    off: discount("10%"),
+    ..issued(per_line(), [item("1", "110")], terms: taken),
+    discount_terms: terms_of("10%"),
   }
 
   document.lines[0].item = item("1", "100")
@@ -165,9 +177,9 @@ test "a wrong amount is carried into the discount, and is never put down to it" 
 
 test "a line's discount that's applied twice is still found under the document's" {
   (sold, twice) =
-    each((item("1", "100", off: "10%"), item("1", "81")), (item("1", "-10"), item("1", "-20")))
-  right = issued(per_line(), [item("1", "50"), sold], off: "50%")
-  wrong = issued(per_line(), [item("1", "50"), twice], off: "50%")
+    each((item("1", "100", terms: "10%"), item("1", "81")), (item("1", "-10"), item("1", "-20")))
+  right = issued(per_line(), [item("1", "50"), sold], terms: "50%")
+  wrong = issued(per_line(), [item("1", "50"), twice], terms: "50%")
   document = Document { ..right, net: wrong.net, tax: wrong.tax, total: wrong.total }
   expect causes_of(per_line(), document) == "net discount_twice, tax discount_twice, total carried"
 }
@@ -176,31 +188,31 @@ type Dollars = Int where 1 <= it <= 40
 
 test "a discount that comes off the totals twice is found, however it's written" (
   method: Method,
-  off: Dollars,
+  dollars: Dollars,
   is_credit: Bool,
   is_after_tax: Bool,
 ) {
   sign = if is_credit { "-" } else { "" }
   goods = item("{sign}1", "100")
   items: List<Item> = each(
-    [item("{sign}1", "100", off: "{off}%")],
-    [item("{sign}1", "100", off: "{sign}{off}")],
-    [goods, item("{sign}1", "{-off}")],
-    [item("{sign}1", "{1 - off}"), goods, item("{sign}1", "-1")],
+    [item("{sign}1", "100", terms: "{dollars}%")],
+    [item("{sign}1", "100", terms: "{sign}{dollars}")],
+    [goods, item("{sign}1", "{-dollars}")],
+    [item("{sign}1", "{1 - dollars}"), goods, item("{sign}1", "-1")],
   )
 
   right = Document { ..issued(method, items), credits: if is_credit { "B" } else { none } }
   twice = issued(
     method,
     if items.size == 1 {
-      [item("{sign}1", "{100 - 2 * off}")]
+      [item("{sign}1", "{100 - 2 * dollars}")]
     } else {
       items + items.filter(line => line != goods)
     },
   )
 
   document = if is_after_tax {
-    Document { ..right, total: right.total.minus(cents("{sign}{off}")) }
+    Document { ..right, total: right.total.minus(cents("{sign}{dollars}")) }
   } else {
     Document { ..right, net: twice.net, tax: twice.tax, total: twice.total }
   }
@@ -224,8 +236,8 @@ test "misses are never all put down to each other" (
   errors: [Error; 10],
   has_net: Bool,
 ) {
-  items = [item("3", "1.255", off: "10%"), item("1", "0.994", rate: "5")]
-  var document = issued(method, items, off: each("", "15%", "1.00"))
+  items = [item("3", "1.255", terms: "10%"), item("1", "0.994", rate: "5")]
+  var document = issued(method, items, terms: each("", "15%", "1.00"))
   for index, edit line in document.lines {
     line.amount = line.amount.plus(Cents.of(errors[index]))
     line.tax = line.tax?.plus(Cents.of(errors[index + 2]))

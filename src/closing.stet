@@ -181,7 +181,7 @@ fn Goods.has(self, line: Line) -> Bool {
   claim result == remainder.is_among(self, line)
 
   match self {
-    :taxed => line.item.tax_rate.share.sign() > 0
+    :taxed => line.item.tax_rate.fraction.sign() > 0
     :discounted(method) =>
       line.item.is_discountable and charge_for(method, line.item).amount.sign() > 0
   }
@@ -256,10 +256,11 @@ fn Ledger.post(edit self, take note: read Document, position: Size, goods: Goods
 fn may_take_what_is_left(invoice: Document, note: Document) -> Bool {
   claim result == remainder.may_take_what_is_left(invoice, note)
 
-  match note.off {
+  match note.discount_terms {
     :no_discount => true
-    :share(rate) => invoice.off is :share(given) and rate.minus(given).sign() == 0
-    :fixed(off) => off.minus(note.discount_taken()).sign() == 0
+    :percentage(rate) =>
+      invoice.discount_terms is :percentage(given) and rate.minus(given).sign() == 0
+    :fixed(cents) => cents.minus(note.discount_taken()).sign() == 0
   }
 }
 

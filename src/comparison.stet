@@ -42,7 +42,7 @@ pub spec fn are_unexplained(method: Method, document: Document, found: [Differen
 }
 
 pub fn explains(method: Method, document: Document) -> Bool {
-  claim result == states(document, recalculate(method, document.coupon(), document.items()))
+  claim result == states(document, recalculate(method, document.shared_terms(), document.items()))
   claim result == follows(document, method)
 
   unexplained(method, document).is_empty()
@@ -53,7 +53,7 @@ pub fn unexplained(method: Method, document: Document) -> List<Difference> {
   claim result.is_empty() == follows(document, method)
 
   items = document.items()
-  expected = recalculate(method, document.coupon(), items)
+  expected = recalculate(method, document.shared_terms(), items)
   prove items.map(item => definition.entry_for(method, item))
     == document.lines.map(line => definition.entry_for(method, line.item))
   prove every figure: Figure {

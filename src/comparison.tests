@@ -15,7 +15,7 @@ test "one cent in any figure is found, and nothing else is" {
   )
   error = Cents.of(each(1, -1))
   var document =
-    issued(per_line(), [item("2", "5"), item("1", "30", off: "10%")], off: each("", "5%"))
+    issued(per_line(), [item("2", "5"), item("1", "30", terms: "10%")], terms: each("", "5%"))
   expect explains(per_line(), document)
 
   match figure {
@@ -29,7 +29,7 @@ test "one cent in any figure is found, and nothing else is" {
     :total => document.total = document.total.plus(error)
   }
 
-  found = differences(document, recalculate(per_line(), document.coupon(), document.items()))
+  found = differences(document, recalculate(per_line(), document.shared_terms(), document.items()))
   expect found.map(one => (one.figure, one.stated.minus(one.expected))) == [(figure, error)]
   expect not explains(per_line(), document)
 }

@@ -196,7 +196,7 @@ fn mismatch(line: Line, credit: Line, is_line_settled: Bool, place: NoteLine) ->
   if line.amount.sign() == 0 and credit.amount.sign() != 0 { return :credits_free_line(place) }
 
   // A fixed discount seldom divides evenly, so the last return may take what's left of it.
-  if line.item.discount is :fixed(_) and is_line_settled { return none }
+  if line.item.discount_terms is :fixed(_) and is_line_settled { return none }
   if has_other_discount(line, credit) { return :other_discount(place) }
   if has_discount_twice(line, credit) { return :discount_twice(place) }
   none
@@ -208,7 +208,7 @@ fn has_other_discount(line: Line, credit: Line) -> Bool {
   claim result == reversal.changes_discount(line, credit)
 
   (sold, returned) = (line.item, credit.item)
-  sold.discount is not :no_discount
+  sold.discount_terms is not :no_discount
     and is_same_size(sold.unit_price, returned.unit_price)
     and not refunds_cost(line, credit)
 }
@@ -217,10 +217,11 @@ fn has_other_discount(line: Line, credit: Line) -> Bool {
 fn has_discount_twice(line: Line, credit: Line) -> Bool {
   claim result == reversal.repeats_discount(line, credit)
 
-  (:share(off), :share(again)) = (line.item.discount, credit.item.discount) else return false
-  if off.minus(again).sign() != 0 { return false }
+  (:percentage(rate), :percentage(again)) =
+    (line.item.discount_terms, credit.item.discount_terms) else return false
+  if rate.minus(again).sign() != 0 { return false }
 
-  (discounted, price) = (line.item.unit_price.reduced_by(off), credit.item.unit_price)
+  (discounted, price) = (line.item.unit_price.reduced_by(rate), credit.item.unit_price)
   is_discounted_price = is_same_size(discounted, price)
     or is_same_size(discounted.rounded(:down).exact(), price)
     or is_same_size(discounted.rounded(:up).exact(), price)
@@ -244,7 +245,7 @@ fn refunds_cost(line: Line, credit: Line) -> Bool {
 
 // Whether `credited` is less than a cent from cancelling the returned units' share of `paid`.
 fn is_pro_rata(sold: Item, paid: Fraction, returned: Item, credited: Fraction) -> Bool {
-  claim result == reversal.cancels_share(sold, paid.value(), returned, credited.value())
+  claim result == reversal.is_pro_rata(sold, paid.value(), returned, credited.value())
 
   // Both sides are multiplied by the units that were sold, since there may be none to divide by.
   units = sold.quantity.abs()
@@ -324,7 +325,7 @@ fn is_near_share(kept: Cents, due: Fraction, credit_count: Int) -> Bool {
 fn stated_rate(invoice: Document) -> Fraction {
   claim result.value() == reversal.stated_rate(invoice)
 
-  if invoice.off is :share(rate) { return rate }
+  if invoice.discount_terms is :percentage(rate) { return rate }
   amounts = invoice.lines.map(line => if takes_part(line) { line.amount } else { Cents.of(0) })
 
   sum = exact.sum_cents(amounts)

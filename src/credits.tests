@@ -6,11 +6,11 @@ import ./helpers {
 import ./rules { Method }
 
 fn invoice() -> Document {
-  issued(per_line(), [item("3", "10", off: "10%"), item("1", "40", rate: "5")])
+  issued(per_line(), [item("3", "10", terms: "10%"), item("1", "40", rate: "5")])
 }
 
 fn full_credit() -> Document {
-  credit_note([item("-3", "10", off: "10%"), item("-1", "40", rate: "5")])
+  credit_note([item("-3", "10", terms: "10%"), item("-1", "40", rate: "5")])
 }
 
 fn outline(fault: Fault) -> Text {
@@ -35,7 +35,7 @@ expect audit([invoice(), full_credit()]).is_clean()
 expect audit([full_credit(), invoice()]).is_clean()
 
 test "either the quantity or the price can be negative, and lines can come in any order" {
-  var note = credit_note([item("1", "-40", rate: "5"), item("-3", "10", off: "10%")])
+  var note = credit_note([item("1", "-40", rate: "5"), item("-3", "10", terms: "10%")])
   note.lines[0].credits_line = 1
   note.lines[1].credits_line = 0
   expect audit([invoice(), note]).is_clean()
@@ -62,7 +62,7 @@ test "a credit note that's rounded another way leaves a cent" {
 test "a forgotten discount, line or sign is found on its line" {
   expect faults_in([invoice(), credit_note([item("-3", "10"), item("-1", "40", rate: "5")])])
     == "other_discount 0, line_amount(0) -3.00, line_tax(0) -0.60, net -3.00, tax -0.60, total -3.60"
-  expect faults_in([invoice(), credit_note([item("-3", "10", off: "10%")])])
+  expect faults_in([invoice(), credit_note([item("-3", "10", terms: "10%")])])
     == "line_amount(1) 40.00, line_tax(1) 2.00, net 40.00, tax 2.00, total 42.00"
   expect faults_in([invoice(), credit_note(invoice().items())])
     .starts_with("charges_again 0, charges_again 1, line_amount(0) 54.00")
@@ -86,15 +86,15 @@ test "a credit note may leave out its lines' tax" {
 }
 
 test "partial credit notes may give back some of an invoice, or all of it" {
-  one_unit = partial([item("-1", "10", off: "10%")])
-  rest = partial([item("-2", "10", off: "10%"), item("-1", "40", rate: "5")])
+  one_unit = partial([item("-1", "10", terms: "10%")])
+  rest = partial([item("-2", "10", terms: "10%"), item("-1", "40", rate: "5")])
   expect audit([invoice(), one_unit]).is_clean()
   expect audit([invoice(), partial([item("-1", "2.50")])]).is_clean()
   expect audit([invoice(), one_unit, rest]).is_clean()
 }
 
 test "partial credit notes can't together give back more than a line charged" {
-  two_units = partial([item("-2", "10", off: "10%")])
+  two_units = partial([item("-2", "10", terms: "10%")])
   expect faults_in([invoice(), two_units, two_units]) == "line_amount(0) -9.00, line_tax(0) -1.80"
 }
 
@@ -108,22 +108,22 @@ test "a partial credit note can't ignore a discount" {
 test "returned units can't lose a fixed discount, or get a smaller one or one that's doubled" {
   (sold_with, returned_with) =
     each(("50.00", ""), ("50%", "1%"), ("20.00", "10.00"), ("20.00", "-20.00"), ("10%", "19%"))
-  sold = issued(per_line(), [item("10", "10", off: sold_with)])
-  expect faults_in([sold, partial([item("-5", "10", off: returned_with)])]) == "other_discount 0"
+  sold = issued(per_line(), [item("10", "10", terms: sold_with)])
+  expect faults_in([sold, partial([item("-5", "10", terms: returned_with)])]) == "other_discount 0"
 }
 
 test "a credit that's discounted twice and has another fault keeps just that one" {
-  expect faults_in([invoice(), partial([item("-1", "9", off: "10%")])]) == "discount_twice 0"
-  expect faults_in([invoice(), partial([item("-1", "9", off: "10%", rate: "5")])])
+  expect faults_in([invoice(), partial([item("-1", "9", terms: "10%")])]) == "discount_twice 0"
+  expect faults_in([invoice(), partial([item("-1", "9", terms: "10%", rate: "5")])])
     == "other_tax_code 0"
-  expect faults_in([invoice(), partial([item("1", "9", off: "10%")])])
+  expect faults_in([invoice(), partial([item("1", "9", terms: "10%")])])
     .starts_with("charges_again 0, line_amount(0)")
 }
 
 test "the last unit that's returned may take what's left of a fixed discount" {
-  sold = issued(per_line(), [item("6", "10", off: "1.00", rate: "0")])
-  earlier = List.filled(5, partial([item("-1", "10", off: "-0.17", rate: "0")]))
-  last = partial([item("-1", "10", off: "-0.15", rate: "0")])
+  sold = issued(per_line(), [item("6", "10", terms: "1.00", rate: "0")])
+  earlier = List.filled(5, partial([item("-1", "10", terms: "-0.17", rate: "0")]))
+  last = partial([item("-1", "10", terms: "-0.15", rate: "0")])
   expect audit([sold] + earlier + [last]).is_clean()
 }
 
@@ -170,30 +170,30 @@ test "a partial credit note can't give back too much net, even if its total fits
 }
 
 test "a discount is reversed as the net is, and a missing one counts as 0.00" {
-  sold = issued(per_line(), [item("10", "10", rate: "0")], off: "10.00")
-  note = credit_note([item("-10", "10", rate: "0")], off: "-10.00")
+  sold = issued(per_line(), [item("10", "10", rate: "0")], terms: "10.00")
+  note = credit_note([item("-10", "10", rate: "0")], terms: "-10.00")
   expect audit([sold, note]).is_clean()
   expect faults_in([sold, Document { ..note, discount: none }]) == "discount 10.00"
   expect faults_in([Document { ..sold, discount: none }, note]) == "discount -10.00"
-  expect faults_in([sold, partial([item("-5", "10", rate: "0")], off: "-10.01")])
+  expect faults_in([sold, partial([item("-5", "10", rate: "0")], terms: "-10.01")])
     == "discount -0.01"
 }
 
 test "credits keep their share at any price, to a cent for each, plus one" {
-  sold = issued(per_line(), [item("10", "10")], off: each("10%", "10.00"))
+  sold = issued(per_line(), [item("10", "10")], terms: each("10%", "10.00"))
   (count, gap) = (each(1..=3), each(-5..=5))
   kept = Cents.of(gap - 70 * count)
-  last = partial([item("1", "-7")], off: "{Cents.of(gap - 70)}")
-  notes = List.filled(count - 1, partial([item("-1", "7")], off: "-0.70")) + [last]
+  last = partial([item("1", "-7")], terms: "{Cents.of(gap - 70)}")
+  notes = List.filled(count - 1, partial([item("-1", "7")], terms: "-0.70")) + [last]
   expect faults_in([sold] + notes)
     == if gap.abs() <= count + 1 { "" } else { "other_share {kept} {Cents.of(-70 * count)}" }
 }
 
 test "the credits so far keep their share, even if the next note makes up the gap" {
-  sold = issued(per_line(), [item("10", "10")], off: each("10%", "10.00"))
+  sold = issued(per_line(), [item("10", "10")], terms: each("10%", "10.00"))
   (count, gap) = (each(1..=3), each(-5..=5))
-  notes = List.filled(count - 1, partial([item("-1", "7")], off: "-0.70"))
-    + [gap, -gap].map(error => partial([item("1", "-7")], off: "{Cents.of(error - 70)}"))
+  notes = List.filled(count - 1, partial([item("-1", "7")], terms: "-0.70"))
+    + [gap, -gap].map(error => partial([item("1", "-7")], terms: "{Cents.of(error - 70)}"))
   (kept, due) = (Cents.of(gap - 70 * count), Cents.of(-70 * count))
   expect faults_in([sold] + notes)
     == if gap.abs() <= count + 1 { "" } else { "other_share {kept} {due}" }
@@ -229,30 +229,31 @@ test "the first notes that break the limits get the rows of a partial credit, an
 }
 
 test "the share that's due is only rounded to be shown" {
-  sold = issued(per_line(), [item("10", "10.05")], off: "10%")
+  sold = issued(per_line(), [item("10", "10.05")], terms: "10%")
   (kept, is_near) = each(("-0.98", false), ("-0.99", true), ("-1.02", true), ("-1.03", false))
-  expect faults_in([sold, partial([item("-1", "10.05")], off: kept)])
+  expect faults_in([sold, partial([item("-1", "10.05")], terms: kept)])
     == if is_near { "" } else { "other_share {kept} -1.01" }
 }
 
 test "only the credits of lines that take part have a share, or allow a cent" {
   postage = Item { ..item("1", "50"), is_discountable: false }
-  sold = issued(per_line(), [item("2", "50"), postage, item("2", "-5")], off: each("10%", "10.00"))
+  sold =
+    issued(per_line(), [item("2", "50"), postage, item("2", "-5")], terms: each("10%", "10.00"))
   back = [item("-1", "50"), item("-1", "50"), item("-1", "-5")]
-  expect faults_in([sold, partial(back, off: "-5.02")]) == ""
-  expect faults_in([sold, partial(back, off: "-5.03")]) == "other_share -5.03 -5.00"
+  expect faults_in([sold, partial(back, terms: "-5.02")]) == ""
+  expect faults_in([sold, partial(back, terms: "-5.03")]) == "other_share -5.03 -5.00"
 }
 
 test "a credit can't lose its share by saying that it isn't discountable" {
-  sold = issued(per_line(), [item("2", "50")], off: "10%")
-  note = partial([Item { ..item("-1", "50"), is_discountable: false }], off: "10%")
+  sold = issued(per_line(), [item("2", "50")], terms: "10%")
+  note = partial([Item { ..item("-1", "50"), is_discountable: false }], terms: "10%")
   expect faults_in([sold, note]) == "other_share 0.00 -5.00"
 }
 
 test "no share is due if no line takes part" {
   postage = Item { ..item("2", "50"), is_discountable: false }
-  sold = Document { ..issued(per_line(), [postage], off: "10.00"), discount: cents("10") }
-  expect faults_in([sold, partial([item("-1", "50")], off: "-5.00")]) == "other_share -5.00 0.00"
+  sold = Document { ..issued(per_line(), [postage], terms: "10.00"), discount: cents("10") }
+  expect faults_in([sold, partial([item("-1", "50")], terms: "-5.00")]) == "other_share -5.00 0.00"
 }
 
 // The claims only say whether there's a fault. This model says which ones, and where. Its amounts
@@ -394,7 +395,7 @@ data Sale { units: Units, dollars: Units, has_discount: Bool }
 type Sales = List<Sale> where 1 <= it.size <= 3
 
 fn Sale.item(self, units: Int) -> Item {
-  item("{units}", "{@dollars}", off: if @has_discount { "10%" } else { "" })
+  item("{units}", "{@dollars}", terms: if @has_discount { "10%" } else { "" })
 }
 
 test "units can be returned one by one, but no more than were sold" (sales: Sales) {
@@ -415,8 +416,8 @@ test "units can be returned one by one, but no more than were sold" (sales: Sale
 fn discounts_on(units: Int) -> List<(Text, Int)> {
   var discounts: List<(Text, Int)> = [("", 0)]
   for tenths in 1..=10 { discounts.push(("{10 * tenths}%", tenths * units)) }
-  for off in -10..=10 {
-    if off != 0 { discounts.push(("{Cents.of(off)}", off)) }
+  for saving in -10..=10 {
+    if saving != 0 { discounts.push(("{Cents.of(saving)}", saving)) }
   }
 
   discounts
@@ -425,12 +426,12 @@ fn discounts_on(units: Int) -> List<(Text, Int)> {
 test "discounted units that are returned at the list price get back what was paid for them" {
   units = each(1..=3)
   returned = each(0..=units)
-  for (sold_with, off) in discounts_on(units).filter(pair => 0 < pair.1 <= 10 * units) {
-    sold = issued(per_line(), [item("{units}", "0.10", off: sold_with, rate: "0")])
-    for (returned_with, credited_off) in discounts_on(-returned) {
-      (paid, refund) = (10 * units - off, 10 * returned + credited_off)
+  for (sold_with, saving) in discounts_on(units).filter(pair => 0 < pair.1 <= 10 * units) {
+    sold = issued(per_line(), [item("{units}", "0.10", terms: sold_with, rate: "0")])
+    for (returned_with, credited_saving) in discounts_on(-returned) {
+      (paid, refund) = (10 * units - saving, 10 * returned + credited_saving)
       is_within_a_cent = (refund * units - paid * returned).abs() < units
-      note = partial([item("{-returned}", "0.10", off: returned_with, rate: "0")])
+      note = partial([item("{-returned}", "0.10", terms: returned_with, rate: "0")])
       expect (sold_with, returned_with, audit([sold, note]).is_clean())
         == (sold_with, returned_with, is_within_a_cent)
     }
@@ -443,29 +444,34 @@ type Percent = Int where 1 <= it <= 60
 // The prices of a credit are in hundredths of a cent.
 test "units get back what was paid for them, at the list price or the discounted one" (
   price: Price,
-  off: Percent,
+  percent: Percent,
   units: Units,
   has_negative_price: Bool,
 ) {
-  sold = issued(per_line(), [item("20", "{Cents.of(price)}", off: "{off}%", rate: "0")])
-  discounted = price * (100 - off)
+  sold = issued(per_line(), [item("20", "{Cents.of(price)}", terms: "{percent}%", rate: "0")])
+  discounted = price * (100 - percent)
   nearby = [-1, 0, 1, 2].map(step => 100 * (discounted / 100 + step))
   for back in nearby + [100 * price, discounted - 1, discounted, discounted + 1] {
-    for (written, back_off) in [("{off}.0%", off), ("{off + 1}%", off + 1), ("", 0)] {
+    for (written, back_percent) in [
+      ("{percent}.0%", percent),
+      ("{percent + 1}%", percent + 1),
+      ("", 0),
+    ] {
       is_rounded = back % 100 == 0 and (back - discounted).abs() < 100
-      is_return = back == 100 * price or (back_off == off and (back == discounted or is_rounded))
+      is_return =
+        back == 100 * price or (back_percent == percent and (back == discounted or is_rounded))
 
       // A cent is 10,000 of these.
-      refund = units * back * (100 - back_off)
+      refund = units * back * (100 - back_percent)
       paid = (20 * discounted + 50) / 100
       is_fair = (refund - 100 * units * discounted).abs() < 10_000
         or (20 * ((refund + 5000) / 10_000) - units * paid).abs() < 20
 
       shown = "{back / 10_000}.{(back % 10_000).zero_pad(4)}"
       credit = if has_negative_price {
-        item("{units}", "-{shown}", off: written, rate: "0")
+        item("{units}", "-{shown}", terms: written, rate: "0")
       } else {
-        item("-{units}", shown, off: written, rate: "0")
+        item("-{units}", shown, terms: written, rate: "0")
       }
 
       expect (shown, written, audit([sold, partial([credit])]).is_clean())
@@ -493,13 +499,13 @@ type Shares = List<Share> where 1 <= it.size <= 4
 test "a fixed discount may be split in any way, if all its units and money come back" (
   shares: Shares,
 ) {
-  off = Cents.of(shares.sum())
-  notes = shares.map(share => partial([item("-1", "10", off: "{Cents.of(-share)}", rate: "0")]))
-  sold = issued(per_line(), [item("{shares.size}", "10", off: "{off}", rate: "0")])
+  whole = Cents.of(shares.sum())
+  notes = shares.map(share => partial([item("-1", "10", terms: "{Cents.of(-share)}", rate: "0")]))
+  sold = issued(per_line(), [item("{shares.size}", "10", terms: "{whole}", rate: "0")])
   expect audit([sold] + notes).is_clean()
 
   // The same money can't come back for fewer units than were sold.
-  more = item("{shares.size + 1}", "10", off: "{off.plus(cents("10"))}", rate: "0")
+  more = item("{shares.size + 1}", "10", terms: "{whole.plus(cents("10"))}", rate: "0")
   expect not audit([issued(per_line(), [more])] + notes).is_clean()
 }
 
@@ -513,12 +519,12 @@ test "a return that keeps its discount is accepted, however it's rounded" (
   share = Fraction.of(-returned, 7).rounded(method.mode)
   (sold_with, returned_with) = each(("12.5%", "12.5%"), ("1.00", "{share}"))
   back = if has_negative_price {
-    item("{returned}", "-{price}", off: returned_with)
+    item("{returned}", "-{price}", terms: returned_with)
   } else {
-    item("{-returned}", price, off: returned_with)
+    item("{-returned}", price, terms: returned_with)
   }
 
-  sold = issued(method, [item("7", price, off: sold_with)])
+  sold = issued(method, [item("7", price, terms: sold_with)])
   expect faults_in([sold, partial([back], method)]) == ""
 }
 

@@ -5,7 +5,7 @@ import ./comparison { Figure }
 import ./exact { Mode }
 import ./ratio { Ratio, total }
 import ./rules { Method, TaxRate }
-import ./samples { Coupon, Discount, Document, Item }
+import ./samples { DiscountTerms, Document, Item, SharedTerms }
 
 // A line's amount after its discount, as the method taxes it and adds it up.
 pub spec data Entry { amount: Ratio, tax_rate: TaxRate }
@@ -29,9 +29,9 @@ pub spec fn figure_at(method: Method, document: Document, figure: Figure) -> Int
   }
 }
 
-pub spec fn gives(method: Method, coupon: Coupon, items: [Item], figures: Figures) -> Bool {
+pub spec fn gives(method: Method, shared: SharedTerms, items: [Item], figures: Figures) -> Bool {
   entries = items.map(item => entry_for(method, item))
-  adds_up_to(method, entries, shares_for(method, coupon, items), figures)
+  adds_up_to(method, entries, shares_for(method, shared, items), figures)
 }
 
 pub spec fn entry_for(method: Method, item: Item) -> Entry {
@@ -47,52 +47,52 @@ pub spec fn after_discount(method: Method, item: Item) -> Ratio {
   quantity = item.quantity.value()
   price = item.unit_price.value()
   full = quantity.times(price)
-  match (method.round_discounts, item.discount) {
-    (:separately, :share(off)) =>
-      to_cent(method, full).minus(to_cent(method, full.times(off.value())))
-    (:separately, :fixed(off)) => to_cent(method, full).minus(Ratio.of(off.value(), 100))
-    (:each_unit, :share(off)) =>
-      quantity.times(to_cent(method, price.times(Ratio.of(1, 1).minus(off.value()))))
+  match (method.round_discounts, item.discount_terms) {
+    (:separately, :percentage(rate)) =>
+      to_cent(method, full).minus(to_cent(method, full.times(rate.value())))
+    (:separately, :fixed(cents)) => to_cent(method, full).minus(Ratio.of(cents.value(), 100))
+    (:each_unit, :percentage(rate)) =>
+      quantity.times(to_cent(method, price.times(Ratio.of(1, 1).minus(rate.value()))))
     else => item.value()
   }
 }
 
 pub spec fn shares_in(method: Method, document: Document) -> [Ratio] {
-  coupon = Coupon { off: document.off, is_credit: document.credits is not none }
-  shares_for(method, coupon, document.lines.map(line => line.item))
+  shared = SharedTerms { terms: document.discount_terms, is_credit: document.credits is not none }
+  shares_for(method, shared, document.lines.map(line => line.item))
 }
 
 // Each line's share of the document's discount. There are none if it has no discount.
-pub spec fn shares_for(method: Method, coupon: Coupon, items: [Item]) -> [Ratio] {
+pub spec fn shares_for(method: Method, shared: SharedTerms, items: [Item]) -> [Ratio] {
   opaque
 
-  claim result.size == if coupon.off is :no_discount { 0 } else { items.size }
+  claim result.size == if shared.terms is :no_discount { 0 } else { items.size }
 
-  if coupon.off is :no_discount { return [] }
-  scaled(shares_by_size(method, coupon.off, sizes_for(method, coupon, items)), sign_of(coupon))
+  if shared.terms is :no_discount { return [] }
+  scaled(shares_by_size(method, shared.terms, sizes_for(method, shared, items)), sign_of(shared))
 }
 
-pub spec fn sizes_for(method: Method, coupon: Coupon, items: [Item]) -> [Ratio] {
-  items.map(item => size_of(coupon, item, entry_for(method, item).amount))
+pub spec fn sizes_for(method: Method, shared: SharedTerms, items: [Item]) -> [Ratio] {
+  items.map(item => size_of(shared, item, entry_for(method, item).amount))
 }
 
-pub spec fn sign_of(coupon: Coupon) -> Ratio {
-  Ratio.of(if coupon.is_credit { -1 } else { 1 }, 1)
+pub spec fn sign_of(shared: SharedTerms) -> Ratio {
+  Ratio.of(if shared.is_credit { -1 } else { 1 }, 1)
 }
 
 // The size of a line's amount if it takes part in the discount, and otherwise zero.
-pub spec fn size_of(coupon: Coupon, item: Item, amount: Ratio) -> Ratio {
-  size = amount.times(sign_of(coupon))
+pub spec fn size_of(shared: SharedTerms, item: Item, amount: Ratio) -> Ratio {
+  size = amount.times(sign_of(shared))
   if item.is_discountable and size.top > 0 { size } else { Ratio.of(0, 1) }
 }
 
-pub spec fn shares_by_size(method: Method, off: Discount, sizes: [Ratio]) -> [Ratio] {
+pub spec fn shares_by_size(method: Method, terms: DiscountTerms, sizes: [Ratio]) -> [Ratio] {
   claim result.size == sizes.size
 
-  rate = rate_of(off, total(sizes))
-  match (method.share_discount, off) {
+  rate = rate_of(terms, total(sizes))
+  match (method.share_discount, terms) {
     (:exact, _) => scaled(sizes, rate)
-    (:each_line, :share(_)) => from_cents(in_cents(scaled(sizes, rate), method.mode))
+    (:each_line, :percentage(_)) => from_cents(in_cents(scaled(sizes, rate), method.mode))
     else => {
       weights = in_cents(sizes, method.mode)  // They're whole cents already.
       from_cents(apportioned(total(sizes).times(rate).rounded(method.mode), weights))
@@ -111,10 +111,10 @@ pub spec fn in_cents(amounts: [Ratio], mode: Mode) -> [Int] {
 pub spec fn from_cents(counts: [Int]) -> [Ratio] { counts.map(count => Ratio.of(count, 100)) }
 
 // The part of `sum` that a discount takes off. A fixed one takes at most all of it.
-pub spec fn rate_of(off: Discount, sum: Ratio) -> Ratio {
-  match off {
+pub spec fn rate_of(terms: DiscountTerms, sum: Ratio) -> Ratio {
+  match terms {
     :no_discount => Ratio.of(0, 1)
-    :share(rate) => rate.value()
+    :percentage(rate) => rate.value()
     :fixed(cents) => {
       size = Ratio.of(cents.value(), 100).abs()
       if size.minus(sum).top < 0 { size.divided_by(sum) } else { Ratio.of(1, 1) }
@@ -164,7 +164,7 @@ pub spec fn goes_first(remainders: [Int], one: Int, other: Int) -> Bool {
 pub spec fn shown(method: Method, share: Ratio?) -> Int { share?.rounded(method.mode) else 0 }
 
 pub spec fn less_share(entry: Entry, share: Ratio?) -> Entry {
-  if share is some(off) { Entry { ..entry, amount: entry.amount.minus(off) } } else { entry }
+  if share is some(taken) { Entry { ..entry, amount: entry.amount.minus(taken) } } else { entry }
 }
 
 pub spec fn less_shares(entries: [Entry], shares: [Ratio]) -> [Entry] {
@@ -216,12 +216,12 @@ pub spec fn tax_rounded_once(method: Method, entries: [Entry]) -> Int {
 }
 
 pub spec fn tax_on(method: Method, entry: Entry) -> Ratio {
-  entry.amount.times(tax_share(method, entry.tax_rate))
+  entry.amount.times(tax_fraction(method, entry.tax_rate))
 }
 
 // At 20%, the tax is 20/100 of an amount that excludes it, and 20/120 of one that includes it.
-pub spec fn tax_share(method: Method, tax_rate: TaxRate) -> Ratio {
-  rate = tax_rate.share.value()
+pub spec fn tax_fraction(method: Method, tax_rate: TaxRate) -> Ratio {
+  rate = tax_rate.fraction.value()
   if method.prices is :inclusive { rate.divided_by(Ratio.of(1, 1).plus(rate)) } else { rate }
 }
 

@@ -240,7 +240,7 @@ fn matches_in(document: Document, nearest: [Method], permitted: [Method]) -> Mat
 
   items = document.items()
   for method in permitted {
-    figures = recalculate(method, document.coupon(), items)
+    figures = recalculate(method, document.shared_terms(), items)
     for figure, stated in missed {
       if comparison.expected_at(figures, figure) == stated {
         matches.get_or_insert(figure, []).push(method.name)

@@ -2,7 +2,7 @@
 import ./calculation { Charge, charge_for }
 import ./exact { Cents, Fraction }
 import ./rules { Method }
-import ./samples { Coupon, Discount, Item }
+import ./samples { DiscountTerms, Item, SharedTerms }
 import ./sharing
 
 // The usual ways of making the mistake. Some differ from each other only by a cent.
@@ -15,49 +15,53 @@ pub type Way =
 
 // An item with no discount gets its usual charge.
 pub fn charge(method: Method, item: Item, way: Way) -> Charge {
-  charge_for(method, match item.discount {
+  charge_for(method, match item.discount_terms {
     :no_discount => item
-    :fixed(off) => Item { ..item, discount: :fixed(off.plus(off)) }
-    :share(off) => with_share_twice(method, item, off, way)
+    :fixed(cents) => Item { ..item, discount_terms: :fixed(cents.plus(cents)) }
+    :percentage(rate) => with_percentage_twice(method, item, rate, way)
   })
 }
 
 // How much the item's discount takes off its line.
 pub fn saving(method: Method, item: Item) -> Cents {
-  line_amount(method, Item { ..item, discount: :no_discount }).minus(line_amount(method, item))
+  line_amount(method, Item { ..item, discount_terms: :no_discount })
+    .minus(line_amount(method, item))
 }
 
 // Returns the lines' shares for each way of applying a document's discount twice. Ways often agree,
 // and are then listed once.
 pub fn shares(
   method: Method,
-  coupon: Coupon,
+  shared: SharedTerms,
   items: [Item],
   charges: [Charge],
 ) -> List<List<Fraction>> {
-  var larger: List<Discount> = match coupon.off {
+  var larger: List<DiscountTerms> = match shared.terms {
     :no_discount => return []
-    :fixed(off) => [:fixed(off.plus(off))]
-    :share(off) => [:share(off.plus(off)), :share(off.plus(off.reduced_by(off)))]
+    :fixed(cents) => [:fixed(cents.plus(cents))]
+    :percentage(rate) => [
+      :percentage(rate.plus(rate)),
+      :percentage(rate.plus(rate.reduced_by(rate))),
+    ]
   }
 
-  first = sharing.shares(method, coupon, items, charges)
+  first = sharing.shares(method, shared, items, charges)
   discount = exact.sum(first).rounded(method.mode)
   larger.push_unique(:fixed(discount.plus(discount)))
 
   reduced = List.filled_by(first.size, index => charges[index].less(first[index]))
-  second = sharing.shares(method, coupon, items, reduced)
+  second = sharing.shares(method, shared, items, reduced)
   var ways: List<List<Fraction>> = [first.map(share => share.plus(share))]
   ways.push_unique(List.filled_by(first.size, index => first[index].plus(second[index])))
-  for off in larger {
-    ways.push_unique(sharing.shares(method, Coupon { ..coupon, off }, items, charges))
+  for terms in larger {
+    ways.push_unique(sharing.shares(method, SharedTerms { ..shared, terms }, items, charges))
   }
 
   ways
 }
 
-fn with_share_twice(method: Method, item: Item, off: Fraction, way: Way) -> Item {
-  unit_price = item.unit_price.reduced_by(off)
+fn with_percentage_twice(method: Method, item: Item, rate: Fraction, way: Way) -> Item {
+  unit_price = item.unit_price.reduced_by(rate)
   whole_line = Item {
     ..item,
     quantity: Fraction.of(1),
@@ -68,8 +72,8 @@ fn with_share_twice(method: Method, item: Item, off: Fraction, way: Way) -> Item
     :on_unit_price => Item { ..item, unit_price }
     :on_rounded_price => Item { ..item, unit_price: unit_price.rounded(method.mode).exact() }
     :on_amount => whole_line
-    :doubled => Item { ..item, discount: :share(off.plus(off)) }
-    :subtracted_again => Item { ..whole_line, discount: :fixed(saving(method, item)) }
+    :doubled => Item { ..item, discount_terms: :percentage(rate.plus(rate)) }
+    :subtracted_again => Item { ..whole_line, discount_terms: :fixed(saving(method, item)) }
   }
 }
 

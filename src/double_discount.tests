@@ -5,8 +5,8 @@ fn amounts(sold: Item) -> Text {
 }
 
 // Once discounted, a unit is 1.125 and the line is 3.38, which saves 0.37.
-expect amounts(item("3", "1.25", off: "10%")) == "3.04 3.05 3.04 3.00 3.01"
-expect amounts(item("-3", "1.25", off: "10%")) == "-3.04 -3.05 -3.04 -3.00 -3.01"
-expect amounts(item("1", "1.05", off: "10%")) == "0.85 0.86 0.86 0.84 0.85"
-expect amounts(item("3", "1.25", off: "0.50")) == "2.75 2.75 2.75 2.75 2.75"
+expect amounts(item("3", "1.25", terms: "10%")) == "3.04 3.05 3.04 3.00 3.01"
+expect amounts(item("-3", "1.25", terms: "10%")) == "-3.04 -3.05 -3.04 -3.00 -3.01"
+expect amounts(item("1", "1.05", terms: "10%")) == "0.85 0.86 0.86 0.84 0.85"
+expect amounts(item("3", "1.25", terms: "0.50")) == "2.75 2.75 2.75 2.75 2.75"
 expect amounts(item("3", "1.25")) == "3.75 3.75 3.75 3.75 3.75"

@@ -193,12 +193,12 @@ pub fn Fraction.divided_by(self, other: Fraction) -> Fraction {
   }
 }
 
-// Takes off a share, such as 0.1 for 10%.
-pub fn Fraction.reduced_by(self, share: Fraction) -> Fraction {
-  claim result.equals(@top() * (share.bottom() - share.top()), @bottom() * share.bottom())
-  claim result.value() == @value().times(Ratio.of(1, 1).minus(share.value()))
+// Takes off a percentage, such as 0.1 for 10%.
+pub fn Fraction.reduced_by(self, rate: Fraction) -> Fraction {
+  claim result.equals(@top() * (rate.bottom() - rate.top()), @bottom() * rate.bottom())
+  claim result.value() == @value().times(Ratio.of(1, 1).minus(rate.value()))
 
-  @times(Fraction.of(1).minus(share))
+  @times(Fraction.of(1).minus(rate))
 }
 
 pub fn Fraction.rounded(self, mode: Mode) -> Cents {

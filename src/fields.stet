@@ -23,8 +23,8 @@ pub spec fn holds_cents(node: Node, amount: Cents?) -> Bool {
   }
 }
 
-pub spec fn holds_percentage(node: Node, share: Fraction) -> Bool {
-  written(node) is some(percent) and share.value() == percent.times(Ratio.of(1, 100))
+pub spec fn holds_percentage(node: Node, fraction: Fraction) -> Bool {
+  written(node) is some(percent) and fraction.value() == percent.times(Ratio.of(1, 100))
 }
 
 // Reads a number, in quotes or not, from its digits. It never passes through a float.
@@ -52,7 +52,7 @@ pub fn optional_cents(node: Node) -> Cents? {
   if node.has_value() { cents(node) } else { none }
 }
 
-// Reads a percentage as a share of one, so that 20 is 0.2.
+// Reads a percentage as a fraction of one, so that 20 is 0.2.
 pub fn percentage(node: Node) -> Fraction {
   claim if succeeds { holds_percentage(node, result) and result.sign() >= 0 }
 

@@ -2,7 +2,7 @@
 import ./calculation
 import ./exact { Cents, Fraction }
 import ./rules { Method, TaxRate }
-import ./samples { Coupon, Discount, Document, Item, Line }
+import ./samples { DiscountTerms, Document, Item, Line, SharedTerms }
 
 pub fn number(text: Str) -> Fraction { Fraction.read(text) else panic("the test gives a number") }
 
@@ -40,24 +40,24 @@ pub fn inclusive() -> Method {
 
 pub fn three_methods() -> List<Method> { [per_line(), on_total(), inclusive()] }
 
-// `off` is a percentage such as "10%", or an amount such as "1.50".
-pub fn discount(off: Str) -> Discount {
-  if off.is_empty() {
+// `terms` is a percentage such as "10%", or an amount such as "1.50".
+pub fn terms_of(terms: Str) -> DiscountTerms {
+  if terms.is_empty() {
     :no_discount
-  } else if off.strip_suffix("%") is some(share) {
-    :share(percent(share))
+  } else if terms.strip_suffix("%") is some(rate) {
+    :percentage(percent(rate))
   } else {
-    :fixed(cents(off))
+    :fixed(cents(terms))
   }
 }
 
 // The rate is its own tax code.
-pub fn item(quantity: Str, unit_price: Str, off: Str = "", rate: Str = "20") -> Item {
+pub fn item(quantity: Str, unit_price: Str, terms: Str = "", rate: Str = "20") -> Item {
   Item {
     quantity: number(quantity),
     unit_price: number(unit_price),
-    discount: discount(off),
-    tax_rate: TaxRate { code: rate, share: percent(rate) },
+    discount_terms: terms_of(terms),
+    tax_rate: TaxRate { code: rate, fraction: percent(rate) },
   }
 }
 
@@ -66,25 +66,25 @@ pub fn issued(
   method: Method,
   items: [Item],
   id: Str = "A",
-  off: Str = "",
+  terms: Str = "",
   credits: Text? = none,
 ) -> Document {
-  coupon = Coupon { off: discount(off), is_credit: credits is not none }
-  figures = calculation.recalculate(method, coupon, items)
+  shared = SharedTerms { terms: terms_of(terms), is_credit: credits is not none }
+  figures = calculation.recalculate(method, shared, items)
   lines = List.filled_by(items.size, index => Line {
     description: none,
     item: items[index],
     amount: figures.lines[index].amount,
-    discount_share: if off.is_empty() { none } else { figures.lines[index].share },
+    discount_share: if terms.is_empty() { none } else { figures.lines[index].share },
     tax: figures.lines[index].tax,
   })
 
   Document {
     id,
     credits,
-    off: coupon.off,
+    discount_terms: shared.terms,
     lines,
-    discount: if off.is_empty() { none } else { figures.discount },
+    discount: if terms.is_empty() { none } else { figures.discount },
     net: figures.net,
     tax: figures.tax,
     total: figures.total,
@@ -95,12 +95,12 @@ pub fn issued(
 pub fn telling_items() -> List<Item> { List.filled(3, item("1", "1.03")) }
 
 // Returns a credit note for the invoice "A".
-pub fn credit_note(items: [Item], method: Method = per_line(), off: Str = "") -> Document {
-  issued(method, items, id: "C", off, credits: "A")
+pub fn credit_note(items: [Item], method: Method = per_line(), terms: Str = "") -> Document {
+  issued(method, items, id: "C", terms, credits: "A")
 }
 
-pub fn partial(items: [Item], method: Method = per_line(), off: Str = "") -> Document {
-  Document { ..credit_note(items, method, off), is_partial: true }
+pub fn partial(items: [Item], method: Method = per_line(), terms: Str = "") -> Document {
+  Document { ..credit_note(items, method, terms), is_partial: true }
 }
 
 // A return of 3 x 1.03, one unit at a time. The tax is 0.62, and a unit's is usually 0.21. The last

@@ -2,9 +2,9 @@
 // the file says, with no document or line left out.
 import json { Node }
 import ./fields { holds_cents, holds_percentage, written }
-import ./ratio { Ratio }
+import ./ratio
 import ./rules { Method, Rules, TaxRate }
-import ./samples { AddOn, Discount, Document, Line }
+import ./samples { AddOn, DiscountTerms, Document, Line }
 
 pub spec fn is_add_on(node: Node, permitted: Rules, add_on: AddOn) -> Bool {
   documents = node.at("documents")
@@ -26,13 +26,13 @@ pub spec fn is_document(node: Node, tax_rates: Map<Text, TaxRate>, document: Doc
   holds_text(node.at("id"), document.id)
     and holds_text(node.at("credits"), document.credits)
     and document.is_partial == (node.at("partial").value() is :bool(true))
-    and is_discount(node, document.off)
-    and (if document.off is :fixed(cents) {
+    and are_terms(node, document.discount_terms)
+    and (if document.discount_terms is :fixed(cents) {
       (cents.value() > 0) == (document.credits is none)
     } else {
       true
     })
-    and (document.off is :no_discount or document.discount is not none)
+    and (document.discount_terms is :no_discount or document.discount is not none)
     and holds_cents(node.at("discount"), document.discount)
     and holds_cents(node.at("net"), document.net)
     and holds_cents(node.at("tax"), document.tax)
@@ -50,7 +50,7 @@ pub spec fn is_line(node: Node, tax_rates: Map<Text, TaxRate>, line: Line) -> Bo
   opaque
   written(node.at("quantity")) == some(line.item.quantity.value())
     and written(node.at("unit_price")) == some(line.item.unit_price.value())
-    and is_discount(node, line.item.discount)
+    and are_terms(node, line.item.discount_terms)
     and (node.at("tax_code").text() returns code and tax_rates.get(code) == line.item.tax_rate)
     and (node.at("discountable").opt_bool() returns flag
       and line.item.is_discountable == (flag != false))
@@ -61,16 +61,16 @@ pub spec fn is_line(node: Node, tax_rates: Map<Text, TaxRate>, line: Line) -> Bo
       and (number else 0) == (line.credits_line else -1) + 1)
 }
 
-pub spec fn is_discount(node: Node, discount: Discount) -> Bool {
+pub spec fn are_terms(node: Node, terms: DiscountTerms) -> Bool {
   opaque
   percent = node.at("discount_percent")
   amount = node.at("discount_amount")
-  match discount {
+  match terms {
     :no_discount => is_nothing(percent) and is_nothing(amount)
-    :share(off) => holds_percentage(percent, off)
-      and 0 < off.value().top <= off.value().bottom
+    :percentage(rate) => holds_percentage(percent, rate)
+      and 0 < rate.value().top <= rate.value().bottom
       and is_nothing(amount)
-    :fixed(off) => holds_cents(amount, off) and off.value() != 0 and is_nothing(percent)
+    :fixed(cents) => holds_cents(amount, cents) and cents.value() != 0 and is_nothing(percent)
   }
 }
 

@@ -4,9 +4,7 @@ part proofs/closed_figures
 import ./calculation {
   Charge, Figures, LineFigures, charge_for, entries_of, line_figures, with_totals,
 }
-import ./closing {
-  ClosedInvoice, ClosedLine, Closing, Place, are_at, are_closings, is_at, is_closing,
-}
+import ./closing { ClosedInvoice, ClosedLine, Closing, Place, are_at, are_closings, is_closing }
 import ./comparison { differences, follows }
 import ./definition { shares_in }
 import ./exact { Cents, Fraction }
@@ -43,9 +41,14 @@ pub fn Basis.new(method: Method, documents: [Document]) -> Basis {
 fn shares_of(method: Method, document: Document) -> Shares {
   claim values_of(result) == shares_in(method, document)
 
-  if document.off is :no_discount { return [] }
+  if document.discount_terms is :no_discount { return [] }
   items = document.items()
-  sharing.shares(method, document.coupon(), items, items.map(item => charge_for(method, item)))
+  sharing.shares(
+    method,
+    document.shared_terms(),
+    items,
+    items.map(item => charge_for(method, item)),
+  )
 }
 
 // Whether the document at `index` is a credit note that takes what's left.
@@ -228,7 +231,7 @@ fn usual_row(method: Method, item: Item, share: Fraction?) -> Row {
   charge = charge_for(method, item)
   Row {
     figures: line_figures(method, charge, share),
-    charge: if share is some(off) { charge.less(off) } else { charge },
+    charge: if share is some(taken) { charge.less(taken) } else { charge },
   }
 }
 
@@ -295,7 +298,7 @@ fn closing_charge(
   var charge = charge_for(method, item)
   if is_exact and method.round_amounts is :each_line { charge.amount = left.amount.exact() }
   if method.share_discount is not :exact { return charge.less(left.share.exact()) }
-  if share is some(off) { charge.less(off) } else { charge }
+  if share is some(taken) { charge.less(taken) } else { charge }
 }
 
 fn add_up(method: Method, rows: [Row], take discount: Cents) -> Figures {

@@ -90,10 +90,11 @@ pub spec fn with_stated(
 }
 
 pub spec fn may_take_what_is_left(invoice: Document, note: Document) -> Bool {
-  match note.off {
+  match note.discount_terms {
     :no_discount => true
-    :share(rate) => invoice.off is :share(given) and rate.value().minus(given.value()).top == 0
-    :fixed(off) => off.value() == discount_of(note)
+    :percentage(rate) =>
+      invoice.discount_terms is :percentage(given) and rate.value().minus(given.value()).top == 0
+    :fixed(cents) => cents.value() == discount_of(note)
   }
 }
 
@@ -302,7 +303,7 @@ pub spec fn credits_goods(goods: Goods, invoice: Document, notes: [Document]) ->
 pub spec fn is_among(goods: Goods, line: Line) -> Bool {
   opaque
   match goods {
-    :taxed => line.item.tax_rate.share.value().top > 0
+    :taxed => line.item.tax_rate.fraction.value().top > 0
     :discounted(method) => line.item.is_discountable and entry_for(method, line.item).amount.top > 0
   }
 }

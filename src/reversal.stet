@@ -140,24 +140,25 @@ pub spec fn can_credit(line: Line, credit: Line, is_line_settled: Bool) -> Bool 
     credit.amount.value() == 0 or credit.amount.value().sign() == -line.amount.value().sign()
   credit.item.tax_rate.code == line.item.tax_rate.code
     and goes_back
-    and ((line.item.discount is :fixed(_) and is_line_settled)
+    and ((line.item.discount_terms is :fixed(_) and is_line_settled)
       or not changes_discount(line, credit))
     and not repeats_discount(line, credit)
 }
 
 // Whether discounted units come back at the list price, for something other than what they cost.
 pub spec fn changes_discount(line: Line, credit: Line) -> Bool {
-  line.item.discount is not :no_discount
+  line.item.discount_terms is not :no_discount
     and is_same_size(line.item.unit_price.value(), credit.item.unit_price.value())
     and not refunds_cost(line, credit)
 }
 
 // The same, for units that come back at the discounted price with the line's percentage off that.
 pub spec fn repeats_discount(line: Line, credit: Line) -> Bool {
-  (:share(off), :share(again)) = (line.item.discount, credit.item.discount) else return false
-  discounted = line.item.unit_price.value().times(Ratio.of(1, 1).minus(off.value()))
+  (:percentage(rate), :percentage(again)) =
+    (line.item.discount_terms, credit.item.discount_terms) else return false
+  discounted = line.item.unit_price.value().times(Ratio.of(1, 1).minus(rate.value()))
   price = credit.item.unit_price.value()
-  off.value().minus(again.value()).top == 0
+  rate.value().minus(again.value()).top == 0
     and (is_same_size(discounted, price)
       or is_same_size(Ratio.of(discounted.rounded(:down), 100), price)
       or is_same_size(Ratio.of(discounted.rounded(:up), 100), price))
@@ -170,12 +171,12 @@ pub spec fn is_same_size(one: Ratio, other: Ratio) -> Bool { one.abs().minus(oth
 pub spec fn refunds_cost(line: Line, credit: Line) -> Bool {
   (sold, returned) = (line.item, credit.item)
   (paid, credited) = (Ratio.of(line.amount.value(), 100), Ratio.of(credit.amount.value(), 100))
-  cancels_share(sold, sold.value(), returned, returned.value())
-    or cancels_share(sold, paid, returned, credited)
+  is_pro_rata(sold, sold.value(), returned, returned.value())
+    or is_pro_rata(sold, paid, returned, credited)
 }
 
 // Whether paid * returned / sold + credited is less than a cent from zero.
-pub spec fn cancels_share(sold: Item, paid: Ratio, returned: Item, credited: Ratio) -> Bool {
+pub spec fn is_pro_rata(sold: Item, paid: Ratio, returned: Item, credited: Ratio) -> Bool {
   units = sold.quantity.value().abs()
   left = paid.times(returned.quantity.value().abs()).plus(credited.times(units))
   left.top == 0 or left.abs().minus(Ratio.of(1, 100).times(units)).top < 0
@@ -220,7 +221,7 @@ pub spec fn sharing_credits(lines: [Line], notes: [Document]) -> [Line] {
 pub spec fn takes_part(line: Line) -> Bool { line.item.is_discountable and line.amount.value() > 0 }
 
 pub spec fn stated_rate(invoice: Document) -> Ratio {
-  if invoice.off is :share(rate) { return rate.value() }
+  if invoice.discount_terms is :percentage(rate) { return rate.value() }
   sum = invoice.lines.sum(line => if takes_part(line) { line.amount.value() } else { 0 })
   if sum > 0 {
     Ratio.of(discount_of(invoice), 100).divided_by(Ratio.of(sum, 100))

@@ -1,6 +1,6 @@
 import ./exact { Cents }
 import ./helpers {
-  credit_note, discount, issued, item, on_total, partial, per_line, price_in_mills, telling_items,
+  credit_note, issued, item, on_total, partial, per_line, price_in_mills, telling_items, terms_of,
   unrounded,
 }
 import ./samples { Document, Item }
@@ -12,24 +12,24 @@ type Sales = List<Sale> where 1 <= it.size <= 3
 
 fn Sale.item(self, units: Int) -> Item {
   price = price_in_mills(@mills)
-  off = if @has_discount { "12.5%" } else { "" }
-  item("{units}", price, off, rate: if @is_reduced { "5.5" } else { "20" })
+  terms = if @has_discount { "12.5%" } else { "" }
+  item("{units}", price, terms, rate: if @is_reduced { "5.5" } else { "20" })
 }
 
 fn left_of(figures: [Cents]) -> Cents { Cents.of(0).minus(exact.sum_cents(figures)) }
 
-const coupons: List<Text> = ["", "7.5%"]
+const document_terms: List<Text> = ["", "7.5%"]
 
 // The units come back one by one, and the last note has a unit of each line and cancels each
 // figure.
-fn returned_in_parts(method: Method, sales: [Sale], off: Str) -> List<Document> {
+fn returned_in_parts(method: Method, sales: [Sale], terms: Str) -> List<Document> {
   var documents: List<Document> = [
-    issued(method, sales.map(sale => sale.item(sale.units)), "A", off),
+    issued(method, sales.map(sale => sale.item(sale.units)), "A", terms),
   ]
-  var last = partial(sales.map(sale => sale.item(-1)), method, off)
+  var last = partial(sales.map(sale => sale.item(-1)), method, terms)
 
   for index, sale in sales {
-    var note = partial([sale.item(-1)], method, off)
+    var note = partial([sale.item(-1)], method, terms)
     note.lines[0].credits_line = index
     documents.append(List.filled(sale.units - 1, note))
 
@@ -51,14 +51,14 @@ fn passes(method: Method, documents: [Document]) -> Bool {
 }
 
 test "an honest return in parts passes under any method" (method: Method, sales: Sales) {
-  expect passes(method, returned_in_parts(method, sales, each(coupons)))
+  expect passes(method, returned_in_parts(method, sales, each(document_terms)))
 }
 
 test "the last note of a return can't give back a cent more or less" (
   method: Method,
   sales: Sales,
 ) {
-  var documents = returned_in_parts(method, sales, each(coupons))
+  var documents = returned_in_parts(method, sales, each(document_terms))
   error = Cents.of(each(1, -1))
   edit last = documents[documents.size - 1]
   match each(0..6) {
@@ -90,12 +90,13 @@ fn Purchase.item(self, units: Int) -> Item {
 
 // The units come back one by one, and the postage is kept. The last note with a discounted unit
 // cancels the discount, and the last with a taxed one cancels the tax.
-fn returned_without_postage(method: Method, purchases: [Purchase], off: Str) -> List<Document> {
+fn returned_without_postage(method: Method, purchases: [Purchase], terms: Str) -> List<Document> {
   postage = Item { ..item("1", "5", rate: "0"), is_discountable: false }
-  invoice = issued(method, purchases.map(bought => bought.item(bought.units)) + [postage], "A", off)
+  invoice =
+    issued(method, purchases.map(bought => bought.item(bought.units)) + [postage], "A", terms)
   var documents: List<Document> = [invoice]
   for index, bought in purchases {
-    var notes = List.filled(bought.units, partial([bought.item(-1)], method, off))
+    var notes = List.filled(bought.units, partial([bought.item(-1)], method, terms))
     if method.share_discount is not :exact {
       lines = [copy invoice.lines[index]] + notes[1..].map(note => note.lines[0])
       share = left_of(lines.filter_map(line => line.discount_share))
@@ -132,7 +133,7 @@ test "a return that keeps only its postage may give back exactly the tax and the
   method: Method,
   purchases: Purchases,
 ) {
-  documents = returned_without_postage(method, purchases, each(coupons))
+  documents = returned_without_postage(method, purchases, each(document_terms))
   expect left_of(documents.map(document => document.tax)) == Cents.of(0)
   expect left_of(documents.map(document => document.discount_taken())) == Cents.of(0)
   expect passes(method, documents)
@@ -211,7 +212,7 @@ test "the last tax may go the other way, if the earlier ones were rounded past t
 }
 
 test "a return can't go on after the note that takes what's left" (method: Method, sales: Sales) {
-  documents = returned_in_parts(method, sales, each(coupons))
+  documents = returned_in_parts(method, sales, each(document_terms))
   expect not passes(method, documents + [documents[each(1, documents.size - 1)]])
 }
 
@@ -230,8 +231,8 @@ test "only a note whose own discount agrees may take what's left" {
     ("10%", "-0.11", false),
     ("0.32", "10%", false),
   )
-  documents[0].off = discount(sold_with)
-  documents[3].off = discount(returned_with)
+  documents[0].discount_terms = terms_of(sold_with)
+  documents[3].discount_terms = terms_of(returned_with)
   expect passes(per_line(), documents) == is_allowed
 }
 
@@ -242,10 +243,10 @@ test "a credit for part of a line passes at its own value, and never at the whol
   method: Method,
   units: Bulk,
   mills: Mills,
-  off: Percent,
+  percent: Percent,
 ) {
   price = price_in_mills(mills)
-  invoice = issued(method, [item("{units}", price, "{off}%", rate: "0")])
+  invoice = issued(method, [item("{units}", price, "{percent}%", rate: "0")])
   sold = invoice.lines[0]
 
   // These are the sums that could be taken for the whole line.
@@ -268,9 +269,9 @@ test "a lone mirror image passes under any method and discount" (
   sales: Sales,
   is_partial: Bool,
 ) {
-  (off, back) = each(("7.5%", "7.5%"), ("100%", "100%"), ("0.01", "-0.01"), ("7.77", "-7.77"))
+  (terms, back) = each(("7.5%", "7.5%"), ("100%", "100%"), ("0.01", "-0.01"), ("7.77", "-7.77"))
   twice = sales + sales  // so that remainders tie
-  invoice = issued(method, twice.map(sale => sale.item(sale.units)), "A", off)
+  invoice = issued(method, twice.map(sale => sale.item(sale.units)), "A", terms)
   note = credit_note(twice.map(sale => sale.item(-sale.units)), method, back)
   expect passes(method, [invoice, Document { ..note, is_partial }])
 }

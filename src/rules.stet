@@ -40,8 +40,8 @@ pub data Method {
   tax_mode: Mode,
 } where round_amounts is :each_line or share_discount is :exact
 
-// `share` is 0.2 for a rate of 20%.
-pub data TaxRate { code: Text, share: Fraction } where share.sign() >= 0
+// `fraction` is 0.2 for a rate of 20%.
+pub data TaxRate { code: Text, fraction: Fraction } where fraction.sign() >= 0
 
 pub data Rules { tax_rates: Map<Text, TaxRate>, methods: List<Method> }
 
@@ -72,7 +72,7 @@ spec fn are_rates_in(node: Node, tax_rates: Map<Text, TaxRate>) -> Bool {
   opaque
   node.entries() returns entries and every code, rate in tax_rates {
     rate.code == code and any entry in entries.list() {
-      entry.name == code and fields.holds_percentage(entry.value, rate.share)
+      entry.name == code and fields.holds_percentage(entry.value, rate.fraction)
     }
   }
 }
@@ -83,7 +83,7 @@ fn read_tax_rates(node: Node) -> Map<Text, TaxRate> {
   var tax_rates = Map<Text, TaxRate>()
   entries = node.entries().list()
   for entry in entries {
-    tax_rates[entry.name] = TaxRate { code: entry.name, share: fields.percentage(entry.value) }
+    tax_rates[entry.name] = TaxRate { code: entry.name, fraction: fields.percentage(entry.value) }
   }
 
   tax_rates

@@ -13,7 +13,7 @@ fn refusal(source: Str) -> Text {
 
 test "a rate is read exactly, in quotes or not" {
   rules = read(file_with(rate: each("8.875", `"8.875"`)))
-  expect rules.tax_rates["city"].share.times(Fraction.of(1000)).whole_cents() == Cents.of(8875)
+  expect rules.tax_rates["city"].fraction.times(Fraction.of(1000)).whole_cents() == Cents.of(8875)
 }
 
 test "a method's other choices have defaults" {

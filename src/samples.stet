@@ -3,23 +3,25 @@ import json { Node }
 import unicode
 import ./exact { Cents, Fraction }
 import ./fields
-import ./layout { are_lines, is_add_on, is_declaration, is_discount, is_document, is_line }
+import ./layout { are_lines, are_terms, is_add_on, is_declaration, is_document, is_line }
 import ./ratio { Ratio }
 import ./rules { Method, Rules, TaxRate }
 
-pub type Discount =
+// How a discount is to be worked out. A field that's just called `discount` is what it came to.
+pub type DiscountTerms =
   | no_discount
-  | share(Fraction)  // 0.1 for 10% off
-  | fixed(Cents)     // off the whole line or document, and not off each unit
+  | percentage(Fraction)  // 0.1 for 10% off
+  | fixed(Cents)          // off the whole line or document, and not off each unit
 
-// A discount on a whole document. On a credit note, it comes off the amounts that are below zero.
-pub data Coupon { off: Discount = :no_discount, is_credit: Bool = false }
+// A whole document's terms, with what it takes to share its discount among its lines. On a credit
+// note, that comes off the amounts that are below zero.
+pub data SharedTerms { terms: DiscountTerms = :no_discount, is_credit: Bool = false }
 
 // What was sold. It's all that a recalculation gets to see, so it can't copy a stated figure.
 pub data Item {
   quantity: Fraction,
   unit_price: Fraction,
-  discount: Discount,
+  discount_terms: DiscountTerms,
   tax_rate: TaxRate,
   is_discountable: Bool = true,
 }
@@ -36,11 +38,11 @@ pub data Line {
 
 pub data Document {
   id: Text,
-  credits: Text? = none,         // A credit note has the id of its invoice here.
-  is_partial: Bool = false,      // The credit note is only meant to reverse a part of that invoice.
-  off: Discount = :no_discount,  // on the whole document
+  credits: Text? = none,     // A credit note has the id of its invoice here.
+  is_partial: Bool = false,  // The credit note is only meant to reverse a part of that invoice.
+  discount_terms: DiscountTerms = :no_discount,
   lines: List<Line>,
-  discount: Cents? = none,  // what `off` is said to take off
+  discount: Cents? = none,  // what those terms are said to take off
   net: Cents?,
   tax: Cents,
   total: Cents,
@@ -197,9 +199,11 @@ fn read_declaration(node: Node, permitted: [Method]) -> Method? {
 
 pub fn Document.items(self) -> List<Item> { @lines.map(line => line.item) }
 
-pub fn Document.coupon(self) -> Coupon { Coupon { off: @off, is_credit: @credits is not none } }
+pub fn Document.shared_terms(self) -> SharedTerms {
+  SharedTerms { terms: @discount_terms, is_credit: @credits is not none }
+}
 
-pub fn Coupon.sign(self) -> Int {
+pub fn SharedTerms.sign(self) -> Int {
   if @is_credit { -1 } else { 1 }
 }
 
@@ -215,10 +219,10 @@ pub fn Document.discount_taken(self) -> Cents {
 // The item's value after its discount, with nothing rounded.
 pub spec fn Item.value(self) -> Ratio {
   full = @quantity.value().times(@unit_price.value())
-  match @discount {
+  match @discount_terms {
     :no_discount => full
-    :share(off) => full.times(Ratio.of(1, 1).minus(off.value()))
-    :fixed(off) => full.minus(Ratio.of(off.value(), 100))
+    :percentage(rate) => full.times(Ratio.of(1, 1).minus(rate.value()))
+    :fixed(cents) => full.minus(Ratio.of(cents.value(), 100))
   }
 }
 
@@ -226,10 +230,10 @@ pub fn Item.exact_amount(self) -> Fraction {
   claim result.value() == @value()
 
   full = @quantity.times(@unit_price)
-  match @discount {
+  match @discount_terms {
     :no_discount => full
-    :share(off) => full.reduced_by(off)
-    :fixed(off) => full.minus(off.exact())
+    :percentage(rate) => full.reduced_by(rate)
+    :fixed(cents) => full.minus(cents.exact())
   }
 }
 
@@ -246,15 +250,15 @@ fn read_document(node: Node, tax_rates: Map<Text, TaxRate>) -> Document {
   node.deny_unknown_names(document_fields)
   credits = if node.at("credits").has_value() { fields.name(node.at("credits")) } else { none }
   if credits is none { refuse_on_invoice(node.at("partial")) }
-  off = read_coupon(node, is_invoice: credits is none)
+  terms = read_document_terms(node, is_invoice: credits is none)
 
   Document {
     id: fields.name(node.at("id")),
     credits,
     is_partial: node.at("partial").opt_bool() else false,
-    off,
+    discount_terms: terms,
     lines: read_lines(node.at("lines"), tax_rates, is_invoice: credits is none),
-    discount: if off is :no_discount {
+    discount: if terms is :no_discount {
       fields.optional_cents(node.at("discount"))
     } else {
       fields.cents(node.at("discount"))
@@ -265,12 +269,12 @@ fn read_document(node: Node, tax_rates: Map<Text, TaxRate>) -> Document {
   }
 }
 
-fn read_coupon(document: Node, is_invoice: Bool) -> Discount {
-  claim if succeeds { is_discount(document, result) }
+fn read_document_terms(document: Node, is_invoice: Bool) -> DiscountTerms {
+  claim if succeeds { are_terms(document, result) }
   claim if succeeds and result is :fixed(cents) { (cents.value() > 0) == is_invoice }
 
-  off = read_discount(document)
-  if off is :fixed(cents) {
+  terms = read_terms(document)
+  if terms is :fixed(cents) {
     amount = document.at("discount_amount")
     if is_invoice and cents.sign() < 0 { fail amount.error("can't be negative on an invoice") }
     if not is_invoice and cents.sign() > 0 {
@@ -278,7 +282,7 @@ fn read_coupon(document: Node, is_invoice: Bool) -> Discount {
     }
   }
 
-  off
+  terms
 }
 
 fn read_lines(node: Node, tax_rates: Map<Text, TaxRate>, is_invoice: Bool) -> List<Line> {
@@ -309,7 +313,7 @@ fn read_line(node: Node, tax_rates: Map<Text, TaxRate>, is_invoice: Bool) -> Lin
     item: Item {
       quantity: fields.number(node.at("quantity")),
       unit_price: fields.number(node.at("unit_price")),
-      discount: read_discount(node),
+      discount_terms: read_terms(node),
       tax_rate,
       is_discountable: node.at("discountable").opt_bool() else true,
     },
@@ -321,18 +325,18 @@ fn read_line(node: Node, tax_rates: Map<Text, TaxRate>, is_invoice: Bool) -> Lin
 }
 
 // A discount of zero counts as none, since many add-ons fill in both columns on every line.
-fn read_discount(node: Node) -> Discount {
-  claim if succeeds { is_discount(node, result) }
+fn read_terms(node: Node) -> DiscountTerms {
+  claim if succeeds { are_terms(node, result) }
 
   percent = node.at("discount_percent")
-  share = if percent.has_value() { fields.percentage(percent) } else { Fraction.of(0) }
-  if share.minus(Fraction.of(1)).sign() > 0 { fail percent.error("can't be over 100") }
-  proof ratio.at_most_one(share.value())
+  rate = if percent.has_value() { fields.percentage(percent) } else { Fraction.of(0) }
+  if rate.minus(Fraction.of(1)).sign() > 0 { fail percent.error("can't be over 100") }
+  proof ratio.at_most_one(rate.value())
   amount = fields.optional_cents(node.at("discount_amount")) else Cents.of(0)
 
-  match (share.sign() != 0, amount.sign() != 0) {
+  match (rate.sign() != 0, amount.sign() != 0) {
     (false, false) => :no_discount
-    (true, false) => :share(share)
+    (true, false) => :percentage(rate)
     (false, true) => :fixed(amount)
     (true, true) => fail node.error("can't have both a discount_percent and a discount_amount")
   }

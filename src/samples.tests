@@ -9,7 +9,7 @@ fn file_of(name: Str, documents: Str) -> Text {
 }
 
 fn supplied_rules() -> Rules {
-  standard = TaxRate { code: "standard", share: Fraction.of(1, 5) }
+  standard = TaxRate { code: "standard", fraction: Fraction.of(1, 5) }
   Rules { tax_rates: Map.of_pairs([("standard", standard)]), methods: [per_line(), on_total()] }
 }
 
@@ -26,10 +26,10 @@ fn refusal(files: [Text]) -> Text {
 
 fn edited(from: Str, to: Str) -> List<Text> { [file_of("Acme", invoice.replace(from, to))] }
 
-fn with_discount(members: Str) -> List<Text> { edited(`"quantity"`, members + `, "quantity"`) }
+fn in_line(members: Str) -> List<Text> { edited(`"quantity"`, members + `, "quantity"`) }
 
-fn discount_of(members: Str) -> Discount {
-  gather(with_discount(members))[0].documents[0].lines[0].item.discount
+fn line_terms(members: Str) -> DiscountTerms {
+  gather(in_line(members))[0].documents[0].lines[0].item.discount_terms
 }
 
 test "a document is read with its stated figures" {
@@ -70,9 +70,9 @@ test "only what can be seen of a name tells add-ons apart" {
 }
 
 test "a discount is a percentage, an amount or nothing" {
-  expect discount_of(`"discount_percent": 0, "discount_amount": null`) is :no_discount
-  expect discount_of(`"discount_percent": 0, "discount_amount": 1.5`) == :fixed(Cents.of(150))
-  expect discount_of(`"discount_percent": 100`) is :share(all)
+  expect line_terms(`"discount_percent": 0, "discount_amount": null`) is :no_discount
+  expect line_terms(`"discount_percent": 0, "discount_amount": 1.5`) == :fixed(Cents.of(150))
+  expect line_terms(`"discount_percent": 100`) is :percentage(all)
     and all.whole_cents() == Cents.of(100)
 }
 
@@ -101,19 +101,21 @@ test "a figure has to be a plain decimal" {
 expect refusal(edited(`"net"`, `"nett"`))
   == "documents[0].nett isn't allowed here. Did you mean net?"
 
-expect refusal(with_discount(`"discount_percent": 100.01`))
+expect refusal(in_line(`"discount_percent": 100.01`))
   == "documents[0].lines[0].discount_percent can't be over 100"
 
-expect refusal(with_discount(`"discount_percent": 1, "discount_amount": 1`))
+expect refusal(in_line(`"discount_percent": 1, "discount_amount": 1`))
   == "documents[0].lines[0] can't have both a discount_percent and a discount_amount"
 
-fn with_coupon(members: Str) -> List<Text> { edited(`"net"`, members + `, "net"`) }
+fn in_document(members: Str) -> List<Text> { edited(`"net"`, members + `, "net"`) }
 
 test "a document's discount is read like a line's, with what it took off" {
-  document = gather(with_coupon(`"discount_amount": 5, "discount": 2.51`))[0].documents[0]
-  expect (document.off, document.discount) == (:fixed(Cents.of(500)), some(Cents.of(251)))
-  expect gather(with_coupon(`"discount_percent": 0, "discount_amount": 0`))[0].documents[0].off
-    is :no_discount
+  document = gather(in_document(`"discount_amount": 5, "discount": 2.51`))[0].documents[0]
+  expect (document.discount_terms, document.discount)
+    == (:fixed(Cents.of(500)), some(Cents.of(251)))
+  expect gather(
+    in_document(`"discount_percent": 0, "discount_amount": 0`)
+  )[0].documents[0].discount_terms is :no_discount
 }
 
 test "a document's discount has to be stated, and to have the right sign" {
@@ -132,17 +134,17 @@ test "a document's discount has to be stated, and to have the right sign" {
       " can't have both a discount_percent and a discount_amount",
     ),
   )
-  expect refusal(with_coupon(members)) == "documents[0]{problem}"
+  expect refusal(in_document(members)) == "documents[0]{problem}"
 }
 
 test "a line may state its share, and is discountable unless it says otherwise" {
   (written, expected) = each(("true", true), ("null", true), ("false", false))
   members = `"discount_share": 0.25, "discountable": ` + written
-  line = gather(with_discount(members))[0].documents[0].lines[0]
+  line = gather(in_line(members))[0].documents[0].lines[0]
   expect (line.discount_share, line.item.is_discountable) == (some(Cents.of(25)), expected)
 }
 
-expect refusal(with_discount(`"discountable": "no"`))
+expect refusal(in_line(`"discountable": "no"`))
   == "documents[0].lines[0].discountable must be true or false"
 
 test "a credit note names its invoice, and may name the lines that it credits" {

@@ -7,49 +7,54 @@ import ./definition
 import ./exact { Cents, Fraction, Mode }
 import ./ratio { Ratio, total }
 import ./rules { Method }
-import ./samples { Coupon, Discount, Item }
+import ./samples { DiscountTerms, Item, SharedTerms }
 
 pub spec fn values_of(amounts: [Fraction]) -> [Ratio] { amounts.map(amount => amount.value()) }
 
 // Returns a share for each item's charge, or no shares if there's no discount.
-pub fn shares(method: Method, coupon: Coupon, items: [Item], charges: [Charge]) -> List<Fraction> {
+pub fn shares(
+  method: Method,
+  shared: SharedTerms,
+  items: [Item],
+  charges: [Charge],
+) -> List<Fraction> {
   require charges.size == items.size
-  claim result.size == if coupon.off is :no_discount { 0 } else { items.size }
+  claim result.size == if shared.terms is :no_discount { 0 } else { items.size }
   claim if every index, item in items {
     charges[index].entry() == definition.entry_for(method, item)
   } {
-    values_of(result) == definition.shares_for(method, coupon, items)
+    values_of(result) == definition.shares_for(method, shared, items)
   }
 
-  if coupon.off is :no_discount { return [] }
+  if shared.terms is :no_discount { return [] }
 
-  sign = Fraction.of(coupon.sign())
+  sign = Fraction.of(shared.sign())
   sizes = List.filled_by(items.size, index => {
     size = charges[index].amount.times(sign)
     if items[index].is_discountable and size.sign() > 0 { size } else { Fraction.of(0) }
   })
 
   prove every index, item in items {
-    sizes[index].value() == definition.size_of(coupon, item, charges[index].amount.value())
+    sizes[index].value() == definition.size_of(shared, item, charges[index].amount.value())
   }
 
   prove if every index, item in items {
     charges[index].entry() == definition.entry_for(method, item)
   } {
-    values_of(sizes) == definition.sizes_for(method, coupon, items)
+    values_of(sizes) == definition.sizes_for(method, shared, items)
   }
 
-  scaled(by_size(method, coupon.off, sizes), sign)
+  scaled(by_size(method, shared.terms, sizes), sign)
 }
 
-fn by_size(method: Method, off: Discount, sizes: [Fraction]) -> List<Fraction> {
-  claim values_of(result) == definition.shares_by_size(method, off, values_of(sizes))
+fn by_size(method: Method, terms: DiscountTerms, sizes: [Fraction]) -> List<Fraction> {
+  claim values_of(result) == definition.shares_by_size(method, terms, values_of(sizes))
 
   sum = exact.sum(sizes)
-  rate = rate_of(off, sum)
-  match (method.share_discount, off) {
+  rate = rate_of(terms, sum)
+  match (method.share_discount, terms) {
     (:exact, _) => scaled(sizes, rate)
-    (:each_line, :share(_)) => as_fractions(rounded(scaled(sizes, rate), method.mode))
+    (:each_line, :percentage(_)) => as_fractions(rounded(scaled(sizes, rate), method.mode))
     else => {
       weights = rounded(sizes, method.mode)  // They're whole cents already.
       as_fractions(apportion(sum.times(rate).rounded(method.mode), weights))
@@ -76,12 +81,12 @@ fn as_fractions(amounts: [Cents]) -> List<Fraction> {
 }
 
 // The part of `sum` that a discount takes off.
-fn rate_of(off: Discount, sum: Fraction) -> Fraction {
-  claim result.value() == definition.rate_of(off, sum.value())
+fn rate_of(terms: DiscountTerms, sum: Fraction) -> Fraction {
+  claim result.value() == definition.rate_of(terms, sum.value())
 
-  match off {
+  match terms {
     :no_discount => Fraction.of(0)
-    :share(rate) => rate
+    :percentage(rate) => rate
     :fixed(cents) => {
       size = cents.exact().abs()
       if size.minus(sum).sign() < 0 { size.divided_by(sum) } else { Fraction.of(1) }

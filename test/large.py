@@ -270,7 +270,7 @@ def first_unexplained(method, invoice, notes, documents):
     return None
 
 
-def random_coupon(invoice, earlier, note):
+def random_terms(invoice, earlier, note):
     """It's usually near the note's share of the invoice's discount, or else what's left of that."""
     if not invoice["discount"]:
         return {}
@@ -308,7 +308,7 @@ def random_return(method, keeps_a_line=False):
     while credits:
         size = random.randint(1, 3)
         note = {"id": f"C{len(notes)}", "credits": "A", "partial": True, "lines": credits[:size]}
-        note.update(random_coupon(invoice, notes, note))
+        note.update(random_terms(invoice, notes, note))
         note, credits = with_usual_figures(note, method), credits[size:]
         ways = permitted_figures(invoice, notes, note, method)
         notes.append(ways[-1] if random.random() < 0.6 else random.choice(ways))

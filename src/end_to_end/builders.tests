@@ -77,10 +77,11 @@ pub fn line_json(
     + "\"tax_code\": \"{code}\"{members_json(more)}}"
 }
 
-// `off` is a percentage such as "10%", or an amount such as "1.50".
-pub fn coupon(off: Str, discount: Str) -> List<(Str, Str)> {
-  name = if off.ends_with("%") { "discount_percent" } else { "discount_amount" }
-  [(name, off.trim_suffix("%")), ("discount", discount)]
+// The members for a discount on a whole document, and what it's said to take off.
+// `terms` is a percentage such as "10%", or an amount such as "1.50".
+pub fn discounted(terms: Str, discount: Str) -> List<(Str, Str)> {
+  name = if terms.ends_with("%") { "discount_percent" } else { "discount_amount" }
+  [(name, terms.trim_suffix("%")), ("discount", discount)]
 }
 
 pub fn share(amount: Str) -> List<(Str, Str)> { [("discount_share", amount)] }

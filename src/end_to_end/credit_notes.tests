@@ -1,6 +1,6 @@
 // Credit notes that do or don't reverse their invoices, together and as they come.
 import server/scenarios
-import ./builders { coupon, document_json, expect_report, file_json, line_json }
+import ./builders { discounted, document_json, expect_report, file_json, line_json }
 import ./fixtures { each_line, either_rounding, of_line_two, sale_of_ten, spread, ten_percent }
 
 fn discounted_sale() -> Text {
@@ -9,11 +9,11 @@ fn discounted_sale() -> Text {
 
 fn sale_of_two() -> Text {
   sold = line_json("2", "100", "200.00")
-  document_json("INV-1", [sold], "_ 36.00 216.00", more: coupon("10%", "20.00"))
+  document_json("INV-1", [sold], "_ 36.00 216.00", more: discounted("10%", "20.00"))
 }
 
-fn return_of_hundred(id: Str, totals: Str, off: [(Str, Str)] = []) -> Text {
-  document_json(id, [line_json("-1", "100", "-100.00")], totals, "INV-1", off)
+fn return_of_hundred(id: Str, totals: Str, discount: [(Str, Str)] = []) -> Text {
+  document_json(id, [line_json("-1", "100", "-100.00")], totals, "INV-1", discount)
 }
 
 // The goods come back first, so for a while the voucher has been refunded too.
@@ -145,9 +145,9 @@ test "the discounted price with no discount, or another price with one, is a pla
 }
 
 test "a refund can't ignore its invoice's discount, or leave a cent of it" with scenarios {
-  invoice = sale_of_ten("INV-1", coupon("10.00", "10.00"), "90.00 18.00 108.00")
+  invoice = sale_of_ten("INV-1", discounted("10.00", "10.00"), "90.00 18.00 108.00")
   (half, whole) = (line_json("-5", "10.00", "-50.00"), line_json("-10", "10.00", "-100.00"))
-  in_full = coupon("-9.99", "-9.99") + [("credits", `"INV-1"`)]
+  in_full = discounted("-9.99", "-9.99") + [("credits", `"INV-1"`)]
   files = [
     file_json("Acme", [invoice, document_json("CN-1", [half], "-50.00 -10.00 -60.00", "INV-1")]),
     file_json("Bright", [
@@ -184,14 +184,14 @@ test "a later note can't make up for a wrong refund" with scenarios {
     (line_json("1", "-50", "-50.00"), line_json("-1", "-50", "50.00", of_line_two))
   files = [
     file_json("Acme", [
-      document_json("INV-1", [goods, extra], "_ 11.00 66.00", more: coupon("50%", "55.00")),
+      document_json("INV-1", [goods, extra], "_ 11.00 66.00", more: discounted("50%", "55.00")),
       return_of_hundred("CN-1", "_ -20.00 -120.00"),
-      document_json("CN-2", [extra_back], "_ 9.00 54.00", "INV-1", coupon("50%", "-55.00")),
+      document_json("CN-2", [extra_back], "_ 9.00 54.00", "INV-1", discounted("50%", "-55.00")),
     ]),
     file_json("Bright", [
       sale_of_two(),
-      return_of_hundred("CN-1", "_ -16.00 -96.00", coupon("20%", "-20.00")),
-      return_of_hundred("CN-2", "_ -20.00 -120.00", coupon("10%", "0.00")),
+      return_of_hundred("CN-1", "_ -16.00 -96.00", discounted("20%", "-20.00")),
+      return_of_hundred("CN-2", "_ -20.00 -120.00", discounted("10%", "0.00")),
     ]),
     file_json("Cashew", [
       document_json("INV-1", [goods, voucher], "_ 10.00 60.00"),
@@ -245,7 +245,7 @@ test "the notes so far may be a few cents out, and a fault in all of them comes 
     file_json("Delta", [
       sale_of_two(),
       return_of_hundred("CN-1", "_ -20.00 -120.00"),
-      return_of_hundred("CN-2", "_ -18.00 -108.00", coupon("10%", "-10.00")),
+      return_of_hundred("CN-2", "_ -18.00 -108.00", discounted("10%", "-10.00")),
     ]),
   ]
 

@@ -1,7 +1,8 @@
 // A discount on a whole invoice: how it's shared, and when it's applied twice.
 import server/scenarios
 import ./builders {
-  coupon, document_json, expect_refusal, expect_report, file_json, line_json, method_json, share,
+  discounted, document_json, expect_refusal, expect_report, file_json, line_json, method_json,
+  share,
 }
 import ./fixtures { excluded, sale_of_ten, sale_of_three, spread }
 
@@ -11,7 +12,7 @@ fn shared_by_three(last_share: Str, discount: Str, totals: Str) -> Text {
   first = line_json("1", "10.05", "10.05", share("1.01"))
   last = line_json("1", "10.05", "10.05", share(last_share), code: "zero")
   lines = [first, first, last, line_json("1", "4.00", "4.00", excluded)]
-  document_json("INV-1", lines, totals, more: coupon("10%", discount))
+  document_json("INV-1", lines, totals, more: discounted("10%", discount))
 }
 
 test "the shares of a discount show which method is in use" with scenarios {
@@ -58,10 +59,10 @@ test "a fixed discount includes tax if prices do, and stops at what it can come 
     line_json("-1", "8.00", "-8.00", share("-8.00")),
     line_json("-1", "6.00", "-6.00", excluded),
   ]
-  in_full = coupon("-10.00", "-8.00") + [("credits", `"INV-2"`)]
+  in_full = discounted("-10.00", "-8.00") + [("credits", `"INV-2"`)]
   file = file_json("Acme", [
-    document_json("INV-1", mixed, "16.78 2.02 18.80", more: coupon("10.00", "10.00")),
-    document_json("INV-2", sold, "5.00 1.00 6.00", more: coupon("10.00", "8.00")),
+    document_json("INV-1", mixed, "16.78 2.02 18.80", more: discounted("10.00", "10.00")),
+    document_json("INV-2", sold, "5.00 1.00 6.00", more: discounted("10.00", "8.00")),
     document_json("CN-1", back, "-5.00 -1.00 -6.00", more: in_full),
   ])
 
@@ -81,7 +82,7 @@ test "a discount that all comes off the taxed line is pointed out" with scenario
     line_json("1", "60.00", "60.00", share("10.00") + [("description", `"Lamp"`)]),
     line_json("1", "40.00", "40.00", share("0.00"), code: "zero"),
   ]
-  invoice = document_json("INV-1", lines, "90.00 10.00 100.00", more: coupon("10.00", "10.00"))
+  invoice = document_json("INV-1", lines, "90.00 10.00 100.00", more: discounted("10.00", "10.00"))
   expect_report([spread()], [file_json("Acme", [invoice])], exit_code: 1, stdout: """
     FAIL  Acme (1 sample)
       No permitted method explains all the samples.
@@ -108,9 +109,9 @@ test "a method can't round shares if it doesn't round amounts" with scenarios {
 
 test "a discount that's compounded, doubled or taken off after tax is pointed out" with scenarios {
   file = file_json("Acme", [
-    sale_of_ten("INV-1", coupon("10%", "19.00"), "81.00 16.20 97.20"),
-    sale_of_ten("INV-2", coupon("15.00", "15.00"), "70.00 14.00 84.00"),
-    sale_of_ten("INV-3", coupon("10%", "10.00"), "80.00 18.00 98.00"),
+    sale_of_ten("INV-1", discounted("10%", "19.00"), "81.00 16.20 97.20"),
+    sale_of_ten("INV-2", discounted("15.00", "15.00"), "70.00 14.00 84.00"),
+    sale_of_ten("INV-3", discounted("10%", "10.00"), "80.00 18.00 98.00"),
   ])
 
   expect_report([spread()], [file], exit_code: 1, stdout: """
@@ -139,10 +140,10 @@ test "a discount that's rounded before it's applied again is pointed out" with s
   (dearer, cheaper) = (line_json("1", "12.34", "12.34"), line_json("1", "10.04", "10.04"))
   shared = ["0.68", "0.66", "0.66"].map(amount => line_json("1", "10", "10.00", share(amount)))
   file = file_json("Acme", [
-    document_json("INV-1", [dearer], "_ 1.98 11.86", more: coupon("10%", "2.46")),
-    document_json("INV-2", [dearer], "_ 1.98 11.86", more: coupon("10%", "1.23")),
-    document_json("INV-3", [cheaper], "_ 1.63 9.77", more: coupon("10%", "1.90")),
-    document_json("INV-4", shared, "_ 5.60 33.60", more: coupon("1.00", "2.00")),
+    document_json("INV-1", [dearer], "_ 1.98 11.86", more: discounted("10%", "2.46")),
+    document_json("INV-2", [dearer], "_ 1.98 11.86", more: discounted("10%", "1.23")),
+    document_json("INV-3", [cheaper], "_ 1.63 9.77", more: discounted("10%", "1.90")),
+    document_json("INV-4", shared, "_ 5.60 33.60", more: discounted("1.00", "2.00")),
   ])
 
   expect_report([spread()], [file], exit_code: 1, stdout: """

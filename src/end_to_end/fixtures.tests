@@ -22,8 +22,8 @@ pub fn telling_sale(id: Str, totals: Str) -> Text {
   document_json(id, [line_json("1", "1.03", "1.03"), line_json("1", "2.03", "2.03")], totals)
 }
 
-pub fn sale_of_ten(id: Str, off: [(Str, Str)], totals: Str) -> Text {
-  document_json(id, [line_json("10", "10.00", "100.00")], totals, more: off)
+pub fn sale_of_ten(id: Str, discount: [(Str, Str)], totals: Str) -> Text {
+  document_json(id, [line_json("10", "10.00", "100.00")], totals, more: discount)
 }
 
 // The tax on three units is 0.62, and on one it's 0.21.

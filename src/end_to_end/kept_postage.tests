@@ -1,6 +1,6 @@
 // The last of the taxed or discounted goods may take what's left, though other lines are kept.
 import server/scenarios
-import ./builders { coupon, document_json, expect_report, file_json, line_json, method_json }
+import ./builders { discounted, document_json, expect_report, file_json, line_json, method_json }
 import ./fixtures { each_line, excluded, of_line_two, on_the_total }
 
 fn exact_shares() -> Text {
@@ -25,12 +25,12 @@ fn return_without_postage(price: Str, amount: Str, totals: [Str]) -> List<Text> 
 // The goods cost 43.20, with their discount and tax.
 fn sale_with_postage() -> Text {
   sold = [line_json("1", "40", "40.00"), line_json("1", "4.95", "4.95", excluded)]
-  document_json("INV-1", sold, "_ 8.19 49.14", more: coupon("10%", "4.00"))
+  document_json("INV-1", sold, "_ 8.19 49.14", more: discounted("10%", "4.00"))
 }
 
-// `off` is the note's own discount, if it has one. Either way, it states a `discount` of -4.00.
-fn goods_returned(add_on: Str, off: Str, totals: Str, marks: [(Str, Str)] = []) -> Text {
-  stated = if off.is_empty() { [("discount", "-4.00")] } else { coupon(off, "-4.00") }
+// `terms` is the note's own discount, if it has one. Either way, it states a `discount` of -4.00.
+fn goods_returned(add_on: Str, terms: Str, totals: Str, marks: [(Str, Str)] = []) -> Text {
+  stated = if terms.is_empty() { [("discount", "-4.00")] } else { discounted(terms, "-4.00") }
   note = document_json("CN-1", [line_json("-1", "40", "-40.00", marks)], totals, "INV-1", stated)
   file_json(add_on, [sale_with_postage(), note])
 }
@@ -77,9 +77,9 @@ test "with exact shares, the last of the discounted goods may take the discount 
   files = sales.map(((name, units, amount, discount, total)) => {
     sold = [line_json(units, "1.05", amount, code: "zero"), postage]
     file_json(name, [
-      document_json("INV-1", sold, "_ 0.00 {total}", more: coupon("10%", discount)),
-      document_json("CN-1", [unit], "_ 0.00 -0.95", "INV-1", coupon("10%", "-0.11")),
-      document_json("CN-2", [unit], "_ 0.00 -0.95", "INV-1", coupon("10%", "-0.10")),
+      document_json("INV-1", sold, "_ 0.00 {total}", more: discounted("10%", discount)),
+      document_json("CN-1", [unit], "_ 0.00 -0.95", "INV-1", discounted("10%", "-0.11")),
+      document_json("CN-2", [unit], "_ 0.00 -0.95", "INV-1", discounted("10%", "-0.10")),
     ])
   })
 
@@ -106,15 +106,17 @@ test "taxed and discounted goods each have their own last note, which goes by th
     line_json("2", "1.05", "2.10", code: "zero"),
     line_json("1", "5.00", "5.00", excluded, code: "zero"),
   ]
-  invoice = document_json("INV-1", sold, "_ 0.41 9.36", more: coupon("10%", "0.21"))
+  invoice = document_json("INV-1", sold, "_ 0.41 9.36", more: discounted("10%", "0.21"))
 
   taxed = line_json("-1", "1.03", "-1.03")
   first_taxed = document_json("CN-1", [taxed], "_ -0.21 -1.24", "INV-1")
   last_taxed = document_json("CN-3", [taxed], "_ -0.20 -1.23", "INV-1")
 
   unit = line_json("-1", "1.05", "-1.05", of_line_two, code: "zero")
-  first_discounted = document_json("CN-2", [unit], "_ 0.00 -0.95", "INV-1", coupon("10%", "-0.11"))
-  last_discounted = document_json("CN-4", [unit], "_ 0.00 -0.95", "INV-1", coupon("10%", "-0.10"))
+  first_discounted =
+    document_json("CN-2", [unit], "_ 0.00 -0.95", "INV-1", discounted("10%", "-0.11"))
+  last_discounted =
+    document_json("CN-4", [unit], "_ 0.00 -0.95", "INV-1", discounted("10%", "-0.10"))
 
   others = [
     document_json("INV-2", [line_json("1", "1.03", "1.03")], "_ 0.21 1.24"),
@@ -178,7 +180,7 @@ test "taking the tax that's left doesn't excuse a discount that's only shown" wi
   sold = [line_json("1", "100", "100.00"), line_json("1", "60", "60.00", excluded, code: "zero")]
   goods = line_json("-1", "100", "-100.00")
   file = file_json("Acme", [
-    document_json("INV-1", sold, "_ 10.00 120.00", more: coupon("50%", "50.00")),
+    document_json("INV-1", sold, "_ 10.00 120.00", more: discounted("50%", "50.00")),
     document_json("CN-1", [goods], "_ -10.00 -110.00", "INV-1", [("discount", "-50.00")]),
   ])
 
@@ -232,8 +234,8 @@ test "the discount that's left may be two cents from the usual one for each cred
     first = line_json("-1", "10", "-10.00", code: "zero")
     second = line_json("-1", price, "-{price}", of_line_two, code: "zero")
     file_json(name, [
-      document_json("INV-1", sold, "_ 0.99 {total}", more: coupon("10%", discount)),
-      document_json("CN-1", [first], "_ 0.00 -9.00", "INV-1", coupon("10%", "-1.00")),
+      document_json("INV-1", sold, "_ 0.99 {total}", more: discounted("10%", discount)),
+      document_json("CN-1", [first], "_ 0.00 -9.00", "INV-1", discounted("10%", "-1.00")),
       document_json("CN-2", [second], "_ 0.00 -{price}", "INV-1", [("discount", left)]),
     ])
   })
@@ -261,11 +263,11 @@ test "the two-cent limit covers many notes' rounding, and doesn't bind a closing
   ]
   unit = line_json("-1", "1.05", "-1.05", code: "zero")
   var in_parts: List<Text> = [
-    document_json("INV-1", sold, "_ 0.00 10.62", more: coupon("10%", "0.63")),
+    document_json("INV-1", sold, "_ 0.00 10.62", more: discounted("10%", "0.63")),
   ]
   for number in 1..=6 {
-    off = coupon("10%", if number < 6 { "-0.11" } else { "-0.08" })
-    in_parts.push(document_json("CN-{number}", [unit], "_ 0.00 -0.95", "INV-1", off))
+    discount = discounted("10%", if number < 6 { "-0.11" } else { "-0.08" })
+    in_parts.push(document_json("CN-{number}", [unit], "_ 0.00 -0.95", "INV-1", discount))
   }
 
   everything = [line_json("-1", "40", "-40.00"), line_json("-1", "4.95", "-4.95")]

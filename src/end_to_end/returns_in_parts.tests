@@ -1,13 +1,15 @@
 // The credit that closes a line, and the note that closes an invoice, may take what's left.
 import server/scenarios
-import ./builders { coupon, document_json, expect_report, file_json, line_json, method_json, share }
+import ./builders {
+  discounted, document_json, expect_report, file_json, line_json, method_json, share,
+}
 import ./fixtures {
   either_rounding, excluded, of_line_two, return_of_one, sale_of_three, spread, ten_percent,
 }
 
-fn discounted_return(id: Str, off: Str, discount: Str, totals: Str) -> Text {
+fn discounted_return(id: Str, terms: Str, discount: Str, totals: Str) -> Text {
   line = line_json("-1", "10.05", "-10.05", share(discount))
-  document_json(id, [line], totals, "INV-1", coupon(off, discount))
+  document_json(id, [line], totals, "INV-1", discounted(terms, discount))
 }
 
 test "the last of several returns may take what's left, even in another file" with scenarios {
@@ -54,7 +56,7 @@ test "the credit that closes a line may take what's left of its share" with scen
   sold = [line_json("3", "10.05", "30.15", share("3.02")), line_json("1", "4.00", "4.00", excluded)]
   postage = line_json("-1", "4.00", "-4.00", of_line_two)
   file = file_json("Acme", [
-    document_json("INV-1", sold, "31.13 6.23 37.36", more: coupon("10%", "3.02")),
+    document_json("INV-1", sold, "31.13 6.23 37.36", more: discounted("10%", "3.02")),
     discounted_return("CN-1", "10%", "-1.01", "-9.04 -1.81 -10.85"),
     discounted_return("CN-2", "-1.01", "-1.01", "-9.04 -1.81 -10.85"),
     discounted_return("CN-3", "10%", "-1.00", "-9.05 -1.81 -10.86"),

@@ -2,22 +2,22 @@
 part of sharing
 
 // Each share lies between zero and its line's amount, and together they're exactly the discount.
-pub proof fn shares_are_fair(method: Method, off: Discount, items: [Item]) {
-  require is_for_invoice(off)
+pub proof fn shares_are_fair(method: Method, terms: DiscountTerms, items: [Item]) {
+  require is_for_invoice(terms)
 
-  spec given = definition.shares_for(method, Coupon { off }, items)
+  spec given = definition.shares_for(method, SharedTerms { terms }, items)
   claim every index, item in items { is_between(given[index], discountable(method, item)) }
-  claim total(given) == discount_on(method, off, items.map(item => discountable(method, item)))
+  claim total(given) == discount_on(method, terms, items.map(item => discountable(method, item)))
 
   sizes = items.map(item => discountable(method, item))
   prove every index, item in items {
     sizes[index]
-      == definition.size_of(Coupon { off }, item, definition.entry_for(method, item).amount)
+      == definition.size_of(SharedTerms { terms }, item, definition.entry_for(method, item).amount)
   } by {
     ratio.times_one(definition.entry_for(method, item).amount)
   }
 
-  prove sizes == definition.sizes_for(method, Coupon { off }, items)
+  prove sizes == definition.sizes_for(method, SharedTerms { terms }, items)
   prove every index, item in items {
     sizes[index].top >= 0 and (method.share_discount is :exact or is_whole(method, sizes[index]))
   } by {
@@ -30,21 +30,23 @@ pub proof fn shares_are_fair(method: Method, off: Discount, items: [Item]) {
     ratio.same_value(0, 1, 0, 100)
   }
 
-  sizes_are_shared_fairly(method, off, sizes)
-  unsigned = definition.shares_by_size(method, off, sizes)
+  sizes_are_shared_fairly(method, terms, sizes)
+  unsigned = definition.shares_by_size(method, terms, sizes)
   prove every share in unsigned { share.times(Ratio.of(1, 1)) == share } by {
     ratio.times_one(share)
   }
 
   prove definition.scaled(unsigned, Ratio.of(1, 1)) == unsigned
-  prove given == unsigned by { unfold definition.shares_for(method, Coupon { off }, items) }
+  prove given == unsigned by {
+    unfold definition.shares_for(method, SharedTerms { terms }, items)
+  }
 }
 
 // Whether it's a discount that samples.read accepts on an invoice.
-spec fn is_for_invoice(off: Discount) -> Bool {
-  match off {
+spec fn is_for_invoice(terms: DiscountTerms) -> Bool {
+  match terms {
     :no_discount => false
-    :share(rate) => is_between(rate.value(), Ratio.of(1, 1))
+    :percentage(rate) => is_between(rate.value(), Ratio.of(1, 1))
     :fixed(cents) => cents.value() > 0
   }
 }
@@ -60,11 +62,11 @@ spec fn discountable(method: Method, item: Item) -> Ratio {
 }
 
 // The discount, before any rounding for show.
-spec fn discount_on(method: Method, off: Discount, amounts: [Ratio]) -> Ratio {
-  match (method.share_discount, off) {
-    (:exact, _) => unrounded_discount(off, total(amounts))
-    (:each_line, :share(rate)) => rounded_on_each(method, amounts, rate.value())
-    else => Ratio.of(unrounded_discount(off, total(amounts)).rounded(method.mode), 100)
+spec fn discount_on(method: Method, terms: DiscountTerms, amounts: [Ratio]) -> Ratio {
+  match (method.share_discount, terms) {
+    (:exact, _) => unrounded_discount(terms, total(amounts))
+    (:each_line, :percentage(rate)) => rounded_on_each(method, amounts, rate.value())
+    else => Ratio.of(unrounded_discount(terms, total(amounts)).rounded(method.mode), 100)
   }
 }
 
@@ -73,10 +75,10 @@ spec fn rounded_on_each(method: Method, amounts: [Ratio], rate: Ratio) -> Ratio 
   Ratio.of(amounts.sum(amount => amount.times(rate).rounded(method.mode)), 100)
 }
 
-spec fn unrounded_discount(off: Discount, sum: Ratio) -> Ratio {
-  match off {
+spec fn unrounded_discount(terms: DiscountTerms, sum: Ratio) -> Ratio {
+  match terms {
     :no_discount => Ratio.of(0, 1)
-    :share(rate) => sum.times(rate.value())
+    :percentage(rate) => sum.times(rate.value())
     :fixed(cents) => if is_between(sum, Ratio.of(cents.value(), 100)) {
       sum
     } else {
@@ -89,32 +91,32 @@ spec fn is_whole(method: Method, amount: Ratio) -> Bool {
   amount == Ratio.of(amount.rounded(method.mode), 100)
 }
 
-proof fn sizes_are_shared_fairly(method: Method, off: Discount, sizes: [Ratio]) {
-  require is_for_invoice(off)
+proof fn sizes_are_shared_fairly(method: Method, terms: DiscountTerms, sizes: [Ratio]) {
+  require is_for_invoice(terms)
   require every size in sizes {
     size.top >= 0 and (method.share_discount is :exact or is_whole(method, size))
   }
 
-  spec given = definition.shares_by_size(method, off, sizes)
+  spec given = definition.shares_by_size(method, terms, sizes)
   claim every index, size in sizes { is_between(given[index], size) }
-  claim total(given) == discount_on(method, off, sizes)
+  claim total(given) == discount_on(method, terms, sizes)
 
   ratio.total_is_not_negative(sizes)
-  rate_is_fair(off, total(sizes))
-  rate = definition.rate_of(off, total(sizes))
-  match (method.share_discount, off) {
+  rate_is_fair(terms, total(sizes))
+  rate = definition.rate_of(terms, total(sizes))
+  match (method.share_discount, terms) {
     (:exact, _) => exact_shares_are_fair(sizes, rate)
-    (:each_line, :share(_)) => rounded_shares_are_fair(method, sizes, rate)
+    (:each_line, :percentage(_)) => rounded_shares_are_fair(method, sizes, rate)
     else => apportioned_shares_are_fair(method, sizes, rate)
   }
 }
 
-proof fn rate_is_fair(off: Discount, sum: Ratio) {
-  require is_for_invoice(off), sum.top >= 0
-  claim is_between(definition.rate_of(off, sum), Ratio.of(1, 1))
-  claim sum.times(definition.rate_of(off, sum)) == unrounded_discount(off, sum)
+proof fn rate_is_fair(terms: DiscountTerms, sum: Ratio) {
+  require is_for_invoice(terms), sum.top >= 0
+  claim is_between(definition.rate_of(terms, sum), Ratio.of(1, 1))
+  claim sum.times(definition.rate_of(terms, sum)) == unrounded_discount(terms, sum)
 
-  :fixed(cents) = off else return
+  :fixed(cents) = terms else return
   size = Ratio.of(cents.value(), 100)
   ratio.abs_rule(cents.value(), 100)
   prove size.top > 0

@@ -87,10 +87,10 @@ proof fn merging_keeps_sums(method: Method, merged: [Entry], entries: [Entry]) {
 
 proof fn tax_on_total(method: Method, entries: [Entry], rate: TaxRate) {
   require every entry in entries { entry.tax_rate == rate }
-  claim total(entries.map(entry => entry.amount)).times(tax_share(method, rate))
+  claim total(entries.map(entry => entry.amount)).times(tax_fraction(method, rate))
     == total(entries.map(entry => tax_on(method, entry)))
 
-  ratio.zero_laws(tax_share(method, rate))
+  ratio.zero_laws(tax_fraction(method, rate))
   if entries.last() is some(last) {
     rest = entries[..entries.size - 1]
     tax_on_total(method, rest, rate)
@@ -99,7 +99,7 @@ proof fn tax_on_total(method: Method, entries: [Entry], rate: TaxRate) {
     ratio.times_distributes(
       total(rest.map(entry => entry.amount)),
       last.amount,
-      tax_share(method, rate),
+      tax_fraction(method, rate),
     )
   }
 }

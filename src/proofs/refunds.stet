@@ -129,7 +129,7 @@ pub proof fn mirror_image_is_accepted(invoice: Document, note: Document) {
   require reversal.discount_of(note) == -reversal.discount_of(invoice)
 
   // Under a discount, a line that shows 0.00 has to be mirrored before rounding too.
-  require (invoice.off is :no_discount and invoice.discount is none)
+  require (invoice.discount_terms is :no_discount and invoice.discount is none)
     or every index, line in invoice.lines {
       line.amount.value() != 0 or line.item.value().plus(note.lines[index].item.value()).top == 0
     }
@@ -154,7 +154,7 @@ pub proof fn mirror_image_is_accepted(invoice: Document, note: Document) {
       and is_fair_to_line(line, [note.lines[index]], false)
   }
 
-  if invoice.off is :no_discount and invoice.discount is none {
+  if invoice.discount_terms is :no_discount and invoice.discount is none {
     nothing_is_due(invoice, [note])
   } else {
     prove every index, line in invoice.lines { reversal.is_used_up(line, [note.lines[index]]) } by {
@@ -178,7 +178,7 @@ pub proof fn mirror_image_is_accepted(invoice: Document, note: Document) {
 }
 
 proof fn nothing_is_due(invoice: Document, notes: [Document]) {
-  require invoice.off is :no_discount, invoice.discount is none
+  require invoice.discount_terms is :no_discount, invoice.discount is none
   require notes.sum(note => reversal.discount_of(note)) == 0
   claim reversal.keeps_share(invoice, notes)
 
