@@ -248,14 +248,14 @@ such as those on JSON and big integers. They don't rule out a crash or running o
 - **Recalculating.** Each figure is the one that its method gives in exact arithmetic, rounded only
   where [src/definition.stet](src/definition.stet) says. The credits and notes that close a line, an
   invoice or its taxed or discounted lines, and what's left for them, are those that
-  [src/remainder.stet](src/remainder.stet) defines.
+  [src/leftover_definition.stet](src/leftover_definition.stet) defines.
 - **Sharing a discount.** Under any method, an invoice's shares add up to exactly its discount,
   before any rounding for show. Each lies between zero and its line's amount, and a line that takes
   no part gets nothing.
 - **The verdict.** An add-on passes exactly when some permitted method gives every figure that its
   samples state, and its credit notes meet the rules in [src/reversal.stet](src/reversal.stet). If
   it declares a method, that method has to give those figures. A credit note's figures are the usual
-  ones, or take what's left in one of the ways that remainder.stet allows.
+  ones, or take what's left in one of the ways that leftover_definition.stet allows.
 - **The method.** The methods that are named as fitting are exactly those that do, and one is called
   the method in use only if no other fits. It's said to be "as declared" exactly when it's the
   declared one. If the declared method doesn't explain every sample, the row under the title names
@@ -287,7 +287,7 @@ such as those on JSON and big integers. They don't rule out a crash or running o
 These are only tested:
 - That definition.stet says what this page does. The code that it describes is compared with two
   separate calculations, one in the tests and one in Python.
-- That remainder.stet does too. The code is compared with a slow model in Python.
+- That leftover_definition.stet does too. The code is compared with a slow model in Python.
 - That an honest return in parts passes, when its last note closes every line, or when it keeps only
   untaxed, undiscounted postage and gives back exactly the tax and discount, within the limits on
   this page.

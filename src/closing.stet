@@ -5,12 +5,13 @@ part proofs/ledgers
 import ./calculation { charge_for }
 import ./exact { Cents, Fraction }
 import ./ratio { Ratio, total }
-import ./remainder {
+import ./leftover_definition {
   Source, closes_goods, closes_invoice, closes_line, has_closed_line, invoice_of, sources_among,
   sources_for,
 }
 import ./reversal {
-  credits_among, credits_for, discount_of, has_closed_invoice, is_used_up, net_of, notes_for,
+  credits_among, credits_for, discount_of, has_closed_invoice, is_credited_in_full, net_of,
+  notes_for,
 }
 import ./rules { Method }
 import ./samples { Document, Line }
@@ -140,7 +141,7 @@ type Ledger {
   claim are_open(@open_lines, @accounts)
   claim @is_closed == has_closed_invoice(@invoice, @notes)
   claim are_open_goods(@open_goods, @goods, @invoice, @open_lines)
-  claim @are_goods_closed == remainder.has_closed_goods(@goods, @invoice, @notes)
+  claim @are_goods_closed == leftover_definition.has_closed_goods(@goods, @invoice, @notes)
 
 fn Ledger.new(
   invoice: Document,
@@ -159,7 +160,7 @@ fn Ledger.new(
 
   var open_lines = Set<Size>(), open_goods = Set<Size>()
   for index, account in accounts {
-    if account.is_used_up() { continue }
+    if account.is_credited_in_full() { continue }
     open_lines.add(index)
     if goods.has(account.line) { open_goods.add(index) }
   }
@@ -178,7 +179,7 @@ fn Ledger.new(
 }
 
 fn Goods.has(self, line: Line) -> Bool {
-  claim result == remainder.is_among(self, line)
+  claim result == leftover_definition.is_among(self, line)
 
   match self {
     :taxed => line.item.tax_rate.fraction.sign() > 0
@@ -222,7 +223,7 @@ fn Ledger.post(edit self, take note: read Document, position: Size, goods: Goods
     }
 
     lines.push(@accounts[target].post(credit, Place { document: position, line: index }))
-    if @accounts[target].is_used_up() {
+    if @accounts[target].is_credited_in_full() {
       _ = @open_lines.swap_remove(target)
       _ = @open_goods.swap_remove(target)
     } else if @open_lines.add(target) and goods.has(@invoice.lines[target]) {
@@ -254,7 +255,7 @@ fn Ledger.post(edit self, take note: read Document, position: Size, goods: Goods
 
 // What's left doesn't depend on the note's discount, so that could otherwise be anything.
 fn may_take_what_is_left(invoice: Document, note: Document) -> Bool {
-  claim result == remainder.may_take_what_is_left(invoice, note)
+  claim result == leftover_definition.may_take_what_is_left(invoice, note)
 
   match note.discount_terms {
     :no_discount => true
@@ -300,8 +301,8 @@ fn Account.new(line: Line, place: Place) -> Account {
   Account { line, credits: proof_only([]), places: [place], left: Left.new(line), is_closed: false }
 }
 
-fn Account.is_used_up(self) -> Bool {
-  claim result == is_used_up(@line, @credits)
+fn Account.is_credited_in_full(self) -> Bool {
+  claim result == is_credited_in_full(@line, @credits)
 
   @left.is_nothing(@line)
 }

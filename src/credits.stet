@@ -108,10 +108,10 @@ fn reversal_faults(invoice: Document, notes: [Document], is_full: Bool) -> List<
   claim result.is_empty() == reversal.is_fair_as(invoice, notes, is_full)
 
   credits_by_line = sort_credits(invoice, notes)
-  settled = settled_lines(invoice, credits_by_line)
-  prove settled == reversal.settled_lines(invoice, notes)
+  units_refunded = units_refunded_by_line(invoice, credits_by_line)
+  prove units_refunded == reversal.units_refunded_by_line(invoice, notes)
 
-  notes.flat_map(note => mismatched_lines(invoice, note, settled))
+  notes.flat_map(note => mismatched_lines(invoice, note, units_refunded))
     + line_faults(invoice, credits_by_line, is_full)
     + discount_faults(invoice, notes, credits_by_line, is_full)
     + total_faults(invoice, notes, is_full)
@@ -138,21 +138,21 @@ fn sort_credits(invoice: Document, notes: [Document]) -> List<List<Line>> {
 }
 
 // Says of each line whether all its units and all its money have come back.
-fn settled_lines(invoice: Document, credits_by_line: [List<Line>]) -> List<Bool> {
+fn units_refunded_by_line(invoice: Document, credits_by_line: [List<Line>]) -> List<Bool> {
   require credits_by_line.size == invoice.lines.size
   claim result.size == invoice.lines.size
   claim every index, line in invoice.lines {
-    result[index] == reversal.is_settled(line, credits_by_line[index])
+    result[index] == reversal.refunds_every_unit(line, credits_by_line[index])
   }
 
   List.filled_by(
     invoice.lines.size,
-    index => is_settled(invoice.lines[index], credits_by_line[index]),
+    index => refunds_every_unit(invoice.lines[index], credits_by_line[index]),
   )
 }
 
-fn is_settled(line: Line, credits: [Line]) -> Bool {
-  claim result == reversal.is_settled(line, credits)
+fn refunds_every_unit(line: Line, credits: [Line]) -> Bool {
+  claim result == reversal.refunds_every_unit(line, credits)
 
   returned = credits.map(credit => credit.item.quantity.abs())
   prove returned.map(units => units.value())
@@ -162,16 +162,16 @@ fn is_settled(line: Line, credits: [Line]) -> Bool {
     and line.amount.plus(exact.sum_cents(credits.map(credit => credit.amount))).sign() == 0
 }
 
-fn mismatched_lines(invoice: Document, note: Document, settled: [Bool]) -> List<Fault> {
-  require settled.size == invoice.lines.size
-  claim result.is_empty() == reversal.matches_lines(invoice, note, settled)
+fn mismatched_lines(invoice: Document, note: Document, units_refunded: [Bool]) -> List<Fault> {
+  require units_refunded.size == invoice.lines.size
+  claim result.is_empty() == reversal.matches_lines(invoice, note, units_refunded)
 
   var faults = List<Fault>()
   for index, credit in note.lines {
     place = NoteLine { note: note.id, line: index }
     target = credit.credits_line else index
     if invoice.lines.get(target) is some(line) {
-      if mismatch(line, credit, settled[target], place) is some(fault) { faults.push(fault) }
+      if mismatch(line, credit, units_refunded[target], place) is some(fault) { faults.push(fault) }
     } else {
       faults.push(:no_such_line(place))
     }
@@ -188,15 +188,15 @@ fn unbalanced(balances: [Balance], is_full: Bool) -> List<Fault> {
     .map(balance => Fault.unbalanced(balance))
 }
 
-fn mismatch(line: Line, credit: Line, is_line_settled: Bool, place: NoteLine) -> Fault? {
-  claim (result is none) == reversal.can_credit(line, credit, is_line_settled)
+fn mismatch(line: Line, credit: Line, is_every_unit_refunded: Bool, place: NoteLine) -> Fault? {
+  claim (result is none) == reversal.can_credit(line, credit, is_every_unit_refunded)
 
   if credit.item.tax_rate.code != line.item.tax_rate.code { return :other_tax_code(place) }
   if credit.amount.sign() * line.amount.sign() > 0 { return :charges_again(place) }
   if line.amount.sign() == 0 and credit.amount.sign() != 0 { return :credits_free_line(place) }
 
   // A fixed discount seldom divides evenly, so the last return may take what's left of it.
-  if line.item.discount_terms is :fixed(_) and is_line_settled { return none }
+  if line.item.discount_terms is :fixed(_) and is_every_unit_refunded { return none }
   if has_other_discount(line, credit) { return :other_discount(place) }
   if has_discount_twice(line, credit) { return :discount_twice(place) }
   none

@@ -5,7 +5,7 @@ import ./closing { Closing, are_closings }
 import ./comparison { Difference, Figure, are_unexplained }
 import ./exact { Cents }
 import ./leftover { Basis }
-import ./remainder { is_explained }
+import ./leftover_definition { is_explained }
 import ./rules { Method }
 import ./samples { Document }
 
@@ -166,7 +166,7 @@ fn distance(method: Method, documents: [Document], closings: [Closing?]) -> Int 
 }
 
 // A note that has neither its usual figures nor what's left is compared with the usual ones.
-fn misses(
+fn unexcused_misses(
   method: Method,
   documents: [Document],
   closings: [Closing?],
@@ -209,7 +209,8 @@ fn missed_samples(
 
     invariant every at in 1..samples.size { samples[at - 1].document < samples[at].document }
 
-    findings = with_matches(misses(method, documents, closings, basis, index), matches[index])
+    findings =
+      with_matches(unexcused_misses(method, documents, closings, basis, index), matches[index])
     if not findings.is_empty() { samples.push(MissedSample { document: index, findings }) }
   }
 

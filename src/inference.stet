@@ -3,7 +3,7 @@ import ./closing { Closing, are_closings }
 import ./comparison { explains }
 import ./definition { figure_at }
 import ./leftover { Basis }
-import ./remainder { explains_all }
+import ./leftover_definition { explains_all }
 import ./rules { Method }
 import ./samples { Document }
 
@@ -23,8 +23,8 @@ pub fn Fit.names(self, method: Method) -> Bool {
 // Whether the method explains every document before this one, but not this one.
 pub spec fn is_first_unexplained(method: Method, documents: [Document], index: Size) -> Bool {
   index < documents.size
-    and not remainder.is_explained(method, documents, index)
-    and every earlier in 0..index { remainder.is_explained(method, documents, earlier) }
+    and not leftover_definition.is_explained(method, documents, index)
+    and every earlier in 0..index { leftover_definition.is_explained(method, documents, earlier) }
 }
 
 // Returns the position of the first document that the method doesn't explain.
@@ -33,14 +33,14 @@ pub fn first_unexplained(method: Method, documents: [Document], closings: [Closi
   claim (result is none) == explains_all(method, documents)
   claim if result is some(index) { is_first_unexplained(method, documents, index) }
 
-  // Most methods are settled here, without sharing every document's discount.
+  // Most methods are decided here, without sharing every document's discount.
   first = documents.find_where(document => not explains(method, document)) else return none
   if documents[first].credits is none { return first }
 
   prove every done in 0..first { comparison.follows(documents[done], method) }
   basis = Basis.new(method, documents)
   for index in first..documents.size {
-    invariant every done in 0..index { remainder.is_explained(method, documents, done) }
+    invariant every done in 0..index { leftover_definition.is_explained(method, documents, done) }
 
     if not explains(method, documents[index])
         and not leftover.is_taken(method, documents, closings, basis, index) {
@@ -87,16 +87,16 @@ pub proof fn shown_discount_comes_off(
   index: Size,
 ) {
   require index < documents.size, method.share_discount is :exact
-  require remainder.invoice_of(documents[index].credits, documents) == invoice
+  require leftover_definition.invoice_of(documents[index].credits, documents) == invoice
 
   spec note = documents[index]
   spec earlier = documents[..index].filter(other => other.credits == invoice.id)
   spec credits = earlier.sum(other => other.lines.size) + note.lines.size
   claim if infer(permitted, documents).names(method) and note.discount is some(shown) {
-    remainder.closes_invoice(invoice, earlier, note)
+    leftover_definition.closes_invoice(invoice, earlier, note)
       or (figure_at(method, note, :discount) is some(taken_off)
         and (shown.value() - taken_off).abs() <= 2 * credits)
   }
 
-  unfold remainder.is_explained(method, documents, index)
+  unfold leftover_definition.is_explained(method, documents, index)
 }

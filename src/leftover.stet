@@ -1,4 +1,5 @@
 // Works out the figures of a credit note that takes what's left of a line or an invoice.
+// leftover_definition.stet says what it has to give.
 part proofs/closed_figures
 
 import ./calculation {
@@ -8,7 +9,7 @@ import ./closing { ClosedInvoice, ClosedLine, Closing, Place, are_at, are_closin
 import ./comparison { differences, follows }
 import ./definition { shares_in }
 import ./exact { Cents, Fraction }
-import ./remainder {
+import ./leftover_definition {
   Source, Totals, closing_credit, is_explained, note_totals, row_with, totals_of, usual,
   usual_totals,
 }
@@ -68,8 +69,8 @@ pub fn is_taken(
   note = documents[index]
   expected = figures(method, documents, basis.shares, index, closes)
 
-  // They're the figures that remainder.stet defines for this note.
-  proof if remainder.invoice_of(note.credits, documents) is some(invoice) {
+  // They're the figures that leftover_definition.stet defines for this note.
+  proof if leftover_definition.invoice_of(note.credits, documents) is some(invoice) {
     earlier = reversal.notes_for(invoice, documents[..index])
     same_rows(method, documents, closes, invoice, earlier, note)
     same_figures(note, expected, rows_of(method, documents, note, note.lines, closes))
@@ -84,7 +85,7 @@ pub fn is_taken(
 
   spec rows = rows_of(method, documents, note, note.lines, closes)
   if taken.explains(method, note, expected, proof_only(rows)) { return true }
-  spec usual_rows = remainder.usual_rows(method, note, note.lines)
+  spec usual_rows = leftover_definition.usual_rows(method, note, note.lines)
   taken.explains(method, note, usual_figures(method, note), proof_only(usual_rows))
 }
 
@@ -128,13 +129,13 @@ fn Taken.explains(
   method: Method,
   note: Document,
   take expected: Figures,
-  rows: ProofOnly<List<remainder.Row>>,
+  rows: ProofOnly<List<leftover_definition.Row>>,
 ) -> Bool {
   proved require are_rows(expected.lines, rows), rows.size == note.lines.size
-  claim result == remainder.states(
+  claim result == leftover_definition.states(
     note,
     rows,
-    remainder.with_stated(method, note, totals_in(old expected), @tax, @discount),
+    leftover_definition.with_stated(method, note, totals_in(old expected), @tax, @discount),
   )
 
   if @discount { expected.discount = note.discount_taken() }
@@ -202,7 +203,7 @@ fn totals_left(method: Method, closed: ClosedInvoice) -> Figures {
 }
 
 fn usual_figures(method: Method, document: Document) -> Figures {
-  claim are_rows(result.lines, remainder.usual_rows(method, document, document.lines))
+  claim are_rows(result.lines, leftover_definition.usual_rows(method, document, document.lines))
   claim totals_in(result) == usual_totals(method, document)
 
   shares = shares_of(method, document)
@@ -218,7 +219,8 @@ fn usual_figures(method: Method, document: Document) -> Figures {
     rows[index].value() == usual(method, Source { item: line.item, document, index })
   }
 
-  prove rows.map(row => row.value()) == remainder.usual_rows(method, document, document.lines)
+  prove rows.map(row => row.value())
+    == leftover_definition.usual_rows(method, document, document.lines)
   add_up(method, rows, discount: exact.sum(shares).rounded(method.mode))
 }
 
@@ -286,7 +288,7 @@ fn closing_charge(
   left: LineFigures,
   is_exact: Bool,
 ) -> Charge {
-  claim result.entry() == remainder.closing_entry(
+  claim result.entry() == leftover_definition.closing_entry(
     method,
     item,
     share?.value(),

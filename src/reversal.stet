@@ -34,7 +34,9 @@ pub spec fn is_fair(invoice: Document, notes: [Document]) -> Bool {
 }
 
 pub spec fn is_fair_as(invoice: Document, notes: [Document], is_full: Bool) -> Bool {
-  (every note in notes { matches_lines(invoice, note, settled_lines(invoice, notes)) })
+  (every note in notes {
+    matches_lines(invoice, note, units_refunded_by_line(invoice, notes))
+  })
     and has_fair_lines(invoice, notes, is_full)
     and has_fair_discount(invoice, notes, is_full)
     and has_fair_totals(invoice, notes, is_full)
@@ -81,12 +83,12 @@ pub spec fn has_closed_invoice(invoice: Document, notes: [Document]) -> Bool {
 }
 
 pub spec fn credits_every_line(invoice: Document, notes: [Document]) -> Bool {
-  every index, line in invoice.lines { is_used_up(line, credits_for(notes, index)) }
+  every index, line in invoice.lines { is_credited_in_full(line, credits_for(notes, index)) }
 }
 
 // Whether nothing is left of the line, either as it's stated or before rounding. For a line that's
 // stated as 0.00, only the second counts.
-pub spec fn is_used_up(line: Line, credits: [Line]) -> Bool {
+pub spec fn is_credited_in_full(line: Line, credits: [Line]) -> Bool {
   opaque
   (line.amount.value() != 0
       and line.amount.value() + credits.sum(credit => credit.amount.value()) == 0)
@@ -114,33 +116,33 @@ pub spec fn units_in(credits: [Line]) -> Ratio {
   total(credits.map(credit => credit.item.quantity.value().abs()))
 }
 
-pub spec fn settled_lines(invoice: Document, notes: [Document]) -> [Bool] {
+pub spec fn units_refunded_by_line(invoice: Document, notes: [Document]) -> [Bool] {
   range_list(0, invoice.lines.size)
-    .map(index => is_settled(invoice.lines[index], credits_for(notes, index)))
+    .map(index => refunds_every_unit(invoice.lines[index], credits_for(notes, index)))
 }
 
 // Whether the credits return all of the line's units, and cancel its stated amount.
-pub spec fn is_settled(line: Line, credits: [Line]) -> Bool {
+pub spec fn refunds_every_unit(line: Line, credits: [Line]) -> Bool {
   opaque
   units_left(line, credits).top == 0
     and line.amount.value() + credits.sum(credit => credit.amount.value()) == 0
 }
 
-pub spec fn matches_lines(invoice: Document, note: Document, settled: [Bool]) -> Bool {
+pub spec fn matches_lines(invoice: Document, note: Document, units_refunded: [Bool]) -> Bool {
   every index, credit in note.lines {
     target = credit.credits_line else index
     invoice.lines.get(target) is some(line)
-      and can_credit(line, credit, settled.get(target) == true)
+      and can_credit(line, credit, units_refunded.get(target) == true)
   }
 }
 
-pub spec fn can_credit(line: Line, credit: Line, is_line_settled: Bool) -> Bool {
+pub spec fn can_credit(line: Line, credit: Line, is_every_unit_refunded: Bool) -> Bool {
   opaque
   goes_back =
     credit.amount.value() == 0 or credit.amount.value().sign() == -line.amount.value().sign()
   credit.item.tax_rate.code == line.item.tax_rate.code
     and goes_back
-    and ((line.item.discount_terms is :fixed(_) and is_line_settled)
+    and ((line.item.discount_terms is :fixed(_) and is_every_unit_refunded)
       or not changes_discount(line, credit))
     and not repeats_discount(line, credit)
 }

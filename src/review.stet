@@ -3,7 +3,7 @@ import ./closing
 import ./credits { Audit }
 import ./diagnosis { NearMiss }
 import ./inference { Fit }
-import ./remainder
+import ./leftover_definition
 import ./reversal
 import ./rules { Method }
 import ./samples { AddOn }
@@ -18,18 +18,21 @@ pub data Review {
 // The rule for a pass, in terms that call none of the program's code.
 pub spec fn deserves_pass(permitted: [Method], add_on: AddOn) -> Bool {
   opaque
-  (any method in permitted { remainder.explains_all(method, add_on.documents) })
+  (any method in permitted { leftover_definition.explains_all(method, add_on.documents) })
     and keeps_declaration(add_on)
     and reversal.are_in_order(add_on.documents)
 }
 
 spec fn keeps_declaration(add_on: AddOn) -> Bool {
   declared = add_on.declares else return true
-  remainder.explains_all(declared, add_on.documents)
+  leftover_definition.explains_all(declared, add_on.documents)
 }
 
 pub fn review(permitted: [Method], add_on: AddOn) -> Review {
-  spec is_consistent = any method in permitted { remainder.explains_all(method, add_on.documents) }
+  spec is_consistent = any method in permitted {
+    leftover_definition.explains_all(method, add_on.documents)
+  }
+
   claim result.passes()
     == (is_consistent and keeps_declaration(add_on) and credits.audit(add_on.documents).is_clean())
   claim result.passes() == deserves_pass(permitted, add_on)
@@ -46,7 +49,7 @@ pub fn review(permitted: [Method], add_on: AddOn) -> Review {
 
   // However well another method fits, an add-on never passes with a listing that's wrong.
   claim if result.passes() and add_on.declares is some(declared) {
-    remainder.explains_all(declared, add_on.documents)
+    leftover_definition.explains_all(declared, add_on.documents)
   }
 
   fit = inference.infer(permitted, add_on.documents)

@@ -1,8 +1,8 @@
-// Ties the figures that come from a Closing to those that remainder.stet defines.
+// Ties the figures that come from a Closing to those that leftover_definition.stet defines.
 part of leftover
 
-spec fn Row.value(self) -> remainder.Row {
-  remainder.Row {
+spec fn Row.value(self) -> leftover_definition.Row {
+  leftover_definition.Row {
     amount: @figures.amount.value(),
     share: @figures.share.value(),
     tax: @figures.tax.value(),
@@ -48,7 +48,7 @@ spec fn row_of(
   documents: [Document],
   own: Source,
   closes: ClosedLine?,
-) -> remainder.Row {
+) -> leftover_definition.Row {
   opaque
   closed = closes else return usual(method, own)
   closing_credit(method, own, sources_at(documents, closed.before), closed.is_exact)
@@ -60,7 +60,7 @@ spec fn rows_of(
   note: Document,
   lines: [Line],
   closes: Closing,
-) -> [remainder.Row] {
+) -> [leftover_definition.Row] {
   claim result.size == lines.size
   claim every index, row in result {
     own = Source { item: lines[index].item, document: note, index }
@@ -84,7 +84,7 @@ spec fn left_of(method: Method, closed: ClosedInvoice) -> Totals {
   }
 }
 
-spec fn are_rows(lines: [LineFigures], rows: [remainder.Row]) -> Bool {
+spec fn are_rows(lines: [LineFigures], rows: [leftover_definition.Row]) -> Bool {
   lines.size == rows.size and every index, line in lines {
     line.amount.value() == rows[index].amount
       and line.share.value() == rows[index].share
@@ -115,28 +115,29 @@ proof fn same_rows(
 ) {
   require is_closing(closes, documents, :taxed, invoice, earlier, note)
   claim rows_of(method, documents, note, note.lines, closes)
-    == remainder.note_rows(method, invoice, earlier, note, note.lines)
+    == leftover_definition.note_rows(method, invoice, earlier, note, note.lines)
 
   prove every index, credit in note.lines {
     own = Source { item: credit.item, document: note, index }
     row_of(method, documents, own, closes.lines[index])
-      == remainder.note_row(method, invoice, earlier, note, note.lines[..index], credit)
+      == leftover_definition.note_row(method, invoice, earlier, note, note.lines[..index], credit)
   } by {
     target = credit.credits_line else index
     if closes.lines[index] is some(closed) {
       same_sources(
         closed.before,
         documents,
-        remainder.sources_for(invoice, earlier, target)
-          + remainder.sources_among(note, note.lines[..index], target),
+        leftover_definition.sources_for(invoice, earlier, target)
+          + leftover_definition.sources_among(note, note.lines[..index], target),
       )
     }
   }
 }
 
-proof fn same_figures(note: Document, expected: Figures, rows: [remainder.Row]) {
+proof fn same_figures(note: Document, expected: Figures, rows: [leftover_definition.Row]) {
   require are_rows(expected.lines, rows), rows.size == note.lines.size
-  claim comparison.states(note, expected) == remainder.states(note, rows, totals_in(expected))
+  claim comparison.states(note, expected)
+    == leftover_definition.states(note, rows, totals_in(expected))
 
   prove every index, line in note.lines {
     (line.amount == expected.lines[index].amount) == (line.amount.value() == rows[index].amount)

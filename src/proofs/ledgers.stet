@@ -1,4 +1,5 @@
-// Says in remainder.stet's terms what a Closing holds, and what the ledgers keep as they find it.
+// Says in leftover_definition.stet's terms what a Closing holds, and what the ledgers keep as they
+// find it.
 part of closing
 
 pub spec fn are_closings(closings: [Closing?], documents: [Document]) -> Bool {
@@ -39,7 +40,7 @@ pub spec fn is_closing(
     and (if closing.invoice is some(closed) { closed.is_for(invoice, earlier) } else { true })
     and (closing.goods is not none) == closes_goods(goods, invoice, earlier, note)
     and (if closing.goods is some(closed) { closed.is_for(invoice, earlier) } else { true })
-    and closing.may_take_what_is_left == remainder.may_take_what_is_left(invoice, note)
+    and closing.may_take_what_is_left == leftover_definition.may_take_what_is_left(invoice, note)
 }
 
 pub spec fn is_line_at(
@@ -88,7 +89,7 @@ pub spec fn ClosedInvoice.is_for(self, invoice: Document, earlier: [Document]) -
 
 spec fn are_open(open_lines: Set<Size>, accounts: [Account]) -> Bool {
   (every index in open_lines { index < accounts.size }) and every index, account in accounts {
-    open_lines.has(index) == not is_used_up(account.line, account.credits)
+    open_lines.has(index) == not is_credited_in_full(account.line, account.credits)
   }
 }
 
@@ -106,7 +107,7 @@ proof fn none_open(
   claim open_lines.is_empty() == reversal.credits_every_line(invoice, notes)
 
   if open_lines.keys().first() is some(open) {
-    prove not is_used_up(accounts[open].line, accounts[open].credits)
+    prove not is_credited_in_full(accounts[open].line, accounts[open].credits)
   }
 }
 
@@ -118,7 +119,7 @@ spec fn are_open_goods(
 ) -> Bool {
   (every index in open_goods { index < invoice.lines.size })
     and every index, line in invoice.lines {
-      open_goods.has(index) == (open_lines.has(index) and remainder.is_among(goods, line))
+      open_goods.has(index) == (open_lines.has(index) and leftover_definition.is_among(goods, line))
     }
 }
 
@@ -126,13 +127,14 @@ proof fn no_goods_open(goods: Goods, invoice: Document, notes: [Document], open_
   require every index in open_goods { index < invoice.lines.size }
   require every index, line in invoice.lines {
     open_goods.has(index)
-      == (remainder.is_among(goods, line) and not is_used_up(line, credits_for(notes, index)))
+      == (leftover_definition.is_among(goods, line)
+        and not is_credited_in_full(line, credits_for(notes, index)))
   }
 
-  claim open_goods.is_empty() == remainder.credits_goods(goods, invoice, notes)
+  claim open_goods.is_empty() == leftover_definition.credits_goods(goods, invoice, notes)
 
   if open_goods.keys().first() is some(open) {
-    prove not is_used_up(invoice.lines[open], credits_for(notes, open))
+    prove not is_credited_in_full(invoice.lines[open], credits_for(notes, open))
   }
 }
 

@@ -157,7 +157,9 @@ pub proof fn mirror_image_is_accepted(invoice: Document, note: Document) {
   if invoice.discount_terms is :no_discount and invoice.discount is none {
     nothing_is_due(invoice, [note])
   } else {
-    prove every index, line in invoice.lines { reversal.is_used_up(line, [note.lines[index]]) } by {
+    prove every index, line in invoice.lines {
+      reversal.is_credited_in_full(line, [note.lines[index]])
+    } by {
       value = note.lines[index].item.value()
       ratio.zero_laws(value)
       prove [note.lines[index]].map(credit => credit.item.value()) == [value]

@@ -1,12 +1,13 @@
-// What it means for a credit note to take what's left, as README.md describes it. closing.stet is
-// proved to follow this.
+// What it means for a credit note to take what's left, as README.md describes it. Only claims
+// use this. closing.stet is proved to find the credits and notes that it calls closing, and
+// leftover.stet to accept just the figures that it allows.
 import ./closing { Goods }
 import ./comparison { follows }
 import ./definition { Entry, document_tax, entry_for, less_share, shares_in, shown, tax_on }
 import ./ratio { Ratio, total }
 import ./reversal {
-  credits_among, credits_every_line, credits_for, discount_of, has_closed_invoice, is_used_up,
-  net_of, notes_for,
+  credits_among, credits_every_line, credits_for, discount_of, has_closed_invoice,
+  is_credited_in_full, net_of, notes_for,
 }
 import ./rules { Method }
 import ./samples { Document, Item, Line }
@@ -264,12 +265,12 @@ pub spec fn closing_entry(
 
 // Whether the credit is the first with which the line counts as credited in full.
 pub spec fn closes_line(line: Line, before: [Line], credit: Line) -> Bool {
-  is_used_up(line, before + [credit]) and not has_closed_line(line, before)
+  is_credited_in_full(line, before + [credit]) and not has_closed_line(line, before)
 }
 
 pub spec fn has_closed_line(line: Line, credits: [Line]) -> Bool {
   credits.size > 0
-    and (is_used_up(line, credits) or has_closed_line(line, credits[..credits.size - 1]))
+    and (is_credited_in_full(line, credits) or has_closed_line(line, credits[..credits.size - 1]))
 }
 
 // Whether the note is the first with which every line does.
@@ -296,7 +297,7 @@ pub spec fn has_closed_goods(goods: Goods, invoice: Document, notes: [Document])
 pub spec fn credits_goods(goods: Goods, invoice: Document, notes: [Document]) -> Bool {
   opaque
   every index, line in invoice.lines {
-    not is_among(goods, line) or is_used_up(line, credits_for(notes, index))
+    not is_among(goods, line) or is_credited_in_full(line, credits_for(notes, index))
   }
 }
 
