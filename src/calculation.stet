@@ -9,9 +9,10 @@ import ./ratio { Ratio, total }
 import ./rules { Method, TaxRate }
 import ./samples { Item, SharedTerms }
 import ./sharing { values_of }
+import ./totals { Totals }
 
 pub data LineFigures { amount: Cents, share: Cents, tax: Cents }
-pub data Figures { lines: List<LineFigures>, discount: Cents, net: Cents, tax: Cents, total: Cents }
+pub data Figures { lines: List<LineFigures>, totals: Totals }
 
 // An amount after its discount, as the method taxes it and adds it up. It may hold part of a cent.
 pub data Charge { amount: Fraction, tax_rate: TaxRate }
@@ -23,7 +24,7 @@ pub spec fn entries_of(charges: [Charge]) -> [Entry] { charges.map(charge => cha
 pub fn recalculate(method: Method, shared: SharedTerms, items: [Item]) -> Figures {
   claim definition.gives(method, shared, items, result)
   claim result.lines.size == items.size
-  claim result.net.value() + result.tax.value() == result.total.value()
+  claim result.totals.net.value() + result.totals.tax.value() == result.totals.total.value()
 
   charges = items.map(item => charge_for(method, item))
   prove every index, item in items { charges[index].entry() == definition.entry_for(method, item) }
@@ -50,13 +51,14 @@ pub fn add_up(method: Method, take charges: List<Charge>, shares: [Fraction]) ->
   require shares.size <= charges.size
   claim definition.adds_up_to(method, entries_of(old charges), values_of(shares), result)
   claim result.lines.size == (old charges).size
-  claim result.net.value() + result.tax.value() == result.total.value()
+  claim result.totals.net.value() + result.totals.tax.value() == result.totals.total.value()
 
   lines =
     List.filled_by(charges.size, index => line_figures(method, charges[index], shares.get(index)))
   taxed = take_off(charges, shares)
   proof lines_add_up(method, lines, entries_of(taxed))
-  with_totals(method, taxed, lines, discount: exact.sum(shares).rounded(method.mode))
+  sums = totals_for(method, taxed, lines, discount: exact.sum(shares).rounded(method.mode))
+  Figures { lines, totals: sums }
 }
 
 fn take_off(take charges: List<Charge>, shares: [Fraction]) -> List<Charge> {
@@ -99,13 +101,13 @@ pub fn line_figures(method: Method, charge: Charge, share: Fraction?) -> LineFig
 }
 
 // The tax is the sum of the lines' if the method rounds each, and otherwise comes from the charges.
-pub fn with_totals(
+pub fn totals_for(
   method: Method,
   charges: [Charge],
-  take lines: List<LineFigures>,
+  lines: [LineFigures],
   take discount: Cents,
-) -> Figures {
-  claim result.lines == lines and result.discount == discount
+) -> Totals {
+  claim result.discount == discount
   claim (if method.prices is :inclusive { result.total } else { result.net }).value()
     == total(entries_of(charges).map(entry => entry.amount)).rounded(method.mode)
   claim result.tax.value()
@@ -127,8 +129,8 @@ pub fn with_totals(
   }
 
   match method.prices {
-    :exclusive => Figures { lines, discount, net: subtotal, tax, total: subtotal.plus(tax) }
-    :inclusive => Figures { lines, discount, net: subtotal.minus(tax), tax, total: subtotal }
+    :exclusive => Totals { discount, net: subtotal, tax, total: subtotal.plus(tax) }
+    :inclusive => Totals { discount, net: subtotal.minus(tax), tax, total: subtotal }
   }
 }
 

@@ -2,32 +2,32 @@ import ./exact { Mode }
 import ./helpers { inclusive, item, on_total, per_line, unrounded }
 import ./rules { DiscountRounding }
 
-fn totals(method: Method, items: [Item]) -> Text {
-  figures = recalculate(method, SharedTerms {}, items)
-  "{figures.net} + {figures.tax} = {figures.total}"
+fn outline(method: Method, items: [Item]) -> Text {
+  sums = recalculate(method, SharedTerms {}, items).totals
+  "{sums.net} + {sums.tax} = {sums.total}"
 }
 
 // The examples were worked out by hand.
 test "tax is rounded on each line, for each rate or on the total" {
   // The exact taxes are 0.206, 0.206, 0.206 and 0.055.
   items = [item("1", "1.03"), item("1", "1.03"), item("1", "1.03"), item("1", "1.10", rate: "5")]
-  expect totals(per_line(), items) == "4.19 + 0.69 = 4.88"
-  expect totals(Method { ..per_line(), round_tax: :each_rate }, items) == "4.19 + 0.68 = 4.87"
-  expect totals(on_total(), items) == "4.19 + 0.67 = 4.86"
+  expect outline(per_line(), items) == "4.19 + 0.69 = 4.88"
+  expect outline(Method { ..per_line(), round_tax: :each_rate }, items) == "4.19 + 0.68 = 4.87"
+  expect outline(on_total(), items) == "4.19 + 0.67 = 4.86"
 }
 
 test "tax is taken out of prices that include it" {
   // The exact taxes are 1.665 and 0.476190…
   items = [item("1", "9.99"), item("1", "10", rate: "5")]
-  expect totals(inclusive(), items) == "17.84 + 2.15 = 19.99"
-  expect totals(Method { ..inclusive(), round_tax: :total }, items) == "17.85 + 2.14 = 19.99"
-  expect totals(Method { ..inclusive(), tax_mode: :down }, items) == "17.86 + 2.13 = 19.99"
+  expect outline(inclusive(), items) == "17.84 + 2.15 = 19.99"
+  expect outline(Method { ..inclusive(), round_tax: :total }, items) == "17.85 + 2.14 = 19.99"
+  expect outline(Method { ..inclusive(), tax_mode: :down }, items) == "17.86 + 2.13 = 19.99"
 }
 
 test "parts of a cent are dropped on each line, or carried to the total" {
   items = [item("1", "1.004"), item("1", "1.004")]
-  expect totals(on_total(), items) == "2.00 + 0.40 = 2.40"
-  expect totals(unrounded(), items) == "2.01 + 0.40 = 2.41"
+  expect outline(on_total(), items) == "2.00 + 0.40 = 2.40"
+  expect outline(unrounded(), items) == "2.01 + 0.40 = 2.41"
 }
 
 test "a discount is rounded with the amount, separately or on each unit" {
@@ -38,8 +38,10 @@ test "a discount is rounded with the amount, separately or on each unit" {
     (DiscountRounding.each_unit, "3.39"),
   )
   method = Method { ..per_line(), round_discounts }
-  expect "{recalculate(method, SharedTerms {}, [item("3", "1.25", terms: "10%")]).net}" == expected
-  expect "{recalculate(method, SharedTerms {}, [item("3", "1.25", terms: "0.50")]).net}" == "3.25"
+  expect "{recalculate(method, SharedTerms {}, [item("3", "1.25", terms: "10%")]).totals.net}"
+    == expected
+  expect "{recalculate(method, SharedTerms {}, [item("3", "1.25", terms: "0.50")]).totals.net}"
+    == "3.25"
 }
 
 // The model counts in fixed fractions of a cent, and shares no arithmetic with the code.
@@ -173,7 +175,10 @@ fn model(method: Method, terms: PlainTerms, items: [PlainItem]) -> Figures {
   }
 
   net = if method.prices is :inclusive { sum - tax } else { sum }
-  Figures { lines, discount, net: Cents.of(net), tax: Cents.of(tax), total: Cents.of(net + tax) }
+  Figures {
+    lines,
+    totals: Totals { discount, net: Cents.of(net), tax: Cents.of(tax), total: Cents.of(net + tax) },
+  }
 }
 
 // A sign of -1 gives the item as it would be on a credit note.
@@ -213,8 +218,8 @@ test "negative quantities reverse every total" (
   terms: PlainTerms,
   items: List<PlainItem>,
 ) {
-  sold = figures_of(method, terms, items)
-  returned = figures_of(method, terms, items, sign: -1)
+  sold = figures_of(method, terms, items).totals
+  returned = figures_of(method, terms, items, sign: -1).totals
   expect sold.discount.plus(returned.discount) == Cents.of(0)
   expect sold.net.plus(returned.net) == Cents.of(0)
   expect sold.tax.plus(returned.tax) == Cents.of(0)

@@ -1,11 +1,12 @@
 // Looks for the reason why a stated figure isn't the expected one. A cause never changes a verdict.
 import ./calculation { Charge, Figures, add_up, charge_for, recalculate }
-import ./comparison { Difference, differences, expected_at }
+import ./comparison { Difference, differences, expected_at, total_at }
 import ./double_discount { Way }
 import ./exact { Cents }
 import ./rules { Method }
 import ./samples { Document, Item, Line, SharedTerms }
 import ./sharing
+import ./totals { Totals }
 
 pub type Cause =
   | carried  // It follows from another figure that's wrong.
@@ -13,6 +14,9 @@ pub type Cause =
   | unknown
 
 pub data Miss { difference: Difference, cause: Cause }
+
+// What an add-on would state if it made some mistake.
+type Outcome = every_figure(Figures) | only_totals(Totals)
 
 pub fn misses(method: Method, document: Document) -> List<Miss> {
   // Looking for causes neither hides a difference nor adds one.
@@ -47,8 +51,11 @@ pub fn misses(method: Method, document: Document) -> List<Miss> {
   })
 }
 
-fn is_given_by(outcomes: [Figures], difference: Difference) -> Bool {
-  outcomes.any(figures => expected_at(figures, difference.figure) == difference.stated)
+fn is_given_by(outcomes: [Outcome], difference: Difference) -> Bool {
+  outcomes.any(outcome => match outcome {
+    :every_figure(figures) => expected_at(figures, difference.figure) == difference.stated
+    :only_totals(sums) => total_at(sums, difference.figure) == difference.stated
+  })
 }
 
 // What the method gives if the items have these charges.
@@ -82,15 +89,16 @@ fn with_discounts_twice(
   shared: SharedTerms,
   items: [Item],
   as_stated: Figures,
-) -> List<Figures> {
+) -> List<Outcome> {
   if items.all(item => item.discount_terms is :no_discount) { return [] }
 
   savings = exact.sum_cents(items.map(item => double_discount.saving(method, item)))
   var outcomes = Way.all.map(way => {
-    figures_for(method, shared, items, items.map(item => double_discount.charge(method, item, way)))
+    charges = items.map(item => double_discount.charge(method, item, way))
+    Outcome.every_figure(figures_for(method, shared, items, charges))
   })
 
-  outcomes.push(less_after_tax(as_stated, savings))
+  outcomes.push(less_after_tax(as_stated.totals, savings))
   outcomes
 }
 
@@ -101,15 +109,15 @@ fn with_discount_lines_twice(
   shared: SharedTerms,
   items: [Item],
   as_stated: Figures,
-) -> List<Figures> {
+) -> List<Outcome> {
   sign = -shared.sign()
   discounts = items.filter(item => item.exact_amount().sign() == sign)
   if discounts.is_empty() or items.all(item => item.exact_amount().sign() != -sign) { return [] }
 
   savings = exact.sum(discounts.map(item => charge_for(method, item).amount)).negated()
   [
-    recalculate(method, shared, items + discounts),
-    less_after_tax(as_stated, savings.rounded(method.mode)),
+    :every_figure(recalculate(method, shared, items + discounts)),
+    less_after_tax(as_stated.totals, savings.rounded(method.mode)),
   ]
 }
 
@@ -119,14 +127,14 @@ fn with_document_discount_twice(
   document: Document,
   found: [Difference],
   as_stated: Figures,
-) -> List<Figures> {
+) -> List<Outcome> {
   if document.discount_terms is :no_discount { return [] }
 
   (shared, items) = (document.shared_terms(), document.items())
-  var outcomes: List<Figures> = [less_after_tax(as_stated, as_stated.discount)]
+  var outcomes: List<Outcome> = [less_after_tax(as_stated.totals, as_stated.totals.discount)]
   for charges in possible_charges(method, document, found) {
     for shares in double_discount.shares(method, shared, items, charges) {
-      outcomes.push(add_up(method, copy charges, shares))
+      outcomes.push(:every_figure(add_up(method, copy charges, shares)))
     }
   }
 
@@ -134,14 +142,14 @@ fn with_document_discount_twice(
 }
 
 // If the document's `discount` is wrong, returns the figures with that as its `discount_amount`.
-fn with_stated_discount(method: Method, document: Document, found: [Difference]) -> List<Figures> {
+fn with_stated_discount(method: Method, document: Document, found: [Difference]) -> List<Outcome> {
   wrong = found.first_where(difference => difference.figure is :discount) else return []
   if wrong.stated.sign() == -document.shared_terms().sign() { return [] }
 
   shared = SharedTerms { ..document.shared_terms(), terms: :fixed(wrong.stated) }
   items = document.items()
   possible_charges(method, document, found)
-    .map(charges => figures_for(method, shared, items, charges))
+    .map(charges => Outcome.every_figure(figures_for(method, shared, items, charges)))
 }
 
 // Returns the method's charges for the lines, and also the stated ones if those differ.
@@ -154,14 +162,9 @@ fn possible_charges(method: Method, document: Document, found: [Difference]) -> 
   possible
 }
 
-// Takes an amount off the totals and leaves the tax alone. The result says nothing about the lines.
-fn less_after_tax(figures: Figures, amount: Cents) -> Figures {
-  Figures {
-    ..figures,
-    lines: [],
-    net: figures.net.minus(amount),
-    total: figures.total.minus(amount),
-  }
+// Takes an amount off the totals and leaves the tax alone.
+fn less_after_tax(sums: Totals, amount: Cents) -> Outcome {
+  :only_totals(Totals { ..sums, net: sums.net.minus(amount), total: sums.total.minus(amount) })
 }
 
 // `as_stated` is what the method gives if each line's amount is taken as it stands, and
@@ -171,13 +174,13 @@ fn is_carried(
   method: Method,
   document: Document,
   as_stated: Figures,
-  restated: [Figures],
+  restated: [Outcome],
 ) -> Bool {
   if difference.figure is :line_amount(_) { return false }
   if expected_at(as_stated, difference.figure) == difference.stated { return true }
   if difference.figure is not :discount and is_given_by(restated, difference) { return true }
 
-  adds_up = (document.net else as_stated.net).plus(document.tax) == document.total
+  adds_up = (document.net else as_stated.totals.net).plus(document.tax) == document.total
   match difference.figure {
     :line_amount(_) | :line_share(_) | :line_tax(_) | :discount => false
     :tax =>

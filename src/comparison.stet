@@ -4,6 +4,7 @@ import ./definition { figure_at }
 import ./exact { Cents }
 import ./rules { Method }
 import ./samples { Document }
+import ./totals { Totals }
 
 // One of a document's amounts. Lines are counted from 0.
 pub type Figure =
@@ -84,10 +85,10 @@ pub spec fn states(document: Document, expected: Figures) -> Bool {
         and (line.discount_share is none or line.discount_share == expected.lines[index].share)
         and (line.tax is none or line.tax == expected.lines[index].tax)
     })
-    and (document.discount is none or document.discount == expected.discount)
-    and (document.net is none or document.net == expected.net)
-    and document.tax == expected.tax
-    and document.total == expected.total
+    and (document.discount is none or document.discount == expected.totals.discount)
+    and (document.net is none or document.net == expected.totals.net)
+    and document.tax == expected.totals.tax
+    and document.total == expected.totals.total
 }
 
 pub spec fn stated_at(document: Document, figure: Figure) -> Cents? {
@@ -107,6 +108,13 @@ pub fn expected_at(expected: Figures, figure: Figure) -> Cents? {
     :line_amount(index) => expected.lines.get(index)?.amount
     :line_share(index) => expected.lines.get(index)?.share
     :line_tax(index) => expected.lines.get(index)?.tax
+    :discount | :net | :tax | :total => total_at(expected.totals, figure)
+  }
+}
+
+pub fn total_at(expected: Totals, figure: Figure) -> Cents? {
+  match figure {
+    :line_amount(_) | :line_share(_) | :line_tax(_) => none
     :discount => expected.discount
     :net => expected.net
     :tax => expected.tax
@@ -141,10 +149,10 @@ pub fn differences(document: Document, expected: Figures) -> List<Difference> {
     compare(edit found, :line_tax(index), line.tax, expected.lines[index].tax)
   }
 
-  compare(edit found, :discount, document.discount, expected.discount)
-  compare(edit found, :net, document.net, expected.net)
-  compare(edit found, :tax, document.tax, expected.tax)
-  compare(edit found, :total, document.total, expected.total)
+  compare(edit found, :discount, document.discount, expected.totals.discount)
+  compare(edit found, :net, document.net, expected.totals.net)
+  compare(edit found, :tax, document.tax, expected.totals.tax)
+  compare(edit found, :total, document.total, expected.totals.total)
   found
 }
 

@@ -181,17 +181,17 @@ pub spec fn adds_up_to(
   figures: Figures,
 ) -> Bool {
   taxed = less_shares(entries, shares)
-  subtotal = if method.prices is :inclusive { figures.total } else { figures.net }
+  subtotal = if method.prices is :inclusive { figures.totals.total } else { figures.totals.net }
   figures.lines.size == entries.size
     and (every index, line in figures.lines {
       line.amount.value() == entries[index].amount.rounded(method.mode)
         and line.share.value() == shown(method, shares.get(index))
         and line.tax.value() == tax_on(method, taxed[index]).rounded(method.tax_mode)
     })
-    and figures.discount.value() == total(shares).rounded(method.mode)
+    and figures.totals.discount.value() == total(shares).rounded(method.mode)
     and subtotal.value() == total(taxed.map(entry => entry.amount)).rounded(method.mode)
-    and figures.tax.value() == document_tax(method, taxed)
-    and figures.net.value() + figures.tax.value() == figures.total.value()
+    and figures.totals.tax.value() == document_tax(method, taxed)
+    and figures.totals.net.value() + figures.totals.tax.value() == figures.totals.total.value()
 }
 
 pub spec fn document_tax(method: Method, entries: [Entry]) -> Int {

@@ -84,10 +84,10 @@ pub fn issued(
     credits,
     discount_terms: shared.terms,
     lines,
-    discount: if terms.is_empty() { none } else { figures.discount },
-    net: figures.net,
-    tax: figures.tax,
-    total: figures.total,
+    discount: if terms.is_empty() { none } else { figures.totals.discount },
+    net: figures.totals.net,
+    tax: figures.totals.tax,
+    total: figures.totals.total,
   }
 }
 

@@ -3,20 +3,20 @@
 part proofs/closed_figures
 
 import ./calculation {
-  Charge, Figures, LineFigures, charge_for, entries_of, line_figures, with_totals,
+  Charge, Figures, LineFigures, charge_for, entries_of, line_figures, totals_for,
 }
 import ./closing { ClosedInvoice, ClosedLine, Closing, Place, are_at, are_closings, is_closing }
 import ./comparison { differences, follows }
 import ./definition { shares_in }
 import ./exact { Cents, Fraction }
 import ./leftover_definition {
-  Source, Totals, closing_credit, is_explained, note_totals, row_with, totals_of, usual,
-  usual_totals,
+  Source, closing_credit, is_explained, note_totals, row_with, totals_of, usual, usual_totals,
 }
 import ./reversal
 import ./rules { Method }
 import ./samples { Document, Item, Line }
 import ./sharing { values_of }
+import ./totals { Totals }
 
 // Each line's share of its document's discount, or nothing if there's no discount.
 pub type Shares = List<Fraction>
@@ -80,7 +80,7 @@ pub fn is_taken(
   if closes.invoice is not none { return false }
 
   discounted = if basis.discounted is some(found) { found[index]?.goods } else { none }
-  taken = Taken.new(method, note, closes.goods, discounted, expected.discount)
+  taken = Taken.new(method, note, closes.goods, discounted, expected.totals.discount)
   if not taken.tax and not taken.discount { return false }
 
   spec rows = rows_of(method, documents, note, note.lines, closes)
@@ -135,16 +135,16 @@ fn Taken.explains(
   claim result == leftover_definition.states(
     note,
     rows,
-    leftover_definition.with_stated(method, note, totals_in(old expected), @tax, @discount),
+    leftover_definition.with_stated(method, note, totals_in(old expected.totals), @tax, @discount),
   )
 
-  if @discount { expected.discount = note.discount_taken() }
+  if @discount { expected.totals.discount = note.discount_taken() }
   if @tax {
-    change = note.tax.minus(expected.tax)
-    expected.tax = note.tax
+    change = note.tax.minus(expected.totals.tax)
+    expected.totals.tax = note.tax
     match method.prices {
-      :exclusive => expected.total = expected.total.plus(change)
-      :inclusive => expected.net = expected.net.minus(change)
+      :exclusive => expected.totals.total = expected.totals.total.plus(change)
+      :inclusive => expected.totals.net = expected.totals.net.minus(change)
     }
   }
 
@@ -163,7 +163,7 @@ fn figures(
   proved require are_usual_shares(shares, method, documents)
   spec values = rows_of(method, documents, documents[index], documents[index].lines, closes)
   claim are_rows(result.lines, values)
-  claim totals_in(result)
+  claim totals_in(result.totals)
     == if closes.invoice is some(closed) {
       left_of(method, closed)
     } else {
@@ -185,16 +185,14 @@ fn figures(
 
   added = add_up(method, rows, discount)
   closed = closes.invoice else return added
-  Figures { ..totals_left(method, closed), lines: added.lines }
+  Figures { lines: added.lines, totals: totals_left(method, closed) }
 }
 
-// The result says nothing about the lines.
-fn totals_left(method: Method, closed: ClosedInvoice) -> Figures {
+fn totals_left(method: Method, closed: ClosedInvoice) -> Totals {
   claim totals_in(result) == left_of(method, closed)
 
-  whole = usual_figures(method, closed.invoice)
-  Figures {
-    lines: [],
+  whole = usual_figures(method, closed.invoice).totals
+  Totals {
     discount: cancelling([whole.discount, closed.discount]),
     net: cancelling([whole.net, closed.net]),
     tax: cancelling([whole.tax, closed.tax]),
@@ -204,7 +202,7 @@ fn totals_left(method: Method, closed: ClosedInvoice) -> Figures {
 
 fn usual_figures(method: Method, document: Document) -> Figures {
   claim are_rows(result.lines, leftover_definition.usual_rows(method, document, document.lines))
-  claim totals_in(result) == usual_totals(method, document)
+  claim totals_in(result.totals) == usual_totals(method, document)
 
   shares = shares_of(method, document)
   rows = List.filled_by(document.lines.size, index => {
@@ -306,11 +304,13 @@ fn closing_charge(
 fn add_up(method: Method, rows: [Row], take discount: Cents) -> Figures {
   spec values = rows.map(row => row.value())
   claim are_rows(result.lines, values)
-  claim totals_in(result) == totals_of(method, values, discount.value())
+  claim totals_in(result.totals) == totals_of(method, values, discount.value())
 
   charges = rows.map(row => row.charge)
   prove entries_of(charges) == values.map(row => row.entry)
-  with_totals(method, charges, rows.map(row => row.figures), discount)
+  lines = rows.map(row => row.figures)
+  sums = totals_for(method, charges, lines, discount)
+  Figures { lines, totals: sums }
 }
 
 fn cancelling(amounts: [Cents]) -> Cents {

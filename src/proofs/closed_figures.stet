@@ -74,9 +74,9 @@ spec fn rows_of(
     + [row_of(method, documents, own, closes.lines.get(index) else none)]
 }
 
-spec fn left_of(method: Method, closed: ClosedInvoice) -> Totals {
+spec fn left_of(method: Method, closed: ClosedInvoice) -> leftover_definition.Totals {
   whole = usual_totals(method, closed.invoice)
-  Totals {
+  leftover_definition.Totals {
     discount: -whole.discount - closed.discount.value(),
     net: -whole.net - closed.net.value(),
     tax: -whole.tax - closed.tax.value(),
@@ -92,8 +92,8 @@ spec fn are_rows(lines: [LineFigures], rows: [leftover_definition.Row]) -> Bool 
   }
 }
 
-spec fn totals_in(given: Figures) -> Totals {
-  Totals {
+spec fn totals_in(given: Totals) -> leftover_definition.Totals {
+  leftover_definition.Totals {
     discount: given.discount.value(),
     net: given.net.value(),
     tax: given.tax.value(),
@@ -137,7 +137,7 @@ proof fn same_rows(
 proof fn same_figures(note: Document, expected: Figures, rows: [leftover_definition.Row]) {
   require are_rows(expected.lines, rows), rows.size == note.lines.size
   claim comparison.states(note, expected)
-    == leftover_definition.states(note, rows, totals_in(expected))
+    == leftover_definition.states(note, rows, totals_in(expected.totals))
 
   prove every index, line in note.lines {
     (line.amount == expected.lines[index].amount) == (line.amount.value() == rows[index].amount)
@@ -153,10 +153,13 @@ proof fn same_figures(note: Document, expected: Figures, rows: [leftover_definit
     if line.tax is some(tax) { tax.count.equals_by_value(expected.lines[index].tax.count) }
   }
 
-  if note.discount is some(discount) { discount.count.equals_by_value(expected.discount.count) }
-  if note.net is some(net) { net.count.equals_by_value(expected.net.count) }
-  note.tax.count.equals_by_value(expected.tax.count)
-  note.total.count.equals_by_value(expected.total.count)
+  if note.discount is some(discount) {
+    discount.count.equals_by_value(expected.totals.discount.count)
+  }
+
+  if note.net is some(net) { net.count.equals_by_value(expected.totals.net.count) }
+  note.tax.count.equals_by_value(expected.totals.tax.count)
+  note.total.count.equals_by_value(expected.totals.total.count)
 }
 
 proof fn same_sums(method: Method, rows: [Row], sources: [Source]) {
