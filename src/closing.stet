@@ -9,12 +9,10 @@ import ./leftover_definition {
   Source, closes_goods, closes_invoice, closes_line, has_closed_line, invoice_of, sources_among,
   sources_for,
 }
-import ./reversal {
-  credits_among, credits_for, discount_of, has_closed_invoice, is_credited_in_full, net_of,
-  notes_for,
-}
+import ./reversal { credits_among, credits_for, has_closed_invoice, is_credited_in_full, notes_for }
 import ./rules { Method }
 import ./samples { Document, Line }
+import ./tally { Tally }
 
 // Some of an invoice's lines, which may all come back while others, such as postage, are kept.
 pub type Goods =
@@ -36,15 +34,8 @@ pub data ClosedLine { before: List<Place>, is_exact: Bool }
 // A position among the add-on's documents, and one among that document's lines.
 pub data Place { document: Size, line: Size }
 
-// The invoice, and the sums of what its earlier notes state or imply.
-pub data ClosedInvoice {
-  invoice: read Document,
-  credits: Int,  // how many lines those notes have
-  discount: Cents,
-  net: Cents,
-  tax: Cents,
-  total: Cents,
-}
+// The invoice, and the sums of its earlier notes.
+pub data ClosedInvoice { invoice: read Document, earlier: Tally }
 
 // Returns an entry for each document, which is none unless it credits one of the invoices.
 pub fn find(documents: [Document], goods: Goods = :taxed) -> List<Closing?> {
@@ -216,7 +207,7 @@ fn Ledger.post(edit self, take note: read Document, position: Size, goods: Goods
       is_line_at(found, @documents, @invoice, @notes, note, done)
     }
 
-    target = credit.credits_line else index
+    target = credit.target(index)
     if target >= @accounts.size {
       lines.push(none)
       continue
@@ -268,20 +259,7 @@ fn may_take_what_is_left(invoice: Document, note: Document) -> Bool {
 fn ClosedInvoice.new(invoice: Document, earlier: [read Document]) -> ClosedInvoice {
   claim result.is_for(invoice, earlier)
 
-  discounts = earlier.map(note => note.discount_taken())
-  prove every index, note in earlier { discounts[index].value() == discount_of(note) }
-  prove discounts.sum(cents => cents.value()) == earlier.sum(note => discount_of(note))
-  nets = earlier.map(note => note.net_amount())
-  prove every index, note in earlier { nets[index].value() == net_of(note) }
-  prove nets.sum(cents => cents.value()) == earlier.sum(note => net_of(note))
-  ClosedInvoice {
-    invoice,
-    credits: earlier.sum(note => note.lines.size),
-    discount: exact.sum_cents(discounts),
-    net: exact.sum_cents(nets),
-    tax: exact.sum_cents(earlier.map(note => note.tax)),
-    total: exact.sum_cents(earlier.map(note => note.total)),
-  }
+  ClosedInvoice { invoice, earlier: Tally.of(invoice, earlier) }
 }
 
 // A line of an invoice and its credits so far, with what they leave of it.

@@ -77,8 +77,8 @@ test "a missing line or invoice is never closed, and each invoice has its own no
 test "the earlier notes are added up as they're stated, with a net that's implied" {
   first = Document { ..note([(0, "-1", "5")]), net: none, tax: cents("-1.01") }
   found = find([sale([item("3", "5")]), first, first, first])
-  expect found[3]?.invoice.map(closed => "{closed.net} {closed.tax} {closed.total}")
-    == "-9.98 -2.02 -12.00"
+  earlier = (try found[3]?.invoice).earlier.totals
+  expect "{earlier.net} {earlier.tax} {earlier.total}" == "-9.98 -2.02 -12.00"
 }
 
 // Returns the positions of the notes that close the goods.

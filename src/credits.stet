@@ -1,7 +1,7 @@
 // Checks that credit notes reverse their invoices. It compares the documents with each other, so it
 // doesn't depend on the method.
 part credits/orphans, credits/single_credits, credits/balances, credits/kept_shares, credits/interim
-part proofs/refunds, proofs/tallies
+part proofs/refunds
 
 import ./closing
 import ./comparison { Figure }
@@ -11,6 +11,7 @@ import ./reversal {
   is_fair_to_line, is_fairly_credited, net_of,
 }
 import ./samples { Document, Item, Line }
+import ./tally { Tally }
 
 pub type Fault =
   | no_such_line(NoteLine)
@@ -84,14 +85,15 @@ fn BadReversal.new(invoice: Size, notes: [Document], take faults: List<Fault>) -
 fn reversal_faults(invoice: Document, notes: [Document], is_full: Bool) -> List<Fault> {
   claim result.is_empty() == reversal.is_fair_as(invoice, notes, is_full)
 
+  credited = Tally.of(invoice, notes.map(note => note))
   credits_by_line = sort_credits(invoice, notes)
   units_refunded = units_refunded_by_line(invoice, credits_by_line)
   prove units_refunded == reversal.units_refunded_by_line(invoice, notes)
 
   notes.flat_map(note => mismatched_lines(invoice, note, units_refunded))
     + line_faults(invoice, credits_by_line, is_full)
-    + discount_faults(invoice, notes, credits_by_line, is_full)
-    + total_faults(invoice, notes, is_full)
+    + discount_faults(invoice, credited, is_full, proof_only(notes))
+    + total_faults(invoice, credited, is_full, proof_only(notes))
 }
 
 // Returns the notes' lines that credit each of the invoice's.
@@ -106,7 +108,7 @@ fn sort_credits(invoice: Document, notes: [Document]) -> List<List<Line>> {
         credits == credits_for(notes[..done], target) + credits_among(note.lines[..index], target)
       }
 
-      target = credit.credits_line else index
+      target = credit.target(index)
       if target < invoice.lines.size { credits_by_line[target].push(credit) }
     }
   }

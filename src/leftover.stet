@@ -104,14 +104,14 @@ fn Taken.new(
     == (discounted is some(closed)
       and note.discount?.value() == left_of(method, closed).discount
       and (left_of(method, closed).discount - taken_off.value()).abs()
-        <= 2 * (closed.credits + note.lines.size))
+        <= 2 * (closed.earlier.credits + note.lines.size))
 
   Taken {
     tax: taxed is some(closed) and note.tax.minus(totals_left(method, closed).tax).sign() == 0,
     discount: discounted is some(closed)
       and note.discount is some(stated)
       and stated.minus(totals_left(method, closed).discount).sign() == 0
-      and is_rounding(stated.minus(taken_off), credits: closed.credits + note.lines.size),
+      and is_rounding(stated.minus(taken_off), credits: closed.earlier.credits + note.lines.size),
   }
 }
 
@@ -193,10 +193,10 @@ fn totals_left(method: Method, closed: ClosedInvoice) -> Totals {
 
   whole = usual_figures(method, closed.invoice).totals
   Totals {
-    discount: cancelling([whole.discount, closed.discount]),
-    net: cancelling([whole.net, closed.net]),
-    tax: cancelling([whole.tax, closed.tax]),
-    total: cancelling([whole.total, closed.total]),
+    discount: cancelling([whole.discount, closed.earlier.totals.discount]),
+    net: cancelling([whole.net, closed.earlier.totals.net]),
+    tax: cancelling([whole.tax, closed.earlier.totals.tax]),
+    total: cancelling([whole.total, closed.earlier.totals.total]),
   }
 }
 

@@ -6,6 +6,7 @@ import ./fields
 import ./layout { are_lines, are_terms, is_add_on, is_declaration, is_document, is_line }
 import ./ratio { Ratio }
 import ./rules { Method, Rules, TaxRate }
+import ./totals { Totals }
 
 // How a discount is to be worked out. A field that's just called `discount` is what it came to.
 pub type DiscountTerms =
@@ -197,6 +198,10 @@ fn read_declaration(node: Node, permitted: [Method]) -> Method? {
     else fail node.error("isn't the name of a permitted method")
 }
 
+// The position of the invoice's line that a credit is for. `index` is the credit's own, in its
+// note.
+pub fn Line.target(self, index: Size) -> Size { @credits_line else index }
+
 pub fn Document.items(self) -> List<Item> { @lines.map(line => line.item) }
 
 pub fn Document.shared_terms(self) -> SharedTerms {
@@ -214,6 +219,10 @@ pub fn Document.discount_taken(self) -> Cents {
   claim result.value() == (@discount?.value() else 0)
 
   @discount else Cents.of(0)
+}
+
+pub fn Document.totals(self) -> Totals {
+  Totals { discount: @discount_taken(), net: @net_amount(), tax: @tax, total: @total }
 }
 
 // The item's value after its discount, with nothing rounded.

@@ -4,8 +4,8 @@ part of credits
 // A figure of an invoice, and the sum of its credit notes' figures, which has the opposite sign.
 pub data Balance { figure: Figure, invoiced: Cents, credited: Cents }
 
-fn Balance.new(figure: Figure, invoiced: Cents, credits: [Cents]) -> Balance {
-  Balance { figure, invoiced, credited: exact.sum_cents(credits) }
+fn Balance.new(figure: Figure, take invoiced: Cents, take credited: Cents) -> Balance {
+  Balance { figure, invoiced, credited }
 }
 
 pub fn Balance.left(self) -> Cents { @invoiced.plus(@credited) }
@@ -43,26 +43,29 @@ fn line_faults(invoice: Document, credits_by_line: [List<Line>], is_full: Bool) 
 fn faults_at(index: Size, line: Line, credits: [Line], is_full: Bool) -> List<Fault> {
   claim result.is_empty() == is_fair_to_line(line, credits, is_full)
 
-  amount = Balance.new(:line_amount(index), line.amount, credits.map(credit => credit.amount))
+  credited = exact.sum_cents(credits.map(credit => credit.amount))
+  amount = Balance.new(:line_amount(index), line.amount, credited)
   taxes = credits.filter_map(credit => credit.tax)
   proof sum_of_shown_taxes(credits)
 
   if line.tax is some(tax) and taxes.size == credits.size {
-    unbalanced([amount, Balance.new(:line_tax(index), tax, taxes)], is_full)
+    unbalanced([amount, Balance.new(:line_tax(index), tax, exact.sum_cents(taxes))], is_full)
   } else {
     unbalanced([amount], is_full)
   }
 }
 
-fn total_faults(invoice: Document, notes: [Document], is_full: Bool) -> List<Fault> {
+fn total_faults(
+  invoice: Document,
+  credited: Tally,
+  is_full: Bool,
+  notes: ProofOnly<List<Document>>,
+) -> List<Fault> {
+  proved require credited.is_for(invoice, notes)
   claim result.is_empty() == has_fair_totals(invoice, notes, is_full)
 
-  nets = notes.map(note => note.net_amount())
-  prove every index, note in notes { nets[index].value() == net_of(note) }
-  prove nets.sum(cents => cents.value()) == notes.sum(note => net_of(note))
-
-  net = Balance.new(:net, invoice.net_amount(), nets)
-  tax = Balance.new(:tax, invoice.tax, notes.map(note => note.tax))
-  total = Balance.new(:total, invoice.total, notes.map(note => note.total))
+  net = Balance.new(:net, invoice.net_amount(), credited.totals.net)
+  tax = Balance.new(:tax, invoice.tax, credited.totals.tax)
+  total = Balance.new(:total, invoice.total, credited.totals.total)
   unbalanced([net, tax, total], is_full)
 }

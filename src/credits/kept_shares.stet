@@ -4,41 +4,30 @@ part of credits
 // Short of a full credit, the credits also have to keep their share of the invoice's discount.
 fn discount_faults(
   invoice: Document,
-  notes: [Document],
-  credits_by_line: [List<Line>],
+  credited: Tally,
   is_full: Bool,
+  notes: ProofOnly<List<Document>>,
 ) -> List<Fault> {
-  require credits_by_line.size == invoice.lines.size
-  proved require every target, credits in credits_by_line { credits == credits_for(notes, target) }
+  proved require credited.is_for(invoice, notes)
   claim result.is_empty() == reversal.has_fair_discount(invoice, notes, is_full)
 
-  discounts = notes.map(note => note.discount_taken())
-  prove every index, note in notes { discounts[index].value() == reversal.discount_of(note) }
-  prove discounts.sum(cents => cents.value()) == notes.sum(note => reversal.discount_of(note))
-  balance = Balance.new(:discount, invoice.discount_taken(), discounts)
+  balance = Balance.new(:discount, invoice.discount_taken(), credited.totals.discount)
   if not balance.is_acceptable(is_full) { return [:unbalanced(balance)] }
   if is_full { return [] }
 
-  var amounts = List<Cents>()
-  for index, line in invoice.lines {
-    invariant amounts
-      == reversal.sharing_credits(invoice.lines[..index], notes).map(credit => credit.amount)
-
-    if takes_part(line) {
-      amounts.append(credits_by_line[index].map(credit => credit.amount))
-    }
-  }
-
-  prove amounts.sum(cents => cents.value())
-    == reversal.sharing_credits(invoice.lines, notes).sum(credit => credit.amount.value())
   proof unfold reversal.keeps_share(invoice, notes)
-  due = exact.sum_cents(amounts).exact().times(stated_rate(invoice))
-  if is_near_share(balance.credited, due, amounts.size) { return [] }
-  [:other_share(balance, due: due.rounded(:half_up))]
+  rate = stated_rate(invoice)
+  if keeps_share(credited, rate) { return [] }
+  [:other_share(balance, due: share_due(credited, rate).rounded(:half_up))]
 }
 
-fn is_near_share(kept: Cents, due: Fraction, credit_count: Int) -> Bool {
-  kept.exact().minus(due).abs().minus(Fraction.of(credit_count + 1, 100)).sign() <= 0
+fn keeps_share(credited: Tally, rate: Fraction) -> Bool {
+  gap = credited.totals.discount.exact().minus(share_due(credited, rate)).abs()
+  gap.minus(Fraction.of(credited.sharing_credits + 1, 100)).sign() <= 0
+}
+
+fn share_due(credited: Tally, rate: Fraction) -> Fraction {
+  credited.sharing_amount.exact().times(rate)
 }
 
 // The part of its lines' stated amounts that the invoice's discount takes off.
@@ -46,7 +35,8 @@ fn stated_rate(invoice: Document) -> Fraction {
   claim result.value() == reversal.stated_rate(invoice)
 
   if invoice.discount_terms is :percentage(rate) { return rate }
-  amounts = invoice.lines.map(line => if takes_part(line) { line.amount } else { Cents.of(0) })
+  amounts =
+    invoice.lines.map(line => if tally.takes_part(line) { line.amount } else { Cents.of(0) })
 
   sum = exact.sum_cents(amounts)
   prove sum.value()
@@ -56,10 +46,4 @@ fn stated_rate(invoice: Document) -> Fraction {
   } else {
     Fraction.of(0)
   }
-}
-
-fn takes_part(line: Line) -> Bool {
-  claim result == reversal.takes_part(line)
-
-  line.item.is_discountable and line.amount.sign() > 0
 }

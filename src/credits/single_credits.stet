@@ -11,7 +11,7 @@ fn mismatched_lines(invoice: Document, note: Document, units_refunded: [Bool]) -
   var faults = List<Fault>()
   for index, credit in note.lines {
     place = NoteLine { note: note.id, line: index }
-    target = credit.credits_line else index
+    target = credit.target(index)
     if invoice.lines.get(target) is some(line) {
       if mismatch(line, credit, units_refunded[target], place) is some(fault) { faults.push(fault) }
     } else {

@@ -77,10 +77,10 @@ spec fn rows_of(
 spec fn left_of(method: Method, closed: ClosedInvoice) -> leftover_definition.Totals {
   whole = usual_totals(method, closed.invoice)
   leftover_definition.Totals {
-    discount: -whole.discount - closed.discount.value(),
-    net: -whole.net - closed.net.value(),
-    tax: -whole.tax - closed.tax.value(),
-    total: -whole.total - closed.total.value(),
+    discount: -whole.discount - closed.earlier.totals.discount.value(),
+    net: -whole.net - closed.earlier.totals.net.value(),
+    tax: -whole.tax - closed.earlier.totals.tax.value(),
+    total: -whole.total - closed.earlier.totals.total.value(),
   }
 }
 

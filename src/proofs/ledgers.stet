@@ -79,12 +79,7 @@ pub spec fn is_line(found: ClosedLine?, line: Line, before: [Line], credit: Line
 }
 
 pub spec fn ClosedInvoice.is_for(self, invoice: Document, earlier: [Document]) -> Bool {
-  @invoice == invoice
-    and @credits == earlier.sum(note => note.lines.size)
-    and @discount.value() == earlier.sum(note => discount_of(note))
-    and @net.value() == earlier.sum(note => net_of(note))
-    and @tax.value() == earlier.sum(note => note.tax.value())
-    and @total.value() == earlier.sum(note => note.total.value())
+  @invoice == invoice and @earlier.is_for(invoice, earlier)
 }
 
 spec fn are_open(open_lines: Set<Size>, accounts: [Account]) -> Bool {

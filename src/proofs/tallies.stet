@@ -1,5 +1,5 @@
 // The credits that share a discount come to the same, whether they're gathered by line or by note.
-part of credits
+part of tally
 
 // Those of a note's first few lines that credit a line that takes part, in the invoice's order.
 spec fn sharing_among(lines: [Line], credits: [Line]) -> [Line] {
@@ -37,21 +37,35 @@ proof fn one_more_line(lines: [Line], credits: [Line]) {
   if lines.size > 0 { one_more_line(lines[..lines.size - 1], credits) }
 }
 
-proof fn one_more_note(lines: [Line], earlier: [Document], note: Document) {
+proof fn sharing_in_one(lines: [Line], note: Document) {
+  decreases lines.size
+  claim reversal.sharing_credits(lines, [note]) == sharing_among(lines, note.lines)
+
+  last = lines.size - 1
+  if last < 0 { return }
+  sharing_in_one(lines[..last], note)
+  prove credits_for([note], last) == credits_among(note.lines, last)
+}
+
+pub proof fn sharing_splits(lines: [Line], front: [Document], back: [Document]) {
   decreases lines.size
   claim is_made_of(
-    reversal.sharing_credits(lines, earlier + [note]),
-    reversal.sharing_credits(lines, earlier),
-    sharing_among(lines, note.lines),
+    reversal.sharing_credits(lines, front + back),
+    reversal.sharing_credits(lines, front),
+    reversal.sharing_credits(lines, back),
   )
 
   last = lines.size - 1
   if last < 0 { return }
-  one_more_note(lines[..last], earlier, note)
-  prove credits_for(earlier + [note], last)
-    == credits_for(earlier, last) + credits_among(note.lines, last)
+  sharing_splits(lines[..last], front, back)
+  credits_split(front, back, last)
 }
 
-proof fn partial_credit_is_within_limits(invoice: Document, notes: [Document]) {
-  claim if reversal.is_fair_as(invoice, notes, false) { reversal.is_within_limits(invoice, notes) }
+proof fn credits_split(front: [Document], back: [Document], target: Int) {
+  decreases back.size
+  claim credits_for(front + back, target) == credits_for(front, target) + credits_for(back, target)
+
+  if back.is_empty() { return }
+  credits_split(front, back[..back.size - 1], target)
+  prove (front + back)[..front.size + back.size - 1] == front + back[..back.size - 1]
 }
