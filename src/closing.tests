@@ -12,15 +12,15 @@ fn note(credits: [(Size, Str, Str)]) -> Document {
 
 // A closing credit is shown by how many lines it cancels, with "=" if it does so exactly.
 fn outline(documents: [Document]) -> Text {
-  find(documents)
+  find(documents, [:all])
     .map(entry => {
       closing = entry else return "none"
       lines = closing.lines.map(line => {
         closed = line else return "-"
-        "{closed.before.size}{if closed.is_exact { "=" } else { "" }}"
+        "{closed.before.size}{if closed.how is :before_rounding { "=" } else { "" }}"
       })
 
-      lines.join(" ") + if closing.invoice is none { "" } else { " closes" }
+      lines.join(" ") + if closing.goods is none { "" } else { " closes" }
     })
     .join(", ")
 }
@@ -76,14 +76,14 @@ test "a missing line or invoice is never closed, and each invoice has its own no
 
 test "the earlier notes are added up as they're stated, with a net that's implied" {
   first = Document { ..note([(0, "-1", "5")]), net: none, tax: cents("-1.01") }
-  found = find([sale([item("3", "5")]), first, first, first])
-  earlier = (try found[3]?.invoice).earlier.totals
+  found = find([sale([item("3", "5")]), first, first, first], [:all])
+  earlier = (try found[3]?.goods).earlier.totals
   expect "{earlier.net} {earlier.tax} {earlier.total}" == "-9.98 -2.02 -12.00"
 }
 
 // Returns the positions of the notes that close the goods.
 fn last_of(goods: Goods, documents: [Document]) -> List<Int> {
-  found = find(documents, goods)
+  found = find(documents, [goods])
   List.filled_by(found.size, index => Int(index)).filter(index => found[index]?.goods is not none)
 }
 
@@ -95,6 +95,17 @@ test "taxed and discounted goods are each closed once, though postage is kept" {
   documents = [invoice, first, second, again, first]
   expect last_of(:taxed, documents) == [1]
   expect last_of(:discounted(per_line()), documents) == [2]
+}
+
+test "several goods can be watched at once, and one note can close more than one" {
+  documents = [
+    sale([item("1", "5"), item("1", "5", rate: "0")]),
+    note([(0, "-1", "5")]),
+    note([(1, "-1", "5")]),
+  ]
+  found = find(documents, [:all, :taxed, :discounted(per_line())])
+  expect (try found[1]?.goods).which == [:taxed]
+  expect (try found[2]?.goods).which == [:all, :discounted(per_line())]
 }
 
 test "goods aren't closed while one of their lines has been opened again" {

@@ -3,9 +3,9 @@
 part credits/orphans, credits/single_credits, credits/balances, credits/kept_shares, credits/interim
 part proofs/refunds
 
-import ./closing
 import ./comparison { Figure }
 import ./exact { Cents, Fraction }
+import ./ledger
 import ./reversal {
   credits_among, credits_for, discount_of, has_fair_totals, has_its_invoice, is_fair_refund,
   is_fair_to_line, is_fairly_credited, net_of,
@@ -62,7 +62,7 @@ fn bad_reversal(position: Size, invoice: Document, notes: [Document]) -> BadReve
   claim (result is none)
     == (reversal.is_fair(invoice, notes) and reversal.stays_within_limits(invoice, notes))
 
-  open = closing.notes_while_open(invoice, notes)
+  open = ledger.notes_while_open(invoice, notes)
   is_full = open < notes.size or notes.any(note => not note.is_partial)
   faults = reversal_faults(invoice, notes, is_full)
   if not faults.is_empty() { return BadReversal.new(position, notes, faults) }

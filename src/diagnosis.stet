@@ -96,7 +96,7 @@ pub fn closest(permitted: [Method], documents: [Document]) -> List<NearMiss> {
   claim every near_miss in result { names_only_closest(near_miss, permitted, documents) }
 
   var near_misses = List<NearMiss>()
-  closings = closing.find(documents)
+  closings = closing.find(documents, leftover.common_goods)
   nearest = closest_methods(permitted, documents, closings)
   matches = documents.map(document => matches_in(document, nearest, permitted))
   for index, method in nearest {
@@ -118,7 +118,7 @@ fn closest_methods(
   documents: [Document],
   closings: [Closing?],
 ) -> List<Method> {
-  proved require are_closings(closings, documents)
+  proved require are_closings(closings, documents, leftover.common_goods)
   claim result.is_empty() == permitted.is_empty()
   claim every method in permitted {
     if is_closest(method, permitted, documents) { result.has(method) }
@@ -146,7 +146,7 @@ fn closest_methods(
 
 // A slip counts once, however many figures it's carried into.
 fn distance(method: Method, documents: [Document], closings: [Closing?]) -> Int {
-  proved require are_closings(closings, documents)
+  proved require are_closings(closings, documents, leftover.common_goods)
   claim result == slips(method, documents)
 
   counts = documents.map(
@@ -174,7 +174,8 @@ fn unexcused_misses(
   index: Size,
 ) -> List<Miss> {
   require index < documents.size
-  proved require are_closings(closings, documents), basis.is_for(method, documents)
+  proved require are_closings(closings, documents, leftover.common_goods),
+    basis.is_for(method, documents)
   claim result.is_empty() == is_explained(method, documents, index)
   claim result.is_empty() or result == causes.misses(method, documents[index])
 
@@ -193,7 +194,7 @@ fn missed_samples(
   matches: [Matches],
 ) -> List<MissedSample> {
   require matches.size == documents.size
-  proved require are_closings(closings, documents)
+  proved require are_closings(closings, documents, leftover.common_goods)
   claim are_missed_by(method, documents, result)
 
   basis = Basis.new(method, documents)

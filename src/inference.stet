@@ -29,7 +29,7 @@ pub spec fn is_first_unexplained(method: Method, documents: [Document], index: S
 
 // Returns the position of the first document that the method doesn't explain.
 pub fn first_unexplained(method: Method, documents: [Document], closings: [Closing?]) -> Size? {
-  proved require are_closings(closings, documents)
+  proved require are_closings(closings, documents, leftover.common_goods)
   claim (result is none) == explains_all(method, documents)
   claim if result is some(index) { is_first_unexplained(method, documents, index) }
 
@@ -62,7 +62,7 @@ pub fn infer(permitted: [Method], documents: [Document]) -> Fit {
   // One is said to be in use just when it's the only one that fits.
   claim (result is :in_use(_)) == (permitted.count(method => explains_all(method, documents)) == 1)
 
-  closings = closing.find(documents)
+  closings = closing.find(documents, leftover.common_goods)
   var fitting = List<Method>()
   for index, method in permitted {
     invariant fitting == permitted[..index].filter(done => explains_all(done, documents))

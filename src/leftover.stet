@@ -5,10 +5,11 @@ part proofs/closed_figures
 import ./calculation {
   Charge, Figures, LineFigures, charge_for, entries_of, line_figures, totals_for,
 }
-import ./closing { ClosedInvoice, ClosedLine, Closing, Place, are_at, are_closings, is_closing }
+import ./closing { ClosedGoods, ClosedLine, Closing, Place, are_at, are_closings }
 import ./comparison { differences, follows }
 import ./definition { shares_in }
 import ./exact { Cents, Fraction }
+import ./ledger { Goods }
 import ./leftover_definition {
   Source, closing_credit, is_explained, note_totals, row_with, totals_of, usual, usual_totals,
 }
@@ -20,6 +21,9 @@ import ./totals { Totals }
 
 // Each line's share of its document's discount, or nothing if there's no discount.
 pub type Shares = List<Fraction>
+
+// The goods that are the same under every method.
+pub const common_goods: List<Goods> = [:all, :taxed]
 
 // What a method gives that depends on a whole document or on all its notes. It's worked out once,
 // and not for each closing credit.
@@ -35,7 +39,7 @@ pub fn Basis.new(method: Method, documents: [Document]) -> Basis {
     and documents.any(note => note.credits is not none and note.discount is not none)
   Basis {
     shares: documents.map(document => shares_of(method, document)),
-    discounted: if is_needed { closing.find(documents, :discounted(method)) } else { none },
+    discounted: if is_needed { closing.find(documents, [:discounted(method)]) } else { none },
   }
 }
 
@@ -61,7 +65,7 @@ pub fn is_taken(
   index: Size,
 ) -> Bool {
   require index < documents.size
-  proved require are_closings(closings, documents), basis.is_for(method, documents)
+  proved require are_closings(closings, documents, common_goods), basis.is_for(method, documents)
   claim (follows(documents[index], method) or result) == is_explained(method, documents, index)
 
   closes = closings[index] else return false
@@ -77,10 +81,10 @@ pub fn is_taken(
   }
 
   if differences(note, expected).is_empty() { return true }
-  if closes.invoice is not none { return false }
+  if closes.goods is some(closed) and closed.which.has(:all) { return false }
 
   discounted = if basis.discounted is some(found) { found[index]?.goods } else { none }
-  taken = Taken.new(method, note, closes.goods, discounted, expected.totals.discount)
+  taken = Taken.new(method, documents, note, closes.goods, discounted, expected.totals.discount)
   if not taken.tax and not taken.discount { return false }
 
   spec rows = rows_of(method, documents, note, note.lines, closes)
@@ -94,23 +98,26 @@ data Taken { tax: Bool, discount: Bool }
 
 fn Taken.new(
   method: Method,
+  documents: [Document],
   note: Document,
-  taxed: ClosedInvoice?,
-  discounted: ClosedInvoice?,
+  taxed: ClosedGoods?,
+  discounted: ClosedGoods?,
   taken_off: Cents,
 ) -> Taken {
-  claim result.tax == (taxed is some(closed) and note.tax.value() == left_of(method, closed).tax)
+  claim result.tax
+    == (taxed is some(closed) and note.tax.value() == left_of(method, documents, closed).tax)
   claim result.discount
     == (discounted is some(closed)
-      and note.discount?.value() == left_of(method, closed).discount
-      and (left_of(method, closed).discount - taken_off.value()).abs()
+      and note.discount?.value() == left_of(method, documents, closed).discount
+      and (left_of(method, documents, closed).discount - taken_off.value()).abs()
         <= 2 * (closed.earlier.credits + note.lines.size))
 
   Taken {
-    tax: taxed is some(closed) and note.tax.minus(totals_left(method, closed).tax).sign() == 0,
+    tax: taxed is some(closed)
+      and note.tax.minus(totals_left(method, documents, closed).tax).sign() == 0,
     discount: discounted is some(closed)
       and note.discount is some(stated)
-      and stated.minus(totals_left(method, closed).discount).sign() == 0
+      and stated.minus(totals_left(method, documents, closed).discount).sign() == 0
       and is_rounding(stated.minus(taken_off), credits: closed.earlier.credits + note.lines.size),
   }
 }
@@ -164,8 +171,8 @@ fn figures(
   spec values = rows_of(method, documents, documents[index], documents[index].lines, closes)
   claim are_rows(result.lines, values)
   claim totals_in(result.totals)
-    == if closes.invoice is some(closed) {
-      left_of(method, closed)
+    == if closes.goods is some(closed) and closed.which.has(:all) {
+      left_of(method, documents, closed)
     } else {
       note_totals(method, documents[index], values)
     }
@@ -184,14 +191,15 @@ fn figures(
   }
 
   added = add_up(method, rows, discount)
-  closed = closes.invoice else return added
-  Figures { lines: added.lines, totals: totals_left(method, closed) }
+  closed = closes.goods else return added
+  if not closed.which.has(:all) { return added }
+  Figures { lines: added.lines, totals: totals_left(method, documents, closed) }
 }
 
-fn totals_left(method: Method, closed: ClosedInvoice) -> Totals {
-  claim totals_in(result) == left_of(method, closed)
+fn totals_left(method: Method, documents: [Document], closed: ClosedGoods) -> Totals {
+  claim totals_in(result) == left_of(method, documents, closed)
 
-  whole = usual_figures(method, closed.invoice).totals
+  whole = usual_figures(method, documents[closed.invoice]).totals
   Totals {
     discount: cancelling([whole.discount, closed.earlier.totals.discount]),
     net: cancelling([whole.net, closed.earlier.totals.net]),
@@ -268,14 +276,16 @@ fn row_for(
     tax: cancelling(before.map(earlier => earlier.figures.tax)),
   }
 
+  is_exact = closed.how is :before_rounding
+
   // Otherwise a credit for one unit could take all that's left of the line.
-  if closed.is_exact {
+  if is_exact {
     left.amount = cancelling(before.map(earlier => earlier.figures.amount))
   }
 
   item = documents[place.document].lines[place.line].item
   share = shares[place.document].get(place.line)
-  charge = closing_charge(method, item, share, left, closed.is_exact)
+  charge = closing_charge(method, item, share, left, is_exact)
   Row { figures: left, charge }
 }
 

@@ -1,9 +1,9 @@
 // What it means for a credit note to take what's left, as README.md describes it. Only claims
-// use this. closing.stet is proved to find the credits and notes that it calls closing, and
-// leftover.stet to accept just the figures that it allows.
-import ./closing { Goods }
+// use this. ledger.stet and closing.stet are proved to find the credits and notes that it calls
+// closing, and leftover.stet to accept just the figures that it allows.
 import ./comparison { follows }
 import ./definition { Entry, document_tax, entry_for, less_share, shares_in, shown, tax_on }
+import ./ledger { Goods }
 import ./ratio { Ratio, total }
 import ./reversal {
   credits_among, credits_every_line, credits_for, discount_of, has_closed_invoice,
@@ -304,6 +304,7 @@ pub spec fn credits_goods(goods: Goods, invoice: Document, notes: [Document]) ->
 pub spec fn is_among(goods: Goods, line: Line) -> Bool {
   opaque
   match goods {
+    :all => true
     :taxed => line.item.tax_rate.fraction.value().top > 0
     :discounted(method) => line.item.is_discountable and entry_for(method, line.item).amount.top > 0
   }

@@ -7,6 +7,7 @@ import ./leftover_definition
 import ./reversal
 import ./rules { Method }
 import ./samples { AddOn }
+import ./leftover
 
 pub data Review {
   fit: Fit,
@@ -64,7 +65,11 @@ pub fn review(permitted: [Method], add_on: AddOn) -> Review {
 fn find_counterexample(add_on: AddOn, fit: Fit) -> Size? {
   declared = try add_on.declares
   if fit.names(declared) { return none }  // This saves recalculating every sample.
-  inference.first_unexplained(declared, add_on.documents, closing.find(add_on.documents))
+  inference.first_unexplained(
+    declared,
+    add_on.documents,
+    closing.find(add_on.documents, leftover.common_goods),
+  )
 }
 
 pub fn Review.passes(self) -> Bool {

@@ -13,8 +13,7 @@ spec fn Row.value(self) -> leftover_definition.Row {
 pub spec fn Basis.is_for(self, method: Method, documents: [Document]) -> Bool {
   are_usual_shares(@shares, method, documents)
     and if @discounted is some(found) {
-      method.share_discount is :exact
-        and closing.are_closings_for(:discounted(method), found, documents)
+      method.share_discount is :exact and are_closings(found, documents, [:discounted(method)])
     } else {
       method.share_discount is not :exact
         or every note in documents { note.credits is none or note.discount is none }
@@ -51,7 +50,7 @@ spec fn row_of(
 ) -> leftover_definition.Row {
   opaque
   closed = closes else return usual(method, own)
-  closing_credit(method, own, sources_at(documents, closed.before), closed.is_exact)
+  closing_credit(method, own, sources_at(documents, closed.before), closed.how is :before_rounding)
 }
 
 spec fn rows_of(
@@ -74,8 +73,12 @@ spec fn rows_of(
     + [row_of(method, documents, own, closes.lines.get(index) else none)]
 }
 
-spec fn left_of(method: Method, closed: ClosedInvoice) -> leftover_definition.Totals {
-  whole = usual_totals(method, closed.invoice)
+spec fn left_of(
+  method: Method,
+  documents: [Document],
+  closed: ClosedGoods,
+) -> leftover_definition.Totals {
+  whole = usual_totals(method, documents[closed.invoice])
   leftover_definition.Totals {
     discount: -whole.discount - closed.earlier.totals.discount.value(),
     net: -whole.net - closed.earlier.totals.net.value(),
@@ -113,7 +116,7 @@ proof fn same_rows(
   earlier: [Document],
   note: Document,
 ) {
-  require is_closing(closes, documents, :taxed, invoice, earlier, note)
+  require closing.are_lines(closes.lines, documents, invoice, earlier, note)
   claim rows_of(method, documents, note, note.lines, closes)
     == leftover_definition.note_rows(method, invoice, earlier, note, note.lines)
 

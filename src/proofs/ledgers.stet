@@ -1,51 +1,21 @@
-// Says in leftover_definition.stet's terms what a Closing holds, and what the ledgers keep as they
-// find it.
-part of closing
+// Says in leftover_definition.stet's terms what a ledger keeps, and what it finds.
+part of ledger
 
-pub spec fn are_closings(closings: [Closing?], documents: [Document]) -> Bool {
-  are_closings_for(:taxed, closings, documents)
-}
-
-pub spec fn are_closings_for(goods: Goods, closings: [Closing?], documents: [Document]) -> Bool {
-  closings.size == documents.size
-    and every index, found in closings { is_closing_at(found, documents, goods, index) }
-}
-
-pub spec fn is_closing_at(
-  found: Closing?,
-  documents: [Document],
-  goods: Goods,
-  index: Int,
-) -> Bool {
-  opaque
-  note = documents.get(index) else return false
-  invoice = invoice_of(note.credits, documents) else return found is none
-  found is some(closing)
-    and is_closing(closing, documents, goods, invoice, notes_for(invoice, documents[..index]), note)
-}
-
-pub spec fn is_closing(
-  closing: Closing,
-  documents: [Document],
-  goods: Goods,
+// Whether these are just those of the watched goods that the note closes.
+pub spec fn are_closed(
+  closed: [Goods],
+  watched: [Goods],
   invoice: Document,
   earlier: [Document],
   note: Document,
 ) -> Bool {
-  closing.lines.size == note.lines.size
-    and (every index, found in closing.lines {
-      is_line_at(found, documents, invoice, earlier, note, index)
-    })
-    and (closing.invoice is not none) == closes_invoice(invoice, earlier, note)
-    and (if closing.invoice is some(closed) { closed.is_for(invoice, earlier) } else { true })
-    and (closing.goods is not none) == closes_goods(goods, invoice, earlier, note)
-    and (if closing.goods is some(closed) { closed.is_for(invoice, earlier) } else { true })
-    and closing.may_take_what_is_left == leftover_definition.may_take_what_is_left(invoice, note)
+  every goods: Goods {
+    closed.has(goods) == (watched.has(goods) and closes_goods(goods, invoice, earlier, note))
+  }
 }
 
-pub spec fn is_line_at(
-  found: ClosedLine?,
-  documents: [Document],
+pub spec fn is_cancellation_at(
+  found: Cancellation?,
   invoice: Document,
   earlier: [Document],
   note: Document,
@@ -56,81 +26,75 @@ pub spec fn is_line_at(
   target = credit.credits_line else index
   line = invoice.lines.get(target) else return found is none
   before = credits_for(earlier, target) + credits_among(note.lines[..index], target)
-  sources = sources_for(invoice, earlier, target) + sources_among(note, note.lines[..index], target)
-  is_line(found, line, before, credit)
-    and (if found is some(closed) { are_at(closed.before, documents, sources) } else { true })
+  is_cancellation(found, line, before, credit)
 }
 
-pub spec fn are_at(places: [Place], documents: [Document], sources: [Source]) -> Bool {
-  opaque
-  places.size == sources.size and every at, place in places { is_at(place, documents, sources[at]) }
-}
-
-pub spec fn is_at(place: Place, documents: [Document], source: Source) -> Bool {
-  documents.get(place.document) is some(document)
-    and document.lines.get(place.line) is some(line)
-    and source == Source { item: line.item, document, index: place.line }
-}
-
-pub spec fn is_line(found: ClosedLine?, line: Line, before: [Line], credit: Line) -> Bool {
-  closed = found else return not closes_line(line, before, credit)
+pub spec fn is_cancellation(
+  found: Cancellation?,
+  line: Line,
+  before: [Line],
+  credit: Line,
+) -> Bool {
+  how = found else return not closes_line(line, before, credit)
   closes_line(line, before, credit)
-    and closed.is_exact == reversal.cancels_exactly(line, before + [credit])
+    and (how is :before_rounding) == reversal.cancels_exactly(line, before + [credit])
 }
 
-pub spec fn ClosedInvoice.is_for(self, invoice: Document, earlier: [Document]) -> Bool {
-  @invoice == invoice and @earlier.is_for(invoice, earlier)
-}
+pub proof fn all_goods_are_the_invoice(invoice: Document, earlier: [Document], note: Document) {
+  decreases earlier.size
+  claim has_closed_goods(:all, invoice, earlier) == has_closed_invoice(invoice, earlier)
+  claim closes_goods(:all, invoice, earlier, note)
+    == leftover_definition.closes_invoice(invoice, earlier, note)
 
-spec fn are_open(open_lines: Set<Size>, accounts: [Account]) -> Bool {
-  (every index in open_lines { index < accounts.size }) and every index, account in accounts {
-    open_lines.has(index) == not is_credited_in_full(account.line, account.credits)
+  all_goods_are_every_line(invoice, earlier)
+  all_goods_are_every_line(invoice, earlier + [note])
+  if earlier.size > 0 {
+    all_goods_are_the_invoice(invoice, earlier[..earlier.size - 1], note)
   }
 }
 
-proof fn none_open(
-  invoice: Document,
-  notes: [Document],
-  open_lines: Set<Size>,
-  accounts: [Account],
-) {
-  require accounts.size == invoice.lines.size, are_open(open_lines, accounts)
-  require every index, account in accounts {
+proof fn all_goods_are_every_line(invoice: Document, notes: [Document]) {
+  claim leftover_definition.credits_goods(:all, invoice, notes)
+    == reversal.credits_every_line(invoice, notes)
+}
+
+proof fn stays_closed(invoice: Document, notes: [Document], first: Int) {
+  require 0 <= first <= notes.size, has_closed_invoice(invoice, notes[..first])
+  decreases notes.size - first
+  claim every count in first..=notes.size { has_closed_invoice(invoice, notes[..count]) }
+
+  if first == notes.size { return }
+  prove notes[..first + 1][..first] == notes[..first]
+  stays_closed(invoice, notes, first + 1)
+}
+
+spec fn are_accounts(accounts: [Account], invoice: Document, notes: [Document]) -> Bool {
+  accounts.size == invoice.lines.size and every index, account in accounts {
     account.line == invoice.lines[index] and account.credits == credits_for(notes, index)
   }
+}
 
-  claim open_lines.is_empty() == reversal.credits_every_line(invoice, notes)
+spec fn Group.is_for(self, invoice: Document, notes: [Document]) -> Bool {
+  opaque
+  are_statuses(@lines, @goods, invoice, notes)
+    and @is_closed == has_closed_goods(@goods, invoice, notes)
+}
 
-  if open_lines.keys().first() is some(open) {
-    prove not is_credited_in_full(accounts[open].line, accounts[open].credits)
+spec fn are_statuses(lines: [Status], goods: Goods, invoice: Document, notes: [Document]) -> Bool {
+  lines.size == invoice.lines.size and every index, status in lines {
+    status == status_of(goods, invoice.lines[index], credits_for(notes, index))
   }
 }
 
-spec fn are_open_goods(
-  open_goods: Set<Size>,
-  goods: Goods,
-  invoice: Document,
-  open_lines: Set<Size>,
-) -> Bool {
-  (every index in open_goods { index < invoice.lines.size })
-    and every index, line in invoice.lines {
-      open_goods.has(index) == (open_lines.has(index) and leftover_definition.is_among(goods, line))
-    }
+spec fn status_of(goods: Goods, line: Line, credits: [Line]) -> Status {
+  if not is_among(goods, line) { return :not_among_goods }
+  if is_credited_in_full(line, credits) { :credited_in_full } else { :outstanding }
 }
 
-proof fn no_goods_open(goods: Goods, invoice: Document, notes: [Document], open_goods: Set<Size>) {
-  require every index in open_goods { index < invoice.lines.size }
-  require every index, line in invoice.lines {
-    open_goods.has(index)
-      == (leftover_definition.is_among(goods, line)
-        and not is_credited_in_full(line, credits_for(notes, index)))
-  }
-
-  claim open_goods.is_empty() == leftover_definition.credits_goods(goods, invoice, notes)
-
-  if open_goods.keys().first() is some(open) {
-    prove not is_credited_in_full(invoice.lines[open], credits_for(notes, open))
-  }
+proof fn none_outstanding(lines: [Status], goods: Goods, invoice: Document, notes: [Document]) {
+  require are_statuses(lines, goods, invoice, notes)
+  claim (lines.count(status => status is :outstanding) == 0)
+    == leftover_definition.credits_goods(goods, invoice, notes)
 }
 
 spec fn Left.is_for(self, line: Line, credits: [Line]) -> Bool {
