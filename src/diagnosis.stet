@@ -1,10 +1,9 @@
 // For an add-on that no method explains, finds the closest methods and the figures that they miss.
 import ./calculation { recalculate }
 import ./causes { Cause, Miss }
-import ./closing { Closing, are_closings }
 import ./comparison { Difference, Figure, are_unexplained }
 import ./exact { Cents }
-import ./leftover { Basis }
+import ./leftover { Leftovers, Returns }
 import ./leftover_definition { is_explained }
 import ./rules { Method }
 import ./samples { Document }
@@ -96,13 +95,13 @@ pub fn closest(permitted: [Method], documents: [Document]) -> List<NearMiss> {
   claim every near_miss in result { names_only_closest(near_miss, permitted, documents) }
 
   var near_misses = List<NearMiss>()
-  closings = closing.find(documents, leftover.common_goods)
-  nearest = closest_methods(permitted, documents, closings)
+  returns = Returns.new(documents)
+  nearest = closest_methods(permitted, returns)
   matches = documents.map(document => matches_in(document, nearest, permitted))
   for index, method in nearest {
     invariant every done in nearest[..index] { is_reported(done, documents, near_misses) }
 
-    samples = missed_samples(method, documents, closings, matches)
+    samples = missed_samples(method, returns, matches)
     if near_misses.find_where(earlier => earlier.samples == samples) is some(at) {
       near_misses[at].methods.push(method.name)
     } else {
@@ -113,12 +112,8 @@ pub fn closest(permitted: [Method], documents: [Document]) -> List<NearMiss> {
   near_misses
 }
 
-fn closest_methods(
-  permitted: [Method],
-  documents: [Document],
-  closings: [Closing?],
-) -> List<Method> {
-  proved require are_closings(closings, documents, leftover.common_goods)
+fn closest_methods(permitted: [Method], returns: Returns) -> List<Method> {
+  spec documents = returns.documents
   claim result.is_empty() == permitted.is_empty()
   claim every method in permitted {
     if is_closest(method, permitted, documents) { result.has(method) }
@@ -128,7 +123,7 @@ fn closest_methods(
     permitted.has(method) and is_closest(method, permitted, documents)
   }
 
-  scores = permitted.map(method => distance(method, documents, closings))
+  scores = permitted.map(method => distance(method, returns))
   best = scores.min()
   prove every index, method in permitted {
     (scores[index] == best) == is_closest(method, permitted, documents)
@@ -145,59 +140,40 @@ fn closest_methods(
 }
 
 // A slip counts once, however many figures it's carried into.
-fn distance(method: Method, documents: [Document], closings: [Closing?]) -> Int {
-  proved require are_closings(closings, documents, leftover.common_goods)
-  claim result == slips(method, documents)
+fn distance(method: Method, returns: Returns) -> Int {
+  claim result == slips(method, returns.documents)
 
+  documents = returns.documents
   counts = documents.map(
     document => causes.misses(method, document).count(miss => miss.cause is not :carried)
   )
-  basis = Basis.new(method, documents)
+  leftovers = Leftovers.new(method, returns)
   var total = 0
   for index, count in counts {
     invariant total == unexplained_sum(method, documents, counts[..index])
 
-    if count > 0 and not leftover.is_taken(method, documents, closings, basis, index) {
-      total += count
-    }
+    if count > 0 and not leftovers.is_taken(index) { total += count }
   }
 
   total
 }
 
 // A note that has neither its usual figures nor what's left is compared with the usual ones.
-fn unexcused_misses(
-  method: Method,
-  documents: [Document],
-  closings: [Closing?],
-  basis: Basis,
-  index: Size,
-) -> List<Miss> {
-  require index < documents.size
-  proved require are_closings(closings, documents, leftover.common_goods),
-    basis.is_for(method, documents)
-  claim result.is_empty() == is_explained(method, documents, index)
-  claim result.is_empty() or result == causes.misses(method, documents[index])
+fn unexcused_misses(leftovers: Leftovers, index: Size) -> List<Miss> {
+  require index < leftovers.documents.size
+  claim result.is_empty() == is_explained(leftovers.method, leftovers.documents, index)
+  claim result.is_empty() or result == causes.misses(leftovers.method, leftovers.documents[index])
 
-  found = causes.misses(method, documents[index])
-  if found.is_empty() or leftover.is_taken(method, documents, closings, basis, index) {
-    []
-  } else {
-    found
-  }
+  found = causes.misses(leftovers.method, leftovers.documents[index])
+  if found.is_empty() or leftovers.is_taken(index) { [] } else { found }
 }
 
-fn missed_samples(
-  method: Method,
-  documents: [Document],
-  closings: [Closing?],
-  matches: [Matches],
-) -> List<MissedSample> {
-  require matches.size == documents.size
-  proved require are_closings(closings, documents, leftover.common_goods)
-  claim are_missed_by(method, documents, result)
+fn missed_samples(method: Method, returns: Returns, matches: [Matches]) -> List<MissedSample> {
+  require matches.size == returns.documents.size
+  claim are_missed_by(method, returns.documents, result)
 
-  basis = Basis.new(method, documents)
+  documents = returns.documents
+  leftovers = Leftovers.new(method, returns)
   var samples = List<MissedSample>()
   for index in 0..documents.size {
     invariant every done in 0..index {
@@ -210,8 +186,7 @@ fn missed_samples(
 
     invariant every at in 1..samples.size { samples[at - 1].document < samples[at].document }
 
-    findings =
-      with_matches(unexcused_misses(method, documents, closings, basis, index), matches[index])
+    findings = with_matches(unexcused_misses(leftovers, index), matches[index])
     if not findings.is_empty() { samples.push(MissedSample { document: index, findings }) }
   }
 

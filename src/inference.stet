@@ -1,9 +1,8 @@
 // Infers which of the permitted methods an add-on follows.
-import ./closing { Closing, are_closings }
 import ./comparison { explains }
 import ./definition { figure_at }
-import ./leftover { Basis }
-import ./leftover_definition { explains_all }
+import ./leftover { Leftovers, Returns }
+import ./leftover_definition { explains_all, is_explained }
 import ./rules { Method }
 import ./samples { Document }
 
@@ -23,29 +22,27 @@ pub fn Fit.names(self, method: Method) -> Bool {
 // Whether the method explains every document before this one, but not this one.
 pub spec fn is_first_unexplained(method: Method, documents: [Document], index: Size) -> Bool {
   index < documents.size
-    and not leftover_definition.is_explained(method, documents, index)
-    and every earlier in 0..index { leftover_definition.is_explained(method, documents, earlier) }
+    and not is_explained(method, documents, index)
+    and every earlier in 0..index { is_explained(method, documents, earlier) }
 }
 
 // Returns the position of the first document that the method doesn't explain.
-pub fn first_unexplained(method: Method, documents: [Document], closings: [Closing?]) -> Size? {
-  proved require are_closings(closings, documents, leftover.common_goods)
-  claim (result is none) == explains_all(method, documents)
-  claim if result is some(index) { is_first_unexplained(method, documents, index) }
+pub fn first_unexplained(method: Method, returns: Returns) -> Size? {
+  claim (result is none) == explains_all(method, returns.documents)
+  claim if result is some(index) { is_first_unexplained(method, returns.documents, index) }
+
+  documents = returns.documents
 
   // Most methods are decided here, without sharing every document's discount.
   first = documents.find_where(document => not explains(method, document)) else return none
   if documents[first].credits is none { return first }
 
   prove every done in 0..first { comparison.follows(documents[done], method) }
-  basis = Basis.new(method, documents)
+  leftovers = Leftovers.new(method, returns)
   for index in first..documents.size {
-    invariant every done in 0..index { leftover_definition.is_explained(method, documents, done) }
+    invariant every done in 0..index { is_explained(method, documents, done) }
 
-    if not explains(method, documents[index])
-        and not leftover.is_taken(method, documents, closings, basis, index) {
-      return index
-    }
+    if not explains(method, documents[index]) and not leftovers.is_taken(index) { return index }
   }
 
   none
@@ -62,12 +59,12 @@ pub fn infer(permitted: [Method], documents: [Document]) -> Fit {
   // One is said to be in use just when it's the only one that fits.
   claim (result is :in_use(_)) == (permitted.count(method => explains_all(method, documents)) == 1)
 
-  closings = closing.find(documents, leftover.common_goods)
+  returns = Returns.new(documents)
   var fitting = List<Method>()
   for index, method in permitted {
     invariant fitting == permitted[..index].filter(done => explains_all(done, documents))
 
-    if first_unexplained(method, documents, closings) is none { fitting.push(method) }
+    if first_unexplained(method, returns) is none { fitting.push(method) }
   }
 
   match fitting {
@@ -98,5 +95,5 @@ pub proof fn shown_discount_comes_off(
         and (shown.value() - taken_off).abs() <= 2 * credits)
   }
 
-  unfold leftover_definition.is_explained(method, documents, index)
+  unfold is_explained(method, documents, index)
 }

@@ -24,7 +24,7 @@ test "a method that isn't permitted isn't inferred" {
 }
 
 fn first_miss(documents: [Document]) -> Size? {
-  first_unexplained(per_line(), documents, closing.find(documents, leftover.common_goods))
+  first_unexplained(per_line(), Returns.new(documents))
 }
 
 test "the first sample that a method doesn't explain is found" {

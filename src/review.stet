@@ -1,5 +1,4 @@
 // Decides whether an add-on passes.
-import ./closing
 import ./credits { Audit }
 import ./diagnosis { NearMiss }
 import ./inference { Fit }
@@ -7,7 +6,7 @@ import ./leftover_definition
 import ./reversal
 import ./rules { Method }
 import ./samples { AddOn }
-import ./leftover
+import ./leftover { Returns }
 
 pub data Review {
   fit: Fit,
@@ -65,11 +64,7 @@ pub fn review(permitted: [Method], add_on: AddOn) -> Review {
 fn find_counterexample(add_on: AddOn, fit: Fit) -> Size? {
   declared = try add_on.declares
   if fit.names(declared) { return none }  // This saves recalculating every sample.
-  inference.first_unexplained(
-    declared,
-    add_on.documents,
-    closing.find(add_on.documents, leftover.common_goods),
-  )
+  inference.first_unexplained(declared, Returns.new(add_on.documents))
 }
 
 pub fn Review.passes(self) -> Bool {

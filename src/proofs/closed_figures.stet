@@ -1,6 +1,9 @@
 // Ties the figures that come from a Closing to those that leftover_definition.stet defines.
 part of leftover
 
+// The lines of some Figures, in leftover_definition.stet's terms.
+type DefinedRows = ProofOnly<List<leftover_definition.Row>>
+
 spec fn Row.value(self) -> leftover_definition.Row {
   leftover_definition.Row {
     amount: @figures.amount.value(),
@@ -10,14 +13,13 @@ spec fn Row.value(self) -> leftover_definition.Row {
   }
 }
 
-pub spec fn Basis.is_for(self, method: Method, documents: [Document]) -> Bool {
-  are_usual_shares(@shares, method, documents)
-    and if @discounted is some(found) {
-      method.share_discount is :exact and are_closings(found, documents, [:discounted(method)])
-    } else {
-      method.share_discount is not :exact
-        or every note in documents { note.credits is none or note.discount is none }
-    }
+spec fn goods_for(method: Method, documents: [Document]) -> [Goods] {
+  has_discount = any note in documents { note.credits is not none and note.discount is not none }
+  if method.share_discount is :exact and has_discount {
+    common_goods + [:discounted(method)]
+  } else {
+    common_goods
+  }
 }
 
 spec fn are_usual_shares(shares: [Shares], method: Method, documents: [Document]) -> Bool {
@@ -74,16 +76,14 @@ spec fn rows_of(
 }
 
 spec fn left_of(
-  method: Method,
-  documents: [Document],
-  closed: ClosedGoods,
+  whole: leftover_definition.Totals,
+  earlier: leftover_definition.Totals,
 ) -> leftover_definition.Totals {
-  whole = usual_totals(method, documents[closed.invoice])
   leftover_definition.Totals {
-    discount: -whole.discount - closed.earlier.totals.discount.value(),
-    net: -whole.net - closed.earlier.totals.net.value(),
-    tax: -whole.tax - closed.earlier.totals.tax.value(),
-    total: -whole.total - closed.earlier.totals.total.value(),
+    discount: -whole.discount - earlier.discount,
+    net: -whole.net - earlier.net,
+    tax: -whole.tax - earlier.tax,
+    total: -whole.total - earlier.total,
   }
 }
 
@@ -139,8 +139,7 @@ proof fn same_rows(
 
 proof fn same_figures(note: Document, expected: Figures, rows: [leftover_definition.Row]) {
   require are_rows(expected.lines, rows), rows.size == note.lines.size
-  claim comparison.states(note, expected)
-    == leftover_definition.states(note, rows, totals_in(expected.totals))
+  claim comparison.states(note, expected) == states(note, rows, totals_in(expected.totals))
 
   prove every index, line in note.lines {
     (line.amount == expected.lines[index].amount) == (line.amount.value() == rows[index].amount)
