@@ -86,7 +86,7 @@ type Trail {
   }
 
 fn Trail.new(documents: [Document], invoice: Size, watched: [Goods]) -> Trail {
-  from documents
+  from documents, watched
   require invoice < documents.size
   claim result.documents == documents and result.ledger.watched == watched
   claim result.ledger.invoice == documents[invoice] and result.ledger.notes.is_empty()

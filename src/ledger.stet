@@ -79,7 +79,6 @@ pub type Ledger {
   }
 
 pub fn Ledger.new(invoice: Document, watched: [Goods]) -> Ledger {
-  from invoice
   claim result.invoice == invoice and result.notes.is_empty() and result.watched == watched
 
   accounts = List.filled_by(invoice.lines.size, index => Account.new(invoice.lines[index]))
@@ -155,7 +154,7 @@ fn post_credits(
 
 // Some goods, and which of their lines are still to come back.
 type Group {
-  goods: Goods,
+  goods: read Goods,
   lines: List<Status>,  // one for each of the invoice's
   outstanding: Int,
   is_closed: Bool,
@@ -165,6 +164,7 @@ type Group {
 type Status = not_among_goods | outstanding | credited_in_full
 
 fn Group.new(goods: Goods, invoice: Document, accounts: [Account]) -> Group {
+  from goods
   proved require are_accounts(accounts, invoice, [])
   claim result.goods == goods and result.is_for(invoice, [])
 
@@ -261,7 +261,8 @@ fn Left.new(line: Line) -> Left {
 
   proof ratio.zero_laws(line.item.value())
   unrounded = line.item.exact_amount()
-  is_near = line.amount.exact().minus(unrounded).abs().minus(Fraction.of(1, 100)).sign() <= 0
+  gap = line.amount.exact().minus(unrounded)
+  is_near = gap.sign() == 0 or gap.abs().minus(Fraction.of(1, 100)).sign() <= 0
   Left { stated: line.amount, unrounded, units_back: if is_near { none } else { Fraction.of(0) } }
 }
 
