@@ -262,6 +262,8 @@ fn Left.new(line: Line) -> Left {
   proof ratio.zero_laws(line.item.value())
   unrounded = line.item.exact_amount()
   gap = line.amount.exact().minus(unrounded)
+  prove if gap.value().top == 0 { gap.value().abs().top == 0 }
+  prove if gap.value().top == 0 { gap.value().abs().minus(Ratio.of(1, 100)).top <= 0 }
   is_near = gap.sign() == 0 or gap.abs().minus(Fraction.of(1, 100)).sign() <= 0
   Left { stated: line.amount, unrounded, units_back: if is_near { none } else { Fraction.of(0) } }
 }

@@ -11,8 +11,8 @@ import ./definition { shares_in }
 import ./exact { Cents, Fraction }
 import ./ledger { Goods }
 import ./leftover_definition {
-  Source, closing_credit, is_explained, note_totals, row_with, states, totals_of, usual, usual_rows,
-  usual_totals,
+  Source, closes_goods, closes_invoice, closing_credit, is_explained, note_totals, row_with, states,
+  totals_of, usual, usual_rows, usual_totals,
 }
 import ./reversal
 import ./rules { Method }
@@ -78,7 +78,7 @@ pub fn Leftovers.is_taken(self, index: Size) -> Bool {
   proof if leftover_definition.invoice_of(note.credits, @documents) is some(invoice) {
     earlier = reversal.notes_for(invoice, @documents[..index])
     same_rows(@method, @documents, closes, invoice, earlier, note)
-    ledger.all_goods_are_the_invoice(invoice, earlier, note)
+    same_goods(@method, @documents, closes, invoice, earlier, note)
   }
 
   closed = closes.goods else return has_figures(note, expected, rows)

@@ -137,6 +137,45 @@ proof fn same_rows(
   }
 }
 
+spec fn has_closed(closes: Closing, goods: Goods) -> Bool {
+  closes.goods is some(closed) and closed.which.has(goods)
+}
+
+// Discounted goods are watched wherever a note could take the `discount` that's left.
+proof fn same_goods(
+  method: Method,
+  documents: [Document],
+  closes: Closing,
+  invoice: Document,
+  earlier: [Document],
+  note: Document,
+) {
+  require documents.has(note), note.credits is not none
+  require closing.is_closing(
+    closes,
+    documents,
+    goods_for(method, documents),
+    invoice,
+    earlier,
+    note,
+  )
+  claim has_closed(closes, :all) == closes_invoice(invoice, earlier, note)
+  claim has_closed(closes, :taxed) == closes_goods(:taxed, invoice, earlier, note)
+  claim if note.discount is not none {
+    has_closed(closes, :discounted(method))
+      == (method.share_discount is :exact
+        and closes_goods(:discounted(method), invoice, earlier, note))
+  }
+
+  watched = goods_for(method, documents)
+  prove watched.has(:all) and watched.has(:taxed)
+  prove if note.discount is not none {
+    watched.has(:discounted(method)) == (method.share_discount is :exact)
+  }
+
+  ledger.all_goods_are_the_invoice(invoice, earlier, note)
+}
+
 proof fn same_figures(note: Document, expected: Figures, rows: [leftover_definition.Row]) {
   require are_rows(expected.lines, rows), rows.size == note.lines.size
   claim comparison.states(note, expected) == states(note, rows, totals_in(expected.totals))
