@@ -49,16 +49,9 @@ pub fn notes_while_open(invoice: Document, notes: [Document]) -> Size {
   var ledger = Ledger.new(invoice, [:all])
   for index, note in notes {
     invariant ledger.invoice == invoice and ledger.notes == notes[..index]
-    invariant ledger.watched == [Goods.all]
-    invariant every count in 0..=index { not has_closed_invoice(invoice, notes[..count]) }
 
     proof all_goods_are_the_invoice(invoice, notes[..index], note)
-    prove notes[..index + 1] == notes[..index] + [note]
-      and notes[..index + 1][..index] == notes[..index]
-    if ledger.post(note).goods.has(:all) {
-      proof stays_closed(invoice, notes, index + 1)
-      return index
-    }
+    if ledger.post(note).goods.has(:all) { return index }
   }
 
   notes.size
@@ -98,7 +91,6 @@ pub fn Ledger.post(edit self, take note: read Document) -> Posting {
   lines = post_credits(edit @accounts, note, proof_only(@invoice), proof_only(@notes))
   var closed = List<Goods>()
   for index in 0..@groups.size {
-    invariant @groups.size == @watched.size
     invariant every at, group in @groups {
       group.goods == @watched[at]
         and if at < index {
@@ -108,6 +100,7 @@ pub fn Ledger.post(edit self, take note: read Document) -> Posting {
         }
     }
 
+    // So far, `closed` is right about the goods whose groups have had the note.
     invariant are_closed(closed, @watched[..index], @invoice, @notes, note)
 
     if @groups[index].post(note, @accounts, proof_only(@invoice), proof_only(@notes)) {
@@ -132,21 +125,14 @@ fn post_credits(
 
   var lines = List<Cancellation?>()
   for index, credit in note.lines {
-    invariant accounts.size == invoice.lines.size and lines.size == index
     invariant every target, account in accounts {
       account.line == invoice.lines[target]
         and account.credits
           == credits_for(earlier, target) + credits_among(note.lines[..index], target)
     }
 
-    invariant every done, found in lines { is_cancellation_at(found, invoice, earlier, note, done) }
-
     target = credit.target(index)
     lines.push(if target < accounts.size { accounts[target].post(credit) } else { none })
-  }
-
-  prove every target, account in accounts {
-    account.credits == credits_for(earlier + [note], target)
   }
 
   lines
@@ -189,8 +175,6 @@ fn Group.post(
   claim result == closes_goods(@goods, invoice, earlier, note)
 
   for index, credit in note.lines {
-    invariant @lines.size == accounts.size
-    invariant @outstanding == @lines.count(status => status is :outstanding)
     invariant every target, status in @lines {
       if credits_among(note.lines[..index], target).is_empty() {
         status == status_of(@goods, invoice.lines[target], credits_for(earlier, target))
@@ -204,11 +188,6 @@ fn Group.post(
     if @lines[target] is :outstanding { @outstanding -= 1 }
     @lines[target] = accounts[target].status()
     if @lines[target] is :outstanding { @outstanding += 1 }
-  }
-
-  prove every target in 0..@lines.size {
-    credits_for(earlier + [note], target)
-      == credits_for(earlier, target) + credits_among(note.lines, target)
   }
 
   proof none_outstanding(@lines, @goods, invoice, earlier + [note])

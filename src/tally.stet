@@ -41,7 +41,6 @@ pub fn Tally.of(invoice: Document, notes: [read Document]) -> Tally {
   if notes.size == 1 { return Tally.of_one(invoice, notes[0]) }
 
   (front, back) = (notes[..notes.size / 2], notes[notes.size / 2..])
-  prove notes == front + back
   proof sharing_splits(invoice.lines, front, back)
   Tally.of(invoice, front).plus(Tally.of(invoice, back))
 }

@@ -17,7 +17,6 @@ fn first_breach(invoice: Document, notes: [Document]) -> Size? {
     // The running sums stand in for adding up the notes so far again.
     invariant so_far.is_for(invoice, notes[..index])
 
-    prove notes[..index + 1] == notes[..index] + [note]
     proof tally.sharing_splits(invoice.lines, notes[..index], [note])
     so_far = so_far.plus(Tally.of_one(invoice, note))
     if not is_within_limits(invoice, rate, so_far, proof_only(notes[..index + 1])) {

@@ -167,12 +167,6 @@ proof fn same_goods(
         and closes_goods(:discounted(method), invoice, earlier, note))
   }
 
-  watched = goods_for(method, documents)
-  prove watched.has(:all) and watched.has(:taxed)
-  prove if note.discount is not none {
-    watched.has(:discounted(method)) == (method.share_discount is :exact)
-  }
-
   ledger.all_goods_are_the_invoice(invoice, earlier, note)
 }
 

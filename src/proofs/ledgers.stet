@@ -46,26 +46,9 @@ pub proof fn all_goods_are_the_invoice(invoice: Document, earlier: [Document], n
   claim closes_goods(:all, invoice, earlier, note)
     == leftover_definition.closes_invoice(invoice, earlier, note)
 
-  all_goods_are_every_line(invoice, earlier)
-  all_goods_are_every_line(invoice, earlier + [note])
   if earlier.size > 0 {
     all_goods_are_the_invoice(invoice, earlier[..earlier.size - 1], note)
   }
-}
-
-proof fn all_goods_are_every_line(invoice: Document, notes: [Document]) {
-  claim leftover_definition.credits_goods(:all, invoice, notes)
-    == reversal.credits_every_line(invoice, notes)
-}
-
-proof fn stays_closed(invoice: Document, notes: [Document], first: Int) {
-  require 0 <= first <= notes.size, has_closed_invoice(invoice, notes[..first])
-  decreases notes.size - first
-  claim every count in first..=notes.size { has_closed_invoice(invoice, notes[..count]) }
-
-  if first == notes.size { return }
-  prove notes[..first + 1][..first] == notes[..first]
-  stays_closed(invoice, notes, first + 1)
 }
 
 spec fn are_accounts(accounts: [Account], invoice: Document, notes: [Document]) -> Bool {

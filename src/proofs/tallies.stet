@@ -44,7 +44,6 @@ proof fn sharing_in_one(lines: [Line], note: Document) {
   last = lines.size - 1
   if last < 0 { return }
   sharing_in_one(lines[..last], note)
-  prove credits_for([note], last) == credits_among(note.lines, last)
 }
 
 pub proof fn sharing_splits(lines: [Line], front: [Document], back: [Document]) {
@@ -67,5 +66,4 @@ proof fn credits_split(front: [Document], back: [Document], target: Int) {
 
   if back.is_empty() { return }
   credits_split(front, back[..back.size - 1], target)
-  prove (front + back)[..front.size + back.size - 1] == front + back[..back.size - 1]
 }
