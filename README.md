@@ -1,9 +1,48 @@
 # invoice-check
 
-Recalculates an add-on's sample invoices under each permitted way of rounding tax and discounts. It
-says which method the add-on follows, or points to the figures that no consistent method explains.
-An add-on passes if one method explains all its samples to the cent, and its credit notes reverse
-their invoices. If it [declares a method](#a-declared-method), that one has to explain them.
+This command checks the arithmetic of sample invoices. It's for the reviewers of an accounting
+product's marketplace, who receive such samples from every add-on that wants a listing.
+
+You give it the tax rates and the permitted *methods*, which are ways of rounding tax and discounts.
+It recalculates each add-on's samples under every method. Then it says which method the add-on
+follows, or points to the figures that no consistent method explains. An add-on passes if one method
+explains all its samples to the cent, and its credit notes reverse their invoices. If it
+[declares a method](#a-declared-method), that one has to explain them.
+
+## Checking an add-on
+You write the rules file. This one, examples/rules.json, has three tax rates and four methods:
+
+```json
+{
+  "tax_rates": {"standard": 20, "reduced": 5, "zero": 0},
+  "methods": [
+    {"name": "tax on each line", "prices": "exclusive", "round_tax": "each_line"},
+    {"name": "tax on the total", "prices": "exclusive", "round_tax": "total"},
+    {"name": "tax included, each line", "prices": "inclusive", "round_tax": "each_line"},
+    {"name": "tax included, on the total", "prices": "inclusive", "round_tax": "total"}
+  ]
+}
+```
+
+Each add-on hands in one or more samples files. This one, examples/acme.json, has a single invoice:
+
+```json
+{
+  "add_on": "Acme Billing",
+  "documents": [
+    {
+      "id": "INV-1",
+      "lines": [
+        {"description": "Pens", "quantity": 3, "unit_price": 1.01, "tax_code": "standard", "amount": 3.03, "tax": 0.61},
+        {"description": "Paper", "quantity": 2, "unit_price": 4.46, "discount_percent": 10, "tax_code": "standard", "amount": 8.03, "tax": 1.61}
+      ],
+      "net": 11.06, "tax": 2.22, "total": 13.28
+    }
+  ]
+}
+```
+
+From the top of the project, build the program, and check that add-on and two others:
 
     stet build
     tmp/main --rules examples/rules.json examples/acme.json examples/bright.json examples/cashew.json
@@ -37,6 +76,10 @@ FAIL  Cashew Books (4 samples)
 3 add-ons checked: 2 passed, 1 failed.
 ```
 
+Acme's tax of 2.22 is the sum of its lines' rounded taxes. Rounded on the total it would be 2.21, so
+only one method fits. None fits Cashew, so the report sets each of its wrong figures beside the one
+that the closest method gives, with the cause if it can find one.
+
 The exit code is 0 if every add-on passes, 1 if any fails, and 2 if a file or the command line can't
 be used. In that case each bad file is named, and no add-on gets a verdict. If the report can't be
 written, as on a full disk, it's 101.
@@ -44,9 +87,91 @@ written, as on a full disk, it's 101.
 A second `--rules` or `-r` is refused, even for the same file. So with `*.json`, an add-on can't
 replace your rules by a file that's named like that option.
 
+## The words that this page uses
+- A *document*, or sample, is an invoice or a credit note. A *credit note*, or just a note, gives
+  back all or part of an invoice.
+- A *figure* is an amount that a document states, such as a line's amount, the tax or the total.
+- A document's *usual figures* are those that a method gives for it from its own lines and discount,
+  without looking at any other document.
+- A *share* is the part of a discount on the whole document that falls on one line.
+- A *credit* is one line of a credit note. It gives back all or part of one line of the invoice.
+- A credit *closes* its line, and a note closes its invoice, when the last of it comes back.
+- A note *takes what's left* if it gives back what the earlier notes left of a figure, in place of
+  its usual one. That lets a [return in parts](#returns-in-parts) add up despite rounding.
+
+## What's proved, and what's tested
+These are proved of every run that ends. The proofs take the standard library's claims as given,
+such as those on JSON and big integers. They don't rule out a crash or running out of memory.
+
+- **Reading.** If there's a verdict, every samples file that was named was read, and each of its
+  documents is with its add-on, with all its lines. Each quantity, price, discount, tax rate and
+  stated figure has exactly the value that was written. No `discount_percent` is over 100. A
+  document with a discount states its `discount`, and its `discount_amount` has the right sign. No
+  two methods share a name. Each `declares` is exactly a permitted method's name. Its add-on is held
+  to that method, and no two of its files declare different ones.
+- **Recalculating.** Each figure is the one that its method gives in exact arithmetic, rounded only
+  where [src/definition.stet](src/definition.stet) says. The credits and notes that close a line, an
+  invoice or its taxed or discounted lines, and what's left for them, are those that
+  [src/leftover_definition.stet](src/leftover_definition.stet) defines.
+- **Sharing a discount.** Under any method, an invoice's shares add up to exactly its discount,
+  before any rounding for show. Each lies between zero and its line's amount, and a line that takes
+  no part gets nothing.
+- **The verdict.** An add-on passes exactly when some permitted method gives every figure that its
+  samples state, and its credit notes meet the rules in [src/reversal.stet](src/reversal.stet). If
+  it declares a method, that method has to give those figures. A credit note's figures are the usual
+  ones, or take what's left in one of the ways that leftover_definition.stet allows.
+- **The method.** The methods that are named as fitting are exactly those that do, and one is called
+  the method in use only if no other fits. It's said to be "as declared" exactly when it's the
+  declared one. If the declared method doesn't explain every sample, the row under the title names
+  the first that it doesn't, and otherwise there's no such row.
+- **Credit notes.** If an add-on passes, these hold, whether or not a note takes what's left:
+  - Each credit note has an invoice, and so does any document with a total below zero.
+  - Added together, an invoice's notes give back no more than its net, tax, total or `discount`, or
+    any line's amount. That goes for a line's tax too, if the invoice and the notes all show it.
+  - If any of its notes isn't partial, together they give back exactly those figures.
+  - Each credit's amount is zero or has the opposite sign to its line's.
+  - After each note before the last, while the invoice isn't closed, the notes so far keep their
+    share of its discount. They give back between zero and its net, tax, total and `discount`, to
+    within a cent for each credit so far, plus one.
+- **A return's discount.** If a method with `exact` shares fits, any `discount` on a note that
+  doesn't close its invoice is the one that the method gives for that note, to within two cents for
+  each credit of that invoice so far.
+- **A mirror image.** If an invoice's only note mirrors its quantities, tax codes and figures line
+  for line, it counts as reversing the invoice. This isn't proved if the invoice's total is below
+  zero. If the invoice states a `discount`, a line that shows 0.00 has to be mirrored before
+  rounding too.
+- **Differences.** If no method fits, the closest methods are all found and named. They're those
+  with the fewest differences, not counting any that follow from another. In each sample that such a
+  method can't explain, every figure that isn't the usual one gets a row, and no other figure does.
+- **The output.** Each add-on gets one section, which begins with PASS or FAIL as its verdict says,
+  and whose other lines are indented, whatever text the add-on supplied. Printing an amount never
+  changes its value. The exit code is 0 if all pass and 1 if any fails. If a file is refused, it's 2
+  and no verdict is printed. `--help` also exits with 0.
+
+These are only tested:
+- definition.stet says what this page does. The code that it describes is compared with two separate
+  calculations, one in the tests and one in Python.
+- leftover_definition.stet also says what this page does. Its code is compared with a slow model in
+  Python.
+- An honest return in parts passes, within the limits on this page, when its last note closes every
+  line. It also does when it keeps only untaxed, undiscounted postage, and gives back exactly the
+  tax and discount.
+- reversal.stet asks the right thing of a returned unit's discount, at the list price or the
+  discounted one, of the share that a partial credit keeps, and of when partial notes add up to a
+  full credit.
+- Files are joined in the order in which they're named, and a second `--rules` is refused.
+- The spellings of a name that [count as one add-on](#a-samples-file) are joined, and others aren't.
+- Good files are accepted, and an unknown field or a repeated id is refused. The methods and their
+  defaults are read correctly from the rules file.
+- A difference gets the right cause, and is matched with the right other methods. That includes
+  whether it follows from another difference, which decides how close a method is.
+- The right faults are listed for a bad credit note, under the right notes. They're compared with
+  plain models.
+- A row about a figure or a fault has the right words and amounts, and is shown under the right
+  method, sample and line. The last line and the error messages have the right words too.
+
 ## The rules file
-[examples/rules.json](examples/rules.json) shows one. `tax_rates` gives a percentage for each tax
-code, and each of the `methods` has these fields:
+`tax_rates` gives a percentage for each tax code, and each of the `methods` has these fields:
 
 | Field | Values | Default |
 |-|-|-|
@@ -64,18 +189,24 @@ When prices include tax, the tax is rounded and the net is what's left. To permi
 half up instead, use a `tax_mode` of `half_down`.
 
 ## A samples file
-[examples/cashew.json](examples/cashew.json) shows one. It has the `add_on`'s name and its
-`documents`. Files with the same name in them are checked as one add-on, whatever its case, the
-width of its spaces or any invisible characters.
+A samples file has the `add_on`'s name and its `documents`.
+[examples/cashew.json](examples/cashew.json) shows one with a credit note.
+
+Files are checked as one add-on if the names in them differ only in case, in spacing or in invisible
+characters. There are two exceptions. The Turkish dotless `ı` isn't matched with `I`, so `Işık` and
+`IŞIK` are two add-ons. And a blank that Unicode counts as a symbol, such as U+2800, isn't ignored.
 
 | Of a | Required | Optional |
 |-|-|-|
 | document | `id`, `lines`, `tax`, `total` | `net`, `discount`, and `discount_percent` or `discount_amount` |
 | line | `quantity`, `unit_price`, `tax_code`, `amount` | `description`, `tax`, `discount_share`, `discountable`, and `discount_percent` or `discount_amount` |
 
-Numbers are plain decimals of any length, in quotes or not. A line's `amount` is after its own
-discount, and includes tax if prices do. Its `discount_amount` is for the whole line. Quantities,
-prices and percentages may have any number of places, and the rest are in whole cents.
+A [credit note](#credit-notes) also has `credits`, and may have `partial`. Its lines may have
+`credits_line`, which has to be a whole number with no quotes and no decimal point.
+
+Every other number is a plain decimal of any length, in quotes or not. Quantities, prices and
+percentages may have any number of places, and the rest are in whole cents. A line's `amount` is
+after its own discount, and includes tax if prices do. Its `discount_amount` is for the whole line.
 
 ### A declared method
 Beside `add_on`, a file may have `"declares": "NAME"`, for the method that the add-on's listing
@@ -131,7 +262,7 @@ The report says "discount applied twice" of a figure that comes from any of thes
 But if `discount` is wrong, a figure that comes from using it as the `discount_amount` "follows from
 another difference".
 
-### Credit notes
+## Credit notes
 A credit note is a document with `"credits": "ID"`. Its quantities (or else its prices), its
 amounts and any `discount_amount` have the opposite sign to the invoice's. Each of its lines credits
 the invoice's line in the same place, or the one that its `credits_line` names, counting from 1.
@@ -153,9 +284,9 @@ row such as `discount is 10.00, and its credit of 0.00 should be -5.00`.
 **A later note can't make up for a wrong one.** After each of an invoice's notes, stopping before
 the last or one that [closes it](#returns-in-parts), the notes so far have to keep their share in
 the same way. They also have to give back between zero and the invoice's net, tax, total and
-`discount`. Each of those may miss by a cent for each credit (a line of a note) so far, plus one. At
-the first breach, the invoice is listed as credited by just those notes, with the rows that they'd
-get if they were partial and alone. An invoice whose notes fail together gets only those rows.
+`discount`. Each of those may miss by a cent for each credit so far, plus one. At the first breach,
+the invoice is listed as credited by just those notes, with the rows that they'd get if they were
+partial and alone. An invoice whose notes fail together gets only those rows.
 
 A credit is a return of units, and has to give back what they cost, if it's at a discounted line's
 list price. It's one too if it has its line's `discount_percent`, and its price is the discounted
@@ -204,14 +335,13 @@ usual figures. Either way, the notes still have to reverse their invoice. Once o
 they have to cancel it exactly, whatever follows.
 
 ## Remaining limits
-[REVIEWS.md](REVIEWS.md) has inputs for most of these.
-
-Wrong samples that pass:
+These wrong samples pass:
 - A return is discounted twice by way of the document's percentage or a line's `discount_amount`.
   Or it loses its line's discount, at a price that's a cent off the list price.
 - A coupon is a negative line, and a partial return ignores it but stays within the invoice. Or it's
   entered both as a line and as a `discount_amount`.
 - A line's `discount_amount` is split unevenly between returns, once every unit is back.
+- An invoice's line has a `discount_amount` below zero, which adds to its price.
 - A note moves its share to a line at another rate, or adds credits of 0.00 to widen the tolerances.
   With `exact` shares, each of those lets it show two more cents of `discount` than it takes off.
 - The note that closes an invoice gives back too much, and a later one charges that back, since the
@@ -219,10 +349,10 @@ Wrong samples that pass:
   25% (72.00). A closing note can refund 80.00 if the next charges 8.00.
 - A note gives back too much of a single line's tax, and a later one makes up for it.
 - A refund of tax names no invoice, and its total isn't below zero.
-- An add-on uses two names, and a different method under each. Letters that only look alike aren't
-  joined, and nor are Turkish `Işık` and `IŞIK`.
+- An add-on uses two names, and a different method under each. The names may even look the same,
+  since letters that only look alike, such as a Latin and a Cyrillic A, aren't joined.
 
-Honest samples that fail, or are refused:
+These honest samples fail:
 - With `exact` shares, a partial return refunds what the goods cost and states its `discount`, but
   carries no percentage or amount of its own.
 - Goods come back before a negative line does, and so go past the invoice's net, tax or total.
@@ -233,83 +363,21 @@ Honest samples that fail, or are refused:
   `exact` shares, 4 x 1.05 less 10% and 0.01 of postage is 3.79, and its units come back for 3.80.
 - Units that are worth part of a cent close their line before the last is back.
 - A shell lists CN-10 before CN-9, and the report doesn't say that the order is the cause.
-- `credits_line` is in quotes, or has a decimal point.
 
-## What's proved, and what's tested
-These are proved of every run that ends. The proofs take the standard library's claims as given,
-such as those on JSON and big integers. They don't rule out a crash or running out of memory.
+The report has these gaps:
+- If only some of the lines' discounts come off the totals twice, the totals are "unexplained".
+- A returned item that's counted twice on an invoice is called "discount applied twice".
+- It doesn't say which rules file it used.
 
-- **Reading.** If there's a verdict, every samples file that was named was read, and each of its
-  documents is with its add-on, with all its lines. Each quantity, price, discount, tax rate and
-  stated figure has exactly the value that was written. No `discount_percent` is over 100. A
-  document with a discount states its `discount`, and its `discount_amount` has the right sign. No
-  two methods share a name. Each `declares` is exactly a permitted method's name. Its add-on is held
-  to that method, and no two of its files declare different ones.
-- **Recalculating.** Each figure is the one that its method gives in exact arithmetic, rounded only
-  where [src/definition.stet](src/definition.stet) says. The credits and notes that close a line, an
-  invoice or its taxed or discounted lines, and what's left for them, are those that
-  [src/leftover_definition.stet](src/leftover_definition.stet) defines.
-- **Sharing a discount.** Under any method, an invoice's shares add up to exactly its discount,
-  before any rounding for show. Each lies between zero and its line's amount, and a line that takes
-  no part gets nothing.
-- **The verdict.** An add-on passes exactly when some permitted method gives every figure that its
-  samples state, and its credit notes meet the rules in [src/reversal.stet](src/reversal.stet). If
-  it declares a method, that method has to give those figures. A credit note's figures are the usual
-  ones, or take what's left in one of the ways that leftover_definition.stet allows.
-- **The method.** The methods that are named as fitting are exactly those that do, and one is called
-  the method in use only if no other fits. It's said to be "as declared" exactly when it's the
-  declared one. If the declared method doesn't explain every sample, the row under the title names
-  the first that it doesn't, and otherwise there's no such row.
-- **Credit notes.** If an add-on passes, these hold, whether or not a note takes what's left:
-  - Each credit note has an invoice, and so does any document with a total below zero.
-  - Added together, an invoice's notes give back no more than its net, tax, total or `discount`, or
-    any line's amount. That goes for a line's tax too, if the invoice and the notes all show it.
-  - If any of its notes isn't partial, together they give back exactly those figures.
-  - Each credit's amount is zero or has the opposite sign to its line's.
-  - After each note before the last, while the invoice isn't closed, the notes so far keep their
-    share of its discount. They give back between zero and its net, tax, total and `discount`, to
-    within a cent for each credit so far, plus one.
-- **A return's discount.** If a method with `exact` shares fits, any `discount` on a note that
-  doesn't close its invoice is the one that the method gives for that note, to within two cents for
-  each credit of that invoice so far.
-- **A mirror image.** If an invoice's only note mirrors its quantities, tax codes and figures line
-  for line, it counts as reversing the invoice. This isn't proved if the invoice's total is below
-  zero. If the invoice states a `discount`, a line that shows 0.00 has to be mirrored before
-  rounding too.
-- **Differences.** If no method fits, the closest methods are all found and named. They're those
-  with the fewest differences, not counting any that follow from another. In each sample that such a
-  method can't explain, every figure that isn't the usual one gets a row, and no other figure does.
-- **The output.** Each add-on gets one section, which begins with PASS or FAIL as its verdict says,
-  and whose other lines are indented, whatever text the add-on supplied. Printing an amount never
-  changes its value. The exit code is 0 if all pass and 1 if any fails. If a file is refused, it's 2
-  and no verdict is printed. `--help` also exits with 0.
-
-These are only tested:
-- That definition.stet says what this page does. The code that it describes is compared with two
-  separate calculations, one in the tests and one in Python.
-- That leftover_definition.stet does too. The code is compared with a slow model in Python.
-- That an honest return in parts passes, when its last note closes every line, or when it keeps only
-  untaxed, undiscounted postage and gives back exactly the tax and discount, within the limits on
-  this page.
-- That reversal.stet asks the right thing of a returned unit's discount, at the list price or the
-  discounted one, of the share that a partial credit keeps, and of when partial notes add up to a
-  full credit.
-- That files are joined in the order in which they're named, and that a second `--rules` is refused.
-- Which spellings of a name count as the same add-on.
-- That good files are accepted, and that an unknown field or a repeated id is refused. Also
-  reading the methods and their defaults from the rules file.
-- The cause that's given for a difference, including whether it follows from another, and so how
-  close a method is. Also the other methods that it's said to match.
-- Which faults are listed for a bad credit note, and under which notes. They're compared with plain
-  models.
-- What a row about a figure or a fault says, including which amounts it shows, and the method,
-  sample and line that it's shown under. Also the wording of the last line and of error messages.
-
+## Time and memory
 Time grows with lines times methods. With 400,000 lines (50 MB) and 12 methods, a failing add-on
 took 36 seconds and 600 MB, or 76 seconds and 740 MB if every document had a wrong discount. It
-grows in step with the number of credit notes, too. A very long number costs its length each time
-that it's used, so a long tax rate slows all its lines, and a long price, quantity or amount, in a
-line or one of its credits, slows all the credits of that line. A long number in a document's
-discount, or in a line that takes part, can cost time and memory for each line of that document. A
-long total, discount or amount, in an invoice or one of its notes, slows each of that invoice's
-later notes. A long `add_on` name costs memory for each of its documents.
+grows in step with the number of credit notes, too.
+
+A very long number costs its length each time that it's used, so a long tax rate slows all its
+lines, and a long price, quantity or amount, in a line or one of its credits, slows all the credits
+of that line. A long number in a document's discount, or in a line that takes part, can cost time
+and memory for each line of that document. A long total, discount or amount, in an invoice or one of
+its notes, slows each of that invoice's later notes. A long `add_on` name costs memory for each of
+its documents. So a small file can stall your machine. One of 830 KB, with a `discount_percent` of
+100,000 digits over 10,000 lines, took 27 seconds and 5.7 GB.
