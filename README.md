@@ -93,7 +93,8 @@ replace your rules by a file that's named like that option.
 - A *figure* is an amount that a document states, such as a line's amount, the tax or the total.
 - A document's *usual figures* are those that a method gives for it from its own lines and discount,
   without looking at any other document.
-- A *share* is the part of a discount on the whole document that falls on one line.
+- A *share* is the part of a discount on the whole document that falls on one line. The lines that
+  get one *take part* in the discount.
 - A *credit* is one line of a credit note. It gives back all or part of one line of the invoice.
 - A credit *closes* its line, and a note closes its invoice, when the last of it comes back.
 - A note *takes what's left* if it gives back what the earlier notes left of a figure, in place of

@@ -69,10 +69,12 @@ pub fn Leftovers.is_taken(self, index: Size) -> Bool {
   claim (follows(@documents[index], @method) or result) == is_explained(@method, @documents, index)
 
   closes = @closings.value[index] else return false
+
+  // No way is open to a note with a percentage or an amount that doesn't agree.
   if not closes.may_take_what_is_left { return false }
-  note = @documents[index]
 
   // Each closing credit takes what's left of its line.
+  note = @documents[index]
   expected = closing_figures(@method, @documents, @shares, index, closes)
   rows: DefinedRows = proof_only(rows_of(@method, @documents, note, note.lines, closes))
   proof if leftover_definition.invoice_of(note.credits, @documents) is some(invoice) {
@@ -132,6 +134,7 @@ fn takes_tax(note: Document, closed: ClosedGoods, left: Cents) -> Bool {
 }
 
 // With exact shares, the last of the discounted goods may give back the `discount` that's left.
+// With other shares, those goods aren't watched, so no note closes them.
 fn takes_discount(
   method: Method,
   note: Document,
